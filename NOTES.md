@@ -1,0 +1,56 @@
+# Notes
+
+## Open questions about the spec
+
+- **"Minimum" has two meanings in the brief:** the figure that the leader sets, and the figure that's added up from the sections. The app calls the first a topic's *minimum* and the second its *fewest* marks, and compares them.
+- **May the leader approve a paper on which a topic falls short?** We say no. The leader can lower the minimum, which the team then sees.
+- **Does a change to a spare question, which is in no section, clear the approval?** We say yes, since the brief makes no exception. So does adding or removing one.
+- **Must a section's questions carry equal marks?** We say no. The app warns of it, and still lets the paper be approved.
+- **Which choice is shown when several dodge a topic equally well?** The one with the earliest questions.
+- **Who is the course leader?** Whoever starts a paper leads it, so one person can lead one paper and write for another.
+
+## Rules that must always hold
+
+Who may see and do what:
+
+| Who | Sees | Does |
+|-|-|-|
+| A visitor | Nothing | Joins with a confirmed email address, and signs in |
+| Anyone signed in | Their own papers, and the heading and leader of any that they're invited to | Starts a paper, and accepts or declines their invitations |
+| A lecturer on a paper's team | All of that paper | Writes, edits and removes their own questions, comments on any, and leaves |
+| The paper's leader | The same | All that but leaving. Also sets the heading, topics, minimums and sections, approves, invites and removes lecturers, hands over, and deletes the paper |
+| Staff and admins | The list of accounts, and no more of any paper than anyone else | Invite and disable accounts. Admins give those two roles |
+
+The figures:
+
+1. A topic's fewest marks add up, section by section, the required number of questions that carry the least of it. Its most marks do the same with those that carry the most.
+2. No student who follows the instructions faces fewer marks on a topic than the fewest shown, or more than the most.
+3. The choice that's shown for dodging a topic is one that a student may make, and gives exactly the fewest marks.
+4. Every mark of a question belongs to one of its paper's topics.
+5. No question is on a paper twice, and every question in a section exists.
+
+The people:
+
+6. Nobody outside a paper's team can read its topics, questions, comments or history.
+7. Only a question's author can edit it, and only while they're on the team. Not even the leader can.
+8. Only its author can remove a question, or the leader once the author has left the team.
+9. Only the leader changes the heading, topics, minimums and sections, or who leads.
+10. Nobody joins a team without the leader's invitation, and the leader is always on the team.
+11. Nobody can comment in another's name, and a paper's history is never rewritten.
+
+The approval:
+
+12. Only the leader approves a paper, and only as they last saw it.
+13. A paper is approved only if it has topics and sections, each section has enough questions, and no topic's fewest marks are below its minimum.
+14. Any change to a question, a topic, a section, the heading or who leads clears the approval of the whole paper.
+
+## Other rules that a user would notice
+
+- Marks are whole numbers. A question's total is the sum of what it gives to each topic.
+- Saving something without changing it leaves the approval alone.
+- A question that's in a section can't be removed until the leader takes it out.
+- A topic can't be removed while any question gives it marks.
+- Removing a section makes its questions spare.
+- A section with too few questions counts as if a student answered all that it has.
+- A lecturer's questions stay when they leave a team.
+- A paper can be deleted only when its leader is the last one on the team.
