@@ -1,0 +1,30 @@
+// Starting a paper, and reading the ones that the user works on.
+import server/backend { Tx, User }
+import server/private_rows { Private }
+import ../share/plan { Heading, Plan }
+import ./access
+import ./account
+import ./state { Lecturer, Paper, State }
+
+pub data ListedPaper { key id: Text, heading: Heading, leader: Text, is_leader: Bool }
+
+export query list(user: User, db: State) -> List<ListedPaper> {
+  access.paper_ids(db, user).map(id => {
+    viewer = access.viewer(db, user, id)
+    ListedPaper {
+      id,
+      heading: viewer.plan(db).heading,
+      leader: account.name_of(db, viewer.paper(db).leader_id),
+      is_leader: viewer.is_leader(db),
+    }
+  })
+}
+
+// Returns the new paper's id.
+export mutation start(user: User, edit db: State, edit tx: Tx, heading: Heading) -> Text {
+  id = tx.new_id()
+  db.papers.insert(id, Paper { leader_id: user.id })
+  db.plans.insert(id, Private(id, Plan { heading }))
+  db.lecturers.insert((id, user.id), Lecturer { email: account.email_of(tx.members, user.id) })
+  id
+}

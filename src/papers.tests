@@ -1,0 +1,44 @@
+import test_tabs { css, open_tab }
+import server/scenarios { TestClient, anonymous, kill }
+import ./account { join_by_form, joined }
+import ./main { play }
+
+with scenarios
+
+pub fn new_paper(leader: TestClient, course: Str = "Physics") -> Text {
+  leader.send(Server.papers.start(Heading { course, sitting: "May 2027" }))
+}
+
+test "a newcomer starts a paper, and leads it" with test_tabs {
+  play(() => {
+    tab = open_tab("/")
+    join_by_form(tab, "ann")
+    expect tab.is_visible("No papers yet")
+    tab.click("New paper")
+    tab.type("Course", "Physics")
+    tab.type("Sitting", "May 2027")
+    tab.click("Start the paper")
+    tab.visit("/")
+    expect tab.texts(css(".paper-card h2")) == ["Physics"] and tab.is_visible("Led by you")
+  })
+}
+
+test "each person's list has only their own papers, newest first" {
+  play(() => {
+    (ann, bo) = (joined("ann"), joined("bo"))
+    _ = (new_paper(ann, "Physics"), new_paper(bo, "Law"), new_paper(ann, "Botany"))
+    expect ann.send(Server.papers.list()).map(it => it.heading.course) == ["Botany", "Physics"]
+    expect anonymous().send(Server.papers.list()) fails e and e.kind is :signed_out
+  })
+}
+
+test "a paper is started once, even if that's sent again after the server is killed" {
+  play(() => {
+    ann = joined("ann")
+    same_call = ann.with_header("idempotency-key", "k1")
+    first = new_paper(same_call)
+    kill()
+    scenarios.start([])
+    expect new_paper(same_call) == first and ann.send(Server.papers.list()).size == 1
+  })
+}
