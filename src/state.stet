@@ -55,12 +55,29 @@ pub State is saved_state.Stored {
   keeps_jobs = true
   staff_role = Role.staff.rank()  // The lowest rank for an export that takes `Staff`.
 
+  // This runs after every change, and if a rule is broken, nothing is saved. Each `proved require`
+  // has `stet prove` show that no mutation can break that rule.
   fn rules(before: State, after: State, edit tx: saved_state.Tx) {
     // A new table won't compile until it's listed here, as a reminder to give it a rule.
     State { names: _, papers: _, plans: _, lecturers: _ } = after
 
-    check_team(before, after, edit tx)
-    check_plans(before, after, edit tx)
+    only_own_name = after.names.all_changes(before.names, (id, _, _) => id == tx.user_id)
+    tx.guard_rule(
+      "only staff can set someone else's name",
+      only_own_name or tx.role >= Role.staff.rank(),
+    )
+
+    kept_leader = tx.keeps_rule(
+      "only its leader can hand over or delete a paper",
+      only_leader_hands_over(before, after, tx.user_id),
+    )
+    proved require kept_leader
+
+    kept_plan = tx.keeps_rule(
+      "only the leader changes a paper's plan",
+      only_leader_plans(before, after, tx.user_id),
+    )
+    proved require kept_plan
   }
 }
 
