@@ -41,6 +41,25 @@ fn lightest_left(weights: [Int], picks: [Bool]) -> Size? {
 
 pub fn number_picked(picks: [Bool]) -> Int { picks.count(is_picked => is_picked) }
 
+pub fn add_up(weights: [Int], picks: [Bool]) -> Int {
+  require picks.size == weights.size
+  claim result == total(weights, picks)
+
+  var sum = 0
+  for i, weight in weights {
+    invariant sum == total(weights[..i], picks[..i])
+
+    if picks[i] { sum += weight }
+  }
+
+  sum
+}
+
+// The lightest of these are the heaviest of the originals.
+pub fn negated(weights: [Int]) -> List<Int> { weights.map(weight => -weight) }
+
+// ## What's proved
+
 pub spec fn leaves_nothing_lighter(weights: [Int], picks: [Bool]) -> Bool {
   picks.size == weights.size and every i in 0..picks.size {
     every j in 0..picks.size {
@@ -97,5 +116,16 @@ proof fn trading_costs(weights: [Int], best: [Bool], other: [Bool], divide: Int)
   if weights.size > 0 {
     last = weights.size - 1
     trading_costs(weights[..last], best[..last], other[..last], divide)
+  }
+}
+
+pub proof fn negating_negates_total(weights: [Int], negatives: [Int], picks: [Bool]) {
+  require negatives.size == weights.size and picks.size == weights.size
+  require every i in 0..weights.size { negatives[i] == -weights[i] }
+  claim total(negatives, picks) == -total(weights, picks)
+
+  if weights.size > 0 {
+    last = weights.size - 1
+    negating_negates_total(weights[..last], negatives[..last], picks[..last])
   }
 }

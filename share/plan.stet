@@ -3,10 +3,32 @@
 pub type Name = Text
   where not it.is_blank() and it.char_count() <= 80, "Enter a name of up to 80 characters."
 
+pub type SectionTitle = Text where it.char_count() <= 80, "Keep the title to 80 characters."
+
 pub type Instructions = Text
   where it.char_count() <= 1_000, "Keep the instructions to 1,000 characters."
+
+pub type Marks = Int where 0 <= it <= 1_000, "Enter a whole number from 0 to 1,000."
+pub type Required = Int where 1 <= it <= max_questions, "Enter a whole number from 1 to 200."
+
+// These keep a paper small enough to send whole, and to work through again at each keystroke.
+pub const max_questions = 200
+pub const max_topics = 40
+pub const max_sections = 26
 
 // What's printed at the top of the paper.
 pub data Heading { course: Name, sitting: Name, instructions: Instructions = "" }
 
-pub data Plan { heading: Heading }
+// A topic's name, and the marks on it that the leader wants every student to face.
+pub data Target { name: Name, minimum: Marks }
+pub data Topic { key id: Text, target: Target }
+
+// A section's title, which may be blank, and how many of its questions a student has to answer.
+pub data Rubric { title: SectionTitle = "", required: Required }
+pub data Section { key id: Text, rubric: Rubric, question_ids: List<Text> = [] }
+
+pub data Plan { heading: Heading, topics: List<Topic> = [], sections: List<Section> = [] }
+
+pub fn Plan.has_placed(self, question_id: Str) -> Bool {
+  @sections.any(section => section.question_ids.has(question_id))
+}

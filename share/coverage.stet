@@ -1,0 +1,120 @@
+// The fewest and the most marks that a student could face on a topic. The server decides on an
+// approval with these functions, and the page draws its figures with them.
+import ./exam { Part }
+import ./picking
+
+// What a student is trying to do about a topic.
+pub type Aim = dodge | seek
+
+pub data Span { fewest: Int, most: Int }
+
+// Has a Bool for each of the part's questions, which is true if the student answers it.
+pub fn best_picks(part: Part, topic_id: Str, aim: Aim) -> List<Bool> {
+  claim may_pick(part, result)
+
+  marks = part.marks_on(topic_id)
+  match aim {
+    :dodge => picking.lightest(marks, part.answered())
+    :seek => picking.lightest(picking.negated(marks), part.answered())
+  }
+}
+
+pub fn marks_faced(part: Part, picks: [Bool], topic_id: Str) -> Int {
+  require picks.size == part.questions.size
+  claim result == picking.total(part.marks_on(topic_id), picks)
+
+  picking.add_up(part.marks_on(topic_id), picks)
+}
+
+pub fn best_marks(part: Part, topic_id: Str, aim: Aim) -> Int {
+  marks_faced(part, best_picks(part, topic_id, aim), topic_id)
+}
+
+pub fn span(parts: [Part], topic_id: Str) -> Span {
+  Span {
+    fewest: parts.sum(part => best_marks(part, topic_id, :dodge)),
+    most: parts.sum(part => best_marks(part, topic_id, :seek)),
+  }
+}
+
+// What the answers are worth in all. That varies if a section's questions differ in their marks.
+pub fn worth(parts: [Part]) -> Span {
+  var whole = Span { fewest: 0, most: 0 }
+  for part in parts {
+    marks = part.questions.map(it => it.content.marks()).sorted()
+    whole.fewest += marks.first_items(part.answered()).sum()
+    whole.most += marks.last_items(part.answered()).sum()
+  }
+
+  whole
+}
+
+pub fn Span.text(self) -> Text {
+  if @fewest == @most { "{@most}" } else { "{@fewest}–{@most}" }
+}
+
+// ## What's proved
+// A student's choice has their picks for each part of the paper.
+
+pub spec fn may_pick(part: Part, picks: [Bool]) -> Bool {
+  picks.size == part.questions.size and picks.count(it => it) == part.answered()
+}
+
+pub spec fn may_choose(parts: [Part], choice: [List<Bool>]) -> Bool {
+  choice.size == parts.size and every i in 0..parts.size { may_pick(parts[i], choice[i]) }
+}
+
+pub spec fn faced(parts: [Part], choice: [List<Bool>], topic_id: Str) -> Int {
+  require may_choose(parts, choice)
+
+  if parts.is_empty() { return 0 }
+  last = parts.size - 1
+  faced(parts[..last], choice[..last], topic_id)
+    + picking.total(parts[last].marks_on(topic_id), choice[last])
+}
+
+pub proof fn no_student_leaves_the_span(parts: [Part], choice: [List<Bool>], topic_id: Str) {
+  require may_choose(parts, choice)
+  claim span(parts, topic_id).fewest <= faced(parts, choice, topic_id) <= span(parts, topic_id).most
+
+  if parts.size > 0 {
+    last = parts.size - 1
+    no_student_leaves_the_span(parts[..last], choice[..last], topic_id)
+    no_picks_do_better(parts[last], choice[last], topic_id)
+  }
+}
+
+proof fn no_picks_do_better(part: Part, picks: [Bool], topic_id: Str) {
+  require may_pick(part, picks)
+  claim best_marks(part, topic_id, :dodge)
+    <= picking.total(part.marks_on(topic_id), picks)
+    <= best_marks(part, topic_id, :seek)
+
+  marks = part.marks_on(topic_id)
+  keenest = best_picks(part, topic_id, :seek)
+  picking.is_unbeatable(marks, best_picks(part, topic_id, :dodge), picks)
+  picking.is_unbeatable(picking.negated(marks), keenest, picks)
+  picking.negating_negates_total(marks, picking.negated(marks), keenest)
+  picking.negating_negates_total(marks, picking.negated(marks), picks)
+}
+
+// The span is no wider than it has to be, since the best picks reach its ends.
+pub proof fn best_picks_reach_the_ends(
+  parts: [Part],
+  choice: [List<Bool>],
+  topic_id: Str,
+  aim: Aim,
+) {
+  require choice.size == parts.size
+  require every i in 0..parts.size { choice[i] == best_picks(parts[i], topic_id, aim) }
+  claim may_choose(parts, choice)
+  claim faced(parts, choice, topic_id) == match aim {
+    :dodge => span(parts, topic_id).fewest
+    :seek => span(parts, topic_id).most
+  }
+
+  if parts.size > 0 {
+    last = parts.size - 1
+    best_picks_reach_the_ends(parts[..last], choice[..last], topic_id, aim)
+  }
+}

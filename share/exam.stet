@@ -1,0 +1,65 @@
+// A paper's plan together with its questions.
+import ./plan { Plan }
+import ./question { Question }
+
+// `questions` has the spare ones too, which are in no section.
+pub data Exam { plan: Plan, questions: List<Question> }
+
+// A section as a student meets it. Its questions are numbered on from the section before.
+pub data Part {
+  key id: Text,
+  label: Text,
+  title: Text,
+  required: Size,
+  first_number: Int,
+  questions: List<Question>,
+}
+
+pub fn Exam.question(self, id: Str) -> Question? { @questions.first_where(it => it.id == id) }
+
+pub fn Exam.spares(self) -> List<Question> { @questions.filter(it => not @plan.has_placed(it.id)) }
+
+pub fn Exam.parts(self) -> List<Part> {
+  var parts = List<Part>(), first_number = 1
+  for index, section in @plan.sections {
+    questions = section.question_ids.filter_map(id => @question(id))
+    next_number = first_number + questions.size
+    parts.push(Part {
+      id: section.id,
+      label: section_label(index),
+      title: section.rubric.title,
+      required: section.rubric.required,
+      first_number,
+      questions,
+    })
+
+    first_number = next_number
+  }
+
+  parts
+}
+
+pub fn section_label(index: Int) -> Text { "Section {Char(u8('A' + index % 26))}" }
+
+// How many questions a student answers, which is all of them while there are too few.
+pub fn Part.answered(self) -> Size {
+  claim result == if @required <= @questions.size { @required } else { @questions.size }
+
+  min(@required, @questions.size)
+}
+
+// What each of its questions gives to the topic.
+pub fn Part.marks_on(self, topic_id: Str) -> List<Int> {
+  @questions.map(it => it.content.marks_on(topic_id))
+}
+
+pub fn Part.instruction(self) -> Text {
+  match (@required, @questions.size) {
+    (required, offered) if required > offered =>
+      "Answer {required.with_noun("question", "questions")}"
+    (1, 1) => "Answer this question"
+    (2, 2) => "Answer both questions"
+    (required, offered) if required == offered => "Answer all {offered} questions"
+    (required, offered) => "Answer any {required} of {offered}"
+  }
+}

@@ -1,0 +1,20 @@
+// A question, as its author writes it.
+import ./plan { Marks, Name, Topic }
+
+pub type Wording = Text where it.char_count() <= 5_000, "Keep the question to 5,000 characters."
+
+// The marks that a question gives to one topic.
+pub data Share { key topic_id: Text, marks: Marks }
+
+// A question has no total of its own, so its marks can't fail to add up.
+pub data Content { title: Name, wording: Wording = "", shares: List<Share> }
+
+pub data Question { key id: Text, content: Content }
+
+pub fn Content.marks(self) -> Int { @shares.sum(share => Int(share.marks)) }
+
+pub fn Content.marks_on(self, topic_id: Str) -> Int {
+  claim result == @shares.filter(share => share.topic_id == topic_id).sum(share => Int(share.marks))
+
+  @shares.sum(share => if share.topic_id == topic_id { Int(share.marks) } else { 0 })
+}
