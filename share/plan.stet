@@ -1,4 +1,5 @@
 // The part of a paper that its leader decides. A form shows the message that follows each `where`.
+import json { Json }
 
 pub type Name = Text
   where not it.is_blank() and it.char_count() <= 80, "Enter a name of up to 80 characters."
@@ -28,6 +29,9 @@ pub data Rubric { title: SectionTitle = "", required: Required }
 pub data Section { key id: Text, rubric: Rubric, question_ids: List<Text> = [] }
 
 pub data Plan { heading: Heading, topics: List<Topic> = [], sections: List<Section> = [] }
+
+// A plan is saved as it is, and the whole team sees all of it. No mutation accepts one.
+pub Plan is Json
 
 pub fn Plan.has_placed(self, question_id: Str) -> Bool {
   @sections.any(section => section.question_ids.has(question_id))

@@ -3,8 +3,8 @@
 import calls
 import server/backend { User }
 import server/private_rows { Private, Reader }
-import ../share/plan { Plan }
-import ./state { Paper, State }
+import ../share/plan { Heading, Plan }
+import ./state { Invitation, Lecturer, Paper, State }
 
 // Someone who is on a paper's team. Only this module can make one, and nothing that's written in a
 // paper can be read without it.
@@ -20,6 +20,23 @@ pub fn viewer(db: State, user: User, paper_id: Str) -> Viewer {
 
   if not db.lecturers.has((paper_id, user.id)) { fail calls.not_found(no_such_paper) }
   Viewer { id: user.id, paper_id, reader: private_rows.read_as(paper_id) }
+}
+
+pub fn leader(db: State, user: User, paper_id: Str) -> Viewer {
+  claim succeeds == (db.lecturers.has((paper_id, user.id)) and db.is_leader(paper_id, user.id))
+
+  member = viewer(db, user, paper_id)
+  if not member.is_leader(db) { fail calls.forbidden("Only the paper's leader can do that.") }
+  member
+}
+
+// This is all of a paper that someone may see before they accept an invitation to it.
+pub fn heading_for_invitee(db: State, address: Str, paper_id: Str) -> Heading {
+  claim if succeeds { db.invitations.has((paper_id, address)) }
+
+  if not db.invitations.has((paper_id, address)) { fail calls.not_found(no_such_paper) }
+  stored = db.plans.get(paper_id) else fail calls.not_found(no_such_paper)
+  stored.read(private_rows.read_as(paper_id))?.heading else fail calls.not_found(no_such_paper)
 }
 
 // The ids of the papers whose teams the user is on, newest first.
@@ -40,3 +57,13 @@ pub fn Viewer.plan(self, db: State) -> Plan {
 }
 
 pub fn Viewer.is_leader(self, db: State) -> Bool { db.is_leader(@paper_id, @id) }
+
+// Each has the person's id.
+pub fn Viewer.lecturers(self, db: State) -> List<(Text, Lecturer)> {
+  db.lecturers.all().under(@paper_id).map(row => (row.key().1, row.value()))
+}
+
+// Each has the address that was invited.
+pub fn Viewer.invitations(self, db: State) -> List<(Text, Invitation)> {
+  db.invitations.all().under(@paper_id).map(row => (row.key().1, row.value()))
+}

@@ -1,12 +1,15 @@
 // Starting a paper, and reading the ones that the user works on.
 import server/backend { Tx, User }
 import server/private_rows { Private }
+import ../share/exam { Exam }
 import ../share/plan { Heading, Plan }
 import ./access
 import ./account
 import ./state { Lecturer, Paper, State }
 
 pub data ListedPaper { key id: Text, heading: Heading, leader: Text, is_leader: Bool }
+
+pub data OpenPaper { id: Text, exam: Exam, leader: Text, is_leader: Bool }
 
 export query list(user: User, db: State) -> List<ListedPaper> {
   access.paper_ids(db, user).map(id => {
@@ -18,6 +21,16 @@ export query list(user: User, db: State) -> List<ListedPaper> {
       is_leader: viewer.is_leader(db),
     }
   })
+}
+
+export query get(user: User, db: State, id: Text) -> OpenPaper {
+  viewer = access.viewer(db, user, id)
+  OpenPaper {
+    id,
+    exam: Exam { plan: viewer.plan(db), questions: [] },
+    leader: account.name_of(db, viewer.paper(db).leader_id),
+    is_leader: viewer.is_leader(db),
+  }
 }
 
 // Returns the new paper's id.

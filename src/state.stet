@@ -24,6 +24,14 @@ pub LecturerIndexes is store.Indexes<(Text, Text), Lecturer> {
   fn add_keys(edit self, key: (Text, Text), _lecturer: Lecturer) { @person.add(key.1) }
 }
 
+pub data Invitation { sent_at: Moment }
+
+pub data InvitationIndexes { invitee: store.Index<Text> }
+
+pub InvitationIndexes is store.Indexes<(Text, Text), Invitation> {
+  fn add_keys(edit self, key: (Text, Text), _invitation: Invitation) { @invitee.add(key.1) }
+}
+
 // All that's written in a paper is `Private`, and its owner is the paper's id.
 pub type State {
   pub names: store.Table<Text, UserName> = store.Table(),       // by user
@@ -32,6 +40,10 @@ pub type State {
 
   // By paper and user.
   pub lecturers: store.Table<(Text, Text), Lecturer, store.InMemory, LecturerIndexes> =
+    store.Table(),
+
+  // By paper and email address.
+  pub invitations: store.Table<(Text, Text), Invitation, store.InMemory, InvitationIndexes> =
     store.Table(),
 }
 
@@ -59,7 +71,7 @@ pub State is saved_state.Stored {
   // has `stet prove` show that no mutation can break that rule.
   fn rules(before: State, after: State, edit tx: saved_state.Tx) {
     // A new table won't compile until it's listed here, as a reminder to give it a rule.
-    State { names: _, papers: _, plans: _, lecturers: _ } = after
+    State { names: _, papers: _, plans: _, lecturers: _, invitations: _ } = after
 
     only_own_name = after.names.all_changes(before.names, (id, _, _) => id == tx.user_id)
     tx.guard_rule(
@@ -73,11 +85,24 @@ pub State is saved_state.Stored {
     )
     proved require kept_leader
 
+    kept_team = tx.keeps_rule(
+      "the leader says who is on the team",
+      leader_picks_team(before, after, tx.user_id),
+    )
+    proved require kept_team
+
     kept_plan = tx.keeps_rule(
       "only the leader changes a paper's plan",
       only_leader_plans(before, after, tx.user_id),
     )
     proved require kept_plan
+  }
+
+  // These are proved too, and a release tests them on the rows that it starts with.
+  fn invariants(before: State, after: State, edit checks: saved_state.Checks) {
+    kept_on_team =
+      checks.keeps_rule("a paper's leader is on its team", leader_is_on_team(before, after))
+    proved require kept_on_team
   }
 }
 

@@ -52,6 +52,29 @@ test "only its leader can hand over or delete a paper" {
   expect broken_rule("bo", db => db.papers.put("new", Paper { leader_id: "ann" })) == rule
 }
 
+test "the leader says who is on the team" {
+  rule = "the leader says who is on the team"
+  (address, invitation) = ("cy@example.com", Invitation { sent_at: Moment.epoch() })
+  expect broken_rule("ann", db => db.invitations.put(("p", address), invitation)) == ""
+  expect broken_rule("bo", db => db.invitations.put(("p", address), invitation)) == rule
+
+  var invited = sample_state()
+  invited.invitations.put(("p", address), invitation)
+  cy = Lecturer { email: address }
+  expect broken_rule("cy", before: invited, db => db.lecturers.put(("p", "cy"), cy)) == ""
+  expect broken_rule("bo", before: invited, db => db.lecturers.put(("p", "cy"), cy)) == rule
+  expect broken_rule("cy", db => db.lecturers.put(("p", "cy"), cy)) == rule
+
+  expect broken_rule(each("ann", "bo"), db => db.lecturers.remove(("p", "bo"))) == ""
+  expect broken_rule("cy", db => db.lecturers.remove(("p", "bo"))) == rule
+}
+
+test "a paper's leader is on its team" {
+  rule = "a paper's leader is on its team"
+  expect broken_rule("ann", db => db.lecturers.remove(("p", "ann"))) == rule
+  expect broken_rule("ann", db => db.papers.put("p", Paper { leader_id: "cy" })) == rule
+}
+
 test "only the leader changes a paper's plan" {
   expect broken_rule("ann", db => change_plan(edit db, it => { it.heading.sitting = "June" })) == ""
   expect broken_rule("bo", db => change_plan(edit db, it => { it.heading.sitting = "June" }))

@@ -2,10 +2,12 @@
 import icons { Icon }
 import widgets/dialog
 import ../../src/papers { ListedPaper }
+import ../../src/team { Offer }
 import ./layout { Field, Shell }
 
 view PapersScreen() at "/" in Shell {
   live mine = await Server.papers.list()
+  live offers = await Server.team.offers()
   var is_starting = false
 
   <title>"Your papers"</title>
@@ -19,6 +21,7 @@ view PapersScreen() at "/" in Shell {
       "New paper"
     </button>
   </header>
+  for offer in @offers { <OfferCard offer={offer}/> }
   if @mine.is_empty() {
     <div class="empty">
       <Icon name={icons.files}/>
@@ -32,10 +35,31 @@ view PapersScreen() at "/" in Shell {
   if @is_starting { <NewPaperDialog on.close={@is_starting = false}/> }
 }
 
+view OfferCard(offer: Offer) {
+  <div class="card row offer">
+    <Icon name={icons.mail_open}/>
+    <p>
+      "{offer.leader} has invited you to write for "
+      <strong>{offer.course}</strong>
+      ", {offer.sitting}."
+    </p>
+    <button
+      class="ghost"
+      aria-label="Decline {offer.course}"
+      on.click={await Server.team.decline(offer.paper_id)}
+    >
+      "Decline"
+    </button>
+    <button aria-label="Accept {offer.course}" on.click={await Server.team.accept(offer.paper_id)}>
+      "Accept"
+    </button>
+  </div>
+}
+
 view PaperCard(paper: ListedPaper) {
   <li class="card paper-card">
     <hgroup>
-      <h2>{paper.heading.course}</h2>
+      <h2><a href="/papers/{paper.id}/team">{paper.heading.course}</a></h2>
       <p>{paper.heading.sitting}</p>
     </hgroup>
     <small class="muted">"Led by {if paper.is_leader { "you" } else { paper.leader }}"</small>

@@ -1,0 +1,35 @@
+// The frame around the screens of one paper.
+import icons { Icon }
+import router
+import ../../src/account
+import ../../src/papers
+import ./layout { AccountMenu, Brand, Layout }
+
+pub view PaperLayout(id: Text, children: view()) at "/papers/{id}" in Layout {
+  live name = await Server.account.my_name()
+  live paper = await Server.papers.get(id)
+  live heading = @paper.exam.plan.heading
+
+  task live { await Server.follow_changes() }
+
+  <div class="shell side">
+    <header>
+      <Brand/>
+      <p class="paper-name">
+        <strong>{@heading.course}</strong>
+        <small class="muted">{@heading.sitting}</small>
+      </p>
+      <nav aria-label="This paper">
+        <a href="/papers/{id}/team" aria-current={current("team")}>
+          <Icon name={icons.users}/>"Team"
+        </a>
+      </nav>
+      <AccountMenu name={@name}/>
+    </header>
+    <main class="flow">children()</main>
+  </div>
+}
+
+fn current(screen: Str) -> Literal? {
+  if (router.segments().get(2) else "") == screen { "page" } else { none }
+}

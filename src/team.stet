@@ -1,0 +1,108 @@
+// Who works on a paper. The leader invites an email address, and whoever has confirmed that address
+// can accept. So a colleague needn't have joined yet, and inviting can't show who has an account.
+import calls
+import email { Email }
+import server/backend { Tx, User }
+import ../share/plan { Heading }
+import ./access
+import ./account
+import ./state { database, Invitation, Lecturer, Paper, State }
+
+pub data Colleague { key id: Text, name: Text, email: Text, is_leader: Bool }
+
+pub data Invitee { key email: Text, invited_at: Moment }
+pub data Team { colleagues: List<Colleague>, invitees: List<Invitee> }
+
+// An invitation, as the person who is invited sees it.
+pub data Offer { key paper_id: Text, course: Text, sitting: Text, leader: Text }
+
+export query get(user: User, db: State, paper_id: Text) -> Team {
+  viewer = access.viewer(db, user, paper_id)
+  colleagues = viewer.lecturers(db).map(((id, lecturer)) => Colleague {
+    id,
+    name: account.name_of(db, id),
+    email: lecturer.email,
+    is_leader: db.is_leader(paper_id, id),
+  })
+
+  Team {
+    colleagues: colleagues.sorted_by(it => (not it.is_leader, it.name.lower_ascii())),
+    invitees: viewer.invitations(db)
+      .map(((address, invitation)) => Invitee { email: address, invited_at: invitation.sent_at }),
+  }
+}
+
+// A query that's given the State can't read the accounts, so this fetches both itself.
+export query offers(user: User) -> List<Offer> {
+  (db, address) = (database.state(), account.email_of(database.members(), user.id))
+  db.invitations.all_with_key(it => it.invitee, address).keys().map(((paper_id, _)) => {
+    Heading { course, sitting, .. } = access.heading_for_invitee(db, address, paper_id)
+    paper = db.papers.get(paper_id) else fail calls.not_found()
+    Offer { paper_id, course, sitting, leader: account.name_of(db, paper.leader_id) }
+  })
+}
+
+export mutation invite(user: User, edit db: State, edit tx: Tx, paper_id: Text, address: Email) {
+  leader = access.leader(db, user, paper_id)
+  if leader.lecturers(db).any(((_, lecturer)) => lecturer.email == "{address}") {
+    fail calls.invalid("They're on the team already.", field: "address")
+  }
+
+  db.invitations.put((paper_id, "{address}"), Invitation { sent_at: tx.now })
+}
+
+export mutation withdraw(user: User, edit db: State, paper_id: Text, address: Text) {
+  leader = access.leader(db, user, paper_id)
+  if leader.lecturers(db).any(((_, lecturer)) => lecturer.email == address) {
+    fail calls.invalid("They've accepted already. You can remove them from the team.")
+  }
+
+  db.invitations.remove((paper_id, address))
+}
+
+export mutation accept(user: User, edit db: State, edit tx: Tx, paper_id: Text) {
+  if db.lecturers.has((paper_id, user.id)) { return }
+  address = account.email_of(tx.members, user.id)
+  if not db.invitations.has((paper_id, address)) {
+    fail calls.not_found("That invitation has been withdrawn.")
+  }
+
+  db.invitations.remove((paper_id, address))
+  db.lecturers.insert((paper_id, user.id), Lecturer { email: address })
+}
+
+export mutation decline(user: User, edit db: State, edit tx: Tx, paper_id: Text) {
+  db.invitations.remove((paper_id, account.email_of(tx.members, user.id)))
+}
+
+export mutation leave(user: User, edit db: State, paper_id: Text) {
+  _ = access.viewer(db, user, paper_id)
+  take_off_team(edit db, paper_id, user.id)
+}
+
+export mutation remove(user: User, edit db: State, paper_id: Text, person_id: Text) {
+  _ = access.leader(db, user, paper_id)
+  take_off_team(edit db, paper_id, person_id)
+}
+
+export mutation hand_over(user: User, edit db: State, paper_id: Text, person_id: Text) {
+  leader = access.leader(db, user, paper_id)
+  check_on_team(db, paper_id, person_id)
+  if db.is_leader(paper_id, person_id) { return }
+  db.papers.put(paper_id, Paper { ..leader.paper(db), leader_id: person_id })
+}
+
+fn take_off_team(edit db: State, paper_id: Str, person_id: Str) {
+  check_on_team(db, paper_id, person_id)
+  if db.is_leader(paper_id, person_id) {
+    fail calls.invalid("Hand the paper over to a colleague before you leave it.")
+  }
+
+  db.lecturers.remove((paper_id, person_id))
+}
+
+fn check_on_team(db: State, paper_id: Str, person_id: Str) {
+  if not db.lecturers.has((paper_id, person_id)) {
+    fail calls.not_found("They're no longer on the team.")
+  }
+}

@@ -1,0 +1,105 @@
+import test_tabs { css }
+import server/scenarios { TestClient, becomes_true }
+import ./account { joined }
+import ./main { play }
+import ./papers { new_paper }
+
+with scenarios
+
+pub fn address_of(name: Str) -> Email { Email.read("{name}@example.com") else never }
+
+// Has someone join the site and accept the leader's invitation.
+pub fn new_lecturer(leader: TestClient, paper: Str, name: Str) -> TestClient {
+  lecturer = joined(name)
+  leader.send(Server.team.invite(paper, address_of(name)))
+  lecturer.send(Server.team.accept(paper))
+  lecturer
+}
+
+pub fn colleague_id(client: TestClient, paper: Str, name: Str) -> Text {
+  (client.send(Server.team.get(paper)).colleagues.first_where(it => it.name == name) else never).id
+}
+
+test "a colleague is invited before they have an account, and accepts" with test_tabs {
+  play(() => {
+    ann = joined("ann")
+    office = ann.open_tab("/papers/{new_paper(ann)}/team")
+    office.type("Their email", "Bo@Example.com")
+    office.click("Invite")
+    expect office.texts(css(".invitees strong")) == ["bo@example.com"]
+
+    home = joined("bo").open_tab("/")
+    expect home.has_text(css(".offer"), "ann has invited you to write for Physics, May 2027.")
+    home.click("Accept Physics")
+    expect becomes_true(15s, () => office.texts(css(".colleagues strong")) == ["ann", "bo"])
+    expect office.count(css(".invitees strong")) == 0
+  })
+}
+
+test "an invitation works once, for its address alone, until it's declined or withdrawn" {
+  play(() => {
+    (ann, bo, cy) = (joined("ann"), joined("bo"), joined("cy"))
+    paper = new_paper(ann)
+    ann.send(Server.team.invite(paper, address_of("bo")))
+    expect cy.send(Server.team.offers()).is_empty()
+    expect cy.send(Server.team.accept(paper)) fails e and e.kind is :not_found
+    expect bo.send(Server.papers.get(paper)) fails e and e.kind is :not_found
+
+    match each("declined", "withdrawn", "used") {
+      "declined" => bo.send(Server.team.decline(paper))
+      "withdrawn" => ann.send(Server.team.withdraw(paper, "bo@example.com"))
+      else => {
+        bo.send(Server.team.accept(paper))
+        expect ann.send(Server.team.withdraw(paper, "bo@example.com")) fails e
+          and e.message.contains("accepted already")
+        bo.send(Server.team.leave(paper))
+      }
+    }
+
+    expect bo.send(Server.team.accept(paper)) fails e
+      and e.message == "That invitation has been withdrawn."
+  })
+}
+
+test "only the leader manages the team, and can leave only after handing over" {
+  play(() => {
+    ann = joined("ann")
+    paper = new_paper(ann)
+    bo = new_lecturer(ann, paper, "bo")
+    (ann_id, bo_id) = (colleague_id(ann, paper, "ann"), colleague_id(ann, paper, "bo"))
+    for call in [
+      Server.team.invite(paper, address_of("cy")),
+      Server.team.withdraw(paper, "cy@example.com"),
+      Server.team.remove(paper, ann_id),
+      Server.team.hand_over(paper, bo_id),
+    ] {
+      expect bo.send(call) fails e and e.message == "Only the paper's leader can do that."
+    }
+
+    expect ann.send(Server.team.invite(paper, address_of("bo"))) fails e
+      and e.message == "They're on the team already."
+    expect ann.send(Server.team.leave(paper)) fails e
+      and e.message.starts_with("Hand the paper over")
+    ann.send(Server.team.hand_over(paper, bo_id))
+    ann.send(Server.team.leave(paper))
+    expect bo.send(Server.team.hand_over(paper, ann_id)) fails e
+      and e.message == "They're no longer on the team."
+  })
+}
+
+test "a lecturer who is removed loses the paper that's open on their screen" with test_tabs {
+  play(() => {
+    ann = joined("ann")
+    paper = new_paper(ann)
+    theirs = new_lecturer(ann, paper, "bo").open_tab("/papers/{paper}/team")
+    expect theirs.is_visible("Leave this paper") and not theirs.is_visible("Invite")
+    office = ann.open_tab("/papers/{paper}/team")
+    office.click("Remove bo")
+    office.click("Remove")
+    expect becomes_true(
+      15s,
+      () => theirs.is_visible("That paper doesn't exist, or you aren't on its team."),
+    )
+    expect not theirs.has_text(css("body"), "Physics")
+  })
+}
