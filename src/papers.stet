@@ -5,6 +5,7 @@ import ../share/exam { Exam }
 import ../share/plan { Heading, Plan }
 import ./access
 import ./account
+import ./history
 import ./state { Lecturer, Paper, State }
 
 pub data ListedPaper { key id: Text, heading: Heading, leader: Text, is_leader: Bool }
@@ -39,5 +40,6 @@ export mutation start(user: User, edit db: State, edit tx: Tx, heading: Heading)
   db.papers.insert(id, Paper { leader_id: user.id })
   db.plans.insert(id, Private(id, Plan { heading }))
   db.lecturers.insert((id, user.id), Lecturer { email: account.email_of(tx.members, user.id) })
+  history.record(edit db, edit tx, id, "started the paper")
   id
 }

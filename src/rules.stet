@@ -38,3 +38,10 @@ fn only_leader_plans(before: State, after: State, user_id: Str) -> Bool {
     before.is_leader(id, user_id) or after.is_leader(id, user_id)
   })
 }
+
+fn history_stays(before: State, after: State) -> Bool {
+  after.events.all_changes(
+    before.events,
+    (key, was, _) => was is none or not after.papers.has(key.0),
+  )
+}

@@ -32,11 +32,16 @@ pub InvitationIndexes is store.Indexes<(Text, Text), Invitation> {
   fn add_keys(edit self, key: (Text, Text), _invitation: Invitation) { @invitee.add(key.1) }
 }
 
+pub data Event { person_id: Text, at: Moment, summary: Text }
+
 // All that's written in a paper is `Private`, and its owner is the paper's id.
 pub type State {
   pub names: store.Table<Text, UserName> = store.Table(),       // by user
   pub papers: store.Table<Text, Paper> = store.Table(),         // by id
   pub plans: store.Table<Text, Private<Plan>> = store.Table(),  // by paper
+
+  // By paper and id.
+  pub events: store.Table<(Text, Text), Private<Event>> = store.Table(),
 
   // By paper and user.
   pub lecturers: store.Table<(Text, Text), Lecturer, store.InMemory, LecturerIndexes> =
@@ -71,7 +76,7 @@ pub State is saved_state.Stored {
   // has `stet prove` show that no mutation can break that rule.
   fn rules(before: State, after: State, edit tx: saved_state.Tx) {
     // A new table won't compile until it's listed here, as a reminder to give it a rule.
-    State { names: _, papers: _, plans: _, lecturers: _, invitations: _ } = after
+    State { names: _, papers: _, plans: _, events: _, lecturers: _, invitations: _ } = after
 
     only_own_name = after.names.all_changes(before.names, (id, _, _) => id == tx.user_id)
     tx.guard_rule(
@@ -96,6 +101,10 @@ pub State is saved_state.Stored {
       only_leader_plans(before, after, tx.user_id),
     )
     proved require kept_plan
+
+    kept_history =
+      tx.keeps_rule("a paper's history is never rewritten", history_stays(before, after))
+    proved require kept_history
   }
 
   // These are proved too, and a release tests them on the rows that it starts with.

@@ -80,3 +80,15 @@ test "only the leader changes a paper's plan" {
   expect broken_rule("bo", db => change_plan(edit db, it => { it.heading.sitting = "June" }))
     == "only the leader changes a paper's plan"
 }
+
+test "a paper's history is never rewritten" {
+  rule = "a paper's history is never rewritten"
+  event = Event { person_id: "ann", at: Moment.epoch(), summary: "started the paper" }
+  var before = sample_state()
+  before.events.put(("p", "1"), Private("p", event))
+  forged = Private("p", Event { ..event, person_id: "bo" })
+  expect broken_rule("ann", before: before, db => db.events.put(("p", "2"), Private("p", event)))
+    == ""
+  expect broken_rule("ann", before: before, db => db.events.put(("p", "1"), forged)) == rule
+  expect broken_rule("ann", before: before, db => db.events.remove(("p", "1"))) == rule
+}

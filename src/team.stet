@@ -6,6 +6,7 @@ import server/backend { Tx, User }
 import ../share/plan { Heading }
 import ./access
 import ./account
+import ./history
 import ./state { database, Invitation, Lecturer, Paper, State }
 
 pub data Colleague { key id: Text, name: Text, email: Text, is_leader: Bool }
@@ -49,15 +50,18 @@ export mutation invite(user: User, edit db: State, edit tx: Tx, paper_id: Text, 
   }
 
   db.invitations.put((paper_id, "{address}"), Invitation { sent_at: tx.now })
+  history.record(edit db, edit tx, paper_id, "invited {address}")
 }
 
-export mutation withdraw(user: User, edit db: State, paper_id: Text, address: Text) {
+export mutation withdraw(user: User, edit db: State, edit tx: Tx, paper_id: Text, address: Text) {
   leader = access.leader(db, user, paper_id)
   if leader.lecturers(db).any(((_, lecturer)) => lecturer.email == address) {
     fail calls.invalid("They've accepted already. You can remove them from the team.")
   }
 
+  if not db.invitations.has((paper_id, address)) { return }
   db.invitations.remove((paper_id, address))
+  history.record(edit db, edit tx, paper_id, "withdrew the invitation to {address}")
 }
 
 export mutation accept(user: User, edit db: State, edit tx: Tx, paper_id: Text) {
@@ -69,27 +73,42 @@ export mutation accept(user: User, edit db: State, edit tx: Tx, paper_id: Text) 
 
   db.invitations.remove((paper_id, address))
   db.lecturers.insert((paper_id, user.id), Lecturer { email: address })
+  history.record(edit db, edit tx, paper_id, "joined the team")
 }
 
 export mutation decline(user: User, edit db: State, edit tx: Tx, paper_id: Text) {
   db.invitations.remove((paper_id, account.email_of(tx.members, user.id)))
 }
 
-export mutation leave(user: User, edit db: State, paper_id: Text) {
+export mutation leave(user: User, edit db: State, edit tx: Tx, paper_id: Text) {
   _ = access.viewer(db, user, paper_id)
   take_off_team(edit db, paper_id, user.id)
+  history.record(edit db, edit tx, paper_id, "left the team")
 }
 
-export mutation remove(user: User, edit db: State, paper_id: Text, person_id: Text) {
+export mutation remove(user: User, edit db: State, edit tx: Tx, paper_id: Text, person_id: Text) {
   _ = access.leader(db, user, paper_id)
   take_off_team(edit db, paper_id, person_id)
+  history.record(
+    edit db,
+    edit tx,
+    paper_id,
+    "removed {account.name_of(db, person_id)} from the team",
+  )
 }
 
-export mutation hand_over(user: User, edit db: State, paper_id: Text, person_id: Text) {
+export mutation hand_over(
+  user: User,
+  edit db: State,
+  edit tx: Tx,
+  paper_id: Text,
+  person_id: Text,
+) {
   leader = access.leader(db, user, paper_id)
   check_on_team(db, paper_id, person_id)
   if db.is_leader(paper_id, person_id) { return }
   db.papers.put(paper_id, Paper { ..leader.paper(db), leader_id: person_id })
+  history.record(edit db, edit tx, paper_id, "made {account.name_of(db, person_id)} the leader")
 }
 
 fn take_off_team(edit db: State, paper_id: Str, person_id: Str) {

@@ -2,8 +2,9 @@
 // import that file here.
 import calls { CallError }
 import site
-import ./layout { Layout }
 import ./account_screen
+import ./history_screen
+import ./layout { Layout }
 import ./papers_screen
 import ./people_screen
 import ./reset_screens

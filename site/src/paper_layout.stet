@@ -23,6 +23,9 @@ pub view PaperLayout(id: Text, children: view()) at "/papers/{id}" in Layout {
         <a href="/papers/{id}/team" aria-current={current("team")}>
           <Icon name={icons.users}/>"Team"
         </a>
+        <a href="/papers/{id}/history" aria-current={current("history")}>
+          <Icon name={icons.history}/>"History"
+        </a>
       </nav>
       <AccountMenu name={@name}/>
     </header>
