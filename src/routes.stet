@@ -9,6 +9,7 @@ import ./people
 import ./reset
 import ./state { database }
 import ./team
+import ./topics
 
 pub fn config() -> http.Config {
   http.Config {
@@ -24,6 +25,7 @@ pub fn add(edit router: backend.Router) {
   people.add_routes(edit router)
   reset.add_routes(edit router)
   team.add_routes(edit router)
+  topics.add_routes(edit router)
   backend.add_sign_out(edit router, database)
   router.background(() => account_mail.send_codes(database))
   router.background(() => account_mail.send_links(database))

@@ -3,6 +3,7 @@
 import calls { CallError }
 import site
 import ./account_screen
+import ./coverage_screen
 import ./history_screen
 import ./layout { Layout }
 import ./papers_screen

@@ -3,6 +3,7 @@ import avatar { Avatar }
 import icons { Icon }
 import widgets/dialog
 import widgets/menus
+import widgets/tooltips
 import ../../src/account
 import ./sign_in { SignInAgain }
 
@@ -14,6 +15,7 @@ pub view Layout(children: view()) {
   // An invisible screen keeps its typing and its scroll position.
   <div class.signed-out={Server.session_ended}>children()</div>
   <dialog.ConfirmDialog/>
+  <tooltips.Tooltips/>
 
   // The last title wins, and the screen's may be private.
   if Server.session_ended { <title>"Sign in again"</title> }
@@ -58,3 +60,9 @@ pub view AccountMenu(name: Str) {
 // An input and its label. If what's typed is refused, Stet puts the reason after the label, inside
 // the div.
 pub view Field(label: Str, ...input) {<div><label>{label} <input .../></label></div>}
+
+pub view IconButton(icon: icons.Drawing, label: Str, ...button) {
+  <button type="button" class="ghost icon small" aria-label={label} data-tip={label} ...>
+    <Icon name={icon}/>
+  </button>
+}

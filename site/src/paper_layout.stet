@@ -20,6 +20,9 @@ pub view PaperLayout(id: Text, children: view()) at "/papers/{id}" in Layout {
         <small class="muted">{@heading.sitting}</small>
       </p>
       <nav aria-label="This paper">
+        <a href="/papers/{id}" aria-current={current("")}>
+          <Icon name={icons.chart_gantt}/>"Coverage"
+        </a>
         <a href="/papers/{id}/team" aria-current={current("team")}>
           <Icon name={icons.users}/>"Team"
         </a>

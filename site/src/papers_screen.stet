@@ -1,5 +1,6 @@
 // The first screen, which lists the papers that someone works on.
 import icons { Icon }
+import router
 import widgets/dialog
 import ../../src/papers { ListedPaper }
 import ../../src/team { Offer }
@@ -59,7 +60,7 @@ view OfferCard(offer: Offer) {
 view PaperCard(paper: ListedPaper) {
   <li class="card paper-card">
     <hgroup>
-      <h2><a href="/papers/{paper.id}/team">{paper.heading.course}</a></h2>
+      <h2><a href="/papers/{paper.id}">{paper.heading.course}</a></h2>
       <p>{paper.heading.sitting}</p>
     </hgroup>
     <small class="muted">"Led by {if paper.is_leader { "you" } else { paper.leader }}"</small>
@@ -70,8 +71,8 @@ view NewPaperDialog(on.close) {
   <dialog.Dialog aria-label="Start a paper" on.close={on.close()}>
     <form
       on.submit={
-        _ = await Server.papers.start(form)
-        on.close()
+        id = await Server.papers.start(form)
+        router.push("/papers/{id}")
       }
     >
       <h2>"Start a paper"</h2>

@@ -1,0 +1,78 @@
+// A paper's topics, and the minimum that its leader sets for each.
+import calls { Edit, Seen }
+import unicode
+import server/backend { Tx, User }
+import ../share/plan { max_topics, Plan, Target, Topic }
+import ./access
+import ./edits
+import ./state { State }
+
+export mutation add(
+  user: User,
+  edit db: State,
+  edit tx: Tx,
+  paper_id: Text,
+  target: Target,
+) -> Text {
+  var changed = access.leader(db, user, paper_id).plan(db)
+  if changed.topics.size >= max_topics {
+    fail calls.invalid("A paper can have up to {max_topics} topics.")
+  }
+
+  id = tx.new_id()
+  check_name_is_free(changed, id, target.name)
+  changed.topics.push(Topic { id, target })
+  summary = "added the topic {target.name}, with a minimum of {target.minimum}"
+  edits.save_plan(edit db, edit tx, paper_id, changed, summary)
+  id
+}
+
+export mutation update(
+  user: User,
+  edit db: State,
+  edit tx: Tx,
+  paper_id: Text,
+  id: Text,
+  change: Edit<Target>,
+) -> Target {
+  var changed = access.leader(db, user, paper_id).plan(db)
+  index = index_of(changed, id)
+  was = changed.topics[index].target
+  target = change.over(was)
+  if target == was { return was }
+
+  check_name_is_free(changed, id, target.name)
+  changed.topics[index].target = target
+  edits.save_plan(edit db, edit tx, paper_id, changed, describe_change(was, target))
+  target
+}
+
+export mutation remove(user: User, edit db: State, edit tx: Tx, paper_id: Text, seen: Seen<Topic>) {
+  leader = access.leader(db, user, paper_id)
+  var changed = leader.plan(db)
+  topic = changed.topics.remove(index_of(changed, seen.value.id))
+  seen.check_unchanged(topic)
+  edits.save_plan(edit db, edit tx, paper_id, changed, "removed the topic {topic.target.name}")
+}
+
+fn index_of(current: Plan, id: Str) -> Int {
+  current.topics.find_where(it => it.id == id)
+    else fail calls.not_found("That topic has been removed.")
+}
+
+fn check_name_is_free(current: Plan, id: Str, name: Str) {
+  key = unicode.name_key(name)
+  if current.topics.any(it => it.id != id and unicode.name_key(it.target.name) == key) {
+    fail calls.invalid("There's already a topic with that name.", field: "name")
+  }
+}
+
+fn describe_change(was: Target, now: Target) -> Text {
+  var changes = List<Text>()
+  if was.name != now.name { changes.push("renamed {was.name} to {now.name}") }
+  if was.minimum != now.minimum {
+    changes.push("changed the minimum for {now.name} from {was.minimum} to {now.minimum}")
+  }
+
+  changes.join(" and ")
+}
