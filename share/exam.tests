@@ -31,7 +31,7 @@ pub fn split(id: Str, heat: Int, waves: Int) -> Question {
     Share { topic_id: "heat", marks: heat },
     Share { topic_id: "waves", marks: waves },
   ]
-  Question { id, content: Content { title: id, shares } }
+  Question { id, author: "Ann", content: Content { title: id, shares } }
 }
 
 test "parts are lettered, and their questions are numbered through the paper in the leader's order" {

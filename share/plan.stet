@@ -33,6 +33,8 @@ pub data Plan { heading: Heading, topics: List<Topic> = [], sections: List<Secti
 // A plan is saved as it is, and the whole team sees all of it. No mutation accepts one.
 pub Plan is Json
 
+pub fn Plan.has_topic(self, id: Str) -> Bool { @topics.any(topic => topic.id == id) }
+
 pub fn Plan.has_placed(self, question_id: Str) -> Bool {
   @sections.any(section => section.question_ids.has(question_id))
 }

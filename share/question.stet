@@ -9,7 +9,8 @@ pub data Share { key topic_id: Text, marks: Marks }
 // A question has no total of its own, so its marks can't fail to add up.
 pub data Content { title: Name, wording: Wording = "", shares: List<Share> }
 
-pub data Question { key id: Text, content: Content }
+// `author` is their name.
+pub data Question { key id: Text, author: Text, content: Content }
 
 pub fn Content.marks(self) -> Int { @shares.sum(share => Int(share.marks)) }
 
@@ -17,4 +18,14 @@ pub fn Content.marks_on(self, topic_id: Str) -> Int {
   claim result == @shares.filter(share => share.topic_id == topic_id).sum(share => Int(share.marks))
 
   @shares.sum(share => if share.topic_id == topic_id { Int(share.marks) } else { 0 })
+}
+
+// The same content with exactly one share for each of these topics, in their order.
+pub fn Content.spread_over(self, topics: [Topic]) -> Content {
+  shares = topics.map(topic => {
+    @shares.first_where(share => share.topic_id == topic.id)
+      else Share { topic_id: topic.id, marks: 0 }
+  })
+
+  Content { ..self, shares }
 }

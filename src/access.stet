@@ -3,8 +3,9 @@
 import calls
 import server/backend { User }
 import server/private_rows { Private, Reader }
+import ../share/exam { Exam }
 import ../share/plan { Heading, Plan }
-import ./state { Invitation, Lecturer, Paper, State }
+import ./state { Invitation, Lecturer, Paper, SavedQuestion, State }
 
 // Someone who is on a paper's team. Only this module can make one, and nothing that's written in a
 // paper can be read without it.
@@ -56,6 +57,10 @@ pub fn Viewer.plan(self, db: State) -> Plan {
   @open(db.plans.get(@paper_id) else fail calls.not_found(no_such_paper))
 }
 
+pub fn Viewer.exam(self, db: State) -> Exam {
+  db.exam(@reader) else fail calls.not_found(no_such_paper)
+}
+
 pub fn Viewer.is_leader(self, db: State) -> Bool { db.is_leader(@paper_id, @id) }
 
 // Each has the person's id.
@@ -66,4 +71,49 @@ pub fn Viewer.lecturers(self, db: State) -> List<(Text, Lecturer)> {
 // Each has the address that was invited.
 pub fn Viewer.invitations(self, db: State) -> List<(Text, Invitation)> {
   db.invitations.all().under(@paper_id).map(row => (row.key().1, row.value()))
+}
+
+// ## Questions
+
+pub type QuestionAction = read | update | remove
+
+// Returns the question if the viewer may do `action` to it.
+pub fn Viewer.question(self, db: State, id: Str, action: QuestionAction) -> SavedQuestion {
+  saved =
+    db.questions.get((@paper_id, id)) else fail calls.not_found("That question has been removed.")
+  if @refusal(db, saved, action) is some(reason) { fail calls.forbidden(reason) }
+  saved
+}
+
+// Returns why the viewer may not do `action`, or none if they may. Queries ask this too, so that
+// the page offers only what the server would allow.
+pub fn Viewer.refusal(self, db: State, saved: SavedQuestion, action: QuestionAction) -> Literal? {
+  question_rules(
+    action,
+    is_author: saved.author_id == @id,
+    is_leader: @is_leader(db),
+    author_has_left: not db.lecturers.has((@paper_id, saved.author_id)),
+  )
+}
+
+table question_rules(
+  action: QuestionAction,
+  is_author: Bool,
+  is_leader: Bool,
+  author_has_left: Bool,
+) -> Literal? {
+  :read   | _    | _    | _    => none
+  _       | true | _    | _    => none
+  :update | _    | _    | _    => "Only its author can edit a question."
+  :remove | _    | true | true => none
+  :remove | _    | _    | _    => "Only its author can remove a question."
+}
+
+pub fn Viewer.own_question_ids(self, db: State) -> List<Text> {
+  var ids = List<Text>()
+  for row in db.questions.all().under(@paper_id) {
+    if row.value().author_id == @id { ids.push(row.key().1) }
+  }
+
+  ids
 }

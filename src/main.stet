@@ -17,8 +17,13 @@ import ./people
 import ./routes
 import ./state { database }
 
-// Only these can look inside what's saved of a paper, and each has a claim about whom it lets in.
-claim never uses private_rows.read_as except [access.viewer, access.heading_for_invitee]
+// Only these can look inside what's saved of a paper. Those in `access` each have a claim about
+// whom they let in.
+claim never uses private_rows.read_as except [
+  access.viewer,
+  access.heading_for_invitee,
+  state.State.invariants,
+]
 
 fn main() {
   system.private_file_modes()  // so that this machine's other users can't read what it saves

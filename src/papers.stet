@@ -10,7 +10,13 @@ import ./state { Lecturer, Paper, State }
 
 pub data ListedPaper { key id: Text, heading: Heading, leader: Text, is_leader: Bool }
 
-pub data OpenPaper { id: Text, exam: Exam, leader: Text, is_leader: Bool }
+pub data OpenPaper {
+  id: Text,
+  exam: Exam,
+  my_question_ids: List<Text>,
+  leader: Text,
+  is_leader: Bool,
+}
 
 export query list(user: User, db: State) -> List<ListedPaper> {
   access.paper_ids(db, user).map(id => {
@@ -28,7 +34,8 @@ export query get(user: User, db: State, id: Text) -> OpenPaper {
   viewer = access.viewer(db, user, id)
   OpenPaper {
     id,
-    exam: Exam { plan: viewer.plan(db), questions: [] },
+    exam: viewer.exam(db),
+    my_question_ids: viewer.own_question_ids(db),
     leader: account.name_of(db, viewer.paper(db).leader_id),
     is_leader: viewer.is_leader(db),
   }

@@ -6,6 +6,7 @@ import ./account_mail
 import ./history
 import ./papers
 import ./people
+import ./questions
 import ./reset
 import ./state { database }
 import ./team
@@ -23,6 +24,7 @@ pub fn add(edit router: backend.Router) {
   history.add_routes(edit router)
   papers.add_routes(edit router)
   people.add_routes(edit router)
+  questions.add_routes(edit router)
   reset.add_routes(edit router)
   team.add_routes(edit router)
   topics.add_routes(edit router)

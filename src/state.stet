@@ -3,10 +3,12 @@
 part rules
 
 import server/members
-import server/private_rows { Private }
+import server/private_rows { Private, Reader }
 import server/saved_state
 import server/store
+import ../share/exam { Exam }
 import ../share/plan { Plan }
+import ../share/question { Content, Question }
 import ./roles { Role }
 
 // A form shows the message that follows each `where`.
@@ -14,6 +16,8 @@ pub type UserName = Text
   where not it.is_blank() and it.char_count() <= 100, "Enter a name of up to 100 characters."
 
 pub data Paper { leader_id: Text }
+
+pub data SavedQuestion { author_id: Text, edited_at: Moment, content: Private<Content> }
 
 // Someone's place on a paper's team. The leader has one too.
 pub data Lecturer { email: Text }
@@ -41,6 +45,7 @@ pub type State {
   pub plans: store.Table<Text, Private<Plan>> = store.Table(),  // by paper
 
   // By paper and id.
+  pub questions: store.Table<(Text, Text), SavedQuestion> = store.Table(),
   pub events: store.Table<(Text, Text), Private<Event>> = store.Table(),
 
   // By paper and user.
@@ -76,7 +81,8 @@ pub State is saved_state.Stored {
   // has `stet prove` show that no mutation can break that rule.
   fn rules(before: State, after: State, edit tx: saved_state.Tx) {
     // A new table won't compile until it's listed here, as a reminder to give it a rule.
-    State { names: _, papers: _, plans: _, events: _, lecturers: _, invitations: _ } = after
+    State { names: _, papers: _, plans: _, questions: _, events: _, lecturers: _, invitations: _ } =
+      after
 
     only_own_name = after.names.all_changes(before.names, (id, _, _) => id == tx.user_id)
     tx.guard_rule(
@@ -102,16 +108,31 @@ pub State is saved_state.Stored {
     )
     proved require kept_plan
 
+    kept_authors = tx.keeps_rule(
+      "lecturers edit only their own questions",
+      only_authors_edit(before, after, tx.user_id),
+    )
+    proved require kept_authors
+
     kept_history =
       tx.keeps_rule("a paper's history is never rewritten", history_stays(before, after))
     proved require kept_history
   }
 
-  // These are proved too, and a release tests them on the rows that it starts with.
+  // These run after every change too, and a release tests them on the rows that it starts with.
   fn invariants(before: State, after: State, edit checks: saved_state.Checks) {
     kept_on_team =
       checks.keeps_rule("a paper's leader is on its team", leader_is_on_team(before, after))
     proved require kept_on_team
+
+    checks.guard_rule(
+      "every mark belongs to one of its paper's topics",
+      marks_have_topics(before, after),
+    )
+    checks.guard_rule(
+      "a section's questions exist, and none is on the paper twice",
+      sections_are_sound(before, after),
+    )
   }
 }
 
@@ -120,4 +141,15 @@ pub fn State.is_leader(self, paper_id: Str, user_id: Str) -> Bool {
   claim result == (@papers.get(paper_id) is some(paper) and paper.leader_id == user_id)
 
   @papers.get(paper_id)?.leader_id == user_id
+}
+
+// The paper that `reader` is for, with its questions in the order that they were written.
+pub fn State.exam(self, reader: Reader) -> Exam? {
+  stored = try @plans.get(reader.owner)
+  questions = @questions.all().under(reader.owner).to_list().filter_map(((key, saved)) => {
+    content = try saved.content.read(reader)
+    some(Question { id: key.1, author: @names.get(saved.author_id) else "", content })
+  })
+
+  Exam { plan: try stored.read(reader), questions }
 }

@@ -1,12 +1,15 @@
 // These tests break each rule on purpose. The mutations never do, so nothing else would notice if a
 // rule were weakened or removed.
-import ../share/plan { Heading }
+import ../share/plan { Heading, Rubric, Section, Target, Topic }
+import ../share/question { Share }
 
-// Ann leads the paper "p", and Bo is on its team.
+// Ann leads the paper "p", and Bo is on its team. He wrote the question "q", which gives 5 marks to
+// its one topic and is in its one section, and another that's "spare".
 fn sample_state() -> State {
   var db = State {}
   db.papers.insert("p", Paper { leader_id: "ann" })
   db.plans.insert("p", Private("p", sample_plan()))
+  for id in ["q", "spare"] { db.questions.insert(("p", id), question_by("bo")) }
   for id in ["ann", "bo"] {
     db.lecturers.insert(("p", id), Lecturer { email: "{id}@example.com" })
   }
@@ -15,7 +18,16 @@ fn sample_state() -> State {
 }
 
 fn sample_plan() -> Plan {
-  Plan { heading: Heading { course: "Physics", sitting: "May" } }
+  Plan {
+    heading: Heading { course: "Physics", sitting: "May" },
+    topics: [Topic { id: "heat", target: Target { name: "Heat", minimum: 5 } }],
+    sections: [Section { id: "A", rubric: Rubric { required: 1 }, question_ids: ["q"] }],
+  }
+}
+
+fn question_by(author_id: Str, topic_id: Str = "heat", marks: Int = 5) -> SavedQuestion {
+  content = Content { title: "Engines", shares: [Share { topic_id, marks }] }
+  SavedQuestion { author_id, edited_at: Moment.epoch(), content: Private("p", content) }
 }
 
 fn change_plan(edit db: State, change: fn(edit Plan)) {
@@ -91,4 +103,34 @@ test "a paper's history is never rewritten" {
     == ""
   expect broken_rule("ann", before: before, db => db.events.put(("p", "1"), forged)) == rule
   expect broken_rule("ann", before: before, db => db.events.remove(("p", "1"))) == rule
+}
+
+test "lecturers edit only their own questions" {
+  rule = "lecturers edit only their own questions"
+  edited = question_by("bo", marks: 9)
+  expect broken_rule("bo", db => db.questions.put(("p", "q"), edited)) == ""
+  expect broken_rule("ann", db => db.questions.put(("p", each("q", "new")), edited)) == rule
+  expect broken_rule("ann", db => db.questions.put(("p", "q"), question_by("ann"))) == rule
+  expect broken_rule("ann", db => db.questions.remove(("p", "spare"))) == rule
+  expect broken_rule("cy", db => db.questions.put(("p", "new"), question_by("cy"))) == rule
+
+  var bo_gone = sample_state()
+  bo_gone.lecturers.remove(("p", "bo"))
+  expect broken_rule("ann", before: bo_gone, db => db.questions.remove(("p", "spare"))) == ""
+  expect broken_rule(each("ann", "bo"), before: bo_gone, db => db.questions.put(("p", "q"), edited))
+    == rule
+}
+
+test "every mark belongs to one of its paper's topics" {
+  rule = "every mark belongs to one of its paper's topics"
+  expect broken_rule("bo", db => db.questions.put(("p", "q"), question_by("bo", "law"))) == rule
+  expect broken_rule("ann", db => change_plan(edit db, it => it.topics.clear())) == rule
+}
+
+test "a section's questions exist, and none is on the paper twice" {
+  rule = "a section's questions exist, and none is on the paper twice"
+  id = each("q", "unwritten")
+  expect broken_rule("ann", db => change_plan(edit db, it => it.sections[0].question_ids.push(id)))
+    == rule
+  expect broken_rule("bo", db => db.questions.remove(("p", "q"))) == rule
 }

@@ -52,6 +52,16 @@ export mutation remove(user: User, edit db: State, edit tx: Tx, paper_id: Text, 
   var changed = leader.plan(db)
   topic = changed.topics.remove(index_of(changed, seen.value.id))
   seen.check_unchanged(topic)
+
+  // Taking the marks away with it would be editing other people's questions.
+  uses_of_it = leader.exam(db).questions.count(it => it.content.marks_on(topic.id) > 0)
+  if uses_of_it > 0 {
+    counted = uses_of_it.with_noun("question", "questions")
+    fail calls.invalid(
+      "{topic.target.name} has marks in {counted}. Those have to go to other topics first."
+    )
+  }
+
   edits.save_plan(edit db, edit tx, paper_id, changed, "removed the topic {topic.target.name}")
 }
 

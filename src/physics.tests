@@ -1,0 +1,70 @@
+// The paper that most scenes begin from. Ann leads it, and Bo and Cy write for it. Each question
+// has its marks on Heat and on Waves, whose minimums are 9 and 14.
+//
+//   Ann: Warm-up (4, 6)
+//   Bo:  Engines (20, 0)  Organs (0, 20)
+//   Cy:  Sunlight (5, 15)  Ovens (12, 8)  Lasers (10, 10)
+import calls { Edit }
+import server/scenarios { TestClient }
+import ../share/question { Content, Question, Share }
+import ./account { joined }
+import ./papers { new_paper, OpenPaper }
+import ./questions
+import ./team { new_lecturer }
+import ./topics { new_topic }
+
+pub data Physics {
+  ann: TestClient,
+  bo: TestClient,
+  cy: TestClient,
+  id: Text,
+  heat: Text,
+  waves: Text,
+}
+
+// Every question starts out spare.
+pub fn written() -> Physics {
+  ann = joined("ann")
+  id = new_paper(ann)
+  paper = Physics {
+    bo: new_lecturer(ann, id, "bo"),
+    cy: new_lecturer(ann, id, "cy"),
+    heat: new_topic(ann, id, "Heat", 9),
+    waves: new_topic(ann, id, "Waves", 14),
+    ann,
+    id,
+  }
+
+  paper.write(paper.ann, "Warm-up", 4, 6)
+  paper.write(paper.bo, "Engines", 20, 0)
+  paper.write(paper.bo, "Organs", 0, 20)
+  paper.write(paper.cy, "Sunlight", 5, 15)
+  paper.write(paper.cy, "Ovens", 12, 8)
+  paper.write(paper.cy, "Lasers", 10, 10)
+  paper
+}
+
+pub fn Physics.content(self, title: Str, heat: Int, waves: Int) -> Content {
+  Content {
+    title,
+    shares: [Share { topic_id: @heat, marks: heat }, Share { topic_id: @waves, marks: waves }],
+  }
+}
+
+pub fn Physics.write(self, author: TestClient, title: Str, heat: Int, waves: Int) {
+  _ = author.send(Server.questions.add(@id, @content(title, heat, waves)))
+}
+
+pub fn Physics.now(self) -> OpenPaper { @ann.send(Server.papers.get(@id)) }
+
+pub fn Physics.question(self, title: Str) -> Question {
+  @now().exam.questions.first_where(it => it.content.title == title) else panic("no such question")
+}
+
+pub fn Physics.set_marks(self, editor: TestClient, title: Str, heat: Int, waves: Int) {
+  saved = @question(title)
+  was = @content(title, saved.content.marks_on(@heat), saved.content.marks_on(@waves))
+  _ = editor.send(
+    Server.questions.update(@id, saved.id, Edit.of(was, @content(title, heat, waves)))
+  )
+}
