@@ -38,3 +38,14 @@ pub fn Plan.has_topic(self, id: Str) -> Bool { @topics.any(topic => topic.id == 
 pub fn Plan.has_placed(self, question_id: Str) -> Bool {
   @sections.any(section => section.question_ids.has(question_id))
 }
+
+// Moves a question into a section, or makes it spare if that's none. It goes just ahead of the
+// question `before`, or last if the section doesn't have that one.
+pub fn Plan.place(edit self, question_id: Str, section_id: Text?, before: Text? = none) {
+  for edit section in @sections {
+    section.question_ids.retain(id => id != question_id)
+    if section.id != section_id { continue }
+    position = section.question_ids.find_where(id => id == before) else section.question_ids.size
+    section.question_ids.insert(position, question_id)
+  }
+}

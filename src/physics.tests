@@ -6,10 +6,12 @@
 //   Cy:  Sunlight (5, 15)  Ovens (12, 8)  Lasers (10, 10)
 import calls { Edit }
 import server/scenarios { TestClient }
+import ../share/plan { Rubric, Section }
 import ../share/question { Content, Question, Share }
 import ./account { joined }
 import ./papers { new_paper, OpenPaper }
 import ./questions
+import ./sections
 import ./team { new_lecturer }
 import ./topics { new_topic }
 
@@ -43,6 +45,24 @@ pub fn written() -> Physics {
   paper.write(paper.cy, "Lasers", 10, 10)
   paper
 }
+
+// Students answer Warm-up, and then two of Engines, Organs, Sunlight and Ovens. So they face from 9
+// to 36 marks on Heat and from 14 to 41 on Waves, which only just meets both minimums.
+pub fn arranged() -> Physics {
+  paper = written()
+  paper.add_section(1, ["Warm-up"])
+  paper.add_section(2, ["Engines", "Organs", "Sunlight", "Ovens"])
+  paper
+}
+
+fn Physics.add_section(self, required: Int, titles: [Str]) {
+  id = @ann.send(Server.sections.add(@id, Rubric { required }))
+  for title in titles {
+    @ann.send(Server.sections.place(@id, @question(title).id, id, none))
+  }
+}
+
+pub fn Physics.section(self, index: Int) -> Section { @now().exam.plan.sections[index] }
 
 pub fn Physics.content(self, title: Str, heat: Int, waves: Int) -> Content {
   Content {

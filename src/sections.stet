@@ -1,0 +1,113 @@
+// The sections into which the leader arranges a paper's questions.
+import calls { Edit, Seen }
+import server/backend { Tx, User }
+import ../share/exam { section_label }
+import ../share/plan { max_sections, Plan, Rubric, Section }
+import ./access
+import ./edits
+import ./state { State }
+
+export mutation add(
+  user: User,
+  edit db: State,
+  edit tx: Tx,
+  paper_id: Text,
+  rubric: Rubric,
+) -> Text {
+  var changed = access.leader(db, user, paper_id).plan(db)
+  if changed.sections.size >= max_sections {
+    fail calls.invalid("A paper can have up to {max_sections} sections.")
+  }
+
+  id = tx.new_id()
+  summary =
+    "added {section_label(changed.sections.size)}, in which students answer {rubric.required}"
+  changed.sections.push(Section { id, rubric })
+  edits.save_plan(edit db, edit tx, paper_id, changed, summary)
+  id
+}
+
+export mutation update(
+  user: User,
+  edit db: State,
+  edit tx: Tx,
+  paper_id: Text,
+  id: Text,
+  change: Edit<Rubric>,
+) -> Rubric {
+  var changed = access.leader(db, user, paper_id).plan(db)
+  index = index_of(changed, id)
+  was = changed.sections[index].rubric
+  rubric = change.over(was)
+  if rubric == was { return was }
+
+  changed.sections[index].rubric = rubric
+  summary = if rubric.required == was.required {
+    "retitled {section_label(index)}"
+  } else {
+    "changed the answers required in {section_label(index)} from {was.required} to {rubric.required}"
+  }
+
+  edits.save_plan(edit db, edit tx, paper_id, changed, summary)
+  rubric
+}
+
+// Its questions become spare.
+export mutation remove(
+  user: User,
+  edit db: State,
+  edit tx: Tx,
+  paper_id: Text,
+  seen: Seen<Section>,
+) {
+  var changed = access.leader(db, user, paper_id).plan(db)
+  index = index_of(changed, seen.value.id)
+  seen.check_unchanged(changed.sections.remove(index))
+  edits.save_plan(edit db, edit tx, paper_id, changed, "removed {section_label(index)}")
+}
+
+// This names both sections, so that a screen that's out of date can't move one further than was
+// meant.
+export mutation move_above(
+  user: User,
+  edit db: State,
+  edit tx: Tx,
+  paper_id: Text,
+  id: Text,
+  other_id: Text,
+) {
+  var changed = access.leader(db, user, paper_id).plan(db)
+  (from, to) = (index_of(changed, id), index_of(changed, other_id))
+  if from <= to { return }
+
+  moved = changed.sections.remove(from)
+  changed.sections.insert(to, moved)
+  summary = "moved {section_label(from)} up to be {section_label(to)}"
+  edits.save_plan(edit db, edit tx, paper_id, changed, summary)
+}
+
+// The arguments are those of `Plan.place`.
+export mutation place(
+  user: User,
+  edit db: State,
+  edit tx: Tx,
+  paper_id: Text,
+  question_id: Text,
+  section_id: Text?,
+  before: Text?,
+) {
+  leader = access.leader(db, user, paper_id)
+  title = leader.open(leader.question(db, question_id, :read).content).title
+  was = leader.plan(db)
+  destination = if section_id is some(id) { section_label(index_of(was, id)) } else { "the spares" }
+
+  var changed = copy was
+  changed.place(question_id, section_id, before)
+  if changed == was { return }
+  edits.save_plan(edit db, edit tx, paper_id, changed, "moved “{title}” to {destination}")
+}
+
+fn index_of(current: Plan, id: Str) -> Int {
+  current.sections.find_where(it => it.id == id)
+    else fail calls.not_found("That section has been removed.")
+}
