@@ -1,12 +1,14 @@
 // The fewest and the most marks that a student could face on a topic. The server decides on an
 // approval with these functions, and the page draws its figures with them.
-import ./exam { Part }
+import ./exam { Exam, Part }
 import ./picking
+import ./plan { Topic }
 
 // What a student is trying to do about a topic.
 pub type Aim = dodge | seek
 
 pub data Span { fewest: Int, most: Int }
+pub data Standing { topic: Topic, span: Span }
 
 // Has a Bool for each of the part's questions, which is true if the student answers it.
 pub fn best_picks(part: Part, topic_id: Str, aim: Aim) -> List<Bool> {
@@ -36,6 +38,14 @@ pub fn span(parts: [Part], topic_id: Str) -> Span {
     most: parts.sum(part => best_marks(part, topic_id, :seek)),
   }
 }
+
+pub fn standings(paper: Exam) -> List<Standing> {
+  parts = paper.parts()
+  paper.plan.topics.map(topic => Standing { topic, span: span(parts, topic.id) })
+}
+
+// How far the topic's fewest marks are below its minimum, or 0 if they aren't.
+pub fn Standing.shortfall(self) -> Int { max(0, @topic.target.minimum - @span.fewest) }
 
 // What the answers are worth in all. That varies if a section's questions differ in their marks.
 pub fn worth(parts: [Part]) -> Span {

@@ -8,6 +8,13 @@
   --font-heading: var(--font-serif);
 }
 
+/* A screen's main column, with a panel beside it if there's room. */
+.with-aside { display: grid; grid-template-columns: minmax(0, 1fr); gap: 1.5rem; align-items: start }
+@media (width >= 70rem) {
+  .with-aside { grid-template-columns: minmax(0, 1fr) 21rem }
+  .with-aside > .sticky { position: sticky; top: 1.5rem; max-height: calc(100dvh - 3rem); overflow-y: auto }
+}
+
 .short-form { max-width: 28rem }
 
 /* A one-line form, with a name, a number and a button. */

@@ -46,7 +46,7 @@ test "a lecturer isn't offered the topics' buttons, and the server refuses them"
     ann = joined("ann")
     paper = new_paper(ann)
     (bo, id) = (new_lecturer(ann, paper, "bo"), new_topic(ann, paper, "Heat", 10))
-    expect bo.open_tab("/papers/{paper}").count(css("main button")) == 0
+    expect bo.open_tab("/papers/{paper}").count(css("main button:not(.line)")) == 0
 
     target = Target { name: "Heat", minimum: 10 }
     lowered = Edit.of(target, Target { ..target, minimum: 0 })

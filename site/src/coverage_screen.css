@@ -1,0 +1,17 @@
+.chart { container-type: inline-size }
+.line { display: grid; grid-template-columns: 9.5rem 1fr 2.75rem 2.25rem 5.75rem; align-items: center; gap: .5rem; width: 100%; height: auto; padding: .625rem .75rem; border-radius: var(--radius); text-align: start; white-space: normal }
+button.line:hover { background: var(--muted) }
+button.line[aria-pressed=true] { background: var(--selected); color: inherit }
+.captions { padding-block: 0 .25rem; color: var(--muted-foreground); font-size: .75rem }
+.label { display: grid; font-weight: 500 }
+.label small { padding-inline-start: 1rem; font-weight: 400 }
+.bar { padding-inline-end: .5rem }
+.figure, .outcome { justify-self: end; font-variant-numeric: tabular-nums }
+.fewest, .most { font-size: 1.0625rem }
+
+/* With no room beside the name, each bar gets a line of its own. */
+@container (width < 32rem) {
+  .line { grid-template-columns: 1fr 2.75rem 2.25rem 5.75rem }
+  .bar { grid-area: 2 / 1 / auto / -1; padding: 0 }
+  .captions .bar { display: none }
+}

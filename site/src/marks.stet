@@ -1,0 +1,22 @@
+// Small drawings of topics and marks. A topic has the same color on every screen.
+import ../../share/plan { Topic }
+import ../../share/question { Content }
+
+pub fn marks_text(marks: Int) -> Text { marks.with_noun("mark", "marks") }
+
+// `index` is the topic's position in its plan.
+pub view TopicName(index: Int, name: Str) {
+  <span class="topic-name topic-{index % 8}">{name}</span>
+}
+
+// How a question's marks are divided, in words.
+pub view Shares(content: Content, topics: [Topic]) {
+  <span class="shares">
+    for index, topic in topics {
+      marks = content.marks_on(topic.id)
+      if marks > 0 {
+        <TopicName index={index} name="{topic.target.name} {marks}"/>
+      }
+    }
+  </span>
+}

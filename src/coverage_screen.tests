@@ -1,0 +1,56 @@
+// The figures here are worked out by hand in physics.tests.
+import test_tabs { BrowserTab, css }
+import server/scenarios { becomes_true }
+import ./main { play }
+import ./physics
+import ./topics { new_topic }
+
+with scenarios
+
+fn open_topic(tab: BrowserTab, name: Str) { tab.click(css(".chart .topic-name", text: name)) }
+
+test "each topic shows its fewest and most marks, and the choice that dodges it" with test_tabs {
+  play(() => {
+    paper = physics.arranged()
+    tab = paper.bo.open_tab("/papers/{paper.id}")
+    expect tab.texts(css(".fewest")) == ["9", "14"] and tab.texts(css(".most")) == ["36", "41"]
+    expect tab.texts(css(".verdict")) == ["Covered", "Covered"]
+
+    open_topic(tab, "Heat")
+    expect tab.texts(css(".picked a")) == ["1. Warm-up", "3. Organs", "4. Sunlight"]
+    expect tab.texts(css(".picked .number")) == ["4", "0", "5"]
+    open_topic(tab, "Waves")
+    tab.reload()
+    expect tab.texts(css(".picked a")) == ["1. Warm-up", "2. Engines", "5. Ovens"]
+    expect tab.texts(css(".dodge .number")) == ["6", "0", "20", "15", "8"]
+    expect tab.texts(css(".sum strong")) == ["14"]
+  })
+}
+
+test "a colleague's edit shows up by itself, and the worst topic is open" with test_tabs {
+  play(() => {
+    paper = physics.arranged()
+    tab = paper.ann.open_tab("/papers/{paper.id}")
+    paper.set_marks(paper.cy, "Ovens", 20, 0)
+    expect becomes_true(15s, () => tab.texts(css(".verdict")) == ["Covered", "8 short"])
+    expect tab.texts(css(".fewest")) == ["9", "6"] and tab.texts(css(".most")) == ["44", "41"]
+    expect tab.has_text(
+      css(".summary"),
+      "faces 6 marks on it, of a possible 41. That's 8 short of the minimum of 14.",
+    )
+  })
+}
+
+test "the bars are drawn to one scale, which has room for the largest minimum" with test_tabs {
+  play(() => {
+    paper = physics.arranged()
+    _ = (new_topic(paper.ann, paper.id, "Optics", 90), new_topic(paper.ann, paper.id, "Units", 0))
+    tab = paper.bo.open_tab("/papers/{paper.id}")
+    expect tab.texts(css(".verdict")) == ["Covered", "Covered", "90 short", "Not examined"]
+    styles = ["certain", "avoidable", "minimum"].map(piece => {
+      tab.attribute(css("button.line:nth-of-type(2) .{piece}"), "style") else ""
+    })
+
+    expect styles == ["width: 14%;", "width: 41%;", "left: 14%;"]
+  })
+}
