@@ -42,11 +42,18 @@ export query get(user: User, db: State, id: Text) -> OpenPaper {
 }
 
 // Returns the new paper's id.
-export mutation start(user: User, edit db: State, edit tx: Tx, heading: Heading) -> Text {
+export mutation start(_: User, edit db: State, edit tx: Tx, heading: Heading) -> Text {
+  create(edit db, edit tx, heading)
+}
+
+pub fn create(edit db: State, edit tx: Tx, heading: Heading) -> Text {
   id = tx.new_id()
-  db.papers.insert(id, Paper { leader_id: user.id })
+  db.papers.insert(id, Paper { leader_id: tx.user_id })
   db.plans.insert(id, Private(id, Plan { heading }))
-  db.lecturers.insert((id, user.id), Lecturer { email: account.email_of(tx.members, user.id) })
+  db.lecturers.insert((id, tx.user_id), Lecturer {
+    email: account.email_of(tx.members, tx.user_id),
+  })
+
   history.record(edit db, edit tx, id, "started the paper")
   id
 }

@@ -8,6 +8,7 @@ import ./papers
 import ./people
 import ./questions
 import ./reset
+import ./sample
 import ./sections
 import ./state { database }
 import ./team
@@ -27,6 +28,7 @@ pub fn add(edit router: backend.Router) {
   people.add_routes(edit router)
   questions.add_routes(edit router)
   reset.add_routes(edit router)
+  sample.add_routes(edit router)
   sections.add_routes(edit router)
   team.add_routes(edit router)
   topics.add_routes(edit router)

@@ -3,6 +3,7 @@ import icons { Icon }
 import router
 import widgets/dialog
 import ../../src/papers { ListedPaper }
+import ../../src/sample
 import ../../src/team { Offer }
 import ./layout { Field, Shell }
 
@@ -17,6 +18,15 @@ view PapersScreen() at "/" in Shell {
       <h1>"Your papers"</h1>
       <p>"See how much of each topic a student could avoid, before they do."</p>
     </hgroup>
+    <button
+      class="ghost"
+      on.click={
+        id = await Server.sample.load()
+        router.push("/papers/{id}")
+      }
+    >
+      "Try a sample"
+    </button>
     <button class="primary" on.click={@is_starting = true}>
       <Icon name={icons.plus}/>
       "New paper"

@@ -1,0 +1,15 @@
+import test_tabs { css }
+import server/scenarios
+import ./account { joined }
+import ./main { play }
+
+test "a newcomer can try the sample, on which two topics fall short" with scenarios, test_tabs {
+  play(() => {
+    tab = joined("ann").open_tab("/")
+    tab.click("Try a sample")
+    expect tab.texts(css(".fewest")) == ["12", "10", "8", "8", "8", "8", "0"]
+    expect tab.texts(css(".most")) == ["22", "30", "26", "20", "32", "22", "6"]
+    expect tab.texts(css(".verdict"))
+      == ["Covered", "2 short", "Covered", "Covered", "4 short", "Covered", "Skippable"]
+  })
+}
