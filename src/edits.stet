@@ -1,4 +1,5 @@
 // What every edit of a paper has to do.
+import calls
 import server/backend { Tx }
 import server/private_rows { Private }
 import ../share/plan { Plan }
@@ -10,6 +11,13 @@ pub fn save_plan(edit db: State, edit tx: Tx, paper_id: Str, take changed: Plan,
   record(edit db, edit tx, paper_id, summary)
 }
 
+// Clears the paper's approval, and adds the edit to its history.
 pub fn record(edit db: State, edit tx: Tx, paper_id: Str, summary: Str) {
-  history.record(edit db, edit tx, paper_id, summary)
+  paper = db.papers.get(paper_id) else fail calls.not_found()
+  was_approved = paper.status is :approved(_)
+  db.papers.put(
+    paper_id,
+    paper.revised(if was_approved { :cleared(tx.user_id, tx.now) } else { paper.status }),
+  )
+  history.record(edit db, edit tx, paper_id, summary, cleared_approval: was_approved)
 }

@@ -5,7 +5,7 @@ import ./access
 import ./account
 import ./state { Event, State }
 
-pub data Entry { key id: Text, person: Text, at: Moment, summary: Text }
+pub data Entry { key id: Text, person: Text, at: Moment, summary: Text, cleared_approval: Bool }
 
 // `next` is what to pass as `before` for the following page, if there is one.
 pub data HistoryPage { entries: List<Entry>, next: Text? }
@@ -23,6 +23,7 @@ export query list(user: User, db: State, paper_id: Text, before: Text?) -> Histo
       person: account.name_of(db, event.person_id),
       at: event.at,
       summary: event.summary,
+      cleared_approval: event.cleared_approval,
     })
   })
 
@@ -30,7 +31,13 @@ export query list(user: User, db: State, paper_id: Text, before: Text?) -> Histo
 }
 
 // `summary` is shown after the person's name, as in "started the paper".
-pub fn record(edit db: State, edit tx: Tx, paper_id: Str, summary: Str) {
-  event = Event { person_id: tx.user_id, at: tx.now, summary }
+pub fn record(
+  edit db: State,
+  edit tx: Tx,
+  paper_id: Str,
+  summary: Str,
+  cleared_approval: Bool = false,
+) {
+  event = Event { person_id: tx.user_id, at: tx.now, summary, cleared_approval }
   db.events.insert((paper_id, tx.new_id()), Private(paper_id, event))
 }

@@ -22,6 +22,7 @@ import ./state { database }
 claim never uses private_rows.read_as except [
   access.viewer,
   access.heading_for_invitee,
+  state.State.rules,
   state.State.invariants,
 ]
 

@@ -1,6 +1,7 @@
 // Starting a paper, and reading the ones that the user works on.
 import server/backend { Tx, User }
 import server/private_rows { Private }
+import ../share/coverage { Standing }
 import ../share/exam { Exam }
 import ../share/plan { Heading, Plan }
 import ./access
@@ -8,11 +9,24 @@ import ./account
 import ./history
 import ./state { Lecturer, Paper, State }
 
-pub data ListedPaper { key id: Text, heading: Heading, leader: Text, is_leader: Bool }
+// This is the saved status, with a name in place of an id.
+pub type Status = draft | approved(at: Moment) | cleared(person: Text, at: Moment)
+
+pub data ListedPaper {
+  key id: Text,
+  heading: Heading,
+  status: Status,
+  standings: List<Standing>,
+  question_count: Int,
+  leader: Text,
+  is_leader: Bool,
+}
 
 pub data OpenPaper {
   id: Text,
   exam: Exam,
+  status: Status,
+  revision: Int,
   my_question_ids: List<Text>,
   leader: Text,
   is_leader: Bool,
@@ -21,10 +35,14 @@ pub data OpenPaper {
 export query list(user: User, db: State) -> List<ListedPaper> {
   access.paper_ids(db, user).map(id => {
     viewer = access.viewer(db, user, id)
+    (paper, contents) = (viewer.paper(db), viewer.exam(db))
     ListedPaper {
       id,
-      heading: viewer.plan(db).heading,
-      leader: account.name_of(db, viewer.paper(db).leader_id),
+      heading: contents.plan.heading,
+      status: status_of(db, paper),
+      standings: coverage.standings(contents),
+      question_count: contents.questions.size,
+      leader: account.name_of(db, paper.leader_id),
       is_leader: viewer.is_leader(db),
     }
   })
@@ -32,12 +50,23 @@ export query list(user: User, db: State) -> List<ListedPaper> {
 
 export query get(user: User, db: State, id: Text) -> OpenPaper {
   viewer = access.viewer(db, user, id)
+  paper = viewer.paper(db)
   OpenPaper {
     id,
     exam: viewer.exam(db),
+    status: status_of(db, paper),
+    revision: paper.revision,
     my_question_ids: viewer.own_question_ids(db),
-    leader: account.name_of(db, viewer.paper(db).leader_id),
+    leader: account.name_of(db, paper.leader_id),
     is_leader: viewer.is_leader(db),
+  }
+}
+
+fn status_of(db: State, paper: Paper) -> Status {
+  match paper.status {
+    :draft => :draft
+    :approved(at) => :approved(at)
+    :cleared(person_id, at) => :cleared(account.name_of(db, person_id), at)
   }
 }
 

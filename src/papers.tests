@@ -2,6 +2,7 @@ import test_tabs { css, open_tab }
 import server/scenarios { TestClient, anonymous, kill }
 import ./account { join_by_form, joined }
 import ./main { play }
+import ./physics
 
 with scenarios
 
@@ -40,5 +41,15 @@ test "a paper is started once, even if that's sent again after the server is kil
     kill()
     scenarios.start([])
     expect new_paper(same_call) == first and ann.send(Server.papers.list()).size == 1
+  })
+}
+
+test "a paper's card says where it stands" with test_tabs {
+  play(() => {
+    paper = physics.approved()
+    paper.set_marks(paper.cy, "Sunlight", 0, 20)
+    tab = paper.bo.open_tab("/")
+    expect tab.texts(css(".paper-card .badge")) == ["Edited since approval", "1 topic short"]
+    expect tab.is_visible("Led by ann") and tab.is_visible("6 questions")
   })
 }

@@ -4,11 +4,12 @@
 //   Ann: Warm-up (4, 6)
 //   Bo:  Engines (20, 0)  Organs (0, 20)
 //   Cy:  Sunlight (5, 15)  Ovens (12, 8)  Lasers (10, 10)
-import calls { Edit }
+import calls { Edit, ExportCall, Seen }
 import server/scenarios { TestClient }
 import ../share/plan { Rubric, Section }
 import ../share/question { Content, Question, Share }
 import ./account { joined }
+import ./approval
 import ./papers { new_paper, OpenPaper }
 import ./questions
 import ./sections
@@ -53,6 +54,17 @@ pub fn arranged() -> Physics {
   paper.add_section(1, ["Warm-up"])
   paper.add_section(2, ["Engines", "Organs", "Sunlight", "Ovens"])
   paper
+}
+
+pub fn approved() -> Physics {
+  paper = arranged()
+  paper.ann.send(paper.approving())
+  paper
+}
+
+// The call that approves the paper as it is now.
+pub fn Physics.approving(self) -> ExportCall<()> {
+  Server.approval.give(@id, Seen.of(@now().revision))
 }
 
 fn Physics.add_section(self, required: Int, titles: [Str]) {

@@ -58,6 +58,38 @@ fn only_authors_edit(before: State, after: State, user_id: Str) -> Bool {
   })
 }
 
+fn only_leader_approves(before: State, after: State, user_id: Str) -> Bool {
+  after.papers.all_changes(before.papers, (id, _, _) => {
+    not is_approved(after, id) or (before.is_leader(id, user_id) and after.is_leader(id, user_id))
+  })
+}
+
+fn approved_only_if_ready(before: State, after: State) -> Bool {
+  after.papers.all_changes(before.papers, (id, _, _) => {
+    not is_approved(after, id)
+      or (after.exam(private_rows.read_as(id)) is some(paper) and readiness.is_ready(paper))
+  })
+}
+
+// The new revision stops an approval that was already on its way.
+fn edits_clear_approval(before: State, after: State) -> Bool {
+  after.plans.all_changes(before.plans, (id, _, _) => is_new_draft(before, after, id))
+    and after.questions.all_changes(
+      before.questions,
+      (key, _, _) => is_new_draft(before, after, key.0),
+    )
+}
+
+fn is_new_draft(before: State, after: State, id: Str) -> Bool {
+  if is_approved(after, id) { return false }
+  (some(was), some(now)) = (before.papers.get(id), after.papers.get(id)) else return true
+  now.revision > was.revision
+}
+
+fn is_approved(db: State, id: Str) -> Bool {
+  db.papers.get(id) is some(paper) and paper.status is :approved(_)
+}
+
 // This can be broken by saving a question, or by saving a plan that lacks a topic.
 fn marks_have_topics(before: State, after: State) -> Bool {
   after.questions.all_changes(before.questions, (key, _, _) => has_known_topics(after, key))

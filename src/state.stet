@@ -9,13 +9,22 @@ import server/store
 import ../share/exam { Exam }
 import ../share/plan { Plan }
 import ../share/question { Content, Question }
+import ../share/readiness
 import ./roles { Role }
 
 // A form shows the message that follows each `where`.
 pub type UserName = Text
   where not it.is_blank() and it.char_count() <= 100, "Enter a name of up to 100 characters."
 
-pub data Paper { leader_id: Text }
+// A paper is `cleared` from the first edit after an approval until it's approved again.
+pub type Status = draft | approved(at: Moment) | cleared(person_id: Text, at: Moment)
+
+// `revision` goes up with each edit or decision, so it says which paper the leader was looking at.
+pub data Paper { leader_id: Text, status: Status = :draft, revision: Int = 0 }
+
+pub fn Paper.revised(self, status: Status) -> Paper {
+  Paper { ..self, status, revision: @revision + 1 }
+}
 
 pub data SavedQuestion { author_id: Text, edited_at: Moment, content: Private<Content> }
 
@@ -36,7 +45,7 @@ pub InvitationIndexes is store.Indexes<(Text, Text), Invitation> {
   fn add_keys(edit self, key: (Text, Text), _invitation: Invitation) { @invitee.add(key.1) }
 }
 
-pub data Event { person_id: Text, at: Moment, summary: Text }
+pub data Event { person_id: Text, at: Moment, summary: Text, cleared_approval: Bool = false }
 
 // All that's written in a paper is `Private`, and its owner is the paper's id.
 pub type State {
@@ -113,6 +122,20 @@ pub State is saved_state.Stored {
       only_authors_edit(before, after, tx.user_id),
     )
     proved require kept_authors
+
+    kept_approver = tx.keeps_rule(
+      "only the leader approves a paper",
+      only_leader_approves(before, after, tx.user_id),
+    )
+    proved require kept_approver
+
+    kept_ready =
+      tx.keeps_rule("a paper is approved only if it's ready", approved_only_if_ready(before, after))
+    proved require kept_ready
+
+    kept_clearing =
+      tx.keeps_rule("any edit clears the approval", edits_clear_approval(before, after))
+    proved require kept_clearing
 
     kept_history =
       tx.keeps_rule("a paper's history is never rewritten", history_stays(before, after))

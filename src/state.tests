@@ -34,6 +34,16 @@ fn change_plan(edit db: State, change: fn(edit Plan)) {
   var changed = sample_plan()
   change(edit changed)
   db.plans.put("p", Private("p", changed))
+  set_status(edit db, :draft)
+}
+
+fn set_question(edit db: State, id: Str, saved: SavedQuestion?) {
+  if saved is some(row) { db.questions.put(("p", id), row) } else { db.questions.remove(("p", id)) }
+  set_status(edit db, :draft)
+}
+
+fn set_status(edit db: State, status: Status) {
+  db.papers.put("p", (db.papers.get("p") else never).revised(status))
 }
 
 // Returns the name of the rule that `user_id` would break with this edit, or "" if there's none.
@@ -108,22 +118,22 @@ test "a paper's history is never rewritten" {
 test "lecturers edit only their own questions" {
   rule = "lecturers edit only their own questions"
   edited = question_by("bo", marks: 9)
-  expect broken_rule("bo", db => db.questions.put(("p", "q"), edited)) == ""
-  expect broken_rule("ann", db => db.questions.put(("p", each("q", "new")), edited)) == rule
-  expect broken_rule("ann", db => db.questions.put(("p", "q"), question_by("ann"))) == rule
-  expect broken_rule("ann", db => db.questions.remove(("p", "spare"))) == rule
-  expect broken_rule("cy", db => db.questions.put(("p", "new"), question_by("cy"))) == rule
+  expect broken_rule("bo", db => set_question(edit db, "q", edited)) == ""
+  expect broken_rule("ann", db => set_question(edit db, each("q", "new"), edited)) == rule
+  expect broken_rule("ann", db => set_question(edit db, "q", question_by("ann"))) == rule
+  expect broken_rule("ann", db => set_question(edit db, "spare", none)) == rule
+  expect broken_rule("cy", db => set_question(edit db, "new", question_by("cy"))) == rule
 
   var bo_gone = sample_state()
   bo_gone.lecturers.remove(("p", "bo"))
-  expect broken_rule("ann", before: bo_gone, db => db.questions.remove(("p", "spare"))) == ""
-  expect broken_rule(each("ann", "bo"), before: bo_gone, db => db.questions.put(("p", "q"), edited))
+  expect broken_rule("ann", before: bo_gone, db => set_question(edit db, "spare", none)) == ""
+  expect broken_rule(each("ann", "bo"), before: bo_gone, db => set_question(edit db, "q", edited))
     == rule
 }
 
 test "every mark belongs to one of its paper's topics" {
   rule = "every mark belongs to one of its paper's topics"
-  expect broken_rule("bo", db => db.questions.put(("p", "q"), question_by("bo", "law"))) == rule
+  expect broken_rule("bo", db => set_question(edit db, "q", question_by("bo", "law"))) == rule
   expect broken_rule("ann", db => change_plan(edit db, it => it.topics.clear())) == rule
 }
 
@@ -132,5 +142,34 @@ test "a section's questions exist, and none is on the paper twice" {
   id = each("q", "unwritten")
   expect broken_rule("ann", db => change_plan(edit db, it => it.sections[0].question_ids.push(id)))
     == rule
-  expect broken_rule("bo", db => db.questions.remove(("p", "q"))) == rule
+  expect broken_rule("bo", db => set_question(edit db, "q", none)) == rule
+}
+
+test "only the leader approves a paper, and only if it's ready" {
+  approved = Status.approved(Moment.epoch())
+  expect broken_rule("ann", db => set_status(edit db, approved)) == ""
+  expect broken_rule("bo", db => set_status(edit db, approved))
+    == "only the leader approves a paper"
+
+  var short = sample_state()
+  set_question(edit short, "q", question_by("bo", marks: 4))
+  expect broken_rule("ann", before: short, db => set_status(edit db, approved))
+    == "a paper is approved only if it's ready"
+}
+
+test "any edit clears the approval" {
+  rule = "any edit clears the approval"
+  edited = question_by("bo", marks: 9)
+  expect broken_rule("bo", db => db.questions.put(("p", "q"), edited)) == rule
+  broken = broken_rule("ann", db => {
+    if each(true, false) {
+      set_question(edit db, "new", question_by("ann"))
+    } else {
+      change_plan(edit db, it => { it.heading.sitting = "June" })
+    }
+
+    set_status(edit db, :approved(Moment.epoch()))
+  })
+
+  expect broken == rule
 }

@@ -6,6 +6,7 @@ import server/backend { Tx, User }
 import ../share/plan { Heading }
 import ./access
 import ./account
+import ./edits
 import ./history
 import ./state { database, Invitation, Lecturer, Paper, State }
 
@@ -89,12 +90,8 @@ export mutation leave(user: User, edit db: State, edit tx: Tx, paper_id: Text) {
 export mutation remove(user: User, edit db: State, edit tx: Tx, paper_id: Text, person_id: Text) {
   _ = access.leader(db, user, paper_id)
   take_off_team(edit db, paper_id, person_id)
-  history.record(
-    edit db,
-    edit tx,
-    paper_id,
-    "removed {account.name_of(db, person_id)} from the team",
-  )
+  name = account.name_of(db, person_id)
+  history.record(edit db, edit tx, paper_id, "removed {name} from the team")
 }
 
 export mutation hand_over(
@@ -108,7 +105,7 @@ export mutation hand_over(
   check_on_team(db, paper_id, person_id)
   if db.is_leader(paper_id, person_id) { return }
   db.papers.put(paper_id, Paper { ..leader.paper(db), leader_id: person_id })
-  history.record(edit db, edit tx, paper_id, "made {account.name_of(db, person_id)} the leader")
+  edits.record(edit db, edit tx, paper_id, "made {account.name_of(db, person_id)} the leader")
 }
 
 fn take_off_team(edit db: State, paper_id: Str, person_id: Str) {

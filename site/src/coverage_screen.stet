@@ -2,6 +2,7 @@
 import icons { Icon }
 import ../../share/coverage { Standing }
 import ../../src/papers
+import ./approval_banner { ApprovalBanner }
 import ./dodge_panel { DodgePanel }
 import ./marks { TopicName }
 import ./paper_layout { PaperLayout }
@@ -27,6 +28,7 @@ view CoverageScreen(id: Text, edit topic: Text = "") at "/papers/{id}" in PaperL
       <p>"The fewest and the most marks that a student could face on each topic."</p>
     </hgroup>
   </header>
+  <ApprovalBanner paper={@paper}/>
   <div class="with-aside">
     <div class="stack">
       if @open is some(open) {

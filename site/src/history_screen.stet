@@ -29,5 +29,6 @@ view EntryRow(entry: Entry) {
       <p><strong>{entry.person}</strong> " {entry.summary}"</p>
       <small><RelativeTime at={entry.at} is_past={true}/></small>
     </div>
+    if entry.cleared_approval { <span class="badge warning">"Cleared the approval"</span> }
   </li>
 }

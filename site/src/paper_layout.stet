@@ -3,6 +3,7 @@ import icons { Icon }
 import router
 import ../../src/account
 import ../../src/papers
+import ./approval_banner { StatusBadge }
 import ./layout { AccountMenu, Brand, Layout }
 
 pub view PaperLayout(id: Text, children: view()) at "/papers/{id}" in Layout {
@@ -18,6 +19,7 @@ pub view PaperLayout(id: Text, children: view()) at "/papers/{id}" in Layout {
       <p class="paper-name">
         <strong>{@heading.course}</strong>
         <small class="muted">{@heading.sitting}</small>
+        <span><StatusBadge status={@paper.status}/></span>
       </p>
       <nav aria-label="This paper">
         <a href="/papers/{id}" aria-current={current("")}>

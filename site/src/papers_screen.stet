@@ -5,7 +5,9 @@ import widgets/dialog
 import ../../src/papers { ListedPaper }
 import ../../src/sample
 import ../../src/team { Offer }
+import ./approval_banner { StatusBadge }
 import ./layout { Field, Shell }
+import ./span_bar { SpanBar }
 
 view PapersScreen() at "/" in Shell {
   live mine = await Server.papers.list()
@@ -68,12 +70,29 @@ view OfferCard(offer: Offer) {
 }
 
 view PaperCard(paper: ListedPaper) {
+  live scale = span_bar.scale_for(paper.standings)
+  live short = paper.standings.count(it => it.shortfall() > 0)
+
   <li class="card paper-card">
     <hgroup>
       <h2><a href="/papers/{paper.id}">{paper.heading.course}</a></h2>
       <p>{paper.heading.sitting}</p>
     </hgroup>
-    <small class="muted">"Led by {if paper.is_leader { "you" } else { paper.leader }}"</small>
+    <div class="bars" aria-hidden="true">
+      for standing in paper.standings.first_items(8) key standing.topic.id {
+        <SpanBar standing={standing} scale={@scale}/>
+      }
+    </div>
+    <p class="row">
+      <StatusBadge status={paper.status}/>
+      if @short > 0 {
+        <span class="badge danger">"{@short.with_noun("topic", "topics")} short"</span>
+      }
+    </p>
+    <small class="row muted">
+      <span>"Led by {if paper.is_leader { "you" } else { paper.leader }}"</span>
+      <span class="end">{paper.question_count.with_noun("question", "questions")}</span>
+    </small>
   </li>
 }
 

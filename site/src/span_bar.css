@@ -6,7 +6,7 @@
 .track, .legend { print-color-adjust: exact; forced-color-adjust: none }
 .track { position: relative; display: block; height: var(--bar-height, 1rem); border-radius: 3px; background: var(--secondary) }
 .track > span { position: absolute; top: 0; bottom: 0; left: 0; border-radius: 3px }
-.track > .minimum { top: -4px; bottom: -4px; width: 2px; margin-left: -1px; box-shadow: 0 0 0 1px var(--background) }
+.track > .minimum { margin-block: calc(-1 * var(--tick, 4px)); width: 2px; margin-left: -1px; box-shadow: 0 0 0 1px var(--background) }
 .track:not(.short) > .gap { display: none }
 
 .axis { position: relative; display: block; height: 1lh }

@@ -1,0 +1,119 @@
+import calls { Edit }
+import tasks
+import test_tabs { css }
+import server/scenarios { becomes_true, kill, start }
+import ../share/plan { Rubric }
+import ./main { play }
+import ./physics
+import ./questions
+import ./sections
+import ./team { colleague_id }
+import ./topics { new_topic }
+
+with scenarios
+
+test "the leader approves, and a lecturer's edit clears that on everyone's screen" with test_tabs {
+  play(() => {
+    paper = physics.arranged()
+    (ann, cy) = (paper.ann.open_tab("/papers/{paper.id}"), paper.cy.open_tab("/papers/{paper.id}"))
+    expect cy.is_visible("Ready for approval") and not cy.is_visible("Approve the paper")
+    ann.click("Approve the paper")
+    expect becomes_true(15s, () => cy.is_visible("Approved by ann"))
+
+    paper.set_marks(paper.bo, "Engines", 18, 2)
+    expect becomes_true(15s, () => ann.is_visible("Ready for approval"))
+    expect ann.has_text(css(".approval"), "An edit by bo cleared the approval")
+    ann.click("History")
+    expect ann.has_text(css(".history li:first-child"), "Cleared the approval")
+    expect ann.count(css(".history .badge")) == 1
+  })
+}
+
+test "every kind of edit clears the approval" {
+  play(() => {
+    paper = physics.approved()
+    (ann, id, spare) = (paper.ann, paper.id, paper.question("Lasers"))
+    match each(0..7) {
+      0 => paper.set_marks(paper.cy, "Lasers", 11, 9)
+      1 => paper.write(paper.bo, "Echoes", 0, 20)
+      2 => paper.cy.send(Server.questions.remove(id, Seen.of(spare)))
+      3 => ann.send(Server.sections.place(id, spare.id, paper.section(1).id, none))
+      4 => {
+        _ = ann.send(Server.sections.add(id, Rubric { required: 1 }))
+      }
+      5 => { _ = new_topic(ann, id, "Optics", 0) }
+      else => ann.send(Server.team.hand_over(id, colleague_id(ann, id, "bo")))
+    }
+
+    expect paper.now().status is :cleared(_, _)
+  })
+}
+
+test "an approval outlasts saves that change nothing, and a restart" {
+  play(() => {
+    paper = physics.approved()
+    first = paper.section(0)
+    paper.set_marks(paper.bo, "Engines", 20, 0)
+    _ = paper.ann.send(
+      Server.sections.update(paper.id, first.id, Edit.of(first.rubric, first.rubric))
+    )
+    paper.ann.send(Server.sections.place(paper.id, paper.question("Warm-up").id, first.id, none))
+    kill()
+    start([])
+    expect paper.now().status is :approved(_)
+  })
+}
+
+test "only the leader gives or withdraws an approval" {
+  play(() => {
+    paper = physics.approved()
+    seen = Seen.of(paper.now().revision)
+    expect paper.bo.send(Server.approval.withdraw(paper.id, seen)) fails e and e.kind is :forbidden
+    paper.ann.send(Server.approval.withdraw(paper.id, seen))
+    expect paper.bo.send(paper.approving()) fails e and e.kind is :forbidden
+    expect paper.now().status is :draft
+  })
+}
+
+test "a paper isn't approved unseen, or with a topic one mark short" with test_tabs {
+  play(() => {
+    paper = physics.arranged()
+    stale = paper.approving()
+    paper.set_marks(paper.bo, "Engines", 18, 2)
+    expect paper.ann.send(stale) fails e and e.message == has_changed
+
+    paper.set_marks(paper.cy, "Sunlight", 4, 16)
+    expect paper.ann.send(paper.approving()) fails e
+      and e.message == "This paper can't be approved yet. Heat is 1 mark short."
+    expect paper.ann.open_tab("/papers/{paper.id}").is_disabled("Approve the paper")
+  })
+}
+
+test "whichever way an approval and an edit race, the edited paper isn't approved" {
+  play(() => {
+    paper = physics.arranged()
+    change = Edit.of(paper.content("Engines", 20, 0), paper.content("Engines", 18, 2))
+    (approving, editing) =
+      (paper.approving(), Server.questions.update(paper.id, paper.question("Engines").id, change))
+    simulate(only: [], () => {
+      replies = tasks.map_index(2, i => if i == 0 {
+        paper.ann.post_call(approving)
+      } else {
+        paper.bo.post_call(editing)
+      })
+
+      expect replies[1].status() == 200 and paper.now().status is not :approved(_)
+    })
+  })
+}
+
+test "an edit is never saved without clearing the approval, even if the server or its disk fails" {
+  play(() => {
+    paper = physics.approved()
+    change = Edit.of(paper.content("Engines", 20, 0), paper.content("Engines", 18, 2))
+    editing = Server.questions.update(paper.id, paper.question("Engines").id, change)
+    _ = simulate(() => paper.bo.post_call(editing))
+    is_unedited = paper.question("Engines").content.marks_on(paper.heat) == 20
+    expect is_unedited == (paper.now().status is :approved(_))
+  })
+}
