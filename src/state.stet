@@ -169,10 +169,22 @@ pub fn State.is_leader(self, paper_id: Str, user_id: Str) -> Bool {
 // The paper that `reader` is for, with its questions in the order that they were written.
 pub fn State.exam(self, reader: Reader) -> Exam? {
   stored = try @plans.get(reader.owner)
-  questions = @questions.all().under(reader.owner).to_list().filter_map(((key, saved)) => {
-    content = try saved.content.read(reader)
-    some(Question { id: key.1, author: @names.get(saved.author_id) else "", content })
-  })
+  Exam { plan: try stored.read(reader), questions: read_questions(@questions, @names, reader) }
+}
 
-  Exam { plan: try stored.read(reader), questions }
+// This takes just the tables that it reads, so a proof knows that changing another makes no
+// difference to it.
+fn read_questions(
+  questions: store.Table<(Text, Text), SavedQuestion>,
+  names: store.Table<Text, UserName>,
+  reader: Reader,
+) -> List<Question> {
+  var found = List<Question>()
+  for row in questions.all().under(reader.owner) {
+    saved = row.value()
+    content = saved.content.read(reader) else continue
+    found.push(Question { id: row.key().1, author: names.get(saved.author_id) else "", content })
+  }
+
+  found
 }
