@@ -15,6 +15,9 @@ pub data Part {
   questions: List<Question>,
 }
 
+// Where a question is on the paper. `section` is a label, such as "Section B".
+pub data Place { section: Text, number: Int }
+
 pub fn Exam.question(self, id: Str) -> Question? { @questions.first_where(it => it.id == id) }
 
 pub fn Exam.spares(self) -> List<Question> { @questions.filter(it => not @plan.has_placed(it.id)) }
@@ -37,6 +40,20 @@ pub fn Exam.parts(self) -> List<Part> {
   }
 
   parts
+}
+
+// Returns none for a spare question.
+pub fn Exam.place_of(self, id: Str) -> Place? {
+  var first_number = 1
+  for index, section in @plan.sections {
+    if section.question_ids.find(id) is some(position) {
+      return Place { section: section_label(index), number: first_number + position }
+    }
+
+    first_number += section.question_ids.size
+  }
+
+  none
 }
 
 pub fn section_label(index: Int) -> Text { "Section {Char(u8('A' + index % 26))}" }

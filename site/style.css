@@ -15,6 +15,7 @@
   .with-aside > .sticky { position: sticky; top: 1.5rem; max-height: calc(100dvh - 3rem); overflow-y: auto }
 }
 
+.wording { font: 1.0625rem/1.6 var(--font-serif); white-space: pre-wrap; overflow-wrap: anywhere }
 .short-form { max-width: 28rem }
 
 /* A one-line form, with a name, a number and a button. */

@@ -8,6 +8,8 @@ import ./history_screen
 import ./layout { Layout }
 import ./papers_screen
 import ./people_screen
+import ./question_screen
+import ./questions_screen
 import ./reset_screens
 import ./sign_in { SignInForm }
 import ./team_screen

@@ -20,3 +20,15 @@ pub view Shares(content: Content, topics: [Topic]) {
     }
   </span>
 }
+
+// The same, as a bar with a piece for each topic.
+pub view SplitBar(content: Content, topics: [Topic]) {
+  <span class="split-bar" aria-hidden="true">
+    for index, topic in topics {
+      marks = content.marks_on(topic.id)
+      if marks > 0 {
+        <span class="topic-{index % 8}" style.flex-grow="{marks}"></span>
+      }
+    }
+  </span>
+}

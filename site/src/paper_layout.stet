@@ -25,6 +25,9 @@ pub view PaperLayout(id: Text, children: view()) at "/papers/{id}" in Layout {
         <a href="/papers/{id}" aria-current={current("")}>
           <Icon name={icons.chart_gantt}/>"Coverage"
         </a>
+        <a href="/papers/{id}/questions" aria-current={current("questions")}>
+          <Icon name={icons.file_pen_line}/>"Questions"
+        </a>
         <a href="/papers/{id}/team" aria-current={current("team")}>
           <Icon name={icons.users}/>"Team"
         </a>

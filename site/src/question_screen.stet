@@ -1,0 +1,76 @@
+// One question, as anyone on the team sees it.
+import calls
+import icons { Icon }
+import router
+import widgets/dialog
+import widgets/relative_time { RelativeTime }
+import ../../share/plan { Topic }
+import ../../share/question { Content, Question }
+import ../../src/papers
+import ../../src/questions
+import ./marks { marks_text, SplitBar, TopicName }
+import ./paper_layout { PaperLayout }
+
+view QuestionScreen(
+  id: Text,
+  question_id: Text,
+) at "/papers/{id}/questions/{question_id}" in PaperLayout {
+  live paper = await Server.papers.get(id)
+  live open = await Server.questions.get(id, question_id)
+  live content = @open.question.content
+  live place = @paper.exam.place_of(question_id)
+
+  <title>{@content.title}</title>
+  <header>
+    <hgroup>
+      <h1>{@content.title}</h1>
+      <p>
+        if @place is some(place) { "Question {place.number}, in {place.section}" } else { "Spare" }
+        " · by {@open.question.author}, " <RelativeTime at={@open.edited_at} is_past={true}/>
+      </p>
+    </hgroup>
+    if @open.may_remove and @place is none { <RemoveButton id={id} shown={@open.question}/> }
+  </header>
+  <div class="with-aside">
+    <div class="stack">
+      if @content.wording.is_blank() {
+        <p class="empty">"This question has no wording yet."</p>
+      } else {
+        <p class="card wording">{@content.wording}</p>
+      }
+    </div>
+    <Division content={@content} topics={@paper.exam.plan.topics}/>
+  </div>
+}
+
+view Division(content: Content, topics: [Topic]) {
+  <aside class="card stack division">
+    <h2>{marks_text(content.marks())}</h2>
+    <SplitBar content={content} topics={topics}/>
+    for index, topic in topics if content.marks_on(topic.id) > 0 {
+      <p class="row">
+        <TopicName index={index} name={topic.target.name}/>
+        <strong class="end">"{content.marks_on(topic.id)}"</strong>
+      </p>
+    }
+  </aside>
+}
+
+view RemoveButton(id: Text, shown: Question) {
+  live decision = calls.deciding_on(shown)
+
+  fn remove() {
+    detail = "This can't be undone, and it clears any approval of the paper."
+    if await dialog.confirm(
+      "Remove “{shown.content.title}”?",
+      detail: detail,
+      accept: "Remove it",
+      is_destructive: true,
+    ) {
+      await Server.questions.remove(id, @decision.seen)
+      router.replace("/papers/{id}/questions")
+    }
+  }
+
+  <button class="ghost" on.click={await remove()}><Icon name={icons.trash_2}/>"Remove"</button>
+}

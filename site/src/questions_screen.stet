@@ -1,0 +1,72 @@
+// Every question that has been written for a paper, whether or not it's on it.
+import fields
+import extra/data_table { DataTable }
+import ../../share/exam { Exam }
+import ../../share/question { Question }
+import ../../src/papers
+import ./marks { Shares }
+import ./paper_layout { PaperLayout }
+
+// `topics` has their names, so that the search finds them.
+pub data Row {
+  id: Text,
+  title: Text,
+  number: Int?,
+  section: Text,
+  author: Text,
+  marks: Int,
+  topics: Text,
+}
+
+pub Row is fields.Fields
+
+view QuestionsScreen(id: Text) at "/papers/{id}/questions" in PaperLayout {
+  live paper = await Server.papers.get(id)
+  live rows = @paper.exam.questions.map(it => row_for(@paper.exam, it))
+  live columns = [
+    data_table.column("title", "Question", cell_class: "wrap", also_shows: ["topics"]),
+    data_table.column("author", "Author", filter: true),
+    data_table.column("section", "Section", filter: true),
+    data_table.column("number", "Number"),
+    data_table.column("marks", "Marks"),
+  ]
+  live table = data_table.table(@rows, row => row.id, @columns, default_sort: "number")
+
+  <title>"Questions"</title>
+  <header>
+    <hgroup>
+      <h1>"Questions"</h1>
+      <p>"Everyone writes their own. A question is spare until the leader puts it in a section."</p>
+    </hgroup>
+  </header>
+  <DataTable table={@table} label="Questions" empty="Nobody has written a question yet.">
+    view cell(row, field) {
+      match field {
+        "title" => <div>
+          <a class="row-link" href="/papers/{id}/questions/{row.id}">{row.title}</a>
+          if @paper.exam.question(row.id) is some(found) {
+            <Shares content={found.content} topics={@paper.exam.plan.topics}/>
+          }
+        </div>
+        "author" if @paper.my_question_ids.has(row.id) => <span>
+          "{row.author} " <span class="badge primary">"You"</span>
+        </span>
+        else => "{@table.cell_text(row, field)}"
+      }
+    }
+  </DataTable>
+}
+
+fn row_for(paper: Exam, listed: Question) -> Row {
+  place = paper.place_of(listed.id)
+  topics = paper.plan.topics.filter(topic => listed.content.marks_on(topic.id) > 0)
+  Row {
+    id: listed.id,
+    title: listed.content.title,
+    number: place?.number,
+    section: place?.section else "Spare",
+    author: listed.author,
+    marks: listed.content.marks(),
+    topics: topics.map(topic => "{topic.target.name}").join(" "),
+  }
+}
