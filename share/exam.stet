@@ -1,6 +1,6 @@
 // A paper's plan together with its questions.
 import ./plan { Plan }
-import ./question { Question }
+import ./question { Content, Question }
 
 // `questions` has the spare ones too, which are in no section.
 pub data Exam { plan: Plan, questions: List<Question> }
@@ -21,6 +21,12 @@ pub data Place { section: Text, number: Int }
 pub fn Exam.question(self, id: Str) -> Question? { @questions.first_where(it => it.id == id) }
 
 pub fn Exam.spares(self) -> List<Question> { @questions.filter(it => not @plan.has_placed(it.id)) }
+
+// The paper as it would be if one of its questions were edited.
+pub fn Exam.with_content(self, id: Str, content: Content) -> Exam {
+  questions = @questions.map(it => if it.id == id { Question { ..it, content } } else { it })
+  Exam { plan: @plan, questions }
+}
 
 pub fn Exam.parts(self) -> List<Part> {
   var parts = List<Part>(), first_number = 1

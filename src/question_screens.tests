@@ -1,7 +1,8 @@
 import test_tabs { css }
-import server/scenarios
+import server/scenarios { wait }
 import ./main { play }
 import ./physics
+import ./topics { new_topic }
 
 with scenarios
 
@@ -35,5 +36,79 @@ test "only its author is offered the removal of a spare question" with test_tabs
     tab.click("Remove")
     tab.click("Remove it")
     expect tab.texts(css("td a")) == ["Warm-up", "Engines", "Organs", "Sunlight", "Ovens"]
+  })
+}
+
+test "a question is added once, whatever the network does" with test_tabs {
+  play(() => {
+    paper = physics.arranged()
+    tab = paper.bo.open_tab("/papers/{paper.id}/questions")
+    tab.click("Write a question")
+    tab.type("Title", "Echoes")
+    tab.type("Wording", "How far is the cliff?")
+    tab.click("Add the question")
+    expect tab.is_visible("Give marks to at least one topic.") and tab.value("Title") == "Echoes"
+
+    tab.type("Heat", "3")
+    tab.type("Waves", "17")
+    expect tab.is_visible("20 marks in all")
+    tab.set_network(each(:ok, :lost_request(1), :lost_reply(1)))
+    tab.click("Add the question")
+    wait(45s)
+    expect tab.is_visible("How far is the cliff?")
+      and tab.texts(css(".division strong")) == ["3", "17"]
+    expect paper.now().exam.questions.size == 7
+  })
+}
+
+test "an author sees what their edit would do before they save it" with test_tabs {
+  play(() => {
+    paper = physics.approved()
+    tab = paper.cy.open_tab("/papers/{paper.id}/questions/{paper.question("Sunlight").id}")
+    tab.click("Edit")
+    expect tab.is_visible("ann has approved this paper. Saving a change clears that.")
+    tab.type("Heat", "")
+    tab.type("Waves", "20")
+    expect tab.texts(css(".impact .fewest")) == ["9 → 4", "14"] and tab.is_visible("5 short")
+    expect paper.now().status is :approved(_)
+    tab.click("Save")
+    expect tab.texts(css(".division strong")) == ["20"] and tab.is_visible("Edited since approval")
+  })
+}
+
+test "a topic that's added during an edit gets a field, and the typing stays" with test_tabs {
+  play(() => {
+    paper = physics.arranged()
+    (screen, button) =
+      each(("new", "Add the question"), ("{paper.question("Ovens").id}/edit", "Save"))
+    tab = paper.cy.open_tab("/papers/{paper.id}/questions/{screen}")
+    tab.type("Title", "Kilns")
+    tab.type("Heat", "7")
+    _ = new_topic(paper.ann, paper.id, "Optics", 0)
+    wait(15s)
+    tab.type("Waves", "2")
+
+    // The first press of Save only points out that the form has changed.
+    if button == "Save" { tab.click(button) }
+    tab.type("Optics", "5")
+    tab.click(button)
+    expect tab.texts(css(".division strong")) == ["7", "2", "5"]
+  })
+}
+
+test "the leader can't open a colleague's question to edit, but can start from a copy"
+    with test_tabs {
+  play(() => {
+    paper = physics.arranged()
+    address = "/papers/{paper.id}/questions/{paper.question("Ovens").id}"
+    tab = paper.ann.open_tab("{address}/edit")
+    expect tab.is_visible("Only its author can edit a question.")
+    tab.visit(address)
+    expect not tab.is_visible("Edit")
+    tab.click("Write one like it")
+    tab.type("Title", "Kilns")
+    tab.click("Add the question")
+    expect paper.question("Kilns").content == paper.content("Kilns", 12, 8)
+    expect (paper.question("Kilns").author, paper.question("Ovens").author) == ("ann", "cy")
   })
 }

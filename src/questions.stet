@@ -47,6 +47,11 @@ export mutation add(
 }
 
 // The form has a field for every topic, so it edits the content with a share for each.
+export query to_edit(user: User, db: State, paper_id: Text, id: Text) -> Content {
+  viewer = access.viewer(db, user, paper_id)
+  viewer.open(viewer.question(db, id, :update).content).spread_over(viewer.plan(db).topics)
+}
+
 export mutation update(
   user: User,
   edit db: State,

@@ -30,6 +30,14 @@ view QuestionScreen(
       </p>
     </hgroup>
     if @open.may_remove and @place is none { <RemoveButton id={id} shown={@open.question}/> }
+    <a class="button ghost" href="/papers/{id}/questions/new?like={question_id}">
+      <Icon name={icons.copy_plus}/>"Write one like it"
+    </a>
+    if @open.may_edit {
+      <a class="button primary" href="/papers/{id}/questions/{question_id}/edit">
+        <Icon name={icons.pencil}/>"Edit"
+      </a>
+    }
   </header>
   <div class="with-aside">
     <div class="stack">

@@ -1,5 +1,6 @@
 // Every question that has been written for a paper, whether or not it's on it.
 import fields
+import icons { Icon }
 import extra/data_table { DataTable }
 import ../../share/exam { Exam }
 import ../../share/question { Question }
@@ -38,6 +39,9 @@ view QuestionsScreen(id: Text) at "/papers/{id}/questions" in PaperLayout {
       <h1>"Questions"</h1>
       <p>"Everyone writes their own. A question is spare until the leader puts it in a section."</p>
     </hgroup>
+    <a class="button primary" href="/papers/{id}/questions/new">
+      <Icon name={icons.plus}/>"Write a question"
+    </a>
   </header>
   <DataTable table={@table} label="Questions" empty="Nobody has written a question yet.">
     view cell(row, field) {
