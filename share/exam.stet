@@ -76,6 +76,10 @@ pub fn Part.marks_on(self, topic_id: Str) -> List<Int> {
   @questions.map(it => it.content.marks_on(topic_id))
 }
 
+pub fn Part.heading(self) -> Text {
+  if @title.is_blank() { @label } else { "{@label}: {@title}" }
+}
+
 pub fn Part.instruction(self) -> Text {
   match (@required, @questions.size) {
     (required, offered) if required > offered =>

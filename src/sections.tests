@@ -1,5 +1,6 @@
 import tasks
-import server/scenarios
+import test_tabs { css }
+import server/scenarios { wait }
 import ./main { play }
 import ./physics { Physics }
 import ./questions
@@ -70,5 +71,67 @@ test "if a question is placed and removed at once, just one of the two happens" 
       is_placed = layout(paper)[0] == "Warm-up Lasers"
       expect if is_placed { statuses == [200, 400] } else { statuses == [404, 200] }
     })
+  })
+}
+
+// ## Through the page
+
+test "the figures follow as the leader builds a section, changes it and removes it" with test_tabs {
+  play(() => {
+    paper = physics.written()
+    tab = paper.ann.open_tab("/papers/{paper.id}/sections")
+    tab.type("New section", "Problems")
+    tab.type("Students answer", "2")
+    tab.click("Add section")
+    expect tab.is_visible("Section A: Problems") and tab.is_visible("Too few questions")
+    for title in ["Warm-up", "Sunlight", "Ovens"] {
+      tab.click("Send {title} to")
+      tab.click("Move to Section A")
+    }
+
+    expect tab.is_visible("Answer any 2 of 3 · 30–40 marks") and tab.is_visible("Unequal marks")
+    expect tab.texts(css(".impact .fewest")) == ["9", "14"]
+
+    tab.click("Edit Section A")
+    tab.type("Questions to answer", "1")
+    tab.click("Save")
+    expect tab.texts(css(".impact .fewest")) == ["4", "6"]
+    expect tab.texts(css(".impact .badge")) == ["5 short", "8 short"]
+
+    tab.click("Remove Section A")
+    tab.click("Remove")
+    expect tab.count(css(".spares .question")) == 6
+  })
+}
+
+test "a move by the keys shows at once, and goes back if it can't be saved" with test_tabs {
+  play(() => {
+    paper = physics.arranged()
+    tab = paper.ann.open_tab("/papers/{paper.id}/sections")
+    is_online = each(true, false)
+    if not is_online { tab.set_network(:offline) }
+    tab.click("Move Ovens")
+    tab.press("up")
+    tab.press("enter")
+    expect tab.texts(css(".part a")) == ["Warm-up", "Engines", "Organs", "Ovens", "Sunlight"]
+
+    wait(1m)
+    order = if is_online {
+      "Engines Organs Ovens Sunlight"
+    } else {
+      "Engines Organs Sunlight Ovens"
+    }
+
+    expect layout(paper)[1] == order and tab.texts(css(".part a")).join(" ") == "Warm-up {order}"
+  })
+}
+
+test "a lecturer sees the sections, with nothing to press" with test_tabs {
+  play(() => {
+    paper = physics.arranged()
+    tab = paper.bo.open_tab("/papers/{paper.id}/sections")
+    expect tab.is_visible("The paper is worth 50 marks. ann arranges it.")
+    expect tab.texts(css(".question-number")) == ["1", "2", "3", "4", "5"]
+    expect tab.texts(css(".spares a")) == ["Lasers"] and tab.count(css("main button")) == 0
   })
 }

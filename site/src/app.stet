@@ -12,6 +12,7 @@ import ./question_forms
 import ./question_screen
 import ./questions_screen
 import ./reset_screens
+import ./sections_screen
 import ./sign_in { SignInForm }
 import ./team_screen
 

@@ -28,6 +28,9 @@ pub view PaperLayout(id: Text, children: view()) at "/papers/{id}" in Layout {
         <a href="/papers/{id}/questions" aria-current={current("questions")}>
           <Icon name={icons.file_pen_line}/>"Questions"
         </a>
+        <a href="/papers/{id}/sections" aria-current={current("sections")}>
+          <Icon name={icons.layout_list}/>"Sections"
+        </a>
         <a href="/papers/{id}/team" aria-current={current("team")}>
           <Icon name={icons.users}/>"Team"
         </a>
