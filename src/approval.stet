@@ -3,15 +3,14 @@ import calls { Seen }
 import server/backend { Tx, User }
 import ../share/readiness
 import ./access
+import ./edits
 import ./history
 import ./state { State }
-
-const has_changed = "The paper has changed since you saw it. Look it over, and try again."
 
 export mutation give(user: User, edit db: State, edit tx: Tx, paper_id: Text, revision: Seen<Int>) {
   leader = access.leader(db, user, paper_id)
   (paper, exam) = (leader.paper(db), leader.exam(db))
-  revision.check_unchanged(paper.revision, message: has_changed)
+  edits.check_revision(revision, paper)
   if not readiness.is_ready(exam) {
     fail calls.invalid("This paper can't be approved yet. {readiness.obstacles(exam).join(" ")}")
   }
@@ -29,7 +28,7 @@ export mutation withdraw(
   revision: Seen<Int>,
 ) {
   paper = access.leader(db, user, paper_id).paper(db)
-  revision.check_unchanged(paper.revision, message: has_changed)
+  edits.check_revision(revision, paper)
   if paper.status is not :approved(_) { return }
   db.papers.put(paper_id, paper.revised(:draft))
   history.record(edit db, edit tx, paper_id, "withdrew the approval")

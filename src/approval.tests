@@ -80,7 +80,8 @@ test "a paper isn't approved unseen, or with a topic one mark short" with test_t
     paper = physics.arranged()
     stale = paper.approving()
     paper.set_marks(paper.bo, "Engines", 18, 2)
-    expect paper.ann.send(stale) fails e and e.message == has_changed
+    expect paper.ann.send(stale) fails e
+      and e.message == "The paper has changed since you saw it. Look it over, and try again."
 
     paper.set_marks(paper.cy, "Sunlight", 4, 16)
     expect paper.ann.send(paper.approving()) fails e

@@ -1,10 +1,10 @@
 // What every edit of a paper has to do.
-import calls
+import calls { Seen }
 import server/backend { Tx }
 import server/private_rows { Private }
 import ../share/plan { Plan }
 import ./history
-import ./state { State }
+import ./state { Paper, State }
 
 pub fn save_plan(edit db: State, edit tx: Tx, paper_id: Str, take changed: Plan, summary: Str) {
   db.plans.put(paper_id, Private(paper_id, changed))
@@ -20,4 +20,10 @@ pub fn record(edit db: State, edit tx: Tx, paper_id: Str, summary: Str) {
     paper.revised(if was_approved { :cleared(tx.user_id, tx.now) } else { paper.status }),
   )
   history.record(edit db, edit tx, paper_id, summary, cleared_approval: was_approved)
+}
+
+// Refuses a decision that was made on an earlier revision of the paper.
+pub fn check_revision(seen: Seen<Int>, paper: Paper) {
+  message = "The paper has changed since you saw it. Look it over, and try again."
+  seen.check_unchanged(paper.revision, message: message)
 }

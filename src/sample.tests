@@ -13,3 +13,16 @@ test "a newcomer can try the sample, on which two topics fall short" with scenar
       == ["Covered", "2 short", "Covered", "Covered", "4 short", "Covered", "Skippable"]
   })
 }
+
+test "a suggested swap makes the sample fit to approve" with scenarios, test_tabs {
+  play(() => {
+    tab = joined("ann").open_tab("/")
+    tab.click("Try a sample")
+    expect tab.texts(css(".remedies small"))[0]
+      == "Its fewest marks become 12, and every minimum is met."
+    tab.click("Apply: Swap “House prices” for “Rainfall and yield”")
+    expect tab.texts(css(".fewest")) == ["12", "12", "8", "8", "12", "8", "0"]
+    tab.click("Approve the paper")
+    expect tab.is_visible("Approved by ann")
+  })
+}

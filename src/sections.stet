@@ -97,7 +97,7 @@ export mutation place(
   before: Text?,
 ) {
   leader = access.leader(db, user, paper_id)
-  title = leader.open(leader.question(db, question_id, :read).content).title
+  title = title_of(db, leader, question_id)
   was = leader.plan(db)
   destination = if section_id is some(id) { section_label(index_of(was, id)) } else { "the spares" }
 
@@ -105,6 +105,41 @@ export mutation place(
   changed.place(question_id, section_id, before)
   if changed == was { return }
   edits.save_plan(edit db, edit tx, paper_id, changed, "moved “{title}” to {destination}")
+}
+
+// Makes a question spare, and puts the replacement where it was. What that does to the topics
+// depends on the whole paper, so this takes the revision that the leader saw.
+export mutation swap(
+  user: User,
+  edit db: State,
+  edit tx: Tx,
+  paper_id: Text,
+  revision: Seen<Int>,
+  out_id: Text,
+  replacement_id: Text?,
+) {
+  leader = access.leader(db, user, paper_id)
+  edits.check_revision(revision, leader.paper(db))
+  var changed = leader.plan(db)
+  section = changed.sections.first_where(it => it.question_ids.has(out_id))
+    else fail calls.invalid("That question isn't on the paper.")
+
+  var summary = "took out “{title_of(db, leader, out_id)}”"
+  if replacement_id is some(id) {
+    if changed.has_placed(id) {
+      fail calls.invalid("That replacement is on the paper already.")
+    }
+
+    summary += " and put in “{title_of(db, leader, id)}”"
+    changed.place(id, section.id, out_id)
+  }
+
+  changed.place(out_id, none)
+  edits.save_plan(edit db, edit tx, paper_id, changed, summary)
+}
+
+fn title_of(db: State, viewer: access.Viewer, question_id: Str) -> Text {
+  viewer.open(viewer.question(db, question_id, :read).content).title
 }
 
 fn index_of(current: Plan, id: Str) -> Int {

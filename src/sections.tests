@@ -27,6 +27,18 @@ test "a question is in one place at a time, just where the leader puts it" {
   })
 }
 
+test "a swap keeps the question's place, and is refused if the paper has changed" {
+  play(() => {
+    paper = physics.arranged()
+    (organs, lasers) = (paper.question("Organs").id, paper.question("Lasers").id)
+    stale = Server.sections.swap(paper.id, Seen.of(paper.now().revision), organs, lasers)
+    paper.set_marks(paper.cy, "Lasers", 0, 20)
+    expect paper.ann.send(stale) fails e and e.code == "changed_elsewhere"
+    paper.ann.send(Server.sections.swap(paper.id, Seen.of(paper.now().revision), organs, lasers))
+    expect layout(paper) == ["Warm-up", "Engines Lasers Sunlight Ovens"]
+  })
+}
+
 test "moving a section up twice from the same screen moves it once" {
   play(() => {
     paper = physics.arranged()
@@ -48,6 +60,7 @@ test "a lecturer can't rearrange the paper, even by removing their own question"
       Server.sections.remove(id, Seen.of(first)),
       Server.sections.move_above(id, paper.section(1).id, first.id),
       Server.sections.place(id, engines.id, none, none),
+      Server.sections.swap(id, Seen.of(paper.now().revision), engines.id, none),
     ] {
       expect paper.bo.send(call) fails e and e.kind is :forbidden
     }

@@ -6,6 +6,7 @@ import ./approval_banner { ApprovalBanner }
 import ./dodge_panel { DodgePanel }
 import ./marks { TopicName }
 import ./paper_layout { PaperLayout }
+import ./remedy_list { RemedyList }
 import ./span_bar { Axis, Legend, SpanBar, Verdict }
 import ./topic_forms { NewTopicForm }
 
@@ -38,6 +39,9 @@ view CoverageScreen(id: Text, edit topic: Text = "") at "/papers/{id}" in PaperL
         <NoTopics/>
       }
       if @paper.is_leader { <NewTopicForm id={id}/> }
+      if @open is some(open) and open.shortfall() > 0 and not @paper.exam.plan.sections.is_empty() {
+        <RemedyList paper={@paper} topic={open.topic} key={open.topic.id}/>
+      }
     </div>
     if @open is some(open) {
       // Using the panel holds its topic open, even if another then becomes the worst.

@@ -1,0 +1,53 @@
+// What the leader could do about a topic that falls short.
+import calls
+import widgets/toasts
+import ../../share/plan { Topic }
+import ../../share/remedies { Remedy }
+import ../../src/papers { OpenPaper }
+import ../../src/sections
+
+pub view RemedyList(paper: OpenPaper, topic: Topic) {
+  live best = remedies.for_topic(paper.exam, topic.id).first_items(3).list()
+  live decision = calls.deciding_on(paper.revision)
+
+  fn apply(remedy: Remedy) {
+    await Server.sections.swap(paper.id, @decision.seen, remedy.out.id, remedy.replacement?.id)
+    toasts.show("“{remedy.out.content.title}” is now spare.", kind: :success)
+  }
+
+  <div class="remedies">
+    <h2>"Ways to raise {topic.target.name}"</h2>
+    if @best.is_empty() {
+      <p class="muted">
+        "We found no swap that helps. Give the topic more marks in the ticked questions, or set a question on it that everyone answers."
+      </p>
+    }
+    <ul class="list">
+      for remedy in @best key (remedy.out.id, remedy.replacement?.id else "") {
+        <li>
+          <div>
+            <span>{describe(remedy)}</span>
+            <small>
+              "Its fewest marks become {remedy.fewest}"
+              if remedy.shortfall == 0 { ", and every minimum is met." } else { "." }
+            </small>
+          </div>
+          if paper.is_leader {
+            <button
+              class="small"
+              aria-label="Apply: {describe(remedy)}"
+              on.click={await apply(remedy)}
+            >
+              "Apply"
+            </button>
+          }
+        </li>
+      }
+    </ul>
+  </div>
+}
+
+fn describe(remedy: Remedy) -> Text {
+  spare = remedy.replacement else return "Take out “{remedy.out.content.title}”"
+  "Swap “{remedy.out.content.title}” for “{spare.content.title}”"
+}
