@@ -10,7 +10,7 @@
 
 /* A screen's main column, with a panel beside it if there's room. */
 .with-aside { display: grid; grid-template-columns: minmax(0, 1fr); gap: 1.5rem; align-items: start }
-@media (width >= 70rem) {
+@media screen and (width >= 70rem) {
   .with-aside { grid-template-columns: minmax(0, 1fr) 21rem }
   .with-aside > .sticky { position: sticky; top: 1.5rem; max-height: calc(100dvh - 3rem); overflow-y: auto }
 }
@@ -31,3 +31,7 @@
 .sign-in-again > .row { order: -1 }
 .sign-in-again::backdrop { background: var(--background) }
 fieldset[name=code] { display: contents }
+
+@media print {
+  .unprinted, .shell > header { display: none }
+}

@@ -8,6 +8,7 @@ import ./history_screen
 import ./layout { Layout }
 import ./papers_screen
 import ./people_screen
+import ./preview_screen
 import ./question_forms
 import ./question_screen
 import ./questions_screen

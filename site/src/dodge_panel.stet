@@ -19,6 +19,7 @@ pub view DodgePanel(paper: OpenPaper, standing: Standing) {
       <PartChoice id={paper.id} part={part} topic_id={@topic.id}/>
     }
     <p class="sum">"Fewest marks" <strong>"{standing.span.fewest}"</strong></p>
+    <a href="/papers/{paper.id}/preview?dodge={@topic.id}">"Try this choice on the paper"</a>
   </div>
 }
 

@@ -31,6 +31,9 @@ pub view PaperLayout(id: Text, children: view()) at "/papers/{id}" in Layout {
         <a href="/papers/{id}/sections" aria-current={current("sections")}>
           <Icon name={icons.layout_list}/>"Sections"
         </a>
+        <a href="/papers/{id}/preview" aria-current={current("preview")}>
+          <Icon name={icons.scroll_text}/>"Preview"
+        </a>
         <a href="/papers/{id}/team" aria-current={current("team")}>
           <Icon name={icons.users}/>"Team"
         </a>

@@ -1,0 +1,138 @@
+// The paper as a student would get it, to try a choice of questions on, or to print.
+import icons { Icon }
+import ../../share/coverage { Aim }
+import ../../share/exam { Exam, Part }
+import ../../src/papers { OpenPaper }
+import ./marks { marks_text, TopicName }
+import ./paper_layout { PaperLayout }
+
+// `dodge` is the id of a topic, and the screen opens with the choice that dodges it.
+view PreviewScreen(id: Text, dodge: Text? = none) at "/papers/{id}/preview" in PaperLayout {
+  live paper = await Server.papers.get(id)
+  var ticked: Set<Text> = if dodge is some(topic_id) {
+    best_choice(@paper.exam, topic_id, :dodge)
+  } else {
+    Set()
+  }
+
+  <title>"{@paper.exam.plan.heading.course}, {@paper.exam.plan.heading.sitting}"</title>
+  <header class="unprinted">
+    <hgroup>
+      <h1>"Preview"</h1>
+      <p>"Tick questions as a student would, and see what they'd face."</p>
+    </hgroup>
+    <button on.click={Window.print()}><Icon name={icons.printer}/>"Print"</button>
+  </header>
+  <div class="with-aside">
+    <Sheet paper={@paper} ticked={edit @ticked}/>
+    <Tally paper={@paper.exam} ticked={edit @ticked}/>
+  </div>
+}
+
+fn best_choice(paper: Exam, topic_id: Str, aim: Aim) -> Set<Text> {
+  var ids = Set<Text>()
+  for part in paper.parts() {
+    for index, is_picked in coverage.best_picks(part, topic_id, aim) {
+      if is_picked { ids.add(part.questions[index].id) }
+    }
+  }
+
+  ids
+}
+
+fn is_compulsory(part: Part) -> Bool { part.required >= part.questions.size }
+
+fn picks_in(part: Part, ticked: Set<Text>) -> List<Bool> {
+  part.questions.map(it => is_compulsory(part) or ticked.has(it.id))
+}
+
+view Sheet(paper: OpenPaper, edit ticked: Set<Text>) {
+  live heading = paper.exam.plan.heading
+  live parts = paper.exam.parts()
+
+  <article class="exam-sheet">
+    <div class="masthead">
+      if paper.status is not :approved(_) { <p class="stamp">"Draft, not approved"</p> }
+      <h2>{@heading.course}</h2>
+      <p>"{@heading.sitting} · {coverage.worth(@parts).text()} marks"</p>
+      <p class="wording"><em>{@heading.instructions}</em></p>
+    </div>
+    if @parts.is_empty() { <p class="empty">"The paper has no sections yet."</p> }
+    for part in @parts { <SheetPart part={part} ticked={edit @ticked}/> }
+  </article>
+}
+
+view SheetPart(part: Part, edit ticked: Set<Text>) {
+  <div class="rubric"><h3>{part.heading()}</h3><em>"{part.instruction()}."</em></div>
+  for index, question in part.questions {
+    <div class="item">
+      <label>
+        <input
+          type="checkbox"
+          class="unprinted"
+          aria-label="Answer {question.content.title}"
+          disabled={is_compulsory(part)}
+          checked={is_compulsory(part) or @ticked.has(question.id)}
+          on.change={
+            if checked {
+              _ = @ticked.add(question.id)
+            } else {
+              _ = @ticked.swap_remove(question.id)
+            }
+          }
+        />
+        <strong>"{part.first_number + index}. {question.content.title}"</strong>
+        <span>"[{marks_text(question.content.marks())}]"</span>
+      </label>
+      <p class="wording">{question.content.wording}</p>
+    </div>
+  }
+}
+
+view Tally(paper: Exam, edit ticked: Set<Text>) {
+  live parts = paper.parts()
+  live mistakes = @parts.filter_map(part => mistake_in(part, @ticked))
+
+  <aside class="card stack sticky unprinted tally">
+    <h2>"This student faces"</h2>
+    <p role="status" class.warning={not @mistakes.is_empty()}>
+      if @mistakes.is_empty() {
+        "This choice follows the instructions."
+      } else {
+        {@mistakes.join(" ")}
+      }
+    </p>
+    for index, topic in paper.plan.topics {
+      (name, minimum) = (topic.target.name, topic.target.minimum)
+      marks = @parts.sum(part => coverage.marks_faced(part, picks_in(part, @ticked), topic.id))
+      is_short = @mistakes.is_empty() and marks < minimum
+      <div class="topic">
+        <div>
+          <TopicName index={index} name={name}/>
+          if is_short { <small class="danger">"{minimum - marks} short"</small> }
+        </div>
+        <strong class.danger={is_short}>"{marks}"</strong>
+        <button
+          class="ghost small"
+          aria-label="Dodge {name}"
+          on.click={@ticked = best_choice(paper, topic.id, :dodge)}
+        >
+          "Dodge"
+        </button>
+        <button
+          class="ghost small"
+          aria-label="Seek {name}"
+          on.click={@ticked = best_choice(paper, topic.id, :seek)}
+        >
+          "Seek"
+        </button>
+      </div>
+    }
+  </aside>
+}
+
+fn mistake_in(part: Part, ticked: Set<Text>) -> Text? {
+  extra = picks_in(part, ticked).count(it => it) - part.answered()
+  if extra == 0 { return none }
+  "Tick {extra.abs()} {if extra < 0 { "more" } else { "fewer" }} in {part.label}."
+}

@@ -1,0 +1,38 @@
+import test_tabs { css }
+import server/scenarios
+import ./main { play }
+import ./physics
+
+with scenarios
+
+test "ticking questions adds up what that student faces" with test_tabs {
+  play(() => {
+    paper = physics.arranged()
+    tab = paper.bo.open_tab("/papers/{paper.id}/preview")
+    expect tab.texts(css(".rubric em")) == ["Answer this question.", "Answer any 2 of 4."]
+    expect tab.is_visible("May 2027 · 50 marks") and tab.is_visible("Tick 2 more in Section B.")
+    for title in ["Engines", "Sunlight", "Ovens"] { tab.click("Answer {title}") }
+    expect tab.is_visible("Tick 1 fewer in Section B.")
+    tab.click("Answer Ovens")
+    expect tab.is_visible("This choice follows the instructions.")
+    expect tab.texts(css(".tally strong")) == ["29", "21"]
+
+    tab.click("Seek Heat")
+    expect tab.texts(css(".tally strong")) == ["36", "14"] and not tab.is_checked("Answer Sunlight")
+  })
+}
+
+test "the chart links to a preview of its dodge, which is stamped as a draft after an edit"
+    with test_tabs {
+  play(() => {
+    paper = physics.approved()
+    expect paper.bo.open_tab("/papers/{paper.id}/preview").count(css(".stamp")) == 0
+    paper.set_marks(paper.cy, "Sunlight", 2, 18)
+    tab = paper.bo.open_tab("/papers/{paper.id}")
+    tab.click("Try this choice on the paper")
+    expect tab.is_checked("Answer Organs") and tab.is_checked("Answer Sunlight")
+    expect tab.texts(css(".tally strong")) == ["6", "44"]
+      and tab.texts(css(".tally small")) == ["3 short"]
+    expect tab.count(css(".stamp")) == 1
+  })
+}
