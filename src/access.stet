@@ -85,6 +85,10 @@ pub fn Viewer.question(self, db: State, id: Str, action: QuestionAction) -> Save
   saved
 }
 
+pub fn Viewer.title_of(self, db: State, question_id: Str) -> Text {
+  @open(@question(db, question_id, :read).content).title
+}
+
 // Returns why the viewer may not do `action`, or none if they may. Queries ask this too, so that
 // the page offers only what the server would allow.
 pub fn Viewer.refusal(self, db: State, saved: SavedQuestion, action: QuestionAction) -> Literal? {

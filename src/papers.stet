@@ -28,6 +28,7 @@ pub data OpenPaper {
   status: Status,
   revision: Int,
   my_question_ids: List<Text>,
+  comment_counts: Map<Text, Int>,  // by question
   leader: Text,
   is_leader: Bool,
 }
@@ -50,13 +51,16 @@ export query list(user: User, db: State) -> List<ListedPaper> {
 
 export query get(user: User, db: State, id: Text) -> OpenPaper {
   viewer = access.viewer(db, user, id)
-  paper = viewer.paper(db)
+  (paper, contents) = (viewer.paper(db), viewer.exam(db))
+  comment_counts =
+    Map.of(contents.questions, it => (it.id, Int(db.comments.count_under((id, it.id)))))
   OpenPaper {
     id,
-    exam: viewer.exam(db),
+    exam: contents,
     status: status_of(db, paper),
     revision: paper.revision,
     my_question_ids: viewer.own_question_ids(db),
+    comment_counts,
     leader: account.name_of(db, paper.leader_id),
     is_leader: viewer.is_leader(db),
   }

@@ -4,6 +4,7 @@ import server/http
 import ./account
 import ./account_mail
 import ./approval
+import ./comments
 import ./history
 import ./papers
 import ./people
@@ -25,6 +26,7 @@ pub fn config() -> http.Config {
 pub fn add(edit router: backend.Router) {
   account.add_routes(edit router)
   approval.add_routes(edit router)
+  comments.add_routes(edit router)
   history.add_routes(edit router)
   papers.add_routes(edit router)
   people.add_routes(edit router)

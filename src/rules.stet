@@ -122,6 +122,13 @@ fn plan_of(db: State, paper_id: Str) -> Plan? {
   stored.read(private_rows.read_as(paper_id))
 }
 
+fn comments_are_own(before: State, after: State, user_id: Str) -> Bool {
+  after.comments.all_changes(
+    before.comments,
+    (_, _, now) => now is none or now?.author_id == user_id,
+  )
+}
+
 fn history_stays(before: State, after: State) -> Bool {
   after.events.all_changes(
     before.events,

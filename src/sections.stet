@@ -97,7 +97,7 @@ export mutation place(
   before: Text?,
 ) {
   leader = access.leader(db, user, paper_id)
-  title = title_of(db, leader, question_id)
+  title = leader.title_of(db, question_id)
   was = leader.plan(db)
   destination = if section_id is some(id) { section_label(index_of(was, id)) } else { "the spares" }
 
@@ -124,22 +124,18 @@ export mutation swap(
   section = changed.sections.first_where(it => it.question_ids.has(out_id))
     else fail calls.invalid("That question isn't on the paper.")
 
-  var summary = "took out “{title_of(db, leader, out_id)}”"
+  var summary = "took out “{leader.title_of(db, out_id)}”"
   if replacement_id is some(id) {
     if changed.has_placed(id) {
       fail calls.invalid("That replacement is on the paper already.")
     }
 
-    summary += " and put in “{title_of(db, leader, id)}”"
+    summary += " and put in “{leader.title_of(db, id)}”"
     changed.place(id, section.id, out_id)
   }
 
   changed.place(out_id, none)
   edits.save_plan(edit db, edit tx, paper_id, changed, summary)
-}
-
-fn title_of(db: State, viewer: access.Viewer, question_id: Str) -> Text {
-  viewer.open(viewer.question(db, question_id, :read).content).title
 }
 
 fn index_of(current: Plan, id: Str) -> Int {

@@ -28,6 +28,8 @@ pub fn Paper.revised(self, status: Status) -> Paper {
 
 pub data SavedQuestion { author_id: Text, edited_at: Moment, content: Private<Content> }
 
+pub data SavedComment { author_id: Text, at: Moment, text: Private<Text> }
+
 // Someone's place on a paper's team. The leader has one too.
 pub data Lecturer { email: Text }
 
@@ -56,6 +58,9 @@ pub type State {
   // By paper and id.
   pub questions: store.Table<(Text, Text), SavedQuestion> = store.Table(),
   pub events: store.Table<(Text, Text), Private<Event>> = store.Table(),
+
+  // By paper, question and id.
+  pub comments: store.Table<(Text, Text, Text), SavedComment> = store.Table(),
 
   // By paper and user.
   pub lecturers: store.Table<(Text, Text), Lecturer, store.InMemory, LecturerIndexes> =
@@ -90,8 +95,16 @@ pub State is saved_state.Stored {
   // has `stet prove` show that no mutation can break that rule.
   fn rules(before: State, after: State, edit tx: saved_state.Tx) {
     // A new table won't compile until it's listed here, as a reminder to give it a rule.
-    State { names: _, papers: _, plans: _, questions: _, events: _, lecturers: _, invitations: _ } =
-      after
+    State {
+      names: _,
+      papers: _,
+      plans: _,
+      questions: _,
+      events: _,
+      comments: _,
+      lecturers: _,
+      invitations: _,
+    } = after
 
     only_own_name = after.names.all_changes(before.names, (id, _, _) => id == tx.user_id)
     tx.guard_rule(
@@ -136,6 +149,12 @@ pub State is saved_state.Stored {
     kept_clearing =
       tx.keeps_rule("any edit clears the approval", edits_clear_approval(before, after))
     proved require kept_clearing
+
+    kept_commenter = tx.keeps_rule(
+      "nobody can comment in another's name",
+      comments_are_own(before, after, tx.user_id),
+    )
+    proved require kept_commenter
 
     kept_history =
       tx.keeps_rule("a paper's history is never rewritten", history_stays(before, after))

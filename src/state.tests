@@ -173,3 +173,15 @@ test "any edit clears the approval" {
 
   expect broken == rule
 }
+
+test "nobody can comment in another's name" {
+  comment = SavedComment {
+    author_id: "bo",
+    at: Moment.epoch(),
+    text: Private<Text>("p", "Fine by me."),
+  }
+
+  expect broken_rule("bo", db => db.comments.put(("p", "q", "1"), comment)) == ""
+  expect broken_rule("ann", db => db.comments.put(("p", "q", "1"), comment))
+    == "nobody can comment in another's name"
+}

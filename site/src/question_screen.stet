@@ -6,8 +6,10 @@ import widgets/dialog
 import widgets/relative_time { RelativeTime }
 import ../../share/plan { Topic }
 import ../../share/question { Content, Question }
+import ../../src/comments
 import ../../src/papers
 import ../../src/questions
+import ./comment_thread { CommentThread }
 import ./marks { marks_text, SplitBar, TopicName }
 import ./paper_layout { PaperLayout }
 
@@ -17,6 +19,7 @@ view QuestionScreen(
 ) at "/papers/{id}/questions/{question_id}" in PaperLayout {
   live paper = await Server.papers.get(id)
   live open = await Server.questions.get(id, question_id)
+  live thread = await Server.comments.list(id, question_id)
   live content = @open.question.content
   live place = @paper.exam.place_of(question_id)
 
@@ -46,6 +49,7 @@ view QuestionScreen(
       } else {
         <p class="card wording">{@content.wording}</p>
       }
+      <CommentThread id={id} question_id={question_id} thread={@thread}/>
     </div>
     <Division content={@content} topics={@paper.exam.plan.topics}/>
   </div>

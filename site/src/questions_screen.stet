@@ -4,7 +4,7 @@ import icons { Icon }
 import extra/data_table { DataTable }
 import ../../share/exam { Exam }
 import ../../share/question { Question }
-import ../../src/papers
+import ../../src/papers { OpenPaper }
 import ./marks { Shares }
 import ./paper_layout { PaperLayout }
 
@@ -46,12 +46,7 @@ view QuestionsScreen(id: Text) at "/papers/{id}/questions" in PaperLayout {
   <DataTable table={@table} label="Questions" empty="Nobody has written a question yet.">
     view cell(row, field) {
       match field {
-        "title" => <div>
-          <a class="row-link" href="/papers/{id}/questions/{row.id}">{row.title}</a>
-          if @paper.exam.question(row.id) is some(found) {
-            <Shares content={found.content} topics={@paper.exam.plan.topics}/>
-          }
-        </div>
+        "title" => <TitleCell paper={@paper} question_id={row.id}/>
         "author" if @paper.my_question_ids.has(row.id) => <span>
           "{row.author} " <span class="badge primary">"You"</span>
         </span>
@@ -59,6 +54,22 @@ view QuestionsScreen(id: Text) at "/papers/{id}/questions" in PaperLayout {
       }
     }
   </DataTable>
+}
+
+view TitleCell(paper: OpenPaper, question_id: Text) {
+  live comment_count = paper.comment_counts.get(question_id) else 0
+
+  if paper.exam.question(question_id) is some(listed) {
+    <div class="title-cell">
+      <a class="row-link" href="/papers/{paper.id}/questions/{question_id}">
+        {listed.content.title}
+      </a>
+      if @comment_count > 0 {
+        <span class="badge comment-count">{@comment_count.with_noun("comment", "comments")}</span>
+      }
+      <Shares content={listed.content} topics={paper.exam.plan.topics}/>
+    </div>
+  }
 }
 
 fn row_for(paper: Exam, listed: Question) -> Row {
