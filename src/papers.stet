@@ -1,4 +1,5 @@
-// Starting a paper, and reading the ones that the user works on.
+// Starting, reading, renaming and deleting papers.
+import calls { Edit, Seen }
 import server/backend { Tx, User }
 import server/private_rows { Private }
 import ../share/coverage { Standing }
@@ -6,6 +7,7 @@ import ../share/exam { Exam }
 import ../share/plan { Heading, Plan }
 import ./access
 import ./account
+import ./edits
 import ./history
 import ./state { Lecturer, Paper, State }
 
@@ -89,4 +91,42 @@ pub fn create(edit db: State, edit tx: Tx, heading: Heading) -> Text {
 
   history.record(edit db, edit tx, id, "started the paper")
   id
+}
+
+export mutation set_heading(
+  user: User,
+  edit db: State,
+  edit tx: Tx,
+  id: Text,
+  change: Edit<Heading>,
+) -> Heading {
+  was = access.leader(db, user, id).plan(db)
+  heading = change.over(was.heading)
+  if heading != was.heading {
+    edits.save_plan(edit db, edit tx, id, Plan { ..was, heading }, "edited the heading")
+  }
+
+  heading
+}
+
+export mutation delete(user: User, edit db: State, id: Text, revision: Seen<Int>) {
+  leader = access.leader(db, user, id)
+  edits.check_revision(revision, leader.paper(db))
+  if db.lecturers.count_under(id) > 1 {
+    fail calls.invalid(
+      "Colleagues are still working on this paper. Remove them from its team first."
+    )
+  }
+
+  for key in db.questions.all().under(id).keys() {
+    _ = leader.question(db, key.1, :remove)
+    db.questions.remove((id, key.1))
+  }
+
+  _ = db.comments.remove_range(:under(id))
+  _ = db.events.remove_range(:under(id))
+  _ = db.invitations.remove_range(:under(id))
+  db.lecturers.remove((id, user.id))
+  db.plans.remove(id)
+  db.papers.remove(id)
 }

@@ -3,6 +3,7 @@ import server/scenarios { TestClient, anonymous, kill }
 import ./account { join_by_form, joined }
 import ./main { play }
 import ./physics
+import ./team { address_of }
 
 with scenarios
 
@@ -51,5 +52,40 @@ test "a paper's card says where it stands" with test_tabs {
     tab = paper.bo.open_tab("/")
     expect tab.texts(css(".paper-card .badge")) == ["Edited since approval", "1 topic short"]
     expect tab.is_visible("Led by ann") and tab.is_visible("6 questions")
+  })
+}
+
+test "only the leader edits the heading, and that clears the approval" with test_tabs {
+  play(() => {
+    paper = physics.approved()
+    was = paper.now().exam.plan.heading
+    renaming = Server.papers.set_heading(paper.id, Edit.of(was, Heading { ..was, course: "Law" }))
+    expect paper.bo.send(renaming) fails e and e.kind is :forbidden
+
+    tab = paper.ann.open_tab("/papers/{paper.id}/preview")
+    tab.click("Edit the heading")
+    tab.type("Instructions", "You have two hours.")
+    tab.click("Save")
+    expect tab.is_visible("You have two hours.") and tab.is_visible("Edited since approval")
+  })
+}
+
+test "the leader can delete a paper once the others have left" with test_tabs {
+  play(() => {
+    (paper, di) = (physics.approved(), joined("di"))
+    paper.ann.send(Server.team.invite(paper.id, address_of("di")))
+    deleting = Server.papers.delete(paper.id, Seen.of(paper.now().revision))
+    expect paper.bo.send(deleting) fails e and e.kind is :forbidden
+    expect paper.ann.send(deleting) fails e
+      and e.message.starts_with("Colleagues are still working")
+
+    for (person, verb) in [(paper.bo, "Leave"), (paper.cy, "Leave"), (paper.ann, "Delete")] {
+      tab = person.open_tab("/papers/{paper.id}/team")
+      tab.click("{verb} this paper")
+      tab.click(verb)
+      expect tab.is_visible("No papers yet")
+    }
+
+    expect di.send(Server.team.offers()).is_empty()
   })
 }

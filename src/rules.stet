@@ -19,7 +19,8 @@ fn leader_picks_team(before: State, after: State, user_id: Str) -> Bool {
     (paper_id, person_id) = key
     lecturer = now else return person_id == user_id or before.is_leader(paper_id, user_id)
     is_invited = before.invitations.has((paper_id, lecturer.email))
-    person_id == user_id and (is_invited or not before.papers.has(paper_id))
+    is_starting_it = not before.papers.has(paper_id) and after.papers.has(paper_id)
+    person_id == user_id and (is_invited or is_starting_it)
   })
 }
 

@@ -3,12 +3,14 @@ import icons { Icon }
 import ../../share/coverage { Aim }
 import ../../share/exam { Exam, Part }
 import ../../src/papers { OpenPaper }
+import ./heading_dialog { HeadingDialog }
 import ./marks { marks_text, TopicName }
 import ./paper_layout { PaperLayout }
 
 // `dodge` is the id of a topic, and the screen opens with the choice that dodges it.
 view PreviewScreen(id: Text, dodge: Text? = none) at "/papers/{id}/preview" in PaperLayout {
   live paper = await Server.papers.get(id)
+  var is_editing = false
   var ticked: Set<Text> = if dodge is some(topic_id) {
     best_choice(@paper.exam, topic_id, :dodge)
   } else {
@@ -21,12 +23,20 @@ view PreviewScreen(id: Text, dodge: Text? = none) at "/papers/{id}/preview" in P
       <h1>"Preview"</h1>
       <p>"Tick questions as a student would, and see what they'd face."</p>
     </hgroup>
+    if @paper.is_leader {
+      <button class="ghost" on.click={@is_editing = true}>
+        <Icon name={icons.pencil}/>"Edit the heading"
+      </button>
+    }
     <button on.click={Window.print()}><Icon name={icons.printer}/>"Print"</button>
   </header>
   <div class="with-aside">
     <Sheet paper={@paper} ticked={edit @ticked}/>
     <Tally paper={@paper.exam} ticked={edit @ticked}/>
   </div>
+  if @is_editing {
+    <HeadingDialog id={id} heading={@paper.exam.plan.heading} on.close={@is_editing = false}/>
+  }
 }
 
 fn best_choice(paper: Exam, topic_id: Str, aim: Aim) -> Set<Text> {

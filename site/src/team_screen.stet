@@ -1,5 +1,6 @@
 // Who works on a paper, and who has been invited to.
 import avatar { Avatar }
+import calls
 import router
 import widgets/dialog
 import widgets/relative_time { RelativeTime }
@@ -20,6 +21,8 @@ view TeamScreen(id: Text) at "/papers/{id}/team" in PaperLayout {
     </hgroup>
     if not @paper.is_leader {
       <button on.click={await leave(id)}>"Leave this paper"</button>
+    } else if @people.colleagues.size == 1 {
+      <DeleteButton id={id} revision={@paper.revision}/>
     }
   </header>
   <ul class="list colleagues">
@@ -51,6 +54,25 @@ fn leave(id: Text) {
     await Server.team.leave(id)
     router.push("/")
   }
+}
+
+view DeleteButton(id: Text, revision: Int) {
+  live decision = calls.deciding_on(revision)
+
+  fn delete() {
+    detail = "Its questions, comments and history go too. This can't be undone."
+    if await dialog.confirm(
+      "Delete this paper?",
+      detail: detail,
+      accept: "Delete",
+      is_destructive: true,
+    ) {
+      await Server.papers.delete(id, @decision.seen)
+      router.replace("/")
+    }
+  }
+
+  <button class="ghost" on.click={await delete()}>"Delete this paper"</button>
 }
 
 view ColleagueRow(id: Text, colleague: Colleague, may_manage: Bool) {
