@@ -118,11 +118,7 @@ export mutation delete(user: User, edit db: State, id: Text, revision: Seen<Int>
     )
   }
 
-  for key in db.questions.all().under(id).keys() {
-    _ = leader.question(db, key.1, :remove)
-    db.questions.remove((id, key.1))
-  }
-
+  _ = db.questions.remove_range(:under(id))
   _ = db.comments.remove_range(:under(id))
   _ = db.events.remove_range(:under(id))
   _ = db.invitations.remove_range(:under(id))
