@@ -1,9 +1,20 @@
+import calls { Edit, Seen }
 import server/access_test { Customer }
-import server/scenarios { anonymous }
+import server/scenarios { TestClient, anonymous }
 import server/two_worlds
+import ../share/plan { Rubric }
+import ../share/question { Content, Share }
 import ./account { joined, signed_in }
 import ./main { play }
+import ./papers { new_paper }
 import ./people { invited }
+import ./physics { Physics }
+import ./team { address_of, colleague_id, new_lecturer }
+import ./topics { new_topic }
+import ./questions
+import ./approval
+import ./comments
+import ./sections
 
 // This fails if a user can see or change what's another's, or use what's only for staff. It finds
 // each export by itself.
@@ -15,9 +26,45 @@ test "each route keeps users apart" with scenarios {
   ])
 }
 
-// The test above lets a `:shared` route send anything. This one plays a scene twice, changing only
-// a secret, and fails if any route then sends an outsider something different. Copy it for each
-// thing that your app hides, such as a private title or a bid.
+// These two play a scene twice, changing only a secret, and fail if any route then sends an
+// outsider something different.
+test "an invitee, a former lecturer and an admin can't tell what's in a question" with scenarios {
+  set_time_limit(10m)
+  two_worlds.run(
+    play,
+    worlds => {
+      (ann, invitee) = (joined("ann"), joined("di"))
+      id = new_paper(ann)
+      (former, topic_id) = (new_lecturer(ann, id, "bo"), new_topic(ann, id, "Heat", 0))
+      former.send(Server.team.leave(id))
+      ann.send(Server.team.invite(id, address_of("di")))
+      outsiders = [former, invitee, signed_in("admin")]
+      _ = worlds.secretly_either(
+        owner: ann,
+        outsiders: outsiders,
+        () => ann.post_call(Server.questions.add(id, Content {
+          title: "Ovens",
+          shares: [Share { topic_id, marks: 5 }],
+        })),
+        () => ann.post_call(Server.questions.add(id, Content {
+          title: "Kilns",
+          shares: [Share { topic_id, marks: 9 }],
+        })),
+      )
+
+      for outsider in outsiders {
+        for call in [
+          Server.approval.give(id, Seen.of(2)),
+          Server.sections.swap(id, Seen.of(2), "", none),
+        ] {
+          expect outsider.send(call) fails e and e.kind is :not_found
+        }
+      }
+    },
+    except: ["POST /_calls/team/accept"],
+  )
+}
+
 test "only staff can tell what a member's email address is" with scenarios {
   set_time_limit(5m)
   two_worlds.run(play, worlds => {
@@ -44,11 +91,39 @@ fn set_up_users(name: Str) -> Customer {
   expect signed_out.post("/_calls/sign_out", "").status() == 204
   ((clerk, _), (leaver, leaver_id)) =
     (invited("clerk-{name}", :staff), invited("left-{name}", :staff))
+  paper = set_up_paper(user, name)
   Customer {
-    people: [user],
-    staff: [copy admin, copy clerk],  // They may see every user's data.
+    people: [user, paper.bo],
+    staff: [copy admin, copy clerk],  // They may see every account.
     staff_only: ["/_calls/people/*"],
     refused: [(signed_out, "/_calls/account/my_name"), (clerk, only_for_admins)],
     leavers: [(leaver, admin.new_call(Server.people.set_disabled(leaver_id, true)))],
   }
+}
+
+// Sends a working call to each export that the test can't make work by itself.
+fn set_up_paper(ann: TestClient, name: Str) -> Physics {
+  id = new_paper(ann, "Course of {name}")
+  paper = Physics {
+    ann,
+    bo: new_lecturer(ann, id, "bo-{name}"),
+    cy: new_lecturer(ann, id, "cy-{name}"),
+    heat: new_topic(ann, id, "Heat of {name}", 0),
+    waves: new_topic(ann, id, "Waves of {name}", 0),
+    id,
+  }
+
+  (first, second) = ("First of {name}", "Second of {name}")
+  paper.write(ann, first, 1, 2)
+  paper.write(paper.cy, second, 2, 1)
+  paper.set_marks(ann, first, 2, 2)
+  (first_id, second_id) = (paper.question(first).id, paper.question(second).id)
+  ann.send(Server.comments.add(id, first_id, "Comment of {name}"))
+  section_id = ann.send(Server.sections.add(id, Rubric { required: 1 }))
+  ann.send(Server.sections.place(id, first_id, section_id, none))
+  ann.send(Server.sections.swap(id, Seen.of(paper.now().revision), first_id, second_id))
+
+  other = new_paper(paper.bo, "Other course of {name}")
+  paper.bo.send(Server.team.invite(other, address_of(name)))
+  paper
 }

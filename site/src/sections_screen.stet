@@ -74,6 +74,7 @@ view Board(id: Text, paper: Exam, may_move: Bool) {
             />
           }
         </PartHeading>
+        // allow(old-index): It only says which list to draw. A move is sent by its ids.
         <Questions
           id={id}
           paper={paper}
