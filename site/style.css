@@ -22,7 +22,9 @@
 .add-row { display: flex; flex-flow: row wrap; align-items: start; gap: .75rem }
 .add-row > div { flex: 0 1 8.5rem }
 .add-row > div:first-child { flex: 1 1 10rem; max-width: 24rem }
-.add-row > button { margin-top: calc(1lh + .375rem) }
+@media (width >= 32rem) {
+  .add-row > button { margin-top: calc(1lh + .375rem) }
+}
 
 .sign-in { width: 100%; max-width: 24rem; margin-inline: auto }
 .signed-out { visibility: hidden }

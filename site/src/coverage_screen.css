@@ -8,6 +8,7 @@ button.line[aria-pressed=true] { background: var(--selected); color: inherit }
 .bar { padding-inline-end: .5rem }
 .figure, .outcome { justify-self: end; font-variant-numeric: tabular-nums }
 .fewest, .most { font-size: 1.0625rem }
+.steps { display: grid; gap: .5rem; margin: 0; padding-inline-start: 1.25rem; list-style: decimal }
 
 /* With no room beside the name, each bar gets a line of its own. */
 @container (width < 32rem) {

@@ -38,16 +38,18 @@ view CoverageScreen(id: Text, edit topic: Text = "") at "/papers/{id}" in PaperL
       } else {
         <NoTopics/>
       }
-      if @paper.is_leader { <NewTopicForm id={id}/> }
       if @open is some(open) and open.shortfall() > 0 and not @paper.exam.plan.sections.is_empty() {
         <RemedyList paper={@paper} topic={open.topic} key={open.topic.id}/>
       }
+      if @paper.is_leader { <NewTopicForm id={id}/> }
     </div>
     if @open is some(open) {
       // Using the panel holds its topic open, even if another then becomes the worst.
       <aside on.focusin={@topic = open.topic.id}>
         <DodgePanel paper={@paper} standing={open} key={open.topic.id}/>
       </aside>
+    } else {
+      <FirstSteps id={id}/>
     }
   </div>
 }
@@ -89,4 +91,16 @@ view NoTopics() {
     <h2>"No topics yet"</h2>
     <p>"The leader lists the topics, with the minimum marks that every student should face."</p>
   </div>
+}
+
+view FirstSteps(id: Text) {
+  <aside class="card stack">
+    <h2>"How a paper comes together"</h2>
+    <ol class="steps">
+      <li>"The leader lists the topics here."</li>
+      <li>"They invite the " <a href="/papers/{id}/team">"other lecturers"</a> "."</li>
+      <li>"Everyone " <a href="/papers/{id}/questions">"writes questions"</a> ", and divides their marks among the topics."</li>
+      <li>"The leader " <a href="/papers/{id}/sections">"arranges them"</a> ", and approves the paper once no topic falls short."</li>
+    </ol>
+  </aside>
 }

@@ -9,7 +9,7 @@
 .topic-6 { --topic: var(--chart-7) }
 .topic-7 { --topic: var(--chart-8) }
 
-.shares { display: flex; flex-wrap: wrap; gap: 0 .875rem; color: var(--muted-foreground); font-size: .8125rem }
+.shares { display: flex; flex-wrap: wrap; gap: 0 .875rem; color: var(--muted-foreground); font-size: .8125rem; font-weight: 400 }
 
 .split-bar { display: flex; gap: 2px; height: .625rem; border-radius: 3px; overflow: hidden; background: var(--secondary) }
 .split-bar > span { background: var(--topic) }

@@ -16,7 +16,8 @@ pub view PaperLayout(id: Text, children: view()) at "/papers/{id}" in Layout {
   <div class="shell side">
     <header>
       <Brand/>
-      <p class="paper-name">
+      <strong class="short-name narrow-only">{@heading.course}</strong>
+      <p class="paper-name wide-only">
         <strong>{@heading.course}</strong>
         <small class="muted">{@heading.sitting}</small>
         <span><StatusBadge status={@paper.status}/></span>

@@ -15,7 +15,7 @@ pub view RemedyList(paper: OpenPaper, topic: Topic) {
     toasts.show("“{remedy.out.content.title}” is now spare.", kind: :success)
   }
 
-  <div class="remedies">
+  <div class="card remedies">
     <h2>"Ways to raise {topic.target.name}"</h2>
     if @best.is_empty() {
       <p class="muted">

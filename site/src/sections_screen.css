@@ -6,6 +6,7 @@ h2 { margin: 0; overflow-wrap: anywhere }
 
 .questions { min-height: 3rem; margin: 0 }
 .questions:not(:has(.question)) { border: 1px dashed var(--input); border-radius: var(--radius) }
+.questions:not(:has(.question))::before { content: "No questions here"; display: block; padding: .75rem; color: var(--muted-foreground); text-align: center }
 .fixed { display: grid; gap: .375rem; padding: 0; list-style: none }
 .fixed li { margin: 0; padding: .5rem .75rem; border: 1px solid var(--border); border-radius: var(--radius); background: var(--card) }
 

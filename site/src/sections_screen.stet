@@ -42,6 +42,9 @@ view SectionsScreen(id: Text) at "/papers/{id}/sections" in PaperLayout {
       </p>
     </hgroup>
   </header>
+  if @paper.is_leader and @paper.status is :approved(_) {
+    <p class="alert warning">"You've approved this paper. Any change here clears that."</p>
+  }
   <div class="with-aside">
     <Board id={id} paper={@shown} may_move={@paper.is_leader}/>
     <ImpactPanel saved={@shown} proposed={@shown}>

@@ -1,5 +1,5 @@
 .certain { background: var(--chart-1) }
-.avoidable { background: color-mix(in oklab, var(--chart-1) 26%, var(--background)) }
+.avoidable { background: light-dark(#b9c6e0, #44557f) }
 .gap { background: repeating-linear-gradient(135deg, var(--destructive) 0 2px, var(--destructive-soft) 2px 5px) }
 .minimum { background: var(--foreground) }
 

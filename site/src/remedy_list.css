@@ -1,0 +1,1 @@
+li span, li small { white-space: normal }
