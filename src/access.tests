@@ -2,7 +2,7 @@ import calls { Edit, Seen }
 import server/access_test { Customer }
 import server/scenarios { TestClient, anonymous }
 import server/two_worlds
-import ../share/plan { Rubric }
+import ../share/plan { Rubric, Target, Topic }
 import ../share/question { Content, Share }
 import ./account { joined, signed_in }
 import ./main { play }
@@ -122,8 +122,24 @@ fn set_up_paper(ann: TestClient, name: Str) -> Physics {
   section_id = ann.send(Server.sections.add(id, Rubric { required: 1 }))
   ann.send(Server.sections.place(id, first_id, section_id, none))
   ann.send(Server.sections.swap(id, Seen.of(paper.now().revision), first_id, second_id))
+  rework_plan(paper, name)
 
   other = new_paper(paper.bo, "Other course of {name}")
   paper.bo.send(Server.team.invite(other, address_of(name)))
   paper
+}
+
+fn rework_plan(paper: Physics, name: Str) {
+  (ann, id) = (paper.ann, paper.id)
+  section_id = ann.send(Server.sections.add(id, Rubric { required: 1 }))
+  _ = ann.send(
+    Server.sections.update(id, section_id, Edit.of(Rubric { required: 1 }, Rubric { required: 2 }))
+  )
+  ann.send(Server.sections.move_above(id, section_id, paper.section(0).id))
+  ann.send(Server.sections.remove(id, Seen.of(paper.section(0))))
+
+  target = Target { name: "Optics of {name}", minimum: 1 }
+  topic_id = new_topic(ann, id, target.name, 0)
+  _ = ann.send(Server.topics.update(id, topic_id, Edit.of(Target { ..target, minimum: 0 }, target)))
+  ann.send(Server.topics.remove(id, Seen.of(Topic { id: topic_id, target })))
 }
