@@ -99,8 +99,16 @@ view FirstSteps(id: Text) {
     <ol class="steps">
       <li>"The leader lists the topics here."</li>
       <li>"They invite the " <a href="/papers/{id}/team">"other lecturers"</a> "."</li>
-      <li>"Everyone " <a href="/papers/{id}/questions">"writes questions"</a> ", and divides their marks among the topics."</li>
-      <li>"The leader " <a href="/papers/{id}/sections">"arranges them"</a> ", and approves the paper once no topic falls short."</li>
+      <li>
+        "Everyone "
+        <a href="/papers/{id}/questions">"writes questions"</a>
+        ", and divides their marks among the topics."
+      </li>
+      <li>
+        "The leader "
+        <a href="/papers/{id}/sections">"arranges them"</a>
+        ", and approves the paper once no topic falls short."
+      </li>
     </ol>
   </aside>
 }

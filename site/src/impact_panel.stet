@@ -13,7 +13,9 @@ pub view ImpactPanel(saved: Exam, proposed: Exam, children: view()) {
   <aside class="card stack sticky impact">
     <div>
       <h2>"Fewest marks a student faces"</h2>
-      <small class="muted">if @after.is_empty() { "The paper has no topics yet." } else { children() }</small>
+      <small class="muted">
+        if @after.is_empty() { "The paper has no topics yet." } else { children() }
+      </small>
     </div>
     for index, standing in @after key standing.topic.id {
       fewest = standing.span.fewest

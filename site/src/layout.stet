@@ -39,7 +39,9 @@ pub view Shell(children: view()) in Layout {
 }
 
 pub view Brand() {
-  <a class="brand" href="/" aria-label="Topics to Skip"><Icon name={icons.list_checks}/><span class="wide-only">"Topics to Skip"</span></a>
+  <a class="brand" href="/" aria-label="Topics to Skip">
+    <Icon name={icons.list_checks}/><span class="wide-only">"Topics to Skip"</span>
+  </a>
 }
 
 pub view AccountMenu(name: Str) {
