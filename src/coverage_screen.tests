@@ -54,3 +54,20 @@ test "the bars are drawn to one scale, which has room for the largest minimum" w
     expect styles == ["width: 14%;", "width: 41%;", "left: 14%;"]
   })
 }
+
+test "each suggestion says how far it goes, and a lecturer can't apply one" with test_tabs {
+  play(() => {
+    paper = physics.arranged()
+    paper.set_marks(paper.ann, "Warm-up", 0, 10)
+    paper.set_marks(paper.cy, "Lasers", 2, 18)
+    tab = paper.bo.open_tab("/papers/{paper.id}")
+    expect tab.texts(css(".remedies span"))
+      == ["Take out “Organs”", "Take out “Sunlight”", "Swap “Organs” for “Lasers”"]
+    expect tab.texts(css(".remedies small")) == [
+      "Its fewest marks become 17, and every minimum is met.",
+      "Its fewest marks become 12, and every minimum is met.",
+      "Its fewest marks become 7.",
+    ]
+    expect tab.count(css(".remedies button")) == 0
+  })
+}

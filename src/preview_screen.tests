@@ -11,6 +11,9 @@ test "ticking questions adds up what that student faces" with test_tabs {
     tab = paper.bo.open_tab("/papers/{paper.id}/preview")
     expect tab.texts(css(".rubric em")) == ["Answer this question.", "Answer any 2 of 4."]
     expect tab.is_visible("May 2027 · 50 marks") and tab.is_visible("Tick 2 more in Section B.")
+    expect tab.texts(css(".item strong"))
+      == ["1. Warm-up", "2. Engines", "3. Organs", "4. Sunlight", "5. Ovens"]
+    expect tab.texts(css(".item span")).first_items(2) == ["[10 marks]", "[20 marks]"]
     for title in ["Engines", "Sunlight", "Ovens"] { tab.click("Answer {title}") }
     expect tab.is_visible("Tick 1 fewer in Section B.")
     tab.click("Answer Ovens")
@@ -19,6 +22,7 @@ test "ticking questions adds up what that student faces" with test_tabs {
 
     tab.click("Seek Heat")
     expect tab.texts(css(".tally strong")) == ["36", "14"] and not tab.is_checked("Answer Sunlight")
+    expect tab.count(css(".tally small")) == 0  // Waves is just at its minimum.
   })
 }
 

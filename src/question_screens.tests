@@ -19,6 +19,8 @@ test "the questions are listed in the paper's order, and can be found by topic" 
       "10, 20, 20, 20, 20, 20",
     ]
 
+    expect tab.texts(css("td .topic-name")).first_items(4)
+      == ["Heat 4", "Waves 6", "Heat 20", "Waves 20"]
     tab.type("Search", "waves")
     expect tab.texts(css("td a")) == ["Warm-up", "Organs", "Sunlight", "Ovens", "Lasers"]
     tab.click("Sunlight")

@@ -139,6 +139,16 @@ test "a move by the keys shows at once, and goes back if it can't be saved" with
   })
 }
 
+test "the leader drags a question into another section" with test_tabs {
+  play(() => {
+    paper = physics.arranged()
+    tab = paper.ann.open_tab("/papers/{paper.id}/sections")
+    tab.drag("Move Lasers", "Move Warm-up")
+    wait(2s)
+    expect paper.now().exam.place_of(paper.question("Lasers").id)?.section == "Section A"
+  })
+}
+
 test "a lecturer sees the sections, with nothing to press" with test_tabs {
   play(() => {
     paper = physics.arranged()
