@@ -73,6 +73,9 @@ pub fn Part.answered(self) -> Size {
 
 // What each of its questions gives to the topic.
 pub fn Part.marks_on(self, topic_id: Str) -> List<Int> {
+  claim result.size == @questions.size
+  claim every i in 0..result.size { result[i] == @questions[i].content.marks_on(topic_id) }
+
   @questions.map(it => it.content.marks_on(topic_id))
 }
 
