@@ -8,6 +8,7 @@
 - **Must a section's questions carry equal marks?** We say no. The app warns of it, and still lets the paper be approved.
 - **Which choice is shown when several dodge a topic equally well?** The one with the earliest questions.
 - **Who is the course leader?** Whoever starts a paper leads it, so one person can lead one paper and write for another.
+- **What if a leader goes without handing over?** Nobody else can take the paper over, not even an admin, since that would let them read it.
 
 ## Rules that must always hold
 
@@ -54,3 +55,10 @@ The approval:
 - A section with too few questions counts as if a student answered all that it has.
 - A lecturer's questions stay when they leave a team.
 - A paper can be deleted only when its leader is the last one on the team.
+- A paper has up to 40 topics, 26 sections and 200 questions, and no two of its topics share a name.
+- The leader can withdraw an approval. Comments, invitations and lecturers coming or going leave it alone.
+- An invitation to a paper sends no email and doesn't expire. It shows when that address signs in.
+- Anyone on the team can start a question of their own from a copy of another's.
+- A question's comments are removed with it.
+- A suggested swap uses a spare that's worth the same marks, and never leaves any topic further short.
+- The preview and its printout say "Draft, not approved" unless the paper is approved.
