@@ -1,5 +1,5 @@
 // A paper's plan together with its questions.
-import ./plan { Plan }
+import ./plan { Plan, Section }
 import ./question { Content, Question }
 
 // `questions` has the spare ones too, which are in no section.
@@ -18,7 +18,15 @@ pub data Part {
 // Where a question is on the paper. `section` is a label, such as "Section B".
 pub data Place { section: Text, number: Int }
 
-pub fn Exam.question(self, id: Str) -> Question? { @questions.first_where(it => it.id == id) }
+pub fn Exam.question(self, id: Str) -> Question? {
+  claim if result is some(found) {
+    found.id == id and @questions.has(found)
+  } else {
+    every other in @questions { other.id != id }
+  }
+
+  @questions.first_where(it => it.id == id)
+}
 
 pub fn Exam.spares(self) -> List<Question> { @questions.filter(it => not @plan.has_placed(it.id)) }
 
@@ -28,7 +36,29 @@ pub fn Exam.with_content(self, id: Str, content: Content) -> Exam {
   Exam { plan: @plan, questions }
 }
 
+// Whether every question that the section lists has been written.
+pub spec fn Exam.has_all_of(self, section: Section) -> Bool {
+  every id in section.question_ids { @question(id) is not none }
+}
+
+// Whether the part has just the section's questions, in the section's order.
+pub spec fn Exam.sets_out(self, section: Section, part: Part) -> Bool {
+  part.questions.size == section.question_ids.size
+    and every i, id in section.question_ids { @question(id) == part.questions[i] }
+}
+
+// This leaves out a question that doesn't exist. No saved paper lists one, but the board can for a
+// moment, if the leader moves a question just as its author removes it.
 pub fn Exam.parts(self) -> List<Part> {
+  claim result.size == @plan.sections.size
+  claim every i, section in @plan.sections {
+    result[i].id == section.id and result[i].required == section.rubric.required
+  }
+
+  claim every i, section in @plan.sections {
+    if @has_all_of(section) { @sets_out(section, result[i]) }
+  }
+
   var parts = List<Part>(), first_number = 1
   for index, section in @plan.sections {
     questions = section.question_ids.filter_map(id => @question(id))

@@ -55,3 +55,10 @@ expect instruction_for(1, 1) == "Answer this question"
 expect instruction_for(2, 2) == "Answer both questions"
 expect instruction_for(3, 3) == "Answer all 3 questions"
 expect instruction_for(1, 0) == "Answer 1 question"
+
+test "a part leaves out a question that doesn't exist, and still asks for as many answers" {
+  var paper = physics()
+  paper.questions.retain(it => it.id != "c")
+  part = paper.parts()[1]
+  expect part.questions.map(it => it.id) == ["b", "d", "e"] and part.required == 2
+}

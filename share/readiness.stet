@@ -1,7 +1,8 @@
 // Whether a paper is fit to be approved.
 import ./coverage { faced, may_choose, span }
 import ./exam { Exam, Part }
-import ./plan { Topic }
+import ./picking
+import ./plan { Section, Topic }
 
 pub fn is_ready(paper: Exam) -> Bool {
   (parts, topics) = (paper.parts(), paper.plan.topics)
@@ -50,4 +51,69 @@ pub fn obstacles(paper: Exam) -> List<Text> {
 pub fn is_uneven(part: Part) -> Bool {
   worth = coverage.worth([part])
   worth.fewest != worth.most
+}
+
+// ## The same harm, told from the leader's sections
+// These don't mention parts, so they can't share a mistake with `Exam.parts`.
+
+// Whether a student picks as many of each section's questions as its rubric asks for.
+pub spec fn follows_rubrics(sections: [Section], choice: [List<Bool>]) -> Bool {
+  choice.size == sections.size and every i, section in sections {
+    choice[i].size == section.question_ids.size
+      and choice[i].count(it => it) == section.rubric.required
+  }
+}
+
+pub spec fn marks_met(
+  paper: Exam,
+  sections: [Section],
+  choice: [List<Bool>],
+  topic_id: Str,
+) -> Int {
+  require follows_rubrics(sections, choice)
+
+  if sections.is_empty() { return 0 }
+  last = sections.size - 1
+  marks_met(paper, sections[..last], choice[..last], topic_id)
+    + picking.total(marks_offered(paper, sections[last], topic_id), choice[last])
+}
+
+spec fn marks_offered(paper: Exam, section: Section, topic_id: Str) -> [Int] {
+  section.question_ids.map(id => paper.question(id)?.content.marks_on(topic_id) else 0)
+}
+
+pub proof fn nobody_who_follows_the_rubrics_dodges(
+  paper: Exam,
+  choice: [List<Bool>],
+  topic: Topic,
+) {
+  require every section in paper.plan.sections { paper.has_all_of(section) }
+  require is_ready(paper) and paper.plan.topics.has(topic)
+  require follows_rubrics(paper.plan.sections, choice)
+  claim marks_met(paper, paper.plan.sections, choice, topic.id) >= topic.target.minimum
+
+  parts_give_the_same_marks(paper, paper.plan.sections, paper.parts(), choice, topic.id)
+  nobody_dodges_a_minimum(paper, choice, topic)
+}
+
+proof fn parts_give_the_same_marks(
+  paper: Exam,
+  sections: [Section],
+  parts: [Part],
+  choice: [List<Bool>],
+  topic_id: Str,
+) {
+  require follows_rubrics(sections, choice) and parts.size == sections.size
+  require every i, section in sections {
+    paper.sets_out(section, parts[i]) and parts[i].required == section.rubric.required
+  }
+
+  claim may_choose(parts, choice)
+  claim faced(parts, choice, topic_id) == marks_met(paper, sections, choice, topic_id)
+
+  if parts.size > 0 {
+    last = parts.size - 1
+    parts_give_the_same_marks(paper, sections[..last], parts[..last], choice[..last], topic_id)
+    prove parts[last].marks_on(topic_id) == marks_offered(paper, sections[last], topic_id)
+  }
 }

@@ -187,6 +187,9 @@ pub fn State.is_leader(self, paper_id: Str, user_id: Str) -> Bool {
 
 // The paper that `reader` is for, with its questions in the order that they were written.
 pub fn State.exam(self, reader: Reader) -> Exam? {
+  claim result?.plan == @plans.row(reader.owner)?.read(reader)
+  claim if result is some(paper) { are_as_saved(paper.questions, @questions, reader) }
+
   stored = try @plans.get(reader.owner)
   Exam { plan: try stored.read(reader), questions: read_questions(@questions, @names, reader) }
 }
@@ -198,12 +201,27 @@ fn read_questions(
   names: store.Table<Text, UserName>,
   reader: Reader,
 ) -> List<Question> {
-  var found = List<Question>()
-  for row in questions.all().under(reader.owner) {
-    saved = row.value()
-    content = saved.content.read(reader) else continue
-    found.push(Question { id: row.key().1, author: names.get(saved.author_id) else "", content })
-  }
+  claim are_as_saved(result, questions, reader)
 
-  found
+  questions.all().under(reader.owner).to_list().map(((key, saved)) => Question {
+    id: key.1,
+    author: names.get(saved.author_id) else "",
+    content: saved.content.read(reader) else panic("a question is private to its own paper"),
+  })
+}
+
+// Whether `found` has every question of the reader's paper and no other, each as it's saved.
+spec fn are_as_saved(
+  found: [Question],
+  questions: store.Table<(Text, Text), SavedQuestion>,
+  reader: Reader,
+) -> Bool {
+  (every it in found {
+    questions.row((reader.owner, it.id)) is some(saved) and saved.content.read(reader) == it.content
+  })
+    and every id: Text {
+      if questions.row((reader.owner, id)) is not none {
+        any it in found { it.id == id }
+      }
+    }
 }

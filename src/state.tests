@@ -185,3 +185,13 @@ test "nobody can comment in another's name" {
   expect broken_rule("ann", db => db.comments.put(("p", "q", "1"), comment))
     == "nobody can comment in another's name"
 }
+
+// ## Reading a paper
+
+test "a paper is read with all of its questions, and none of a paper with a longer id" {
+  var db = sample_state()
+  db.names.put("bo", "Bo")
+  db.questions.insert(("p2", "other"), question_by("bo"))
+  paper = db.exam(private_rows.read_as("p")) else never
+  expect paper.questions.map(it => "{it.id} by {it.author}") == ["q by Bo", "spare by Bo"]
+}
