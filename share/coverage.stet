@@ -39,13 +39,27 @@ pub fn span(parts: [Part], topic_id: Str) -> Span {
   }
 }
 
+// The rows of the chart: each topic in the leader's order, with its own span.
 pub fn standings(paper: Exam) -> List<Standing> {
+  claim result.size == paper.plan.topics.size
+  claim every i, topic in paper.plan.topics {
+    result[i].topic == topic and result[i].span == span(paper.parts(), topic.id)
+  }
+
   parts = paper.parts()
   paper.plan.topics.map(topic => Standing { topic, span: span(parts, topic.id) })
 }
 
 // How far the topic's fewest marks are below its minimum, or 0 if they aren't.
-pub fn Standing.shortfall(self) -> Int { max(0, @topic.target.minimum - @span.fewest) }
+pub fn Standing.shortfall(self) -> Int {
+  claim if @span.fewest >= @topic.target.minimum {
+    result == 0
+  } else {
+    @span.fewest + result == @topic.target.minimum
+  }
+
+  max(0, @topic.target.minimum - @span.fewest)
+}
 
 // What the answers are worth in all. That varies if a section's questions differ in their marks.
 pub fn worth(parts: [Part]) -> Span {

@@ -1,10 +1,19 @@
 // Whether a paper is fit to be approved.
-import ./coverage { faced, may_choose, span }
+import ./coverage { faced, may_choose, span, Standing }
 import ./exam { Exam, Part }
 import ./picking
 import ./plan { Section, Topic }
 
 pub fn is_ready(paper: Exam) -> Bool {
+  // It agrees with the chart, and asks for nothing else but a finished plan.
+  claim if every section in paper.plan.sections { paper.has_all_of(section) } {
+    result
+      == (paper.plan.topics.size > 0
+        and paper.plan.sections.size > 0
+        and (every it in paper.plan.sections { it.rubric.required <= it.question_ids.size })
+        and every it in coverage.standings(paper) { it.shortfall() == 0 })
+  }
+
   (parts, topics) = (paper.parts(), paper.plan.topics)
   not topics.is_empty()
     and not parts.is_empty()
@@ -21,12 +30,27 @@ pub proof fn nobody_dodges_a_minimum(paper: Exam, choice: [List<Bool>], topic: T
   coverage.no_student_leaves_the_span(paper.parts(), choice, topic.id)
 }
 
+// The chart never hides a dodge: no student ends up further below a minimum than it says.
+pub proof fn no_shortfall_is_understated(paper: Exam, choice: [List<Bool>], row: Standing) {
+  require coverage.standings(paper).has(row) and may_choose(paper.parts(), choice)
+  claim faced(paper.parts(), choice, row.topic.id) + row.shortfall() >= row.topic.target.minimum
+
+  coverage.no_student_leaves_the_span(paper.parts(), choice, row.topic.id)
+}
+
 // Says why a paper isn't ready, with a sentence for each reason.
 pub fn obstacles(paper: Exam) -> List<Text> {
+  claim result.is_empty() == is_ready(paper)
+
   var found = List<Text>()
   if paper.plan.topics.is_empty() { found.push("It has no topics.") }
   if paper.plan.sections.is_empty() { found.push("It has no sections.") }
-  for part in paper.parts() {
+  parts = paper.parts()
+  spec has_outline = found.is_empty()
+  for done, part in parts {
+    invariant found.is_empty()
+      == (has_outline and every i in 0..done { parts[i].required <= parts[i].questions.size })
+
     missing = Int(part.required) - part.questions.size
     if missing > 0 {
       found.push("{part.label} needs {missing.with_noun("more question", "more questions")}.")
@@ -35,7 +59,12 @@ pub fn obstacles(paper: Exam) -> List<Text> {
 
   // Until there's a section, saying that every topic falls short wouldn't help.
   if paper.plan.sections.is_empty() { return found }
-  for standing in coverage.standings(paper) {
+  standings = coverage.standings(paper)
+  spec is_finished = found.is_empty()
+  for done, standing in standings {
+    invariant found.is_empty()
+      == (is_finished and every i in 0..done { standings[i].shortfall() == 0 })
+
     if standing.shortfall() > 0 {
       found.push(
         "{standing.topic.target.name} is {standing.shortfall().with_noun("mark", "marks")} short."
