@@ -1,6 +1,7 @@
 // The leader's approval of a whole paper. edits.stet clears it.
 import calls { Seen }
 import server/backend { Tx, User }
+import server/private_rows
 import ../share/readiness
 import ./access
 import ./edits
@@ -8,6 +9,11 @@ import ./history
 import ./state { State }
 
 export mutation give(user: User, edit db: State, edit tx: Tx, paper_id: Text, revision: Seen<Int>) {
+  // It works just when the leader is looking at the latest revision of a paper that's ready.
+  claim succeeds
+    == (is_leaders_view(old db, user, paper_id, revision) and is_ready(old db, paper_id))
+  claim if succeeds { db.papers.row(paper_id)?.status is some(:approved(_)) }
+
   leader = access.leader(db, user, paper_id)
   (paper, exam) = (leader.paper(db), leader.exam(db))
   edits.check_revision(revision, paper)
@@ -27,9 +33,23 @@ export mutation withdraw(
   paper_id: Text,
   revision: Seen<Int>,
 ) {
+  claim succeeds == is_leaders_view(old db, user, paper_id, revision)
+  claim if succeeds { db.papers.row(paper_id)?.status is not some(:approved(_)) }
+
   paper = access.leader(db, user, paper_id).paper(db)
   edits.check_revision(revision, paper)
   if paper.status is not :approved(_) { return }
   db.papers.put(paper_id, paper.revised(:draft))
   history.record(edit db, edit tx, paper_id, "withdrew the approval")
+}
+
+spec fn is_leaders_view(db: State, user: User, paper_id: Str, seen: Seen<Int>) -> Bool {
+  db.papers.row(paper_id) is some(paper)
+    and paper.leader_id == user.id
+    and db.lecturers.has((paper_id, user.id))
+    and paper.revision == seen.value
+}
+
+spec fn is_ready(db: State, paper_id: Str) -> Bool {
+  db.exam(private_rows.read_as(paper_id)) is some(paper) and readiness.is_ready(paper)
 }

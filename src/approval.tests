@@ -90,6 +90,32 @@ test "a paper isn't approved unseen, or with a topic one mark short" with test_t
   })
 }
 
+test "a late approval is refused, even if the paper has come back to how it was" {
+  play(() => {
+    paper = physics.arranged()
+    (ann, id, late) = (paper.ann, paper.id, paper.approving())
+    match each("edited", "handed over", "approved") {
+      "edited" => {
+        paper.set_marks(paper.bo, "Engines", 18, 2)
+        paper.set_marks(paper.bo, "Engines", 20, 0)
+      }
+      "handed over" => {
+        ann.send(Server.team.hand_over(id, colleague_id(ann, id, "bo")))
+        paper.bo.send(Server.team.hand_over(id, colleague_id(ann, id, "ann")))
+      }
+      else => {
+        ann.send(paper.approving())
+        ann.send(Server.approval.withdraw(id, Seen.of(paper.now().revision)))
+      }
+    }
+
+    expect ann.send(late) fails e and e.code == "changed_elsewhere"
+    expect paper.now().status is :draft
+    ann.send(paper.approving())
+    expect paper.now().status is :approved(_)
+  })
+}
+
 test "whichever way an approval and an edit race, the edited paper isn't approved" {
   play(() => {
     paper = physics.arranged()

@@ -13,6 +13,7 @@ import server/http
 import server/private_rows
 import server/saved_state
 import ./access
+import ./edits
 import ./people
 import ./routes
 import ./state { database }
@@ -25,6 +26,15 @@ claim never uses private_rows.read_as except [
   state.State.rules,
   state.State.invariants,
 ]
+
+// Any mutation that approves a paper by `revised` has first checked the revision that was seen.
+claim before state.Paper.revised(paper, status) {
+  if status is :approved(_) {
+    any edits.check_revision(seen, checked) returned _ {
+      checked == paper and seen.value == paper.revision
+    }
+  }
+}
 
 fn main() {
   system.private_file_modes()  // so that this machine's other users can't read what it saves

@@ -52,6 +52,12 @@ export query list(user: User, db: State) -> List<ListedPaper> {
 }
 
 export query get(user: User, db: State, id: Text) -> OpenPaper {
+  // The revision that a decision sends back is that of the paper which is shown with it.
+  claim if succeeds {
+    db.papers.row(id)?.revision == result.revision
+      and db.exam(private_rows.read_as(id)) == result.exam
+  }
+
   viewer = access.viewer(db, user, id)
   (paper, contents) = (viewer.paper(db), viewer.exam(db))
   comment_counts =

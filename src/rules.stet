@@ -87,6 +87,14 @@ fn is_new_draft(before: State, after: State, id: Str) -> Bool {
   now.revision > was.revision
 }
 
+// A decision or a handover raises it too, so no two versions of a paper share a revision.
+fn revision_goes_up(before: State, after: State) -> Bool {
+  after.papers.all_changes(before.papers, (_, was, now) => {
+    (some(earlier), some(later)) = (was, now) else return true
+    later.revision > earlier.revision
+  })
+}
+
 fn is_approved(db: State, id: Str) -> Bool {
   db.papers.get(id) is some(paper) and paper.status is :approved(_)
 }

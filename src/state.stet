@@ -150,6 +150,10 @@ pub State is saved_state.Stored {
       tx.keeps_rule("any edit clears the approval", edits_clear_approval(before, after))
     proved require kept_clearing
 
+    kept_revision =
+      tx.keeps_rule("a paper's revision only goes up", revision_goes_up(before, after))
+    proved require kept_revision
+
     kept_commenter = tx.keeps_rule(
       "nobody can comment in another's name",
       comments_are_own(before, after, tx.user_id),

@@ -42,6 +42,10 @@ fn set_question(edit db: State, id: Str, saved: SavedQuestion?) {
   set_status(edit db, :draft)
 }
 
+fn set_leader(edit db: State, leader_id: Str) {
+  db.papers.put("p", Paper { ..(db.papers.get("p") else never).revised(:draft), leader_id })
+}
+
 fn set_status(edit db: State, status: Status) {
   db.papers.put("p", (db.papers.get("p") else never).revised(status))
 }
@@ -68,8 +72,8 @@ test "only staff can set someone else's name" {
 
 test "only its leader can hand over or delete a paper" {
   rule = "only its leader can hand over or delete a paper"
-  expect broken_rule("ann", db => db.papers.put("p", Paper { leader_id: "bo" })) == ""
-  expect broken_rule("bo", db => db.papers.put("p", Paper { leader_id: "bo" })) == rule
+  expect broken_rule("ann", db => set_leader(edit db, "bo")) == ""
+  expect broken_rule("bo", db => set_leader(edit db, "bo")) == rule
   expect broken_rule("bo", role: :admin, db => db.papers.remove("p")) == rule
   expect broken_rule("bo", db => db.papers.put("new", Paper { leader_id: "ann" })) == rule
 }
@@ -94,7 +98,7 @@ test "the leader says who is on the team" {
 test "a paper's leader is on its team" {
   rule = "a paper's leader is on its team"
   expect broken_rule("ann", db => db.lecturers.remove(("p", "ann"))) == rule
-  expect broken_rule("ann", db => db.papers.put("p", Paper { leader_id: "cy" })) == rule
+  expect broken_rule("ann", db => set_leader(edit db, "cy")) == rule
 }
 
 test "only the leader changes a paper's plan" {
@@ -172,6 +176,23 @@ test "any edit clears the approval" {
   })
 
   expect broken == rule
+}
+
+test "a revision never goes back, and a handover or a decision raises it" {
+  var before = sample_state()
+  was = Paper { leader_id: "ann", status: :cleared("bo", Moment.epoch()), revision: 7 }
+  before.papers.put("p", was)
+  now = each(
+    Paper { ..was, revision: 6 },
+    Paper { ..was, leader_id: "bo" },
+    Paper { ..was, status: :approved(Moment.epoch()) },
+    Paper { ..was, status: :draft },
+  )
+
+  expect broken_rule("ann", before: before, db => db.papers.put("p", now))
+    == "a paper's revision only goes up"
+  expect broken_rule("ann", before: before, db => db.papers.put("p", Paper { ..now, revision: 8 }))
+    == ""
 }
 
 test "nobody can comment in another's name" {
