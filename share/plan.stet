@@ -33,19 +33,60 @@ pub data Plan { heading: Heading, topics: List<Topic> = [], sections: List<Secti
 // A plan is saved as it is, and the whole team sees all of it. No mutation accepts one.
 pub Plan is Json
 
-pub fn Plan.has_topic(self, id: Str) -> Bool { @topics.any(topic => topic.id == id) }
+pub fn Plan.has_topic(self, id: Str) -> Bool {
+  // The rules and the code both call this, so only this claim would notice a mistake in it.
+  claim result == any topic in @topics { topic.id == id }
+
+  @topics.any(topic => topic.id == id)
+}
+
+pub spec fn Plan.times_placed(self, question_id: Str) -> Int {
+  @sections.sum(section => section.question_ids.count(id => id == question_id))
+}
 
 pub fn Plan.has_placed(self, question_id: Str) -> Bool {
+  claim result == (@times_placed(question_id) > 0)
+
   @sections.any(section => section.question_ids.has(question_id))
 }
 
 // Moves a question into a section, or makes it spare if that's none. It goes just ahead of the
 // question `before`, or last if the section doesn't have that one.
 pub fn Plan.place(edit self, question_id: Str, section_id: Text?, before: Text? = none) {
-  for edit section in @sections {
-    section.question_ids.retain(id => id != question_id)
-    if section.id != section_id { continue }
-    position = section.question_ids.find_where(id => id == before) else section.question_ids.size
-    section.question_ids.insert(position, question_id)
+  claim @heading == old @heading and @topics == old @topics and @sections.size == old @sections.size
+  claim every i, section in @sections {
+    section.without(question_id) == (old @sections)[i].without(question_id)
   }
+
+  claim if (old @sections).find_where(it => it.id == section_id) is some(index) {
+    @times_placed(question_id) == 1
+      and is_ahead_of(@sections[index].question_ids, question_id, before)
+  } else {
+    @times_placed(question_id) == 0
+  }
+
+  // No other question is lost or repeated.
+  claim every id: Text {
+    id == question_id or @times_placed(id) == (old self).times_placed(id)
+  }
+
+  target = @sections.find_where(it => it.id == section_id)
+  for edit section in @sections { section.question_ids.retain(id => id != question_id) }
+  prove every section in @sections { section.question_ids.count(id => id == question_id) == 0 }
+  prove @times_placed(question_id) == 0
+
+  index = target else return
+  edit ids = @sections[index].question_ids
+  ids.insert(ids.find_where(id => id == before) else ids.size, question_id)
+}
+
+// All of the section but that question.
+spec fn Section.without(self, question_id: Str) -> (Text, Rubric, [Text]) {
+  (@id, @rubric, @question_ids.filter(id => id != question_id))
+}
+
+// Whether the question is just ahead of `before`, or last if no other question has that id.
+spec fn is_ahead_of(ids: [Text], question_id: Str, before: Text?) -> Bool {
+  next = ids.find_where(id => id == before and id != question_id) else ids.size
+  next > 0 and ids[next - 1] == question_id
 }
