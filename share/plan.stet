@@ -44,10 +44,26 @@ pub spec fn Plan.times_placed(self, question_id: Str) -> Int {
   @sections.sum(section => section.question_ids.count(id => id == question_id))
 }
 
+pub fn Plan.placed_ids(self) -> List<Text> {
+  claim every id: Text { result.count(it => it == id) == @times_placed(id) }
+
+  @sections.flat_map(section => section.question_ids)
+}
+
 pub fn Plan.has_placed(self, question_id: Str) -> Bool {
   claim result == (@times_placed(question_id) > 0)
 
   @sections.any(section => section.question_ids.has(question_id))
+}
+
+pub fn Plan.move_section(edit self, from: Int, to: Int) {
+  require 0 <= from < @sections.size and 0 <= to < @sections.size
+  claim @heading == old @heading and @topics == old @topics
+  claim every id: Text { @times_placed(id) == (old self).times_placed(id) }
+
+  moved = @sections.remove(from)
+  @sections.insert(to, moved)
+  prove is_permutation(@sections, old @sections)
 }
 
 // Moves a question into a section, or makes it spare if that's none. It goes just ahead of the

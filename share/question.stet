@@ -16,8 +16,16 @@ pub fn Content.marks(self) -> Int { @shares.sum(share => Int(share.marks)) }
 
 pub fn Content.marks_on(self, topic_id: Str) -> Int {
   claim result == @shares.filter(share => share.topic_id == topic_id).sum(share => Int(share.marks))
+  claim every share in @shares { share.topic_id != topic_id or share.marks <= result }
 
   @shares.sum(share => if share.topic_id == topic_id { Int(share.marks) } else { 0 })
+}
+
+// Whether each share gives some marks to one of these topics, as those of a saved question do.
+pub spec fn Content.fits(self, topics: [Topic]) -> Bool {
+  every share in @shares {
+    share.marks > 0 and any topic in topics { topic.id == share.topic_id }
+  }
 }
 
 // The same content with exactly one share for each of these topics, in their order.

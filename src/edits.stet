@@ -7,6 +7,10 @@ import ./history
 import ./state { Paper, State }
 
 pub fn save_plan(edit db: State, edit tx: Tx, paper_id: Str, take changed: Plan, summary: Str) {
+  claim identical(db.saved_plan(paper_id), some(old changed))
+  claim db.plans.differs_only_at(old db.plans, paper_id)
+    and identical(db.questions, old db.questions)
+
   db.plans.put(paper_id, Private(paper_id, changed))
   record(edit db, edit tx, paper_id, summary)
 }

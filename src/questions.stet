@@ -104,6 +104,8 @@ fn shown(db: State, viewer: access.Viewer, id: Str, saved: SavedQuestion) -> Que
 
 // Returns the content as it's saved, with its shares in the topics' order and no empty ones.
 fn checked(content: Content, current: Plan) -> Content {
+  claim if succeeds { result.fits(current.topics) }
+
   if content.shares.any(share => share.marks > 0 and not current.has_topic(share.topic_id)) {
     fail calls.invalid("One of those topics has been removed. Give its marks to another.")
   }

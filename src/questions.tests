@@ -72,3 +72,16 @@ test "a topic can't be removed while questions give it marks" {
       and e.message.starts_with("Heat has marks in 5 questions.")
   })
 }
+
+test "a topic can be removed once every question gives it 0 marks" {
+  play(() => {
+    paper = physics.written()
+    optics = topics.new_topic(paper.ann, paper.id, "Optics", 0)
+    var content = paper.content("Mirrors", 5, 5)
+    content.shares.push(Share { topic_id: optics, marks: 0 })
+    _ = paper.bo.send(Server.questions.add(paper.id, content))
+    paper.ann.send(Server.topics.remove(paper.id, Seen.of(paper.now().exam.plan.topics[2])))
+    expect paper.now().exam.plan.topics.map(it => it.id) == [paper.heat, paper.waves]
+    expect paper.question("Mirrors").content == paper.content("Mirrors", 5, 5)
+  })
+}

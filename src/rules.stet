@@ -99,38 +99,6 @@ fn is_approved(db: State, id: Str) -> Bool {
   db.papers.get(id) is some(paper) and paper.status is :approved(_)
 }
 
-// This can be broken by saving a question, or by saving a plan that lacks a topic.
-fn marks_have_topics(before: State, after: State) -> Bool {
-  after.questions.all_changes(before.questions, (key, _, _) => has_known_topics(after, key))
-    and after.plans.all_changes(before.plans, (paper_id, _, _) => {
-      after.questions.all().under(paper_id).keys().all(key => has_known_topics(after, key))
-    })
-}
-
-fn has_known_topics(db: State, key: (Text, Text)) -> Bool {
-  saved = db.questions.get(key) else return true
-  content = saved.content.read(private_rows.read_as(key.0)) else return false
-  current = plan_of(db, key.0) else return false
-  content.shares.all(share => current.has_topic(share.topic_id))
-}
-
-// This can be broken by saving a plan, or by removing a question.
-fn sections_are_sound(before: State, after: State) -> Bool {
-  after.plans.all_changes(before.plans, (paper_id, _, _) => {
-    current = plan_of(after, paper_id) else return true
-    placed = current.sections.flat_map(section => section.question_ids)
-    Set.of(placed).size == placed.size and placed.all(id => after.questions.has((paper_id, id)))
-  })
-    and after.questions.all_changes(before.questions, (key, _, now) => {
-      now is not none or plan_of(after, key.0)?.has_placed(key.1) != true
-    })
-}
-
-fn plan_of(db: State, paper_id: Str) -> Plan? {
-  stored = try db.plans.get(paper_id)
-  stored.read(private_rows.read_as(paper_id))
-}
-
 fn comments_are_own(before: State, after: State, user_id: Str) -> Bool {
   after.comments.all_changes(
     before.comments,

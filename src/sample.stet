@@ -9,11 +9,28 @@ import ./state { SavedQuestion, State }
 
 // Whoever loads it is its leader, and the author of all its questions. Returns its id.
 export mutation load(user: User, edit db: State, edit tx: Tx) -> Text {
+  claim if succeeds and (old db).is_sound() { db.is_sound() }
+
   paper_id = papers.create(edit db, edit tx, heading)
   var sample = Plan { heading }
   for target in targets { sample.topics.push(Topic { id: tx.new_id(), target }) }
-  for rubric in rubrics { sample.sections.push(Section { id: tx.new_id(), rubric }) }
+  for rubric in rubrics {
+    invariant every id: Text { sample.times_placed(id) == 0 }
+
+    sample.sections.push(Section { id: tx.new_id(), rubric })
+  }
+
   for entry in entries {
+    invariant if (old db).is_sound() {
+      every key: (Text, Text) {
+        if key.0 == paper_id {
+          would_be_sound(db, sample, key)
+        } else {
+          identical(db.questions.row(key), (old db).questions.row(key))
+        }
+      }
+    }
+
     id = tx.new_id()
     content = Private(paper_id, entry.content(sample.topics))
     db.questions.insert((paper_id, id), SavedQuestion {
@@ -22,17 +39,27 @@ export mutation load(user: User, edit db: State, edit tx: Tx) -> Text {
       content,
     })
 
-    if entry.section is some(index) { sample.sections[index].question_ids.push(id) }
+    if entry.section is some(index) { sample.place(id, copy sample.sections[index].id) }
   }
 
   edits.save_plan(edit db, edit tx, paper_id, sample, "loaded the sample")
   paper_id
 }
 
+// Whether the question agrees with a plan that isn't saved yet.
+spec fn would_be_sound(db: State, sample: Plan, key: (Text, Text)) -> Bool {
+  saved = db.questions.row(key) else return sample.times_placed(key.1) == 0
+  sample.times_placed(key.1) <= 1
+    and saved.content.read(private_rows.read_as(key.0)) is some(content)
+    and content.fits(sample.topics)
+}
+
 // `marks` has a number for each of `targets`, and `section` is a position in `rubrics`.
 data Entry { title: Text, section: Int?, marks: List<Marks>, wording: List<Text> }
 
 fn Entry.content(self, topics: [Topic]) -> Content {
+  claim result.fits(topics)
+
   var shares = List<Share>()
   for index, marks in @marks {
     if marks > 0 { shares.push(Share { topic_id: topics[index].id, marks }) }

@@ -80,8 +80,7 @@ export mutation move_above(
   (from, to) = (index_of(changed, id), index_of(changed, other_id))
   if from <= to { return }
 
-  moved = changed.sections.remove(from)
-  changed.sections.insert(to, moved)
+  changed.move_section(from, to)
   summary = "moved {section_label(from)} up to be {section_label(to)}"
   edits.save_plan(edit db, edit tx, paper_id, changed, summary)
 }

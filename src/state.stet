@@ -1,6 +1,7 @@
 // What the server saves. Rows are held in memory, and each change is synced to a log on disk before
 // the reply is sent. rules.stet says how they may change.
 part rules
+part soundness
 
 import server/members
 import server/private_rows { Private, Reader }
@@ -163,6 +164,12 @@ pub State is saved_state.Stored {
     kept_history =
       tx.keeps_rule("a paper's history is never rewritten", history_stays(before, after))
     proved require kept_history
+
+    // No mutation breaks the two rules that `invariants` guards.
+    if not tx.skips_proof {
+      proved require if before.is_sound() { after.has_sound_marks() }
+      proved require if before.is_sound() { after.has_sound_sections() }
+    }
   }
 
   // These run after every change too, and a release tests them on the rows that it starts with.
@@ -171,14 +178,19 @@ pub State is saved_state.Stored {
       checks.keeps_rule("a paper's leader is on its team", leader_is_on_team(before, after))
     proved require kept_on_team
 
-    checks.guard_rule(
-      "every mark belongs to one of its paper's topics",
-      marks_have_topics(before, after),
-    )
-    checks.guard_rule(
-      "a section's questions exist, and none is on the paper twice",
-      sections_are_sound(before, after),
-    )
+    has_topics = marks_have_topics(before, after)
+    checks.guard_rule("every mark belongs to one of its paper's topics", has_topics)
+    has_questions = sections_are_sound(before, after)
+    checks.guard_rule("a section's questions exist, and none is on the paper twice", has_questions)
+
+    // Rows that pass those two guards when a release starts are sound, as `rules` takes them to be.
+    proved require if before.is_sound() and checks.have_passed() and has_topics {
+      after.has_sound_marks()
+    }
+
+    proved require if before.is_sound() and checks.have_passed() and has_questions {
+      after.has_sound_sections()
+    }
   }
 }
 
@@ -193,9 +205,24 @@ pub fn State.is_leader(self, paper_id: Str, user_id: Str) -> Bool {
 pub fn State.exam(self, reader: Reader) -> Exam? {
   claim result?.plan == @plans.row(reader.owner)?.read(reader)
   claim if result is some(paper) { are_as_saved(paper.questions, @questions, reader) }
+  claim if result is some(paper) and @is_sound() {
+    every section in paper.plan.sections { paper.has_all_of(section) }
+  }
 
   stored = try @plans.get(reader.owner)
-  Exam { plan: try stored.read(reader), questions: read_questions(@questions, @names, reader) }
+  paper = Exam {
+    plan: try stored.read(reader),
+    questions: read_questions(@questions, @names, reader),
+  }
+
+  prove @saved_plan(reader.owner) == paper.plan
+  prove every section in paper.plan.sections {
+    every id in section.question_ids {
+      paper.plan.times_placed(id) > 0 and if @is_sound() { @is_soundly_placed((reader.owner, id)) }
+    }
+  }
+
+  paper
 }
 
 // This takes just the tables that it reads, so a proof knows that changing another makes no

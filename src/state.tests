@@ -139,6 +139,9 @@ test "every mark belongs to one of its paper's topics" {
   rule = "every mark belongs to one of its paper's topics"
   expect broken_rule("bo", db => set_question(edit db, "q", question_by("bo", "law"))) == rule
   expect broken_rule("ann", db => change_plan(edit db, it => it.topics.clear())) == rule
+
+  // An empty share wouldn't stop its topic from being removed.
+  expect broken_rule("bo", db => set_question(edit db, "q", question_by("bo", marks: 0))) == rule
 }
 
 test "a section's questions exist, and none is on the paper twice" {
@@ -147,6 +150,20 @@ test "a section's questions exist, and none is on the paper twice" {
   expect broken_rule("ann", db => change_plan(edit db, it => it.sections[0].question_ids.push(id)))
     == rule
   expect broken_rule("bo", db => set_question(edit db, "q", none)) == rule
+}
+
+test "a release won't start on a stray mark, or on a question that's missing or listed twice" {
+  var db = sample_state()
+  expect marks_have_topics(State {}, db) and sections_are_sound(State {}, db)
+  second = Section {
+    id: "B",
+    rubric: Rubric { required: 1 },
+    question_ids: [each("q", "unwritten")],
+  }
+
+  change_plan(edit db, it => it.sections.push(second))
+  set_question(edit db, "spare", question_by("bo", "law"))
+  expect not marks_have_topics(State {}, db) and not sections_are_sound(State {}, db)
 }
 
 test "only the leader approves a paper, and only if it's ready" {

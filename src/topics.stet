@@ -3,6 +3,7 @@ import calls { Edit, Seen }
 import unicode
 import server/backend { Tx, User }
 import ../share/plan { max_topics, Plan, Target, Topic }
+import ../share/question { Question }
 import ./access
 import ./edits
 import ./state { State }
@@ -54,7 +55,7 @@ export mutation remove(user: User, edit db: State, edit tx: Tx, paper_id: Text, 
   seen.check_unchanged(topic)
 
   // Taking the marks away with it would be editing other people's questions.
-  uses_of_it = leader.exam(db).questions.count(it => it.content.marks_on(topic.id) > 0)
+  uses_of_it = count_uses(leader.exam(db).questions, topic.id)
   if uses_of_it > 0 {
     counted = uses_of_it.with_noun("question", "questions")
     fail calls.invalid(
@@ -63,6 +64,16 @@ export mutation remove(user: User, edit db: State, edit tx: Tx, paper_id: Text, 
   }
 
   edits.save_plan(edit db, edit tx, paper_id, changed, "removed the topic {topic.target.name}")
+}
+
+fn count_uses(questions: [Question], topic_id: Str) -> Int {
+  claim if result <= 0 {
+    every it in questions {
+      every share in it.content.shares { share.topic_id != topic_id or share.marks == 0 }
+    }
+  }
+
+  questions.count(it => it.content.marks_on(topic_id) > 0)
 }
 
 fn index_of(current: Plan, id: Str) -> Int {
