@@ -106,9 +106,58 @@ fn comments_are_own(before: State, after: State, user_id: Str) -> Bool {
   )
 }
 
+fn only_team_comments(before: State, after: State, user_id: Str) -> Bool {
+  after.comments.all_changes(before.comments, (key, _, now) => {
+    comment = now else return true
+    (paper_id, question_id, _) = key
+    before.lecturers.has((paper_id, user_id))
+      and after.questions.has((paper_id, question_id))
+      and comment.text.owner == paper_id
+  })
+}
+
+fn comments_stay(before: State, after: State) -> Bool {
+  after.comments.all_changes(before.comments, (key, was, now) => {
+    was is none or (now is none and not after.questions.has((key.0, key.1)))
+  })
+}
+
 fn history_stays(before: State, after: State) -> Bool {
   after.events.all_changes(
     before.events,
     (key, was, _) => was is none or not after.papers.has(key.0),
   )
+}
+
+// Someone who joins or leaves is on the team on only one side of that change.
+fn entries_are_own(before: State, after: State, user_id: Str, time: Moment) -> Bool {
+  after.events.all_changes(before.events, (key, _, now) => {
+    stored = now else return true
+    event = stored.read(private_rows.read_as(key.0)) else return false
+    is_on_team = before.lecturers.has((key.0, user_id)) or after.lecturers.has((key.0, user_id))
+    is_on_team and event.person_id == user_id and event.at == time
+  })
+}
+
+// A paper's row changes with each edit of its plan or questions, by `edits_clear_approval`.
+fn changes_are_recorded(before: State, after: State) -> Bool {
+  after.papers.all_changes(before.papers, (id, _, _) => is_recorded(before, after, id))
+    and after.lecturers.all_changes(
+      before.lecturers,
+      (key, _, _) => is_recorded(before, after, key.0),
+    )
+    and after.comments.all_changes(
+      before.comments,
+      (key, _, _) => is_recorded(before, after, key.0),
+    )
+    and after.invitations.all_changes(
+      before.invitations,
+      (key, _, now) => now is none or is_recorded(before, after, key.0),
+    )
+}
+
+// A paper that's deleted has no history left to add to.
+fn is_recorded(before: State, after: State, paper_id: Str) -> Bool {
+  not after.papers.has(paper_id)
+    or after.events.count_under(paper_id) > before.events.count_under(paper_id)
 }

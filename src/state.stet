@@ -161,9 +161,29 @@ pub State is saved_state.Stored {
     )
     proved require kept_commenter
 
+    kept_outsiders = tx.keeps_rule(
+      "only the team comments, and on its own questions",
+      only_team_comments(before, after, tx.user_id),
+    )
+    proved require kept_outsiders
+
+    kept_comments =
+      tx.keeps_rule("a comment stays as long as its question", comments_stay(before, after))
+    proved require kept_comments
+
     kept_history =
       tx.keeps_rule("a paper's history is never rewritten", history_stays(before, after))
     proved require kept_history
+
+    kept_entries = tx.keeps_rule(
+      "an entry says who on the team made it, and when",
+      entries_are_own(before, after, tx.user_id, tx.now),
+    )
+    proved require kept_entries
+
+    kept_record =
+      tx.keeps_rule("a change to a paper goes in its history", changes_are_recorded(before, after))
+    proved require kept_record
 
     // No mutation breaks the two rules that `invariants` guards.
     if not tx.skips_proof {

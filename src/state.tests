@@ -30,6 +30,14 @@ fn question_by(author_id: Str, topic_id: Str = "heat", marks: Int = 5) -> SavedQ
   SavedQuestion { author_id, edited_at: Moment.epoch(), content: Private("p", content) }
 }
 
+fn comment_by(author_id: Str, text: Str = "Fine by me.") -> SavedComment {
+  SavedComment { author_id, at: Moment.epoch(), text: Private<Text>("p", text) }
+}
+
+fn entry_by(person_id: Str, at: Moment = Moment.epoch(), owner: Str = "p") -> Private<Event> {
+  Private(owner, Event { person_id, at, summary: "did something" })
+}
+
 fn change_plan(edit db: State, change: fn(edit Plan)) {
   var changed = sample_plan()
   change(edit changed)
@@ -51,14 +59,17 @@ fn set_status(edit db: State, status: Status) {
 }
 
 // Returns the name of the rule that `user_id` would break with this edit, or "" if there's none.
+// Unless told not to, it adds an entry to the history, as a mutation would.
 fn broken_rule(
   user_id: Str,
   role: Role = :member,
   before: State = sample_state(),
+  adds_entry: Bool = true,
   make_edit: fn(edit State),
 ) -> Text {
   var after = copy before, tx = saved_state.fake_tx(user_id, Moment.epoch(), role.rank())
   make_edit(edit after)
+  if adds_entry { after.events.insert(("p", "latest"), entry_by(user_id)) }
   saved_state.run_rules(before, after, edit tx)
   if tx.broken_rule is some(rule) { "{rule.text()}" } else { "" }
 }
@@ -222,6 +233,58 @@ test "nobody can comment in another's name" {
   expect broken_rule("bo", db => db.comments.put(("p", "q", "1"), comment)) == ""
   expect broken_rule("ann", db => db.comments.put(("p", "q", "1"), comment))
     == "nobody can comment in another's name"
+}
+
+test "only the team comments, and on its own questions" {
+  rule = "only the team comments, and on its own questions"
+  expect broken_rule("cy", role: :admin, db => db.comments.put(("p", "q", "1"), comment_by("cy")))
+    == rule
+  expect broken_rule("bo", db => db.comments.put(("p", "unwritten", "1"), comment_by("bo"))) == rule
+
+  misfiled = SavedComment { ..comment_by("bo"), text: Private<Text>("another paper", "Hard.") }
+  expect broken_rule("bo", db => db.comments.put(("p", "q", "1"), misfiled)) == rule
+}
+
+test "nobody deletes, replaces or rewords a comment, but it goes with its question" {
+  rule = "a comment stays as long as its question"
+  key: (Text, Text, Text) = ("p", "spare", "1")
+  var before = sample_state()
+  before.comments.put(key, comment_by("bo"))
+  user = each("ann", "bo")
+  expect broken_rule(user, before: before, db => db.comments.remove(key)) == rule
+  expect broken_rule(user, before: before, db => db.comments.put(key, comment_by(user, "No.")))
+    == rule
+  expect broken_rule("bo", before: before, db => {
+    set_question(edit db, "spare", none)
+    db.comments.remove(key)
+  }) == ""
+}
+
+test "an entry can't be in another's name, misdated, unreadable or from outside the team" {
+  (user, entry) = each(
+    ("ann", entry_by("bo")),
+    ("ann", entry_by("ann", at: Moment.epoch() + 1h)),
+    ("ann", entry_by("ann", owner: "another paper")),
+    ("cy", entry_by("cy")),
+  )
+
+  expect broken_rule(user, adds_entry: false, db => db.events.put(("p", "1"), entry))
+    == "an entry says who on the team made it, and when"
+}
+
+test "every kind of change to a paper needs an entry in its history" {
+  (kind, adds_entry) = (each(0..7), each(true, false))
+  broken = broken_rule("ann", adds_entry: adds_entry, db => match kind {
+    0 => set_question(edit db, "new", question_by("ann"))
+    1 => change_plan(edit db, it => { it.heading.sitting = "June" })
+    2 => set_status(edit db, :approved(Moment.epoch()))
+    3 => set_leader(edit db, "bo")
+    4 => db.lecturers.remove(("p", "bo"))
+    5 => db.invitations.put(("p", "cy@example.com"), Invitation { sent_at: Moment.epoch() })
+    else => db.comments.put(("p", "q", "1"), comment_by("ann"))
+  })
+
+  expect broken == if adds_entry { "" } else { "a change to a paper goes in its history" }
 }
 
 // ## Reading a paper
