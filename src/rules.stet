@@ -161,3 +161,19 @@ fn is_recorded(before: State, after: State, paper_id: Str) -> Bool {
   not after.papers.has(paper_id)
     or after.events.count_under(paper_id) > before.events.count_under(paper_id)
 }
+
+fn nothing_is_left_behind(before: State, after: State) -> Bool {
+  after.papers.all_changes(before.papers, (id, _, now) => now is not none or has_no_rows(after, id))
+    and after.questions.all_changes(before.questions, (key, _, now) => {
+      now is not none or after.comments.count_under(key) == 0
+    })
+}
+
+fn has_no_rows(db: State, paper_id: Str) -> Bool {
+  not db.plans.has(paper_id)
+    and db.questions.count_under(paper_id) == 0
+    and db.comments.count_under(paper_id) == 0
+    and db.events.count_under(paper_id) == 0
+    and db.lecturers.count_under(paper_id) == 0
+    and db.invitations.count_under(paper_id) == 0
+}

@@ -21,6 +21,10 @@ export mutation load(user: User, edit db: State, edit tx: Tx) -> Text {
   }
 
   for entry in entries {
+    invariant every key: (Text, Text) {
+      db.questions.row(key) is not none or (old db).questions.row(key) is none
+    }
+
     invariant if (old db).is_sound() {
       every key: (Text, Text) {
         if key.0 == paper_id {

@@ -185,6 +185,10 @@ pub State is saved_state.Stored {
       tx.keeps_rule("a change to a paper goes in its history", changes_are_recorded(before, after))
     proved require kept_record
 
+    kept_tidy =
+      tx.keeps_rule("what's deleted leaves nothing behind", nothing_is_left_behind(before, after))
+    proved require kept_tidy
+
     // No mutation breaks the two rules that `invariants` guards.
     if not tx.skips_proof {
       proved require if before.is_sound() { after.has_sound_marks() }

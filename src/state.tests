@@ -287,6 +287,36 @@ test "every kind of change to a paper needs an entry in its history" {
   expect broken == if adds_entry { "" } else { "a change to a paper goes in its history" }
 }
 
+test "a deleted paper leaves no row in any table" {
+  var before = sample_state()
+  before.questions.remove(("p", "spare"))
+  before.questions.put(("p", "q"), question_by("ann"))
+  before.events.put(("p", "1"), entry_by("ann"))
+  before.invitations.put(("p", "cy@example.com"), Invitation { sent_at: Moment.epoch() })
+  left = each("nothing", "plans", "questions", "comments", "events", "lecturers", "invitations")
+
+  // A question that's left would have to keep its comment, by another rule.
+  if left != "questions" { before.comments.put(("p", "q", "1"), comment_by("bo")) }
+  broken = broken_rule("ann", before: before, adds_entry: false, db => {
+    db.papers.remove("p")
+    if left != "plans" { db.plans.remove("p") }
+    if left != "questions" { _ = db.questions.remove_range(:under("p")) }
+    if left != "comments" { _ = db.comments.remove_range(:under("p")) }
+    if left != "events" { _ = db.events.remove_range(:under("p")) }
+    if left != "lecturers" { _ = db.lecturers.remove_range(:under("p")) }
+    if left != "invitations" { _ = db.invitations.remove_range(:under("p")) }
+  })
+
+  expect broken == if left == "nothing" { "" } else { "what's deleted leaves nothing behind" }
+}
+
+test "a removed question leaves no comment" {
+  var before = sample_state()
+  before.comments.put(("p", "spare", "1"), comment_by("ann"))
+  expect broken_rule("bo", before: before, db => set_question(edit db, "spare", none))
+    == "what's deleted leaves nothing behind"
+}
+
 // ## Reading a paper
 
 test "a paper is read with all of its questions, and none of a paper with a longer id" {
