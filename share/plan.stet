@@ -106,3 +106,34 @@ spec fn is_ahead_of(ids: [Text], question_id: Str, before: Text?) -> Bool {
   next = ids.find_where(id => id == before and id != question_id) else ids.size
   next > 0 and ids[next - 1] == question_id
 }
+
+// The plan once a question has become spare, and its replacement, if any, has taken its place.
+pub fn Plan.with_swap(self, out_id: Str, replacement_id: Text?) -> Plan {
+  claim result.heading == @heading and result.topics == @topics
+  claim result.sections.size == @sections.size
+  claim every i, section in @sections {
+    result.sections[i].id == section.id and result.sections[i].rubric == section.rubric
+  }
+
+  claim if @times_placed(out_id) <= 1 {
+    every i, section in @sections {
+      result.sections[i].question_ids == swapped(section.question_ids, out_id, replacement_id)
+    }
+  }
+
+  claim every id: Text {
+    result.times_placed(id) <= @times_placed(id) + if id == replacement_id { 1 } else { 0 }
+  }
+
+  var changed = copy self
+  index = @sections.find_where(it => it.question_ids.has(out_id)) else return changed
+  edit ids = changed.sections[index].question_ids
+  position = ids.find(out_id) else never
+  if replacement_id is some(id) { ids[position] = id } else { _ = ids.remove(position) }
+  changed
+}
+
+pub spec fn swapped(ids: [Text], out_id: Str, replacement_id: Text?) -> [Text] {
+  position = ids.find(out_id) else return ids
+  if replacement_id is some(id) { ids.with_item_at(position, id) } else { ids.without(position) }
+}

@@ -1,4 +1,7 @@
+import random
 import ./exam { physics, split }
+import ./plan { Plan, Rubric, Section, Target, Topic }
+import ./question { Content, Share }
 
 fn described(paper: Exam) -> List<Text> {
   for_topic(paper, "heat")
@@ -18,4 +21,61 @@ test "a section isn't left with too few questions" {
   var paper = physics(heat: 50)
   paper.plan.sections[1].rubric.required = 4
   expect described(paper) == ["c for f gives 51", "d for f gives 46"]
+}
+
+// ## Generated papers
+// Each question has 4 or 5 marks on three topics, so there are many ties and many equal spares.
+
+fn drawn_paper(seed: Int) -> Exam {
+  var rng = random.new(seed)
+  var paper = Exam { plan: Plan { heading: physics().plan.heading }, questions: [] }
+  for id in ["heat", "waves", "optics"] {
+    paper.plan.topics.push(Topic { id, target: Target { name: id, minimum: rng.below(10) } })
+  }
+
+  for id in ["A", "B"] {
+    paper.plan.sections.push(Section { id, rubric: Rubric { required: 1 + rng.below(3) } })
+  }
+
+  for number in 0..rng.below(15) {
+    var shares = paper.plan.topics.map(it => Share { topic_id: it.id, marks: 0 })
+    for _ in 0..4 + rng.below(2) { shares[rng.below(3)].marks += 1 }
+    id = "q{number}"
+    paper.questions.push(Question { id, author: "Ann", content: Content { title: id, shares } })
+    if edit paper.plan.sections.get(rng.below(3)) is some(section) { section.question_ids.push(id) }
+  }
+
+  paper
+}
+
+// Applies each suggestion for the topic, works the paper out afresh, and returns how many there
+// were.
+fn check_suggestions(paper: Exam, index: Int) -> Int {
+  before = coverage.standings(paper)
+  suggested = for_topic(paper, before[index].topic.id)
+  for remedy in suggested {
+    applied = Exam { ..paper, plan: paper.plan.with_swap(remedy.out.id, remedy.replacement?.id) }
+    after = coverage.standings(applied)
+    expect after[index].span.fewest == remedy.fewest and remedy.fewest > before[index].span.fewest
+    expect after.sum(it => it.shortfall()) == remedy.shortfall
+    for i, standing in after { expect standing.shortfall() <= before[i].shortfall() }
+    expect applied.parts().map(it => it.answered()) == paper.parts().map(it => it.answered())
+    if remedy.replacement is some(spare) {
+      expect paper.spares().has(spare) and spare.content.marks() == remedy.out.content.marks()
+    }
+  }
+
+  expect suggested.is_sorted_by(it => it.shortfall)
+  suggested.size
+}
+
+test "each suggestion gives the figures that it promised, and harms no topic" (seed: Int) {
+  paper = drawn_paper(seed)
+  for index in 0..3 { _ = check_suggestions(paper, index) }
+}
+
+test "the generated papers have plenty of suggestions to check" {
+  var count = 0
+  for seed in 0..100 { count += check_suggestions(drawn_paper(seed), 0) }
+  expect count > 50
 }

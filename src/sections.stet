@@ -117,24 +117,29 @@ export mutation swap(
   out_id: Text,
   replacement_id: Text?,
 ) {
+  // It saves just the swap that `remedies` foretold the figures for.
+  claim if succeeds {
+    (old db).papers.row(paper_id)?.revision == revision.value
+      and (old db).saved_plan(paper_id) is some(was)
+      and db.saved_plan(paper_id) == was.with_swap(out_id, replacement_id)
+      and identical(db.questions, old db.questions)
+  }
+
   leader = access.leader(db, user, paper_id)
   edits.check_revision(revision, leader.paper(db))
-  var changed = leader.plan(db)
-  section = changed.sections.first_where(it => it.question_ids.has(out_id))
-    else fail calls.invalid("That question isn't on the paper.")
+  current = leader.plan(db)
+  if not current.has_placed(out_id) { fail calls.invalid("That question isn't on the paper.") }
 
   var summary = "took out “{leader.title_of(db, out_id)}”"
   if replacement_id is some(id) {
-    if changed.has_placed(id) {
+    if current.has_placed(id) {
       fail calls.invalid("That replacement is on the paper already.")
     }
 
     summary += " and put in “{leader.title_of(db, id)}”"
-    changed.place(id, section.id, out_id)
   }
 
-  changed.place(out_id, none)
-  edits.save_plan(edit db, edit tx, paper_id, changed, summary)
+  edits.save_plan(edit db, edit tx, paper_id, current.with_swap(out_id, replacement_id), summary)
 }
 
 fn index_of(current: Plan, id: Str) -> Int {

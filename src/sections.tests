@@ -39,6 +39,23 @@ test "a swap keeps the question's place, and is refused if the paper has changed
   })
 }
 
+test "a swap is refused unless it takes out a placed question and puts in a spare" {
+  play(() => {
+    paper = physics.arranged()
+    (organs, ovens, lasers) =
+      (paper.question("Organs").id, paper.question("Ovens").id, paper.question("Lasers").id)
+    seen = Seen.of(paper.now().revision)
+    expect paper.ann.send(Server.sections.swap(paper.id, seen, lasers, none)) fails e
+      and e.message == "That question isn't on the paper."
+    expect paper.ann.send(Server.sections.swap(paper.id, seen, organs, ovens)) fails e
+      and e.message == "That replacement is on the paper already."
+    expect paper.ann.send(Server.sections.swap(paper.id, seen, organs, "gone")) fails e
+      and e.message == "That question has been removed."
+    paper.ann.send(Server.sections.swap(paper.id, seen, organs, none))
+    expect layout(paper) == ["Warm-up", "Engines Sunlight Ovens"]
+  })
+}
+
 test "moving a section up twice from the same screen moves it once" {
   play(() => {
     paper = physics.arranged()
