@@ -41,6 +41,13 @@ pub spec fn Exam.has_all_of(self, section: Section) -> Bool {
   every id in section.question_ids { @question(id) is not none }
 }
 
+// No two questions share an id, and those in the sections exist and are listed once.
+pub spec fn Exam.is_sound(self) -> Bool {
+  @questions.all_distinct(it => it.id)
+    and (every section in @plan.sections { @has_all_of(section) })
+    and every id: Text { @plan.times_placed(id) <= 1 }
+}
+
 // Whether the part has just the section's questions, in the section's order.
 pub spec fn Exam.sets_out(self, section: Section, part: Part) -> Bool {
   part.questions.size == section.question_ids.size

@@ -1,7 +1,10 @@
 // Single moves that would make a topic harder to dodge. None takes a topic below its minimum, or
 // any further below it. This looks at the likeliest moves, and may miss others.
-import ./coverage { best_marks, Standing }
+part remedy_proofs
+
+import ./coverage { best_marks, span, Standing }
 import ./exam { Exam, Part }
+import ./plan { Section }
 import ./question { Question }
 
 // The question `out` becomes spare, and `replacement` takes its place if there is one. `fewest` is
@@ -14,28 +17,64 @@ const breadth = 3
 // Those that leave the whole paper closest to its minimums come first, and a swap comes before a
 // move that would cost students a choice.
 pub fn for_topic(paper: Exam, topic_id: Str) -> List<Remedy> {
+  claim every remedy in result { is_foretold(paper, topic_id, remedy) }
+
   (standings, spares) = (coverage.standings(paper), paper.spares())
   index = standings.find_where(it => it.topic.id == topic_id) else return []
+  found = paper.parts().flat_map(part => for_part(standings, index, part, spares))
+  found.sorted_by(it => (it.shortfall, it.replacement is none, -it.fewest))
+}
+
+// The moves within one part that would raise the topic at `index`.
+fn for_part(standings: [Standing], index: Int, part: Part, spares: [Question]) -> List<Remedy> {
+  require 0 <= index < standings.size
+  claim every it in result {
+    is_move(it, part, spares) and foretells(it, standings, index, part)
+  }
+
+  topic_id = standings[index].topic.id
+  weakest = part.questions.sorted_by(it => it.content.marks_on(topic_id))
   var found = List<Remedy>()
-  for part in paper.parts() {
-    weakest = part.questions.sorted_by(it => it.content.marks_on(topic_id))
-    for out in weakest.first_items(breadth) {
-      for replacement in replacements(part, out, spares, topic_id) {
-        after = restate(standings, part, with_swap(part, out, replacement))
-        if after[index].span.fewest > standings[index].span.fewest
-            and is_no_worse(standings, after) {
-          shortfall = after.sum(it => it.shortfall())
-          found.push(Remedy { out, replacement, fewest: after[index].span.fewest, shortfall })
-        }
+  for out in weakest.first_items(breadth) {
+    invariant every it in found {
+      is_move(it, part, spares) and foretells(it, standings, index, part)
+    }
+
+    for replacement in replacements(part, out, spares, topic_id) {
+      invariant every it in found {
+        is_move(it, part, spares) and foretells(it, standings, index, part)
       }
+
+      if weigh(standings, index, part, out, replacement) is some(remedy) { found.push(remedy) }
     }
   }
 
-  found.sorted_by(it => (it.shortfall, it.replacement is none, -it.fewest))
+  found
+}
+
+// Returns none unless the move raises the topic at `index`, and leaves no topic further short.
+fn weigh(
+  standings: [Standing],
+  index: Int,
+  part: Part,
+  out: Question,
+  replacement: Question?,
+) -> Remedy? {
+  require 0 <= index < standings.size
+  claim if result is some(it) {
+    it.out == out and it.replacement == replacement and foretells(it, standings, index, part)
+  }
+
+  after = restate(standings, part, with_swap(part, out, replacement))
+  fewest = after[index].span.fewest
+  if fewest <= standings[index].span.fewest or not is_no_worse(standings, after) { return none }
+  Remedy { out, replacement, fewest, shortfall: after.sum(it => it.shortfall()) }
 }
 
 // Spares that are worth as much as `out`, and then none if the section can do without it.
 fn replacements(part: Part, out: Question, spares: [Question], topic_id: Str) -> List<Question?> {
+  claim every option in result { may_replace(part, out, option, spares) }
+
   equals = spares.filter(it => it.content.marks() == out.content.marks())
   strongest = equals.sorted_by(it => -it.content.marks_on(topic_id))
   var options = strongest.first_items(breadth).map(it => some(it))
@@ -44,18 +83,21 @@ fn replacements(part: Part, out: Question, spares: [Question], topic_id: Str) ->
 }
 
 fn with_swap(part: Part, out: Question, replacement: Question?) -> Part {
-  Part {
-    ..part,
-    questions: part.questions.filter_map(it => if it.id == out.id {
-      replacement
-    } else {
-      some(it)
-    }),
+  var changed = copy part
+  position = part.questions.find_where(it => it.id == out.id) else return changed
+  if replacement is some(spare) {
+    changed.questions[position] = spare
+  } else {
+    _ = changed.questions.remove(position)
   }
+
+  changed
 }
 
 // The standings once one part has changed. The other parts needn't be worked through again.
 fn restate(standings: [Standing], was: Part, now: Part) -> List<Standing> {
+  claim is_restated(standings, result, was, now)
+
   var restated = standings.list()
   for edit standing in restated {
     id = standing.topic.id
@@ -67,6 +109,9 @@ fn restate(standings: [Standing], was: Part, now: Part) -> List<Standing> {
 }
 
 fn is_no_worse(before: [Standing], after: [Standing]) -> Bool {
+  require before.size == after.size
+  claim result == every i in 0..after.size { after[i].shortfall() <= before[i].shortfall() }
+
   for index, standing in after {
     if standing.shortfall() > before[index].shortfall() { return false }
   }

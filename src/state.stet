@@ -229,9 +229,7 @@ pub fn State.is_leader(self, paper_id: Str, user_id: Str) -> Bool {
 pub fn State.exam(self, reader: Reader) -> Exam? {
   claim result?.plan == @plans.row(reader.owner)?.read(reader)
   claim if result is some(paper) { are_as_saved(paper.questions, @questions, reader) }
-  claim if result is some(paper) and @is_sound() {
-    every section in paper.plan.sections { paper.has_all_of(section) }
-  }
+  claim if result is some(paper) and @is_sound() { paper.is_sound() }
 
   stored = try @plans.get(reader.owner)
   paper = Exam {
@@ -257,6 +255,7 @@ fn read_questions(
   reader: Reader,
 ) -> List<Question> {
   claim are_as_saved(result, questions, reader)
+  claim result.all_distinct(it => it.id)
 
   questions.all().under(reader.owner).to_list().map(((key, saved)) => Question {
     id: key.1,
