@@ -4,7 +4,7 @@ import calls
 import server/backend { User }
 import server/private_rows { Private, Reader }
 import ../share/exam { Exam }
-import ../share/plan { Heading, Plan }
+import ../share/plan { Name, Plan }
 import ./state { Invitation, Lecturer, Paper, SavedQuestion, State }
 
 // Someone who is on a paper's team. Only this module can make one, and nothing that's written in a
@@ -31,13 +31,20 @@ pub fn leader(db: State, user: User, paper_id: Str) -> Viewer {
   member
 }
 
-// This is all of a paper that someone may see before they accept an invitation to it.
-pub fn heading_for_invitee(db: State, address: Str, paper_id: Str) -> Heading {
-  claim if succeeds { db.invitations.has((paper_id, address)) }
+// A paper's course and sitting, which are all of its text that someone may see before they accept
+// an invitation. Its instructions could give away what's on it.
+pub fn title_for_invitee(db: State, address: Str, paper_id: Str) -> (Name, Name) {
+  claim if succeeds {
+    db.invitations.has((paper_id, address))
+      and db.saved_plan(paper_id) is some(saved)
+      and result == (saved.heading.course, saved.heading.sitting)
+  }
 
   if not db.invitations.has((paper_id, address)) { fail calls.not_found(no_such_paper) }
   stored = db.plans.get(paper_id) else fail calls.not_found(no_such_paper)
-  stored.read(private_rows.read_as(paper_id))?.heading else fail calls.not_found(no_such_paper)
+  heading =
+    stored.read(private_rows.read_as(paper_id))?.heading else fail calls.not_found(no_such_paper)
+  (heading.course, heading.sitting)
 }
 
 // The ids of the papers whose teams the user is on, newest first.

@@ -1,8 +1,8 @@
 import calls { Edit, Seen }
 import server/access_test { Customer }
-import server/scenarios { TestClient, anonymous }
+import server/scenarios { Reply, TestClient, anonymous }
 import server/two_worlds
-import ../share/plan { Rubric, Target, Topic }
+import ../share/plan { Heading, Rubric, Target, Topic }
 import ../share/question { Content, Share }
 import ./account { joined, signed_in }
 import ./main { play }
@@ -14,6 +14,7 @@ import ./topics { new_topic }
 import ./questions
 import ./approval
 import ./comments
+import ./reset
 import ./sections
 
 // This fails if a user can see or change what's another's, or use what's only for staff. It finds
@@ -26,43 +27,91 @@ test "each route keeps users apart" with scenarios {
   ])
 }
 
-// These two play a scene twice, changing only a secret, and fail if any route then sends an
+// These three play a scene twice, changing only a secret, and fail if any route then sends an
 // outsider something different.
-test "an invitee, a former lecturer and an admin can't tell what's in a question" with scenarios {
+test "an invitee, a former lecturer and an admin can't tell what a paper says" with scenarios {
   set_time_limit(10m)
   two_worlds.run(
     play,
     worlds => {
-      (ann, invitee) = (joined("ann"), joined("di"))
-      id = new_paper(ann)
-      (former, topic_id) = (new_lecturer(ann, id, "bo"), new_topic(ann, id, "Heat", 0))
-      former.send(Server.team.leave(id))
-      ann.send(Server.team.invite(id, address_of("di")))
-      outsiders = [former, invitee, signed_in("admin")]
+      (ann, id, outsiders) = paper_with_outsiders()
       _ = worlds.secretly_either(
         owner: ann,
         outsiders: outsiders,
-        () => ann.post_call(Server.questions.add(id, Content {
-          title: "Ovens",
-          shares: [Share { topic_id, marks: 5 }],
-        })),
-        () => ann.post_call(Server.questions.add(id, Content {
-          title: "Kilns",
-          shares: [Share { topic_id, marks: 9 }],
-        })),
+        () => fill_in(ann, id, "Ovens", marks: 5, required: 1),
+        () => fill_in(ann, id, "Furnaces", marks: 8, required: 2),
       )
 
-      for outsider in outsiders {
-        for call in [
-          Server.approval.give(id, Seen.of(2)),
-          Server.sections.swap(id, Seen.of(2), "", none),
-        ] {
-          expect outsider.send(call) fails e and e.kind is :not_found
-        }
-      }
+      for outsider in outsiders { try_harder_calls(outsider, id) }
     },
     except: ["POST /_calls/team/accept"],
   )
+}
+
+test "nor can they tell whether anything has been written or approved" with scenarios {
+  set_time_limit(10m)
+  two_worlds.run(
+    play,
+    worlds => {
+      (ann, id, outsiders) = paper_with_outsiders()
+      _ = worlds.secretly(owner: ann, outsiders: outsiders, () => {
+        _ = fill_in(ann, id, "Ovens", marks: 5, required: 1)
+        approved = ann.post_call(Server.approval.give(id, Seen.of(filled_in_revision)))
+        expect approved.status() == 200
+        approved
+      })
+
+      for outsider in outsiders { try_harder_calls(outsider, id) }
+    },
+    except: ["POST /_calls/team/accept"],
+  )
+}
+
+// Returns the leader, her paper's id, and the people who mustn't see it.
+fn paper_with_outsiders() -> (TestClient, Text, List<TestClient>) {
+  (ann, invitee) = (joined("ann"), joined("di"))
+  id = new_paper(ann)
+  former = new_lecturer(ann, id, "bo")
+  former.send(Server.team.leave(id))
+  ann.send(Server.team.invite(id, address_of("di")))
+  (ann, id, [former, invitee, signed_in("admin")])
+}
+
+const filled_in_revision = 5
+
+// Puts the word in every text of the paper but its course and sitting, and so in its history too.
+fn fill_in(ann: TestClient, id: Str, word: Str, marks: Int, required: Int) -> Reply {
+  heading = ann.send(Server.papers.get(id)).exam.plan.heading
+  instructed = Heading { ..heading, instructions: "Revise {word}." }
+  _ = ann.send(Server.papers.set_heading(id, Edit.of(heading, instructed)))
+  topic_id = new_topic(ann, id, "Heat in {word}", marks)
+  question_id = ann.send(Server.questions.add(id, Content {
+    title: word,
+    wording: "Why do {word} glow?",
+    shares: [Share { topic_id, marks }],
+  }))
+
+  section_id = ann.send(Server.sections.add(id, Rubric { title: "On {word}", required }))
+  ann.send(Server.sections.place(id, question_id, section_id, none))
+  commented = ann.post_call(Server.comments.add(id, question_id, "{word} came up last year."))
+  expect commented.status() == 200
+  commented
+}
+
+// two_worlds wouldn't guess the revision, or arguments for a reset, by itself.
+fn try_harder_calls(outsider: TestClient, id: Str) {
+  seen = Seen.of(filled_in_revision)
+  for call in [
+    Server.approval.give(id, seen),
+    Server.approval.withdraw(id, seen),
+    Server.sections.swap(id, seen, "", none),
+    Server.papers.delete(id, seen),
+  ] {
+    expect outsider.send(call) fails e and e.kind is :not_found
+  }
+
+  expect outsider.send(Server.reset.set_password(id, "a-guessed-password")) fails e
+    and e.kind is :invalid
 }
 
 test "only staff can tell what a member's email address is" with scenarios {

@@ -22,7 +22,7 @@ import ./state { database }
 // whom they let in.
 claim never uses private_rows.read_as except [
   access.viewer,
-  access.heading_for_invitee,
+  access.title_for_invitee,
   state.State.rules,
   state.State.invariants,
 ]

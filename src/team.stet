@@ -3,7 +3,6 @@
 import calls
 import email { Email }
 import server/backend { Tx, User }
-import ../share/plan { Heading }
 import ./access
 import ./account
 import ./edits
@@ -38,7 +37,7 @@ export query get(user: User, db: State, paper_id: Text) -> Team {
 export query offers(user: User) -> List<Offer> {
   (db, address) = (database.state(), account.email_of(database.members(), user.id))
   db.invitations.all_with_key(it => it.invitee, address).keys().map(((paper_id, _)) => {
-    Heading { course, sitting, .. } = access.heading_for_invitee(db, address, paper_id)
+    (course, sitting) = access.title_for_invitee(db, address, paper_id)
     paper = db.papers.get(paper_id) else fail calls.not_found()
     Offer { paper_id, course, sitting, leader: account.name_of(db, paper.leader_id) }
   })
