@@ -11,7 +11,7 @@ import ./state { Invitation, Lecturer, Paper, SavedQuestion, State }
 // paper can be read without it.
 pub check Viewer { pub readonly id: Text, pub readonly paper_id: Text, reader: Reader }
 
-const no_such_paper = "That paper doesn't exist, or you aren't on its team."
+pub const no_such_paper = "That paper doesn't exist, or you aren't on its team."
 
 pub fn viewer(db: State, user: User, paper_id: Str) -> Viewer {
   claim succeeds == db.lecturers.has((paper_id, user.id))

@@ -1,10 +1,10 @@
 import calls { Edit, Seen }
 import server/access_test { Customer }
-import server/scenarios { Reply, TestClient, anonymous }
+import server/scenarios { Reply, TestClient, anonymous, checkpoint }
 import server/two_worlds
 import ../share/plan { Heading, Rubric, Target, Topic }
 import ../share/question { Content, Share }
-import ./account { joined, signed_in }
+import ./account { joined, mailed_code, signed_in }
 import ./main { play }
 import ./papers { new_paper }
 import ./people { invited }
@@ -35,14 +35,16 @@ test "an invitee, a former lecturer and an admin can't tell what a paper says" w
     play,
     worlds => {
       (ann, id, outsiders) = paper_with_outsiders()
-      _ = worlds.secretly_either(
+      written = worlds.secretly_either(
         owner: ann,
         outsiders: outsiders,
         () => fill_in(ann, id, "Ovens", marks: 5, required: 1),
         () => fill_in(ann, id, "Furnaces", marks: 8, required: 2),
       )
 
-      for outsider in outsiders { try_harder_calls(outsider, id) }
+      for outsider in outsiders {
+        try_harder_calls(outsider, id, written.text_at(""), colleague_id(ann, id, "ann"))
+      }
     },
     except: ["POST /_calls/team/accept"],
   )
@@ -54,14 +56,15 @@ test "nor can they tell whether anything has been written or approved" with scen
     play,
     worlds => {
       (ann, id, outsiders) = paper_with_outsiders()
-      _ = worlds.secretly(owner: ann, outsiders: outsiders, () => {
-        _ = fill_in(ann, id, "Ovens", marks: 5, required: 1)
-        approved = ann.post_call(Server.approval.give(id, Seen.of(filled_in_revision)))
-        expect approved.status() == 200
-        approved
+      written = worlds.secretly(owner: ann, outsiders: outsiders, () => {
+        added = fill_in(ann, id, "Ovens", marks: 5, required: 1)
+        ann.send(Server.approval.give(id, Seen.of(filled_in_revision)))
+        added
       })
 
-      for outsider in outsiders { try_harder_calls(outsider, id) }
+      for outsider in outsiders {
+        try_harder_calls(outsider, id, written.text_at(""), colleague_id(ann, id, "ann"))
+      }
     },
     except: ["POST /_calls/team/accept"],
   )
@@ -69,7 +72,7 @@ test "nor can they tell whether anything has been written or approved" with scen
 
 // Returns the leader, her paper's id, and the people who mustn't see it.
 fn paper_with_outsiders() -> (TestClient, Text, List<TestClient>) {
-  (ann, invitee) = (joined("ann"), joined("di"))
+  (ann, invitee, _) = (joined("ann"), joined("di"), joined("ed"))
   id = new_paper(ann)
   former = new_lecturer(ann, id, "bo")
   former.send(Server.team.leave(id))
@@ -80,38 +83,46 @@ fn paper_with_outsiders() -> (TestClient, Text, List<TestClient>) {
 const filled_in_revision = 5
 
 // Puts the word in every text of the paper but its course and sitting, and so in its history too.
+// Returns the reply that has the question's id.
 fn fill_in(ann: TestClient, id: Str, word: Str, marks: Int, required: Int) -> Reply {
   heading = ann.send(Server.papers.get(id)).exam.plan.heading
   instructed = Heading { ..heading, instructions: "Revise {word}." }
   _ = ann.send(Server.papers.set_heading(id, Edit.of(heading, instructed)))
   topic_id = new_topic(ann, id, "Heat in {word}", marks)
-  question_id = ann.send(Server.questions.add(id, Content {
+  added = ann.post_call(Server.questions.add(id, Content {
     title: word,
     wording: "Why do {word} glow?",
     shares: [Share { topic_id, marks }],
   }))
 
+  question_id = added.text_at("")
   section_id = ann.send(Server.sections.add(id, Rubric { title: "On {word}", required }))
   ann.send(Server.sections.place(id, question_id, section_id, none))
-  commented = ann.post_call(Server.comments.add(id, question_id, "{word} came up last year."))
-  expect commented.status() == 200
-  commented
+  ann.send(Server.comments.add(id, question_id, "{word} came up last year."))
+  added
 }
 
-// two_worlds wouldn't guess the revision, or arguments for a reset, by itself.
-fn try_harder_calls(outsider: TestClient, id: Str) {
+// Sends the calls whose arguments two_worlds wouldn't find by itself.
+fn try_harder_calls(outsider: TestClient, id: Str, question_id: Str, leader_id: Str) {
+  expect outsider.send(Server.questions.get(id, question_id)) fails e and e.kind is :not_found
+  expect outsider.send(Server.questions.to_edit(id, question_id)) fails e and e.kind is :not_found
+  expect outsider.send(Server.comments.list(id, question_id)) fails e and e.kind is :not_found
+
   seen = Seen.of(filled_in_revision)
   for call in [
     Server.approval.give(id, seen),
     Server.approval.withdraw(id, seen),
-    Server.sections.swap(id, seen, "", none),
+    Server.sections.swap(id, seen, question_id, none),
+    Server.team.remove(id, leader_id),
     Server.papers.delete(id, seen),
   ] {
     expect outsider.send(call) fails e and e.kind is :not_found
   }
 
-  expect outsider.send(Server.reset.set_password(id, "a-guessed-password")) fails e
-    and e.kind is :invalid
+  // A reset signs its account out, so this one is of an account that the scene doesn't need.
+  since = checkpoint()
+  outsider.send(Server.reset.send_link("ed@example.com"))
+  outsider.send(Server.reset.set_password(mailed_code("ed", since), "another-password"))
 }
 
 test "only staff can tell what a member's email address is" with scenarios {

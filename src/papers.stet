@@ -36,6 +36,10 @@ pub data OpenPaper {
 }
 
 export query list(user: User, db: State) -> List<ListedPaper> {
+  claim if succeeds {
+    every listed in result { db.lecturers.has((listed.id, user.id)) }
+  }
+
   access.paper_ids(db, user).map(id => {
     viewer = access.viewer(db, user, id)
     (paper, contents) = (viewer.paper(db), viewer.exam(db))

@@ -65,6 +65,12 @@ export mutation withdraw(user: User, edit db: State, edit tx: Tx, paper_id: Text
 }
 
 export mutation accept(user: User, edit db: State, edit tx: Tx, paper_id: Text) {
+  // The store's rule takes the address from the new row. This says that it's the account's own.
+  claim if succeeds and not (old db).lecturers.has((paper_id, user.id)) {
+    (old tx).members.get(user.id) is some(member)
+      and (old db).invitations.has((paper_id, member.name.lower_ascii()))
+  }
+
   if db.lecturers.has((paper_id, user.id)) { return }
   address = account.email_of(tx.members, user.id)
   if not db.invitations.has((paper_id, address)) {
