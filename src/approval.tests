@@ -7,7 +7,7 @@ import ./main { play }
 import ./physics
 import ./questions
 import ./sections
-import ./team { colleague_id }
+import ./team { colleague_id, new_lecturer }
 import ./topics { new_topic }
 
 with scenarios
@@ -61,6 +61,17 @@ test "an approval outlasts saves that change nothing, and a restart" {
     kill()
     start([])
     expect paper.now().status is :approved(_)
+  })
+}
+
+test "an approval outlasts invitations, and lecturers coming and going" {
+  play(() => {
+    paper = physics.approved()
+    (ann, id) = (paper.ann, paper.id)
+    _ = new_lecturer(ann, id, "di")
+    paper.bo.send(Server.team.leave(id))
+    ann.send(Server.team.remove(id, colleague_id(ann, id, "cy")))
+    expect paper.now().status is :approved(_) and paper.now().exam.questions.size == 6
   })
 }
 

@@ -1,0 +1,203 @@
+// Plays long runs of calls on the server and on a plain model of NOTES.md. A server that refused
+// everything would keep the store's rules, so this checks that just the right calls work.
+import calls { Edit, Seen }
+import random
+import server/scenarios { kill, start }
+import ../share/plan { Rubric, Target }
+import ./comments
+import ./history
+import ./main { play }
+import ./papers
+import ./physics { Physics }
+import ./questions
+import ./sections
+import ./team { colleague_id }
+import ./topics
+
+type Person = ann | bo | cy
+
+type Step =
+  | write
+  | set_marks
+  | remove
+  | place
+  | set_required
+  | set_minimum
+  | hand_over
+  | approve
+  | comment
+
+// `section` is 2 for a spare.
+data Item { title: Text, author: Person, marks: List<Int>, section: Int }
+
+// It starts as `physics.arranged` does.
+data Model {
+  items: List<Item> = [
+    Item { title: "Warm-up", author: :ann, marks: [4, 6], section: 0 },
+    Item { title: "Engines", author: :bo, marks: [20, 0], section: 1 },
+    Item { title: "Organs", author: :bo, marks: [0, 20], section: 1 },
+    Item { title: "Sunlight", author: :cy, marks: [5, 15], section: 1 },
+    Item { title: "Ovens", author: :cy, marks: [12, 8], section: 1 },
+    Item { title: "Lasers", author: :cy, marks: [10, 10], section: 2 },
+  ],
+  required: List<Int> = [1, 2],
+  minimums: List<Int> = [9, 14],
+  leader: Person = :ann,
+  is_approved: Bool = false,
+}
+
+// The topic's fewest and most marks, by rule 1.
+fn Model.figures(self, topic: Int) -> (Int, Int) {
+  var fewest = 0, most = 0
+  for section, required in @required {
+    marks = @items.filter(it => it.section == section).map(it => it.marks[topic]).sorted()
+    fewest += marks.first_items(required).sum()
+    most += marks.last_items(required).sum()
+  }
+
+  (fewest, most)
+}
+
+fn Model.is_ready(self) -> Bool {
+  [0, 1].all(section => @items.count(it => it.section == section) >= @required[section])
+    and [0, 1].all(topic => @figures(topic).0 >= @minimums[topic])
+}
+
+// Each step uses the fields that it needs. `which` is a topic or a section.
+data Move {
+  step: Step,
+  person: Person,
+  item: Int,
+  which: Int,
+  number: Int,
+  title: Text,
+  marks: List<Int>,
+}
+
+fn Model.allows(self, move: Move) -> Bool {
+  (item, has_marks) = (@items[move.item], move.marks.sum() > 0)
+  match move.step {
+    :write => has_marks
+    :set_marks => item.author == move.person and has_marks
+    :remove => item.author == move.person and item.section == 2
+    :place | :set_required | :set_minimum | :hand_over => move.person == @leader
+    :approve => move.person == @leader and @is_ready()
+    :comment => true
+  }
+}
+
+fn Model.after(self, move: Move) -> Model {
+  var next = copy self
+  match move.step {
+    :write => next.items.push(Item {
+      title: move.title,
+      author: move.person,
+      marks: move.marks,
+      section: 2,
+    })
+    :set_marks => next.items[move.item].marks = move.marks
+    :remove => { _ = next.items.remove(move.item) }
+    :place => next.items[move.item].section = (@items[move.item].section + 1 + move.which) % 3
+    :set_required => next.required[move.which] = move.number + 1
+    :set_minimum => next.minimums[move.which] = move.number * 5
+    :hand_over => next.leader = Person.all[move.number]
+    :approve => return Model { ..self, is_approved: true }
+    :comment => {}
+  }
+
+  if next != self { next.is_approved = false }
+  next
+}
+
+// Sends the move as a page that shows the model would.
+fn send(paper: Physics, model: Model, move: Move) {
+  (client, id) = ([paper.ann, paper.bo, paper.cy][Int(move.person)], paper.id)
+  (item, current) = (model.items[move.item], paper.now().exam.plan)
+  (saved, section, topic) =
+    (paper.question(item.title), current.sections[move.which], current.topics[move.which])
+  match move.step {
+    :write => paper.write(client, move.title, move.marks[0], move.marks[1])
+    :set_marks => paper.set_marks(client, item.title, move.marks[0], move.marks[1])
+    :remove => client.send(Server.questions.remove(id, Seen.of(saved)))
+    :place => {
+      destination = current.sections.get((item.section + 1 + move.which) % 3)
+      client.send(Server.sections.place(id, saved.id, destination?.id, none))
+    }
+    :set_required => {
+      change = Edit.of(section.rubric, Rubric { required: move.number + 1 })
+      _ = client.send(Server.sections.update(id, section.id, change))
+    }
+    :set_minimum => {
+      change = Edit.of(topic.target, Target { ..topic.target, minimum: move.number * 5 })
+      _ = client.send(Server.topics.update(id, topic.id, change))
+    }
+    :hand_over =>
+      client.send(Server.team.hand_over(id, colleague_id(client, id, Person.all[move.number].name)))
+    :approve => client.send(paper.approving())
+    :comment => client.send(Server.comments.add(id, saved.id, "Is this too hard?"))
+  }
+}
+
+fn expect_agreement(paper: Physics, model: Model) {
+  listed = paper.bo.send(Server.papers.list())[0]
+  expect listed.standings.map(it => (it.span.fewest, it.span.most))
+    == [model.figures(0), model.figures(1)]
+  expect listed.standings.map(it => Int(it.topic.target.minimum)) == model.minimums
+  expect listed.question_count == model.items.size and listed.leader == model.leader.name
+  expect (listed.status is :approved(_)) == model.is_approved
+}
+
+fn latest_entry(paper: Physics) -> history.Entry {
+  paper.cy.send(Server.history.list(paper.id, none)).entries[0]
+}
+
+fn take_turn(paper: Physics, edit model: Model, move: Move) {
+  (was, last_entry) = (copy model, latest_entry(paper))
+  if was.allows(move) {
+    send(paper, was, move)
+    model = was.after(move)
+  } else {
+    expect send(paper, was, move) fails e and e.kind is :forbidden | :invalid
+  }
+
+  expect_agreement(paper, model)
+  entry = latest_entry(paper)
+  if model != was or move.step == :comment {
+    expect entry.id != last_entry.id and entry.person == move.person.name
+    expect entry.cleared_approval == (was.is_approved and not model.is_approved)
+  } else {
+    expect entry == last_entry
+  }
+}
+
+test "the server agrees with a plain model, call by call and after a restart" (seed: Int)
+    with scenarios {
+  set_time_limit(5m)
+  play(() => {
+    paper = physics.arranged()
+    var model = Model {}, rng = random.new(seed)
+    for turn in 0..20 {
+      if model.items.is_empty() { break }
+      move = Move {
+        step: Step.all[rng.below(Step.all.size)],
+        person: if rng.below(3) == 0 { model.leader } else { Person.all[rng.below(3)] },
+        item: rng.below(model.items.size),
+        which: rng.below(2),
+        number: rng.below(3),
+        title: "Question {turn}",
+        marks: [rng.below(4) * 5, rng.below(4) * 5],
+      }
+
+      // So that every kind of step often meets an approved paper.
+      if turn % 2 == 0 {
+        take_turn(paper, edit model, Move { ..move, step: :approve, person: model.leader })
+      }
+
+      take_turn(paper, edit model, move)
+    }
+
+    kill()
+    start([])
+    expect_agreement(paper, model)
+  })
+}
