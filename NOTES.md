@@ -8,6 +8,7 @@
 - **Must a section's questions carry equal marks?** We say no. The app warns of it, and still lets the paper be approved.
 - **Which choice is shown when several dodge a topic equally well?** The one with the earliest questions.
 - **Who is the course leader?** Whoever starts a paper leads it, so one person can lead one paper and write for another.
+- **May someone who is invited read the paper's instructions before they accept?** We say no, since those could give away what's on it.
 - **What if a leader goes without handing over?** Nobody else can take the paper over, not even an admin, since that would let them read it.
 
 ## Rules that must always hold
@@ -17,7 +18,7 @@ Who may see and do what:
 | Who | Sees | Does |
 |-|-|-|
 | A visitor | Nothing | Joins with a confirmed email address, and signs in |
-| Anyone signed in | Their own papers, and the heading and leader of any that they're invited to | Starts a paper, and accepts or declines their invitations |
+| Anyone signed in | Their own papers, and the course, sitting and leader of any that they're invited to | Starts a paper, and accepts or declines their invitations |
 | A lecturer on a paper's team | All of that paper | Writes, edits and removes their own questions, comments on any, and leaves |
 | The paper's leader | The same | All that but leaving. Also sets the heading, topics, minimums and sections, approves, invites and removes lecturers, hands over, and deletes the paper |
 | Staff and admins | The list of accounts, and no more of any paper than anyone else | Invite and disable accounts. Admins give those two roles |
@@ -32,16 +33,16 @@ The figures:
 
 The people:
 
-6. Nobody outside a paper's team can read its topics, questions, comments or history.
+6. Nobody outside a paper's team can read its instructions, topics, sections, questions, comments or history.
 7. Only a question's author can edit it, and only while they're on the team. Not even the leader can.
 8. Only its author can remove a question, or the leader once the author has left the team.
 9. Only the leader changes the heading, topics, minimums and sections, or who leads.
 10. Nobody joins a team without the leader's invitation, and the leader is always on the team.
-11. Nobody can comment in another's name, and a paper's history is never rewritten.
+11. Only the team comments, each in their own name, and a comment stays as written for as long as its question does. Each edit, decision, comment, new invitation and change of team goes in the history, in the name of whoever made it, and the history is never rewritten.
 
 The approval:
 
-12. Only the leader approves a paper, and only as they last saw it.
+12. Only the leader approves a paper, and only as they last saw it. Every edit, handover and decision raises its revision, which never goes back.
 13. A paper is approved only if it has topics and sections, each section has enough questions, and no topic's fewest marks are below its minimum.
 14. Any change to a question, a topic, a section, the heading or who leads clears the approval of the whole paper.
 
@@ -54,10 +55,10 @@ The approval:
 - Removing a section makes its questions spare.
 - A section with too few questions counts as if a student answered all that it has.
 - A lecturer's questions stay when they leave a team.
-- A paper can be deleted only when its leader is the last one on the team.
+- A paper can be deleted only when its leader is the last one on the team. Its questions, comments, history and invitations go with it.
 - A paper has up to 40 topics, 26 sections and 200 questions, and no two of its topics share a name.
 - The leader can withdraw an approval. Comments, invitations and lecturers coming or going leave it alone.
-- An invitation to a paper sends no email and doesn't expire. It shows when that address signs in.
+- An invitation to a paper sends no email and doesn't expire. It shows when that address signs in. Declining it leaves no entry in the history.
 - Anyone on the team can start a question of their own from a copy of another's.
 - A question's comments are removed with it.
 - A suggested swap uses a spare that's worth the same marks, and never leaves any topic further short.

@@ -12,37 +12,64 @@ Create an account with the code that `stet run` prints, and press **Try a sample
 
 ## What's proved
 
-[NOTES.md](NOTES.md) has the rules in full. For any sections and any marks:
+[NOTES.md](NOTES.md) has the rules in full.
 
+**The figures,** for any paper that the server can save:
+
+- They start from every saved question of that paper and no other, in the leader's sections, with the required numbers that the leader set.
 - No student who follows the instructions faces fewer marks on a topic than its fewest, or more than its most.
 - The best dodge is a choice that a student may make, and gives exactly the fewest marks. Another gives exactly the most.
-- On a paper that counts as ready, every choice meets every topic's minimum.
+- The chart is given those figures for each topic, and exactly how far it falls short.
+- A paper is ready just when it has topics and sections, each section has enough questions, and no topic falls short. The banner is given an obstacle just when it isn't ready.
+- On a paper that's ready, every choice meets every topic's minimum.
+- The function with which the board and the server move a question puts it in just the place that it's given, and moves no other.
+- Applying a suggested swap raises the topic's fewest marks to the figure that was promised, and leaves no topic further short. It promises that every minimum is met just when that's so.
 
-For every change that the server can save:
+**Every change that the server can save,** including those of a mutation that's added later:
 
 - Only a question's author edits it, while they're on the team. Only they remove it, or the leader once they've left.
 - Only the leader changes the heading, topics and sections, hands the paper over, or deletes it.
+- Every mark belongs to one of its paper's topics. A section's questions exist, and none is on the paper twice.
 - Only the leader approves a paper, and only if it's ready.
-- Any change to a question, a topic, a section, the heading or the leader leaves the paper unapproved.
+- Any change to a question, a topic, a section, the heading or the leader leaves the paper unapproved. Each of those raises its revision, as does giving or withdrawing an approval, and a revision never goes back.
 - Only the leader invites. Joining an existing team takes an invitation, and the leader stays on it.
-- Nobody comments in another's name, and a paper's history isn't rewritten while the paper exists.
+- Only the team comments, each in their own name. A comment is never changed, and is removed just when its question is.
+- Each edit, decision, comment, new invitation and change of team adds an entry to the history, with the time and the name of the team member who made it. No entry is changed or removed while its paper exists.
+- A deleted paper leaves no row in any of the app's tables.
 
-A paper's text and marks are saved in private rows. Apart from the store's own rules, two functions can open those. One is proved to let in just the team, and the other gives only the heading, for an address that's invited.
+**The calls that there are today:**
+
+- Approving works just when the leader sends the latest revision of a paper that's ready. A paper is always sent with its own revision.
+- An invitation can be accepted only by the account with its address.
+- Each call about one paper gives anyone outside its team the same refusal, whatever the paper says and whether or not it exists. That leaves out accepting and declining an invitation. Someone's list of papers has only those whose teams they're on.
+
+A paper's text and marks are saved in private rows. Apart from the store's own rules, two functions can open those. One is proved to let in just the team, and the other to give just the course and sitting, for an address that's invited.
+
+### Where the proofs stop
+
+- They end at the values that the page is given, and say nothing of what it draws or sends back.
+- They trust Stet's store and sign-in, and cover only calls that don't panic.
+- The proof about outsiders covers the calls that src/privacy.stet lists, and says nothing of how long a reply takes.
+- A new mutation that approves by `Paper.revised` has to check the revision first. One that built its row by hand would escape that proof, though not the store's rules.
+- The rules about changes don't cover rows that an earlier release saved.
+
+## What's checked as it runs
+
+The rules about changes are also checked at each save, and so is one that isn't proved: only staff can set someone else's name. A release won't start on saved rows with a stray mark, a missing or repeated question, or a leader who isn't on their team.
 
 ## What's only tested
 
-- Gathering the saved questions into the sections that those proofs start from, and all that the page draws.
-- That an invitation works only for the account with its address, and that no reply gives a paper away by some other route.
-- That an approval is for the revision that the leader saw, and that what's allowed does work.
-- The suggested swaps, and what a paper is worth in all.
-- Races, lost replies, crashes, and the largest paper that's allowed.
-
-Two rules are checked on every save, and not proved: each mark belongs to one of its paper's topics, and a section's questions exist and appear once.
+- All that the page draws, and that it sends back the revision and the swap that it showed.
+- That what's allowed does work, and saves what was sent. src/model.tests compares the server with a plain model.
+- That no other route, such as the list of invitations, gives away a paper's instructions, topics, sections, questions, comments or history, or whether it has any.
+- What a history entry says was done, and who may withdraw an invitation.
+- Which swaps are suggested and in what order, which dodge is shown in a tie, and what a question or a paper is worth in all.
+- Races, lost replies, crashes, and the limits on a paper's size.
 
 ## Where things are
 
 - share/ has the arithmetic, which both sides use. Start at coverage.stet.
-- src/ is the server. state.stet and rules.stet have the data and its rules, and access.stet says who may do what. Most tests begin from the paper in physics.tests.
+- src/ is the server. state.stet, rules.stet and soundness.stet have the data and its rules, and access.stet says who may do what. Most tests begin from the paper in physics.tests.
 - site/ is the page, which starts in site/src/app.stet.
 
 The page uses Stet's look, data table, sortable board, dialogs, menus, toasts and tooltips. It leaves out tabs, since a paper's screens are links with their own addresses, and the combobox, since every topic has its own field and addresses mustn't be suggested. The chart isn't a data table, since its rows are buttons on one shared axis. There's no diff view, since earlier wordings aren't kept, and no shortcuts, since nothing is done often enough to need one.
