@@ -4,7 +4,6 @@ part remedy_proofs
 
 import ./coverage { best_marks, span, Standing }
 import ./exam { Exam, Part }
-import ./plan { Section }
 import ./question { Question }
 
 // The question `out` becomes spare, and `replacement` takes its place if there is one. `fewest` is
