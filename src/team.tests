@@ -36,6 +36,18 @@ test "a colleague is invited before they have an account, and accepts" with test
   })
 }
 
+test "a student's invitation can be told from the leader's, though they've taken her name"
+    with test_tabs {
+  play(() => {
+    for leader in [joined("ann"), joined("student", posing_as: "ann")] {
+      leader.send(Server.team.invite(new_paper(leader), address_of("bo")))
+    }
+
+    offers = joined("bo").open_tab("/").texts(css(".offer p"))
+    expect offers.size == 2 and offers[0] != offers[1]
+  })
+}
+
 test "an invitation works once, for its address alone, until it's declined or withdrawn" {
   play(() => {
     (ann, bo, cy) = (joined("ann"), joined("bo"), joined("cy"))
