@@ -1,5 +1,6 @@
 import test_tabs { css }
 import server/scenarios { TestClient, becomes_true }
+import ../share/plan
 import ./account { joined }
 import ./main { play }
 import ./papers { new_paper }
@@ -45,6 +46,28 @@ test "a student's invitation can be told from the leader's, though they've taken
 
     offers = joined("bo").open_tab("/").texts(css(".offer p"))
     expect offers.size == 2 and offers[0] != offers[1]
+  })
+}
+
+// The address is all of an invitation that's been confirmed, so no chosen words may come before it.
+test "an invitation begins with the address of whoever leads the paper, whatever else it says" (
+  name: account.UserName,
+  heading: plan.Heading,
+) with test_tabs {
+  set_time_limit(5m)
+  play(() => {
+    starter = joined("student", posing_as: name)
+    paper = starter.send(Server.papers.start(heading))
+    _ = new_lecturer(starter, paper, "cy")
+    starter.send(Server.team.invite(paper, address_of("bo")))
+    tab = joined("bo").open_tab("/")
+    expect tab.texts(css(".offer p"))[0].starts_with("student@example.com ")
+
+    starter.send(
+      Server.team.hand_over(paper, starter.send(Server.team.get(paper)).colleagues[1].id)
+    )
+    tab.reload()
+    expect tab.texts(css(".offer p"))[0].starts_with("cy@example.com ")
   })
 }
 
