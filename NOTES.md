@@ -18,7 +18,7 @@ Who may see and do what:
 | Who | Sees | Does |
 |-|-|-|
 | A visitor | Nothing | Joins with a confirmed email address, and signs in |
-| Anyone signed in | Their own papers, and the course, sitting and leader of any that they're invited to | Starts a paper, and accepts or declines their invitations |
+| Anyone signed in | Their own papers, and the course, sitting, and leader's name and address of any that they're invited to | Starts a paper, and accepts or declines their invitations |
 | A lecturer on a paper's team | All of that paper | Writes, edits and removes their own questions, comments on any, and leaves |
 | The paper's leader | The same | All that but leaving. Also sets the heading, topics, minimums and sections, approves, invites and removes lecturers, hands over, and deletes the paper |
 | Staff and admins | The list of accounts, and no more of any paper than anyone else | Invite and disable accounts. Admins give those two roles |
@@ -59,6 +59,7 @@ The approval:
 - A paper has up to 40 topics, 26 sections and 200 questions, and no two of its topics share a name.
 - The leader can withdraw an approval. Comments, invitations and lecturers coming or going leave it alone.
 - An invitation to a paper sends no email and doesn't expire. It shows when that address signs in. Declining it leaves no entry in the history.
+- Names aren't checked or unique, so an invitation begins with the confirmed address of the paper's leader.
 - Anyone on the team can start a question of their own from a copy of another's.
 - A question's comments are removed with it.
 - A suggested swap uses a spare that's worth the same marks, and never leaves any topic further short.

@@ -14,8 +14,9 @@ pub data Colleague { key id: Text, name: Text, email: Text, is_leader: Bool }
 pub data Invitee { key email: Text, invited_at: Moment }
 pub data Team { colleagues: List<Colleague>, invitees: List<Invitee> }
 
-// An invitation, as the person who is invited sees it.
-pub data Offer { key paper_id: Text, course: Text, sitting: Text, leader: Text }
+// An invitation, as the person who is invited sees it. Anyone can take any name and start a paper
+// for any course, so only `leader_email` says whose paper it really is.
+pub data Offer { key paper_id: Text, course: Text, sitting: Text, leader: Text, leader_email: Text }
 
 export query get(user: User, db: State, paper_id: Text) -> Team {
   viewer = access.viewer(db, user, paper_id)
@@ -39,7 +40,14 @@ export query offers(user: User) -> List<Offer> {
   db.invitations.all_with_key(it => it.invitee, address).keys().map(((paper_id, _)) => {
     (course, sitting) = access.title_for_invitee(db, address, paper_id)
     paper = db.papers.get(paper_id) else fail calls.not_found()
-    Offer { paper_id, course, sitting, leader: account.name_of(db, paper.leader_id) }
+    leader = db.lecturers.get((paper_id, paper.leader_id)) else panic("a leader is on their team")
+    Offer {
+      paper_id,
+      course,
+      sitting,
+      leader: account.name_of(db, paper.leader_id),
+      leader_email: leader.email,
+    }
   })
 }
 

@@ -30,7 +30,8 @@ test "a colleague is invited before they have an account, and accepts" with test
     expect office.texts(css(".invitees strong")) == ["bo@example.com"]
 
     home = joined("bo").open_tab("/")
-    expect home.has_text(css(".offer"), "ann has invited you to write for Physics, May 2027.")
+    expect home.texts(css(".offer p"))
+      == ["ann@example.com (ann) leads Physics, May 2027. You're invited to write for it."]
     home.click("Accept Physics")
     expect becomes_true(15s, () => office.texts(css(".colleagues strong")) == ["ann", "bo"])
     expect office.count(css(".invitees strong")) == 0

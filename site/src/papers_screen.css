@@ -4,5 +4,5 @@
 .paper-card a { color: inherit; text-decoration: none }
 .paper-card a::after { content: ""; position: absolute; inset: 0 }
 .offer { background: var(--selected) }
-.offer p { flex: 1 1 14rem; max-width: none; margin: 0 }
+.offer p { flex: 1 1 14rem; max-width: none; margin: 0; overflow-wrap: anywhere }
 .bars { display: grid; gap: .625rem; align-content: start; pointer-events: none; --bar-height: .375rem; --tick: 2px }

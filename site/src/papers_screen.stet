@@ -51,10 +51,12 @@ view PapersScreen() at "/" in Shell {
 view OfferCard(offer: Offer) {
   <div class="card row offer">
     <Icon name={icons.mail_open}/>
+    // The address comes first, so that a name can't be made to look like it.
     <p>
-      "{offer.leader} has invited you to write for "
+      <strong>{offer.leader_email}</strong>
+      " ({offer.leader}) leads "
       <strong>{offer.course}</strong>
-      ", {offer.sitting}."
+      ", {offer.sitting}. You're invited to write for it."
     </p>
     <button
       class="ghost"
