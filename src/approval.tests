@@ -101,6 +101,19 @@ test "a paper isn't approved unseen, or with a topic one mark short" with test_t
   })
 }
 
+test "a question that's reworded after the leader has read the paper isn't approved unseen"
+    with test_tabs {
+  play(() => {
+    paper = physics.arranged()
+    tab = paper.ann.open_tab("/papers/{paper.id}/preview")
+    tab.click("Team")
+    paper.rewrite(paper.bo, "Engines", it => { it.wording = "Write your name." })
+    tab.click("Coverage")
+    tab.click("Approve the paper")
+    expect paper.now().status is :draft
+  })
+}
+
 test "a late approval is refused, even if the paper has come back to how it was" {
   play(() => {
     paper = physics.arranged()

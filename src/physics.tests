@@ -93,6 +93,14 @@ pub fn Physics.question(self, title: Str) -> Question {
   @now().exam.questions.first_where(it => it.content.title == title) else panic("no such question")
 }
 
+pub fn Physics.rewrite(self, editor: TestClient, title: Str, change: fn(edit Content)) {
+  saved = @question(title)
+  was = editor.send(Server.questions.to_edit(@id, saved.id))
+  var changed = copy was
+  change(edit changed)
+  _ = editor.send(Server.questions.update(@id, saved.id, Edit.of(was, changed)))
+}
+
 pub fn Physics.set_marks(self, editor: TestClient, title: Str, heat: Int, waves: Int) {
   saved = @question(title)
   was = @content(title, saved.content.marks_on(@heat), saved.content.marks_on(@waves))
