@@ -57,6 +57,7 @@ The approval:
 - A lecturer's questions stay when they leave a team.
 - A paper can be deleted only when its leader is the last one on the team. Its questions, comments, history and invitations go with it.
 - A paper has up to 40 topics, 26 sections and 200 questions, and no two of its topics share a name.
+- If a question on the paper has changed since the leader last opened it or the preview, Approve names it and asks first. A reload forgets what they've opened.
 - The leader can withdraw an approval. Comments, invitations and lecturers coming or going leave it alone.
 - An invitation to a paper sends no email and doesn't expire. It shows when that address signs in. Declining it leaves no entry in the history.
 - Names aren't checked or unique, so an invitation begins with the confirmed address of the paper's leader.

@@ -28,6 +28,8 @@ pub fn Exam.question(self, id: Str) -> Question? {
   @questions.first_where(it => it.id == id)
 }
 
+pub fn Exam.placed(self) -> List<Question> { @parts().flat_map(part => part.questions) }
+
 pub fn Exam.spares(self) -> List<Question> { @questions.filter(it => not @plan.has_placed(it.id)) }
 
 // The paper as it would be if one of its questions were edited.

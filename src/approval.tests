@@ -112,6 +112,23 @@ test "a question that's reworded after the leader has read the paper isn't appro
     tab.click("Coverage")
     tab.click("Approve the paper")
     expect paper.now().status is :draft
+    expect tab.is_visible("“Engines” changed after you last looked.")
+
+    match each("declines", "accepts", "accepts after another edit") {
+      "declines" => {
+        tab.click("Cancel")
+        expect paper.now().status is :draft
+      }
+      "accepts" => {
+        tab.click("Approve")
+        expect paper.now().status is :approved(_)
+      }
+      else => {
+        paper.rewrite(paper.bo, "Organs", it => { it.wording = "Hum a tune." })
+        go(tab, ["Approve"])
+        expect paper.now().status is :draft
+      }
+    }
   })
 }
 

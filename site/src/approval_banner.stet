@@ -1,15 +1,32 @@
 // Whether a paper is approved, and if it isn't, what stands in the way.
 import calls
 import icons { Icon }
+import widgets/dialog
 import widgets/relative_time { RelativeTime }
 import ../../share/readiness
 import ../../src/approval
 import ../../src/papers { OpenPaper, Status }
+import ./reading
 
 pub view ApprovalBanner(paper: OpenPaper) {
   live obstacles = readiness.obstacles(paper.exam)
   live is_approved = paper.status is :approved(_)
   live decision = calls.deciding_on(paper.revision)
+
+  fn approve() {
+    changed = reading.changed_in(paper.exam)
+    if not changed.is_empty() {
+      titles = changed.map(it => "“{it.content.title}”").join(", ")
+      detail = "{titles} changed after you last looked."
+      if not await dialog.confirm("Approve without rereading?", detail: detail, accept: "Approve") {
+        return
+      }
+
+      reading.note(changed)
+    }
+
+    await Server.approval.give(paper.id, @decision.seen)
+  }
 
   <div class="approval" class.approved={@is_approved} class.blocked={not @obstacles.is_empty()}>
     <Icon name={if @is_approved { icons.badge_check } else { icons.stamp }}/>
@@ -42,7 +59,7 @@ pub view ApprovalBanner(paper: OpenPaper) {
       <button
         class="primary"
         disabled={not @obstacles.is_empty()}
-        on.click={await Server.approval.give(paper.id, @decision.seen)}
+        on.click={await approve()}
       >
         "Approve the paper"
       </button>

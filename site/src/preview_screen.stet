@@ -6,6 +6,7 @@ import ../../src/papers { OpenPaper }
 import ./heading_dialog { HeadingDialog }
 import ./marks { marks_text, TopicName }
 import ./paper_layout { PaperLayout }
+import ./reading
 
 // `dodge` is the id of a topic, and the screen opens with the choice that dodges it.
 view PreviewScreen(id: Text, dodge: Text? = none) at "/papers/{id}/preview" in PaperLayout {
@@ -16,6 +17,8 @@ view PreviewScreen(id: Text, dodge: Text? = none) at "/papers/{id}/preview" in P
   } else {
     Set()
   }
+
+  task note_reading { reading.note(@paper.exam.placed()) }
 
   <title>"{@paper.exam.plan.heading.course}, {@paper.exam.plan.heading.sitting}"</title>
   <header class="unprinted">

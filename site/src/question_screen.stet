@@ -12,6 +12,7 @@ import ../../src/questions
 import ./comment_thread { CommentThread }
 import ./marks { marks_text, SplitBar, TopicName }
 import ./paper_layout { PaperLayout }
+import ./reading
 
 view QuestionScreen(
   id: Text,
@@ -22,6 +23,8 @@ view QuestionScreen(
   live thread = await Server.comments.list(id, question_id)
   live content = @open.question.content
   live place = @paper.exam.place_of(question_id)
+
+  task note_reading { reading.note([@open.question]) }
 
   <title>{@content.title}</title>
   <header>
