@@ -23,6 +23,20 @@ test "a section isn't left with too few questions" {
   expect described(paper) == ["c for f gives 51", "d for f gives 46"]
 }
 
+test "a swap is found though three likelier ones would leave another topic short" {
+  var paper = physics(heat: 2, waves: 27)
+  paper.plan.sections = [
+    Section { id: "A", rubric: Rubric { required: 4 }, question_ids: ["a", "b", "c", "d"] },
+  ]
+
+  paper.questions = [
+    split("a", 0, 9), split("b", 0, 9), split("c", 0, 9), split("d", 1, 1), split("e", 9, 0),
+    split("f", 2, 0),
+  ]
+
+  expect described(paper) == ["d for f gives 2"]
+}
+
 // ## Generated papers
 // Each question has 4 or 5 marks on three topics, so there are many ties and many equal spares.
 
