@@ -40,7 +40,7 @@ test "a swap is found though three likelier ones would leave another topic short
 // ## Generated papers
 // Each question has 4 or 5 marks on three topics, so there are many ties and many equal spares.
 
-fn drawn_paper(seed: Int) -> Exam {
+fn drawn_paper(seed: Int, most_questions: Int = 14, most_required: Int = 3) -> Exam {
   var rng = random.new(seed)
   var paper = Exam { plan: Plan { heading: physics().plan.heading }, questions: [] }
   for id in ["heat", "waves", "optics"] {
@@ -48,10 +48,13 @@ fn drawn_paper(seed: Int) -> Exam {
   }
 
   for id in ["A", "B"] {
-    paper.plan.sections.push(Section { id, rubric: Rubric { required: 1 + rng.below(3) } })
+    paper.plan.sections.push(Section {
+      id,
+      rubric: Rubric { required: 1 + rng.below(most_required) },
+    })
   }
 
-  for number in 0..rng.below(15) {
+  for number in 0..rng.below(most_questions + 1) {
     var shares = paper.plan.topics.map(it => Share { topic_id: it.id, marks: 0 })
     for _ in 0..4 + rng.below(2) { shares[rng.below(3)].marks += 1 }
     id = "q{number}"
@@ -92,4 +95,40 @@ test "the generated papers have plenty of suggestions to check" {
   var count = 0
   for seed in 0..100 { count += check_suggestions(drawn_paper(seed), 0) }
   expect count > 50
+}
+
+// How good a move is, with the least first: the whole paper's shortfall, whether it costs students
+// a choice, and the topic's fewest marks, negated.
+type Rank = (Int, Bool, Int)
+
+// Makes every move there is, works the paper out afresh each time, and ranks those that help.
+fn ranks_by_trying_all(paper: Exam, index: Int) -> List<Rank> {
+  before = coverage.standings(paper)
+  var ranks = List<Rank>()
+  for part in paper.parts() {
+    for out in part.questions {
+      equals = paper.spares().filter(it => it.content.marks() == out.content.marks())
+      var options: List<Text?> = equals.map(it => some(it.id))
+      if part.questions.size > part.required { options.push(none) }
+      for option in options {
+        after = coverage.standings(Exam { ..paper, plan: paper.plan.with_swap(out.id, option) })
+        fewest = after[index].span.fewest
+        is_harmless = [0, 1, 2].all(i => after[i].shortfall() <= before[i].shortfall())
+        if is_harmless and fewest > before[index].span.fewest {
+          ranks.push((after.sum(it => it.shortfall()), option is none, -fewest))
+        }
+      }
+    }
+  }
+
+  ranks.sorted()
+}
+
+// The page shows three.
+test "the first three suggestions are the best moves that there are" (seed: Int) {
+  paper = drawn_paper(seed, most_questions: 30, most_required: 8)
+  for index, topic in paper.plan.topics {
+    ranks = for_topic(paper, topic.id).map(it => (it.shortfall, it.replacement is none, -it.fewest))
+    expect ranks.first_items(3) == ranks_by_trying_all(paper, index).first_items(3)
+  }
 }
