@@ -63,5 +63,5 @@ The approval:
 - Names aren't checked or unique, so an invitation begins with the confirmed address of the paper's leader.
 - Anyone on the team can start a question of their own from a copy of another's.
 - A question's comments are removed with it.
-- A suggested swap uses a spare that's worth the same marks, and never leaves any topic further short.
+- A suggested swap uses a spare that's worth the same marks, and never leaves any topic further short. Every such swap is tried, as is taking one question out, and the best three are shown.
 - The preview and its printout say "Draft, not approved" unless the paper is approved.

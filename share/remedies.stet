@@ -1,6 +1,7 @@
 // Single moves that would make a topic harder to dodge. None takes a topic below its minimum, or
-// any further below it. This looks at the likeliest moves, and may miss others.
+// any further below it.
 part remedy_proofs
+part shortlist
 
 import ./coverage { best_marks, span, Standing }
 import ./exam { Exam, Part }
@@ -10,17 +11,18 @@ import ./question { Question }
 // what the topic's fewest marks would then be, and `shortfall` is that of all the topics together.
 pub data Remedy { out: Question, replacement: Question?, fewest: Int, shortfall: Int }
 
-// How many questions of a section, and how many spares for each, are tried.
-const breadth = 3
-
-// Those that leave the whole paper closest to its minimums come first, and a swap comes before a
-// move that would cost students a choice.
+// The best few moves in each section, with the best of all first.
 pub fn for_topic(paper: Exam, topic_id: Str) -> List<Remedy> {
   claim every remedy in result { is_foretold(paper, topic_id, remedy) }
 
   (standings, spares) = (coverage.standings(paper), paper.spares())
   index = standings.find_where(it => it.topic.id == topic_id) else return []
-  found = paper.parts().flat_map(part => for_part(standings, index, part, spares))
+  best_first(paper.parts().flat_map(part => for_part(standings, index, part, spares)))
+}
+
+// Those that leave the whole paper closest to its minimums come first, and a swap comes before a
+// move that would cost students a choice.
+fn best_first(found: [Remedy]) -> List<Remedy> {
   found.sorted_by(it => (it.shortfall, it.replacement is none, -it.fewest))
 }
 
@@ -31,24 +33,8 @@ fn for_part(standings: [Standing], index: Int, part: Part, spares: [Question]) -
     is_move(it, part, spares) and foretells(it, standings, index, part)
   }
 
-  topic_id = standings[index].topic.id
-  weakest = part.questions.sorted_by(it => it.content.marks_on(topic_id))
-  var found = List<Remedy>()
-  for out in weakest.first_items(breadth) {
-    invariant every it in found {
-      is_move(it, part, spares) and foretells(it, standings, index, part)
-    }
-
-    for replacement in replacements(part, out, spares, topic_id) {
-      invariant every it in found {
-        is_move(it, part, spares) and foretells(it, standings, index, part)
-      }
-
-      if weigh(standings, index, part, out, replacement) is some(remedy) { found.push(remedy) }
-    }
-  }
-
-  found
+  shortlist(standings, index, part, spares)
+    .filter_map(it => weigh(standings, index, part, it.out, it.replacement))
 }
 
 // Returns none unless the move raises the topic at `index`, and leaves no topic further short.
@@ -68,17 +54,6 @@ fn weigh(
   fewest = after[index].span.fewest
   if fewest <= standings[index].span.fewest or not is_no_worse(standings, after) { return none }
   Remedy { out, replacement, fewest, shortfall: after.sum(it => it.shortfall()) }
-}
-
-// Spares that are worth as much as `out`, and then none if the section can do without it.
-fn replacements(part: Part, out: Question, spares: [Question], topic_id: Str) -> List<Question?> {
-  claim every option in result { may_replace(part, out, option, spares) }
-
-  equals = spares.filter(it => it.content.marks() == out.content.marks())
-  strongest = equals.sorted_by(it => -it.content.marks_on(topic_id))
-  var options = strongest.first_items(breadth).map(it => some(it))
-  if part.questions.size > part.required { options.push(none) }
-  options
 }
 
 fn with_swap(part: Part, out: Question, replacement: Question?) -> Part {

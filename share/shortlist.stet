@@ -1,0 +1,89 @@
+// A section can have ten thousand moves, which are too many to work the figures out afresh for.
+// This ranks them all by a shortcut, and `weigh` then works through the best.
+part of remedies
+
+const shortlist_size = 5
+
+// Stands for the marks of a question that isn't there, which no student would pick.
+const unpickable = Int.max_value()
+
+// Where a part's best dodge of one topic stops.
+data Cutoff { heaviest_picked: Int, lightest_left: Int }
+
+// The best moves within one part for the topic at `index`.
+fn shortlist(standings: [Standing], index: Int, part: Part, spares: [Question]) -> List<Remedy> {
+  require 0 <= index < standings.size
+  claim every it in result { is_move(it, part, spares) }
+
+  if part.questions.is_empty() { return [] }
+  cutoffs = standings.map(it => cutoff(part, it.topic.id))
+  topic_id = standings[index].topic.id
+  strongest = spares.sorted_by(it => -it.content.marks_on(topic_id))
+  var found = List<Remedy>()
+  for out in part.questions.sorted_by(it => it.content.marks_on(topic_id)) {
+    invariant every it in found { is_move(it, part, spares) }
+
+    going = marks_by_topic(standings, out)
+    for replacement in replacements(part, out, strongest) {
+      invariant every it in found { is_move(it, part, spares) }
+
+      coming = marks_by_topic(standings, replacement)
+      (fewest, shortfall) = forecast(standings, index, cutoffs, going, coming) else continue
+      found.push(Remedy { out, replacement, fewest, shortfall })
+    }
+  }
+
+  best_first(found).first_items(shortlist_size).list()
+}
+
+// Spares that are worth as much as `out`, and then none if the section can do without it.
+fn replacements(part: Part, out: Question, spares: [Question]) -> List<Question?> {
+  claim every option in result { may_replace(part, out, option, spares) }
+
+  var options = spares.filter(it => it.content.marks() == out.content.marks()).map(it => some(it))
+  if part.questions.size > part.required { options.push(none) }
+  options
+}
+
+fn marks_by_topic(standings: [Standing], question: Question?) -> List<Int> {
+  standings.map(it => question?.content.marks_on(it.topic.id) else unpickable)
+}
+
+// The topic's fewest marks and the paper's shortfall after a move. Returns none unless it raises
+// that topic, and leaves no topic further short.
+fn forecast(
+  standings: [Standing],
+  index: Int,
+  cutoffs: [Cutoff],
+  going: [Int],
+  coming: [Int],
+) -> (Int, Int)? {
+  rise = cutoffs[index].gain(going[index], coming[index])
+  if rise <= 0 { return none }
+  var shortfall = 0
+  for i, standing in standings {
+    fewest = standing.span.fewest + cutoffs[i].gain(going[i], coming[i])
+    missing = max(0, standing.topic.target.minimum - fewest)
+    if missing > standing.shortfall() { return none }
+    shortfall += missing
+  }
+
+  (standings[index].span.fewest + rise, shortfall)
+}
+
+fn cutoff(part: Part, topic_id: Str) -> Cutoff {
+  marks = part.marks_on(topic_id).sorted()
+  Cutoff {
+    heaviest_picked: marks[part.answered() - 1],
+    lightest_left: marks.get(part.answered()) else unpickable,
+  }
+}
+
+// How the fewest marks change if a question with `going` marks gives way to one with `coming`.
+fn Cutoff.gain(self, going: Int, coming: Int) -> Int {
+  if going <= @heaviest_picked {
+    min(coming, @lightest_left) - going
+  } else {
+    min(coming, @heaviest_picked) - @heaviest_picked
+  }
+}
