@@ -1,13 +1,14 @@
 import calls { Edit }
 import test_tabs { css }
 import server/scenarios
-import ../share/plan { Rubric }
+import ../share/plan { Rubric, Target }
 import ./account { joined }
 import ./main { play }
 import ./papers { new_paper }
 import ./physics { Physics }
 import ./sections
 import ./team { address_of, colleague_id, new_lecturer }
+import ./topics
 
 with scenarios
 
@@ -53,4 +54,40 @@ test "retitling a section is recorded, even if its required answers change too" 
 
 fn latest_summary(paper: Physics) -> Text {
   paper.ann.send(Server.history.list(paper.id, none)).entries[0].summary
+}
+
+// The heading is left out, since its entry names it as a whole.
+test "an edit's entry tells of just the fields that changed" {
+  play(() => {
+    paper = physics.arranged()
+    (ann, id) = (paper.ann, paper.id)
+    (changes_name, changes_number) = each((true, false), (false, true), (true, true))
+    (suffix, extra) = (if changes_name { "s" } else { "" }, if changes_number { 1 } else { 0 })
+    (for_name, for_number) = match each("section", "topic", "title", "wording") {
+      "section" => {
+        section = paper.section(1)
+        rubric = Rubric { title: suffix, required: 2 + extra }
+        _ = ann.send(Server.sections.update(id, section.id, Edit.of(section.rubric, rubric)))
+        ("retitled", "from 2 to 3")
+      }
+      "topic" => {
+        target = Target { name: "Heat{suffix}", minimum: 9 + extra }
+        change = Edit.of(Target { name: "Heat", minimum: 9 }, target)
+        _ = ann.send(Server.topics.update(id, paper.heat, change))
+        ("renamed", "from 9 to 10")
+      }
+      field => {
+        paper.rewrite(ann, "Warm-up", it => {
+          if field == "title" { it.title += suffix } else { it.wording += suffix }
+          it.shares[0].marks += extra
+        })
+
+        (if field == "title" { "renamed" } else { "reworded" }, "Heat 4 → 5")
+      }
+    }
+
+    summary = latest_summary(paper)
+    expect (summary.contains(for_name), summary.contains(for_number))
+      == (changes_name, changes_number)
+  })
 }
