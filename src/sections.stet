@@ -42,12 +42,7 @@ export mutation update(
   if rubric == was { return was }
 
   changed.sections[index].rubric = rubric
-  summary = if rubric.required == was.required {
-    "retitled {section_label(index)}"
-  } else {
-    "changed the answers required in {section_label(index)} from {was.required} to {rubric.required}"
-  }
-
+  summary = describe_change(section_label(index), was, rubric)
   edits.save_plan(edit db, edit tx, paper_id, changed, summary)
   rubric
 }
@@ -145,4 +140,14 @@ export mutation swap(
 fn index_of(current: Plan, id: Str) -> Int {
   current.sections.find_where(it => it.id == id)
     else fail calls.not_found("That section has been removed.")
+}
+
+fn describe_change(label: Str, was: Rubric, now: Rubric) -> Text {
+  var changes = List<Text>()
+  if was.title != now.title { changes.push("retitled {label}") }
+  if was.required != now.required {
+    changes.push("changed the answers required in {label} from {was.required} to {now.required}")
+  }
+
+  changes.join(" and ")
 }
