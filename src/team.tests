@@ -1,9 +1,10 @@
 import test_tabs { css }
 import server/scenarios { TestClient, becomes_true }
 import ../share/plan
-import ./account { joined }
+import ./account { joined, signed_in }
 import ./main { play }
 import ./papers { new_paper }
+import ./people
 
 with scenarios
 
@@ -120,6 +121,22 @@ test "only the leader manages the team, and can leave only after handing over" {
     ann.send(Server.team.leave(paper))
     expect bo.send(Server.team.hand_over(paper, ann_id)) fails e
       and e.message == "They're no longer on the team."
+  })
+}
+
+test "a paper isn't handed to someone who can't sign in, until they can again" {
+  play(() => {
+    (ann, admin) = (joined("ann"), signed_in("admin"))
+    paper = new_paper(ann)
+    _ = new_lecturer(ann, paper, "bo")
+    bo_id = colleague_id(ann, paper, "bo")
+    admin.send(Server.people.set_disabled(bo_id, true))
+    expect ann.send(Server.team.hand_over(paper, bo_id)) fails e
+      and e.message == "Their account has been disabled, so they couldn't lead the paper."
+
+    admin.send(Server.people.set_disabled(bo_id, false))
+    ann.send(Server.team.hand_over(paper, bo_id))
+    expect ann.send(Server.papers.get(paper)).leader == "bo"
   })
 }
 
