@@ -9,6 +9,14 @@ fn only_leader_hands_over(before: State, after: State, user_id: Str) -> Bool {
   })
 }
 
+// Nobody else could take the paper back.
+fn new_leader_is_enabled(before: State, after: State, accounts: members.Members) -> Bool {
+  after.papers.all_changes(before.papers, (_, was, now) => {
+    (some(earlier), some(later)) = (was, now) else return true
+    later.leader_id == earlier.leader_id or accounts.get(later.leader_id)?.disabled != true
+  })
+}
+
 // People put themselves on a team, by starting its paper or with an invitation, and may leave it.
 fn leader_picks_team(before: State, after: State, user_id: Str) -> Bool {
   leader_invites = after.invitations.all_changes(before.invitations, (key, _, now) => {

@@ -119,6 +119,12 @@ pub State is saved_state.Stored {
     )
     proved require kept_leader
 
+    kept_successor = tx.keeps_rule(
+      "a paper isn't handed to a disabled account",
+      new_leader_is_enabled(before, after, tx.members),
+    )
+    proved require kept_successor
+
     kept_team = tx.keeps_rule(
       "the leader says who is on the team",
       leader_picks_team(before, after, tx.user_id),
