@@ -37,7 +37,7 @@ The people:
 7. Only a question's author can edit it, and only while they're on the team. Not even the leader can.
 8. Only its author can remove a question, or the leader once the author has left the team.
 9. Only the leader changes the heading, topics, minimums and sections, or who leads.
-10. Nobody joins a team without the leader's invitation, and the leader is always on the team.
+10. Nobody joins a team without the leader's invitation, and the leader is always on the team. A paper is never handed to a disabled account.
 11. Only the team comments, each in their own name, and a comment stays as written for as long as its question does. Each edit, decision, comment, new invitation and change of team goes in the history, in the name of whoever made it, and the history is never rewritten.
 
 The approval:

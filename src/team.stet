@@ -117,6 +117,10 @@ export mutation hand_over(
   leader = access.leader(db, user, paper_id)
   check_on_team(db, paper_id, person_id)
   if db.is_leader(paper_id, person_id) { return }
+  if tx.members.get(person_id)?.disabled == true {
+    fail calls.invalid("Their account has been disabled, so they couldn't lead the paper.")
+  }
+
   db.papers.put(paper_id, Paper { ..leader.paper(db), leader_id: person_id })
   edits.record(edit db, edit tx, paper_id, "made {account.name_of(db, person_id)} the leader")
 }
