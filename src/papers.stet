@@ -93,7 +93,7 @@ export mutation start(_: User, edit db: State, edit tx: Tx, heading: Heading) ->
 
 pub fn create(edit db: State, edit tx: Tx, heading: Heading) -> Text {
   id = tx.new_id()
-  db.papers.insert(id, Paper { leader_id: tx.user_id })
+  db.papers.insert(id, Paper(tx.user_id))
   db.plans.insert(id, Private(id, Plan { heading }))
   db.lecturers.insert((id, tx.user_id), Lecturer {
     email: account.email_of(tx.members, tx.user_id),

@@ -21,7 +21,16 @@ pub type UserName = Text
 pub type Status = draft | approved(at: Moment) | cleared(person_id: Text, at: Moment)
 
 // `revision` goes up with each edit or decision, so it says which paper the leader was looking at.
-pub data Paper { leader_id: Text, status: Status = :draft, revision: Int = 0 }
+// Other modules can set the status only by `revised`, which main.stet has a claim about.
+pub type Paper {
+  pub leader_id: Text,
+  pub readonly status: Status = :draft,
+  pub readonly revision: Int = 0,
+}
+
+pub Paper is store.Row
+
+pub fn Paper.new(leader_id: Str) -> Paper { Paper { leader_id } }
 
 pub fn Paper.revised(self, status: Status) -> Paper {
   Paper { ..self, status, revision: @revision + 1 }

@@ -7,7 +7,7 @@ import ./access
 import ./account
 import ./edits
 import ./history
-import ./state { database, Invitation, Lecturer, Paper, State }
+import ./state { database, Invitation, Lecturer, State }
 
 pub data Colleague { key id: Text, name: Text, email: Text, is_leader: Bool }
 
@@ -121,7 +121,9 @@ export mutation hand_over(
     fail calls.invalid("Their account has been disabled, so they couldn't lead the paper.")
   }
 
-  db.papers.put(paper_id, Paper { ..leader.paper(db), leader_id: person_id })
+  var paper = leader.paper(db)
+  paper.leader_id = person_id
+  db.papers.put(paper_id, paper)
   edits.record(edit db, edit tx, paper_id, "made {account.name_of(db, person_id)} the leader")
 }
 
