@@ -89,6 +89,24 @@ test "only its leader can hand over or delete a paper" {
   expect broken_rule("bo", db => db.papers.put("new", Paper { leader_id: "ann" })) == rule
 }
 
+test "a paper isn't handed to a disabled account" {
+  var tx = saved_state.fake_tx("ann", Moment.epoch())
+  id = members.add_account(edit tx, "cy@example.com", members.no_password(), database).id
+  is_disabled = each(false, true)
+  if is_disabled {
+    members.disable(edit tx, id, members.allowed_by_app(), database)
+  }
+
+  var before = sample_state()
+  before.lecturers.insert(("p", id), Lecturer { email: "cy@example.com" })
+  var after = copy before
+  set_leader(edit after, id)
+  after.events.insert(("p", "latest"), entry_by("ann"))
+  saved_state.run_rules(before, after, edit tx)
+  broken = if tx.broken_rule is some(rule) { "{rule.text()}" } else { "" }
+  expect broken == if is_disabled { "a paper isn't handed to a disabled account" } else { "" }
+}
+
 test "the leader says who is on the team" {
   rule = "the leader says who is on the team"
   (address, invitation) = ("cy@example.com", Invitation { sent_at: Moment.epoch() })
