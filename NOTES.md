@@ -2,6 +2,16 @@
 
 ## Open questions about the spec
 
+These could hurt someone, so please decide them before a release:
+
+- **Should an invitation outlast the leader who sent it?** Today it does. So a leader who invites a second address of their own can get back in after handing over and being removed, unless the new leader withdraws it on the Team screen. A handover could cancel them all instead.
+- **Should the leader have to read each question's latest wording before approving?** Today Approve asks only about questions that they've opened in that tab since it was loaded. If they read the paper one day and approve it the next, an edit in between brings no warning. The server could record what they've read, or Approve could move to the preview.
+- **Should one account be limited in what it saves or sends?** Today anyone can join, and add papers, comments and invitations without limit. A script can fill the server's memory, or someone's first screen with invitations. We could set quotas, or close joining in share/joining.stet.
+- **What if a leader goes without handing over, or their account is disabled?** Nobody else can take the paper over, not even an admin, since that would let them read it. It then can't be rearranged or approved. An admin could be allowed to pick a leader from its team.
+- **Should a half-written question be kept on the device?** Today a reload or a link empties the form, and quotes what was typed in a notice. Back restores the wording but not the marks. A saved draft would restore it all, but leave exam text on what may be a shared computer for months.
+
+These are choices that we've made:
+
 - **"Minimum" has two meanings in the brief:** the figure that the leader sets, and the figure that's added up from the sections. The app calls the first a topic's *minimum* and the second its *fewest* marks, and compares them.
 - **May the leader approve a paper on which a topic falls short?** We say no. The leader can lower the minimum, which the team then sees.
 - **Does a change to a spare question, which is in no section, clear the approval?** We say yes, since the brief makes no exception. So does adding or removing one.
@@ -9,7 +19,7 @@
 - **Which choice is shown when several dodge a topic equally well?** The one with the earliest questions.
 - **Who is the course leader?** Whoever starts a paper leads it, so one person can lead one paper and write for another.
 - **May someone who is invited read the paper's instructions before they accept?** We say no, since those could give away what's on it.
-- **What if a leader goes without handing over?** Nobody else can take the paper over, not even an admin, since that would let them read it.
+- **Should the leader be told that an invitation was declined?** We say no. It just leaves the Team screen.
 
 ## Rules that must always hold
 

@@ -28,11 +28,11 @@ Create an account with the code that `stet run` prints, and press **Try a sample
 **Every change that the server can save,** including those of a mutation that's added later:
 
 - Only a question's author edits it, while they're on the team. Only they remove it, or the leader once they've left.
-- Only the leader changes the heading, topics and sections, hands the paper over, or deletes it.
+- Only the leader changes the heading, topics and sections, hands the paper over, or deletes it. It's never handed to a disabled account.
 - Every mark belongs to one of its paper's topics. A section's questions exist, and none is on the paper twice.
 - Only the leader approves a paper, and only if it's ready.
 - Any change to a question, a topic, a section, the heading or the leader leaves the paper unapproved. Each of those raises its revision, as does giving or withdrawing an approval, and a revision never goes back.
-- Only the leader invites. Joining an existing team takes an invitation, and the leader stays on it.
+- Only the leader invites. Joining an existing team takes an invitation, which an earlier leader may have sent. The leader stays on the team.
 - Only the team comments, each in their own name. A comment is never changed, and is removed just when its question is.
 - Each edit, decision, comment, new invitation and change of team adds an entry to the history, with the time and the name of the team member who made it. No entry is changed or removed while its paper exists.
 - A deleted paper leaves no row in any of the app's tables.
@@ -50,7 +50,7 @@ A paper's text and marks are saved in private rows. Apart from the store's own r
 - They end at the values that the page is given, and say nothing of what it draws or sends back.
 - They trust Stet's store and sign-in, and cover only calls that don't panic.
 - The proof about outsiders covers the calls that src/privacy.stet lists, and says nothing of how long a reply takes.
-- A new mutation that approves by `Paper.revised` has to check the revision first. One that built its row by hand would escape that proof, though not the store's rules.
+- An approval is for the revision that the page sends, and a new mutation that approves has to check that too. That doesn't show that the leader has read it, since the Approve button's screen has no wording on it.
 - The rules about changes don't cover rows that an earlier release saved.
 
 ## What's checked as it runs
@@ -60,10 +60,13 @@ The rules about changes are also checked at each save, and so is one that isn't 
 ## What's only tested
 
 - All that the page draws, and that it sends back the revision and the swap that it showed.
+- That Approve asks first about a question that has changed since the leader opened it in that tab.
+- That an invitation begins with the confirmed address of the paper's leader.
 - That what's allowed does work, and saves what was sent. src/model.tests compares the server with a plain model.
 - That no other route, such as the list of invitations, gives away a paper's instructions, topics, sections, questions, comments or history, or whether it has any.
 - What a history entry says was done, and who may withdraw an invitation.
-- Which swaps are suggested and in what order, which dodge is shown in a tie, and what a question or a paper is worth in all.
+- That the three swaps which are shown are the best there are. share/remedies.tests compares them with trying every move.
+- Which dodge is shown in a tie, and what a question or a paper is worth in all.
 - Races, lost replies, crashes, and the limits on a paper's size.
 
 ## Where things are
