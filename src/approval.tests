@@ -1,12 +1,12 @@
 import calls { Edit }
-import random
 import tasks
-import test_tabs { BrowserTab, css }
-import server/scenarios { becomes_true, kill, start, wait }
+import test_tabs { css }
+import server/scenarios { becomes_true, kill, start }
 import ../share/plan { Rubric }
 import ./main { play }
 import ./physics
 import ./questions
+import ./readings { go }
 import ./sections
 import ./team { colleague_id, new_lecturer }
 import ./topics { new_topic }
@@ -184,66 +184,5 @@ test "an edit is never saved without clearing the approval, even if the server o
     _ = simulate(() => paper.bo.post_call(editing))
     is_unedited = paper.question("Engines").content.marks_on(paper.heat) == 20
     expect is_unedited == (paper.now().status is :approved(_))
-  })
-}
-
-// ## What the leader has read
-
-type Step = read_paper | read_question | go_elsewhere | go_home | rename | reword | add_a_mark
-
-// Ann browses while Bo edits his two questions, which are both on the paper. Returns whether he has
-// changed one since she last opened it.
-fn browse_during_edits(paper: physics.Physics, tab: BrowserTab, seed: Int) -> Bool {
-  var rng = random.new(seed), titles: List<Text> = ["Engines", "Organs"]
-  var is_read = [false, false], is_stale = [false, false]
-  for _ in 0..8 {
-    which = rng.below(2)
-    match Step.all[rng.below(Step.all.size)] {
-      :read_paper => {
-        go(tab, ["Team", "Preview"])
-        is_read = [true, true]
-        is_stale = [false, false]
-      }
-      :read_question => {
-        go(tab, ["Questions", titles[which]])
-        is_read[which] = true
-        is_stale[which] = false
-      }
-      :go_elsewhere => go(tab, [["Coverage", "Sections", "History"][rng.below(3)]])
-      :go_home => go(tab, ["Topics to Skip", "Physics"])
-      step => {
-        paper.rewrite(paper.bo, titles[which], it => match step {
-          :rename => { it.title += "s" }
-          :reword => { it.wording += "Why? " }
-          else => { it.shares[which].marks += 1 }
-        })
-
-        if step == :rename { titles[which] += "s" }
-        is_stale[which] = is_read[which]
-      }
-    }
-  }
-
-  is_stale.has(true)
-}
-
-// The page drops a click on a link that a change has only just moved.
-fn go(tab: BrowserTab, links: [Str]) {
-  for link in links {
-    wait(2s)
-    tab.click(link)
-  }
-}
-
-test "one press approves the paper just when each question that the leader read is as she read it" (
-  seed: Int,
-) with test_tabs {
-  set_time_limit(5m)
-  play(() => {
-    paper = physics.arranged()
-    tab = paper.ann.open_tab("/papers/{paper.id}")
-    is_stale = browse_during_edits(paper, tab, seed)
-    go(tab, ["Team", "Coverage", "Approve the paper"])
-    expect (paper.now().status is :approved(_)) == not is_stale
   })
 }
