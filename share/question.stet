@@ -1,4 +1,7 @@
 // A question, as its author writes it.
+import codec
+import json { Json }
+import sha256
 import ./plan { Marks, Name, Topic }
 
 pub type Wording = Text where it.char_count() <= 5_000, "Keep the question to 5,000 characters."
@@ -9,8 +12,14 @@ pub data Share { key topic_id: Text, marks: Marks }
 // A question has no total of its own, so its marks can't fail to add up.
 pub data Content { title: Name, wording: Wording = "", shares: List<Share> }
 
+pub Share is Json
+pub Content is Json
+
 // `author` is their name.
 pub data Question { key id: Text, author: Text, content: Content }
+
+// It changes with any part of the question, so it can say what was read without keeping the words.
+pub fn Content.fingerprint(self) -> Text { codec.hex(sha256.sha256(json.encode(self))) }
 
 pub fn Content.marks(self) -> Int { @shares.sum(share => Int(share.marks)) }
 

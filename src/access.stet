@@ -128,3 +128,8 @@ pub fn Viewer.own_question_ids(self, db: State) -> List<Text> {
 
   ids
 }
+
+// The questions in sections that the viewer hasn't read as they stand, in the paper's order.
+pub fn Viewer.unread_ids(self, db: State) -> List<Text> {
+  @plan(db).placed_ids().filter(id => not db.has_read(@reader, @id, id))
+}

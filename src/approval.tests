@@ -18,7 +18,7 @@ test "the leader approves, and a lecturer's edit clears that on everyone's scree
     paper = physics.arranged()
     (ann, cy) = (paper.ann.open_tab("/papers/{paper.id}"), paper.cy.open_tab("/papers/{paper.id}"))
     expect cy.is_visible("Ready for approval") and not cy.is_visible("Approve the paper")
-    ann.click("Approve the paper")
+    go(ann, ["Preview", "Coverage", "Approve the paper"])
     expect becomes_true(15s, () => cy.is_visible("Approved by ann"))
 
     paper.set_marks(paper.bo, "Engines", 18, 2)
@@ -112,7 +112,7 @@ test "a question that's reworded after the leader has read the paper isn't appro
     tab.click("Coverage")
     tab.click("Approve the paper")
     expect paper.now().status is :draft
-    expect tab.is_visible("“Engines” changed after you last looked.")
+    expect tab.is_visible("You haven't read the latest version of “Engines”.")
 
     match each("declines", "accepts", "accepts after another edit") {
       "declines" => {

@@ -130,6 +130,7 @@ export mutation delete(user: User, edit db: State, id: Text, revision: Seen<Int>
 
   _ = db.questions.remove_range(:under(id))
   _ = db.comments.remove_range(:under(id))
+  _ = db.readings.remove_range(:under(id))
   _ = db.events.remove_range(:under(id))
   _ = db.invitations.remove_range(:under(id))
   db.lecturers.remove((id, user.id))

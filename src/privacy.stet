@@ -10,6 +10,7 @@ import ./comments { CommentText }
 import ./history
 import ./papers
 import ./questions
+import ./readings { Shown }
 import ./sections
 import ./state { State }
 import ./team
@@ -31,6 +32,8 @@ pub type Call =
   | add_question(Content)
   | update_question(Text, Edit<Content>)
   | remove_question(Seen<Question>)
+  | note_reading(List<Shown>)
+  | list_unread
   | add_topic(Target)
   | update_topic(Text, Edit<Target>)
   | remove_topic(Seen<Topic>)
@@ -86,6 +89,8 @@ fn make(edit db: State, edit tx: Tx, user: User, paper: Text, call: Call) {
       _ = questions.update(user, edit db, edit tx, paper, id, change)
     }
     :remove_question(seen) => questions.remove(user, edit db, edit tx, paper, seen)
+    :note_reading(shown) => readings.note(user, edit db, paper, shown)
+    :list_unread => { _ = readings.unread(user, db, paper) }
     :add_topic(target) => { _ = topics.add(user, edit db, edit tx, paper, target) }
     :update_topic(id, change) => { _ = topics.update(user, edit db, edit tx, paper, id, change) }
     :remove_topic(seen) => topics.remove(user, edit db, edit tx, paper, seen)

@@ -95,6 +95,7 @@ export mutation remove(
 
   db.questions.remove((paper_id, id))
   _ = db.comments.remove_range(:under((paper_id, id)))
+  _ = db.readings.remove_range(:under((paper_id, id)))
   edits.record(edit db, edit tx, paper_id, "removed “{removed.content.title}”")
 }
 

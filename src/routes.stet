@@ -9,6 +9,7 @@ import ./history
 import ./papers
 import ./people
 import ./questions
+import ./readings
 import ./reset
 import ./sample
 import ./sections
@@ -31,6 +32,7 @@ pub fn add(edit router: backend.Router) {
   papers.add_routes(edit router)
   people.add_routes(edit router)
   questions.add_routes(edit router)
+  readings.add_routes(edit router)
   reset.add_routes(edit router)
   sample.add_routes(edit router)
   sections.add_routes(edit router)

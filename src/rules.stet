@@ -130,6 +130,16 @@ fn comments_stay(before: State, after: State) -> Bool {
   })
 }
 
+// Nobody reads for someone else, and a reading is forgotten only when its question goes.
+fn readings_are_own(before: State, after: State, user_id: Str) -> Bool {
+  after.readings.all_changes(before.readings, (key, _, now) => {
+    (paper_id, question_id, person_id) = key
+    has_question = after.questions.has((paper_id, question_id))
+    if now is none { return not has_question }
+    has_question and person_id == user_id and before.lecturers.has((paper_id, user_id))
+  })
+}
+
 fn history_stays(before: State, after: State) -> Bool {
   after.events.all_changes(
     before.events,
@@ -173,7 +183,8 @@ fn is_recorded(before: State, after: State, paper_id: Str) -> Bool {
 fn nothing_is_left_behind(before: State, after: State) -> Bool {
   after.papers.all_changes(before.papers, (id, _, now) => now is not none or has_no_rows(after, id))
     and after.questions.all_changes(before.questions, (key, _, now) => {
-      now is not none or after.comments.count_under(key) == 0
+      now is not none
+        or (after.comments.count_under(key) == 0 and after.readings.count_under(key) == 0)
     })
 }
 
@@ -181,6 +192,7 @@ fn has_no_rows(db: State, paper_id: Str) -> Bool {
   not db.plans.has(paper_id)
     and db.questions.count_under(paper_id) == 0
     and db.comments.count_under(paper_id) == 0
+    and db.readings.count_under(paper_id) == 0
     and db.events.count_under(paper_id) == 0
     and db.lecturers.count_under(paper_id) == 0
     and db.invitations.count_under(paper_id) == 0

@@ -72,6 +72,9 @@ pub type State {
   // By paper, question and id.
   pub comments: store.Table<(Text, Text, Text), SavedComment> = store.Table(),
 
+  // By paper, question and user. Each has the fingerprint of the question as they last read it.
+  pub readings: store.Table<(Text, Text, Text), Private<Text>> = store.Table(),
+
   // By paper and user.
   pub lecturers: store.Table<(Text, Text), Lecturer, store.InMemory, LecturerIndexes> =
     store.Table(),
@@ -112,6 +115,7 @@ pub State is saved_state.Stored {
       questions: _,
       events: _,
       comments: _,
+      readings: _,
       lecturers: _,
       invitations: _,
     } = after
@@ -186,6 +190,12 @@ pub State is saved_state.Stored {
       tx.keeps_rule("a comment stays as long as its question", comments_stay(before, after))
     proved require kept_comments
 
+    kept_readings = tx.keeps_rule(
+      "each person's reading is their own",
+      readings_are_own(before, after, tx.user_id),
+    )
+    proved require kept_readings
+
     kept_history =
       tx.keeps_rule("a paper's history is never rewritten", history_stays(before, after))
     proved require kept_history
@@ -238,6 +248,14 @@ pub fn State.is_leader(self, paper_id: Str, user_id: Str) -> Bool {
   claim result == (@papers.get(paper_id) is some(paper) and paper.leader_id == user_id)
 
   @papers.get(paper_id)?.leader_id == user_id
+}
+
+// Whether the person wrote the question, or last read it as it now stands.
+pub fn State.has_read(self, reader: Reader, person_id: Str, question_id: Str) -> Bool {
+  saved = @questions.get((reader.owner, question_id)) else return true  // There's nothing to read.
+  if saved.author_id == person_id { return true }
+  reading = @readings.get((reader.owner, question_id, person_id)) else return false
+  saved.content.read(reader) is some(content) and reading.read(reader) == content.fingerprint()
 }
 
 // The paper that `reader` is for, with its questions in the order that they were written.

@@ -34,6 +34,10 @@ fn comment_by(author_id: Str, text: Str = "Fine by me.") -> SavedComment {
   SavedComment { author_id, at: Moment.epoch(), text: Private<Text>("p", text) }
 }
 
+fn reading(saved: SavedQuestion = question_by("bo")) -> Private<Text> {
+  Private<Text>("p", (saved.content.read(private_rows.read_as("p")) else never).fingerprint())
+}
+
 fn entry_by(person_id: Str, at: Moment = Moment.epoch(), owner: Str = "p") -> Private<Event> {
   Private(owner, Event { person_id, at, summary: "did something" })
 }
@@ -278,6 +282,19 @@ test "nobody deletes, replaces or rewords a comment, but it goes with its questi
   }) == ""
 }
 
+test "nobody reads for someone else or from outside the team, or wipes out what's been read" {
+  rule = "each person's reading is their own"
+  key: (Text, Text, Text) = ("p", "q", "ann")
+  expect broken_rule("ann", adds_entry: false, db => db.readings.put(key, reading())) == ""
+  expect broken_rule("bo", db => db.readings.put(key, reading())) == rule
+  expect broken_rule("cy", db => db.readings.put(("p", "q", "cy"), reading())) == rule
+  expect broken_rule("ann", db => db.readings.put(("p", "unwritten", "ann"), reading())) == rule
+
+  var before = sample_state()
+  before.readings.put(key, reading())
+  expect broken_rule(each("ann", "bo"), before: before, db => db.readings.remove(key)) == rule
+}
+
 test "an entry can't be in another's name, misdated, unreadable or from outside the team" {
   (user, entry) = each(
     ("ann", entry_by("bo")),
@@ -311,15 +328,29 @@ test "a deleted paper leaves no row in any table" {
   before.questions.put(("p", "q"), question_by("ann"))
   before.events.put(("p", "1"), entry_by("ann"))
   before.invitations.put(("p", "cy@example.com"), Invitation { sent_at: Moment.epoch() })
-  left = each("nothing", "plans", "questions", "comments", "events", "lecturers", "invitations")
+  left = each(
+    "nothing",
+    "plans",
+    "questions",
+    "comments",
+    "readings",
+    "events",
+    "lecturers",
+    "invitations",
+  )
 
-  // A question that's left would have to keep its comment, by another rule.
-  if left != "questions" { before.comments.put(("p", "q", "1"), comment_by("bo")) }
+  // A question that's left would have to keep its comment and its reading, by other rules.
+  if left != "questions" {
+    before.comments.put(("p", "q", "1"), comment_by("bo"))
+    before.readings.put(("p", "q", "bo"), reading())
+  }
+
   broken = broken_rule("ann", before: before, adds_entry: false, db => {
     db.papers.remove("p")
     if left != "plans" { db.plans.remove("p") }
     if left != "questions" { _ = db.questions.remove_range(:under("p")) }
     if left != "comments" { _ = db.comments.remove_range(:under("p")) }
+    if left != "readings" { _ = db.readings.remove_range(:under("p")) }
     if left != "events" { _ = db.events.remove_range(:under("p")) }
     if left != "lecturers" { _ = db.lecturers.remove_range(:under("p")) }
     if left != "invitations" { _ = db.invitations.remove_range(:under("p")) }
@@ -328,9 +359,14 @@ test "a deleted paper leaves no row in any table" {
   expect broken == if left == "nothing" { "" } else { "what's deleted leaves nothing behind" }
 }
 
-test "a removed question leaves no comment" {
+test "a removed question leaves no comment and no reading" {
   var before = sample_state()
-  before.comments.put(("p", "spare", "1"), comment_by("ann"))
+  if each(true, false) {
+    before.comments.put(("p", "spare", "1"), comment_by("ann"))
+  } else {
+    before.readings.put(("p", "spare", "ann"), reading())
+  }
+
   expect broken_rule("bo", before: before, db => set_question(edit db, "spare", none))
     == "what's deleted leaves nothing behind"
 }

@@ -6,7 +6,7 @@ import widgets/relative_time { RelativeTime }
 import ../../share/readiness
 import ../../src/approval
 import ../../src/papers { OpenPaper, Status }
-import ./reading
+import ../../src/readings
 
 pub view ApprovalBanner(paper: OpenPaper) {
   live obstacles = readiness.obstacles(paper.exam)
@@ -14,18 +14,17 @@ pub view ApprovalBanner(paper: OpenPaper) {
   live decision = calls.deciding_on(paper.revision)
 
   fn approve() {
-    changed = reading.changed_in(paper.exam)
-    if not changed.is_empty() {
-      titles = changed.map(it => "“{it.content.title}”").join(", ")
-      detail = "{titles} changed after you last looked."
-      if not await dialog.confirm("Approve without rereading?", detail: detail, accept: "Approve") {
+    seen = @decision.seen  // It's taken first, so that a later edit can't slip in unnamed.
+    unread = await Server.readings.unread(paper.id)
+    if not unread.is_empty() {
+      titles = unread.map(it => "“{it.title}”").join(", ")
+      detail = "You haven't read the latest version of {titles}."
+      if not await dialog.confirm("Approve without reading?", detail: detail, accept: "Approve") {
         return
       }
-
-      reading.note(changed)
     }
 
-    await Server.approval.give(paper.id, @decision.seen)
+    await Server.approval.give(paper.id, seen)
   }
 
   <div class="approval" class.approved={@is_approved} class.blocked={not @obstacles.is_empty()}>
@@ -56,11 +55,7 @@ pub view ApprovalBanner(paper: OpenPaper) {
         "Withdraw approval"
       </button>
     } else if paper.is_leader {
-      <button
-        class="primary"
-        disabled={not @obstacles.is_empty()}
-        on.click={await approve()}
-      >
+      <button class="primary" disabled={not @obstacles.is_empty()} on.click={await approve()}>
         "Approve the paper"
       </button>
     }

@@ -18,7 +18,7 @@ view PreviewScreen(id: Text, dodge: Text? = none) at "/papers/{id}/preview" in P
     Set()
   }
 
-  task note_reading { reading.note(@paper.exam.placed()) }
+  task note_reading { await reading.note(@paper, @paper.exam.placed()) }
 
   <title>"{@paper.exam.plan.heading.course}, {@paper.exam.plan.heading.sitting}"</title>
   <header class="unprinted">

@@ -24,7 +24,7 @@ view QuestionScreen(
   live content = @open.question.content
   live place = @paper.exam.place_of(question_id)
 
-  task note_reading { reading.note([@open.question]) }
+  task note_reading { await reading.note(@paper, [@open.question]) }
 
   <title>{@content.title}</title>
   <header>

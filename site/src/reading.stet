@@ -1,17 +1,13 @@
-// The leader reads the questions on some screens, and approves them on another that doesn't show
-// their wording. This remembers what they read in between, until the page is reloaded.
-import ../../share/exam { Exam }
-import ../../share/question { Content, Question }
-
-var as_read = Map<Text, Content>()  // by question
+// Tells the server what someone has read, so that Approve can name the rest.
+import ../../share/question { Question }
+import ../../src/papers { OpenPaper }
+import ../../src/readings { Shown }
 
 // A screen that shows questions in full calls this once, as it opens. A change that comes in later
 // doesn't count as read, since they may have scrolled past it.
-pub fn note(questions: [Question]) {
-  for question in questions { @as_read[question.id] = question.content }
-}
-
-// The questions on the paper that are no longer as they were read.
-pub fn changed_in(paper: Exam) -> List<Question> {
-  paper.placed().filter(it => @as_read.get(it.id) is some(content) and content != it.content)
+pub fn note(paper: OpenPaper, questions: [Question]) {
+  shown = questions
+    .filter(it => not paper.my_question_ids.has(it.id))
+    .map(it => Shown { id: it.id, fingerprint: it.content.fingerprint() })
+  if not shown.is_empty() { await Server.readings.note(paper.id, shown) }
 }
