@@ -14,6 +14,7 @@ import ./topics { new_topic }
 import ./questions
 import ./approval
 import ./comments
+import ./readings { Shown }
 import ./reset
 import ./sections
 
@@ -58,7 +59,7 @@ test "nor can they tell whether anything has been written or approved" with scen
       (ann, id, outsiders) = paper_with_outsiders()
       written = worlds.secretly(owner: ann, outsiders: outsiders, () => {
         added = fill_in(ann, id, "Ovens", marks: 5, required: 1)
-        ann.send(Server.approval.give(id, Seen.of(filled_in_revision)))
+        ann.send(Server.approval.give(id, Seen.of(filled_in_revision), []))
         added
       })
 
@@ -110,7 +111,8 @@ fn try_harder_calls(outsider: TestClient, id: Str, question_id: Str, leader_id: 
 
   seen = Seen.of(filled_in_revision)
   for call in [
-    Server.approval.give(id, seen),
+    Server.approval.give(id, seen, [question_id]),
+    Server.readings.note(id, [Shown { id: question_id, fingerprint: "" }]),
     Server.approval.withdraw(id, seen),
     Server.sections.swap(id, seen, question_id, none),
     Server.team.remove(id, leader_id),

@@ -62,9 +62,10 @@ pub fn approved() -> Physics {
   paper
 }
 
-// The call that approves the paper as it is now.
+// The call that approves the paper as it is now, whether or not its questions have been read.
 pub fn Physics.approving(self) -> ExportCall<()> {
-  Server.approval.give(@id, Seen.of(@now().revision))
+  shown = @now()
+  Server.approval.give(@id, Seen.of(shown.revision), shown.exam.plan.placed_ids())
 }
 
 fn Physics.add_section(self, required: Int, titles: [Str]) {

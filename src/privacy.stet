@@ -22,7 +22,7 @@ pub type Call =
   | get_paper
   | set_heading(Edit<Heading>)
   | delete_paper(Seen<Int>)
-  | approve(Seen<Int>)
+  | approve(Seen<Int>, List<Text>)
   | withdraw_approval(Seen<Int>)
   | list_history(Text?)
   | list_comments(Text)
@@ -77,7 +77,7 @@ fn make(edit db: State, edit tx: Tx, user: User, paper: Text, call: Call) {
       _ = papers.set_heading(user, edit db, edit tx, paper, change)
     }
     :delete_paper(seen) => papers.delete(user, edit db, paper, seen)
-    :approve(seen) => approval.give(user, edit db, edit tx, paper, seen)
+    :approve(seen, named) => approval.give(user, edit db, edit tx, paper, seen, named)
     :withdraw_approval(seen) => approval.withdraw(user, edit db, edit tx, paper, seen)
     :list_history(before) => { _ = history.list(user, db, paper, before) }
     :list_comments(id) => { _ = comments.list(user, db, paper, id) }

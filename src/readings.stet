@@ -18,7 +18,7 @@ export mutation note(user: User, edit db: State, paper_id: Text, questions: List
 
   viewer = access.viewer(db, user, paper_id)
   for shown in questions {
-    if fingerprint_of(db, viewer, shown.id) == shown.fingerprint {
+    if viewer.fingerprint_of(db, shown.id) == shown.fingerprint {
       db.readings.put((paper_id, shown.id, user.id), Private<Text>(paper_id, shown.fingerprint))
     }
   }
@@ -26,11 +26,32 @@ export mutation note(user: User, edit db: State, paper_id: Text, questions: List
 
 // The questions in sections that the user hasn't read as they stand, in the paper's order.
 export query unread(user: User, db: State, paper_id: Text) -> List<Unread> {
+  claim if succeeds {
+    db.saved_plan(paper_id) is some(current) and every id: Text {
+      result.any(it => it.id == id)
+        == (current.times_placed(id) > 0
+          and not db.has_read(private_rows.read_as(paper_id), user.id, id))
+    }
+  }
+
   viewer = access.viewer(db, user, paper_id)
   viewer.unread_ids(db).map(id => Unread { id, title: viewer.title_of(db, id) })
 }
 
-fn fingerprint_of(db: State, viewer: Viewer, question_id: Str) -> Text? {
-  saved = try db.questions.get((viewer.paper_id, question_id))
-  viewer.open(saved.content).fingerprint()
+// Counts these questions as read as they now stand, though no screen has shown them.
+pub fn count_as_read(edit db: State, viewer: Viewer, question_ids: [Text]) {
+  claim identical(db, State { ..old db, readings: db.readings })
+  claim every id: Text {
+    viewer.has_read(db, id) == (viewer.has_read(old db, id) or question_ids.has(id))
+  }
+
+  for done, id in question_ids {
+    invariant every other: Text {
+      viewer.has_read(db, other)
+        == (viewer.has_read(old db, other) or question_ids[..done].has(other))
+    }
+
+    fingerprint = viewer.fingerprint_of(db, id) else panic("a question in a section exists")
+    db.readings.put((viewer.paper_id, id, viewer.id), Private(viewer.paper_id, fingerprint))
+  }
 }

@@ -1,11 +1,15 @@
+import calls { Seen }
 import random
+import tasks
 import test_tabs { BrowserTab, css }
 import server/scenarios { kill, start, wait }
 import ../share/question { Content, Question }
 import ./account { signed_in }
+import ./approval
 import ./history
 import ./main { play }
 import ./physics { Physics }
+import ./questions
 import ./sections
 import ./team { colleague_id }
 
@@ -67,6 +71,102 @@ test "each person's reading is their own, and counts from before they led" with 
     tab = paper.bo.open_tab("/papers/{paper.id}/questions/{paper.question("Sunlight").id}")
     paper.ann.send(Server.team.hand_over(paper.id, colleague_id(paper.ann, paper.id, "bo")))
     expect press_approve(tab) == ["Warm-up", "Ovens"]
+  })
+}
+
+test "going ahead approves, and counts just the named questions as read" with test_tabs {
+  play(() => {
+    paper = physics.arranged()
+    tab = paper.ann.open_tab("/papers/{paper.id}")
+    expect press_approve(tab).size == 4
+    go(tab, ["Cancel"])
+    expect press_approve(tab).size == 4
+    go(tab, ["Approve"])
+    expect paper.now().status is :approved(_)
+
+    paper.rewrite(paper.cy, "Ovens", it => { it.wording = "Bake a cake." })
+    paper.ann.send(
+      Server.sections.place(paper.id, paper.question("Lasers").id, paper.section(1).id, none)
+    )
+    expect press_approve(tab) == ["Ovens", "Lasers"]
+  })
+}
+
+test "the server refuses an approval that leaves an unread question unnamed" {
+  play(() => {
+    paper = physics.arranged()
+    var named = paper.ann.send(Server.readings.unread(paper.id)).map(it => it.id)
+    _ = named.remove(each(0..4))
+    expect paper.ann.send(
+      Server.approval.give(paper.id, Seen.of(paper.now().revision), named)
+    ) fails e and e.message.starts_with("This paper has questions that you haven't read.")
+    expect paper.now().status is :draft and unread_titles(paper).size == 4
+  })
+}
+
+fn unread_titles(paper: Physics) -> List<Text> {
+  paper.ann.send(Server.readings.unread(paper.id)).map(it => it.title)
+}
+
+fn as_shown(paper: Physics, title: Str) -> Shown {
+  opened = paper.question(title)
+  Shown { id: opened.id, fingerprint: opened.content.fingerprint() }
+}
+
+test "a change that arrives on an open screen is unread, unless it's put back" with test_tabs {
+  play(() => {
+    paper = physics.arranged()
+    screen = each("preview", "questions/{paper.question("Engines").id}")
+    tab = paper.ann.open_tab("/papers/{paper.id}/{screen}")
+    paper.rewrite(paper.bo, "Engines", it => { it.wording = "Write your name." })
+    wait(15s)
+    expect tab.is_visible("Write your name.") and unread_titles(paper).has("Engines")
+    paper.rewrite(paper.bo, "Engines", it => { it.wording = "" })
+    expect not unread_titles(paper).has("Engines")
+  })
+}
+
+test "a reading that comes late neither counts for new words nor undoes a newer one" {
+  play(() => {
+    paper = physics.arranged()
+    late =
+      Server.readings.note(paper.id, ["Engines", "Lasers", "Ovens"].map(it => as_shown(paper, it)))
+    paper.rewrite(paper.bo, "Engines", it => { it.wording = "Write your name." })
+    paper.cy.send(Server.questions.remove(paper.id, Seen.of(paper.question("Lasers"))))
+    paper.ann.send(late)
+    expect unread_titles(paper) == ["Engines", "Organs", "Sunlight"]
+
+    paper.ann.send(Server.readings.note(paper.id, [as_shown(paper, "Engines")]))
+    paper.ann.send(late)
+    expect unread_titles(paper) == ["Organs", "Sunlight"]
+  })
+}
+
+test "whichever way a reading and an edit race, the edited question is unread" {
+  play(() => {
+    paper = physics.arranged()
+    noting = Server.readings.note(paper.id, [as_shown(paper, "Engines")])
+    simulate(only: [], () => {
+      _ = tasks.map_index(2, i => if i == 0 {
+        paper.ann.send(noting)
+      } else {
+        paper.set_marks(paper.bo, "Engines", 18, 2)
+      })
+
+      expect unread_titles(paper).has("Engines")
+    })
+  })
+}
+
+test "the page and the server agree on what was read, in any alphabet" with test_tabs {
+  play(() => {
+    paper = physics.arranged()
+    paper.rewrite(paper.bo, "Engines", it => {
+      it.wording = " “𝑥” é e\u{301} </script> \\ \"\r\n\t\u{2028}"
+    })
+
+    _ = paper.ann.open_tab("/papers/{paper.id}/preview")
+    expect unread_titles(paper).is_empty()
   })
 }
 

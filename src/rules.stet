@@ -80,6 +80,14 @@ fn approved_only_if_ready(before: State, after: State) -> Bool {
   })
 }
 
+fn approved_only_if_read(before: State, after: State, user_id: Str) -> Bool {
+  after.papers.all_changes(before.papers, (id, _, _) => {
+    if not is_approved(after, id) { return true }
+    current = plan_of(after, id) else return false
+    current.placed_ids().all(placed => after.has_read(private_rows.read_as(id), user_id, placed))
+  })
+}
+
 // The new revision stops an approval that was already on its way.
 fn edits_clear_approval(before: State, after: State) -> Bool {
   after.plans.all_changes(before.plans, (id, _, _) => is_new_draft(before, after, id))

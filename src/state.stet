@@ -166,6 +166,12 @@ pub State is saved_state.Stored {
       tx.keeps_rule("a paper is approved only if it's ready", approved_only_if_ready(before, after))
     proved require kept_ready
 
+    kept_read = tx.keeps_rule(
+      "a paper is approved only if its questions count as read",
+      approved_only_if_read(before, after, tx.user_id),
+    )
+    proved require kept_read
+
     kept_clearing =
       tx.keeps_rule("any edit clears the approval", edits_clear_approval(before, after))
     proved require kept_clearing

@@ -4,12 +4,13 @@ import ../share/plan { Heading, Rubric, Section, Target, Topic }
 import ../share/question { Share }
 
 // Ann leads the paper "p", and Bo is on its team. He wrote the question "q", which gives 5 marks to
-// its one topic and is in its one section, and another that's "spare".
+// its one topic and is in its one section, and another that's "spare". Ann has read "q".
 fn sample_state() -> State {
   var db = State {}
   db.papers.insert("p", Paper { leader_id: "ann" })
   db.plans.insert("p", Private("p", sample_plan()))
   for id in ["q", "spare"] { db.questions.insert(("p", id), question_by("bo")) }
+  db.readings.insert(("p", "q", "ann"), reading())
   for id in ["ann", "bo"] {
     db.lecturers.insert(("p", id), Lecturer { email: "{id}@example.com" })
   }
@@ -182,7 +183,10 @@ test "a section's questions exist, and none is on the paper twice" {
   id = each("q", "unwritten")
   expect broken_rule("ann", db => change_plan(edit db, it => it.sections[0].question_ids.push(id)))
     == rule
-  expect broken_rule("bo", db => set_question(edit db, "q", none)) == rule
+  expect broken_rule("bo", db => {
+    set_question(edit db, "q", none)
+    db.readings.remove(("p", "q", "ann"))
+  }) == rule
 }
 
 test "a release won't start on a stray mark, or on a question that's missing or listed twice" {
@@ -209,6 +213,21 @@ test "only the leader approves a paper, and only if it's ready" {
   set_question(edit short, "q", question_by("bo", marks: 4))
   expect broken_rule("ann", before: short, db => set_status(edit db, approved))
     == "a paper is approved only if it's ready"
+}
+
+test "a paper is approved only if its questions count as read" {
+  var before = sample_state()
+  match each("never read", "read by another", "read before an edit") {
+    "never read" => before.readings.remove(("p", "q", "ann"))
+    "read by another" => {
+      before.readings.remove(("p", "q", "ann"))
+      before.readings.put(("p", "q", "cy"), reading())
+    }
+    else => set_question(edit before, "q", question_by("bo", marks: 9))
+  }
+
+  expect broken_rule("ann", before: before, db => set_status(edit db, :approved(Moment.epoch())))
+    == "a paper is approved only if its questions count as read"
 }
 
 test "any edit clears the approval" {
@@ -284,7 +303,7 @@ test "nobody deletes, replaces or rewords a comment, but it goes with its questi
 
 test "nobody reads for someone else or from outside the team, or wipes out what's been read" {
   rule = "each person's reading is their own"
-  key: (Text, Text, Text) = ("p", "q", "ann")
+  key: (Text, Text, Text) = ("p", "spare", "ann")
   expect broken_rule("ann", adds_entry: false, db => db.readings.put(key, reading())) == ""
   expect broken_rule("bo", db => db.readings.put(key, reading())) == rule
   expect broken_rule("cy", db => db.readings.put(("p", "q", "cy"), reading())) == rule
@@ -340,9 +359,10 @@ test "a deleted paper leaves no row in any table" {
   )
 
   // A question that's left would have to keep its comment and its reading, by other rules.
-  if left != "questions" {
+  if left == "questions" {
+    before.readings.remove(("p", "q", "ann"))
+  } else {
     before.comments.put(("p", "q", "1"), comment_by("bo"))
-    before.readings.put(("p", "q", "bo"), reading())
   }
 
   broken = broken_rule("ann", before: before, adds_entry: false, db => {

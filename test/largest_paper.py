@@ -89,7 +89,7 @@ def check_largest_paper():
         most = sum(sum(row[-count:]) for row, count in zip(ordered, required))
         assert standings[topic]["span"] == {"fewest": fewest, "most": most}
 
-    call("approval/give", paper_id=paper, revision=call("papers/get", id=paper)["revision"])
+    call("approval/give", paper_id=paper, revision=call("papers/get", id=paper)["revision"], named=[])
     assert "approved" in call("papers/get", id=paper)["status"]
 
 

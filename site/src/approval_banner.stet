@@ -24,7 +24,7 @@ pub view ApprovalBanner(paper: OpenPaper) {
       }
     }
 
-    await Server.approval.give(paper.id, seen)
+    await Server.approval.give(paper.id, seen, unread.map(it => it.id))
   }
 
   <div class="approval" class.approved={@is_approved} class.blocked={not @obstacles.is_empty()}>
