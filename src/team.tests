@@ -2,9 +2,11 @@ import test_tabs { css }
 import server/scenarios { TestClient, becomes_true }
 import ../share/plan
 import ./account { joined, signed_in }
+import ./history
 import ./main { play }
 import ./papers { new_paper }
 import ./people
+import ./physics
 
 with scenarios
 
@@ -155,4 +157,51 @@ test "a lecturer who is removed loses the paper that's open on their screen" wit
     )
     expect not theirs.has_text(css("body"), "Physics")
   })
+}
+
+// ## A change of leader
+
+test "a former leader can't get back in by a second address" {
+  play(() => {
+    (paper, second) = (physics.arranged(), joined("ann2"))
+    (ann, bo, id) = (paper.ann, paper.bo, paper.id)
+    ann.send(Server.team.invite(id, address_of("ann2")))
+    ann.send(Server.team.hand_over(id, colleague_id(ann, id, "bo")))
+    bo.send(Server.team.remove(id, colleague_id(bo, id, "ann")))
+    expect second.send(Server.team.accept(id)) fails e and e.kind is :not_found
+    expect second.send(Server.papers.get(id)) fails e and e.kind is :not_found
+  })
+}
+
+test "a handover withdraws the invitations, and the new leader can send them again" with test_tabs {
+  play(() => {
+    (paper, di, ed) = (physics.arranged(), joined("di"), joined("ed"))
+    for name in ["di", "ed"] {
+      paper.ann.send(Server.team.invite(paper.id, address_of(name)))
+    }
+
+    left_open = di.open_tab("/")
+    expect left_open.is_visible("Accept Physics")
+    left_open.hide()  // so that it stops following changes
+
+    office = paper.ann.open_tab("/papers/{paper.id}/team")
+    office.click("Make bo the leader")
+    expect office.has_text(css("dialog"), "2 open invitations will be withdrawn.")
+    office.click("Hand over")
+    expect latest_entry(paper.bo, paper.id)
+      == "ann made bo the leader, which withdrew 2 invitations"
+    expect di.send(Server.team.offers()).is_empty()
+    left_open.click("Accept Physics")
+    expect left_open.has_text(css("body"), "That invitation has been withdrawn.")
+
+    paper.bo.send(Server.team.invite(paper.id, address_of("di")))
+    di.send(Server.team.accept(paper.id))
+    expect di.send(Server.papers.get(paper.id)).leader == "bo"
+    expect ed.send(Server.team.accept(paper.id)) fails e and e.kind is :not_found
+  })
+}
+
+fn latest_entry(client: TestClient, paper: Str) -> Text {
+  entry = client.send(Server.history.list(paper, none)).entries[0]
+  "{entry.person} {entry.summary}"
 }
