@@ -17,6 +17,14 @@ fn new_leader_is_enabled(before: State, after: State, accounts: members.Members)
   })
 }
 
+// Otherwise the old leader could let someone in after they'd lost the right to.
+fn new_leader_has_no_invitations(before: State, after: State) -> Bool {
+  after.papers.all_changes(before.papers, (id, was, now) => {
+    (some(earlier), some(later)) = (was, now) else return true
+    later.leader_id == earlier.leader_id or after.invitations.count_under(id) == 0
+  })
+}
+
 // People put themselves on a team, by starting its paper or with an invitation, and may leave it.
 fn leader_picks_team(before: State, after: State, user_id: Str) -> Bool {
   leader_invites = after.invitations.all_changes(before.invitations, (key, _, now) => {

@@ -138,6 +138,12 @@ pub State is saved_state.Stored {
     )
     proved require kept_successor
 
+    kept_invitations = tx.keeps_rule(
+      "no invitation survives a change of leader",
+      new_leader_has_no_invitations(before, after),
+    )
+    proved require kept_invitations
+
     kept_team = tx.keeps_rule(
       "the leader says who is on the team",
       leader_picks_team(before, after, tx.user_id),

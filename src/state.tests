@@ -112,6 +112,20 @@ test "a paper isn't handed to a disabled account" {
   expect broken == if is_disabled { "a paper isn't handed to a disabled account" } else { "" }
 }
 
+test "no invitation survives a change of leader" {
+  var before = sample_state()
+  for id in ["p", "p2"] {
+    before.invitations.put((id, "cy@example.com"), Invitation { sent_at: Moment.epoch() })
+  }
+
+  expect broken_rule("ann", before: before, db => set_leader(edit db, "bo"))
+    == "no invitation survives a change of leader"
+  expect broken_rule("ann", before: before, db => {
+    set_leader(edit db, "bo")
+    db.invitations.remove(("p", "cy@example.com"))
+  }) == ""
+}
+
 test "the leader says who is on the team" {
   rule = "the leader says who is on the team"
   (address, invitation) = ("cy@example.com", Invitation { sent_at: Moment.epoch() })
