@@ -124,7 +124,14 @@ export mutation hand_over(
   var paper = leader.paper(db)
   paper.leader_id = person_id
   db.papers.put(paper_id, paper)
-  edits.record(edit db, edit tx, paper_id, "made {account.name_of(db, person_id)} the leader")
+
+  var summary = "made {account.name_of(db, person_id)} the leader"
+  withdrawn = db.invitations.remove_range(:under(paper_id)).size
+  if withdrawn > 0 {
+    summary += ", which withdrew {withdrawn.with_noun("invitation", "invitations")}"
+  }
+
+  edits.record(edit db, edit tx, paper_id, summary)
 }
 
 fn take_off_team(edit db: State, paper_id: Str, person_id: Str) {

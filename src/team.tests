@@ -62,7 +62,7 @@ test "an invitation begins with the address of whoever leads the paper, whatever
   play(() => {
     starter = joined("student", posing_as: name)
     paper = starter.send(Server.papers.start(heading))
-    _ = new_lecturer(starter, paper, "cy")
+    cy = new_lecturer(starter, paper, "cy")
     starter.send(Server.team.invite(paper, address_of("bo")))
     tab = joined("bo").open_tab("/")
     expect tab.texts(css(".offer p"))[0].starts_with("student@example.com ")
@@ -70,6 +70,7 @@ test "an invitation begins with the address of whoever leads the paper, whatever
     starter.send(
       Server.team.hand_over(paper, starter.send(Server.team.get(paper)).colleagues[1].id)
     )
+    cy.send(Server.team.invite(paper, address_of("bo")))
     tab.reload()
     expect tab.texts(css(".offer p"))[0].starts_with("cy@example.com ")
   })
@@ -182,7 +183,7 @@ test "a handover withdraws the invitations, and the new leader can send them aga
 
     left_open = di.open_tab("/")
     expect left_open.is_visible("Accept Physics")
-    left_open.hide()  // so that it stops following changes
+    left_open.set_network(:lost_request(1_000), only: "POST /_calls/live")  // It hears no news.
 
     office = paper.ann.open_tab("/papers/{paper.id}/team")
     office.click("Make bo the leader")
@@ -198,6 +199,28 @@ test "a handover withdraws the invitations, and the new leader can send them aga
     di.send(Server.team.accept(paper.id))
     expect di.send(Server.papers.get(paper.id)).leader == "bo"
     expect ed.send(Server.team.accept(paper.id)) fails e and e.kind is :not_found
+  })
+}
+
+test "a handover mentions invitations only if there are some, and leaves other papers' alone"
+    with test_tabs {
+  play(() => {
+    (ann, di) = (joined("ann"), joined("di"))
+    (paper, other) = (new_paper(ann), new_paper(ann, "Law"))
+    _ = new_lecturer(ann, paper, "bo")
+    ann.send(Server.team.invite(other, address_of("di")))
+    (warning, outcome) =
+      each(("", ""), (" 1 open invitation will be withdrawn.", ", which withdrew 1 invitation"))
+    if warning != "" { ann.send(Server.team.invite(paper, address_of("di"))) }
+
+    // Handing it to herself is no change of leader.
+    ann.send(Server.team.hand_over(paper, colleague_id(ann, paper, "ann")))
+    office = ann.open_tab("/papers/{paper}/team")
+    office.click("Make bo the leader")
+    expect office.is_visible("You stay on as a lecturer, and any approval is cleared.{warning}")
+    office.click("Hand over")
+    expect latest_entry(ann, paper) == "ann made bo the leader{outcome}"
+    expect di.send(Server.team.offers()).map(it => it.course) == ["Law"]
   })
 }
 

@@ -27,7 +27,7 @@ view TeamScreen(id: Text) at "/papers/{id}/team" in PaperLayout {
   </header>
   <ul class="list colleagues">
     for colleague in @people.colleagues {
-      <ColleagueRow id={id} colleague={colleague} may_manage={@paper.is_leader}/>
+      <ColleagueRow id={id} colleague={colleague} invitation_count={@people.invitees.size} may_manage={@paper.is_leader}/>
     }
   </ul>
   if not @people.invitees.is_empty() {
@@ -75,9 +75,15 @@ view DeleteButton(id: Text, revision: Int) {
   <button class="ghost" on.click={await delete()}>"Delete this paper"</button>
 }
 
-view ColleagueRow(id: Text, colleague: Colleague, may_manage: Bool) {
+// What a change of leader does to the invitations, to add to its confirmation.
+fn withdrawal_warning(invitation_count: Int) -> Text {
+  if invitation_count == 0 { return "" }
+  " {invitation_count.with_noun("open invitation", "open invitations")} will be withdrawn."
+}
+
+view ColleagueRow(id: Text, colleague: Colleague, invitation_count: Int, may_manage: Bool) {
   fn hand_over() {
-    detail = "You stay on as a lecturer, and any approval is cleared."
+    detail = "You stay on as a lecturer, and any approval is cleared.{withdrawal_warning(invitation_count)}"
     if await dialog.confirm(
       "Make {colleague.name} the leader?",
       detail: detail,
