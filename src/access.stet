@@ -2,6 +2,7 @@
 // test the user themselves.
 import calls
 import server/backend { User }
+import server/members { Members }
 import server/private_rows { Private, Reader }
 import ../share/exam { Exam }
 import ../share/plan { Name, Plan }
@@ -29,6 +30,16 @@ pub fn leader(db: State, user: User, paper_id: Str) -> Viewer {
 
   member = viewer(db, user, paper_id)
   if not member.is_leader(db) { fail calls.forbidden("Only the paper's leader can do that.") }
+  member
+}
+
+// Someone who may take the paper over.
+pub fn successor(db: State, accounts: Members, user: User, paper_id: Str) -> Viewer {
+  member = viewer(db, user, paper_id)
+  if not state.is_disabled(accounts, member.paper(db).leader_id) {
+    fail calls.forbidden("A paper can be taken over only while its leader's account is disabled.")
+  }
+
   member
 }
 

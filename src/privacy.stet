@@ -49,6 +49,8 @@ pub type Call =
   | leave
   | remove_lecturer(Text)
   | hand_over(Text)
+  | is_stranded
+  | take_over
 
 // The refusal is a constant, so it can't depend on what's in the paper, or on whether it exists.
 pub fn outsider_learns_nothing(
@@ -108,5 +110,7 @@ fn make(edit db: State, edit tx: Tx, user: User, paper: Text, call: Call) {
     :leave => team.leave(user, edit db, edit tx, paper)
     :remove_lecturer(id) => team.remove(user, edit db, edit tx, paper, id)
     :hand_over(id) => team.hand_over(user, edit db, edit tx, paper, id)
+    :is_stranded => { _ = team.has_disabled_leader(user, db, tx.members, paper) }
+    :take_over => team.take_over(user, edit db, edit tx, paper)
   }
 }

@@ -2,14 +2,22 @@
 // that `user_id` has made.
 part of state
 
-fn only_leader_hands_over(before: State, after: State, user_id: Str) -> Bool {
-  after.papers.all_changes(before.papers, (_, was, now) => {
+fn leader_changes_by_right(
+  before: State,
+  after: State,
+  user_id: Str,
+  accounts: members.Members,
+) -> Bool {
+  after.papers.all_changes(before.papers, (id, was, now) => {
     paper = was else return now?.leader_id == user_id
-    paper.leader_id == user_id or now?.leader_id == paper.leader_id
+    is_takeover = now?.leader_id == user_id
+      and before.lecturers.has((id, user_id))
+      and accounts.get(paper.leader_id)?.disabled == true
+    paper.leader_id == user_id or now?.leader_id == paper.leader_id or is_takeover
   })
 }
 
-// Nobody else could take the paper back.
+// The paper would be stranded until a lecturer took it over.
 fn new_leader_is_enabled(before: State, after: State, accounts: members.Members) -> Bool {
   after.papers.all_changes(before.papers, (_, was, now) => {
     (some(earlier), some(later)) = (was, now) else return true

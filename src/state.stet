@@ -127,8 +127,8 @@ pub State is saved_state.Stored {
     )
 
     kept_leader = tx.keeps_rule(
-      "only its leader can hand over or delete a paper",
-      only_leader_hands_over(before, after, tx.user_id),
+      "only its leader can hand over or delete a paper, unless it's taken from a disabled one",
+      leader_changes_by_right(before, after, tx.user_id, tx.members),
     )
     proved require kept_leader
 
@@ -260,6 +260,10 @@ pub fn State.is_leader(self, paper_id: Str, user_id: Str) -> Bool {
   claim result == (@papers.get(paper_id) is some(paper) and paper.leader_id == user_id)
 
   @papers.get(paper_id)?.leader_id == user_id
+}
+
+pub fn is_disabled(accounts: members.Members, user_id: Str) -> Bool {
+  accounts.get(user_id)?.disabled == true
 }
 
 // Whether the person wrote the question, or last read it as it now stands.

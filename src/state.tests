@@ -86,12 +86,35 @@ test "only staff can set someone else's name" {
     == "only staff can set someone else's name"
 }
 
+const leader_rule =
+  "only its leader can hand over or delete a paper, unless it's taken from a disabled one"
+
 test "only its leader can hand over or delete a paper" {
-  rule = "only its leader can hand over or delete a paper"
+  rule = leader_rule
   expect broken_rule("ann", db => set_leader(edit db, "bo")) == ""
   expect broken_rule("bo", db => set_leader(edit db, "bo")) == rule
   expect broken_rule("bo", role: :admin, db => db.papers.remove("p")) == rule
   expect broken_rule("bo", db => db.papers.put("new", Paper { leader_id: "ann" })) == rule
+}
+
+test "a disabled leader's paper can be taken over by a lecturer, but not given away or deleted" {
+  (user, successor, is_disabled) =
+    (each("bo", "cy"), each(some("bo"), some("ann"), some("cy"), none), each(false, true))
+  var tx = saved_state.fake_tx(user, Moment.epoch())
+  leader_id = members.add_account(edit tx, "di@example.com", members.no_password(), database).id
+  if is_disabled {
+    members.disable(edit tx, leader_id, members.allowed_by_app(), database)
+  }
+
+  var before = sample_state()
+  before.lecturers.insert(("p", leader_id), Lecturer { email: "di@example.com" })
+  set_leader(edit before, leader_id)
+  var after = copy before
+  if successor is some(id) { set_leader(edit after, id) } else { after.papers.remove("p") }
+  after.events.insert(("p", "latest"), entry_by(user))
+  saved_state.run_rules(before, after, edit tx)
+  broken = if tx.broken_rule is some(rule) { "{rule.text()}" } else { "" }
+  expect broken == if is_disabled and user == "bo" and successor == "bo" { "" } else { leader_rule }
 }
 
 test "a paper isn't handed to a disabled account" {

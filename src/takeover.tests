@@ -1,11 +1,14 @@
 // A lecturer can take a paper over while its leader's account is disabled.
+import calls { Seen }
+import tasks
 import test_tabs { css }
 import server/scenarios { wait }
-import ./account { signed_in }
+import ./account { joined, signed_in }
 import ./main { play }
+import ./papers
 import ./people
 import ./physics
-import ./team { colleague_id }
+import ./team { address_of, colleague_id, latest_entry }
 
 with scenarios
 
@@ -44,5 +47,67 @@ test "each lecturer is offered the paper just while its leader's account is disa
         expect tab.has_text(css("main"), "{names[leader]}'s account is disabled") == is_stranded
       }
     }
+  })
+}
+
+test "a takeover is a change of leader like any other, and only the team can make one"
+    with test_tabs {
+  play(() => {
+    (paper, admin, di) = (physics.approved(), signed_in("admin"), joined("di"))
+    (id, ann_id) = (paper.id, colleague_id(paper.bo, paper.id, "ann"))
+    paper.ann.send(Server.team.invite(id, address_of("di")))
+    for lecturer in [paper.ann, paper.bo] {
+      expect lecturer.send(Server.team.take_over(id)) fails e and e.kind is :forbidden
+    }
+
+    admin.send(Server.people.set_disabled(ann_id, true))
+    for outsider in [admin, di] {
+      for paper_id in [id, "no such paper"] {
+        refusal = "That paper doesn't exist, or you aren't on its team."
+        expect outsider.send(Server.team.take_over(paper_id)) fails e
+          and e.kind is :not_found
+          and e.message == refusal
+        expect outsider.send(Server.team.is_stranded(paper_id)) fails e
+          and e.kind is :not_found
+          and e.message == refusal
+      }
+    }
+
+    tab = paper.bo.open_tab("/papers/{id}/team")
+    tab.click("Take over as leader")
+    expect tab.is_visible(
+      "ann stays on as a lecturer, and any approval is cleared. 1 open invitation will be withdrawn."
+    )
+    tab.click("Take over")
+    expect tab.texts(css(".colleagues strong")) == ["bo", "ann", "cy"]
+    expect tab.is_visible("Invite") and not tab.is_visible("Take over as leader")
+    expect paper.cy.send(Server.papers.get(id)).status is :cleared("bo", _)
+    expect di.send(Server.team.offers()).is_empty()
+    expect latest_entry(paper.cy, id)
+      == "bo took over from ann as leader, which withdrew 1 invitation"
+    expect paper.cy.send(Server.team.take_over(id)) fails e and e.kind is :forbidden
+
+    admin.send(Server.people.set_disabled(ann_id, false))
+    back = physics.Physics { ..paper, ann: signed_in("ann") }
+    back.rewrite(back.ann, "Warm-up", it => { it.wording = "Stretch." })
+    expect back.ann.send(back.approving()) fails e and e.kind is :forbidden
+    back.bo.send(back.approving())
+  })
+}
+
+test "when two lecturers take over at once, one leads and the other is refused" {
+  play(() => {
+    paper = physics.written()
+    signed_in("admin")
+      .send(Server.people.set_disabled(colleague_id(paper.bo, paper.id, "ann"), true))
+    simulate(only: [], () => {
+      statuses = tasks.map_index(
+        2,
+        i => [paper.bo, paper.cy][i].post_call(Server.team.take_over(paper.id)).status(),
+      )
+      expect statuses.sorted() == [200, 403]
+      expect paper.bo.send(Server.papers.get(paper.id)).leader
+        == if statuses[0] == 200 { "bo" } else { "cy" }
+    })
   })
 }

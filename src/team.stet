@@ -3,6 +3,7 @@
 import calls
 import email { Email }
 import server/backend { Tx, User }
+import server/members { Members }
 import ./access
 import ./account
 import ./edits
@@ -49,6 +50,18 @@ export query offers(user: User) -> List<Offer> {
       leader_email: leader.email,
     }
   })
+}
+
+// Whether the leader's account is disabled, so that any lecturer may take over. Like `offers`, it
+// has to fetch the accounts, so privacy.stet lists the function that does the rest.
+export query is_stranded(user: User, paper_id: Text) -> Bool {
+  claim succeeds == (has_disabled_leader(user, _, _, paper_id) returned _)
+
+  has_disabled_leader(user, database.state(), database.members(), paper_id)
+}
+
+pub fn has_disabled_leader(user: User, db: State, accounts: Members, paper_id: Str) -> Bool {
+  state.is_disabled(accounts, access.viewer(db, user, paper_id).paper(db).leader_id)
 }
 
 export mutation invite(user: User, edit db: State, edit tx: Tx, paper_id: Text, address: Email) {
@@ -114,18 +127,45 @@ export mutation hand_over(
   paper_id: Text,
   person_id: Text,
 ) {
-  leader = access.leader(db, user, paper_id)
+  _ = access.leader(db, user, paper_id)
   check_on_team(db, paper_id, person_id)
   if db.is_leader(paper_id, person_id) { return }
-  if tx.members.get(person_id)?.disabled == true {
+  change_leader(
+    edit db,
+    edit tx,
+    paper_id,
+    person_id,
+    "made {account.name_of(db, person_id)} the leader",
+  )
+}
+
+export mutation take_over(user: User, edit db: State, edit tx: Tx, paper_id: Text) {
+  // It works just for a lecturer on the team, while the leader's account is disabled and theirs
+  // isn't.
+  claim succeeds
+    == ((old db).lecturers.has((paper_id, user.id))
+      and (old db).papers.row(paper_id) is some(was)
+      and (old tx).members.get(was.leader_id)?.disabled == true
+      and (old tx).members.get(user.id)?.disabled != true)
+  claim if succeeds {
+    db.is_leader(paper_id, user.id) and identical(db.lecturers, old db.lecturers)
+  }
+
+  former = account.name_of(db, access.successor(db, tx.members, user, paper_id).paper(db).leader_id)
+  change_leader(edit db, edit tx, paper_id, user.id, "took over from {former} as leader")
+}
+
+// `action` begins the entry in the history.
+fn change_leader(edit db: State, edit tx: Tx, paper_id: Str, person_id: Str, action: Str) {
+  if state.is_disabled(tx.members, person_id) {
     fail calls.invalid("Their account has been disabled, so they couldn't lead the paper.")
   }
 
-  var paper = leader.paper(db)
+  var paper = db.papers.get(paper_id) else fail calls.not_found()
   paper.leader_id = person_id
   db.papers.put(paper_id, paper)
 
-  var summary = "made {account.name_of(db, person_id)} the leader"
+  var summary = Text(action)
   withdrawn = db.invitations.remove_range(:under(paper_id)).size
   if withdrawn > 0 {
     summary += ", which withdrew {withdrawn.with_noun("invitation", "invitations")}"

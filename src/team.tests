@@ -224,7 +224,7 @@ test "a handover mentions invitations only if there are some, and leaves other p
   })
 }
 
-fn latest_entry(client: TestClient, paper: Str) -> Text {
+pub fn latest_entry(client: TestClient, paper: Str) -> Text {
   entry = client.send(Server.history.list(paper, none)).entries[0]
   "{entry.person} {entry.summary}"
 }

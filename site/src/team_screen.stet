@@ -12,6 +12,7 @@ import ./paper_layout { PaperLayout }
 view TeamScreen(id: Text) at "/papers/{id}/team" in PaperLayout {
   live paper = await Server.papers.get(id)
   live people = await Server.team.get(id)
+  live is_stranded = await Server.team.is_stranded(id)
 
   <title>"Team"</title>
   <header>
@@ -25,9 +26,17 @@ view TeamScreen(id: Text) at "/papers/{id}/team" in PaperLayout {
       <DeleteButton id={id} revision={@paper.revision}/>
     }
   </header>
+  if @is_stranded {
+    <TakeoverOffer id={id} leader={@paper.leader} invitation_count={@people.invitees.size}/>
+  }
   <ul class="list colleagues">
     for colleague in @people.colleagues {
-      <ColleagueRow id={id} colleague={colleague} invitation_count={@people.invitees.size} may_manage={@paper.is_leader}/>
+      <ColleagueRow
+        id={id}
+        colleague={colleague}
+        invitation_count={@people.invitees.size}
+        may_manage={@paper.is_leader}
+      />
     }
   </ul>
   if not @people.invitees.is_empty() {
@@ -73,6 +82,20 @@ view DeleteButton(id: Text, revision: Int) {
   }
 
   <button class="ghost" on.click={await delete()}>"Delete this paper"</button>
+}
+
+view TakeoverOffer(id: Text, leader: Text, invitation_count: Int) {
+  fn take_over() {
+    detail = "{leader} stays on as a lecturer, and any approval is cleared.{withdrawal_warning(invitation_count)}"
+    if await dialog.confirm("Take over from {leader}?", detail: detail, accept: "Take over") {
+      await Server.team.take_over(id)
+    }
+  }
+
+  <div class="alert warning stranded">
+    <p>"{leader}'s account is disabled, so nobody can arrange or approve this paper."</p>
+    <button on.click={await take_over()}>"Take over as leader"</button>
+  </div>
 }
 
 // What a change of leader does to the invitations, to add to its confirmation.
