@@ -2,16 +2,20 @@
 // everything would keep the store's rules, so this checks that just the right calls work.
 import calls { Edit, Seen }
 import random
-import server/scenarios { kill, start }
+import server/scenarios { TestClient, kill, start }
 import ../share/plan { Rubric, Target }
+import ./account { signed_in }
+import ./approval
 import ./comments
 import ./history
 import ./main { play }
 import ./papers
+import ./people
 import ./physics { Physics }
 import ./questions
+import ./readings { Shown }
 import ./sections
-import ./team { colleague_id }
+import ./team { address_of, colleague_id }
 import ./topics
 
 type Person = ann | bo | cy
@@ -24,11 +28,25 @@ type Step =
   | set_required
   | set_minimum
   | hand_over
+  | take_over
+  | take_over_from_disabled
+  | invite
+  | read
   | approve
   | comment
 
-// `section` is 2 for a spare.
-data Item { title: Text, author: Person, marks: List<Int>, section: Int }
+// `section` is 2 for a spare. `as_read` has its marks as each person last read them.
+data Item {
+  title: Text,
+  author: Person,
+  marks: List<Int>,
+  section: Int,
+  as_read: Map<Person, List<Int>> = Map(),
+}
+
+fn Item.is_unread_by(self, person: Person) -> Bool {
+  @section != 2 and @author != person and @as_read.get(person) != @marks
+}
 
 // It starts as `physics.arranged` does.
 data Model {
@@ -44,6 +62,7 @@ data Model {
   minimums: List<Int> = [9, 14],
   leader: Person = :ann,
   is_approved: Bool = false,
+  invitation_count: Int = 0,
 }
 
 // The topic's fewest and most marks, by rule 1.
@@ -80,9 +99,11 @@ fn Model.allows(self, move: Move) -> Bool {
     :write => has_marks
     :set_marks => item.author == move.person and has_marks
     :remove => item.author == move.person and item.section == 2
-    :place | :set_required | :set_minimum | :hand_over => move.person == @leader
+    :place | :set_required | :set_minimum | :hand_over | :invite => move.person == @leader
     :approve => move.person == @leader and @is_ready()
-    :comment => true
+    :take_over => false
+    :take_over_from_disabled => move.person != @leader
+    :comment | :read => true
   }
 }
 
@@ -101,17 +122,30 @@ fn Model.after(self, move: Move) -> Model {
     :set_required => next.required[move.which] = move.number + 1
     :set_minimum => next.minimums[move.which] = move.number * 5
     :hand_over => next.leader = Person.all[move.number]
-    :approve => return Model { ..self, is_approved: true }
+    :take_over | :take_over_from_disabled => next.leader = move.person
+    :invite => return Model { ..self, invitation_count: @invitation_count + 1 }
+    :read => {
+      next.items[move.item].as_read[move.person] = @items[move.item].marks
+      return next
+    }
+    :approve => {
+      for edit item in next.items {
+        if item.is_unread_by(move.person) { item.as_read[move.person] = copy item.marks }
+      }
+
+      return Model { ..next, is_approved: true }
+    }
     :comment => {}
   }
 
+  if next.leader != @leader { next.invitation_count = 0 }
   if next != self { next.is_approved = false }
   next
 }
 
 // Sends the move as a page that shows the model would.
-fn send(paper: Physics, model: Model, move: Move) {
-  (client, id) = ([paper.ann, paper.bo, paper.cy][Int(move.person)], paper.id)
+fn send(edit paper: Physics, model: Model, move: Move) {
+  (client, id) = (client_of(paper, move.person), paper.id)
   (item, current) = (model.items[move.item], paper.now().exam.plan)
   (saved, section, topic) =
     (paper.question(item.title), current.sections[move.which], current.topics[move.which])
@@ -133,8 +167,43 @@ fn send(paper: Physics, model: Model, move: Move) {
     }
     :hand_over =>
       client.send(Server.team.hand_over(id, colleague_id(client, id, Person.all[move.number].name)))
-    :approve => client.send(paper.approving())
+    :take_over => client.send(Server.team.take_over(id))
+    :take_over_from_disabled => {
+      taking = Server.team.take_over(id)
+
+      // Their own account is enabled, or they couldn't call.
+      if move.person == model.leader { return client.send(taking) }
+      while_disabled(edit paper, model.leader, () => client.send(taking))
+    }
+    :invite => client.send(Server.team.invite(id, address_of("guest{model.invitation_count}")))
+    :read => {
+      shown = Shown { id: saved.id, fingerprint: saved.content.fingerprint() }
+      client.send(Server.readings.note(id, [shown]))
+    }
+    :approve => {
+      named = model.items
+        .filter(it => it.is_unread_by(move.person))
+        .map(it => paper.question(it.title).id)
+      client.send(Server.approval.give(id, Seen.of(paper.now().revision), named))
+    }
     :comment => client.send(Server.comments.add(id, saved.id, "Is this too hard?"))
+  }
+}
+
+fn client_of(paper: Physics, person: Person) -> TestClient {
+  [paper.ann, paper.bo, paper.cy][Int(person)]
+}
+
+// Being disabled signs them out, so they sign in again afterwards.
+fn while_disabled(edit paper: Physics, person: Person, act: fn()) {
+  (admin, id) = (signed_in("admin"), colleague_id(paper.ann, paper.id, person.name))
+  admin.send(Server.people.set_disabled(id, true))
+  act()
+  admin.send(Server.people.set_disabled(id, false))
+  match person {
+    :ann => paper.ann = signed_in("ann")
+    :bo => paper.bo = signed_in("bo")
+    :cy => paper.cy = signed_in("cy")
   }
 }
 
@@ -145,24 +214,28 @@ fn expect_agreement(paper: Physics, model: Model) {
   expect listed.standings.map(it => Int(it.topic.target.minimum)) == model.minimums
   expect listed.question_count == model.items.size and listed.leader == model.leader.name
   expect (listed.status is :approved(_)) == model.is_approved
+  expect paper.bo.send(Server.team.get(paper.id)).invitees.size == model.invitation_count
+  unread = client_of(paper, model.leader).send(Server.readings.unread(paper.id))
+  expect unread.map(it => it.title).sorted()
+    == model.items.filter(it => it.is_unread_by(model.leader)).map(it => it.title).sorted()
 }
 
 fn latest_entry(paper: Physics) -> history.Entry {
   paper.cy.send(Server.history.list(paper.id, none)).entries[0]
 }
 
-fn take_turn(paper: Physics, edit model: Model, move: Move) {
+fn take_turn(edit paper: Physics, edit model: Model, move: Move) {
   (was, last_entry) = (copy model, latest_entry(paper))
   if was.allows(move) {
-    send(paper, was, move)
+    send(edit paper, was, move)
     model = was.after(move)
   } else {
-    expect send(paper, was, move) fails e and e.kind is :forbidden | :invalid
+    expect send(edit paper, was, move) fails e and e.kind is :forbidden | :invalid
   }
 
   expect_agreement(paper, model)
   entry = latest_entry(paper)
-  if model != was or move.step == :comment {
+  if (model != was and move.step != :read) or move.step == :comment {
     expect entry.id != last_entry.id and entry.person == move.person.name
     expect entry.cleared_approval == (was.is_approved and not model.is_approved)
   } else {
@@ -174,8 +247,7 @@ test "the server agrees with a plain model, call by call and after a restart" (s
     with scenarios {
   set_time_limit(5m)
   play(() => {
-    paper = physics.arranged()
-    var model = Model {}, rng = random.new(seed)
+    var paper = physics.arranged(), model = Model {}, rng = random.new(seed)
     for turn in 0..20 {
       if model.items.is_empty() { break }
       move = Move {
@@ -190,10 +262,10 @@ test "the server agrees with a plain model, call by call and after a restart" (s
 
       // So that every kind of step often meets an approved paper.
       if turn % 2 == 0 {
-        take_turn(paper, edit model, Move { ..move, step: :approve, person: model.leader })
+        take_turn(edit paper, edit model, Move { ..move, step: :approve, person: model.leader })
       }
 
-      take_turn(paper, edit model, move)
+      take_turn(edit paper, edit model, move)
     }
 
     kill()
