@@ -2,6 +2,7 @@
 import random
 import test_tabs { BrowserTab }
 import server/scenarios { wait }
+import ../share/question { Content }
 import ./main { play }
 import ./physics { Physics }
 import ./topics { new_topic }
@@ -68,5 +69,70 @@ test "a form comes back with all that was typed, or asks first and comes back wi
 
     wait(2s)
     expect fields.map(field => tab.value(field)) == if was_asked(tab) { untouched } else { typed }
+  })
+}
+
+test "someone who chooses to stay keeps it all, and isn't asked as they save or cancel"
+    with test_tabs {
+  play(() => {
+    paper = physics.arranged()
+    (screen, save) =
+      each(("{paper.question("Engines").id}/edit", "Save"), ("new", "Add the question"))
+    tab = paper.bo.open_tab("/papers/{paper.id}/questions/{screen}")
+    tab.click("Coverage")
+    tab.back()
+    expect not was_asked(tab)  // Nothing had been typed.
+
+    untouched = question_fields.map(field => tab.value(field))
+    typed: List<Text> = ["Echoes", "How far?", "3", "17"]
+    for index, field in question_fields { tab.type(field, typed[index]) }
+    tab.click("Coverage")
+    expect question_fields.map(field => tab.value(field)) == typed
+
+    is_saved = each(true, false)
+    tab.click(if is_saved { save } else { "Cancel" })
+    expect tab.browser_messages() == ["Leave without saving this question?"]
+    if is_saved {
+      expect paper.question("Echoes").content
+        == Content { ..paper.content("Echoes", 3, 17), wording: "How far?" }
+    } else {
+      tab.back()
+      expect question_fields.map(field => tab.value(field)) == untouched
+    }
+  })
+}
+
+test "a half-written question isn't kept on the device for later, though a comment is"
+    with test_tabs {
+  play(() => {
+    paper = physics.arranged()
+    address = "/papers/{paper.id}/questions"
+    (screen, field) = each(
+      ("new", "Wording"),
+      ("{paper.question("Engines").id}/edit", "Wording"),
+      (paper.question("Engines").id, "Your comment"),
+    )
+
+    tab = paper.bo.open_tab("{address}/{screen}")
+    tab.type(field, "How far?")
+    wait(5s)
+    tab.close()
+    later = paper.bo.open_tab("{address}/{screen}")
+    expect later.screen().contains("How far?") == (field == "Your comment")
+  })
+}
+
+test "leaving a question by Back asks too, and Forward brings back none of it" with test_tabs {
+  play(() => {
+    paper = physics.arranged()
+    tab = paper.bo.open_tab("/papers/{paper.id}/questions/{paper.question("Engines").id}")
+    tab.set_allowed(:dialogs, true)
+    tab.click("Edit")
+    tab.type("Wording", "How far?")
+    tab.type("Heat", each("3", "three", ""))
+    tab.back()
+    tab.forward()
+    expect was_asked(tab)
+    expect question_fields.map(field => tab.value(field)) == ["Engines", "", "20", "0"]
   })
 }

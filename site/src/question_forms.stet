@@ -1,5 +1,6 @@
 // The screens on which a lecturer writes a question, and edits one of their own.
 import editing { Draft }
+import form_state
 import router
 import ../../share/plan { Topic }
 import ../../share/question { Content, Share }
@@ -37,6 +38,8 @@ view NewQuestionScreen(id: Text, like: Text = "") at "/papers/{id}/questions/new
   <h1>"Write a question"</h1>
   <div class="with-aside">
     <form
+      id="question-form"
+      data-never-store=""
       edits={edit @draft}
       key={like}
       on.submit={
@@ -70,6 +73,8 @@ view EditQuestionScreen(
   <h1>"Edit your question"</h1>
   <div class="with-aside">
     <form
+      id="question-form"
+      data-never-store=""
       edits={edit @draft}
       key={question_id}
       on.submit={
@@ -96,6 +101,14 @@ view EditQuestionScreen(
 }
 
 view QuestionFields(edit draft: Draft<Content>, paper: OpenPaper) {
+  // Left to itself, the page would bring back the words without the marks. Once someone has agreed
+  // to leave, it brings back nothing.
+  task ask_before_leaving {
+    run while form_state.is_dirty("question-form")
+
+    await router.ask_before_leaving("Leave without saving this question?")
+  }
+
   <Field label="Title" value={edit @draft.title} required autocomplete="off"/>
   <div>
     <label>"Wording" <textarea class="wording" value={edit @draft.wording}></textarea></label>

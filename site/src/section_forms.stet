@@ -10,6 +10,7 @@ import ./layout { Field, IconButton }
 pub view NewSectionForm(id: Text) {
   <form
     class="add-row"
+    key={id}
     on.submit={
       _ = await Server.sections.add(id, form)
       form.reset()

@@ -10,6 +10,7 @@ import ./layout { Field, IconButton }
 pub view NewTopicForm(id: Text) {
   <form
     class="add-row"
+    key={id}
     on.submit={
       _ = await Server.topics.add(id, form)
       form.reset()
