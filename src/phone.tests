@@ -1,8 +1,15 @@
 // Long names and titles wrap on a phone. These need layout, so they run in Chromium.
-import test_tabs { css }
-import server/scenarios
+import test_tabs { BrowserTab, css }
+import server/scenarios { TestClient, wait }
+import ../share/plan { Heading, Rubric }
+import ./account { joined, signed_in }
+import ./comments
 import ./main { play }
-import ./physics
+import ./papers
+import ./people
+import ./physics { Physics }
+import ./sections
+import ./team { address_of, colleague_id }
 import ./topics { new_topic }
 
 with scenarios
@@ -33,4 +40,113 @@ test "no screen of a paper scrolls sideways with a long topic and a long title" 
 
     expect too_wide == []
   })
+}
+
+fn long(letter: Str) -> Text { letter.repeat(80) }
+
+// Every text that someone can choose is one long word. Its second topic is short of its minimum, by
+// what one swap would mend, and its approval has been cleared.
+fn wordy_paper() -> Physics {
+  (ann, bo) = (joined(long("a")[..60], posing_as: long("A")), joined("bo", posing_as: long("B")))
+  id = ann.send(Server.papers.start(Heading {
+    course: long("c"),
+    sitting: long("s"),
+    instructions: long("i"),
+  }))
+
+  for name in ["bo", long("d")[..60]] { ann.send(Server.team.invite(id, address_of(name))) }
+  bo.send(Server.team.accept(id))
+  paper = Physics {
+    heat: new_topic(ann, id, long("h"), 0),
+    waves: new_topic(ann, id, long("w"), 5),
+    cy: copy bo,
+    ann,
+    bo,
+    id,
+  }
+
+  section_id =
+    paper.ann.send(Server.sections.add(paper.id, Rubric { title: long("t"), required: 1 }))
+  for letter in ["x", "y", "z"] { paper.write(paper.bo, long(letter), 5, 5) }
+  for letter in ["x", "y"] {
+    paper.ann.send(
+      Server.sections.place(paper.id, paper.question(long(letter)).id, section_id, none)
+    )
+  }
+
+  paper.ann.send(paper.approving())
+  paper.rewrite(paper.bo, long("x"), it => {
+    it.wording = long("q")
+    it.shares[0].marks = 9
+    it.shares[1].marks = 1
+  })
+
+  paper.ann.send(Server.comments.add(paper.id, paper.question(long("x")).id, long("m")))
+  paper
+}
+
+// The kinds of box that now hold something wider than themselves.
+fn spills(tab: BrowserTab) -> List<Text> {
+  boxes: List<Text> = [
+    "html", "main", "dialog", ".card", ".alert", "main li", "table", "h1", "h2", "main p",
+  ]
+  boxes.filter(box => tab.count(css(box)) > 0 and tab.overflows_horizontally(css(box)))
+}
+
+test "nothing spills from any screen or dialog, however long its names are" with test_tabs {
+  set_time_limit(10m)
+  play(() => {
+    paper = wordy_paper()
+    (home, width) = ("/papers/{paper.id}", each(390, 1280))
+    (placed, spare) = (paper.question(long("x")).id, paper.question(long("z")).id)
+    var found = List<Text>()
+
+    // Each is a screen, and the buttons to press on it in turn.
+    leaders: List<(Text, List<Text>)> = [
+      (home, ["Edit {long("w")}", "Cancel", "Remove {long("w")}", "Cancel"]),
+      (home, ["Apply: Swap “{long("x")}” for “{long("z")}”", "Approve the paper", "Approve"]),
+      ("{home}/sections", ["Edit Section A"]),
+      ("{home}/preview", ["Edit the heading"]),
+      ("{home}/team", ["Make {long("B")} the leader", "Cancel", "Remove {long("B")}"]),
+      ("/", ["Account"]),
+    ]
+
+    lecturers: List<(Text, List<Text>)> = [
+      (home, []),
+      ("{home}/questions", []),
+      ("{home}/questions/new", []),
+      ("{home}/questions/{placed}", ["Remove"]),
+      ("{home}/questions/{spare}", ["Edit"]),
+      ("{home}/sections", []),
+      ("{home}/history", []),
+      ("/account", []),
+    ]
+
+    admin = signed_in("admin")
+    found += tour(paper.ann, width, leaders) + tour(paper.bo, width, lecturers)
+    found += tour(joined(long("d")[..60]), width, [("/", [])])
+      + tour(admin, width, [("/people", [])])
+    admin.send(Server.people.set_disabled(colleague_id(paper.bo, paper.id, long("A")), true))
+    found += tour(paper.bo, width, [("{home}/team", ["Take over as leader"])])
+    expect found == []
+  })
+}
+
+// Returns what spills at each stop.
+fn tour(client: TestClient, width: Int, stops: [(Text, List<Text>)]) -> List<Text> {
+  var found = List<Text>()
+  tab = client.open_tab("/")
+  tab.resize(width, 800)
+  for (address, buttons) in stops {
+    tab.visit(address)
+    found += spills(tab).map(box => "{box} on {tab.title().first_bytes(20)}")
+    for button in buttons {
+      wait(1s)
+      tab.click(button)
+      found += spills(tab).map(box => "{box} after {button.first_bytes(20)}")
+    }
+  }
+
+  tab.close()
+  found
 }
