@@ -8,6 +8,12 @@
   --font-heading: var(--font-serif);
 }
 
+/* Any name or title may be one long word. A figure beside one still has to stay whole. */
+body { overflow-wrap: anywhere }
+.axis, .figure, .number, .question-number, .division strong, .tally strong { overflow-wrap: normal }
+.list small, .account button { white-space: normal }
+.account button { flex: 0 1 auto; height: auto; text-align: start }
+
 /* A screen's main column, with a panel beside it if there's room. */
 .with-aside { display: grid; grid-template-columns: minmax(0, 1fr); gap: 1.5rem; align-items: start }
 @media screen and (width >= 70rem) {

@@ -58,7 +58,7 @@ fn wordy_paper() -> Physics {
   bo.send(Server.team.accept(id))
   paper = Physics {
     heat: new_topic(ann, id, long("h"), 0),
-    waves: new_topic(ann, id, long("w"), 5),
+    waves: new_topic(ann, id, long("w"), 500),
     cy: copy bo,
     ann,
     bo,
@@ -67,7 +67,7 @@ fn wordy_paper() -> Physics {
 
   section_id =
     paper.ann.send(Server.sections.add(paper.id, Rubric { title: long("t"), required: 1 }))
-  for letter in ["x", "y", "z"] { paper.write(paper.bo, long(letter), 5, 5) }
+  for letter in ["x", "y", "z"] { paper.write(paper.bo, long(letter), 500, 500) }
   for letter in ["x", "y"] {
     paper.ann.send(
       Server.sections.place(paper.id, paper.question(long(letter)).id, section_id, none)
@@ -77,27 +77,35 @@ fn wordy_paper() -> Physics {
   paper.ann.send(paper.approving())
   paper.rewrite(paper.bo, long("x"), it => {
     it.wording = long("q")
-    it.shares[0].marks = 9
-    it.shares[1].marks = 1
+    it.shares[0].marks = 900
+    it.shares[1].marks = 100
   })
 
   paper.ann.send(Server.comments.add(paper.id, paper.question(long("x")).id, long("m")))
   paper
 }
 
-// The kinds of box that now hold something wider than themselves.
+// The kinds of box that hold something wider than themselves, and of figure that's split over
+// lines.
 fn spills(tab: BrowserTab) -> List<Text> {
   boxes: List<Text> = [
-    "html", "main", "dialog", ".card", ".alert", "main li", "table", "h1", "h2", "main p",
+    "html", "main", "dialog", ".card", ".alert", "main li", "td", ":has(> table)",
+    ".shell > header", "[popover]", "main small", "h1", "h2", "main p",
   ]
-  boxes.filter(box => tab.count(css(box)) > 0 and tab.overflows_horizontally(css(box)))
+  figures: List<Text> = [
+    ".axis span", ".figure", ".dodge .number", ".division strong", ".tally strong",
+  ]
+  boxes.filter(box => tab.is_visible(css(box)) and tab.overflows_horizontally(css(box)))
+    + figures.filter(figure => {
+      tab.is_visible(css(figure)) and tab.bounding_boxes(css(figure)).any(it => it.height > 30.0)
+    })
 }
 
 test "nothing spills from any screen or dialog, however long its names are" with test_tabs {
   set_time_limit(10m)
   play(() => {
     paper = wordy_paper()
-    (home, width) = ("/papers/{paper.id}", each(390, 1280))
+    (home, width) = ("/papers/{paper.id}", each(390, 780, 1280))
     (placed, spare) = (paper.question(long("x")).id, paper.question(long("z")).id)
     var found = List<Text>()
 
@@ -113,7 +121,7 @@ test "nothing spills from any screen or dialog, however long its names are" with
 
     lecturers: List<(Text, List<Text>)> = [
       (home, []),
-      ("{home}/questions", []),
+      ("{home}/questions", ["Filter by Author"]),
       ("{home}/questions/new", []),
       ("{home}/questions/{placed}", ["Remove"]),
       ("{home}/questions/{spare}", ["Edit"]),

@@ -26,7 +26,7 @@ view QuestionsScreen(id: Text) at "/papers/{id}/questions" in PaperLayout {
   live rows = @paper.exam.questions.map(it => row_for(@paper.exam, it))
   live columns = [
     data_table.column("title", "Question", cell_class: "wrap", also_shows: ["topics"]),
-    data_table.column("author", "Author", filter: true),
+    data_table.column("author", "Author", filter: true, cell_class: "wrap"),
     data_table.column("section", "Section", filter: true),
     data_table.column("number", "Number"),
     data_table.column("marks", "Marks"),
@@ -43,7 +43,12 @@ view QuestionsScreen(id: Text) at "/papers/{id}/questions" in PaperLayout {
       <Icon name={icons.plus}/>"Write a question"
     </a>
   </header>
-  <DataTable table={@table} label="Questions" empty="Nobody has written a question yet.">
+  <DataTable
+    table={@table}
+    label="Questions"
+    class="in-pane"
+    empty="Nobody has written a question yet."
+  >
     view cell(row, field) {
       match field {
         "title" => <TitleCell paper={@paper} question_id={row.id}/>
