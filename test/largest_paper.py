@@ -1,14 +1,19 @@
 #!/usr/bin/env python3
-"""Builds the largest paper that's allowed on the real server, checks its figures, and approves it."""
+"""Builds the largest paper that's allowed on the real server, checks its figures, and approves it.
+A second leader then reads it and approves it, and is disabled, and the first takes it back."""
+import hashlib
 import json
 import os
+import re
 import subprocess
+import tempfile
 import time
 import urllib.error
 import urllib.request
 import uuid
 
 TOPICS, SECTIONS, QUESTIONS, WORDING = 40, 26, 200, 5_000
+INVITATIONS = 500  # There's no limit.
 URL = os.environ["URL"]
 ADMIN = {"ADMIN_EMAIL": "ann@example.com", "ADMIN_PASSWORD": "a-long-password"}
 cookie = ""
@@ -91,12 +96,66 @@ def check_largest_paper():
 
     call("approval/give", paper_id=paper, revision=call("papers/get", id=paper)["revision"], named=[])
     assert "approved" in call("papers/get", id=paper)["status"]
+    return paper
 
 
-server = subprocess.Popen([os.environ["PROGRAM"]], env=os.environ | ADMIN)
+def join(name):
+    account = {"name": name, "email": f"{name}@example.com", "password": "a-long-password"}
+    try:
+        call("account/join", **account)
+    except urllib.error.HTTPError as refusal:
+        assert "code" in json.load(refusal)["message"]
+    for _ in range(300):
+        with open(log.name) as printed:
+            if mailed := re.search(r"mail: +(\w+-\w+-\w+)\n", printed.read()):
+                return call("account/join", code=mailed[1], **account)
+        time.sleep(0.1)
+    raise AssertionError("no code was mailed")
+
+
+# Fingerprints are saved, so if the server's ever differ from these, all that's been read is lost.
+def as_shown(question):
+    text = json.dumps(question["content"], ensure_ascii=False, separators=(",", ":"))
+    return {"id": question["id"], "fingerprint": hashlib.sha256(text.encode()).hexdigest()}
+
+
+def check_change_of_leader(paper):
+    global cookie
+    call("team/invite", paper_id=paper, address="bo@example.com")
+    ann, cookie = cookie, ""
+    join("bo")
+    call("team/accept", paper_id=paper)
+    bo, cookie = cookie, ann
+    bo_id = call("team/get", paper_id=paper)["colleagues"][1]["id"]
+    call("team/hand_over", paper_id=paper, person_id=bo_id)
+
+    cookie = bo
+    opened = call("papers/get", id=paper)
+    shown = [as_shown(question) for question in opened["exam"]["questions"]]
+    assert len(call("readings/unread", paper_id=paper)) == QUESTIONS
+    call("readings/note", paper_id=paper, questions=shown[1:])
+    assert [it["title"] for it in call("readings/unread", paper_id=paper)] == ["Question 0"]
+    call("approval/give", paper_id=paper, revision=opened["revision"], named=[shown[0]["id"]])
+    assert call("readings/unread", paper_id=paper) == []
+
+    for guest in range(INVITATIONS):
+        call("team/invite", paper_id=paper, address=f"guest{guest}@example.com")
+    cookie = ann
+    call("people/set_disabled", id=bo_id, is_disabled=True)
+    assert call("team/is_stranded", paper_id=paper)
+    call("team/take_over", paper_id=paper)
+    assert call("team/get", paper_id=paper)["invitees"] == []
+
+
+log = tempfile.NamedTemporaryFile()  # The server prints its mail here.
+settings = os.environ | ADMIN | {"SMTP": "log"}
+server = subprocess.Popen([os.environ["PROGRAM"]], env=settings, stdout=log, stderr=log)
 try:
     wait_for_server()
-    check_largest_paper()
+    check_change_of_leader(check_largest_paper())
+except Exception:
+    print(open(log.name).read()[-5_000:])
+    raise
 finally:
     server.terminate()
     server.wait()
