@@ -17,9 +17,11 @@ export mutation note(user: User, edit db: State, paper_id: Text, questions: List
   claim identical(db, State { ..old db, readings: db.readings })
 
   viewer = access.viewer(db, user, paper_id)
-  for shown in questions {
-    if viewer.fingerprint_of(db, shown.id) == shown.fingerprint {
-      db.readings.put((paper_id, shown.id, user.id), Private<Text>(paper_id, shown.fingerprint))
+
+  // The Map drops repeats, so a caller can't have one question hashed thousands of times.
+  for id, fingerprint in Map.of(questions, it => (it.id, it.fingerprint)) {
+    if viewer.fingerprint_of(db, id) == fingerprint {
+      db.readings.put((paper_id, id, user.id), Private<Text>(paper_id, fingerprint))
     }
   }
 }
