@@ -2,7 +2,7 @@ import calls { Seen }
 import random
 import tasks
 import test_tabs { BrowserTab, css }
-import server/scenarios { kill, start, wait }
+import server/scenarios { becomes_true, kill, start, wait }
 import ../share/question { Content, Question }
 import ./account { signed_in }
 import ./approval
@@ -123,6 +123,20 @@ test "a change that arrives on an open screen is unread, unless it's put back" w
     expect tab.is_visible("Write your name.") and unread_titles(paper).has("Engines")
     paper.rewrite(paper.bo, "Engines", it => { it.wording = "" })
     expect not unread_titles(paper).has("Engines")
+  })
+}
+
+test "a reading that can't be saved is reported, and its questions stay unread" with test_tabs {
+  play(() => {
+    paper = physics.arranged()
+    tab = paper.ann.open_tab("/papers/{paper.id}")
+    tab.set_network(:lost_request(1_000), only: "POST /_calls/readings/note")
+    tab.click("Preview")
+    expect becomes_true(
+      1m,
+      () => tab.has_text(css("body"), "We couldn't record that you've read this."),
+    )
+    expect not tab.has_text(css("body"), "saved") and unread_titles(paper).size == 4
   })
 }
 

@@ -1,4 +1,5 @@
 // Tells the server what someone has read, so that Approve can name the rest.
+import widgets/toasts
 import ../../share/question { Question }
 import ../../src/papers { OpenPaper }
 import ../../src/readings { Shown }
@@ -9,5 +10,10 @@ pub fn note(paper: OpenPaper, questions: [Question]) {
   shown = questions
     .filter(it => not paper.my_question_ids.has(it.id))
     .map(it => Shown { id: it.id, fingerprint: it.content.fingerprint() })
-  if not shown.is_empty() { await Server.readings.note(paper.id, shown) }
+  if shown.is_empty() { return }
+
+  // The page's own notice would speak of a lost change, and they haven't made one.
+  await Server.readings.note(paper.id, shown) catch _ {
+    toasts.show("We couldn't record that you've read this. Open it again later.", kind: :warning)
+  }
 }
