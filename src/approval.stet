@@ -78,8 +78,6 @@ spec fn is_ready(db: State, paper_id: Str) -> Bool {
 spec fn all_are_read_or_named(db: State, user: User, paper_id: Str, named: [Text]) -> Bool {
   current = db.saved_plan(paper_id) else return false
   every id: Text {
-    if current.times_placed(id) > 0 {
-      named.has(id) or db.has_read(private_rows.read_as(paper_id), user.id, id)
-    }
+    if current.times_placed(id) > 0 { named.has(id) or readings.has_read(db, user, paper_id, id) }
   }
 }

@@ -16,6 +16,15 @@ export mutation note(user: User, edit db: State, paper_id: Text, questions: List
   // Reading isn't an edit.
   claim identical(db, State { ..old db, readings: db.readings })
 
+  // Nothing comes to count as read but what the page says that it showed.
+  claim every id: Text {
+    if has_read(db, user, paper_id, id) and not has_read(old db, user, paper_id, id) {
+      any shown in questions {
+        shown.id == id and shown.fingerprint == fingerprint_of(db, paper_id, id)
+      }
+    }
+  }
+
   viewer = access.viewer(db, user, paper_id)
 
   // The Map drops repeats, so a caller can't have one question hashed thousands of times.
@@ -31,8 +40,7 @@ export query unread(user: User, db: State, paper_id: Text) -> List<Unread> {
   claim if succeeds {
     db.saved_plan(paper_id) is some(current) and every id: Text {
       result.any(it => it.id == id)
-        == (current.times_placed(id) > 0
-          and not db.has_read(private_rows.read_as(paper_id), user.id, id))
+        == (current.times_placed(id) > 0 and not has_read(db, user, paper_id, id))
     }
   }
 
@@ -56,4 +64,13 @@ pub fn count_as_read(edit db: State, viewer: Viewer, question_ids: [Text]) {
     fingerprint = viewer.fingerprint_of(db, id) else panic("a question in a section exists")
     db.readings.put((viewer.paper_id, id, viewer.id), Private(viewer.paper_id, fingerprint))
   }
+}
+
+pub spec fn has_read(db: State, user: User, paper_id: Str, question_id: Str) -> Bool {
+  db.has_read(private_rows.read_as(paper_id), user.id, question_id)
+}
+
+spec fn fingerprint_of(db: State, paper_id: Str, question_id: Str) -> Text? {
+  saved = try db.questions.row((paper_id, question_id))
+  saved.content.read(private_rows.read_as(paper_id))?.fingerprint()
 }
