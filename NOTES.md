@@ -2,24 +2,7 @@
 
 ## Open questions about the spec
 
-These could hurt someone, so please decide them before a release:
-
-- **Should an invitation outlast the leader who sent it?** Today it does. So a leader who invites a second address of their own can get back in after handing over and being removed, unless the new leader withdraws it on the Team screen. A handover could cancel them all instead.
-- **Should the leader have to read each question's latest wording before approving?** Today Approve asks only about questions that they've opened in that tab since it was loaded. If they read the paper one day and approve it the next, an edit in between brings no warning. The server could record what they've read, or Approve could move to the preview.
-- **Should one account be limited in what it saves or sends?** Today anyone can join, and add papers, comments and invitations without limit. A script can fill the server's memory, or someone's first screen with invitations. We could set quotas, or close joining in share/joining.stet.
-- **What if a leader goes without handing over, or their account is disabled?** Nobody else can take the paper over, not even an admin, since that would let them read it. It then can't be rearranged or approved. An admin could be allowed to pick a leader from its team.
-- **Should a half-written question be kept on the device?** Today a reload or a link empties the form, and quotes what was typed in a notice. Back restores the wording but not the marks. A saved draft would restore it all, but leave exam text on what may be a shared computer for months.
-
-These are choices that we've made:
-
-- **"Minimum" has two meanings in the brief:** the figure that the leader sets, and the figure that's added up from the sections. The app calls the first a topic's *minimum* and the second its *fewest* marks, and compares them.
-- **May the leader approve a paper on which a topic falls short?** We say no. The leader can lower the minimum, which the team then sees.
-- **Does a change to a spare question, which is in no section, clear the approval?** We say yes, since the brief makes no exception. So does adding or removing one.
-- **Must a section's questions carry equal marks?** We say no. The app warns of it, and still lets the paper be approved.
-- **Which choice is shown when several dodge a topic equally well?** The one with the earliest questions.
-- **Who is the course leader?** Whoever starts a paper leads it, so one person can lead one paper and write for another.
-- **May someone who is invited read the paper's instructions before they accept?** We say no, since those could give away what's on it.
-- **Should the leader be told that an invitation was declined?** We say no. It just leaves the Team screen.
+There are none.
 
 ## Rules that must always hold
 
@@ -29,8 +12,8 @@ Who may see and do what:
 |-|-|-|
 | A visitor | Nothing | Joins with a confirmed email address, and signs in |
 | Anyone signed in | Their own papers, and the course, sitting, and leader's name and address of any that they're invited to | Starts a paper, and accepts or declines their invitations |
-| A lecturer on a paper's team | All of that paper | Writes, edits and removes their own questions, comments on any, and leaves |
-| The paper's leader | The same | All that but leaving. Also sets the heading, topics, minimums and sections, approves, invites and removes lecturers, hands over, and deletes the paper |
+| A lecturer on a paper's team | All of that paper | Writes, edits and removes their own questions, comments on any, and leaves. Takes over as leader while the leader's account is disabled |
+| The paper's leader | The same | All that but leaving and taking over. Also sets the heading, topics, minimums and sections, approves, invites and removes lecturers, hands over, and deletes the paper |
 | Staff and admins | The list of accounts, and no more of any paper than anyone else | Invite and disable accounts. Admins give those two roles |
 
 The figures:
@@ -46,8 +29,8 @@ The people:
 6. Nobody outside a paper's team can read its instructions, topics, sections, questions, comments or history.
 7. Only a question's author can edit it, and only while they're on the team. Not even the leader can.
 8. Only its author can remove a question, or the leader once the author has left the team.
-9. Only the leader changes the heading, topics, minimums and sections, or who leads.
-10. Nobody joins a team without the leader's invitation, and the leader is always on the team. A paper is never handed to a disabled account.
+9. Only the leader changes the heading, topics, minimums and sections. A leader changes only by their own handover, or by a lecturer on the team taking over while the leader's account is disabled.
+10. Nobody joins a team without the leader's invitation, and the leader is always on the team. A paper is never handed to a disabled account. No invitation survives a change of leader.
 11. Only the team comments, each in their own name, and a comment stays as written for as long as its question does. Each edit, decision, comment, new invitation and change of team goes in the history, in the name of whoever made it, and the history is never rewritten.
 
 The approval:
@@ -55,9 +38,19 @@ The approval:
 12. Only the leader approves a paper, and only as they last saw it. Every edit, handover and decision raises its revision, which never goes back.
 13. A paper is approved only if it has topics and sections, each section has enough questions, and no topic's fewest marks are below its minimum.
 14. Any change to a question, a topic, a section, the heading or who leads clears the approval of the whole paper.
+15. The Approve button never approves a question that the leader hasn't read as it stands without naming it first.
+16. Each person's reading is their own. Reading isn't an edit, and leaves the approval, revision and history alone.
 
 ## Other rules that a user would notice
 
+- A topic's *minimum* is the figure that the leader sets, and its *fewest* marks are the figure that's added up from the sections. The brief calls both a minimum.
+- A paper on which a topic falls short can't be approved. The leader can lower the minimum, which the team then sees.
+- Adding, changing or removing a spare question, which is in no section, clears the approval too.
+- A section's questions needn't carry equal marks. The app warns of it, and still lets the paper be approved.
+- When several choices dodge a topic equally well, the one with the earliest questions is shown.
+- Whoever starts a paper leads it, so one person can lead one paper and write for another.
+- Someone who is invited can't read the paper's instructions until they accept.
+- The leader isn't told that an invitation was declined. It just leaves the Team screen, with no entry in the history.
 - Marks are whole numbers. A question's total is the sum of what it gives to each topic.
 - Saving something without changing it leaves the approval alone.
 - A question that's in a section can't be removed until the leader takes it out.
@@ -67,11 +60,19 @@ The approval:
 - A lecturer's questions stay when they leave a team.
 - A paper can be deleted only when its leader is the last one on the team. Its questions, comments, history and invitations go with it.
 - A paper has up to 40 topics, 26 sections and 200 questions, and no two of its topics share a name.
-- If a question on the paper has changed since the leader last opened it or the preview, Approve names it and asks first. A reload forgets what they've opened.
+- Opening the preview reads the questions in sections, and opening a question reads that one. A change that arrives afterwards is unread, even on a screen that's still open. Someone's own questions always count as read.
+- A question is read if its title, wording and marks are as that person last read them, so an edit that's undone needs no rereading.
+- What someone has read lasts through reloads, other devices and restarts, and counts from before they led. If it can't be saved, they're told. Papers that were saved before readings were kept start with nothing read, and keep any approval.
+- Approve names every unread question in a section, and asks first. Cancelling changes nothing, and going ahead counts them as read. With none unread, one press approves.
 - The leader can withdraw an approval. Comments, invitations and lecturers coming or going leave it alone.
-- An invitation to a paper sends no email and doesn't expire. It shows when that address signs in. Declining it leaves no entry in the history.
+- An invitation to a paper sends no email and doesn't expire. It shows when that address signs in.
+- A change of leader withdraws the paper's open invitations, and the new leader can send them again. The confirmation and the history say how many, if any. One that outlasted a handover under an earlier release stays open until it's withdrawn or the leader next changes.
+- While the leader's account is disabled, the Team screen says so and offers "Take over as leader". The first lecturer to confirm leads. The old leader stays on the team as a lecturer, even if their account is enabled again.
+- Staff who are on a team could disable its leader and take over, which the owner accepts. A paper whose disabled leader is alone on its team waits until that account is enabled.
 - Names aren't checked or unique, so an invitation begins with the confirmed address of the paper's leader.
 - Anyone on the team can start a question of their own from a copy of another's.
 - A question's comments are removed with it.
+- Leaving a half-written question by a link, Back or a reload asks first, and none of it comes back. Its Cancel button doesn't ask.
+- Long names and titles wrap on every screen. Only the course in a phone's top bar is cut short, to keep that to one line.
 - A suggested swap uses a spare that's worth the same marks, and never leaves any topic further short. Every such swap is tried, as is taking one question out, and the best three are shown.
 - The preview and its printout say "Draft, not approved" unless the paper is approved.

@@ -8,7 +8,12 @@ The app charts each topic's fewest and most marks, shows the choice that dodges 
     stet test           # with --scripts, it also runs the built server, which needs Python 3
     stet prove
 
-Create an account with the code that `stet run` prints, and press **Try a sample**. Whoever starts a paper leads it, and invites the others from its Team screen.
+Create an account with the code that `stet run` prints, and press **Try a sample**. Whoever starts a paper leads it, and invites the others from its Team screen. If the leader's account is disabled, any lecturer on the team can take over there.
+
+It has two limits by design:
+
+- **There are no quotas.** One account can add papers, comments and invitations until the server's memory is full. So on a public server, close joining, as [Putting it online](#putting-it-online) describes.
+- **No draft of a question is kept on the device for later.** The page asks before a half-written one is left, but it's lost if the browser closes or a phone discards the tab.
 
 ## What's proved
 
@@ -28,18 +33,23 @@ Create an account with the code that `stet run` prints, and press **Try a sample
 **Every change that the server can save,** including those of a mutation that's added later:
 
 - Only a question's author edits it, while they're on the team. Only they remove it, or the leader once they've left.
-- Only the leader changes the heading, topics and sections, hands the paper over, or deletes it. It's never handed to a disabled account.
+- Only the leader changes the heading, topics and sections, or deletes the paper.
+- The leader changes only by their own handover, or by a lecturer on the team taking over while the leader's account is disabled. A paper is never handed to a disabled account, and no invitation survives a change of leader.
 - Every mark belongs to one of its paper's topics. A section's questions exist, and none is on the paper twice.
-- Only the leader approves a paper, and only if it's ready.
+- Only the leader approves a paper, and only if it's ready and each question in its sections then counts as read by them.
+- Nobody records a reading for someone else, or from outside the team. A reading is removed just when its question is.
 - Any change to a question, a topic, a section, the heading or the leader leaves the paper unapproved. Each of those raises its revision, as does giving or withdrawing an approval, and a revision never goes back.
-- Only the leader invites. Joining an existing team takes an invitation, which an earlier leader may have sent. The leader stays on the team.
+- Only the leader invites. Joining an existing team takes an invitation. The leader stays on the team.
 - Only the team comments, each in their own name. A comment is never changed, and is removed just when its question is.
 - Each edit, decision, comment, new invitation and change of team adds an entry to the history, with the time and the name of the team member who made it. No entry is changed or removed while its paper exists.
 - A deleted paper leaves no row in any of the app's tables.
 
 **The calls that there are today:**
 
-- Approving works just when the leader sends the latest revision of a paper that's ready. A paper is always sent with its own revision.
+- Approving works just when the leader sends the latest revision of a paper that's ready, and the call names each question in its sections that they haven't read. A paper is always sent with its own revision.
+- The list that Approve asks for has just the questions in sections that its caller hasn't read.
+- Recording a reading changes nothing but what's been read, and counts only for a question that's still as the page says it showed it.
+- Taking over works just for a lecturer on the team, while the leader's account is disabled and their own isn't. They then lead, and the team is as it was.
 - An invitation can be accepted only by the account with its address.
 - Each call about one paper gives anyone outside its team the same refusal, whatever the paper says and whether or not it exists. That leaves out accepting and declining an invitation. Someone's list of papers has only those whose teams they're on.
 
@@ -49,8 +59,9 @@ A paper's text and marks are saved in private rows. Apart from the store's own r
 
 - They end at the values that the page is given, and say nothing of what it draws or sends back.
 - They trust Stet's store and sign-in, and cover only calls that don't panic.
-- The proof about outsiders covers the calls that src/privacy.stet lists, and says nothing of how long a reply takes.
-- An approval is for the revision that the page sends, and a new mutation that approves has to check that too. That doesn't show that the leader has read it, since the Approve button's screen has no wording on it.
+- The proof about outsiders covers the calls that src/privacy.stet lists, and says nothing of how long a reply takes. For the query about a disabled leader, it covers the function that the query passes the saved rows to.
+- An approval is for the revision that the page sends, and a new mutation that approves has to check that too.
+- A question counts as read if the person wrote it, or their saved fingerprint of it is its current one. The proofs take that as given, and take the page's word for what it showed and named.
 - The rules about changes don't cover rows that an earlier release saved.
 
 ## What's checked as it runs
@@ -60,7 +71,9 @@ The rules about changes are also checked at each save, and so is one that isn't 
 ## What's only tested
 
 - All that the page draws, and that it sends back the revision and the swap that it showed.
-- That Approve asks first about a question that has changed since the leader opened it in that tab.
+- That opening the preview or a question records it as read, that any edit changes its fingerprint, and that Approve shows the unread titles and waits for a yes.
+- That the Team screen offers a takeover just while the leader is disabled, and how many invitations a confirmation says will be withdrawn.
+- That a form comes back with all that was typed, or asks first and comes back with none, and that long names wrap.
 - That an invitation begins with the confirmed address of the paper's leader.
 - That what's allowed does work, and saves what was sent. src/model.tests compares the server with a plain model.
 - That no other route, such as the list of invitations, gives away a paper's instructions, topics, sections, questions, comments or history, or whether it has any.
@@ -80,7 +93,9 @@ The page uses Stet's look, data table, sortable board, dialogs, menus, toasts an
 ## Putting it online
 Stet's pages are experimental, and `stet doc KNOWN.pages` lists their known bugs.
 
-Anyone can create an account, unless share/joining.stet says otherwise, but sees only the papers that they start or are invited to. Staff can invite and disable accounts. Admins give roles, and can demote or disable each other. Neither role opens anyone's paper, but whoever runs the server can read its files.
+Anyone can create an account, unless share/joining.stet says otherwise, but sees only the papers that they start or are invited to. **On a public server, set `anyone_may_join` to false in that file before you release,** since there are no quotas. Staff then invite everyone.
+
+Staff can invite and disable accounts, so one who is on a paper's team could disable its leader and take over. Admins give roles, and can demote or disable each other. Neither role opens anyone's paper, but whoever runs the server can read its files.
 
 For a hosting service, run `stet release --verify --target x86_64-linux-gnu` and then `stet deploy docker`, which adds a Dockerfile and out/backup. Ship everything in out/, and give it these settings. `stet doc DEPLOY BACKUPS` has the rest.
 - HOST=0.0.0.0 serves other machines, and PORT is 8080 by default. HOSTS lists the names that people call it by, separated by commas, such as notes.example.com or a router's nas.lan or nas.fritz.box. The server refuses any other, apart from an address or a local name such as localhost.
