@@ -184,11 +184,22 @@ fn set_up_paper(ann: TestClient, name: Str) -> Physics {
   section_id = ann.send(Server.sections.add(id, Rubric { required: 1 }))
   ann.send(Server.sections.place(id, first_id, section_id, none))
   ann.send(Server.sections.swap(id, Seen.of(paper.now().revision), first_id, second_id))
+  ann.send(paper.approving())
   rework_plan(paper, name)
+  take_over_a_paper(ann, name)
 
   other = new_paper(paper.bo, "Other course of {name}")
   paper.bo.send(Server.team.invite(other, address_of(name)))
   paper
+}
+
+fn take_over_a_paper(ann: TestClient, name: Str) {
+  former = joined("former-{name}")
+  id = new_paper(former, "Stranded course of {name}")
+  former.send(Server.team.invite(id, address_of(name)))
+  ann.send(Server.team.accept(id))
+  signed_in("admin").send(Server.people.set_disabled(colleague_id(ann, id, "former-{name}"), true))
+  ann.send(Server.team.take_over(id))
 }
 
 fn rework_plan(paper: Physics, name: Str) {
