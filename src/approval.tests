@@ -127,6 +127,11 @@ test "a question that's reworded after the leader has read the paper isn't appro
         paper.rewrite(paper.bo, "Organs", it => { it.wording = "Hum a tune." })
         go(tab, ["Approve"])
         expect paper.now().status is :draft
+
+        go(tab, ["Approve the paper"])
+        expect tab.is_visible("You haven't read the latest version of “Engines”, “Organs”.")
+        go(tab, ["Approve"])
+        expect paper.now().status is :approved(_)
       }
     }
   })
