@@ -12,54 +12,60 @@ Who may see and do what:
 |-|-|-|
 | A visitor | Nothing | Joins with a confirmed email address, and signs in |
 | Anyone signed in | Their own papers, and the course, sitting, and leader's name and address of any that they're invited to | Starts a paper, and accepts or declines their invitations |
-| A lecturer on a paper's team | All of that paper | Writes, edits and removes their own questions, comments on any, and leaves. Takes over as leader while the leader's account is disabled |
-| The paper's leader | The same | All that but leaving and taking over. Also sets the heading, topics, minimums and sections, approves, invites and removes lecturers, hands over, and deletes the paper |
+| A lecturer on a paper's team | All of that paper | Writes, edits and removes their own questions, comments on any, tries topics together, and leaves. Takes over as leader while the leader's account is disabled |
+| The paper's leader | The same | All that but leaving and taking over. Also sets the heading, topics, groups, minimums and sections, approves, invites and removes lecturers, hands over, and deletes the paper |
 | Staff and admins | The list of accounts, and no more of any paper than anyone else | Invite and disable accounts. Admins give those two roles |
 
 The figures:
 
-1. A topic's fewest marks add up, section by section, the required number of questions that carry the least of it. Its most marks do the same with those that carry the most.
-2. No student who follows the instructions faces fewer marks on a topic than the fewest shown, or more than the most.
-3. The choice that's shown for dodging a topic is one that a student may make, and gives exactly the fewest marks.
-4. Every mark of a question belongs to one of its paper's topics.
+1. A topic's fewest marks add up, section by section, the required number of questions that carry the least of it. Its most marks do the same with those that carry the most. A set of topics is worked out in the same way, and a question's marks on it are the sum of what it gives each.
+2. No student who follows the instructions faces fewer marks on a topic, or on a set of topics, than the fewest shown, or more than the most.
+3. The choice that's shown for dodging a topic or a set of topics is one that a student may make, and gives exactly the fewest marks.
+4. Every mark of a question belongs to one of its paper's topics. Every group has at least two different topics, and all of them are on its paper.
 5. No question is on a paper twice, and every question in a section exists.
 
 The people:
 
-6. Nobody outside a paper's team can read its instructions, topics, sections, questions, comments or history.
+6. Nobody outside a paper's team can read its instructions, topics, groups, sections, questions, comments or history.
 7. Only a question's author can edit it, and only while they're on the team. Not even the leader can.
 8. Only its author can remove a question, or the leader once the author has left the team.
-9. Only the leader changes the heading, topics, minimums and sections. A leader changes only by their own handover, or by a lecturer on the team taking over while the leader's account is disabled.
+9. Only the leader changes the heading, topics, groups, minimums and sections. A leader changes only by their own handover, or by a lecturer on the team taking over while the leader's account is disabled.
 10. Nobody joins a team without the leader's invitation, and the leader is always on the team. A paper is never handed to a disabled account. No invitation survives a change of leader.
 11. Only the team comments, each in their own name, and a comment stays as written for as long as its question does. Each edit, decision, comment, new invitation and change of team goes in the history, in the name of whoever made it, and the history is never rewritten.
 
 The approval:
 
 12. Only the leader approves a paper, and only as they last saw it. Every edit, handover and decision raises its revision, which never goes back.
-13. A paper is approved only if it has topics and sections, each section has enough questions, and no topic's fewest marks are below its minimum.
-14. Any change to a question, a topic, a section, the heading or who leads clears the approval of the whole paper.
+13. A paper is approved only if it has topics and sections, each section has enough questions, and no topic's or group's fewest marks are below its minimum. So on an approved paper, every choice that a student may make meets all of those minimums.
+14. Any change to a question, a topic, a group, a section, the heading or who leads clears the approval of the whole paper.
 15. The Approve button never approves a question that the leader hasn't read as it stands without naming it first.
 16. Each person's reading is their own. Reading isn't an edit, and leaves the approval, revision and history alone.
 
 ## Other rules that a user would notice
 
 - A topic's *minimum* is the figure that the leader sets, and its *fewest* marks are the figure that's added up from the sections. The brief calls both a minimum.
-- A paper on which a topic falls short can't be approved. The leader can lower the minimum, which the team then sees.
+- A paper on which a topic or a group falls short can't be approved. The leader can lower the minimum, which the team then sees.
 - Adding, changing or removing a spare question, which is in no section, clears the approval too.
 - A section's questions needn't carry equal marks. The app warns of it, and still lets the paper be approved.
-- When several choices dodge a topic equally well, the one with the earliest questions is shown.
+- When several choices dodge a topic or a set of topics equally well, the one with the earliest questions is shown.
 - Whoever starts a paper leads it, so one person can lead one paper and write for another.
 - Someone who is invited can't read the paper's instructions until they accept.
 - The leader isn't told that an invitation was declined. It just leaves the Team screen, with no entry in the history.
 - Marks are whole numbers. A question's total is the sum of what it gives to each topic.
-- Saving something without changing it leaves the approval alone.
+- Saving something without changing it leaves the approval and the history alone. The order in which a group's topics were ticked isn't a change.
 - A question that's in a section can't be removed until the leader takes it out.
-- A topic can't be removed while any question gives it marks.
+- A topic can't be removed while any question gives it marks, or while it's in a group. The refusal names its groups.
 - Removing a section makes its questions spare.
 - A section with too few questions counts as if a student answered all that it has.
 - A lecturer's questions stay when they leave a team.
 - A paper can be deleted only when its leader is the last one on the team. Its questions, comments, history and invitations go with it.
-- A paper has up to 40 topics, 26 sections and 200 questions, and no two of its topics share a name.
+- A paper has up to 40 topics, 20 groups, 26 sections and 200 questions, and no two of its topics or groups share a name. A group's name and minimum have a topic's limits.
+- Ticking two or more topics on Coverage shows their fewest and most marks together, their best dodge, and the most that a student could earn on all the other topics, which may take another choice. Opening a group shows the same. Trying saves nothing. The ticks are in the address, so they last through a reload or Back.
+- The leader saves the ticked topics as a group. Groups may overlap, or have just the same topics. A group's topics are named in the paper's order, and one that's sent twice counts once.
+- Groups come after the topics, in the order that they were added: in the chart, the banner, the panel of fewest marks and the Preview's tally. Coverage opens on the topic or group that's furthest below its minimum, or else nearest to it.
+- A paper's card counts its short topics and its short groups apart. Its small bars are of topics alone.
+- Groups add nothing to what a question or a paper is worth, aren't on the printed paper, and make no question unread. The sample has none.
+- On a narrow screen, Coverage has the chart, the dodge, the swaps and the forms, in that order.
 - Opening the preview reads the questions in sections, and opening a question reads that one. A change that arrives afterwards is unread, even on a screen that's still open. Someone's own questions always count as read.
 - A question is read if its title, wording and marks are as that person last read them, so an edit that's undone needs no rereading.
 - What someone has read lasts through reloads, other devices and restarts, and counts from before they led. If it can't be saved, they're told. Papers that were saved before readings were kept start with nothing read, and keep any approval.
@@ -74,5 +80,5 @@ The approval:
 - A question's comments are removed with it.
 - Leaving a half-written question by a link, Back or a reload asks first, and none of it comes back. Its Cancel button doesn't ask.
 - Long names and titles wrap on every screen. Only the course in a phone's top bar is cut short, to keep that to one line.
-- A suggested swap uses a spare that's worth the same marks, and never leaves any topic further short. Every such swap is tried, as is taking one question out, and the best three are shown.
+- A short topic or group gets suggested swaps. One uses a spare that's worth the same marks, and never leaves any topic or group further short. Every such swap is tried, as is taking one question out, and the best three are shown. The best leave the least shortfall, adding the groups' to the topics', and "every minimum is met" includes the groups.
 - The preview and its printout say "Draft, not approved" unless the paper is approved.
