@@ -1,53 +1,62 @@
-// The fewest and the most marks that a student could face on a topic. The server decides on an
-// approval with these functions, and the page draws its figures with them.
+// The fewest and the most marks that a student could face on a set of topics, which may be just
+// one. The server decides on an approval with these functions, and the page draws its figures with
+// them.
 import ./exam { Exam, Part }
 import ./picking
 import ./plan { Topic }
 
-// What a student is trying to do about a topic.
+// What a student is trying to do about some topics.
 pub type Aim = dodge | seek
 
 pub data Span { fewest: Int, most: Int }
 pub data Standing { topic: Topic, span: Span }
 
 // Has a Bool for each of the part's questions, which is true if the student answers it.
-pub fn best_picks(part: Part, topic_id: Str, aim: Aim) -> List<Bool> {
+pub fn best_picks(part: Part, topic_ids: [Text], aim: Aim) -> List<Bool> {
   claim may_pick(part, result)
 
-  marks = part.marks_on(topic_id)
+  marks = part.marks_across(topic_ids)
   match aim {
     :dodge => picking.lightest(marks, part.answered())
     :seek => picking.lightest(picking.negated(marks), part.answered())
   }
 }
 
-pub fn marks_faced(part: Part, picks: [Bool], topic_id: Str) -> Int {
+pub fn marks_faced(part: Part, picks: [Bool], topic_ids: [Text]) -> Int {
   require picks.size == part.questions.size
-  claim result == picking.total(part.marks_on(topic_id), picks)
+  claim result == picking.total(part.marks_across(topic_ids), picks)
 
-  picking.add_up(part.marks_on(topic_id), picks)
+  picking.add_up(part.marks_across(topic_ids), picks)
 }
 
-pub fn best_marks(part: Part, topic_id: Str, aim: Aim) -> Int {
-  marks_faced(part, best_picks(part, topic_id, aim), topic_id)
+pub fn best_marks(part: Part, topic_ids: [Text], aim: Aim) -> Int {
+  marks_faced(part, best_picks(part, topic_ids, aim), topic_ids)
 }
 
-pub fn span(parts: [Part], topic_id: Str) -> Span {
+pub fn span(parts: [Part], topic_ids: [Text]) -> Span {
   Span {
-    fewest: parts.sum(part => best_marks(part, topic_id, :dodge)),
-    most: parts.sum(part => best_marks(part, topic_id, :seek)),
+    fewest: parts.sum(part => best_marks(part, topic_ids, :dodge)),
+    most: parts.sum(part => best_marks(part, topic_ids, :seek)),
   }
+}
+
+// The most that a student could earn on the paper's other topics. That isn't always what the best
+// dodge leaves, since a question that carries more of these topics may be worth more in all.
+pub fn most_elsewhere(paper: Exam, topic_ids: [Text]) -> Int {
+  claim result == span(paper.parts(), paper.plan.other_topic_ids(topic_ids)).most
+
+  span(paper.parts(), paper.plan.other_topic_ids(topic_ids)).most
 }
 
 // The rows of the chart: each topic in the leader's order, with its own span.
 pub fn standings(paper: Exam) -> List<Standing> {
   claim result.size == paper.plan.topics.size
   claim every i, topic in paper.plan.topics {
-    result[i].topic == topic and result[i].span == span(paper.parts(), topic.id)
+    result[i].topic == topic and result[i].span == span(paper.parts(), [topic.id])
   }
 
   parts = paper.parts()
-  paper.plan.topics.map(topic => Standing { topic, span: span(parts, topic.id) })
+  paper.plan.topics.map(topic => Standing { topic, span: span(parts, [topic.id]) })
 }
 
 // How far the topic's fewest marks are below its minimum, or 0 if they aren't.
@@ -88,35 +97,37 @@ pub spec fn may_choose(parts: [Part], choice: [List<Bool>]) -> Bool {
   choice.size == parts.size and every i in 0..parts.size { may_pick(parts[i], choice[i]) }
 }
 
-pub spec fn faced(parts: [Part], choice: [List<Bool>], topic_id: Str) -> Int {
+pub spec fn faced(parts: [Part], choice: [List<Bool>], topic_ids: [Text]) -> Int {
   require may_choose(parts, choice)
 
   if parts.is_empty() { return 0 }
   last = parts.size - 1
-  faced(parts[..last], choice[..last], topic_id)
-    + picking.total(parts[last].marks_on(topic_id), choice[last])
+  faced(parts[..last], choice[..last], topic_ids)
+    + picking.total(parts[last].marks_across(topic_ids), choice[last])
 }
 
-pub proof fn no_student_leaves_the_span(parts: [Part], choice: [List<Bool>], topic_id: Str) {
+pub proof fn no_student_leaves_the_span(parts: [Part], choice: [List<Bool>], topic_ids: [Text]) {
   require may_choose(parts, choice)
-  claim span(parts, topic_id).fewest <= faced(parts, choice, topic_id) <= span(parts, topic_id).most
+  claim span(parts, topic_ids).fewest
+    <= faced(parts, choice, topic_ids)
+    <= span(parts, topic_ids).most
 
   if parts.size > 0 {
     last = parts.size - 1
-    no_student_leaves_the_span(parts[..last], choice[..last], topic_id)
-    no_picks_do_better(parts[last], choice[last], topic_id)
+    no_student_leaves_the_span(parts[..last], choice[..last], topic_ids)
+    no_picks_do_better(parts[last], choice[last], topic_ids)
   }
 }
 
-proof fn no_picks_do_better(part: Part, picks: [Bool], topic_id: Str) {
+proof fn no_picks_do_better(part: Part, picks: [Bool], topic_ids: [Text]) {
   require may_pick(part, picks)
-  claim best_marks(part, topic_id, :dodge)
-    <= picking.total(part.marks_on(topic_id), picks)
-    <= best_marks(part, topic_id, :seek)
+  claim best_marks(part, topic_ids, :dodge)
+    <= picking.total(part.marks_across(topic_ids), picks)
+    <= best_marks(part, topic_ids, :seek)
 
-  marks = part.marks_on(topic_id)
-  keenest = best_picks(part, topic_id, :seek)
-  picking.is_unbeatable(marks, best_picks(part, topic_id, :dodge), picks)
+  marks = part.marks_across(topic_ids)
+  keenest = best_picks(part, topic_ids, :seek)
+  picking.is_unbeatable(marks, best_picks(part, topic_ids, :dodge), picks)
   picking.is_unbeatable(picking.negated(marks), keenest, picks)
   picking.negating_negates_total(marks, picking.negated(marks), keenest)
   picking.negating_negates_total(marks, picking.negated(marks), picks)
@@ -126,19 +137,19 @@ proof fn no_picks_do_better(part: Part, picks: [Bool], topic_id: Str) {
 pub proof fn best_picks_reach_the_ends(
   parts: [Part],
   choice: [List<Bool>],
-  topic_id: Str,
+  topic_ids: [Text],
   aim: Aim,
 ) {
   require choice.size == parts.size
-  require every i in 0..parts.size { choice[i] == best_picks(parts[i], topic_id, aim) }
+  require every i in 0..parts.size { choice[i] == best_picks(parts[i], topic_ids, aim) }
   claim may_choose(parts, choice)
-  claim faced(parts, choice, topic_id) == match aim {
-    :dodge => span(parts, topic_id).fewest
-    :seek => span(parts, topic_id).most
+  claim faced(parts, choice, topic_ids) == match aim {
+    :dodge => span(parts, topic_ids).fewest
+    :seek => span(parts, topic_ids).most
   }
 
   if parts.size > 0 {
     last = parts.size - 1
-    best_picks_reach_the_ends(parts[..last], choice[..last], topic_id, aim)
+    best_picks_reach_the_ends(parts[..last], choice[..last], topic_ids, aim)
   }
 }

@@ -110,12 +110,12 @@ pub fn Part.answered(self) -> Size {
   min(@required, @questions.size)
 }
 
-// What each of its questions gives to the topic.
-pub fn Part.marks_on(self, topic_id: Str) -> List<Int> {
+// What each of its questions gives to these topics together.
+pub fn Part.marks_across(self, topic_ids: [Text]) -> List<Int> {
   claim result.size == @questions.size
-  claim every i in 0..result.size { result[i] == @questions[i].content.marks_on(topic_id) }
+  claim every i in 0..result.size { result[i] == @questions[i].content.marks_across(topic_ids) }
 
-  @questions.map(it => it.content.marks_on(topic_id))
+  @questions.map(it => it.content.marks_across(topic_ids))
 }
 
 pub fn Part.heading(self) -> Text {

@@ -40,6 +40,12 @@ pub fn Plan.has_topic(self, id: Str) -> Bool {
   @topics.any(topic => topic.id == id)
 }
 
+pub fn Plan.other_topic_ids(self, topic_ids: [Text]) -> List<Text> {
+  claim every id: Text { result.has(id) == (@has_topic(id) and not topic_ids.has(id)) }
+
+  @topics.map(topic => topic.id).filter(id => not topic_ids.has(id))
+}
+
 pub spec fn Plan.times_placed(self, question_id: Str) -> Int {
   @sections.sum(section => section.question_ids.count(id => id == question_id))
 }

@@ -30,6 +30,13 @@ pub fn Content.marks_on(self, topic_id: Str) -> Int {
   @shares.sum(share => if share.topic_id == topic_id { Int(share.marks) } else { 0 })
 }
 
+// What it gives to these topics together.
+pub fn Content.marks_across(self, topic_ids: [Text]) -> Int {
+  claim result == @shares.filter(it => topic_ids.has(it.topic_id)).sum(it => Int(it.marks))
+
+  @shares.sum(share => if topic_ids.has(share.topic_id) { Int(share.marks) } else { 0 })
+}
+
 // Whether each share gives some marks to one of these topics, as those of a saved question do.
 pub spec fn Content.fits(self, topics: [Topic]) -> Bool {
   every share in @shares {

@@ -18,24 +18,24 @@ pub fn is_ready(paper: Exam) -> Bool {
   not topics.is_empty()
     and not parts.is_empty()
     and parts.all(part => part.required <= part.questions.size)
-    and topics.all(topic => topic.target.minimum <= span(parts, topic.id).fewest)
+    and topics.all(topic => topic.target.minimum <= span(parts, [topic.id]).fewest)
 }
 
 // The harm that the app exists to prevent: however a student chooses on a paper that's ready, they
 // face at least the minimum on each topic.
 pub proof fn nobody_dodges_a_minimum(paper: Exam, choice: [List<Bool>], topic: Topic) {
   require is_ready(paper) and paper.plan.topics.has(topic) and may_choose(paper.parts(), choice)
-  claim faced(paper.parts(), choice, topic.id) >= topic.target.minimum
+  claim faced(paper.parts(), choice, [topic.id]) >= topic.target.minimum
 
-  coverage.no_student_leaves_the_span(paper.parts(), choice, topic.id)
+  coverage.no_student_leaves_the_span(paper.parts(), choice, [topic.id])
 }
 
 // The chart never hides a dodge: no student ends up further below a minimum than it says.
 pub proof fn no_shortfall_is_understated(paper: Exam, choice: [List<Bool>], row: Standing) {
   require coverage.standings(paper).has(row) and may_choose(paper.parts(), choice)
-  claim faced(paper.parts(), choice, row.topic.id) + row.shortfall() >= row.topic.target.minimum
+  claim faced(paper.parts(), choice, [row.topic.id]) + row.shortfall() >= row.topic.target.minimum
 
-  coverage.no_student_leaves_the_span(paper.parts(), choice, row.topic.id)
+  coverage.no_student_leaves_the_span(paper.parts(), choice, [row.topic.id])
 }
 
 // Says why a paper isn't ready, with a sentence for each reason.
@@ -97,18 +97,18 @@ pub spec fn marks_met(
   paper: Exam,
   sections: [Section],
   choice: [List<Bool>],
-  topic_id: Str,
+  topic_ids: [Text],
 ) -> Int {
   require follows_rubrics(sections, choice)
 
   if sections.is_empty() { return 0 }
   last = sections.size - 1
-  marks_met(paper, sections[..last], choice[..last], topic_id)
-    + picking.total(marks_offered(paper, sections[last], topic_id), choice[last])
+  marks_met(paper, sections[..last], choice[..last], topic_ids)
+    + picking.total(marks_offered(paper, sections[last], topic_ids), choice[last])
 }
 
-spec fn marks_offered(paper: Exam, section: Section, topic_id: Str) -> [Int] {
-  section.question_ids.map(id => paper.question(id)?.content.marks_on(topic_id) else 0)
+spec fn marks_offered(paper: Exam, section: Section, topic_ids: [Text]) -> [Int] {
+  section.question_ids.map(id => paper.question(id)?.content.marks_across(topic_ids) else 0)
 }
 
 pub proof fn nobody_who_follows_the_rubrics_dodges(
@@ -119,9 +119,9 @@ pub proof fn nobody_who_follows_the_rubrics_dodges(
   require every section in paper.plan.sections { paper.has_all_of(section) }
   require is_ready(paper) and paper.plan.topics.has(topic)
   require follows_rubrics(paper.plan.sections, choice)
-  claim marks_met(paper, paper.plan.sections, choice, topic.id) >= topic.target.minimum
+  claim marks_met(paper, paper.plan.sections, choice, [topic.id]) >= topic.target.minimum
 
-  parts_give_the_same_marks(paper, paper.plan.sections, paper.parts(), choice, topic.id)
+  parts_give_the_same_marks(paper, paper.plan.sections, paper.parts(), choice, [topic.id])
   nobody_dodges_a_minimum(paper, choice, topic)
 }
 
@@ -130,7 +130,7 @@ proof fn parts_give_the_same_marks(
   sections: [Section],
   parts: [Part],
   choice: [List<Bool>],
-  topic_id: Str,
+  topic_ids: [Text],
 ) {
   require follows_rubrics(sections, choice) and parts.size == sections.size
   require every i, section in sections {
@@ -138,11 +138,11 @@ proof fn parts_give_the_same_marks(
   }
 
   claim may_choose(parts, choice)
-  claim faced(parts, choice, topic_id) == marks_met(paper, sections, choice, topic_id)
+  claim faced(parts, choice, topic_ids) == marks_met(paper, sections, choice, topic_ids)
 
   if parts.size > 0 {
     last = parts.size - 1
-    parts_give_the_same_marks(paper, sections[..last], parts[..last], choice[..last], topic_id)
-    prove parts[last].marks_on(topic_id) == marks_offered(paper, sections[last], topic_id)
+    parts_give_the_same_marks(paper, sections[..last], parts[..last], choice[..last], topic_ids)
+    prove parts[last].marks_across(topic_ids) == marks_offered(paper, sections[last], topic_ids)
   }
 }

@@ -74,9 +74,9 @@ fn restate(standings: [Standing], was: Part, now: Part) -> List<Standing> {
 
   var restated = standings.list()
   for edit standing in restated {
-    id = standing.topic.id
-    standing.span.fewest += best_marks(now, id, :dodge) - best_marks(was, id, :dodge)
-    standing.span.most += best_marks(now, id, :seek) - best_marks(was, id, :seek)
+    ids: List<Text> = [standing.topic.id]
+    standing.span.fewest += best_marks(now, ids, :dodge) - best_marks(was, ids, :dodge)
+    standing.span.most += best_marks(now, ids, :seek) - best_marks(was, ids, :seek)
   }
 
   restated

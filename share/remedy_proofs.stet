@@ -84,7 +84,9 @@ spec fn foretells(remedy: Remedy, standings: [Standing], index: Int, was: Part) 
 }
 
 spec fn fewest_after(row: Standing, was: Part, now: Part) -> Int {
-  row.span.fewest + best_marks(now, row.topic.id, :dodge) - best_marks(was, row.topic.id, :dodge)
+  row.span.fewest
+    + best_marks(now, [row.topic.id], :dodge)
+    - best_marks(was, [row.topic.id], :dodge)
 }
 
 // ## From one part to the whole paper
@@ -119,9 +121,9 @@ proof fn chart_follows(paper: Exam, remedy: Remedy, applied: Exam, at: Int) {
 
   changes_just_that_part(paper, remedy, applied, at)
   prove every row in coverage.standings(paper) {
-    span(applied.parts(), row.topic.id).fewest == fewest_after(row, parts[at], changed)
+    span(applied.parts(), [row.topic.id]).fewest == fewest_after(row, parts[at], changed)
   } by {
-    one_part_makes_the_difference(parts, applied.parts(), at, changed, row.topic.id)
+    one_part_makes_the_difference(parts, applied.parts(), at, changed, [row.topic.id])
   }
 }
 
@@ -167,10 +169,10 @@ proof fn one_part_makes_the_difference(
   now: [Part],
   at: Int,
   changed: Part,
-  topic_id: Str,
+  topic_ids: [Text],
 ) {
   require now.size == was.size and 0 <= at < was.size and are_alike(now[at], changed)
   require every i in 0..was.size { i == at or are_alike(now[i], was[i]) }
-  claim span(now, topic_id).fewest - span(was, topic_id).fewest
-    == best_marks(changed, topic_id, :dodge) - best_marks(was[at], topic_id, :dodge)
+  claim span(now, topic_ids).fewest - span(was, topic_ids).fewest
+    == best_marks(changed, topic_ids, :dodge) - best_marks(was[at], topic_ids, :dodge)
 }

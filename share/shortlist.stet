@@ -72,7 +72,7 @@ fn forecast(
 }
 
 fn cutoff(part: Part, topic_id: Str) -> Cutoff {
-  marks = part.marks_on(topic_id).sorted()
+  marks = part.marks_across([topic_id]).sorted()
   Cutoff {
     heaviest_picked: marks[part.answered() - 1],
     lightest_left: marks.get(part.answered()) else unpickable,

@@ -38,7 +38,7 @@ fn summary(standing: Standing) -> Text {
 }
 
 view PartChoice(id: Text, part: Part, topic_id: Str) {
-  live picks = coverage.best_picks(part, topic_id, :dodge)
+  live picks = coverage.best_picks(part, [topic_id], :dodge)
 
   <div>
     <h3>{part.label} <small class="muted">{part.instruction()}</small></h3>

@@ -45,7 +45,7 @@ view PreviewScreen(id: Text, dodge: Text? = none) at "/papers/{id}/preview" in P
 fn best_choice(paper: Exam, topic_id: Str, aim: Aim) -> Set<Text> {
   var ids = Set<Text>()
   for part in paper.parts() {
-    for index, is_picked in coverage.best_picks(part, topic_id, aim) {
+    for index, is_picked in coverage.best_picks(part, [topic_id], aim) {
       if is_picked { ids.add(part.questions[index].id) }
     }
   }
@@ -117,7 +117,7 @@ view Tally(paper: Exam, edit ticked: Set<Text>) {
     </p>
     for index, topic in paper.plan.topics {
       (name, minimum) = (topic.target.name, topic.target.minimum)
-      marks = @parts.sum(part => coverage.marks_faced(part, picks_in(part, @ticked), topic.id))
+      marks = @parts.sum(part => coverage.marks_faced(part, picks_in(part, @ticked), [topic.id]))
       is_short = @mistakes.is_empty() and marks < minimum
       <div class="topic">
         <div>
