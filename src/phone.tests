@@ -42,6 +42,31 @@ test "no screen of a paper scrolls sideways with a long topic and a long title" 
   })
 }
 
+test "on a phone the dodge comes straight after the chart, and on a wide screen the swaps do"
+    with test_tabs {
+  set_time_limit(5m)
+  play(() => {
+    tab = joined("ann").open_tab("/")
+    tab.click("Try a sample")
+    tab.resize(390, 800)
+    expect follow_closely(tab, [".legend", ".dodge", ".remedies", "form"])
+    tab.resize(1280, 800)
+    expect follow_closely(tab, [".legend", ".remedies", "form"])
+    expect tab.bounding_box(css(".dodge")).y == tab.bounding_box(css(".chart")).y
+  })
+}
+
+// Whether each box begins just below the one before it.
+fn follow_closely(tab: BrowserTab, selectors: [Str]) -> Bool {
+  boxes = selectors.flat_map(selector => tab.bounding_boxes(css(selector)))
+  for i in 1..boxes.size {
+    gap = boxes[i].y - (boxes[i - 1].y + boxes[i - 1].height)
+    if gap < 0.0 or gap > 40.0 { return false }
+  }
+
+  boxes.size >= selectors.size
+}
+
 fn long(letter: Str) -> Text { letter.repeat(80) }
 
 // Every text that someone can choose is one long word. Its second topic is short of its minimum, by

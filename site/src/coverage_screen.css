@@ -10,6 +10,12 @@ button.line[aria-pressed=true] { background: var(--selected); color: inherit }
 .fewest, .most { font-size: 1.0625rem }
 .steps { display: grid; gap: .5rem; margin: 0; padding-inline-start: 1.25rem; list-style: decimal }
 
+/* The dodge follows the chart. With room for it at the side, the swaps move up under the chart. */
+@media screen and (width >= 70rem) {
+  .coverage { grid-template-rows: auto 1fr }
+  .coverage > aside { grid-area: 1 / 2 / span 2 }
+}
+
 /* With no room beside the name, each bar gets a line of its own. */
 @container (width < 32rem) {
   .line { grid-template-columns: 1fr 2.75rem 2.25rem 5.75rem }

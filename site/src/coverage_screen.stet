@@ -30,7 +30,7 @@ view CoverageScreen(id: Text, edit topic: Text = "") at "/papers/{id}" in PaperL
     </hgroup>
   </header>
   <ApprovalBanner paper={@paper}/>
-  <div class="with-aside">
+  <div class="with-aside coverage">
     <div class="stack">
       if @open is some(open) {
         <Chart standings={@standings} open_id={open.topic.id} on.choose={show(value)}/>
@@ -38,10 +38,6 @@ view CoverageScreen(id: Text, edit topic: Text = "") at "/papers/{id}" in PaperL
       } else {
         <NoTopics/>
       }
-      if @open is some(open) and open.shortfall() > 0 and not @paper.exam.plan.sections.is_empty() {
-        <RemedyList paper={@paper} topic={open.topic} key={open.topic.id}/>
-      }
-      if @paper.is_leader { <NewTopicForm id={id}/> }
     </div>
     if @open is some(open) {
       // Using the panel holds its topic open, even if another then becomes the worst.
@@ -51,6 +47,12 @@ view CoverageScreen(id: Text, edit topic: Text = "") at "/papers/{id}" in PaperL
     } else {
       <FirstSteps id={id}/>
     }
+    <div class="stack">
+      if @open is some(open) and open.shortfall() > 0 and not @paper.exam.plan.sections.is_empty() {
+        <RemedyList paper={@paper} topic={open.topic} key={open.topic.id}/>
+      }
+      if @paper.is_leader { <NewTopicForm id={id}/> }
+    </div>
   </div>
 }
 
