@@ -40,6 +40,9 @@ pub fn Plan.has_topic(self, id: Str) -> Bool {
   @topics.any(topic => topic.id == id)
 }
 
+// Those of the plan's topics that are listed, each once and in the leader's order.
+pub fn Plan.topics_among(self, ids: [Text]) -> List<Topic> { @topics.filter(it => ids.has(it.id)) }
+
 pub fn Plan.other_topic_ids(self, topic_ids: [Text]) -> List<Text> {
   claim every id: Text { result.has(id) == (@has_topic(id) and not topic_ids.has(id)) }
 

@@ -1,5 +1,7 @@
-.chart { container-type: inline-size }
-.line { display: grid; grid-template-columns: 9.5rem 1fr 2.75rem 2.25rem 5.75rem; align-items: center; gap: .5rem; width: 100%; height: auto; padding: .625rem .75rem; border-radius: var(--radius); text-align: start; white-space: normal }
+.chart { container-type: inline-size; display: grid; grid-template-columns: 2rem minmax(0, 1fr) }
+.tick { display: grid; grid-column: 1; place-content: center }
+.ticks { min-height: 2rem; margin: 0 }
+.line { display: grid; grid-column: 2; grid-template-columns: 9.5rem 1fr 2.75rem 2.25rem 5.75rem; align-items: center; gap: .5rem; width: 100%; height: auto; padding: .625rem .75rem; border-radius: var(--radius); text-align: start; white-space: normal }
 button.line:hover { background: var(--muted) }
 button.line[aria-pressed=true] { background: var(--selected); color: inherit }
 .captions { padding-block: 0 .25rem; color: var(--muted-foreground); font-size: .75rem }

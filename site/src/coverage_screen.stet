@@ -3,23 +3,45 @@ import icons { Icon }
 import ../../share/coverage { Standing }
 import ../../src/papers
 import ./approval_banner { ApprovalBanner }
-import ./dodge_panel { DodgePanel }
+import ./dodge_panel { DodgePanel, TrialPanel }
 import ./marks { TopicName }
 import ./paper_layout { PaperLayout }
 import ./remedy_list { RemedyList }
 import ./span_bar { Axis, Legend, SpanBar, Verdict }
 import ./topic_forms { NewTopicForm }
 
-// `topic` is the id of the one that's open. It's in the address, so that it can be linked to.
-view CoverageScreen(id: Text, edit topic: Text = "") at "/papers/{id}" in PaperLayout {
+// Stands in for an id while the ticked topics are open.
+const trial = "ticked"
+
+// `topic` is the id of the one that's open, and `ticks` has those of the ticked topics, with commas
+// between them. They're in the address, so that they can be linked to.
+view CoverageScreen(
+  id: Text,
+  edit topic: Text = "",
+  edit ticks: Text = "",
+) at "/papers/{id}" in PaperLayout {
   live paper = await Server.papers.get(id)
   live standings = coverage.standings(@paper.exam)
   live worst = @standings.min_by(it => it.span.fewest - it.topic.target.minimum)
-  live open = @standings.first_where(it => it.topic.id == @topic) else @worst
+  live ticked =
+    @paper.exam.plan.topics_among(@ticks.split(',').map(it => Text(it))).map(it => it.id)
+  live is_trying = @topic == trial and @ticked.size >= 2
+  live open = if @is_trying {
+    none
+  } else {
+    @standings.first_where(it => it.topic.id == @topic) else @worst
+  }
 
   fn show(topic_id: Text) {
     @topic = topic_id
     Window.scroll_into_view("dodge-heading")
+  }
+
+  fn tick(topic_id: Text, is_ticked: Bool) {
+    var ids = @ticked.filter(it => it != topic_id)
+    if is_ticked { ids.push(topic_id) }
+    @ticks = ids.join(",")
+    if ids.size >= 2 { @topic = trial }
   }
 
   <title>"Coverage"</title>
@@ -32,14 +54,25 @@ view CoverageScreen(id: Text, edit topic: Text = "") at "/papers/{id}" in PaperL
   <ApprovalBanner paper={@paper}/>
   <div class="with-aside coverage">
     <div class="stack">
-      if @open is some(open) {
-        <Chart standings={@standings} open_id={open.topic.id} on.choose={show(value)}/>
-        <Legend/>
-      } else {
+      if @standings.is_empty() {
         <NoTopics/>
+      } else {
+        <Chart
+          standings={@standings}
+          open_id={@open?.topic.id}
+          ticked={@ticked}
+          on.choose={show(value)}
+          on.tick={tick(value.0, value.1)}
+        />
+        if @paper.exam.plan.topics.size >= 2 {
+          <Ticks count={@ticked.size} on.show={show(trial)} on.clear={@ticks = ""}/>
+        }
+        <Legend/>
       }
     </div>
-    if @open is some(open) {
+    if @is_trying {
+      <aside><TrialPanel paper={@paper} topic_ids={@ticked}/></aside>
+    } else if @open is some(open) {
       // Using the panel holds its topic open, even if another then becomes the worst.
       <aside on.focusin={@topic = open.topic.id}>
         <DodgePanel paper={@paper} standing={open} key={open.topic.id}/>
@@ -56,7 +89,13 @@ view CoverageScreen(id: Text, edit topic: Text = "") at "/papers/{id}" in PaperL
   </div>
 }
 
-view Chart(standings: [Standing], open_id: Str, on.choose: Text) {
+view Chart(
+  standings: [Standing],
+  open_id: Text?,
+  ticked: [Text],
+  on.choose: Text,
+  on.tick: (Text, Bool),
+) {
   live scale = span_bar.scale_for(standings)
 
   <div class="chart">
@@ -67,6 +106,14 @@ view Chart(standings: [Standing], open_id: Str, on.choose: Text) {
       <span class="figure">"Most"</span>
     </div>
     for index, standing in standings key standing.topic.id {
+      <label class="tick">
+        <input
+          type="checkbox"
+          aria-label="Tick {standing.topic.target.name}"
+          checked={ticked.has(standing.topic.id)}
+          on.change={on.tick((standing.topic.id, checked))}
+        />
+      </label>
       <button
         class="plain line"
         aria-pressed={standing.topic.id == open_id}
@@ -85,6 +132,17 @@ view Chart(standings: [Standing], open_id: Str, on.choose: Text) {
       </button>
     }
   </div>
+}
+
+view Ticks(count: Int, on.show, on.clear) {
+  <p class="row ticks">
+    if count < 2 {
+      <span class="muted">"Tick two or more topics to try them together."</span>
+    } else {
+      <button class="small" on.click={on.show()}>"Show these {count} together"</button>
+      <button class="ghost small" on.click={on.clear()}>"Untick all"</button>
+    }
+  </p>
 }
 
 view NoTopics() {

@@ -1,9 +1,10 @@
-// The choice of questions that dodges one topic best, and how its marks add up.
+// The choice of questions that dodges one or more topics best, and how its marks add up.
 import icons { Icon }
-import ../../share/coverage { Standing }
-import ../../share/exam { Part }
+import ../../share/coverage { Span, Standing }
+import ../../share/exam { Exam, Part }
+import ../../share/readiness
 import ../../src/papers { OpenPaper }
-import ./marks { marks_text }
+import ./marks { marks_text, TopicNames }
 import ./topic_forms { TopicButtons }
 
 pub view DodgePanel(paper: OpenPaper, standing: Standing) {
@@ -15,30 +16,65 @@ pub view DodgePanel(paper: OpenPaper, standing: Standing) {
       if paper.is_leader { <TopicButtons id={paper.id} topic={@topic}/> }
     </div>
     <p class="summary">{summary(standing)}</p>
-    for part in paper.exam.parts() {
-      <PartChoice id={paper.id} part={part} topic_id={@topic.id}/>
-    }
-    <p class="sum">"Fewest marks" <strong>"{standing.span.fewest}"</strong></p>
+    <Choice paper={paper} topic_ids={[@topic.id]} fewest={standing.span.fewest}/>
     <a href="/papers/{paper.id}/preview?dodge={@topic.id}">"Try this choice on the paper"</a>
   </div>
 }
 
+// The same for topics that someone is trying together.
+pub view TrialPanel(paper: OpenPaper, topic_ids: [Text]) {
+  live span = coverage.span(paper.exam.parts(), topic_ids)
+
+  <div class="card stack dodge">
+    <h2 id="dodge-heading">"Dodging {topic_ids.size} topics together"</h2>
+    <TopicNames ids={topic_ids} topics={paper.exam.plan.topics}/>
+    <p class="summary">{outcome(@span, is_several: true)}</p>
+    <Elsewhere paper={paper.exam} topic_ids={topic_ids}/>
+    <Choice paper={paper} topic_ids={topic_ids} fewest={@span.fewest}/>
+  </div>
+}
+
 fn summary(standing: Standing) -> Text {
-  (span, minimum) = (standing.span, standing.topic.target.minimum)
-  outcome = if span.most == 0 {
-    "No question on the paper has marks on this topic."
+  faced = outcome(standing.span, is_several: false)
+  if standing.shortfall() == 0 { return faced }
+  "{faced} That's {standing.shortfall()} short of the minimum of {standing.topic.target.minimum}."
+}
+
+fn outcome(span: Span, is_several: Bool) -> Text {
+  (noun, pronoun) = if is_several { ("these topics", "them") } else { ("this topic", "it") }
+  if span.most == 0 {
+    "No question on the paper has marks on {noun}."
+  } else if span.fewest == 0 and is_several {
+    "A student who answers the ticked questions skips them altogether. Another could face {marks_text(span.most)} on them."
   } else if span.fewest == 0 {
     "A student who answers the ticked questions skips it altogether."
   } else {
-    "A student who answers the ticked questions faces {marks_text(span.fewest)} on it, of a possible {span.most}."
+    "A student who answers the ticked questions faces {marks_text(span.fewest)} on {pronoun}, of a possible {span.most}."
   }
-
-  if standing.shortfall() == 0 { return outcome }
-  "{outcome} That's {standing.shortfall()} short of the minimum of {minimum}."
 }
 
-view PartChoice(id: Text, part: Part, topic_id: Str) {
-  live picks = coverage.best_picks(part, [topic_id], :dodge)
+view Elsewhere(paper: Exam, topic_ids: [Text]) {
+  live most = coverage.most_elsewhere(paper, topic_ids)
+  live is_uneven = paper.parts().any(readiness.is_uneven)
+
+  <p class="elsewhere">
+    "A student could earn " <strong>{marks_text(@most)}</strong> " on the other topics."
+    if @is_uneven {
+      " That may take another choice, since the questions differ in worth."
+    }
+  </p>
+}
+
+view Choice(paper: OpenPaper, topic_ids: [Text], fewest: Int) {
+  for part in paper.exam.parts() {
+    <PartChoice id={paper.id} part={part} topic_ids={topic_ids}/>
+  }
+  <p class="sum">"Fewest marks" <strong>"{fewest}"</strong></p>
+}
+
+view PartChoice(id: Text, part: Part, topic_ids: [Text]) {
+  live picks = coverage.best_picks(part, topic_ids, :dodge)
+  live marks = part.marks_across(topic_ids)
 
   <div>
     <h3>{part.label} <small class="muted">{part.instruction()}</small></h3>
@@ -53,7 +89,7 @@ view PartChoice(id: Text, part: Part, topic_id: Str) {
           <a href="/papers/{id}/questions/{question.id}">
             "{part.first_number + index}. {question.content.title}"
           </a>
-          <span class="number">"{question.content.marks_on(topic_id)}"</span>
+          <span class="number">"{@marks[index]}"</span>
         </li>
       }
     </ul>

@@ -9,6 +9,15 @@ pub view TopicName(index: Int, name: Str) {
   <span class="topic-name topic-{index % 8}">{name}</span>
 }
 
+// The names of some of a plan's topics.
+pub view TopicNames(ids: [Text], topics: [Topic]) {
+  <span class="shares members">
+    for index, topic in topics if ids.has(topic.id) {
+      <TopicName index={index} name={topic.target.name}/>
+    }
+  </span>
+}
+
 // How a question's marks are divided, in words.
 pub view Shares(content: Content, topics: [Topic]) {
   <span class="shares">
