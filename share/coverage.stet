@@ -3,13 +3,13 @@
 // them.
 import ./exam { Exam, Part }
 import ./picking
-import ./plan { Topic }
+import ./plan { Subject }
 
 // What a student is trying to do about some topics.
 pub type Aim = dodge | seek
 
 pub data Span { fewest: Int, most: Int }
-pub data Standing { topic: Topic, span: Span }
+pub data Standing { subject: Subject, span: Span }
 
 // Has a Bool for each of the part's questions, which is true if the student answers it.
 pub fn best_picks(part: Part, topic_ids: [Text], aim: Aim) -> List<Bool> {
@@ -48,26 +48,26 @@ pub fn most_elsewhere(paper: Exam, topic_ids: [Text]) -> Int {
   span(paper.parts(), paper.plan.other_topic_ids(topic_ids)).most
 }
 
-// The rows of the chart: each topic in the leader's order, with its own span.
+// The rows of the chart: each topic and then each group, with its own span.
 pub fn standings(paper: Exam) -> List<Standing> {
-  claim result.size == paper.plan.topics.size
-  claim every i, topic in paper.plan.topics {
-    result[i].topic == topic and result[i].span == span(paper.parts(), [topic.id])
+  claim result.size == paper.plan.subjects().size
+  claim every i, subject in paper.plan.subjects() {
+    result[i].subject == subject and result[i].span == span(paper.parts(), subject.topic_ids)
   }
 
   parts = paper.parts()
-  paper.plan.topics.map(topic => Standing { topic, span: span(parts, [topic.id]) })
+  paper.plan.subjects().map(subject => Standing { subject, span: span(parts, subject.topic_ids) })
 }
 
-// How far the topic's fewest marks are below its minimum, or 0 if they aren't.
+// How far the subject's fewest marks are below its minimum, or 0 if they aren't.
 pub fn Standing.shortfall(self) -> Int {
-  claim if @span.fewest >= @topic.target.minimum {
+  claim if @span.fewest >= @subject.target.minimum {
     result == 0
   } else {
-    @span.fewest + result == @topic.target.minimum
+    @span.fewest + result == @subject.target.minimum
   }
 
-  max(0, @topic.target.minimum - @span.fewest)
+  max(0, @subject.target.minimum - @span.fewest)
 }
 
 // What the answers are worth in all. That varies if a section's questions differ in their marks.

@@ -1,4 +1,4 @@
-import ./plan { Heading, Rubric, Section, Target, Topic }
+import ./plan { Group, Grouping, Heading, Rubric, Section, Target, Topic }
 import ./question { Content, Share }
 
 // A paper on heat and waves, which other tests use too. Each question has its marks on those two.
@@ -24,6 +24,10 @@ pub fn physics(heat: Int = 0, waves: Int = 0) -> Exam {
       split("c", 0, 20), split("b", 20, 0), split("a", 4, 6),
     ],
   }
+}
+
+pub fn group(name: Str, minimum: Int, topic_ids: [Text]) -> Group {
+  Group { id: name, grouping: Grouping { name, minimum, topic_ids } }
 }
 
 pub fn split(id: Str, heat: Int, waves: Int) -> Question {

@@ -15,6 +15,7 @@ pub type Required = Int where 1 <= it <= max_questions, "Enter a whole number fr
 // These keep a paper small enough to send whole, and to work through again at each keystroke.
 pub const max_questions = 200
 pub const max_topics = 40
+pub const max_groups = 20
 pub const max_sections = 26
 
 // What's printed at the top of the paper.
@@ -24,11 +25,23 @@ pub data Heading { course: Name, sitting: Name, instructions: Instructions = "" 
 pub data Target { name: Name, minimum: Marks }
 pub data Topic { key id: Text, target: Target }
 
+// Topics on which the leader wants every student to face a minimum in all.
+pub data Grouping { name: Name, minimum: Marks, topic_ids: List<Text> }
+pub data Group { key id: Text, grouping: Grouping }
+
+// Anything that has a minimum, which is a topic or a group.
+pub data Subject { key id: Text, target: Target, topic_ids: List<Text>, is_group: Bool }
+
 // A section's title, which may be blank, and how many of its questions a student has to answer.
 pub data Rubric { title: SectionTitle = "", required: Required }
 pub data Section { key id: Text, rubric: Rubric, question_ids: List<Text> = [] }
 
-pub data Plan { heading: Heading, topics: List<Topic> = [], sections: List<Section> = [] }
+pub data Plan {
+  heading: Heading,
+  topics: List<Topic> = [],
+  groups: List<Group> = [],
+  sections: List<Section> = [],
+}
 
 // A plan is saved as it is, and the whole team sees all of it. No mutation accepts one.
 pub Plan is Json
@@ -38,6 +51,24 @@ pub fn Plan.has_topic(self, id: Str) -> Bool {
   claim result == any topic in @topics { topic.id == id }
 
   @topics.any(topic => topic.id == id)
+}
+
+pub fn Topic.subject(self) -> Subject {
+  Subject { id: @id, target: @target, topic_ids: [@id], is_group: false }
+}
+
+pub fn Group.subject(self) -> Subject {
+  Grouping { name, minimum, topic_ids } = @grouping
+  Subject { id: @id, target: Target { name, minimum }, topic_ids, is_group: true }
+}
+
+// The topics and then the groups, each in the leader's order.
+pub fn Plan.subjects(self) -> List<Subject> {
+  claim result.size == @topics.size + @groups.size
+  claim every i, topic in @topics { result[i] == topic.subject() }
+  claim every i, group in @groups { result[@topics.size + i] == group.subject() }
+
+  @topics.map(it => it.subject()) + @groups.map(it => it.subject())
 }
 
 // Those of the plan's topics that are listed, each once and in the leader's order.
@@ -67,7 +98,7 @@ pub fn Plan.has_placed(self, question_id: Str) -> Bool {
 
 pub fn Plan.move_section(edit self, from: Int, to: Int) {
   require 0 <= from < @sections.size and 0 <= to < @sections.size
-  claim @heading == old @heading and @topics == old @topics
+  claim @heading == old @heading and @topics == old @topics and @groups == old @groups
   claim every id: Text { @times_placed(id) == (old self).times_placed(id) }
 
   moved = @sections.remove(from)
@@ -78,7 +109,8 @@ pub fn Plan.move_section(edit self, from: Int, to: Int) {
 // Moves a question into a section, or makes it spare if that's none. It goes just ahead of the
 // question `before`, or last if the section doesn't have that one.
 pub fn Plan.place(edit self, question_id: Str, section_id: Text?, before: Text? = none) {
-  claim @heading == old @heading and @topics == old @topics and @sections.size == old @sections.size
+  claim @heading == old @heading and @topics == old @topics and @groups == old @groups
+  claim @sections.size == old @sections.size
   claim every i, section in @sections {
     section.without(question_id) == (old @sections)[i].without(question_id)
   }
@@ -118,7 +150,7 @@ spec fn is_ahead_of(ids: [Text], question_id: Str, before: Text?) -> Bool {
 
 // The plan once a question has become spare, and its replacement, if any, has taken its place.
 pub fn Plan.with_swap(self, out_id: Str, replacement_id: Text?) -> Plan {
-  claim result.heading == @heading and result.topics == @topics
+  claim result.heading == @heading and result.topics == @topics and result.groups == @groups
   claim result.sections.size == @sections.size
   claim every i, section in @sections {
     result.sections[i].id == section.id and result.sections[i].rubric == section.rubric

@@ -2,7 +2,7 @@
 import ./coverage { faced, may_choose, span, Standing }
 import ./exam { Exam, Part }
 import ./picking
-import ./plan { Section, Topic }
+import ./plan { Group, Section, Topic }
 
 pub fn is_ready(paper: Exam) -> Bool {
   // It agrees with the chart, and asks for nothing else but a finished plan.
@@ -14,11 +14,11 @@ pub fn is_ready(paper: Exam) -> Bool {
         and every it in coverage.standings(paper) { it.shortfall() == 0 })
   }
 
-  (parts, topics) = (paper.parts(), paper.plan.topics)
-  not topics.is_empty()
+  parts = paper.parts()
+  not paper.plan.topics.is_empty()
     and not parts.is_empty()
     and parts.all(part => part.required <= part.questions.size)
-    and topics.all(topic => topic.target.minimum <= span(parts, [topic.id]).fewest)
+    and paper.plan.subjects().all(it => it.target.minimum <= span(parts, it.topic_ids).fewest)
 }
 
 // The harm that the app exists to prevent: however a student chooses on a paper that's ready, they
@@ -30,12 +30,21 @@ pub proof fn nobody_dodges_a_minimum(paper: Exam, choice: [List<Bool>], topic: T
   coverage.no_student_leaves_the_span(paper.parts(), choice, [topic.id])
 }
 
+// The same goes for each group.
+pub proof fn nobody_dodges_a_group(paper: Exam, choice: [List<Bool>], group: Group) {
+  require is_ready(paper) and paper.plan.groups.has(group) and may_choose(paper.parts(), choice)
+  claim faced(paper.parts(), choice, group.grouping.topic_ids) >= group.grouping.minimum
+
+  coverage.no_student_leaves_the_span(paper.parts(), choice, group.grouping.topic_ids)
+}
+
 // The chart never hides a dodge: no student ends up further below a minimum than it says.
 pub proof fn no_shortfall_is_understated(paper: Exam, choice: [List<Bool>], row: Standing) {
   require coverage.standings(paper).has(row) and may_choose(paper.parts(), choice)
-  claim faced(paper.parts(), choice, [row.topic.id]) + row.shortfall() >= row.topic.target.minimum
+  claim faced(paper.parts(), choice, row.subject.topic_ids) + row.shortfall()
+    >= row.subject.target.minimum
 
-  coverage.no_student_leaves_the_span(paper.parts(), choice, [row.topic.id])
+  coverage.no_student_leaves_the_span(paper.parts(), choice, row.subject.topic_ids)
 }
 
 // Says why a paper isn't ready, with a sentence for each reason.
@@ -67,7 +76,7 @@ pub fn obstacles(paper: Exam) -> List<Text> {
 
     if standing.shortfall() > 0 {
       found.push(
-        "{standing.topic.target.name} is {standing.shortfall().with_noun("mark", "marks")} short."
+        "{standing.subject.target.name} is {standing.shortfall().with_noun("mark", "marks")} short."
       )
     }
   }
@@ -123,6 +132,22 @@ pub proof fn nobody_who_follows_the_rubrics_dodges(
 
   parts_give_the_same_marks(paper, paper.plan.sections, paper.parts(), choice, [topic.id])
   nobody_dodges_a_minimum(paper, choice, topic)
+}
+
+pub proof fn nobody_who_follows_the_rubrics_dodges_a_group(
+  paper: Exam,
+  choice: [List<Bool>],
+  group: Group,
+) {
+  require every section in paper.plan.sections { paper.has_all_of(section) }
+  require is_ready(paper) and paper.plan.groups.has(group)
+  require follows_rubrics(paper.plan.sections, choice)
+
+  spec topic_ids = group.grouping.topic_ids
+  claim marks_met(paper, paper.plan.sections, choice, topic_ids) >= group.grouping.minimum
+
+  parts_give_the_same_marks(paper, paper.plan.sections, paper.parts(), choice, topic_ids)
+  nobody_dodges_a_group(paper, choice, group)
 }
 
 proof fn parts_give_the_same_marks(

@@ -1,4 +1,4 @@
-import ./exam { physics, split }
+import ./exam { group, physics, split }
 
 test "a paper is ready just when no minimum is above its topic's fewest marks" {
   (heat, waves) = (each(0, 9, 10), each(13, 14, 15))
@@ -9,6 +9,19 @@ test "a paper is ready just when no minimum is above its topic's fewest marks" {
 
 expect obstacles(physics(heat: 10, waves: 20))
   == ["Heat is 1 mark short.", "Waves is 6 marks short."]
+
+test "a short group holds a paper back, and is named after the short topics" {
+  (waves, both) = (each(14, 15), each(50, 52))
+  var paper = physics(waves: waves)
+  paper.plan.groups = [group("Both", both, ["heat", "waves"])]
+  expect is_ready(paper) == (waves == 14 and both == 50)
+  expect obstacles(paper).join(" ") == match (waves, both) {
+    (14, 50) => ""
+    (14, _) => "Both is 2 marks short."
+    (_, 50) => "Waves is 1 mark short."
+    else => "Waves is 1 mark short. Both is 2 marks short."
+  }
+}
 
 test "an unfinished paper isn't ready, though no topic falls short" {
   var paper = physics()

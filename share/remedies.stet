@@ -1,5 +1,5 @@
-// Single moves that would make a topic harder to dodge. None takes a topic below its minimum, or
-// any further below it.
+// Single moves that would make a topic or a group harder to dodge. None takes any topic or group
+// below its minimum, or any further below it.
 part remedy_proofs
 part shortlist
 
@@ -8,15 +8,16 @@ import ./exam { Exam, Part }
 import ./question { Question }
 
 // The question `out` becomes spare, and `replacement` takes its place if there is one. `fewest` is
-// what the topic's fewest marks would then be, and `shortfall` is that of all the topics together.
+// what the subject's fewest marks would then be, and `shortfall` is that of all the subjects
+// together.
 pub data Remedy { out: Question, replacement: Question?, fewest: Int, shortfall: Int }
 
 // The best few moves in each section, with the best of all first.
-pub fn for_topic(paper: Exam, topic_id: Str) -> List<Remedy> {
-  claim every remedy in result { is_foretold(paper, topic_id, remedy) }
+pub fn for_subject(paper: Exam, subject_id: Str) -> List<Remedy> {
+  claim every remedy in result { is_foretold(paper, subject_id, remedy) }
 
   (standings, spares) = (coverage.standings(paper), paper.spares())
-  index = standings.find_where(it => it.topic.id == topic_id) else return []
+  index = standings.find_where(it => it.subject.id == subject_id) else return []
   best_first(paper.parts().flat_map(part => for_part(standings, index, part, spares)))
 }
 
@@ -26,7 +27,7 @@ fn best_first(found: [Remedy]) -> List<Remedy> {
   found.sorted_by(it => (it.shortfall, it.replacement is none, -it.fewest))
 }
 
-// The moves within one part that would raise the topic at `index`.
+// The moves within one part that would raise the subject at `index`.
 fn for_part(standings: [Standing], index: Int, part: Part, spares: [Question]) -> List<Remedy> {
   require 0 <= index < standings.size
   claim every it in result {
@@ -37,7 +38,7 @@ fn for_part(standings: [Standing], index: Int, part: Part, spares: [Question]) -
     .filter_map(it => weigh(standings, index, part, it.out, it.replacement))
 }
 
-// Returns none unless the move raises the topic at `index`, and leaves no topic further short.
+// Returns none unless the move raises the subject at `index`, and leaves no subject further short.
 fn weigh(
   standings: [Standing],
   index: Int,
@@ -74,7 +75,7 @@ fn restate(standings: [Standing], was: Part, now: Part) -> List<Standing> {
 
   var restated = standings.list()
   for edit standing in restated {
-    ids: List<Text> = [standing.topic.id]
+    ids = standing.subject.topic_ids
     standing.span.fewest += best_marks(now, ids, :dodge) - best_marks(was, ids, :dodge)
     standing.span.most += best_marks(now, ids, :seek) - best_marks(was, ids, :seek)
   }

@@ -1,10 +1,10 @@
 import random
-import ./exam { physics, split }
+import ./exam { group, physics, split }
 import ./plan { Plan, Rubric, Section, Target, Topic }
 import ./question { Content, Share }
 
 fn described(paper: Exam) -> List<Text> {
-  for_topic(paper, "heat")
+  for_subject(paper, "heat")
     .map(it => "{it.out.id} for {it.replacement?.id else "nothing"} gives {it.fewest}")
 }
 
@@ -39,6 +39,7 @@ test "a swap is found though three likelier ones would leave another topic short
 
 // ## Generated papers
 // Each question has 4 or 5 marks on three topics, so there are many ties and many equal spares.
+// A paper has up to three groups, which overlap.
 
 fn drawn_paper(seed: Int, most_questions: Int = 14, most_required: Int = 3) -> Exam {
   var rng = random.new(seed)
@@ -62,14 +63,19 @@ fn drawn_paper(seed: Int, most_questions: Int = 14, most_required: Int = 3) -> E
     if edit paper.plan.sections.get(rng.below(3)) is some(section) { section.question_ids.push(id) }
   }
 
+  for left_out in ["heat", "waves", "optics"].first_items(rng.below(4)) {
+    topic_ids = paper.plan.topics.map(it => it.id).filter(id => id != left_out)
+    paper.plan.groups.push(group("all but {left_out}", rng.below(8 * most_required), topic_ids))
+  }
+
   paper
 }
 
-// Applies each suggestion for the topic, works the paper out afresh, and returns how many there
+// Applies each suggestion for the subject, works the paper out afresh, and returns how many there
 // were.
 fn check_suggestions(paper: Exam, index: Int) -> Int {
   before = coverage.standings(paper)
-  suggested = for_topic(paper, before[index].topic.id)
+  suggested = for_subject(paper, before[index].subject.id)
   for remedy in suggested {
     applied = Exam { ..paper, plan: paper.plan.with_swap(remedy.out.id, remedy.replacement?.id) }
     after = coverage.standings(applied)
@@ -86,19 +92,23 @@ fn check_suggestions(paper: Exam, index: Int) -> Int {
   suggested.size
 }
 
-test "each suggestion gives the figures that it promised, and harms no topic" (seed: Int) {
+test "each suggestion gives the figures that it promised, and harms no topic or group" (seed: Int) {
   paper = drawn_paper(seed)
-  for index in 0..3 { _ = check_suggestions(paper, index) }
+  for index in 0..paper.plan.subjects().size { _ = check_suggestions(paper, index) }
 }
 
 test "the generated papers have plenty of suggestions to check" {
   var count = 0
   for seed in 0..100 { count += check_suggestions(drawn_paper(seed), 0) }
   expect count > 50
+
+  grouped =
+    List.filled_by(100, seed => drawn_paper(seed)).filter(it => not it.plan.groups.is_empty())
+  expect grouped.sum(it => check_suggestions(it, 3)) > 50
 }
 
 // How good a move is, with the least first: the whole paper's shortfall, whether it costs students
-// a choice, and the topic's fewest marks, negated.
+// a choice, and the subject's fewest marks, negated.
 type Rank = (Int, Bool, Int)
 
 // Makes every move there is, works the paper out afresh each time, and ranks those that help.
@@ -113,7 +123,8 @@ fn ranks_by_trying_all(paper: Exam, index: Int) -> List<Rank> {
       for option in options {
         after = coverage.standings(Exam { ..paper, plan: paper.plan.with_swap(out.id, option) })
         fewest = after[index].span.fewest
-        is_harmless = [0, 1, 2].all(i => after[i].shortfall() <= before[i].shortfall())
+        is_harmless =
+          List.filled_by(after.size, i => i).all(i => after[i].shortfall() <= before[i].shortfall())
         if is_harmless and fewest > before[index].span.fewest {
           ranks.push((after.sum(it => it.shortfall()), option is none, -fewest))
         }
@@ -127,8 +138,9 @@ fn ranks_by_trying_all(paper: Exam, index: Int) -> List<Rank> {
 // The page shows three.
 test "the first three suggestions are the best moves that there are" (seed: Int) {
   paper = drawn_paper(seed, most_questions: 30, most_required: 8)
-  for index, topic in paper.plan.topics {
-    ranks = for_topic(paper, topic.id).map(it => (it.shortfall, it.replacement is none, -it.fewest))
+  for index, subject in paper.plan.subjects() {
+    ranks =
+      for_subject(paper, subject.id).map(it => (it.shortfall, it.replacement is none, -it.fewest))
     expect ranks.first_items(3) == ranks_by_trying_all(paper, index).first_items(3)
   }
 }

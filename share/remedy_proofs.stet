@@ -2,15 +2,15 @@
 // figures of the whole paper once the swap has been made.
 part of remedies
 
-pub proof fn keeps_its_promise(paper: Exam, topic_id: Str, remedy: Remedy, applied: Exam) {
-  require paper.is_sound() and for_topic(paper, topic_id).has(remedy)
+pub proof fn keeps_its_promise(paper: Exam, subject_id: Str, remedy: Remedy, applied: Exam) {
+  require paper.is_sound() and for_subject(paper, subject_id).has(remedy)
   require is_applied(paper, remedy, applied)
-  claim is_borne_out(remedy, topic_id, coverage.standings(paper), coverage.standings(applied))
+  claim is_borne_out(remedy, subject_id, coverage.standings(paper), coverage.standings(applied))
 
-  prove is_foretold(paper, topic_id, remedy)
+  prove is_foretold(paper, subject_id, remedy)
 
   (before, parts) = (coverage.standings(paper), paper.parts())
-  index = before.find_where(it => it.topic.id == topic_id) else return
+  index = before.find_where(it => it.subject.id == subject_id) else return
   at = parts.find_where(
     part => is_move(remedy, part, paper.spares()) and foretells(remedy, before, index, part)
   ) else return
@@ -18,31 +18,31 @@ pub proof fn keeps_its_promise(paper: Exam, topic_id: Str, remedy: Remedy, appli
   forecast_comes_true(remedy, before, coverage.standings(applied), index, parts[at])
 }
 
-pub proof fn uses_an_equal_spare(paper: Exam, topic_id: Str, remedy: Remedy, spare: Question) {
-  require for_topic(paper, topic_id).has(remedy) and remedy.replacement == spare
+pub proof fn uses_an_equal_spare(paper: Exam, subject_id: Str, remedy: Remedy, spare: Question) {
+  require for_subject(paper, subject_id).has(remedy) and remedy.replacement == spare
   claim paper.questions.has(spare) and paper.plan.times_placed(spare.id) == 0
   claim spare.content.marks() == remedy.out.content.marks()
 
-  prove is_foretold(paper, topic_id, remedy)
+  prove is_foretold(paper, subject_id, remedy)
 }
 
 // Compares the chart before a swap with the chart after it.
 pub spec fn is_borne_out(
   remedy: Remedy,
-  topic_id: Str,
+  subject_id: Str,
   before: [Standing],
   after: [Standing],
 ) -> Bool {
   if after.size != before.size { return false }
   rises_as_promised = any i, row in after {
-    row.topic.id == topic_id
+    row.subject.id == subject_id
       and before[i].span.fewest < row.span.fewest
       and row.span.fewest == remedy.fewest
   }
 
-  harms_no_topic = every i, row in after { row.shortfall() <= before[i].shortfall() }
+  harms_nothing = every i, row in after { row.shortfall() <= before[i].shortfall() }
   meets_every_minimum = every row in after { row.shortfall() == 0 }
-  rises_as_promised and harms_no_topic and meets_every_minimum == (remedy.shortfall == 0)
+  rises_as_promised and harms_nothing and meets_every_minimum == (remedy.shortfall == 0)
 }
 
 // `applied` is the paper that `sections.swap` saves.
@@ -53,9 +53,9 @@ pub spec fn is_applied(paper: Exam, remedy: Remedy, applied: Exam) -> Bool {
 
 // ## What the search establishes
 
-pub spec fn is_foretold(paper: Exam, topic_id: Str, remedy: Remedy) -> Bool {
+pub spec fn is_foretold(paper: Exam, subject_id: Str, remedy: Remedy) -> Bool {
   standings = coverage.standings(paper)
-  index = standings.find_where(it => it.topic.id == topic_id) else return false
+  index = standings.find_where(it => it.subject.id == subject_id) else return false
   any part in paper.parts() {
     is_move(remedy, part, paper.spares()) and foretells(remedy, standings, index, part)
   }
@@ -77,23 +77,24 @@ spec fn foretells(remedy: Remedy, standings: [Standing], index: Int, was: Part) 
   remedy.fewest == fewest_after(standings[index], was, now)
     and remedy.fewest > standings[index].span.fewest
     and (every row in standings {
-      fewest_after(row, was, now) >= min(row.topic.target.minimum, row.span.fewest)
+      fewest_after(row, was, now) >= min(row.subject.target.minimum, row.span.fewest)
     })
     and (remedy.shortfall == 0)
-      == every row in standings { fewest_after(row, was, now) >= row.topic.target.minimum }
+      == every row in standings { fewest_after(row, was, now) >= row.subject.target.minimum }
 }
 
 spec fn fewest_after(row: Standing, was: Part, now: Part) -> Int {
   row.span.fewest
-    + best_marks(now, [row.topic.id], :dodge)
-    - best_marks(was, [row.topic.id], :dodge)
+    + best_marks(now, row.subject.topic_ids, :dodge)
+    - best_marks(was, row.subject.topic_ids, :dodge)
 }
 
 // ## From one part to the whole paper
 
 spec fn is_restated(before: [Standing], after: [Standing], was: Part, now: Part) -> Bool {
   after.size == before.size and every i in 0..before.size {
-    after[i].topic == before[i].topic and after[i].span.fewest == fewest_after(before[i], was, now)
+    after[i].subject == before[i].subject
+      and after[i].span.fewest == fewest_after(before[i], was, now)
   }
 }
 
@@ -106,7 +107,7 @@ proof fn forecast_comes_true(
 ) {
   require 0 <= index < before.size and foretells(remedy, before, index, part)
   require is_restated(before, after, part, with_swap(part, remedy.out, remedy.replacement))
-  claim is_borne_out(remedy, before[index].topic.id, before, after)
+  claim is_borne_out(remedy, before[index].subject.id, before, after)
 }
 
 proof fn chart_follows(paper: Exam, remedy: Remedy, applied: Exam, at: Int) {
@@ -121,9 +122,9 @@ proof fn chart_follows(paper: Exam, remedy: Remedy, applied: Exam, at: Int) {
 
   changes_just_that_part(paper, remedy, applied, at)
   prove every row in coverage.standings(paper) {
-    span(applied.parts(), [row.topic.id]).fewest == fewest_after(row, parts[at], changed)
+    span(applied.parts(), row.subject.topic_ids).fewest == fewest_after(row, parts[at], changed)
   } by {
-    one_part_makes_the_difference(parts, applied.parts(), at, changed, [row.topic.id])
+    one_part_makes_the_difference(parts, applied.parts(), at, changed, row.subject.topic_ids)
   }
 }
 

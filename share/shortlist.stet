@@ -7,27 +7,27 @@ const shortlist_size = 5
 // Stands for the marks of a question that isn't there, which no student would pick.
 const unpickable = Int.max_value()
 
-// Where a part's best dodge of one topic stops.
+// Where a part's best dodge of one subject stops.
 data Cutoff { heaviest_picked: Int, lightest_left: Int }
 
-// The best moves within one part for the topic at `index`.
+// The best moves within one part for the subject at `index`.
 fn shortlist(standings: [Standing], index: Int, part: Part, spares: [Question]) -> List<Remedy> {
   require 0 <= index < standings.size
   claim every it in result { is_move(it, part, spares) }
 
   if part.questions.is_empty() { return [] }
-  cutoffs = standings.map(it => cutoff(part, it.topic.id))
-  topic_id = standings[index].topic.id
-  strongest = spares.sorted_by(it => -it.content.marks_on(topic_id))
+  cutoffs = standings.map(it => cutoff(part, it.subject.topic_ids))
+  topic_ids = standings[index].subject.topic_ids
+  strongest = spares.sorted_by(it => -it.content.marks_across(topic_ids))
   var found = List<Remedy>()
-  for out in part.questions.sorted_by(it => it.content.marks_on(topic_id)) {
+  for out in part.questions.sorted_by(it => it.content.marks_across(topic_ids)) {
     invariant every it in found { is_move(it, part, spares) }
 
-    going = marks_by_topic(standings, out)
+    going = marks_by_subject(standings, out)
     for replacement in replacements(part, out, strongest) {
       invariant every it in found { is_move(it, part, spares) }
 
-      coming = marks_by_topic(standings, replacement)
+      coming = marks_by_subject(standings, replacement)
       (fewest, shortfall) = forecast(standings, index, cutoffs, going, coming) else continue
       found.push(Remedy { out, replacement, fewest, shortfall })
     }
@@ -45,12 +45,12 @@ fn replacements(part: Part, out: Question, spares: [Question]) -> List<Question?
   options
 }
 
-fn marks_by_topic(standings: [Standing], question: Question?) -> List<Int> {
-  standings.map(it => question?.content.marks_on(it.topic.id) else unpickable)
+fn marks_by_subject(standings: [Standing], question: Question?) -> List<Int> {
+  standings.map(it => question?.content.marks_across(it.subject.topic_ids) else unpickable)
 }
 
-// The topic's fewest marks and the paper's shortfall after a move. Returns none unless it raises
-// that topic, and leaves no topic further short.
+// The subject's fewest marks and the paper's shortfall after a move. Returns none unless it raises
+// that subject, and leaves no subject further short.
 fn forecast(
   standings: [Standing],
   index: Int,
@@ -63,7 +63,7 @@ fn forecast(
   var shortfall = 0
   for i, standing in standings {
     fewest = standing.span.fewest + cutoffs[i].gain(going[i], coming[i])
-    missing = max(0, standing.topic.target.minimum - fewest)
+    missing = max(0, standing.subject.target.minimum - fewest)
     if missing > standing.shortfall() { return none }
     shortfall += missing
   }
@@ -71,8 +71,8 @@ fn forecast(
   (standings[index].span.fewest + rise, shortfall)
 }
 
-fn cutoff(part: Part, topic_id: Str) -> Cutoff {
-  marks = part.marks_across([topic_id]).sorted()
+fn cutoff(part: Part, topic_ids: [Text]) -> Cutoff {
+  marks = part.marks_across(topic_ids).sorted()
   Cutoff {
     heaviest_picked: marks[part.answered() - 1],
     lightest_left: marks.get(part.answered()) else unpickable,

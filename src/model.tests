@@ -211,7 +211,7 @@ fn expect_agreement(paper: Physics, model: Model) {
   listed = paper.bo.send(Server.papers.list())[0]
   expect listed.standings.map(it => (it.span.fewest, it.span.most))
     == [model.figures(0), model.figures(1)]
-  expect listed.standings.map(it => Int(it.topic.target.minimum)) == model.minimums
+  expect listed.standings.map(it => Int(it.subject.target.minimum)) == model.minimums
   expect listed.question_count == model.items.size and listed.leader == model.leader.name
   expect (listed.status is :approved(_)) == model.is_approved
   expect paper.bo.send(Server.team.get(paper.id)).invitees.size == model.invitation_count

@@ -22,14 +22,14 @@ view CoverageScreen(
 ) at "/papers/{id}" in PaperLayout {
   live paper = await Server.papers.get(id)
   live standings = coverage.standings(@paper.exam)
-  live worst = @standings.min_by(it => it.span.fewest - it.topic.target.minimum)
+  live worst = @standings.min_by(it => it.span.fewest - it.subject.target.minimum)
   live ticked =
     @paper.exam.plan.topics_among(@ticks.split(',').map(it => Text(it))).map(it => it.id)
   live is_trying = @topic == trial and @ticked.size >= 2
   live open = if @is_trying {
     none
   } else {
-    @standings.first_where(it => it.topic.id == @topic) else @worst
+    @standings.first_where(it => it.subject.id == @topic) else @worst
   }
 
   fn show(topic_id: Text) {
@@ -59,7 +59,7 @@ view CoverageScreen(
       } else {
         <Chart
           standings={@standings}
-          open_id={@open?.topic.id}
+          open_id={@open?.subject.id}
           ticked={@ticked}
           on.choose={show(value)}
           on.tick={tick(value.0, value.1)}
@@ -74,15 +74,15 @@ view CoverageScreen(
       <aside><TrialPanel paper={@paper} topic_ids={@ticked}/></aside>
     } else if @open is some(open) {
       // Using the panel holds its topic open, even if another then becomes the worst.
-      <aside on.focusin={@topic = open.topic.id}>
-        <DodgePanel paper={@paper} standing={open} key={open.topic.id}/>
+      <aside on.focusin={@topic = open.subject.id}>
+        <DodgePanel paper={@paper} standing={open} key={open.subject.id}/>
       </aside>
     } else {
       <FirstSteps id={id}/>
     }
     <div class="stack">
       if @open is some(open) and open.shortfall() > 0 and not @paper.exam.plan.sections.is_empty() {
-        <RemedyList paper={@paper} topic={open.topic} key={open.topic.id}/>
+        <RemedyList paper={@paper} subject={open.subject} key={open.subject.id}/>
       }
       if @paper.is_leader { <NewTopicForm id={id}/> }
     </div>
@@ -105,23 +105,23 @@ view Chart(
       <span class="figure">"Fewest"</span>
       <span class="figure">"Most"</span>
     </div>
-    for index, standing in standings key standing.topic.id {
+    for index, standing in standings key standing.subject.id {
       <label class="tick">
         <input
           type="checkbox"
-          aria-label="Tick {standing.topic.target.name}"
-          checked={ticked.has(standing.topic.id)}
-          on.change={on.tick((standing.topic.id, checked))}
+          aria-label="Tick {standing.subject.target.name}"
+          checked={ticked.has(standing.subject.id)}
+          on.change={on.tick((standing.subject.id, checked))}
         />
       </label>
       <button
         class="plain line"
-        aria-pressed={standing.topic.id == open_id}
-        on.click={on.choose(standing.topic.id)}
+        aria-pressed={standing.subject.id == open_id}
+        on.click={on.choose(standing.subject.id)}
       >
         <span class="label">
-          <TopicName index={index} name={standing.topic.target.name}/>
-          <small class="muted">"Minimum {standing.topic.target.minimum}"</small>
+          <TopicName index={index} name={standing.subject.target.name}/>
+          <small class="muted">"Minimum {standing.subject.target.minimum}"</small>
         </span>
         <span class="bar"><SpanBar standing={standing} scale={@scale}/></span>
         <strong class="figure fewest" class.danger={standing.shortfall() > 0}>

@@ -8,16 +8,17 @@ import ./marks { marks_text, TopicNames }
 import ./topic_forms { TopicButtons }
 
 pub view DodgePanel(paper: OpenPaper, standing: Standing) {
-  live topic = standing.topic
+  live subject = standing.subject
+  live topic = paper.exam.plan.topics.first_where(it => it.id == @subject.id)
 
   <div class="card stack dodge">
     <div class="row title">
-      <h2 id="dodge-heading">"Dodging {@topic.target.name}"</h2>
-      if paper.is_leader { <TopicButtons id={paper.id} topic={@topic}/> }
+      <h2 id="dodge-heading">"Dodging {@subject.target.name}"</h2>
+      if paper.is_leader and @topic is some(topic) { <TopicButtons id={paper.id} topic={topic}/> }
     </div>
     <p class="summary">{summary(standing)}</p>
-    <Choice paper={paper} topic_ids={[@topic.id]} fewest={standing.span.fewest}/>
-    <a href="/papers/{paper.id}/preview?dodge={@topic.id}">"Try this choice on the paper"</a>
+    <Choice paper={paper} topic_ids={@subject.topic_ids} fewest={standing.span.fewest}/>
+    <a href="/papers/{paper.id}/preview?dodge={@subject.id}">"Try this choice on the paper"</a>
   </div>
 }
 
@@ -37,7 +38,7 @@ pub view TrialPanel(paper: OpenPaper, topic_ids: [Text]) {
 fn summary(standing: Standing) -> Text {
   faced = outcome(standing.span, is_several: false)
   if standing.shortfall() == 0 { return faced }
-  "{faced} That's {standing.shortfall()} short of the minimum of {standing.topic.target.minimum}."
+  "{faced} That's {standing.shortfall()} short of the minimum of {standing.subject.target.minimum}."
 }
 
 fn outcome(span: Span, is_several: Bool) -> Text {

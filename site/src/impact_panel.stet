@@ -17,11 +17,11 @@ pub view ImpactPanel(saved: Exam, proposed: Exam, children: view()) {
         if @after.is_empty() { "The paper has no topics yet." } else { children() }
       </small>
     </div>
-    for index, standing in @after key standing.topic.id {
+    for index, standing in @after key standing.subject.id {
       fewest = standing.span.fewest
       <div class="topic">
         <p>
-          <TopicName index={index} name={standing.topic.target.name}/>
+          <TopicName index={index} name={standing.subject.target.name}/>
           if standing.shortfall() > 0 {
             <span class="badge danger">"{standing.shortfall()} short"</span>
           }

@@ -81,7 +81,7 @@ view PaperCard(paper: ListedPaper) {
       <p>{paper.heading.sitting}</p>
     </hgroup>
     <div class="bars" aria-hidden="true">
-      for standing in paper.standings.first_items(8) key standing.topic.id {
+      for standing in paper.standings.first_items(8) key standing.subject.id {
         <SpanBar standing={standing} scale={@scale}/>
       }
     </div>

@@ -1,13 +1,13 @@
-// What the leader could do about a topic that falls short.
+// What the leader could do about a topic or a group that falls short.
 import calls
 import widgets/toasts
-import ../../share/plan { Topic }
+import ../../share/plan { Subject }
 import ../../share/remedies { Remedy }
 import ../../src/papers { OpenPaper }
 import ../../src/sections
 
-pub view RemedyList(paper: OpenPaper, topic: Topic) {
-  live best = remedies.for_topic(paper.exam, topic.id).first_items(3).list()
+pub view RemedyList(paper: OpenPaper, subject: Subject) {
+  live best = remedies.for_subject(paper.exam, subject.id).first_items(3).list()
   live decision = calls.deciding_on(paper.revision)
 
   fn apply(remedy: Remedy) {
@@ -16,7 +16,7 @@ pub view RemedyList(paper: OpenPaper, topic: Topic) {
   }
 
   <div class="card remedies">
-    <h2>"Ways to raise {topic.target.name}"</h2>
+    <h2>"Ways to raise {subject.target.name}"</h2>
     if @best.is_empty() {
       <p class="muted">
         "We found no swap that helps. Give the topic more marks in the ticked questions, or set a question on it that everyone answers."

@@ -4,7 +4,7 @@ import ../../share/coverage { Standing }
 // The number of marks at the far end of every bar. It's a multiple of 20, so its quarters are
 // round.
 pub fn scale_for(standings: [Standing]) -> Int {
-  largest = standings.map(it => max(it.span.most, it.topic.target.minimum)).max() else 0
+  largest = standings.map(it => max(it.span.most, it.subject.target.minimum)).max() else 0
   max(1, largest.ceil_div(20)) * 20
 }
 
@@ -12,7 +12,7 @@ fn percent(marks: Int, scale: Int) -> F64 { 100.0 * F64(marks) / F64(scale) }
 
 pub view SpanBar(standing: Standing, scale: Int) {
   live span = standing.span
-  live minimum = standing.topic.target.minimum
+  live minimum = standing.subject.target.minimum
 
   <span
     class="track"

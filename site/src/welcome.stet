@@ -6,7 +6,7 @@ import ./span_bar { Legend, SpanBar, Verdict }
 
 fn example(name: Name, minimum: Marks, fewest: Int, most: Int) -> Standing {
   Standing {
-    topic: Topic { id: name, target: Target { name, minimum } },
+    subject: Topic { id: name, target: Target { name, minimum } }.subject(),
     span: Span { fewest, most },
   }
 }
@@ -25,9 +25,9 @@ pub view Welcome() {
         "“Answer any two of five” can let a student avoid a third of your course. Write the exam together, and see the fewest marks that anyone could face on each topic."
       </p>
       <div class="stack" role="group" aria-label="An example">
-        for standing in examples key standing.topic.id {
+        for standing in examples key standing.subject.id {
           <div class="example">
-            {standing.topic.target.name} <SpanBar standing={standing} scale={60}/> <Verdict
+            {standing.subject.target.name} <SpanBar standing={standing} scale={60}/> <Verdict
               standing={standing}
             />
           </div>
