@@ -58,8 +58,23 @@ pub fn Topic.subject(self) -> Subject {
 }
 
 pub fn Group.subject(self) -> Subject {
-  Grouping { name, minimum, topic_ids } = @grouping
-  Subject { id: @id, target: Target { name, minimum }, topic_ids, is_group: true }
+  Subject { id: @id, target: @grouping.target(), topic_ids: @grouping.topic_ids, is_group: true }
+}
+
+pub fn Grouping.target(self) -> Target { Target { name: @name, minimum: @minimum } }
+
+// Whether it has at least two different topics, and all of them are among these.
+pub fn Grouping.fits(self, topics: [Topic]) -> Bool {
+  // The rules and the code both call this, so only this claim would notice a mistake in it.
+  claim result
+    == ((any one in @topic_ids {
+      any other in @topic_ids { one != other }
+    })
+      and every id in @topic_ids {
+        any topic in topics { topic.id == id }
+      })
+
+  @topic_ids.any(id => id != @topic_ids[0]) and @topic_ids.all(id => topics.any(it => it.id == id))
 }
 
 // The topics and then the groups, each in the leader's order.

@@ -2,7 +2,7 @@ import calls { Edit, Seen }
 import server/access_test { Customer }
 import server/scenarios { Reply, TestClient, anonymous, checkpoint }
 import server/two_worlds
-import ../share/plan { Heading, Rubric, Target, Topic }
+import ../share/plan { Grouping, Heading, Rubric, Target, Topic }
 import ../share/question { Content, Share }
 import ./account { joined, mailed_code, signed_in }
 import ./main { play }
@@ -14,6 +14,7 @@ import ./topics { new_topic }
 import ./questions
 import ./approval
 import ./comments
+import ./groups
 import ./readings { Shown }
 import ./reset
 import ./sections
@@ -81,7 +82,7 @@ fn paper_with_outsiders() -> (TestClient, Text, List<TestClient>) {
   (ann, id, [former, invitee, signed_in("admin")])
 }
 
-const filled_in_revision = 5
+const filled_in_revision = 7
 
 // Puts the word in every text of the paper but its course and sitting, and so in its history too.
 // Returns the reply that has the question's id.
@@ -90,6 +91,8 @@ fn fill_in(ann: TestClient, id: Str, word: Str, marks: Int, required: Int) -> Re
   instructed = Heading { ..heading, instructions: "Revise {word}." }
   _ = ann.send(Server.papers.set_heading(id, Edit.of(heading, instructed)))
   topic_id = new_topic(ann, id, "Heat in {word}", marks)
+  ids: List<Text> = [topic_id, new_topic(ann, id, "Light in {word}", 0)]
+  _ = ann.send(Server.groups.add(id, ids, Target { name: "All of {word}", minimum: marks }))
   added = ann.post_call(Server.questions.add(id, Content {
     title: word,
     wording: "Why do {word} glow?",
@@ -215,4 +218,19 @@ fn rework_plan(paper: Physics, name: Str) {
   topic_id = new_topic(ann, id, target.name, 0)
   _ = ann.send(Server.topics.update(id, topic_id, Edit.of(Target { ..target, minimum: 0 }, target)))
   ann.send(Server.topics.remove(id, Seen.of(Topic { id: topic_id, target })))
+
+  for kind in ["Kept", "Dropped"] {
+    _ = ann.send(Server.groups.add(id, [paper.heat, paper.waves], Target {
+      name: "{kind} group of {name}",
+      minimum: 0,
+    }))
+  }
+
+  [kept, dropped] = paper.now().exam.plan.groups else never
+  _ = ann.send(Server.groups.update(id, kept.id, Edit.of(kept.grouping, Grouping {
+    ..kept.grouping,
+    minimum: 1,
+  })))
+
+  ann.send(Server.groups.remove(id, Seen.of(dropped)))
 }

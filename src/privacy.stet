@@ -2,11 +2,12 @@
 import calls { CallError, Edit, Seen }
 import email { Email }
 import server/backend { Tx, User }
-import ../share/plan { Heading, Rubric, Section, Target, Topic }
+import ../share/plan { Group, Grouping, Heading, Rubric, Section, Target, Topic }
 import ../share/question { Content, Question }
 import ./access
 import ./approval
 import ./comments { CommentText }
+import ./groups
 import ./history
 import ./papers
 import ./questions
@@ -37,6 +38,9 @@ pub type Call =
   | add_topic(Target)
   | update_topic(Text, Edit<Target>)
   | remove_topic(Seen<Topic>)
+  | add_group(List<Text>, Target)
+  | update_group(Text, Edit<Grouping>)
+  | remove_group(Seen<Group>)
   | add_section(Rubric)
   | update_section(Text, Edit<Rubric>)
   | remove_section(Seen<Section>)
@@ -96,6 +100,9 @@ fn make(edit db: State, edit tx: Tx, user: User, paper: Text, call: Call) {
     :add_topic(target) => { _ = topics.add(user, edit db, edit tx, paper, target) }
     :update_topic(id, change) => { _ = topics.update(user, edit db, edit tx, paper, id, change) }
     :remove_topic(seen) => topics.remove(user, edit db, edit tx, paper, seen)
+    :add_group(ids, target) => { _ = groups.add(user, edit db, edit tx, paper, ids, target) }
+    :update_group(id, change) => { _ = groups.update(user, edit db, edit tx, paper, id, change) }
+    :remove_group(seen) => groups.remove(user, edit db, edit tx, paper, seen)
     :add_section(rubric) => { _ = sections.add(user, edit db, edit tx, paper, rubric) }
     :update_section(id, change) => {
       _ = sections.update(user, edit db, edit tx, paper, id, change)

@@ -5,6 +5,7 @@ import ./account
 import ./account_mail
 import ./approval
 import ./comments
+import ./groups
 import ./history
 import ./papers
 import ./people
@@ -28,6 +29,7 @@ pub fn add(edit router: backend.Router) {
   account.add_routes(edit router)
   approval.add_routes(edit router)
   comments.add_routes(edit router)
+  groups.add_routes(edit router)
   history.add_routes(edit router)
   papers.add_routes(edit router)
   people.add_routes(edit router)

@@ -54,6 +54,15 @@ export mutation remove(user: User, edit db: State, edit tx: Tx, paper_id: Text, 
   topic = changed.topics.remove(index_of(changed, seen.value.id))
   seen.check_unchanged(topic)
 
+  holders = changed.groups.filter(it => it.grouping.topic_ids.has(topic.id))
+  if not holders.is_empty() {
+    (counted, names) =
+      (holders.size.with_noun("group", "groups"), holders.map(it => Text(it.grouping.name)))
+    fail calls.invalid(
+      "{topic.target.name} is in {counted}: {names.join(", ")}. Take it out first."
+    )
+  }
+
   // Taking the marks away with it would be editing other people's questions.
   uses_of_it = count_uses(leader.exam(db).questions, topic.id)
   if uses_of_it > 0 {
@@ -81,14 +90,18 @@ fn index_of(current: Plan, id: Str) -> Int {
     else fail calls.not_found("That topic has been removed.")
 }
 
-fn check_name_is_free(current: Plan, id: Str, name: Str) {
+// `id` is the topic or the group that would have the name.
+pub fn check_name_is_free(current: Plan, id: Str, name: Str) {
   key = unicode.name_key(name)
-  if current.topics.any(it => it.id != id and unicode.name_key(it.target.name) == key) {
-    fail calls.invalid("There's already a topic with that name.", field: "name")
+  for other in current.subjects() {
+    if other.id != id and unicode.name_key(other.target.name) == key {
+      kind = if other.is_group { "group" } else { "topic" }
+      fail calls.invalid("There's already a {kind} with that name.", field: "name")
+    }
   }
 }
 
-fn describe_change(was: Target, now: Target) -> Text {
+pub fn describe_change(was: Target, now: Target) -> Text {
   var changes = List<Text>()
   if was.name != now.name { changes.push("renamed {was.name} to {now.name}") }
   if was.minimum != now.minimum {
