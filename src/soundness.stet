@@ -1,8 +1,10 @@
-// A paper's plan and its questions refer to each other. This says what it means for them to agree,
-// and has the guards that test it.
+// A paper's plan and its questions refer to each other, and its groups refer to its topics. This
+// says what it means for them to agree, and has the guards that test it.
 part of state
 
-pub spec fn State.is_sound(self) -> Bool { @has_sound_marks() and @has_sound_sections() }
+pub spec fn State.is_sound(self) -> Bool {
+  @has_sound_marks() and @has_sound_sections() and @has_sound_groups()
+}
 
 spec fn State.has_sound_marks(self) -> Bool {
   every key: (Text, Text) { @is_soundly_marked(key) }
@@ -10,6 +12,10 @@ spec fn State.has_sound_marks(self) -> Bool {
 
 spec fn State.has_sound_sections(self) -> Bool {
   every key: (Text, Text) { @is_soundly_placed(key) }
+}
+
+spec fn State.has_sound_groups(self) -> Bool {
+  every paper_id: Text { @is_soundly_grouped(paper_id) }
 }
 
 // Every mark of the question belongs to one of its paper's topics.
@@ -24,6 +30,12 @@ spec fn State.is_soundly_marked(self, key: (Text, Text)) -> Bool {
 spec fn State.is_soundly_placed(self, key: (Text, Text)) -> Bool {
   current = @saved_plan(key.0) else return true
   current.times_placed(key.1) <= if @questions.row(key) is none { 0 } else { 1 }
+}
+
+// Each of the paper's groups has at least two topics, and all of them are on the paper.
+spec fn State.is_soundly_grouped(self, paper_id: Str) -> Bool {
+  current = @saved_plan(paper_id) else return true
+  every group in current.groups { group.grouping.fits(current.topics) }
 }
 
 pub spec fn State.saved_plan(self, paper_id: Str) -> Plan? {
@@ -101,6 +113,25 @@ fn has_no_repeats(ids: [Text]) -> Bool {
   }
 
   true
+}
+
+// This can be broken only by saving a plan.
+inline fn groups_are_sound(before: State, after: State) -> Bool {
+  if before.plans.size() == 0 { return all_groups_are_sound(after) }
+  after.plans.all_changes(before.plans, (id, _, _) => all_groups_fit(after, id))
+}
+
+fn all_groups_are_sound(db: State) -> Bool {
+  claim if result { db.has_sound_groups() }
+
+  db.plans.all().keys().all(id => all_groups_fit(db, id))
+}
+
+fn all_groups_fit(db: State, paper_id: Str) -> Bool {
+  claim result == db.is_soundly_grouped(paper_id)
+
+  current = plan_of(db, paper_id) else return true
+  current.groups.all(group => group.grouping.fits(current.topics))
 }
 
 fn plan_of(db: State, paper_id: Str) -> Plan? {

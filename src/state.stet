@@ -226,10 +226,11 @@ pub State is saved_state.Stored {
       tx.keeps_rule("what's deleted leaves nothing behind", nothing_is_left_behind(before, after))
     proved require kept_tidy
 
-    // No mutation breaks the two rules that `invariants` guards.
+    // No mutation breaks the three rules that `invariants` guards.
     if not tx.skips_proof {
       proved require if before.is_sound() { after.has_sound_marks() }
       proved require if before.is_sound() { after.has_sound_sections() }
+      proved require if before.is_sound() { after.has_sound_groups() }
     }
   }
 
@@ -243,14 +244,21 @@ pub State is saved_state.Stored {
     checks.guard_rule("every mark belongs to one of its paper's topics", has_topics)
     has_questions = sections_are_sound(before, after)
     checks.guard_rule("a section's questions exist, and none is on the paper twice", has_questions)
+    has_members = groups_are_sound(before, after)
+    checks.guard_rule("every group has at least two topics, all on its paper", has_members)
 
-    // Rows that pass those two guards when a release starts are sound, as `rules` takes them to be.
+    // Rows that pass those three guards when a release starts are sound, as `rules` takes them to
+    // be.
     proved require if before.is_sound() and checks.have_passed() and has_topics {
       after.has_sound_marks()
     }
 
     proved require if before.is_sound() and checks.have_passed() and has_questions {
       after.has_sound_sections()
+    }
+
+    proved require if before.is_sound() and checks.have_passed() and has_members {
+      after.has_sound_groups()
     }
   }
 }

@@ -1,6 +1,6 @@
 // These tests break each rule on purpose. The mutations never do, so nothing else would notice if a
 // rule were weakened or removed.
-import ../share/plan { Heading, Rubric, Section, Target, Topic }
+import ../share/plan { Group, Grouping, Heading, Rubric, Section, Target, Topic }
 import ../share/question { Share }
 
 // Ann leads the paper "p", and Bo is on its team. He wrote the question "q", which gives 5 marks to
@@ -238,6 +238,33 @@ test "a release won't start on a stray mark, or on a question that's missing or 
   change_plan(edit db, it => it.sections.push(second))
   set_question(edit db, "spare", question_by("bo", "law"))
   expect not marks_have_topics(State {}, db) and not sections_are_sound(State {}, db)
+}
+
+// Adds the topic "waves", which no question uses, and a group.
+fn add_group(edit changed: Plan, topic_ids: [Text], minimum: Int = 0) {
+  changed.topics.push(Topic { id: "waves", target: Target { name: "Waves", minimum: 0 } })
+  changed.groups.push(Group { id: "g", grouping: Grouping { name: "Both", minimum, topic_ids } })
+}
+
+test "every group has at least two topics, all on its paper, and a release won't start otherwise" {
+  ids = each("heat waves", "heat", "", "heat heat", "heat waves law", "heat g")
+    .words()
+    .map(it => Text(it))
+  is_sound = ids == ["heat", "waves"]
+  expect broken_rule("ann", db => change_plan(edit db, it => add_group(edit it, ids)))
+    == if is_sound { "" } else { "every group has at least two topics, all on its paper" }
+
+  var db = sample_state()
+  change_plan(edit db, it => add_group(edit it, ids))
+  expect groups_are_sound(State {}, db) == is_sound
+}
+
+test "a paper isn't approved while a group falls short" {
+  var before = sample_state()
+  minimum = each(5, 6)
+  change_plan(edit before, it => add_group(edit it, ["heat", "waves"], minimum: minimum))
+  expect broken_rule("ann", before: before, db => set_status(edit db, :approved(Moment.epoch())))
+    == if minimum == 5 { "" } else { "a paper is approved only if it's ready" }
 }
 
 test "only the leader approves a paper, and only if it's ready" {
