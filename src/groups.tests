@@ -47,7 +47,7 @@ fn approving(paper: Statistics) -> calls.ExportCall<()> {
   Server.approval.give(paper.id, Seen.of(paper.now().revision), [])
 }
 
-fn approved_sample() -> Statistics {
+pub fn approved_sample() -> Statistics {
   paper = statistics.fresh()
   (out, spare) = (paper.question("House prices"), paper.question("Rainfall and yield"))
   paper.ann.send(Server.sections.swap(paper.id, Seen.of(paper.now().revision), out.id, spare.id))

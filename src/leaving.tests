@@ -2,6 +2,7 @@
 import random
 import test_tabs { BrowserTab }
 import server/scenarios { wait }
+import ../share/plan { Grouping }
 import ../share/question { Content }
 import ./main { play }
 import ./physics { Physics }
@@ -38,6 +39,7 @@ fn forms(paper: Physics) -> List<(Text, List<Text>)> {
     ("/questions/new", question_fields),
     ("/questions/new?like={own_id}", question_fields),
     ("", ["New topic", "Its minimum"]),
+    ("", ["New group", "Group's minimum"]),
     ("/sections", ["New section", "Students answer"]),
   ]
 }
@@ -49,7 +51,7 @@ test "a form comes back with all that was typed, or asks first and comes back wi
   play(() => {
     paper = physics.arranged()
     var rng = random.new(seed)
-    (screen, fields) = forms(paper)[rng.below(5)]
+    (screen, fields) = forms(paper)[rng.below(6)]
     tab = paper.ann.open_tab("/papers/{paper.id}/team")
     tab.visit("/papers/{paper.id}{screen}")
     tab.set_allowed(:dialogs, true)
@@ -69,6 +71,29 @@ test "a form comes back with all that was typed, or asks first and comes back wi
 
     wait(2s)
     expect fields.map(field => tab.value(field)) == if was_asked(tab) { untouched } else { typed }
+  })
+}
+
+test "a new group's ticks come back with its name and minimum" with test_tabs {
+  play(() => {
+    paper = physics.arranged()
+    tab = paper.ann.open_tab("/papers/{paper.id}")
+    tab.type("New topic", "Optics")
+    tab.type("New group", "Both")
+    tab.type("Group's minimum", "7")
+    for name in ["Heat", "Waves"] { tab.click("Tick {name}") }
+    if each(true, false) {
+      tab.reload()
+    } else {
+      tab.click("History")
+      tab.back()
+    }
+
+    wait(2s)
+    tab.click("Add group")
+    expect paper.now().exam.plan.groups.map(it => it.grouping)
+      == [Grouping { name: "Both", minimum: 7, topic_ids: [paper.heat, paper.waves] }]
+    expect tab.value("New topic") == "Optics"
   })
 }
 

@@ -19,7 +19,8 @@ test "a lecturer tries three topics together, which saves nothing" with test_tab
     expect dodge(tab) == ["3. Screening for a disease", "4. Light bulbs", "9. Bicycle hire"]
     expect tab.texts(css(".picked .number")) == ["2", "0", "4", "4", "18"]
     expect tab.texts(css(".sum strong")) == ["28"]
-    expect tab.texts(css(".elsewhere")) == ["A student could earn 72 marks on the other topics."]
+    expect tab.texts(css(".elsewhere"))
+      == ["A student could earn up to 72 marks on the other topics."]
     expect paper.now() == before and paper.entries() == entries
 
     paper.set_marks("An opinion poll", "Probability", 22)

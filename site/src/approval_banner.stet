@@ -35,7 +35,8 @@ pub view ApprovalBanner(paper: OpenPaper) {
         <p>"That was " <RelativeTime at={at} is_past={true}/> ". Any edit will clear it."</p>
       } else if @obstacles.is_empty() {
         <strong>"Ready for approval"</strong>
-        <p>"However a student chooses, they face the minimum on every topic."</p>
+        subjects = if paper.exam.plan.groups.is_empty() { "topic" } else { "topic and group" }
+        <p>"However a student chooses, they face the minimum on every {subjects}."</p>
       } else {
         <strong>"Not ready for approval"</strong>
         <p>{@obstacles.join(" ")}</p>

@@ -1,10 +1,12 @@
 // A paper's first screen, which shows how much of each topic a student could avoid.
 import icons { Icon }
 import ../../share/coverage { Standing }
+import ../../share/plan { Topic }
 import ../../src/papers
 import ./approval_banner { ApprovalBanner }
 import ./dodge_panel { DodgePanel, TrialPanel }
-import ./marks { TopicName }
+import ./group_forms { NewGroupForm }
+import ./marks { SubjectName, TopicNames }
 import ./paper_layout { PaperLayout }
 import ./remedy_list { RemedyList }
 import ./span_bar { Axis, Legend, SpanBar, Verdict }
@@ -13,14 +15,15 @@ import ./topic_forms { NewTopicForm }
 // Stands in for an id while the ticked topics are open.
 const trial = "ticked"
 
-// `topic` is the id of the one that's open, and `ticks` has those of the ticked topics, with commas
-// between them. They're in the address, so that they can be linked to.
+// `topic` is the id of the topic or group that's open, and `ticks` has those of the ticked topics,
+// with commas between them. They're in the address, so that they can be linked to.
 view CoverageScreen(
   id: Text,
   edit topic: Text = "",
   edit ticks: Text = "",
 ) at "/papers/{id}" in PaperLayout {
   live paper = await Server.papers.get(id)
+  live topics = @paper.exam.plan.topics
   live standings = coverage.standings(@paper.exam)
   live worst = @standings.min_by(it => it.span.fewest - it.subject.target.minimum)
   live ticked =
@@ -59,14 +62,14 @@ view CoverageScreen(
       } else {
         <Chart
           standings={@standings}
+          topics={@topics}
           open_id={@open?.subject.id}
           ticked={@ticked}
           on.choose={show(value)}
           on.tick={tick(value.0, value.1)}
-        />
-        if @paper.exam.plan.topics.size >= 2 {
+        >
           <Ticks count={@ticked.size} on.show={show(trial)} on.clear={@ticks = ""}/>
-        }
+        </Chart>
         <Legend/>
       }
     </div>
@@ -85,16 +88,30 @@ view CoverageScreen(
         <RemedyList paper={@paper} subject={open.subject} key={open.subject.id}/>
       }
       if @paper.is_leader { <NewTopicForm id={id}/> }
+      if @paper.is_leader and @topics.size >= 2 {
+        <NewGroupForm
+          id={id}
+          topics={@topics}
+          ticked={@ticked}
+          on.add={
+            @ticks = ""
+            @topic = value
+          }
+        />
+      }
     </div>
   </div>
 }
 
+// The children go below the topics, if there are two or more.
 view Chart(
   standings: [Standing],
+  topics: [Topic],
   open_id: Text?,
   ticked: [Text],
   on.choose: Text,
   on.tick: (Text, Bool),
+  children: view(),
 ) {
   live scale = span_bar.scale_for(standings)
 
@@ -106,22 +123,27 @@ view Chart(
       <span class="figure">"Most"</span>
     </div>
     for index, standing in standings key standing.subject.id {
-      <label class="tick">
-        <input
-          type="checkbox"
-          aria-label="Tick {standing.subject.target.name}"
-          checked={ticked.has(standing.subject.id)}
-          on.change={on.tick((standing.subject.id, checked))}
-        />
-      </label>
+      subject = standing.subject
+      if not subject.is_group {
+        <label class="tick">
+          <input
+            type="checkbox"
+            aria-label="Tick {subject.target.name}"
+            checked={ticked.has(subject.id)}
+            on.change={on.tick((subject.id, checked))}
+          />
+        </label>
+      } else if index == topics.size {
+        <h2 class="line captions">"Groups"</h2>
+      }
       <button
         class="plain line"
-        aria-pressed={standing.subject.id == open_id}
-        on.click={on.choose(standing.subject.id)}
+        aria-pressed={subject.id == open_id}
+        on.click={on.choose(subject.id)}
       >
         <span class="label">
-          <TopicName index={index} name={standing.subject.target.name}/>
-          <small class="muted">"Minimum {standing.subject.target.minimum}"</small>
+          <SubjectName index={index} subject={subject}/>
+          <small class="muted">"Minimum {subject.target.minimum}"</small>
         </span>
         <span class="bar"><SpanBar standing={standing} scale={@scale}/></span>
         <strong class="figure fewest" class.danger={standing.shortfall() > 0}>
@@ -129,7 +151,11 @@ view Chart(
         </strong>
         <span class="figure most">"{standing.span.most}"</span>
         <span class="outcome"><Verdict standing={standing}/></span>
+        if subject.is_group {
+          <span class="named"><TopicNames ids={subject.topic_ids} topics={topics}/></span>
+        }
       </button>
+      if index > 0 and index == topics.size - 1 { children() }
     }
   </div>
 }
@@ -167,7 +193,7 @@ view FirstSteps(id: Text) {
       <li>
         "The leader "
         <a href="/papers/{id}/sections">"arranges them"</a>
-        ", and approves the paper once no topic falls short."
+        ", and approves the paper once nothing falls short."
       </li>
     </ol>
   </aside>

@@ -4,19 +4,29 @@ import ../../share/coverage { Span, Standing }
 import ../../share/exam { Exam, Part }
 import ../../share/readiness
 import ../../src/papers { OpenPaper }
+import ./group_forms { GroupButtons }
 import ./marks { marks_text, TopicNames }
 import ./topic_forms { TopicButtons }
 
 pub view DodgePanel(paper: OpenPaper, standing: Standing) {
   live subject = standing.subject
-  live topic = paper.exam.plan.topics.first_where(it => it.id == @subject.id)
+  live topics = paper.exam.plan.topics
+  live topic = @topics.first_where(it => it.id == @subject.id)
+  live group = paper.exam.plan.groups.first_where(it => it.id == @subject.id)
 
   <div class="card stack dodge">
     <div class="row title">
       <h2 id="dodge-heading">"Dodging {@subject.target.name}"</h2>
       if paper.is_leader and @topic is some(topic) { <TopicButtons id={paper.id} topic={topic}/> }
+      if paper.is_leader and @group is some(group) {
+        <GroupButtons id={paper.id} group={group} topics={@topics}/>
+      }
     </div>
+    if @subject.is_group { <TopicNames ids={@subject.topic_ids} topics={@topics}/> }
     <p class="summary">{summary(standing)}</p>
+    if @subject.is_group {
+      <Elsewhere paper={paper.exam} topic_ids={@subject.topic_ids}/>
+    }
     <Choice paper={paper} topic_ids={@subject.topic_ids} fewest={standing.span.fewest}/>
     <a href="/papers/{paper.id}/preview?dodge={@subject.id}">"Try this choice on the paper"</a>
   </div>
@@ -36,7 +46,7 @@ pub view TrialPanel(paper: OpenPaper, topic_ids: [Text]) {
 }
 
 fn summary(standing: Standing) -> Text {
-  faced = outcome(standing.span, is_several: false)
+  faced = outcome(standing.span, is_several: standing.subject.is_group)
   if standing.shortfall() == 0 { return faced }
   "{faced} That's {standing.shortfall()} short of the minimum of {standing.subject.target.minimum}."
 }
@@ -59,7 +69,7 @@ view Elsewhere(paper: Exam, topic_ids: [Text]) {
   live is_uneven = paper.parts().any(readiness.is_uneven)
 
   <p class="elsewhere">
-    "A student could earn " <strong>{marks_text(@most)}</strong> " on the other topics."
+    "A student could earn up to " <strong>{marks_text(@most)}</strong> " on the other topics."
     if @is_uneven {
       " That may take another choice, since the questions differ in worth."
     }

@@ -1,5 +1,5 @@
 // Small drawings of topics and marks. A topic has the same color on every screen.
-import ../../share/plan { Topic }
+import ../../share/plan { Subject, Topic }
 import ../../share/question { Content }
 
 pub fn marks_text(marks: Int) -> Text { marks.with_noun("mark", "marks") }
@@ -7,6 +7,15 @@ pub fn marks_text(marks: Int) -> Text { marks.with_noun("mark", "marks") }
 // `index` is the topic's position in its plan.
 pub view TopicName(index: Int, name: Str) {
   <span class="topic-name topic-{index % 8}">{name}</span>
+}
+
+// `index` is its position among its plan's subjects. A group has no color of its own.
+pub view SubjectName(index: Int, subject: Subject) {
+  if subject.is_group {
+    <span class="topic-name group">{subject.target.name}</span>
+  } else {
+    <TopicName index={index} name={subject.target.name}/>
+  }
 }
 
 // The names of some of a plan's topics.

@@ -19,7 +19,12 @@ pub view RemedyList(paper: OpenPaper, subject: Subject) {
     <h2>"Ways to raise {subject.target.name}"</h2>
     if @best.is_empty() {
       <p class="muted">
-        "We found no swap that helps. Give the topic more marks in the ticked questions, or set a question on it that everyone answers."
+        (noun, pronoun) = if subject.is_group {
+          ("its topics", "them")
+        } else {
+          ("the topic", "it")
+        }
+        "We found no swap that helps. Give {noun} more marks in the ticked questions, or set a question on {pronoun} that everyone answers."
       </p>
     }
     <ul class="list">

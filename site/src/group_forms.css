@@ -1,0 +1,1 @@
+.hint { flex: 1 0 100%; max-width: none; margin: 0 }

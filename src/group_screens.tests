@@ -1,0 +1,141 @@
+// What the screens show of groups. The figures are those of the ticket that asked for them.
+import test_tabs { BrowserTab, css }
+import server/scenarios
+import ./groups { add_chance, add_shapes, approved_sample }
+import ./main { play }
+import ./statistics { dodge, tick }
+
+with scenarios
+
+fn open(tab: BrowserTab, name: Str) { tab.click(css(".chart .label .topic-name", text: name)) }
+
+// The chart's rows after those of the seven topics.
+fn group_rows(tab: BrowserTab) -> List<Text> {
+  [names, fewest, most, verdicts] =
+    [".label .topic-name", ".fewest", ".most", ".verdict"].map(it => tab.texts(css(it))) else never
+  List.filled_by(
+    names.size - 7,
+    i => "{names[i + 7]} {fewest[i + 7]}–{most[i + 7]} {verdicts[i + 7]}",
+  )
+}
+
+test "the leader saves the ticked topics as a group, changes it and removes it" with test_tabs {
+  play(() => {
+    paper = approved_sample()
+    tab = paper.ann.open_tab("/papers/{paper.id}")
+    tab.type("New group", "Chance")
+    tab.type("Group's minimum", "1001")
+    tick(tab, ["Distributions"])
+    tab.click("Add group")
+    expect tab.is_visible("Enter a whole number from 0 to 1,000.")
+    tab.type("Group's minimum", "26")
+    tab.click("Add group")
+    expect tab.is_visible("Tick at least two topics for the group.")
+    tick(tab, ["Probability"])
+    tab.click("Add group")
+    expect group_rows(tab) == ["Chance 24–52 2 short"] and tab.is_visible("Dodging Chance")
+    expect tab.value("New group") == "" and not tab.is_checked("Tick Probability")
+    expect tab.is_visible("Chance is 2 marks short.") and tab.is_disabled("Approve the paper")
+
+    tab.click("Edit Chance")
+    tab.type("Minimum marks", "24")
+    tab.click("Save")
+    expect tab.has_text(css(".approval"), "the minimum on every topic and group.")
+    tab.click("Approve the paper")
+
+    entries = paper.entries()
+    tab.click("Edit Chance")
+    for _ in 0..2 { tab.click(css("dialog label", text: "Probability")) }
+    tab.click("Save")
+    expect tab.is_visible("Approved by ann") and paper.entries() == entries
+    expect tab.count(css("dialog")) == 0
+
+    tab.click("Remove Chance")
+    tab.click("Remove")
+    expect group_rows(tab) == [] and paper.now().status is :cleared(_, _)
+  })
+}
+
+test "a group's dialog changes its topics and name, and says why it can't" with test_tabs {
+  play(() => {
+    paper = statistics.fresh()
+    add_chance(paper)
+    tab = paper.ann.open_tab("/papers/{paper.id}")
+    tab.click("Edit Chance")
+    tab.click(css("dialog label", text: "Probability"))
+    tab.click("Save")
+    expect tab.is_visible("Tick at least two topics for the group.")
+    tab.click(css("dialog label", text: "Describing data"))
+    tab.type("Name", "sampling")
+    tab.click("Save")
+    expect tab.is_visible("There's already a topic with that name.")
+    tab.type("Name", "Shapes")
+    tab.click("Save")
+    expect group_rows(tab) == ["Shapes 24–42 2 short"]
+  })
+}
+
+test "a lecturer opens a group and sees all that trying its topics shows, but no buttons"
+    with test_tabs {
+  play(() => {
+    paper = statistics.fresh()
+    add_shapes(paper)
+    add_chance(paper)
+    tab = paper.bo.open_tab("/papers/{paper.id}")
+    expect group_rows(tab) == ["Shapes 24–42 Covered", "Chance 20–52 6 short"]
+    expect tab.texts(css(".named .topic-name"))
+      == ["Describing data", "Distributions", "Probability", "Distributions"]
+    expect tab.is_visible(
+      "Probability is 2 marks short. Hypothesis tests is 4 marks short. Chance is 6 marks short."
+    )
+    expect tab.is_visible("Dodging Chance") and tab.count(css("main button:not(.line)")) == 0
+
+    open(tab, "Shapes")
+    expect dodge(tab) == ["3. Screening for a disease", "5. An opinion poll", "8. Sleep and memory"]
+    expect tab.texts(css(".elsewhere strong")) == ["76 marks"]
+    opened = tab.texts(css(".dodge :is(p, li, .topic-name)"))
+    tick(tab, ["Distributions", "Describing data"])
+    expect tab.is_visible("Dodging 2 topics together")
+    expect tab.texts(css(".dodge :is(p, li, .topic-name)")) == opened
+  })
+}
+
+const mending_moves: List<Text> = [
+  "Swap “House prices” for “The help desk”",
+  "Take out “House prices”",
+]
+
+test "a short group gets swaps, and counts in the ranking of a topic's" with test_tabs {
+  play(() => {
+    paper = statistics.fresh()
+    add_chance(paper)
+    tab = paper.ann.open_tab("/papers/{paper.id}")
+    (name, best, third) = each(("Chance", 26, 24), ("Hypothesis tests", 12, 12))
+    open(tab, name)
+    expect tab.texts(css(".remedies span"))
+      == mending_moves + ["Swap “House prices” for “Rainfall and yield”"]
+    expect tab.texts(css(".remedies small")) == [
+      "Its fewest marks become {best}, and every minimum is met.",
+      "Its fewest marks become {best}, and every minimum is met.",
+      "Its fewest marks become {third}.",
+    ]
+
+    tab.click("Apply: {mending_moves[0]}")
+    expect tab.is_visible("Ready for approval")
+  })
+}
+
+test "no swap is suggested that would leave a group short" with test_tabs {
+  play(() => {
+    paper = statistics.fresh()
+    add_shapes(paper)
+    tab = paper.ann.open_tab("/papers/{paper.id}")
+    open(tab, "Hypothesis tests")
+    expect tab.texts(css(".remedies span")) == mending_moves + ["Take out “Bicycle hire”"]
+    expect tab.texts(css(".remedies small")) == [
+      "Its fewest marks become 12, and every minimum is met.",
+      "Its fewest marks become 12, and every minimum is met.",
+      "Its fewest marks become 18.",
+    ]
+  })
+}
