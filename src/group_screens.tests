@@ -139,3 +139,65 @@ test "no swap is suggested that would leave a group short" with test_tabs {
     ]
   })
 }
+
+test "a paper's card counts its short groups apart from its short topics" with test_tabs {
+  play(() => {
+    paper = statistics.fresh()
+    add_chance(paper)
+    add_shapes(paper)
+    expect paper.bo.open_tab("/").texts(css(".paper-card .badge"))
+      == ["Draft", "2 topics short", "1 group short"]
+  })
+}
+
+test "the preview dodges and seeks a group, which isn't on the paper itself" with test_tabs {
+  play(() => {
+    paper = statistics.fresh()
+    add_chance(paper)
+    add_shapes(paper)
+    tab = paper.ann.open_tab("/papers/{paper.id}")
+    for button in each<List<Text>>(["Preview", "Dodge Chance"], ["Try this choice on the paper"]) {
+      tab.click(button)
+    }
+
+    expect tab.is_visible("This choice follows the instructions.")
+    for title in ["A fertilizer trial", "House prices", "Sleep and memory"] {
+      expect tab.is_checked("Answer {title}")
+    }
+
+    expect tab.texts(css(".tally .topic-name"))[7..] == ["Chance", "Shapes"]
+    expect tab.texts(css(".tally strong"))[7..] == ["20", "30"]
+    expect tab.texts(css(".tally small")) == ["2 short", "6 short"]
+    expect tab.is_visible("Sample paper · 100 marks")
+
+    tab.click("Seek Chance")
+    expect tab.texts(css(".tally strong"))[7..] == ["52", "36"]
+    tab.set_printing(true)
+    expect tab.screen().contains("Two dice") and not tab.screen().contains("Chance")
+  })
+}
+
+test "the panel of fewest marks follows groups as a question or the sections change"
+    with test_tabs {
+  play(() => {
+    paper = statistics.fresh()
+    add_chance(paper)
+    add_shapes(paper)
+    tab = paper.ann.open_tab(
+      "/papers/{paper.id}/questions/{paper.question("House prices").id}/edit"
+    )
+    expect tab.count(css(".mark-fields input")) == 7
+    tab.type("Describing data", "0")
+    tab.type("Probability", "6")
+    expect tab.texts(css(".impact .fewest"))[7..] == ["20 → 26", "24 → 20"]
+    expect tab.texts(css(".impact .topic:has(.group) .badge")) == ["4 short"]
+    expect tab.has_text(css(".impact .topic:last-child"), "4 short")
+
+    tab.click("Cancel")
+    tab.click("Sections")
+    expect tab.texts(css(".impact .fewest"))[7..] == ["20", "24"]
+    tab.click("Send House prices to")
+    tab.click("Make it spare")
+    expect tab.texts(css(".impact .fewest"))[7..] == ["26", "24"]
+  })
+}

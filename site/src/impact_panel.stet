@@ -1,7 +1,7 @@
 // A small version of the chart, to keep an eye on while a paper is being changed.
 import ../../share/coverage
 import ../../share/exam { Exam }
-import ./marks { TopicName }
+import ./marks { SubjectName }
 import ./span_bar { SpanBar }
 
 // `proposed` is `saved` with a change that hasn't been saved yet.
@@ -21,7 +21,7 @@ pub view ImpactPanel(saved: Exam, proposed: Exam, children: view()) {
       fewest = standing.span.fewest
       <div class="topic">
         <p>
-          <TopicName index={index} name={standing.subject.target.name}/>
+          <SubjectName index={index} subject={standing.subject}/>
           if standing.shortfall() > 0 {
             <span class="badge danger">"{standing.shortfall()} short"</span>
           }

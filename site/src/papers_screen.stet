@@ -72,8 +72,10 @@ view OfferCard(offer: Offer) {
 }
 
 view PaperCard(paper: ListedPaper) {
-  live scale = span_bar.scale_for(paper.standings)
-  live short = paper.standings.count(it => it.shortfall() > 0)
+  live topics = paper.standings.filter(it => not it.subject.is_group)
+  live scale = span_bar.scale_for(@topics)
+  live short_topics = @topics.count(it => it.shortfall() > 0)
+  live short_groups = paper.standings.count(it => it.subject.is_group and it.shortfall() > 0)
 
   <li class="card paper-card">
     <hgroup>
@@ -81,14 +83,17 @@ view PaperCard(paper: ListedPaper) {
       <p>{paper.heading.sitting}</p>
     </hgroup>
     <div class="bars" aria-hidden="true">
-      for standing in paper.standings.first_items(8) key standing.subject.id {
+      for standing in @topics.first_items(8) key standing.subject.id {
         <SpanBar standing={standing} scale={@scale}/>
       }
     </div>
     <p class="row">
       <StatusBadge status={paper.status}/>
-      if @short > 0 {
-        <span class="badge danger">"{@short.with_noun("topic", "topics")} short"</span>
+      if @short_topics > 0 {
+        <span class="badge danger">"{@short_topics.with_noun("topic", "topics")} short"</span>
+      }
+      if @short_groups > 0 {
+        <span class="badge danger">"{@short_groups.with_noun("group", "groups")} short"</span>
       }
     </p>
     <small class="row muted">

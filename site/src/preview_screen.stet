@@ -4,16 +4,16 @@ import ../../share/coverage { Aim }
 import ../../share/exam { Exam, Part }
 import ../../src/papers { OpenPaper }
 import ./heading_dialog { HeadingDialog }
-import ./marks { marks_text, TopicName }
+import ./marks { marks_text, SubjectName }
 import ./paper_layout { PaperLayout }
 import ./reading
 
-// `dodge` is the id of a topic, and the screen opens with the choice that dodges it.
+// `dodge` is the id of a topic or a group, and the screen opens with the choice that dodges it.
 view PreviewScreen(id: Text, dodge: Text? = none) at "/papers/{id}/preview" in PaperLayout {
   live paper = await Server.papers.get(id)
   var is_editing = false
-  var ticked: Set<Text> = if dodge is some(topic_id) {
-    best_choice(@paper.exam, topic_id, :dodge)
+  var ticked: Set<Text> = if dodge is some(subject_id) {
+    best_choice(@paper.exam, topic_ids_of(@paper.exam, subject_id), :dodge)
   } else {
     Set()
   }
@@ -42,10 +42,15 @@ view PreviewScreen(id: Text, dodge: Text? = none) at "/papers/{id}/preview" in P
   }
 }
 
-fn best_choice(paper: Exam, topic_id: Str, aim: Aim) -> Set<Text> {
+// A topic or a group that has been removed has no marks to dodge.
+fn topic_ids_of(paper: Exam, subject_id: Str) -> List<Text> {
+  paper.plan.subjects().filter(it => it.id == subject_id).flat_map(it => it.topic_ids)
+}
+
+fn best_choice(paper: Exam, topic_ids: [Text], aim: Aim) -> Set<Text> {
   var ids = Set<Text>()
   for part in paper.parts() {
-    for index, is_picked in coverage.best_picks(part, [topic_id], aim) {
+    for index, is_picked in coverage.best_picks(part, topic_ids, aim) {
       if is_picked { ids.add(part.questions[index].id) }
     }
   }
@@ -115,27 +120,28 @@ view Tally(paper: Exam, edit ticked: Set<Text>) {
         {@mistakes.join(" ")}
       }
     </p>
-    for index, topic in paper.plan.topics {
-      (name, minimum) = (topic.target.name, topic.target.minimum)
-      marks = @parts.sum(part => coverage.marks_faced(part, picks_in(part, @ticked), [topic.id]))
+    for index, subject in paper.plan.subjects() {
+      (name, minimum) = (subject.target.name, subject.target.minimum)
+      marks =
+        @parts.sum(part => coverage.marks_faced(part, picks_in(part, @ticked), subject.topic_ids))
       is_short = @mistakes.is_empty() and marks < minimum
       <div class="topic">
         <div>
-          <TopicName index={index} name={name}/>
+          <SubjectName index={index} subject={subject}/>
           if is_short { <small class="danger">"{minimum - marks} short"</small> }
         </div>
         <strong class.danger={is_short}>"{marks}"</strong>
         <button
           class="ghost small"
           aria-label="Dodge {name}"
-          on.click={@ticked = best_choice(paper, topic.id, :dodge)}
+          on.click={@ticked = best_choice(paper, subject.topic_ids, :dodge)}
         >
           "Dodge"
         </button>
         <button
           class="ghost small"
           aria-label="Seek {name}"
-          on.click={@ticked = best_choice(paper, topic.id, :seek)}
+          on.click={@ticked = best_choice(paper, subject.topic_ids, :seek)}
         >
           "Seek"
         </button>

@@ -48,7 +48,7 @@ view SectionsScreen(id: Text) at "/papers/{id}/sections" in PaperLayout {
   <div class="with-aside">
     <Board id={id} paper={@shown} may_move={@paper.is_leader}/>
     <ImpactPanel saved={@shown} proposed={@shown}>
-      "The line across each bar is the topic's minimum."
+      "The line across each bar is its minimum."
     </ImpactPanel>
   </div>
 }
