@@ -1,14 +1,16 @@
 // Long names and titles wrap on a phone. These need layout, so they run in Chromium.
 import test_tabs { BrowserTab, css }
 import server/scenarios { TestClient, wait }
-import ../share/plan { Heading, Rubric }
+import ../share/plan { Heading, Rubric, Target }
 import ./account { joined, signed_in }
 import ./comments
+import ./groups { add_chance, adding }
 import ./main { play }
 import ./papers
 import ./people
 import ./physics { Physics }
 import ./sections
+import ./statistics
 import ./team { address_of, colleague_id }
 import ./topics { new_topic }
 
@@ -46,13 +48,45 @@ test "on a phone the dodge comes straight after the chart, and on a wide screen 
     with test_tabs {
   set_time_limit(5m)
   play(() => {
-    tab = joined("ann").open_tab("/")
-    tab.click("Try a sample")
+    paper = statistics.fresh()
+    add_chance(paper)
+    tab = paper.ann.open_tab("/papers/{paper.id}")
+    expect tab.count(css("form")) == 2
     tab.resize(390, 800)
     expect follow_closely(tab, [".legend", ".dodge", ".remedies", "form"])
     tab.resize(1280, 800)
     expect follow_closely(tab, [".legend", ".remedies", "form"])
     expect tab.bounding_box(css(".dodge")).y == tab.bounding_box(css(".chart")).y
+  })
+}
+
+test "a group of every topic, with a long name, fits each screen of a phone" with test_tabs {
+  set_time_limit(5m)
+  play(() => {
+    paper = statistics.fresh()
+    add_chance(paper)
+    names = paper.now().exam.plan.topics.map(it => Text(it.target.name))
+    group_id = paper.ann.send(adding(paper, long("x"), 0, names.map(it => it[..])))
+    home = "/papers/{paper.id}"
+    tab = paper.ann.open_tab("{home}?topic={group_id}")
+    tab.resize(390, 800)
+    expect tab.texts(css(".line[aria-pressed=true] .figure")) == ["100", "100"]
+    expect tab.texts(css(".elsewhere strong")) == ["0 marks"]
+
+    stops: List<(Text, List<Text>)> = [
+      ("{home}?topic={group_id}", ["Edit {long("x")}", "Cancel", "Remove {long("x")}", "Cancel"]),
+      (home, names.map(name => "Tick {name}")),
+      ("{home}/questions", []),
+      ("{home}/questions/new", []),
+      ("{home}/questions/{paper.question("House prices").id}", ["Edit"]),
+      ("{home}/sections", []),
+      ("{home}/preview", []),
+      ("{home}/team", []),
+      ("{home}/history", []),
+      ("/", []),
+    ]
+
+    expect tour(paper.ann, 390, stops) == []
   })
 }
 
@@ -89,6 +123,11 @@ fn wordy_paper() -> Physics {
     bo,
     id,
   }
+
+  _ = paper.ann.send(Server.groups.add(paper.id, [paper.heat, paper.waves], Target {
+    name: long("g"),
+    minimum: 1_000,
+  }))
 
   section_id =
     paper.ann.send(Server.sections.add(paper.id, Rubric { title: long("t"), required: 1 }))
@@ -132,12 +171,17 @@ test "nothing spills from any screen or dialog, however long its names are" with
     paper = wordy_paper()
     (home, width) = ("/papers/{paper.id}", each(390, 780, 1280))
     (placed, spare) = (paper.question(long("x")).id, paper.question(long("z")).id)
+    group_id = paper.now().exam.plan.groups[0].id
     var found = List<Text>()
 
     // Each is a screen, and the buttons to press on it in turn.
     leaders: List<(Text, List<Text>)> = [
       (home, ["Edit {long("w")}", "Cancel", "Remove {long("w")}", "Cancel"]),
       (home, ["Apply: Swap “{long("x")}” for “{long("z")}”", "Approve the paper", "Approve"]),
+      (
+        "{home}?topic={group_id}",
+        ["Edit {long("g")}", "Cancel", "Tick {long("h")}", "Tick {long("w")}"],
+      ),
       ("{home}/sections", ["Edit Section A"]),
       ("{home}/preview", ["Edit the heading"]),
       ("{home}/team", ["Make {long("B")} the leader", "Cancel", "Remove {long("B")}"]),
