@@ -3,10 +3,11 @@
 import calls { Edit, Seen }
 import random
 import server/scenarios { TestClient, kill, start }
-import ../share/plan { Rubric, Target }
+import ../share/plan { Grouping, Rubric, Target }
 import ./account { signed_in }
 import ./approval
 import ./comments
+import ./groups
 import ./history
 import ./main { play }
 import ./papers
@@ -27,6 +28,9 @@ type Step =
   | place
   | set_required
   | set_minimum
+  | add_group
+  | set_group_minimum
+  | remove_group
   | hand_over
   | take_over
   | take_over_from_disabled
@@ -60,16 +64,20 @@ data Model {
   ],
   required: List<Int> = [1, 2],
   minimums: List<Int> = [9, 14],
+  group_minimums: List<Int> = [],  // Each group has both topics.
   leader: Person = :ann,
   is_approved: Bool = false,
   invitation_count: Int = 0,
 }
 
-// The topic's fewest and most marks, by rule 1.
-fn Model.figures(self, topic: Int) -> (Int, Int) {
+// The fewest and most marks on these topics together, by rule 1.
+fn Model.figures(self, chosen: [Int]) -> (Int, Int) {
   var fewest = 0, most = 0
   for section, required in @required {
-    marks = @items.filter(it => it.section == section).map(it => it.marks[topic]).sorted()
+    marks = @items
+      .filter(it => it.section == section)
+      .map(it => chosen.sum(topic => it.marks[topic]))
+      .sorted()
     fewest += marks.first_items(required).sum()
     most += marks.last_items(required).sum()
   }
@@ -79,7 +87,8 @@ fn Model.figures(self, topic: Int) -> (Int, Int) {
 
 fn Model.is_ready(self) -> Bool {
   [0, 1].all(section => @items.count(it => it.section == section) >= @required[section])
-    and [0, 1].all(topic => @figures(topic).0 >= @minimums[topic])
+    and [0, 1].all(topic => @figures([topic]).0 >= @minimums[topic])
+    and @group_minimums.all(minimum => @figures([0, 1]).0 >= minimum)
 }
 
 // Each step uses the fields that it needs. `which` is a topic or a section.
@@ -93,6 +102,9 @@ data Move {
   marks: List<Int>,
 }
 
+// The paper starts out worth 50.
+fn Move.group_minimum(self) -> Int { [20, 50, 51][@number] }
+
 fn Model.allows(self, move: Move) -> Bool {
   (item, has_marks) = (@items[move.item], move.marks.sum() > 0)
   match move.step {
@@ -100,6 +112,7 @@ fn Model.allows(self, move: Move) -> Bool {
     :set_marks => item.author == move.person and has_marks
     :remove => item.author == move.person and item.section == 2
     :place | :set_required | :set_minimum | :hand_over | :invite => move.person == @leader
+    :add_group | :set_group_minimum | :remove_group => move.person == @leader
     :approve => move.person == @leader and @is_ready()
     :take_over => false
     :take_over_from_disabled => move.person != @leader
@@ -121,6 +134,9 @@ fn Model.after(self, move: Move) -> Model {
     :place => next.items[move.item].section = (@items[move.item].section + 1 + move.which) % 3
     :set_required => next.required[move.which] = move.number + 1
     :set_minimum => next.minimums[move.which] = move.number * 5
+    :add_group => next.group_minimums.push(move.group_minimum())
+    :set_group_minimum => next.group_minimums[0] = move.group_minimum()
+    :remove_group => { _ = next.group_minimums.remove(0) }
     :hand_over => next.leader = Person.all[move.number]
     :take_over | :take_over_from_disabled => next.leader = move.person
     :invite => return Model { ..self, invitation_count: @invitation_count + 1 }
@@ -165,6 +181,21 @@ fn send(edit paper: Physics, model: Model, move: Move) {
       change = Edit.of(topic.target, Target { ..topic.target, minimum: move.number * 5 })
       _ = client.send(Server.topics.update(id, topic.id, change))
     }
+    :add_group => {
+      target = Target { name: "Group for {move.title}", minimum: move.group_minimum() }
+      _ = client.send(Server.groups.add(id, [paper.heat, paper.waves], target))
+    }
+    :set_group_minimum => {
+      group = current.groups[0]
+      changed = Grouping {
+        ..group.grouping,
+        minimum: move.group_minimum(),
+        topic_ids: [paper.waves, paper.heat],
+      }
+
+      _ = client.send(Server.groups.update(id, group.id, Edit.of(group.grouping, changed)))
+    }
+    :remove_group => client.send(Server.groups.remove(id, Seen.of(current.groups[0])))
     :hand_over =>
       client.send(Server.team.hand_over(id, colleague_id(client, id, Person.all[move.number].name)))
     :take_over => client.send(Server.team.take_over(id))
@@ -210,8 +241,10 @@ fn while_disabled(edit paper: Physics, person: Person, act: fn()) {
 fn expect_agreement(paper: Physics, model: Model) {
   listed = paper.bo.send(Server.papers.list())[0]
   expect listed.standings.map(it => (it.span.fewest, it.span.most))
-    == [model.figures(0), model.figures(1)]
-  expect listed.standings.map(it => Int(it.subject.target.minimum)) == model.minimums
+    == [model.figures([0]), model.figures([1])]
+      + model.group_minimums.map(_ => model.figures([0, 1]))
+  expect listed.standings.map(it => Int(it.subject.target.minimum))
+    == model.minimums + model.group_minimums
   expect listed.question_count == model.items.size and listed.leader == model.leader.name
   expect (listed.status is :approved(_)) == model.is_approved
   expect paper.bo.send(Server.team.get(paper.id)).invitees.size == model.invitation_count
@@ -250,8 +283,10 @@ test "the server agrees with a plain model, call by call and after a restart" (s
     var paper = physics.arranged(), model = Model {}, rng = random.new(seed)
     for turn in 0..20 {
       if model.items.is_empty() { break }
+      drawn = Step.all[rng.below(Step.all.size)]
+      lacks_group = drawn is :set_group_minimum | :remove_group and model.group_minimums.is_empty()
       move = Move {
-        step: Step.all[rng.below(Step.all.size)],
+        step: if lacks_group { :add_group } else { drawn },
         person: if rng.below(3) == 0 { model.leader } else { Person.all[rng.below(3)] },
         item: rng.below(model.items.size),
         which: rng.below(2),

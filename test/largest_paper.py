@@ -12,7 +12,7 @@ import urllib.error
 import urllib.request
 import uuid
 
-TOPICS, SECTIONS, QUESTIONS, WORDING = 40, 26, 200, 5_000
+TOPICS, GROUPS, SECTIONS, QUESTIONS, WORDING = 40, 20, 26, 200, 5_000
 INVITATIONS = 500  # There's no limit.
 URL = os.environ["URL"]
 ADMIN = {"ADMIN_EMAIL": "ann@example.com", "ADMIN_PASSWORD": "a-long-password"}
@@ -83,16 +83,35 @@ def check_largest_paper():
     change = {"was": content(last, topic_ids), "now": content(last, topic_ids, "𝑦")}
     call("questions/update", paper_id=paper, id=id, change=change)
 
-    expect_refusal("up to 40", "topics/add", paper_id=paper, target={"name": "More", "minimum": 0})
+    # Each group lacks one topic. The first is made again, and the second is changed to have them all.
+    def add_group(name, topics):
+        target = {"name": name, "minimum": 1_000}
+        call("groups/add", paper_id=paper, topic_ids=[topic_ids[at] for at in topics], target=target)
+
+    groups = [[topic for topic in range(TOPICS) if topic != group] for group in range(GROUPS)]
+    for number, topics in enumerate(groups):
+        add_group(f"Group {number}", topics)
+    first, second = call("papers/get", id=paper)["exam"]["plan"]["groups"][:2]
+    call("groups/remove", paper_id=paper, seen=first)
+    add_group("Group 0", groups[0])
+    change = {"was": second["grouping"], "now": second["grouping"] | {"topic_ids": topic_ids}}
+    call("groups/update", paper_id=paper, id=second["id"], change=change)
+    groups = [range(TOPICS)] + groups[2:] + groups[:1]
+
+    more = {"name": "More", "minimum": 0}
+    expect_refusal("up to 20", "groups/add", paper_id=paper, topic_ids=topic_ids, target=more)
+    expect_refusal("up to 40", "topics/add", paper_id=paper, target=more)
     expect_refusal("up to 26", "sections/add", paper_id=paper, rubric={"required": 1})
     expect_refusal("up to 200", "questions/add", paper_id=paper, content=content(0, topic_ids))
 
     standings = call("papers/list")[0]["standings"]
-    for topic in range(TOPICS):
-        ordered = [sorted(marks(question, topic) for question in section) for section in sections]
+    assert len(standings) == TOPICS + GROUPS
+    for standing, topics in zip(standings, [[topic] for topic in range(TOPICS)] + groups):
+        totals = [sum(marks(question, topic) for topic in topics) for question in range(QUESTIONS)]
+        ordered = [sorted(totals[question] for question in section) for section in sections]
         fewest = sum(sum(row[:count]) for row, count in zip(ordered, required))
         most = sum(sum(row[-count:]) for row, count in zip(ordered, required))
-        assert standings[topic]["span"] == {"fewest": fewest, "most": most}
+        assert standing["span"] == {"fewest": fewest, "most": most}
 
     call("approval/give", paper_id=paper, revision=call("papers/get", id=paper)["revision"], named=[])
     assert "approved" in call("papers/get", id=paper)["status"]
