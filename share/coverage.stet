@@ -15,10 +15,15 @@ pub data Standing { subject: Subject, span: Span }
 pub fn best_picks(part: Part, topic_ids: [Text], aim: Aim) -> List<Bool> {
   claim may_pick(part, result)
 
-  marks = part.marks_across(topic_ids)
+  picks_by(part.marks_across(topic_ids), part.answered(), aim)
+}
+
+fn picks_by(marks: [Int], count: Size, aim: Aim) -> List<Bool> {
+  require count <= marks.size
+
   match aim {
-    :dodge => picking.lightest(marks, part.answered())
-    :seek => picking.lightest(picking.negated(marks), part.answered())
+    :dodge => picking.lightest(marks, count)
+    :seek => picking.lightest(picking.negated(marks), count)
   }
 }
 
@@ -33,11 +38,24 @@ pub fn best_marks(part: Part, topic_ids: [Text], aim: Aim) -> Int {
   marks_faced(part, best_picks(part, topic_ids, aim), topic_ids)
 }
 
-pub fn span(parts: [Part], topic_ids: [Text]) -> Span {
+// Adding up each question's marks is the slow step for a large group, so this does that just once.
+pub fn part_span(part: Part, topic_ids: [Text]) -> Span {
+  claim result.fewest == best_marks(part, topic_ids, :dodge)
+  claim result.most == best_marks(part, topic_ids, :seek)
+
+  marks = part.marks_across(topic_ids)
   Span {
-    fewest: parts.sum(part => best_marks(part, topic_ids, :dodge)),
-    most: parts.sum(part => best_marks(part, topic_ids, :seek)),
+    fewest: picking.add_up(marks, picks_by(marks, part.answered(), :dodge)),
+    most: picking.add_up(marks, picks_by(marks, part.answered(), :seek)),
   }
+}
+
+pub fn span(parts: [Part], topic_ids: [Text]) -> Span {
+  claim result.fewest == parts.sum(part => best_marks(part, topic_ids, :dodge))
+  claim result.most == parts.sum(part => best_marks(part, topic_ids, :seek))
+
+  spans = parts.map(part => part_span(part, topic_ids))
+  Span { fewest: spans.sum(it => it.fewest), most: spans.sum(it => it.most) }
 }
 
 // The most that a student could earn on the paper's other topics. That isn't always what the best

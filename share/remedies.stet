@@ -3,7 +3,7 @@
 part remedy_proofs
 part shortlist
 
-import ./coverage { best_marks, span, Standing }
+import ./coverage { best_marks, part_span, span, Standing }
 import ./exam { Exam, Part }
 import ./question { Question }
 
@@ -18,7 +18,8 @@ pub fn for_subject(paper: Exam, subject_id: Str) -> List<Remedy> {
 
   (standings, spares) = (coverage.standings(paper), paper.spares())
   index = standings.find_where(it => it.subject.id == subject_id) else return []
-  best_first(paper.parts().flat_map(part => for_part(standings, index, part, spares)))
+  spare_marks = Map.of(spares, it => (it.id, marks_by_subject(standings, it)))
+  best_first(paper.parts().flat_map(part => for_part(standings, index, part, spares, spare_marks)))
 }
 
 // Those that leave the whole paper closest to its minimums come first, and a swap comes before a
@@ -28,13 +29,19 @@ fn best_first(found: [Remedy]) -> List<Remedy> {
 }
 
 // The moves within one part that would raise the subject at `index`.
-fn for_part(standings: [Standing], index: Int, part: Part, spares: [Question]) -> List<Remedy> {
+fn for_part(
+  standings: [Standing],
+  index: Int,
+  part: Part,
+  spares: [Question],
+  spare_marks: SpareMarks,
+) -> List<Remedy> {
   require 0 <= index < standings.size
   claim every it in result {
     is_move(it, part, spares) and foretells(it, standings, index, part)
   }
 
-  shortlist(standings, index, part, spares)
+  shortlist(standings, index, part, spares, spare_marks)
     .filter_map(it => weigh(standings, index, part, it.out, it.replacement))
 }
 
@@ -76,8 +83,9 @@ fn restate(standings: [Standing], was: Part, now: Part) -> List<Standing> {
   var restated = standings.list()
   for edit standing in restated {
     ids = standing.subject.topic_ids
-    standing.span.fewest += best_marks(now, ids, :dodge) - best_marks(was, ids, :dodge)
-    standing.span.most += best_marks(now, ids, :seek) - best_marks(was, ids, :seek)
+    (before, after) = (part_span(was, ids), part_span(now, ids))
+    standing.span.fewest += after.fewest - before.fewest
+    standing.span.most += after.most - before.most
   }
 
   restated

@@ -10,15 +10,25 @@ const unpickable = Int.max_value()
 // Where a part's best dodge of one subject stops.
 data Cutoff { heaviest_picked: Int, lightest_left: Int }
 
+// What each spare gives to each subject, by its id. It's worked out once, and not for every move.
+type SpareMarks = Map<Text, List<Int>>
+
 // The best moves within one part for the subject at `index`.
-fn shortlist(standings: [Standing], index: Int, part: Part, spares: [Question]) -> List<Remedy> {
+fn shortlist(
+  standings: [Standing],
+  index: Int,
+  part: Part,
+  spares: [Question],
+  spare_marks: SpareMarks,
+) -> List<Remedy> {
   require 0 <= index < standings.size
   claim every it in result { is_move(it, part, spares) }
 
   if part.questions.is_empty() { return [] }
   cutoffs = standings.map(it => cutoff(part, it.subject.topic_ids))
   topic_ids = standings[index].subject.topic_ids
-  strongest = spares.sorted_by(it => -it.content.marks_across(topic_ids))
+  strongest = spares.sorted_by(it => -spare_marks[it.id][index])
+  no_marks = List.filled(standings.size, unpickable)
   var found = List<Remedy>()
   for out in part.questions.sorted_by(it => it.content.marks_across(topic_ids)) {
     invariant every it in found { is_move(it, part, spares) }
@@ -27,7 +37,7 @@ fn shortlist(standings: [Standing], index: Int, part: Part, spares: [Question]) 
     for replacement in replacements(part, out, strongest) {
       invariant every it in found { is_move(it, part, spares) }
 
-      coming = marks_by_subject(standings, replacement)
+      coming = if replacement is some(spare) { spare_marks[spare.id][..] } else { no_marks[..] }
       (fewest, shortfall) = forecast(standings, index, cutoffs, going, coming) else continue
       found.push(Remedy { out, replacement, fewest, shortfall })
     }
@@ -45,8 +55,8 @@ fn replacements(part: Part, out: Question, spares: [Question]) -> List<Question?
   options
 }
 
-fn marks_by_subject(standings: [Standing], question: Question?) -> List<Int> {
-  standings.map(it => question?.content.marks_across(it.subject.topic_ids) else unpickable)
+fn marks_by_subject(standings: [Standing], question: Question) -> List<Int> {
+  standings.map(it => question.content.marks_across(it.subject.topic_ids))
 }
 
 // The subject's fewest marks and the paper's shortfall after a move. Returns none unless it raises
