@@ -34,35 +34,22 @@ pub fn marks_faced(part: Part, picks: [Bool], topic_ids: [Text]) -> Int {
   picking.add_up(part.marks_across(topic_ids), picks)
 }
 
-pub fn best_marks(part: Part, topic_ids: [Text], aim: Aim) -> Int {
-  marks_faced(part, best_picks(part, topic_ids, aim), topic_ids)
-}
-
 // Adding up each question's marks is the slow step for a large group, so this does that just once.
-pub fn part_span(part: Part, topic_ids: [Text]) -> Span {
-  claim result.fewest == best_marks(part, topic_ids, :dodge)
-  claim result.most == best_marks(part, topic_ids, :seek)
-
+pub fn best_marks(part: Part, topic_ids: [Text], aim: Aim) -> Int {
   marks = part.marks_across(topic_ids)
-  Span {
-    fewest: picking.add_up(marks, picks_by(marks, part.answered(), :dodge)),
-    most: picking.add_up(marks, picks_by(marks, part.answered(), :seek)),
-  }
+  picking.add_up(marks, picks_by(marks, part.answered(), aim))
 }
 
 pub fn span(parts: [Part], topic_ids: [Text]) -> Span {
-  claim result.fewest == parts.sum(part => best_marks(part, topic_ids, :dodge))
-  claim result.most == parts.sum(part => best_marks(part, topic_ids, :seek))
-
-  spans = parts.map(part => part_span(part, topic_ids))
-  Span { fewest: spans.sum(it => it.fewest), most: spans.sum(it => it.most) }
+  Span {
+    fewest: parts.sum(part => best_marks(part, topic_ids, :dodge)),
+    most: parts.sum(part => best_marks(part, topic_ids, :seek)),
+  }
 }
 
 // The most that a student could earn on the paper's other topics. That isn't always what the best
 // dodge leaves, since a question that carries more of these topics may be worth more in all.
 pub fn most_elsewhere(paper: Exam, topic_ids: [Text]) -> Int {
-  claim result == span(paper.parts(), paper.plan.other_topic_ids(topic_ids)).most
-
   span(paper.parts(), paper.plan.other_topic_ids(topic_ids)).most
 }
 
@@ -169,5 +156,28 @@ pub proof fn best_picks_reach_the_ends(
   if parts.size > 0 {
     last = parts.size - 1
     best_picks_reach_the_ends(parts[..last], choice[..last], topic_ids, aim)
+    best_picks_give_best_marks(parts[last], choice[last], topic_ids, aim)
   }
+}
+
+proof fn best_picks_give_best_marks(part: Part, picks: [Bool], topic_ids: [Text], aim: Aim) {
+  require picks == best_picks(part, topic_ids, aim)
+  claim picking.total(part.marks_across(topic_ids), picks) == best_marks(part, topic_ids, aim)
+}
+
+// No student earns more on the other topics than is shown, and one who seeks them earns just that.
+pub proof fn nobody_earns_more_elsewhere(paper: Exam, choice: [List<Bool>], topic_ids: [Text]) {
+  spec parts = paper.parts()
+  spec others = paper.plan.other_topic_ids(topic_ids)
+
+  require may_choose(parts, choice)
+
+  spec is_seeking = every i in 0..parts.size { choice[i] == best_picks(parts[i], others, :seek) }
+  claim faced(parts, choice, others) <= most_elsewhere(paper, topic_ids)
+  claim if is_seeking {
+    faced(parts, choice, others) == most_elsewhere(paper, topic_ids)
+  }
+
+  no_student_leaves_the_span(parts, choice, others)
+  if is_seeking { best_picks_reach_the_ends(parts, choice, others, :seek) }
 }

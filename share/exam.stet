@@ -1,5 +1,5 @@
 // A paper's plan together with its questions.
-import ./plan { Plan, Section }
+import ./plan { max_topics, Plan, Section }
 import ./question { Content, Question }
 
 // `questions` has the spare ones too, which are in no section.
@@ -115,7 +115,18 @@ pub fn Part.marks_across(self, topic_ids: [Text]) -> List<Int> {
   claim result.size == @questions.size
   claim every i in 0..result.size { result[i] == @questions[i].content.marks_across(topic_ids) }
 
-  @questions.map(it => it.content.marks_across(topic_ids))
+  // Searching the list for each share is too slow for a large group, so this uses a Set. No paper
+  // has more topics than the limit, but a proof has to know that the Set has room for them.
+  if topic_ids.size > max_topics {
+    return @questions.map(it => it.content.marks_across(topic_ids))
+  }
+
+  wanted = Set.of(topic_ids)
+  @questions.map(it => it.content.shares.sum(share => if wanted.has(share.topic_id) {
+    Int(share.marks)
+  } else {
+    0
+  }))
 }
 
 pub fn Part.heading(self) -> Text {

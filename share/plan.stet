@@ -53,11 +53,11 @@ pub fn Plan.has_topic(self, id: Str) -> Bool {
   @topics.any(topic => topic.id == id)
 }
 
-pub fn Topic.subject(self) -> Subject {
+fn Topic.subject(self) -> Subject {
   Subject { id: @id, target: @target, topic_ids: [@id], is_group: false }
 }
 
-pub fn Group.subject(self) -> Subject {
+fn Group.subject(self) -> Subject {
   Subject { id: @id, target: @grouping.target(), topic_ids: @grouping.topic_ids, is_group: true }
 }
 
@@ -80,8 +80,22 @@ pub fn Grouping.fits(self, topics: [Topic]) -> Bool {
 // The topics and then the groups, each in the leader's order.
 pub fn Plan.subjects(self) -> List<Subject> {
   claim result.size == @topics.size + @groups.size
-  claim every i, topic in @topics { result[i] == topic.subject() }
-  claim every i, group in @groups { result[@topics.size + i] == group.subject() }
+  claim every i, topic in @topics {
+    it = result[i]
+    it.id == topic.id
+      and it.target == topic.target
+      and it.topic_ids == [topic.id]
+      and not it.is_group
+  }
+
+  claim every i, group in @groups {
+    (it, saved) = (result[@topics.size + i], group.grouping)
+    it.id == group.id
+      and it.target.name == saved.name
+      and it.target.minimum == saved.minimum
+      and it.topic_ids == saved.topic_ids
+      and it.is_group
+  }
 
   @topics.map(it => it.subject()) + @groups.map(it => it.subject())
 }

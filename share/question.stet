@@ -37,6 +37,14 @@ pub fn Content.marks_across(self, topic_ids: [Text]) -> Int {
   @shares.sum(share => if topic_ids.has(share.topic_id) { Int(share.marks) } else { 0 })
 }
 
+// That's the sum of what it gives to each of them.
+pub proof fn marks_add_up(content: Content, topic_ids: [Text]) {
+  require topic_ids.all_distinct(id => id)
+  claim content.marks_across(topic_ids) == topic_ids.sum(id => content.marks_on(id))
+
+  if topic_ids.size > 0 { marks_add_up(content, topic_ids[..topic_ids.size - 1]) }
+}
+
 // Whether each share gives some marks to one of these topics, as those of a saved question do.
 pub spec fn Content.fits(self, topics: [Topic]) -> Bool {
   every share in @shares {

@@ -3,7 +3,7 @@
 part remedy_proofs
 part shortlist
 
-import ./coverage { best_marks, part_span, span, Standing }
+import ./coverage { best_marks, span, Standing }
 import ./exam { Exam, Part }
 import ./question { Question }
 
@@ -83,9 +83,8 @@ fn restate(standings: [Standing], was: Part, now: Part) -> List<Standing> {
   var restated = standings.list()
   for edit standing in restated {
     ids = standing.subject.topic_ids
-    (before, after) = (part_span(was, ids), part_span(now, ids))
-    standing.span.fewest += after.fewest - before.fewest
-    standing.span.most += after.most - before.most
+    standing.span.fewest += best_marks(now, ids, :dodge) - best_marks(was, ids, :dodge)
+    standing.span.most += best_marks(now, ids, :seek) - best_marks(was, ids, :seek)
   }
 
   restated

@@ -1,12 +1,17 @@
 // What a visitor sees.
 import ../../share/coverage { Span, Standing }
-import ../../share/plan { Marks, Name, Target, Topic }
+import ../../share/plan { Marks, Name, Subject, Target }
 import ./sign_in { SignInForm }
 import ./span_bar { Legend, SpanBar, Verdict }
 
 fn example(name: Name, minimum: Marks, fewest: Int, most: Int) -> Standing {
   Standing {
-    subject: Topic { id: name, target: Target { name, minimum } }.subject(),
+    subject: Subject {
+      id: name,
+      target: Target { name, minimum },
+      topic_ids: [name],
+      is_group: false,
+    },
     span: Span { fewest, most },
   }
 }
