@@ -2,7 +2,7 @@
 
 Lecturers write an exam together, and see how much of each topic a student could avoid by choosing questions cleverly. Each divides their own questions' marks among the topics. The course leader arranges the questions into sections, sets a minimum for each topic, and approves the paper once none falls short.
 
-The app charts each topic's fewest and most marks, shows the choice that dodges it best, and suggests swaps that would close a gap. A paper also has comments, a history, and a preview to try choices on or to print.
+The app charts each topic's fewest and most marks, shows the choice that dodges it best, and suggests swaps that would close a gap. Anyone on the team can tick several topics to see how far they can be dodged together. The leader can save those as a group with its own minimum, which then counts wherever a topic does. A paper also has comments, a history, and a preview to try choices on or to print.
 
     stet run --watch    # serves it at http://127.0.0.1:8081, and needs Node 22.15 or later
     stet test           # with --scripts, it also runs the built server, which needs Python 3
@@ -22,23 +22,25 @@ It has two limits by design:
 **The figures,** for any paper that the server can save:
 
 - They start from every saved question of that paper and no other, in the leader's sections, with the required numbers that the leader set.
-- No student who follows the instructions faces fewer marks on a topic than its fewest, or more than its most.
+- No student who follows the instructions faces fewer marks on a topic, or on any set of topics, than its fewest, or more than its most. A question's marks on a set are the sum of what it gives each topic.
 - The best dodge is a choice that a student may make, and gives exactly the fewest marks. Another gives exactly the most.
-- The chart is given those figures for each topic, and exactly how far it falls short.
-- A paper is ready just when it has topics and sections, each section has enough questions, and no topic falls short. The banner is given an obstacle just when it isn't ready.
-- On a paper that's ready, every choice meets every topic's minimum.
+- No student can earn more on the paper's other topics than the figure that's given for those, and one can earn just that.
+- The chart is given the fewest and most marks of each topic and then each group, and exactly how far it falls short.
+- A paper is ready just when it has topics and sections, each section has enough questions, and no topic or group falls short. The banner is given an obstacle just when it isn't ready.
+- On a paper that's ready, every choice meets every topic's minimum, and every group's.
 - The function with which the board and the server move a question puts it in just the place that it's given, and moves no other.
-- Applying a suggested swap raises the topic's fewest marks to the figure that was promised, and leaves no topic further short. It promises that every minimum is met just when that's so.
+- Applying a suggested swap raises the fewest marks of its topic or group to the figure that was promised, and leaves no topic or group further short. It promises that every minimum is met, including the groups', just when that's so.
 
 **Every change that the server can save,** including those of a mutation that's added later:
 
 - Only a question's author edits it, while they're on the team. Only they remove it, or the leader once they've left.
-- Only the leader changes the heading, topics and sections, or deletes the paper.
+- Only the leader changes the heading, topics, groups and sections, or deletes the paper.
 - The leader changes only by their own handover, or by a lecturer on the team taking over while the leader's account is disabled. A paper is never handed to a disabled account, and no invitation survives a change of leader.
 - Every mark belongs to one of its paper's topics. A section's questions exist, and none is on the paper twice.
+- Every group has at least two different topics, and all of them are on its paper.
 - Only the leader approves a paper, and only if it's ready and each question in its sections then counts as read by them.
 - Nobody records a reading for someone else, or from outside the team. A reading is removed just when its question is.
-- Any change to a question, a topic, a section, the heading or the leader leaves the paper unapproved. Each of those raises its revision, as does giving or withdrawing an approval, and a revision never goes back.
+- Any change to a question, a topic, a group, a section, the heading or the leader leaves the paper unapproved. Each of those raises its revision, as does giving or withdrawing an approval, and a revision never goes back.
 - Only the leader invites. Joining an existing team takes an invitation. The leader stays on the team.
 - Only the team comments, each in their own name. A comment is never changed, and is removed just when its question is.
 - Each edit, decision, comment, new invitation and change of team adds an entry to the history, with the time and the name of the team member who made it. No entry is changed or removed while its paper exists.
@@ -66,17 +68,18 @@ A paper's text and marks are saved in private rows. Apart from the store's own r
 
 ## What's checked as it runs
 
-The rules about changes are also checked at each save, and so is one that isn't proved: only staff can set someone else's name. A release won't start on saved rows with a stray mark, a missing or repeated question, or a leader who isn't on their team.
+The rules about changes are also checked at each save, and so is one that isn't proved: only staff can set someone else's name. A release won't start on saved rows with a stray mark, a missing or repeated question, a group with too few topics or a missing one, or a leader who isn't on their team.
 
 ## What's only tested
 
-- All that the page draws, and that it sends back the revision and the swap that it showed.
+- All that the page draws, that it works out a trial from the topics that are ticked, and that it sends back the revision and the swap that it showed.
 - That opening the preview or a question records it as read, that any edit changes its fingerprint, and that Approve shows the unread titles and waits for a yes.
 - That the Team screen offers a takeover just while the leader is disabled, and how many invitations a confirmation says will be withdrawn.
 - That a form comes back with all that was typed, or asks first and comes back with none, and that long names wrap.
 - That an invitation begins with the confirmed address of the paper's leader.
 - That what's allowed does work, and saves what was sent. src/model.tests compares the server with a plain model.
-- That no other route, such as the list of invitations, gives away a paper's instructions, topics, sections, questions, comments or history, or whether it has any.
+- That no two topics or groups share a name, that saving a group unchanged keeps the approval, and that the refusal to remove a topic names its groups.
+- That no other route, such as the list of invitations, gives away a paper's instructions, topics, groups, sections, questions, comments or history, or whether it has any.
 - What a history entry says was done, and who may withdraw an invitation.
 - That the three swaps which are shown are the best there are. share/remedies.tests compares them with trying every move.
 - Which dodge is shown in a tie, and what a question or a paper is worth in all.
@@ -85,10 +88,10 @@ The rules about changes are also checked at each save, and so is one that isn't 
 ## Where things are
 
 - share/ has the arithmetic, which both sides use. Start at coverage.stet.
-- src/ is the server. state.stet, rules.stet and soundness.stet have the data and its rules, and access.stet says who may do what. Most tests begin from the paper in physics.tests.
+- src/ is the server. state.stet, rules.stet and soundness.stet have the data and its rules, and access.stet says who may do what. Most tests begin from the paper in physics.tests, and those about groups from the sample, in statistics.tests.
 - site/ is the page, which starts in site/src/app.stet.
 
-The page uses Stet's look, data table, sortable board, dialogs, menus, toasts and tooltips. It leaves out tabs, since a paper's screens are links with their own addresses, and the combobox, since every topic has its own field and addresses mustn't be suggested. The chart isn't a data table, since its rows are buttons on one shared axis. There's no diff view, since earlier wordings aren't kept, and no shortcuts, since nothing is done often enough to need one.
+The page uses Stet's look, data table, sortable board, dialogs, menus, toasts and tooltips. It leaves out tabs, since a paper's screens are links with their own addresses, and the combobox, since every topic has its own field and addresses mustn't be suggested. A group's topics are ticked in the chart or a list that shows them all, so they need no MultiSelect. The chart isn't a data table, since its rows are buttons on one shared axis. There's no diff view, since earlier wordings aren't kept, and no shortcuts, since nothing is done often enough to need one.
 
 ## Putting it online
 Stet's pages are experimental, and `stet doc KNOWN.pages` lists their known bugs.
