@@ -32,7 +32,7 @@ test "each route keeps users apart" with scenarios {
 // These three play a scene twice, changing only a secret, and fail if any route then sends an
 // outsider something different.
 test "an invitee, a former lecturer and an admin can't tell what a paper says" with scenarios {
-  set_time_limit(10m)
+  set_time_limit(40m)
   two_worlds.run(
     play,
     worlds => {
@@ -53,7 +53,7 @@ test "an invitee, a former lecturer and an admin can't tell what a paper says" w
 }
 
 test "nor can they tell whether anything has been written or approved" with scenarios {
-  set_time_limit(10m)
+  set_time_limit(40m)
   two_worlds.run(
     play,
     worlds => {
@@ -112,6 +112,8 @@ fn try_harder_calls(outsider: TestClient, id: Str, question_id: Str, leader_id: 
   expect outsider.send(Server.questions.to_edit(id, question_id)) fails e and e.kind is :not_found
   expect outsider.send(Server.comments.list(id, question_id)) fails e and e.kind is :not_found
 
+  try_group_calls(outsider, id)
+
   seen = Seen.of(filled_in_revision)
   for call in [
     Server.approval.give(id, seen, [question_id]),
@@ -130,6 +132,15 @@ fn try_harder_calls(outsider: TestClient, id: Str, question_id: Str, leader_id: 
   outsider.send(Server.reset.set_password(mailed_code("ed", since), "another-password"))
 }
 
+// The name is that of the group in just one of the worlds, where it would clash.
+fn try_group_calls(outsider: TestClient, id: Str) {
+  guess = Grouping { name: "All of Ovens", minimum: 5, topic_ids: ["one", "another"] }
+  expect outsider.send(Server.groups.add(id, guess.topic_ids, guess.target())) fails e
+    and e.kind is :not_found
+  expect outsider.send(Server.groups.update(id, "group", Edit.of(guess, guess))) fails e
+    and e.kind is :not_found
+}
+
 test "only staff can tell what a member's email address is" with scenarios {
   set_time_limit(5m)
   two_worlds.run(play, worlds => {
@@ -140,6 +151,8 @@ test "only staff can tell what a member's email address is" with scenarios {
       () => admin.post_call(Server.people.invite("Ann", "ann@example.com", :member)),
       () => admin.post_call(Server.people.invite("Ann", "amy@example.com", :member)),
     )
+
+    try_group_calls(bo, "missing")
   })
 }
 
@@ -188,6 +201,8 @@ fn set_up_paper(ann: TestClient, name: Str) -> Physics {
   ann.send(Server.sections.place(id, first_id, section_id, none))
   ann.send(Server.sections.swap(id, Seen.of(paper.now().revision), first_id, second_id))
   ann.send(paper.approving())
+  paper.write(ann, "Third of {name}", 1, 1)
+  ann.send(Server.questions.remove(id, Seen.of(paper.question("Third of {name}"))))
   rework_plan(paper, name)
   take_over_a_paper(ann, name)
 
