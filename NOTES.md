@@ -12,7 +12,7 @@ Who may see and do what:
 |-|-|-|
 | A visitor | Nothing | Joins with a confirmed email address, and signs in |
 | Anyone signed in | Their own papers, and the course, sitting, and leader's name and address of any that they're invited to | Starts a paper, and accepts or declines their invitations |
-| A lecturer on a paper's team | All of that paper | Writes, edits and removes their own questions, comments on any, tries topics together, and leaves. Takes over as leader while the leader's account is disabled |
+| A lecturer on a paper's team | All of that paper | Writes, edits, removes and passes on their own questions, comments on any, tries topics together, and leaves. Takes over as leader while the leader's account is disabled |
 | The paper's leader | The same | All that but leaving and taking over. Also sets the heading, topics, groups, minimums and sections, approves, invites and removes lecturers, hands over, and deletes the paper |
 | Staff and admins | The list of accounts, and no more of any paper than anyone else | Invite and disable accounts. Admins give those two roles |
 
@@ -41,6 +41,11 @@ The approval:
 15. The Approve button never approves a question that the leader hasn't read as it stands without naming it first.
 16. Each person's reading is their own. Reading isn't an edit, and leaves the approval, revision and history alone.
 
+Passing a question on:
+
+17. A question changes hands only by its author's own act, while they're on the team, and only to someone else on its paper's team whose account isn't disabled.
+18. Passing a question on changes no question's title, wording, marks, place or comments, and no figure.
+
 ## Other rules that a user would notice
 
 - A topic's *minimum* is the figure that the leader sets, and its *fewest* marks are the figure that's added up from the sections. The brief calls both a minimum.
@@ -57,16 +62,21 @@ The approval:
 - A topic can't be removed while any question gives it marks, or while it's in a group. The refusal names its groups.
 - Removing a section makes its questions spare.
 - A section with too few questions counts as if a student answered all that it has.
-- A lecturer's questions stay when they leave a team.
+- A lecturer's questions stay when they leave a team. Nobody can pass those on unless their author joins again.
+- An author passes a question on from its screen, whether it's spare or in a section, and the colleague needn't accept. The colleague is then its author in every way. It clears the approval, which the confirmation says, and the history says who passed which question to whom. The time beside its author is still that of its last edit.
+- The author picks from everyone else on the team, by name and address, and someone who is alone on it isn't offered this. A colleague whose account is disabled is listed, and refused. So is a pass of a question that has changed since the screen showed it.
 - A paper can be deleted only when its leader is the last one on the team. Its questions, comments, history and invitations go with it.
 - A paper has up to 40 topics, 20 groups, 26 sections and 200 questions, and no two of its topics or groups share a name. A group's name and minimum have a topic's limits.
 - Ticking two or more topics on Coverage shows their fewest and most marks together, their best dodge, and the most that a student could earn on all the other topics, which may take another choice. Opening a group shows the same. Trying saves nothing. The ticks are in the address, so they last through a reload or Back.
 - The leader saves the ticked topics as a group. Groups may overlap, or have just the same topics. A group's topics are named in the paper's order, and one that's sent twice counts once.
 - Groups come after the topics, in the order that they were added: in the chart, the banner, the panel of fewest marks and the Preview's tally. Coverage opens on the topic or group that's furthest below its minimum, or else nearest to it.
+- In Coverage's chart, the topics share one axis and the groups another, so a group never changes a topic's bar. A narrow screen labels only the groups' axis.
+- The dodge's sentences say "this topic" or "these topics", and never "it" or "them".
 - A paper's card counts its short topics and its short groups apart. Its small bars are of topics alone.
 - Groups add nothing to what a question or a paper is worth, aren't on the printed paper, and make no question unread. The sample has none.
 - On a narrow screen, Coverage has the chart, the dodge, the swaps and the forms, in that order.
-- Opening the preview reads the questions in sections, and opening a question reads that one. A change that arrives afterwards is unread, even on a screen that's still open. Someone's own questions always count as read.
+- Opening the preview reads the questions in sections, and opening a question reads that one. A change that arrives afterwards is unread, even on a screen that's still open. A question that someone wrote or last edited counts as read by them.
+- Passing a question on makes it neither read nor unread, for anyone. So by rule 15, Approve still names one that was passed to the leader, until they've read or edited it.
 - A question is read if its title, wording and marks are as that person last read them, so an edit that's undone needs no rereading.
 - What someone has read lasts through reloads, other devices and restarts, and counts from before they led. If it can't be saved, they're told. Papers that were saved before readings were kept start with nothing read, and keep any approval.
 - Approve names every unread question in a section, and asks first. Cancelling changes nothing, and going ahead counts them as read. With none unread, one press approves.
