@@ -36,7 +36,7 @@ test "a colleague's edit shows up by itself, and the worst topic is open" with t
     expect tab.texts(css(".fewest")) == ["9", "6"] and tab.texts(css(".most")) == ["44", "41"]
     expect tab.has_text(
       css(".summary"),
-      "faces 6 marks on it, of a possible 41. That's 8 short of the minimum of 14.",
+      "faces 6 marks on this topic, of a possible 41. That's 8 short of the minimum of 14.",
     )
   })
 }

@@ -15,7 +15,7 @@ test "a lecturer tries three topics together, which saves nothing" with test_tab
     tab = paper.bo.open_tab("/papers/{paper.id}")
     tick(tab, ["Sampling", "Hypothesis tests", "Regression"])
     expect tab.texts(css(".fewest"))[3..6] == ["8", "8", "8"]
-    expect tab.has_text(css(".summary"), "faces 28 marks on them, of a possible 60.")
+    expect tab.has_text(css(".summary"), "faces 28 marks on these topics, of a possible 60.")
     expect dodge(tab) == ["3. Screening for a disease", "4. Light bulbs", "9. Bicycle hire"]
     expect tab.texts(css(".picked .number")) == ["2", "0", "4", "4", "18"]
     expect tab.texts(css(".sum strong")) == ["28"]
@@ -26,7 +26,7 @@ test "a lecturer tries three topics together, which saves nothing" with test_tab
     paper.set_marks("An opinion poll", "Probability", 22)
     expect becomes_true(15s, () => tab.texts(css(".elsewhere strong")) == ["82 marks"])
     expect tab.has_text(css(".elsewhere"), "That may take another choice")
-    expect tab.has_text(css(".summary"), "faces 28 marks on them, of a possible 60.")
+    expect tab.has_text(css(".summary"), "faces 28 marks on these topics, of a possible 60.")
     expect dodge(tab) == ["3. Screening for a disease", "4. Light bulbs", "9. Bicycle hire"]
   })
 }
@@ -45,7 +45,7 @@ test "it takes two ticks, and they outlast a reload and a look at one topic" wit
     tab.click(css(".chart .topic-name", text: "Sampling"))
     expect tab.is_visible("Dodging Sampling") and tab.is_checked("Tick Regression")
     tab.click("Show these 2 together")
-    expect tab.has_text(css(".summary"), "faces 8 marks on them, of a possible 28.")
+    expect tab.has_text(css(".summary"), "faces 8 marks on these topics, of a possible 28.")
 
     tab.click(each("Untick all", "Tick Regression"))
     expect tab.is_visible("Dodging Hypothesis tests") and not tab.is_checked("Tick Regression")
@@ -58,10 +58,12 @@ test "topics that can be skipped still show their most, and a removed one drops 
     paper = statistics.fresh()
     _ = new_topic(paper.ann, paper.id, "Ethics", 0)
     tab = paper.bo.open_tab("/papers/{paper.id}")
+    tab.click(css(".chart .topic-name", text: "Time series"))
+    expect tab.has_text(css(".summary"), "skips this topic altogether.")
     tick(tab, ["Ethics", "Time series"])
     expect tab.has_text(
       css(".summary"),
-      "skips them altogether. Another could face 6 marks on them.",
+      "skips these topics altogether. Another could face 6 marks on these topics.",
     )
     expect tab.texts(css(".elsewhere strong")) == ["100 marks"]
 

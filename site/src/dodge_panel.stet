@@ -52,15 +52,15 @@ fn summary(standing: Standing) -> Text {
 }
 
 fn outcome(span: Span, is_several: Bool) -> Text {
-  (noun, pronoun) = if is_several { ("these topics", "them") } else { ("this topic", "it") }
+  noun = if is_several { "these topics" } else { "this topic" }
   if span.most == 0 {
     "No question on the paper has marks on {noun}."
   } else if span.fewest == 0 and is_several {
-    "A student who answers the ticked questions skips them altogether. Another could face {marks_text(span.most)} on them."
+    "A student who answers the ticked questions skips {noun} altogether. Another could face {marks_text(span.most)} on {noun}."
   } else if span.fewest == 0 {
-    "A student who answers the ticked questions skips it altogether."
+    "A student who answers the ticked questions skips {noun} altogether."
   } else {
-    "A student who answers the ticked questions faces {marks_text(span.fewest)} on {pronoun}, of a possible {span.most}."
+    "A student who answers the ticked questions faces {marks_text(span.fewest)} on {noun}, of a possible {span.most}."
   }
 }
 
