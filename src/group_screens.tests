@@ -4,6 +4,7 @@ import server/scenarios
 import ./groups { add_chance, add_shapes, approved_sample }
 import ./main { play }
 import ./statistics { dodge, tick }
+import ./topics { new_topic }
 
 with scenarios
 
@@ -97,6 +98,53 @@ test "a lecturer opens a group and sees all that trying its topics shows, but no
     tick(tab, ["Distributions", "Describing data"])
     expect tab.is_visible("Dodging 2 topics together")
     expect tab.texts(css(".dodge :is(p, li, .topic-name)")) == opened
+  })
+}
+
+// How far the fewest marks, the most and the minimum reach in this row of the chart.
+fn bar(tab: BrowserTab, row: Int) -> List<Text> {
+  ["certain", "avoidable", "gap"].map(piece => {
+    tab.attribute(css("button.line:nth-of-type({row}) .{piece}"), "style") else never
+  })
+}
+
+test "a large group has an axis of its own, and leaves the topics' as it was" with test_tabs {
+  play(() => {
+    paper = statistics.fresh()
+    tab = paper.ann.open_tab("/papers/{paper.id}")
+    topic_bars = List.filled_by(7, i => bar(tab, i + 1))
+    expect tab.texts(css(".axis span")) == ["0", "10", "20", "30", "40"]
+
+    for topic in paper.now().exam.plan.topics {
+      if topic.target.name != "Time series" { tick(tab, [topic.target.name]) }
+    }
+
+    tab.type("New group", "The core")
+    tab.type("Group's minimum", "90")
+    tab.click("Add group")
+    expect group_rows(tab) == ["The core 94–100 Covered"]
+    expect tab.texts(css(".groups .axis span")) == ["0", "25", "50", "75", "100"]
+    expect bar(tab, 8) == ["width: 94%;", "width: 100%;", "width: 90%;"]
+    expect tab.texts(css(".captions:not(.groups) .axis span")) == ["0", "10", "20", "30", "40"]
+    expect List.filled_by(7, i => bar(tab, i + 1)) == topic_bars
+
+    tick(tab, ["Sampling", "Hypothesis tests", "Regression"])
+    expect tab.has_text(css(".summary"), "faces 28 marks on these topics, of a possible 60.")
+    tab.resize(390, 800)
+    expect tab.texts(css(".axis span")) == ["0", "25", "50", "75", "100"]
+  })
+}
+
+test "the groups' axis follows the groups alone, however large a topic's minimum is"
+    with test_tabs {
+  play(() => {
+    paper = statistics.fresh()
+    add_chance(paper)
+    add_shapes(paper)
+    _ = new_topic(paper.ann, paper.id, "Ethics", 200)
+    tab = paper.bo.open_tab("/papers/{paper.id}")
+    expect tab.texts(css(".axis span:last-child")) == ["200", "60"]
+    expect bar(tab, 10)[..2] == ["width: 40%;", "width: 70%;"]
   })
 }
 

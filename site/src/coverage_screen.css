@@ -5,7 +5,8 @@
 button.line:hover { background: var(--muted) }
 button.line[aria-pressed=true] { background: var(--selected); color: inherit }
 .captions { padding-block: 0 .25rem; color: var(--muted-foreground); font-size: .75rem }
-h2.captions { margin: 1rem 0 0; font-family: inherit; font-weight: 400 }
+.groups { margin-top: 1rem }
+.groups h2 { margin: 0; font: inherit }
 .named { grid-column: 1 / -1 }
 .label { display: grid; font-weight: 500 }
 .label small { padding-inline-start: 1rem; font-weight: 400 }
@@ -24,5 +25,5 @@ h2.captions { margin: 1rem 0 0; font-family: inherit; font-weight: 400 }
 @container (width < 33.5rem) {
   .line { grid-template-columns: 1fr 2.75rem 2.25rem 5.75rem; padding-inline: .25rem }
   .bar { grid-area: 2 / 1 / auto / -1; padding: 0 }
-  .captions .bar { display: none }
+  .captions:not(.groups) .bar { display: none }
 }

@@ -113,17 +113,20 @@ view Chart(
   on.tick: (Text, Bool),
   children: view(),
 ) {
-  live scale = span_bar.scale_for(standings)
+  // On one axis, a large group would squeeze the topics' bars.
+  live topic_scale = span_bar.scale_for(standings.filter(it => not it.subject.is_group))
+  live group_scale = span_bar.scale_for(standings.filter(it => it.subject.is_group))
 
   <div class="chart">
     <div class="line captions" aria-hidden="true">
       <span>"Topic"</span>
-      <span class="bar"><Axis scale={@scale}/></span>
+      <span class="bar"><Axis scale={@topic_scale}/></span>
       <span class="figure">"Fewest"</span>
       <span class="figure">"Most"</span>
     </div>
     for index, standing in standings key standing.subject.id {
       subject = standing.subject
+      scale = if subject.is_group { @group_scale } else { @topic_scale }
       if not subject.is_group {
         <label class="tick">
           <input
@@ -134,7 +137,10 @@ view Chart(
           />
         </label>
       } else if index == topics.size {
-        <h2 class="line captions">"Groups"</h2>
+        <div class="line captions groups">
+          <h2>"Groups"</h2>
+          <span class="bar"><Axis scale={@group_scale}/></span>
+        </div>
       }
       <button
         class="plain line"
@@ -145,7 +151,7 @@ view Chart(
           <SubjectName index={index} subject={subject}/>
           <small class="muted">"Minimum {subject.target.minimum}"</small>
         </span>
-        <span class="bar"><SpanBar standing={standing} scale={@scale}/></span>
+        <span class="bar"><SpanBar standing={standing} scale={scale}/></span>
         <strong class="figure fewest" class.danger={standing.shortfall() > 0}>
           "{standing.span.fewest}"
         </strong>

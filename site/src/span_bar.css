@@ -12,6 +12,12 @@
 .axis { position: relative; display: block; height: 1lh }
 .axis > span { position: absolute; translate: -50% }
 
+/* In a narrow chart the axis runs from edge to edge, so its end labels stay inside it. */
+@container (width < 33.5rem) {
+  .axis > span:first-child { translate: 0 }
+  .axis > span:last-child { translate: -100% }
+}
+
 .legend { display: flex; flex-wrap: wrap; gap: .25rem 1.25rem; margin: 0; padding: 0; list-style: none; color: var(--muted-foreground); font-size: .8125rem }
 .legend li { display: flex; align-items: center; gap: .4rem; margin: 0 }
 .legend span { width: 1rem; height: .75rem; border-radius: 2px }
