@@ -94,7 +94,7 @@ pub fn Viewer.invitations(self, db: State) -> List<(Text, Invitation)> {
 
 // ## Questions
 
-pub type QuestionAction = read | update | remove
+pub type QuestionAction = read | update | remove | pass_on
 
 // Returns the question if the viewer may do `action` to it.
 pub fn Viewer.question(self, db: State, id: Str, action: QuestionAction) -> SavedQuestion {
@@ -125,11 +125,12 @@ table question_rules(
   is_leader: Bool,
   author_has_left: Bool,
 ) -> Literal? {
-  :read   | _    | _    | _    => none
-  _       | true | _    | _    => none
-  :update | _    | _    | _    => "Only its author can edit a question."
-  :remove | _    | true | true => none
-  :remove | _    | _    | _    => "Only its author can remove a question."
+  :read    | _    | _    | _    => none
+  _        | true | _    | _    => none
+  :update  | _    | _    | _    => "Only its author can edit a question."
+  :pass_on | _    | _    | _    => "Only its author can pass a question on."
+  :remove  | _    | true | true => none
+  :remove  | _    | _    | _    => "Only its author can remove a question."
 }
 
 pub fn Viewer.own_question_ids(self, db: State) -> List<Text> {

@@ -3,7 +3,7 @@ import server/access_test { Customer }
 import server/scenarios { Reply, TestClient, anonymous, checkpoint }
 import server/two_worlds
 import ../share/plan { Grouping, Heading, Rubric, Target, Topic }
-import ../share/question { Content, Share }
+import ../share/question { Content, Question, Share }
 import ./account { joined, mailed_code, signed_in }
 import ./main { play }
 import ./papers { new_paper }
@@ -115,7 +115,14 @@ fn try_harder_calls(outsider: TestClient, id: Str, question_id: Str, leader_id: 
   try_group_calls(outsider, id)
 
   seen = Seen.of(filled_in_revision)
+  guess = Question {
+    id: question_id,
+    author: "ann",
+    content: Content { title: "Ovens", shares: [] },
+  }
+
   for call in [
+    Server.questions.pass_on(id, Seen.of(guess), leader_id),
     Server.approval.give(id, seen, [question_id]),
     Server.readings.note(id, [Shown { id: question_id, fingerprint: "" }]),
     Server.approval.withdraw(id, seen),
@@ -203,6 +210,8 @@ fn set_up_paper(ann: TestClient, name: Str) -> Physics {
   ann.send(paper.approving())
   paper.write(ann, "Third of {name}", 1, 1)
   ann.send(Server.questions.remove(id, Seen.of(paper.question("Third of {name}"))))
+  paper.write(ann, "Fourth of {name}", 1, 1)
+  ann.send(paper.passing("Fourth of {name}", to: "bo-{name}"))
   rework_plan(paper, name)
   take_over_a_paper(ann, name)
 

@@ -13,7 +13,7 @@ import ./approval
 import ./papers { new_paper, OpenPaper }
 import ./questions
 import ./sections
-import ./team { new_lecturer }
+import ./team { colleague_id, new_lecturer }
 import ./topics { new_topic }
 
 pub data Physics {
@@ -92,6 +92,11 @@ pub fn Physics.now(self) -> OpenPaper { @ann.send(Server.papers.get(@id)) }
 
 pub fn Physics.question(self, title: Str) -> Question {
   @now().exam.questions.first_where(it => it.content.title == title) else panic("no such question")
+}
+
+// The call that passes the question, as it is now, to someone who is on the team.
+pub fn Physics.passing(self, title: Str, to: Str) -> ExportCall<()> {
+  Server.questions.pass_on(@id, Seen.of(@question(title)), colleague_id(@ann, @id, to))
 }
 
 pub fn Physics.rewrite(self, editor: TestClient, title: Str, change: fn(edit Content)) {

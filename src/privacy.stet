@@ -33,6 +33,7 @@ pub type Call =
   | add_question(Content)
   | update_question(Text, Edit<Content>)
   | remove_question(Seen<Question>)
+  | pass_question_on(Seen<Question>, Text)
   | note_reading(List<Shown>)
   | list_unread
   | add_topic(Target)
@@ -95,6 +96,7 @@ fn make(edit db: State, edit tx: Tx, user: User, paper: Text, call: Call) {
       _ = questions.update(user, edit db, edit tx, paper, id, change)
     }
     :remove_question(seen) => questions.remove(user, edit db, edit tx, paper, seen)
+    :pass_question_on(seen, id) => questions.pass_on(user, edit db, edit tx, paper, seen, id)
     :note_reading(shown) => readings.note(user, edit db, paper, shown)
     :list_unread => { _ = readings.unread(user, db, paper) }
     :add_topic(target) => { _ = topics.add(user, edit db, edit tx, paper, target) }

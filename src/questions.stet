@@ -99,6 +99,35 @@ export mutation remove(
   edits.record(edit db, edit tx, paper_id, "removed “{removed.content.title}”")
 }
 
+// Makes a colleague the question's author. They needn't accept.
+export mutation pass_on(
+  user: User,
+  edit db: State,
+  edit tx: Tx,
+  paper_id: Text,
+  seen: Seen<Question>,
+  person_id: Text,
+) {
+  (viewer, id) = (access.viewer(db, user, paper_id), seen.value.id)
+  saved = viewer.question(db, id, :pass_on)
+  passed = shown(db, viewer, id, saved)
+  seen.check_unchanged(passed)
+  if person_id == saved.author_id { fail calls.invalid("That question is yours already.") }
+
+  // The team is checked first, so that this says nothing of anyone else's account.
+  if not db.lecturers.has((paper_id, person_id)) {
+    fail calls.invalid("They aren't on this paper's team.")
+  }
+
+  if state.is_disabled(tx.members, person_id) {
+    fail calls.invalid("Their account has been disabled, so they couldn't edit the question.")
+  }
+
+  db.questions.put((paper_id, id), SavedQuestion { ..saved, author_id: person_id })
+  name = account.name_of(db, person_id)
+  edits.record(edit db, edit tx, paper_id, "passed “{passed.content.title}” on to {name}")
+}
+
 fn shown(db: State, viewer: access.Viewer, id: Str, saved: SavedQuestion) -> Question {
   Question { id, author: account.name_of(db, saved.author_id), content: viewer.open(saved.content) }
 }

@@ -72,14 +72,39 @@ fn only_authors_edit(before: State, after: State, user_id: Str) -> Bool {
       return false
     }
 
-    if now is some(written) and written.author_id != user_id { return false }
-    earlier = was else return true
+    earlier = was else return now?.author_id == user_id
 
     // Otherwise nobody could ever clear away the questions of someone who has left.
     is_cleared_away = now is none
       and before.is_leader(paper_id, user_id)
       and not before.lecturers.has((paper_id, earlier.author_id))
     earlier.author_id == user_id or is_cleared_away
+  })
+}
+
+// A disabled account could neither edit the question nor pass it back.
+fn only_authors_pass_on(
+  before: State,
+  after: State,
+  user_id: Str,
+  accounts: members.Members,
+) -> Bool {
+  after.questions.all_changes(before.questions, (key, was, now) => {
+    (some(earlier), some(later)) = (was, now) else return true
+    if later.author_id == earlier.author_id { return true }
+    earlier.author_id == user_id
+      and before.lecturers.has((key.0, user_id))
+      and after.lecturers.has((key.0, later.author_id))
+      and accounts.get(later.author_id)?.disabled != true
+  })
+}
+
+// Otherwise someone could put words in a colleague's name.
+fn passing_on_is_no_edit(before: State, after: State) -> Bool {
+  after.questions.all_changes(before.questions, (key, was, now) => {
+    (some(earlier), some(later)) = (was, now) else return true
+    later.author_id == earlier.author_id
+      or (later.content == earlier.content and after.plans.get(key.0) == before.plans.get(key.0))
   })
 }
 

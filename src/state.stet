@@ -162,6 +162,18 @@ pub State is saved_state.Stored {
     )
     proved require kept_authors
 
+    kept_hands = tx.keeps_rule(
+      "only its author passes a question on, and only to a colleague who can sign in",
+      only_authors_pass_on(before, after, tx.user_id, tx.members),
+    )
+    proved require kept_hands
+
+    kept_words = tx.keeps_rule(
+      "a question that changes hands keeps its words, marks and place",
+      passing_on_is_no_edit(before, after),
+    )
+    proved require kept_words
+
     kept_approver = tx.keeps_rule(
       "only the leader approves a paper",
       only_leader_approves(before, after, tx.user_id),

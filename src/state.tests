@@ -206,6 +206,54 @@ test "lecturers edit only their own questions" {
     == rule
 }
 
+const passing_rule = "only its author passes a question on, and only to a colleague who can sign in"
+
+test "only its author passes a question on, while they're on the team, and only to a colleague" {
+  (id, to_ann) = (each("q", "spare"), question_by("ann"))
+  expect broken_rule("bo", db => set_question(edit db, id, to_ann)) == ""
+  expect broken_rule("bo", db => set_question(edit db, id, question_by("cy"))) == passing_rule
+  expect broken_rule("bo", db => set_question(edit db, "new", to_ann))
+    == "lecturers edit only their own questions"
+
+  var before = sample_state()
+  before.lecturers.insert(("p2", "cy"), Lecturer { email: "cy@example.com" })
+  expect broken_rule("bo", before: before, db => set_question(edit db, id, question_by("cy")))
+    == passing_rule
+  before.lecturers.remove(("p", "bo"))
+  expect broken_rule(each("ann", "bo"), before: before, db => set_question(edit db, id, to_ann))
+    == "lecturers edit only their own questions"
+}
+
+test "a question isn't passed to a disabled account" {
+  var tx = saved_state.fake_tx("bo", Moment.epoch())
+  id = members.add_account(edit tx, "cy@example.com", members.no_password(), database).id
+  is_disabled = each(false, true)
+  if is_disabled {
+    members.disable(edit tx, id, members.allowed_by_app(), database)
+  }
+
+  var before = sample_state()
+  before.lecturers.insert(("p", id), Lecturer { email: "cy@example.com" })
+  var after = copy before
+  set_question(edit after, "q", question_by(id))
+  after.events.insert(("p", "latest"), entry_by("bo"))
+  saved_state.run_rules(before, after, edit tx)
+  broken = if tx.broken_rule is some(rule) { "{rule.text()}" } else { "" }
+  expect broken == if is_disabled { passing_rule } else { "" }
+}
+
+test "a question that changes hands keeps its words, marks and place" {
+  rule = "a question that changes hands keeps its words, marks and place"
+  expect broken_rule("bo", db => set_question(edit db, "q", question_by("ann", marks: 9))) == rule
+
+  var before = sample_state()
+  set_question(edit before, "q", question_by("ann"))
+  expect broken_rule("ann", before: before, db => {
+    set_question(edit db, "q", question_by("bo"))
+    change_plan(edit db, it => it.sections[0].question_ids.clear())
+  }) == rule
+}
+
 test "every mark belongs to one of its paper's topics" {
   rule = "every mark belongs to one of its paper's topics"
   expect broken_rule("bo", db => set_question(edit db, "q", question_by("bo", "law"))) == rule

@@ -1,0 +1,169 @@
+// An author passes a question on to a colleague.
+import calls { Seen }
+import tasks
+import server/scenarios { TestClient }
+import ./account { joined, signed_in }
+import ./history { Entry }
+import ./main { play }
+import ./papers
+import ./people
+import ./physics { Physics }
+import ./questions
+import ./team { address_of, colleague_id, new_lecturer }
+
+with scenarios
+
+fn entries(paper: Physics) -> List<Entry> {
+  paper.ann.send(Server.history.list(paper.id, none)).entries
+}
+
+// The fewest and most marks on Heat, and then on Waves.
+fn figures(paper: Physics) -> List<Text> {
+  paper.ann.send(Server.papers.list())[0].standings.map(it => it.span.text())
+}
+
+fn expect_refusal(paper: Physics, sender: TestClient, call: calls.ExportCall<()>, message: Str) {
+  (was, entries_before) = (paper.now(), entries(paper))
+  expect sender.send(call) fails e and e.message == message
+  expect paper.now() == was and entries(paper) == entries_before
+}
+
+const not_the_author = "Only its author can pass a question on."
+const not_on_the_team = "They aren't on this paper's team."
+
+test "the colleague can edit a question and pass it back, and its former author can't" {
+  play(() => {
+    paper = physics.arranged()
+    again = paper.passing("Engines", to: "ann")
+    paper.bo.send(paper.passing("Engines", to: "cy"))
+    expect paper.set_marks(paper.bo, "Engines", 19, 1) fails e and e.kind is :forbidden
+    expect_refusal(paper, paper.bo, again, not_the_author)
+
+    paper.set_marks(paper.cy, "Engines", 15, 0)
+    expect figures(paper) == ["9–31", "14–41"]
+    paper.cy.send(paper.passing("Engines", to: "bo"))
+    paper.set_marks(paper.bo, "Engines", 20, 0)
+    expect paper.set_marks(paper.cy, "Engines", 15, 0) fails e and e.kind is :forbidden
+  })
+}
+
+test "a spare that was passed on is its new author's to remove, even once the old one has left" {
+  play(() => {
+    paper = physics.approved()
+    paper.cy.send(paper.passing("Lasers", to: "bo"))
+    expect paper.now().status is :cleared("cy", _)
+    removal = Server.questions.remove(paper.id, Seen.of(paper.question("Lasers")))
+    expect_refusal(paper, paper.cy, removal, "Only its author can remove a question.")
+    paper.cy.send(Server.team.leave(paper.id))
+    expect_refusal(paper, paper.ann, removal, "Only its author can remove a question.")
+    paper.bo.send(removal)
+    expect paper.now().exam.spares() == []
+  })
+}
+
+test "a question isn't passed to its author, an invitee, a disabled account or someone who left" {
+  play(() => {
+    (paper, admin, di) = (physics.approved(), signed_in("admin"), joined("di"))
+    expect_refusal(
+      paper,
+      paper.bo,
+      paper.passing("Engines", to: "bo"),
+      "That question is yours already.",
+    )
+
+    // Di has a paper of her own. The refusal doesn't say whether her account exists or is disabled.
+    paper.ann.send(Server.team.invite(paper.id, address_of("di")))
+    (di_id, seen) =
+      (colleague_id(di, papers.new_paper(di), "di"), Seen.of(paper.question("Engines")))
+    for is_disabled in [false, true] {
+      admin.send(Server.people.set_disabled(di_id, is_disabled))
+      for id in [di_id, "nobody"] {
+        expect_refusal(
+          paper,
+          paper.bo,
+          Server.questions.pass_on(paper.id, seen, id),
+          not_on_the_team,
+        )
+      }
+    }
+
+    (to_cy, cy_id) = (paper.passing("Engines", to: "cy"), colleague_id(paper.ann, paper.id, "cy"))
+    admin.send(Server.people.set_disabled(cy_id, true))
+    expect_refusal(
+      paper,
+      paper.bo,
+      to_cy,
+      "Their account has been disabled, so they couldn't edit the question.",
+    )
+
+    admin.send(Server.people.set_disabled(cy_id, false))
+    signed_in("cy").send(Server.team.leave(paper.id))
+    expect_refusal(paper, paper.bo, to_cy, not_on_the_team)
+    expect paper.now().status is :approved(_)
+  })
+}
+
+test "the leader can't pass on a colleague's question, and nor can its author once they've left" {
+  play(() => {
+    paper = physics.approved()
+    organs = paper.passing("Organs", to: "cy")
+    expect_refusal(paper, paper.ann, organs, not_the_author)
+    paper.bo.send(Server.team.leave(paper.id))
+    expect_refusal(paper, paper.ann, organs, not_the_author)
+
+    (seen, cy_id) = (Seen.of(paper.question("Organs")), colleague_id(paper.ann, paper.id, "cy"))
+    for outsider in [paper.bo, joined("student"), signed_in("admin")] {
+      for id in [paper.id, "no such paper"] {
+        call = Server.questions.pass_on(id, seen, cy_id)
+        expect outsider.send(call) fails e and e.kind is :not_found
+        expect_refusal(
+          paper,
+          outsider,
+          call,
+          "That paper doesn't exist, or you aren't on its team.",
+        )
+      }
+    }
+  })
+}
+
+test "a question that has changed since it was shown isn't passed on" {
+  play(() => {
+    paper = physics.arranged()
+    late = paper.passing("Engines", to: "cy")
+    paper.set_marks(paper.bo, "Engines", 15, 5)
+    expect paper.bo.send(late) fails e and e.code == "changed_elsewhere"
+    expect paper.question("Engines").author == "bo"
+  })
+}
+
+test "when a question is passed to two people at once, just one gets it" {
+  play(() => {
+    paper = physics.arranged()
+    _ = new_lecturer(paper.ann, paper.id, "di")
+    names = ["cy", "di"]
+    (passes, earlier) = (names.map(it => paper.passing("Engines", to: it)), entries(paper))
+    simulate(only: [], () => {
+      statuses = tasks.map_index(2, i => paper.bo.post_call(passes[i]).status())
+      expect statuses.sorted() == [200, 403]
+      winner = names[statuses.find(200) else never]
+      expect paper.question("Engines").author == winner
+      expect entries(paper)[0].summary == "passed “Engines” on to {winner}"
+      expect entries(paper)[1..] == earlier
+    })
+  })
+}
+
+test "when a colleague leaves just as a question is passed to them, it's theirs only if it came first" {
+  play(() => {
+    paper = physics.arranged()
+    sent = [(paper.bo, paper.passing("Engines", to: "cy")), (paper.cy, Server.team.leave(paper.id))]
+    simulate(only: [], () => {
+      _ = tasks.map_index(2, i => sent[i].0.post_call(sent[i].1).status())
+      [last, previous, ..] = entries(paper).map(it => it.summary) else never
+      expect last == "left the team"
+      expect paper.question("Engines").author
+        == if previous == "passed “Engines” on to cy" { "cy" } else { "bo" }
+    })
+  })
+}
