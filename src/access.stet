@@ -134,9 +134,18 @@ table question_rules(
 }
 
 pub fn Viewer.own_question_ids(self, db: State) -> List<Text> {
+  @question_ids(db, saved => saved.author_id == @id)
+}
+
+// This leaves out those that were passed to them, until they edit them.
+pub fn Viewer.written_question_ids(self, db: State) -> List<Text> {
+  @question_ids(db, saved => saved.is_written_by(@id))
+}
+
+fn Viewer.question_ids(self, db: State, is_wanted: fn(SavedQuestion) -> Bool) -> List<Text> {
   var ids = List<Text>()
   for row in db.questions.all().under(@paper_id) {
-    if row.value().author_id == @id { ids.push(row.key().1) }
+    if is_wanted(row.value()) { ids.push(row.key().1) }
   }
 
   ids

@@ -30,6 +30,7 @@ pub data OpenPaper {
   status: Status,
   revision: Int,
   my_question_ids: List<Text>,
+  written_ids: List<Text>,  // those of them that count as read without being opened
   comment_counts: Map<Text, Int>,  // by question
   leader: Text,
   is_leader: Bool,
@@ -72,6 +73,7 @@ export query get(user: User, db: State, id: Text) -> OpenPaper {
     status: status_of(db, paper),
     revision: paper.revision,
     my_question_ids: viewer.own_question_ids(db),
+    written_ids: viewer.written_question_ids(db),
     comment_counts,
     leader: account.name_of(db, paper.leader_id),
     is_leader: viewer.is_leader(db),

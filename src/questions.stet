@@ -7,6 +7,7 @@ import ../share/question { Content, Question }
 import ./access
 import ./account
 import ./edits
+import ./readings
 import ./state { SavedQuestion, State }
 
 pub data OpenQuestion { question: Question, edited_at: Moment, may_edit: Bool, may_remove: Bool }
@@ -69,6 +70,7 @@ export mutation update(
       ..saved,
       edited_at: tx.now,
       content: Private(paper_id, content),
+      is_passed_on: false,
     })
 
     edits.record(edit db, edit tx, paper_id, describe_change(was, content, current))
@@ -123,7 +125,9 @@ export mutation pass_on(
     fail calls.invalid("Their account has been disabled, so they couldn't edit the question.")
   }
 
-  db.questions.put((paper_id, id), SavedQuestion { ..saved, author_id: person_id })
+  // What they wrote has counted as read without a reading, and now it needs one.
+  if saved.is_written_by(user.id) { readings.count_as_read(edit db, viewer, [id]) }
+  db.questions.put((paper_id, id), SavedQuestion { ..saved, author_id: person_id, is_passed_on: true })
   name = account.name_of(db, person_id)
   edits.record(edit db, edit tx, paper_id, "passed “{passed.content.title}” on to {name}")
 }

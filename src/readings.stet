@@ -61,7 +61,7 @@ pub fn count_as_read(edit db: State, viewer: Viewer, question_ids: [Text]) {
         == (viewer.has_read(old db, other) or question_ids[..done].has(other))
     }
 
-    fingerprint = viewer.fingerprint_of(db, id) else panic("a question in a section exists")
+    fingerprint = viewer.fingerprint_of(db, id) else panic("these questions exist")
     db.readings.put((viewer.paper_id, id, viewer.id), Private(viewer.paper_id, fingerprint))
   }
 }

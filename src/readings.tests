@@ -184,6 +184,50 @@ test "the page and the server agree on what was read, in any alphabet" with test
   })
 }
 
+// ## Questions that change hands
+
+test "Approve names a question that was passed to the leader, until she has read it"
+    with test_tabs {
+  play(() => {
+    paper = physics.arranged()
+    tab = paper.ann.open_tab("/papers/{paper.id}/preview")
+    paper.rewrite(paper.bo, "Engines", it => { it.wording = "Write your name." })
+    for title in ["Engines", "Organs"] { paper.bo.send(paper.passing(title, to: "ann")) }
+    expect paper.ann.send(Server.approval.give(paper.id, Seen.of(paper.now().revision), [])) fails e
+      and e.message.starts_with("This paper has questions that you haven't read.")
+    expect press_approve(tab) == ["Engines"]
+
+    go(tab, each<List<Str>>(["Cancel", "Questions", "Engines"], ["Cancel", "Preview"]))
+    expect press_approve(tab).is_empty() and paper.now().status is :approved(_)
+  })
+}
+
+test "editing a question that was passed to her counts as reading it, and passing it on doesn't" {
+  play(() => {
+    paper = physics.arranged()
+    for title in ["Engines", "Organs"] { paper.bo.send(paper.passing(title, to: "ann")) }
+    paper.set_marks(paper.ann, "Engines", 15, 5)
+    expect unread_titles(paper) == ["Organs", "Sunlight", "Ovens"]
+    for title in ["Engines", "Organs"] { paper.ann.send(paper.passing(title, to: "cy")) }
+    expect unread_titles(paper) == ["Organs", "Sunlight", "Ovens"]
+  })
+}
+
+test "a question that the leader wrote and passed on is read until it changes, even if it comes back" {
+  play(() => {
+    paper = physics.arranged()
+    paper.ann.send(paper.passing("Warm-up", to: "bo"))
+    expect not unread_titles(paper).has("Warm-up")
+    is_edited = each(false, true)
+    if is_edited { paper.set_marks(paper.bo, "Warm-up", 5, 6) }
+    expect unread_titles(paper).has("Warm-up") == is_edited
+    paper.bo.send(paper.passing("Warm-up", to: "ann"))
+    kill()
+    start([])
+    expect unread_titles(paper).has("Warm-up") == is_edited
+  })
+}
+
 // ## Any run of reading and editing
 
 type Step =

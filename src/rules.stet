@@ -108,6 +108,14 @@ fn passing_on_is_no_edit(before: State, after: State) -> Bool {
   })
 }
 
+// Otherwise a lecturer could get an edit past Approve, by passing the question to the leader.
+fn passing_on_is_no_reading(before: State, after: State) -> Bool {
+  after.questions.all_changes(before.questions, (_, was, now) => {
+    (some(earlier), some(later)) = (was, now) else return true
+    later.author_id == earlier.author_id or not later.is_written_by(later.author_id)
+  })
+}
+
 fn only_leader_approves(before: State, after: State, user_id: Str) -> Bool {
   after.papers.all_changes(before.papers, (id, _, _) => {
     not is_approved(after, id) or (before.is_leader(id, user_id) and after.is_leader(id, user_id))

@@ -36,7 +36,16 @@ pub fn Paper.revised(self, status: Status) -> Paper {
   Paper { ..self, status, revision: @revision + 1 }
 }
 
-pub data SavedQuestion { author_id: Text, edited_at: Moment, content: Private<Content> }
+pub data SavedQuestion {
+  author_id: Text,
+  edited_at: Moment,
+  content: Private<Content>,
+  is_passed_on: Bool = false,  // since it was last edited, so its author may never have seen it
+}
+
+pub fn SavedQuestion.is_written_by(self, person_id: Str) -> Bool {
+  @author_id == person_id and not @is_passed_on
+}
 
 pub data SavedComment { author_id: Text, at: Moment, text: Private<Text> }
 
@@ -174,6 +183,12 @@ pub State is saved_state.Stored {
     )
     proved require kept_words
 
+    kept_unread = tx.keeps_rule(
+      "being passed a question doesn't count as writing it",
+      passing_on_is_no_reading(before, after),
+    )
+    proved require kept_unread
+
     kept_approver = tx.keeps_rule(
       "only the leader approves a paper",
       only_leader_approves(before, after, tx.user_id),
@@ -286,10 +301,10 @@ pub fn is_disabled(accounts: members.Members, user_id: Str) -> Bool {
   accounts.get(user_id)?.disabled == true
 }
 
-// Whether the person wrote the question, or last read it as it now stands.
+// Whether the person wrote the question as it now stands, or last read it so.
 pub fn State.has_read(self, reader: Reader, person_id: Str, question_id: Str) -> Bool {
   saved = @questions.get((reader.owner, question_id)) else return true  // There's nothing to read.
-  if saved.author_id == person_id { return true }
+  if saved.is_written_by(person_id) { return true }
   reading = @readings.get((reader.owner, question_id, person_id)) else return false
   saved.content.read(reader) is some(content) and reading.read(reader) == content.fingerprint()
 }

@@ -206,18 +206,22 @@ test "lecturers edit only their own questions" {
     == rule
 }
 
+fn passed_to(author_id: Str, marks: Int = 5) -> SavedQuestion {
+  SavedQuestion { ..question_by(author_id, marks: marks), is_passed_on: true }
+}
+
 const passing_rule = "only its author passes a question on, and only to a colleague who can sign in"
 
 test "only its author passes a question on, while they're on the team, and only to a colleague" {
-  (id, to_ann) = (each("q", "spare"), question_by("ann"))
+  (id, to_ann) = (each("q", "spare"), passed_to("ann"))
   expect broken_rule("bo", db => set_question(edit db, id, to_ann)) == ""
-  expect broken_rule("bo", db => set_question(edit db, id, question_by("cy"))) == passing_rule
+  expect broken_rule("bo", db => set_question(edit db, id, passed_to("cy"))) == passing_rule
   expect broken_rule("bo", db => set_question(edit db, "new", to_ann))
     == "lecturers edit only their own questions"
 
   var before = sample_state()
   before.lecturers.insert(("p2", "cy"), Lecturer { email: "cy@example.com" })
-  expect broken_rule("bo", before: before, db => set_question(edit db, id, question_by("cy")))
+  expect broken_rule("bo", before: before, db => set_question(edit db, id, passed_to("cy")))
     == passing_rule
   before.lecturers.remove(("p", "bo"))
   expect broken_rule(each("ann", "bo"), before: before, db => set_question(edit db, id, to_ann))
@@ -235,7 +239,7 @@ test "a question isn't passed to a disabled account" {
   var before = sample_state()
   before.lecturers.insert(("p", id), Lecturer { email: "cy@example.com" })
   var after = copy before
-  set_question(edit after, "q", question_by(id))
+  set_question(edit after, "q", passed_to(id))
   after.events.insert(("p", "latest"), entry_by("bo"))
   saved_state.run_rules(before, after, edit tx)
   broken = if tx.broken_rule is some(rule) { "{rule.text()}" } else { "" }
@@ -244,14 +248,19 @@ test "a question isn't passed to a disabled account" {
 
 test "a question that changes hands keeps its words, marks and place" {
   rule = "a question that changes hands keeps its words, marks and place"
-  expect broken_rule("bo", db => set_question(edit db, "q", question_by("ann", marks: 9))) == rule
+  expect broken_rule("bo", db => set_question(edit db, "q", passed_to("ann", marks: 9))) == rule
 
   var before = sample_state()
   set_question(edit before, "q", question_by("ann"))
   expect broken_rule("ann", before: before, db => {
-    set_question(edit db, "q", question_by("bo"))
+    set_question(edit db, "q", passed_to("bo"))
     change_plan(edit db, it => it.sections[0].question_ids.clear())
   }) == rule
+}
+
+test "being passed a question doesn't count as writing it" {
+  expect broken_rule("bo", db => set_question(edit db, "q", question_by("ann")))
+    == "being passed a question doesn't count as writing it"
 }
 
 test "every mark belongs to one of its paper's topics" {
@@ -329,12 +338,13 @@ test "only the leader approves a paper, and only if it's ready" {
 
 test "a paper is approved only if its questions count as read" {
   var before = sample_state()
-  match each("never read", "read by another", "read before an edit") {
+  match each("never read", "read by another", "passed to her", "read before an edit") {
     "never read" => before.readings.remove(("p", "q", "ann"))
     "read by another" => {
       before.readings.remove(("p", "q", "ann"))
       before.readings.put(("p", "q", "cy"), reading())
     }
+    "passed to her" => set_question(edit before, "q", passed_to("ann", marks: 9))
     else => set_question(edit before, "q", question_by("bo", marks: 9))
   }
 

@@ -8,7 +8,7 @@ import ../../src/readings { Shown }
 // doesn't count as read, since they may have scrolled past it.
 pub fn note(paper: OpenPaper, questions: [Question]) {
   shown = questions
-    .filter(it => not paper.my_question_ids.has(it.id))
+    .filter(it => not paper.written_ids.has(it.id))
     .map(it => Shown { id: it.id, fingerprint: it.content.fingerprint() })
   if shown.is_empty() { return }
 
