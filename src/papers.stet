@@ -30,7 +30,7 @@ pub data OpenPaper {
   status: Status,
   revision: Int,
   my_question_ids: List<Text>,
-  written_ids: List<Text>,  // those of them that count as read without being opened
+  written_ids: List<Text>,         // those of them that count as read without being opened
   comment_counts: Map<Text, Int>,  // by question
   leader: Text,
   is_leader: Bool,

@@ -1,8 +1,10 @@
 // An author passes a question on to a colleague.
 import calls { Seen }
 import tasks
-import server/scenarios { TestClient }
+import test_tabs { BrowserTab, css }
+import server/scenarios { TestClient, wait }
 import ./account { joined, signed_in }
+import ./comments
 import ./history { Entry }
 import ./main { play }
 import ./papers
@@ -165,5 +167,106 @@ test "when a colleague leaves just as a question is passed to them, it's theirs 
       expect paper.question("Engines").author
         == if previous == "passed “Engines” on to cy" { "cy" } else { "bo" }
     })
+  })
+}
+
+// ## On the page
+
+fn screen_of(paper: Physics, title: Str) -> Text {
+  "/papers/{paper.id}/questions/{paper.question(title).id}"
+}
+
+fn pass_on(tab: BrowserTab, to: Str) {
+  for button in ["Pass on", "{to} ({to}@example.com)", "Pass it on"] { tab.click(button) }
+}
+
+test "a question that's passed on keeps its place and comments, and clears the approval"
+    with test_tabs {
+  play(() => {
+    paper = physics.arranged()
+    engines = paper.question("Engines")
+    paper.ann.send(Server.comments.add(paper.id, engines.id, "Is this too hard?"))
+    paper.ann.send(paper.approving())
+    (was, earlier) = (paper.now(), entries(paper))
+    tab = paper.bo.open_tab(screen_of(paper, "Engines"))
+    tab.click("Pass on")
+    expect tab.texts(css("dialog label")) == ["ann (ann@example.com)", "cy (cy@example.com)"]
+    expect tab.has_text(css("dialog"), "this clears any approval of the paper.")
+    for button in ["Pass it on", "cy (cy@example.com)", "Cancel"] { tab.click(button) }
+    expect paper.now() == was and entries(paper) == earlier
+
+    tab.click("Pass on")
+    expect not tab.is_checked("cy (cy@example.com)")
+    tab.click("cy (cy@example.com)")
+    tab.set_network(each(:ok, :lost_request(1), :lost_reply(1)))
+    tab.click("Pass it on")
+    wait(45s)
+    expect tab.has_text(css("hgroup"), "Question 2, in Section B · by cy")
+    expect tab.is_visible("Is this too hard?") and tab.is_visible("Edited since approval")
+    expect not tab.is_visible("Edit") and not tab.is_visible("Pass on")
+    expect tab.count(css("dialog")) == 0
+    expect paper.question("Engines").content == engines.content
+    expect figures(paper) == ["9–36", "14–41"]
+    latest = entries(paper)[0]
+    expect (latest.person, latest.summary) == ("bo", "passed “Engines” on to cy")
+    expect latest.cleared_approval and entries(paper)[1..] == earlier
+
+    tab.click("Questions")
+    expect tab.texts(css("tbody td:nth-child(2)")) == ["ann", "cy", "bo You", "cy", "cy", "cy"]
+    tab.click("Sections")
+    expect tab.has_text(css("main"), "Engines by cy")
+  })
+}
+
+test "a form's save is refused once another tab has passed the question on" with test_tabs {
+  play(() => {
+    paper = physics.arranged()
+    address = screen_of(paper, "Engines")
+    stale = paper.bo.open_tab("{address}/edit")
+    stale.type("Heat", "1")
+    stale.set_network(:late_request(10s), only: "POST /_calls/questions/update")
+    stale.click("Save")
+    pass_on(paper.bo.open_tab(address), to: "cy")
+    wait(45s)
+    expect stale.has_text(css("body"), "Only its author can edit a question.")
+    expect figures(paper) == ["9–36", "14–41"]
+
+    theirs = paper.cy.open_tab(address)
+    theirs.click("Edit")
+    theirs.type("Heat", "15")
+    theirs.click("Save")
+    expect figures(paper) == ["9–31", "14–41"]
+    pass_on(theirs, to: "bo")
+    expect not theirs.is_visible("Edit") and paper.bo.open_tab(address).is_visible("Edit")
+  })
+}
+
+test "the dialog says why a pass is refused, and takes another choice" with test_tabs {
+  play(() => {
+    paper = physics.arranged()
+    signed_in("admin")
+      .send(Server.people.set_disabled(colleague_id(paper.ann, paper.id, "bo"), true))
+    tab = paper.cy.open_tab(screen_of(paper, "Lasers"))
+    pass_on(tab, to: "bo")
+    expect tab.has_text(css("dialog"), "Their account has been disabled")
+    for button in ["ann (ann@example.com)", "Pass it on"] { tab.click(button) }
+    expect tab.has_text(css("hgroup"), "Spare · by ann") and not tab.is_visible("Remove")
+  })
+}
+
+test "only its author is offered to pass a question on, and not when alone on the team"
+    with test_tabs {
+  play(() => {
+    paper = physics.arranged()
+    expect not paper.ann.open_tab(screen_of(paper, "Engines")).is_visible("Pass on")
+    paper.ann.send(Server.team.invite(paper.id, address_of("di")))
+    tab = paper.ann.open_tab(screen_of(paper, "Warm-up"))
+    for lecturer in [paper.bo, paper.cy] {
+      expect tab.is_visible("Pass on")
+      lecturer.send(Server.team.leave(paper.id))
+      wait(15s)
+    }
+
+    expect tab.is_visible("Edit") and not tab.is_visible("Pass on")
   })
 }

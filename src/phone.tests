@@ -90,6 +90,30 @@ test "a group of every topic, with a long name, fits each screen of a phone" wit
   })
 }
 
+test "on a phone, a question with a long title is passed to someone with a long name"
+    with test_tabs {
+  set_time_limit(5m)
+  play(() => {
+    (paper, name) = (physics.arranged(), "D".repeat(100))
+    paper.ann.send(Server.team.invite(paper.id, address_of("di")))
+    joined("di", posing_as: name).send(Server.team.accept(paper.id))
+    paper.rewrite(paper.bo, "Engines", it => { it.title = long("x") })
+    home = "/papers/{paper.id}"
+    stops: List<(Text, List<Text>)> = [
+      (
+        "{home}/questions/{paper.question(long("x")).id}",
+        ["Pass on", "{name} (di@example.com)", "Pass it on"],
+      ),
+      ("{home}/questions", []),
+      ("{home}/sections", []),
+      ("{home}/history", []),
+    ]
+
+    expect tour(paper.bo, 390, stops) == []
+    expect paper.question(long("x")).author == name
+  })
+}
+
 // Whether each box begins just below the one before it.
 fn follow_closely(tab: BrowserTab, selectors: [Str]) -> Bool {
   boxes = selectors.flat_map(selector => tab.bounding_boxes(css(selector)))
@@ -193,7 +217,7 @@ test "nothing spills from any screen or dialog, however long its names are" with
       ("{home}/questions", ["Filter by Author"]),
       ("{home}/questions/new", []),
       ("{home}/questions/{placed}", ["Remove"]),
-      ("{home}/questions/{spare}", ["Edit"]),
+      ("{home}/questions/{spare}", ["Pass on", "Cancel", "Edit"]),
       ("{home}/sections", []),
       ("{home}/history", []),
       ("/account", []),

@@ -9,8 +9,15 @@ import ./account
 import ./edits
 import ./readings
 import ./state { SavedQuestion, State }
+import ./team { Colleague }
 
-pub data OpenQuestion { question: Question, edited_at: Moment, may_edit: Bool, may_remove: Bool }
+pub data OpenQuestion {
+  question: Question,
+  edited_at: Moment,
+  may_edit: Bool,
+  may_remove: Bool,
+  may_pass_to: List<Colleague>,
+}
 
 export query get(user: User, db: State, paper_id: Text, id: Text) -> OpenQuestion {
   viewer = access.viewer(db, user, paper_id)
@@ -20,6 +27,11 @@ export query get(user: User, db: State, paper_id: Text, id: Text) -> OpenQuestio
     edited_at: saved.edited_at,
     may_edit: viewer.refusal(db, saved, :update) is none,
     may_remove: viewer.refusal(db, saved, :remove) is none,
+    may_pass_to: if viewer.refusal(db, saved, :pass_on) is none {
+      team.get(user, db, paper_id).colleagues.filter(it => it.id != saved.author_id)
+    } else {
+      []
+    },
   }
 }
 
@@ -127,7 +139,12 @@ export mutation pass_on(
 
   // What they wrote has counted as read without a reading, and now it needs one.
   if saved.is_written_by(user.id) { readings.count_as_read(edit db, viewer, [id]) }
-  db.questions.put((paper_id, id), SavedQuestion { ..saved, author_id: person_id, is_passed_on: true })
+  db.questions.put((paper_id, id), SavedQuestion {
+    ..saved,
+    author_id: person_id,
+    is_passed_on: true,
+  })
+
   name = account.name_of(db, person_id)
   edits.record(edit db, edit tx, paper_id, "passed “{passed.content.title}” on to {name}")
 }

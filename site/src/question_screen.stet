@@ -9,6 +9,7 @@ import ../../share/question { Content, Question }
 import ../../src/comments
 import ../../src/papers
 import ../../src/questions
+import ../../src/team { Colleague }
 import ./comment_thread { CommentThread }
 import ./marks { marks_text, SplitBar, TopicName }
 import ./paper_layout { PaperLayout }
@@ -36,6 +37,9 @@ view QuestionScreen(
       </p>
     </hgroup>
     if @open.may_remove and @place is none { <RemoveButton id={id} shown={@open.question}/> }
+    if not @open.may_pass_to.is_empty() {
+      <PassOnButton id={id} shown={@open.question} colleagues={@open.may_pass_to}/>
+    }
     <a class="button ghost" href="/papers/{id}/questions/new?like={question_id}">
       <Icon name={icons.copy_plus}/>"Write one like it"
     </a>
@@ -88,4 +92,35 @@ view RemoveButton(id: Text, shown: Question) {
   }
 
   <button class="ghost" on.click={await remove()}><Icon name={icons.trash_2}/>"Remove"</button>
+}
+
+view PassOnButton(id: Text, shown: Question, colleagues: [Colleague]) {
+  live decision = calls.deciding_on(shown)
+  var is_asking = false
+
+  <button class="ghost" on.click={@is_asking = true}><Icon name={icons.forward}/>"Pass on"</button>
+  if @is_asking {
+    <dialog.Dialog aria-label="Pass the question on" on.close={@is_asking = false}>
+      <form on.submit={await Server.questions.pass_on(id, @decision.seen, form)}>
+        <h2>"Pass on “{shown.content.title}”?"</h2>
+        <fieldset>
+          <legend>"Its new author"</legend>
+          // Names aren't unique, so each comes with its address.
+          for colleague in colleagues {
+            <label>
+              <input type="radio" name="person_id" value={colleague.id} required/>
+              <span>{colleague.name} " " <span class="muted">"({colleague.email})"</span></span>
+            </label>
+          }
+        </fieldset>
+        <p>
+          "You'll no longer be able to edit or remove it, and this clears any approval of the paper."
+        </p>
+        <footer>
+          <button type="button" on.click={@is_asking = false}>"Cancel"</button>
+          <button class="primary">"Pass it on"</button>
+        </footer>
+      </form>
+    </dialog.Dialog>
+  }
 }
