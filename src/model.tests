@@ -25,6 +25,7 @@ type Step =
   | write
   | set_marks
   | remove
+  | pass_on
   | place
   | set_required
   | set_minimum
@@ -39,28 +40,32 @@ type Step =
   | approve
   | comment
 
-// `section` is 2 for a spare. `as_read` has its marks as each person last read them.
+// `section` is 2 for a spare. `as_read` has its marks as each person last read or wrote them.
 data Item {
   title: Text,
   author: Person,
   marks: List<Int>,
   section: Int,
-  as_read: Map<Person, List<Int>> = Map(),
+  as_read: Map<Person, List<Int>>,
+}
+
+fn Item.new(title: Str, author: Person, marks: [Int], section: Int) -> Item {
+  Item { title, author, marks, section, as_read: Map.of([author], it => (it, marks.list())) }
 }
 
 fn Item.is_unread_by(self, person: Person) -> Bool {
-  @section != 2 and @author != person and @as_read.get(person) != @marks
+  @section != 2 and @as_read.get(person) != @marks
 }
 
 // It starts as `physics.arranged` does.
 data Model {
   items: List<Item> = [
-    Item { title: "Warm-up", author: :ann, marks: [4, 6], section: 0 },
-    Item { title: "Engines", author: :bo, marks: [20, 0], section: 1 },
-    Item { title: "Organs", author: :bo, marks: [0, 20], section: 1 },
-    Item { title: "Sunlight", author: :cy, marks: [5, 15], section: 1 },
-    Item { title: "Ovens", author: :cy, marks: [12, 8], section: 1 },
-    Item { title: "Lasers", author: :cy, marks: [10, 10], section: 2 },
+    Item("Warm-up", :ann, [4, 6], section: 0),
+    Item("Engines", :bo, [20, 0], section: 1),
+    Item("Organs", :bo, [0, 20], section: 1),
+    Item("Sunlight", :cy, [5, 15], section: 1),
+    Item("Ovens", :cy, [12, 8], section: 1),
+    Item("Lasers", :cy, [10, 10], section: 2),
   ],
   required: List<Int> = [1, 2],
   minimums: List<Int> = [9, 14],
@@ -111,6 +116,7 @@ fn Model.allows(self, move: Move) -> Bool {
     :write => has_marks
     :set_marks => item.author == move.person and has_marks
     :remove => item.author == move.person and item.section == 2
+    :pass_on => item.author == move.person and Person.all[move.number] != move.person
     :place | :set_required | :set_minimum | :hand_over | :invite => move.person == @leader
     :add_group | :set_group_minimum | :remove_group => move.person == @leader
     :approve => move.person == @leader and @is_ready()
@@ -123,13 +129,13 @@ fn Model.allows(self, move: Move) -> Bool {
 fn Model.after(self, move: Move) -> Model {
   var next = copy self
   match move.step {
-    :write => next.items.push(Item {
-      title: move.title,
-      author: move.person,
-      marks: move.marks,
-      section: 2,
-    })
-    :set_marks => next.items[move.item].marks = move.marks
+    :write => next.items.push(Item(move.title, move.person, move.marks, section: 2))
+    :set_marks => {
+      if move.marks == @items[move.item].marks { return next }
+      next.items[move.item].marks = move.marks
+      next.items[move.item].as_read[move.person] = move.marks
+    }
+    :pass_on => next.items[move.item].author = Person.all[move.number]
     :remove => { _ = next.items.remove(move.item) }
     :place => next.items[move.item].section = (@items[move.item].section + 1 + move.which) % 3
     :set_required => next.required[move.which] = move.number + 1
@@ -169,6 +175,7 @@ fn send(edit paper: Physics, model: Model, move: Move) {
     :write => paper.write(client, move.title, move.marks[0], move.marks[1])
     :set_marks => paper.set_marks(client, item.title, move.marks[0], move.marks[1])
     :remove => client.send(Server.questions.remove(id, Seen.of(saved)))
+    :pass_on => client.send(paper.passing(item.title, to: Person.all[move.number].name))
     :place => {
       destination = current.sections.get((item.section + 1 + move.which) % 3)
       client.send(Server.sections.place(id, saved.id, destination?.id, none))
@@ -248,9 +255,13 @@ fn expect_agreement(paper: Physics, model: Model) {
   expect listed.question_count == model.items.size and listed.leader == model.leader.name
   expect (listed.status is :approved(_)) == model.is_approved
   expect paper.bo.send(Server.team.get(paper.id)).invitees.size == model.invitation_count
-  unread = client_of(paper, model.leader).send(Server.readings.unread(paper.id))
-  expect unread.map(it => it.title).sorted()
-    == model.items.filter(it => it.is_unread_by(model.leader)).map(it => it.title).sorted()
+  expect paper.now().exam.questions.map(it => "{it.content.title} by {it.author}")
+    == model.items.map(it => "{it.title} by {it.author.name}")
+  for person in Person.all {
+    unread = client_of(paper, person).send(Server.readings.unread(paper.id))
+    expect unread.map(it => it.title).sorted()
+      == model.items.filter(it => it.is_unread_by(person)).map(it => it.title).sorted()
+  }
 }
 
 fn latest_entry(paper: Physics) -> history.Entry {
@@ -274,6 +285,29 @@ fn take_turn(edit paper: Physics, edit model: Model, move: Move) {
   } else {
     expect entry == last_entry
   }
+}
+
+test "the server agrees with the model as one question is edited, read and passed around" (
+  seed: Int,
+) with scenarios {
+  set_time_limit(5m)
+  play(() => {
+    var paper = physics.arranged(), model = Model {}, rng = random.new(seed)
+    steps: List<Step> = [:pass_on, :pass_on, :pass_on, :set_marks, :set_marks, :read, :approve]
+    for _ in 0..20 {
+      move = Move {
+        step: steps[rng.below(steps.size)],
+        person: if rng.below(3) == 0 { Person.all[rng.below(3)] } else { model.items[1].author },
+        item: 1,
+        which: 0,
+        number: rng.below(3),
+        title: "",
+        marks: [20, rng.below(2)],  // Edits are often undone.
+      }
+
+      take_turn(edit paper, edit model, move)
+    }
+  })
 }
 
 test "the server agrees with a plain model, call by call and after a restart" (seed: Int)

@@ -1,6 +1,7 @@
 #!/usr/bin/env python3
 """Builds the largest paper that's allowed on the real server, checks its figures, and approves it.
-A second leader then reads it and approves it, and is disabled, and the first takes it back."""
+A second leader then reads it and approves it, and is disabled, and the first takes it back. Last, she
+passes every question on to him."""
 import hashlib
 import json
 import os
@@ -164,6 +165,21 @@ def check_change_of_leader(paper):
     assert call("team/is_stranded", paper_id=paper)
     call("team/take_over", paper_id=paper)
     assert call("team/get", paper_id=paper)["invitees"] == []
+    call("people/set_disabled", id=bo_id, is_disabled=False)
+
+
+def check_passing_on(paper):
+    before, standings = call("papers/get", id=paper), call("papers/list")[0]["standings"]
+    for question in before["exam"]["questions"]:
+        [bo] = call("questions/get", paper_id=paper, id=question["id"])["may_pass_to"]
+        call("questions/pass_on", paper_id=paper, seen=question, person_id=bo["id"])
+
+    after = call("papers/get", id=paper)
+    passed = [question | {"author": "bo"} for question in before["exam"]["questions"]]
+    assert after["exam"] == before["exam"] | {"questions": passed}
+    assert after["revision"] == before["revision"] + QUESTIONS
+    assert call("papers/list")[0]["standings"] == standings
+    assert call("readings/unread", paper_id=paper) == []
 
 
 log = tempfile.NamedTemporaryFile()  # The server prints its mail here.
@@ -171,7 +187,9 @@ settings = os.environ | ADMIN | {"SMTP": "log"}
 server = subprocess.Popen([os.environ["PROGRAM"]], env=settings, stdout=log, stderr=log)
 try:
     wait_for_server()
-    check_change_of_leader(check_largest_paper())
+    largest = check_largest_paper()
+    check_change_of_leader(largest)
+    check_passing_on(largest)
 except Exception:
     print(open(log.name).read()[-5_000:])
     raise
