@@ -181,3 +181,39 @@ pub proof fn nobody_earns_more_elsewhere(paper: Exam, choice: [List<Bool>], topi
   no_student_leaves_the_span(parts, choice, others)
   if is_seeking { best_picks_reach_the_ends(parts, choice, others, :seek) }
 }
+
+// Two papers that differ only in who wrote what have the same figures, for any set of topics.
+pub proof fn authors_change_no_figure(one: Exam, other: Exam, topic_ids: [Text]) {
+  require one.is_sound() and other.is_sound() and one.plan == other.plan
+  require every id: Text { one.question(id)?.content == other.question(id)?.content }
+  claim span(one.parts(), topic_ids) == span(other.parts(), topic_ids)
+
+  (ours, theirs) = (one.parts(), other.parts())
+  prove every i in 0..ours.size { are_alike(ours[i], theirs[i]) }
+  alike_parts_have_one_span(ours, theirs, topic_ids)
+}
+
+spec fn are_alike(one: Part, other: Part) -> Bool {
+  one.required == other.required
+    and one.questions.size == other.questions.size
+    and every i in 0..one.questions.size { one.questions[i].content == other.questions[i].content }
+}
+
+proof fn alike_parts_have_one_span(ours: [Part], theirs: [Part], topic_ids: [Text]) {
+  require ours.size == theirs.size and every i in 0..ours.size { are_alike(ours[i], theirs[i]) }
+  claim span(ours, topic_ids) == span(theirs, topic_ids)
+
+  if ours.size > 0 {
+    last = ours.size - 1
+    alike_parts_have_one_span(ours[..last], theirs[..last], topic_ids)
+    alike_parts_have_one_best(ours[last], theirs[last], topic_ids, :dodge)
+    alike_parts_have_one_best(ours[last], theirs[last], topic_ids, :seek)
+  }
+}
+
+proof fn alike_parts_have_one_best(one: Part, other: Part, topic_ids: [Text], aim: Aim) {
+  require are_alike(one, other)
+  claim best_marks(one, topic_ids, aim) == best_marks(other, topic_ids, aim)
+
+  prove one.marks_across(topic_ids) == other.marks_across(topic_ids)
+}

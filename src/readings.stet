@@ -70,6 +70,16 @@ pub spec fn has_read(db: State, user: User, paper_id: Str, question_id: Str) -> 
   db.has_read(private_rows.read_as(paper_id), user.id, question_id)
 }
 
+// Whether everyone counts as having read just the same questions of the paper in both.
+pub spec fn are_unchanged(before: State, after: State, paper_id: Str) -> Bool {
+  reader = private_rows.read_as(paper_id)
+  every person_id: Text {
+    every id: Text {
+      after.has_read(reader, person_id, id) == before.has_read(reader, person_id, id)
+    }
+  }
+}
+
 spec fn fingerprint_of(db: State, paper_id: Str, question_id: Str) -> Text? {
   saved = try db.questions.row((paper_id, question_id))
   saved.content.read(private_rows.read_as(paper_id))?.fingerprint()
