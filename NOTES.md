@@ -75,7 +75,7 @@ Passing a question on:
 - A paper's card counts its short topics and its short groups apart. Its small bars are of topics alone.
 - Groups add nothing to what a question or a paper is worth, aren't on the printed paper, and make no question unread. The sample has none.
 - On a narrow screen, Coverage has the chart, the dodge, the swaps and the forms, in that order.
-- Opening the preview reads the questions in sections, and opening a question reads that one. A change that arrives afterwards is unread, even on a screen that's still open. A question that someone wrote or last edited counts as read by them.
+- Opening the preview reads the questions in sections, and opening a question reads that one. A change that arrives afterwards is unread, even on a screen that's still open. Writing or editing a question counts as reading it.
 - Passing a question on makes it neither read nor unread, for anyone. So by rule 15, Approve still names one that was passed to the leader, until they've read or edited it.
 - A question is read if its title, wording and marks are as that person last read them, so an edit that's undone needs no rereading.
 - What someone has read lasts through reloads, other devices and restarts, and counts from before they led. If it can't be saved, they're told. Papers that were saved before readings were kept start with nothing read, and keep any approval.

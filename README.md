@@ -1,6 +1,6 @@
 # The Topics Students Can Skip
 
-Lecturers write an exam together, and see how much of each topic a student could avoid by choosing questions cleverly. Each divides their own questions' marks among the topics. The course leader arranges the questions into sections, sets a minimum for each topic, and approves the paper once none falls short.
+Lecturers write an exam together, and see how much of each topic a student could avoid by choosing questions cleverly. Each divides their own questions' marks among the topics, and can pass a question on to a colleague. The course leader arranges the questions into sections, sets a minimum for each topic, and approves the paper once none falls short.
 
 The app charts each topic's fewest and most marks, shows the choice that dodges it best, and suggests swaps that would close a gap. Anyone on the team can tick several topics to see how far they can be dodged together. The leader can save those as a group with its own minimum, which then counts wherever a topic does. A paper also has comments, a history, and a preview to try choices on or to print.
 
@@ -34,6 +34,7 @@ It has two limits by design:
 **Every change that the server can save,** including those of a mutation that's added later:
 
 - Only a question's author edits it, while they're on the team. Only they remove it, or the leader once they've left.
+- A question changes hands only by its author's own act, while they're on the team, and only to someone on that team whose account isn't disabled. It keeps its title, wording, marks and place, and its new author doesn't count as having written it.
 - Only the leader changes the heading, topics, groups and sections, or deletes the paper.
 - The leader changes only by their own handover, or by a lecturer on the team taking over while the leader's account is disabled. A paper is never handed to a disabled account, and no invitation survives a change of leader.
 - Every mark belongs to one of its paper's topics. A section's questions exist, and none is on the paper twice.
@@ -52,6 +53,8 @@ It has two limits by design:
 - The list that Approve asks for has just the questions in sections that its caller hasn't read.
 - Recording a reading changes nothing but what's been read, and counts only for a question that's still as the page says it showed it.
 - Taking over works just for a lecturer on the team, while the leader's account is disabled and their own isn't. They then lead, and the team is as it was.
+- Passing a question on works just for its author, who is on the team and sends it as it stands, and who picks someone else on the team whose account isn't disabled. That person is then its author, and no other question changes hands.
+- Passing a question on changes no title, wording, mark, place or comment, and leaves the fewest and most marks on every set of topics as they were. It makes no question on that paper read or unread, for anyone.
 - An invitation can be accepted only by the account with its address.
 - Each call about one paper gives anyone outside its team the same refusal, whatever the paper says and whether or not it exists. That leaves out accepting and declining an invitation. Someone's list of papers has only those whose teams they're on.
 
@@ -63,7 +66,7 @@ A paper's text and marks are saved in private rows. Apart from the store's own r
 - They trust Stet's store and sign-in, and cover only calls that don't panic.
 - The proof about outsiders covers the calls that src/privacy.stet lists, and says nothing of how long a reply takes. For the query about a disabled leader, it covers the function that the query passes the saved rows to.
 - An approval is for the revision that the page sends, and a new mutation that approves has to check that too.
-- A question counts as read if the person wrote it, or their saved fingerprint of it is its current one. The proofs take that as given, and take the page's word for what it showed and named.
+- A question counts as read if the person wrote or last edited it and it hasn't been passed on since, or if their saved fingerprint of it is its current one. The proofs take that as given, and take the page's word for what it showed and named.
 - The rules about changes don't cover rows that an earlier release saved.
 
 ## What's checked as it runs
@@ -75,6 +78,7 @@ The rules about changes are also checked at each save, and so is one that isn't 
 - All that the page draws, that it works out a trial from the topics that are ticked, and that it sends back the revision and the swap that it showed.
 - That opening the preview or a question records it as read, that any edit changes its fingerprint, and that Approve shows the unread titles and waits for a yes.
 - That the Team screen offers a takeover just while the leader is disabled, and how many invitations a confirmation says will be withdrawn.
+- Who is offered to pass a question on and to whom, and that the page asks first and sends the person who was picked.
 - That a form comes back with all that was typed, or asks first and comes back with none, and that long names wrap.
 - That an invitation begins with the confirmed address of the paper's leader.
 - That what's allowed does work, and saves what was sent. src/model.tests compares the server with a plain model.
@@ -91,7 +95,7 @@ The rules about changes are also checked at each save, and so is one that isn't 
 - src/ is the server. state.stet, rules.stet and soundness.stet have the data and its rules, and access.stet says who may do what. Most tests begin from the paper in physics.tests, and those about groups from the sample, in statistics.tests.
 - site/ is the page, which starts in site/src/app.stet.
 
-The page uses Stet's look, data table, sortable board, dialogs, menus, toasts and tooltips. It leaves out tabs, since a paper's screens are links with their own addresses, and the combobox, since every topic has its own field and addresses mustn't be suggested. A group's topics are ticked in the chart or a list that shows them all, so they need no MultiSelect. The chart isn't a data table, since its rows are buttons on one shared axis. There's no diff view, since earlier wordings aren't kept, and no shortcuts, since nothing is done often enough to need one.
+The page uses Stet's look, data table, sortable board, dialogs, menus, toasts and tooltips. It leaves out tabs, since a paper's screens are links with their own addresses, and the combobox, since every topic has its own field and addresses mustn't be suggested. A group's topics are ticked in the chart or a list that shows them all, so they need no MultiSelect. A question's new author is picked from a list of the team, which is short enough to need no SearchableSelect. The chart isn't a data table, since its rows are buttons that share an axis, one for the topics and one for the groups. There's no diff view, since earlier wordings aren't kept, and no shortcuts, since nothing is done often enough to need one.
 
 ## Putting it online
 Stet's pages are experimental, and `stet doc KNOWN.pages` lists their known bugs.
