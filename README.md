@@ -17,18 +17,18 @@ It has two limits by design:
 
 ## What's proved
 
-[NOTES.md](NOTES.md) has the rules in full.
+[NOTES.md](NOTES.md) has the rules in full. Below, a *choice* is the questions that one student answers, and a paper's *revision* is a number that says which version of it someone saw.
 
 **The figures,** for any paper that the server can save:
 
-- They start from every saved question of that paper and no other, in the leader's sections, with the required numbers that the leader set.
+- They're worked out from just that paper's saved questions, in the leader's sections, with as many answers as each section requires. A section with too few questions counts as if all were answered.
 - No student who follows the instructions faces fewer marks on a topic, or on any set of topics, than its fewest, or more than its most. A question's marks on a set are the sum of what it gives each topic.
-- The best dodge is a choice that a student may make, and gives exactly the fewest marks. Another gives exactly the most.
-- No student can earn more on the paper's other topics than the figure that's given for those, and one can earn just that.
-- The chart is given the fewest and most marks of each topic and then each group, and exactly how far it falls short.
-- A paper is ready just when it has topics and sections, each section has enough questions, and no topic or group falls short. The banner is given an obstacle just when it isn't ready.
+- The best dodge is a choice that a student may make, and gives exactly the fewest marks. Some choice gives exactly the most.
+- The most that a student could earn on the other topics is exact: some choice earns that much, and none earns more.
+- The chart's figures are the fewest and most marks of each topic and group, and exactly how far it falls short.
+- A paper is ready just when it has topics and sections, each section has enough questions, and no topic or group falls short. A reason is given whenever it isn't ready, and only then.
 - On a paper that's ready, every choice meets every topic's minimum, and every group's.
-- The function with which the board and the server move a question puts it in just the place that it's given, and moves no other.
+- Moving a question puts it in just the place that's asked for, and moves no other. That the board and the server ask for the right place is only tested.
 - Applying a suggested swap raises the fewest marks of its topic or group to the figure that was promised, and leaves no topic or group further short. It promises that every minimum is met, including the groups', just when that's so.
 
 **Every change that the server can save,** including those of a mutation that's added later:
@@ -39,8 +39,8 @@ It has two limits by design:
 - The leader changes only by their own handover, or by a lecturer on the team taking over while the leader's account is disabled. A paper is never handed to a disabled account, and no invitation survives a change of leader.
 - Every mark belongs to one of its paper's topics. A section's questions exist, and none is on the paper twice.
 - Every group has at least two different topics, and all of them are on its paper.
-- Only the leader approves a paper, and only if it's ready and each question in its sections then counts as read by them.
-- Nobody records a reading for someone else, or from outside the team. A reading is removed just when its question is.
+- Only the leader approves a paper, and only if it's ready. Each question in its sections then counts as read by them, though they may only have been warned that it was unread.
+- Only someone on the team can mark a question as read, and only for themselves. That record is removed just when its question is.
 - Any change to a question, a topic, a group, a section, the heading or the leader leaves the paper unapproved. Each of those raises its revision, as does giving or withdrawing an approval, and a revision never goes back.
 - Only the leader invites. Joining an existing team takes an invitation. The leader stays on the team.
 - Only the team comments, each in their own name. A comment is never changed, and is removed just when its question is.
@@ -49,11 +49,11 @@ It has two limits by design:
 
 **The calls that there are today:**
 
-- Approving works just when the leader sends the latest revision of a paper that's ready, and the call names each question in its sections that they haven't read. A paper is always sent with its own revision.
-- The list that Approve asks for has just the questions in sections that its caller hasn't read.
-- Recording a reading changes nothing but what's been read, and counts only for a question that's still as the page says it showed it.
+- Approving works just when the leader sends the latest revision of a paper that's ready, and lists any questions in its sections that they haven't read. The page always gets a paper together with its revision.
+- The list that Approve warns of has just the questions in sections that the leader hasn't read.
+- Marking a question as read changes nothing else, and counts only if the question is still as the page showed it.
 - Taking over works just for a lecturer on the team, while the leader's account is disabled and their own isn't. They then lead, and the team is as it was.
-- Passing a question on works just for its author, who is on the team and sends it as it stands, and who picks someone else on the team whose account isn't disabled. That person is then its author, and no other question changes hands.
+- Passing a question on works just when its author is on the team, has seen its latest version, and picks someone else on the team whose account isn't disabled. That person is then its author, and no other question changes hands.
 - Passing a question on changes no title, wording, mark, place or comment, and leaves the fewest and most marks on every set of topics as they were. It makes no question on that paper read or unread, for anyone.
 - An invitation can be accepted only by the account with its address.
 - Each call about one paper gives anyone outside its team the same refusal, whatever the paper says and whether or not it exists. That leaves out accepting and declining an invitation. Someone's list of papers has only those whose teams they're on.
@@ -63,10 +63,11 @@ A paper's text and marks are saved in private rows. Apart from the store's own r
 ### Where the proofs stop
 
 - They end at the values that the page is given, and say nothing of what it draws or sends back.
+- They're about accounts, and not the names that are shown for them. Showing the right name for an author, a comment or a history entry is only tested. Two people can have the same name, and two addresses can look alike.
 - They trust Stet's store and sign-in, and cover only calls that don't panic.
 - The proof about outsiders covers the calls that src/privacy.stet lists, and says nothing of how long a reply takes. For the query about a disabled leader, it covers the function that the query passes the saved rows to.
 - An approval is for the revision that the page sends, and a new mutation that approves has to check that too.
-- A question counts as read if the person wrote or last edited it and it hasn't been passed on since, or if their saved fingerprint of it is its current one. The proofs take that as given, and take the page's word for what it showed and named.
+- "Read" doesn't prove that anyone looked. A question counts as read if the page says that it showed or warned of that version, or if the person wrote that version. The proofs take the page's word, and trust a fingerprint to tell versions apart.
 - The rules about changes don't cover rows that an earlier release saved.
 
 ## What's checked as it runs
@@ -80,13 +81,13 @@ The rules about changes are also checked at each save, and so is one that isn't 
 - That the Team screen offers a takeover just while the leader is disabled, and how many invitations a confirmation says will be withdrawn.
 - Who is offered to pass a question on and to whom, and that the page asks first and sends the person who was picked.
 - That a form comes back with all that was typed, or asks first and comes back with none, and that long names wrap.
-- That an invitation begins with the confirmed address of the paper's leader.
+- That an invitation begins with the confirmed address of the paper's leader, and can be used only once.
 - That what's allowed does work, and saves what was sent. src/model.tests compares the server with a plain model.
 - That no two topics or groups share a name, that saving a group unchanged keeps the approval, and that the refusal to remove a topic names its groups.
 - That no other route, such as the list of invitations, gives away a paper's instructions, topics, groups, sections, questions, comments or history, or whether it has any.
 - What a history entry says was done, and who may withdraw an invitation.
 - That the three swaps which are shown are the best there are. share/remedies.tests compares them with trying every move.
-- Which dodge is shown in a tie, and what a question or a paper is worth in all.
+- Which dodge is shown in a tie, what a question or a paper is worth in all, and the figures on a paper's card in the list of papers.
 - Races, lost replies, crashes, and the limits on a paper's size.
 
 ## Where things are
