@@ -5,6 +5,7 @@ import server/scenarios {
 }
 import ./main { play }
 import ./people { invited }
+import ./reset
 
 // `Server.FILE.NAME(…)` makes the call that the page would. A client's `send` sends it and returns
 // the result, or fails as it would on the page. `post_call` returns the whole reply.
@@ -25,8 +26,8 @@ fn post_join(name: Str, code: Text?, posing_as: Str? = none) -> Reply {
 
 // Returns the code in the newest mail to them, which starts with that or with a link that ends in
 // it.
-pub fn mailed_code(name: Str, since: Checkpoint) -> Text {
-  to_them: Text = "MAIL {name.lower_ascii()}@example.com"
+pub fn mailed_code(name: Str, since: Checkpoint, domain: Str = "example.com") -> Text {
+  to_them: Text = "MAIL {name.lower_ascii()}@{domain}"
   expect becomes_true(20s, () => not since.outgoing_calls(to_them).is_empty())
   line = copy last_as_reply(since.outgoing_calls(to_them)).body.lines()[0]
   Text(line.cut('#').1 else line)
@@ -36,6 +37,16 @@ pub fn mailed_code(name: Str, since: Checkpoint) -> Text {
 pub fn signed_in(name: Str) -> TestClient {
   signing_in = Server.account.sign_in("{name}@example.com", "a-password")
   as_user(name).with_login(anonymous().post_call(signing_in))
+}
+
+// Signs in at an address from the earlier data. A scene's passwords aren't hashed as a real server's
+// are, so this first sets one by a link, which is mailed to ann at `mail_domain`.
+pub fn earlier_account(address: Str, mail_domain: Str = "example.com") -> TestClient {
+  since = checkpoint()
+  anonymous().send(Server.reset.send_link(address))
+  code = mailed_code("ann", since, domain: mail_domain)
+  anonymous().send(Server.reset.set_password(code, "a-password"))
+  as_user(mail_domain).with_login(anonymous().post_call(Server.account.sign_in(address, "a-password")))
 }
 
 pub fn join_by_form(tab: BrowserTab, name: Str) {

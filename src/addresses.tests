@@ -1,0 +1,64 @@
+// An address is all that tells one person from another, so none may pass for someone else's.
+import email { Email }
+import test_tabs { css }
+import server/scenarios { TestClient, anonymous, as_user, checkpoint, wait }
+import ./account { earlier_account, joined, mailed_code, signed_in }
+import ./main { look_alike, play, play_from_earlier_data }
+import ./papers
+import ./people
+import ./physics
+import ./team { address_of }
+
+with scenarios
+
+test "nobody joins or is invited by staff at an address outside ASCII, and nothing is mailed" {
+  play(() => {
+    (admin, since) = (signed_in("admin"), checkpoint())
+    for address in [look_alike, "josé@example.com", "m@münchen.de"] {
+      expect anonymous().send(Server.account.join("ann", address, "a-password", none)) fails e
+        and e.kind is :invalid
+      expect admin.send(Server.people.invite("ann", address, :member)) fails e
+        and e.kind is :invalid
+    }
+
+    wait(1m)
+    expect since.outgoing_calls("MAIL").is_empty() and admin.send(Server.people.list()).size == 1
+  })
+}
+
+test "an accented domain can join in its ASCII spelling, and be invited to a paper there" {
+  play(() => {
+    (paper, address, since) = (physics.arranged(), "m@xn--mnchen-3ya.de", checkpoint())
+    anonymous().send(Server.account.join("m", address, "a-password", none))
+    code = mailed_code("m", since, domain: "xn--mnchen-3ya.de")
+    joining = Server.account.join("m", address, "a-password", code)
+    newcomer = as_user("m").with_login(anonymous().post_call(joining))
+    paper.ann.send(Server.team.invite(paper.id, Email.read(address) else never))
+    newcomer.send(Server.team.accept(paper.id))
+    expect newcomer.send(Server.team.get(paper.id)).colleagues.last()?.email == address
+  })
+}
+
+fn student() -> TestClient {
+  earlier_account(look_alike, mail_domain: "xn--exmple-4nf.com")
+}
+
+fn only_paper(leader: TestClient) -> Text { leader.send(Server.papers.list())[0].id }
+
+test "an account that already has a look-alike address works, and is shown with its code"
+    with test_tabs {
+  play_from_earlier_data(() => {
+    for leader in [student(), earlier_account("ann@example.com")] {
+      leader.send(Server.team.invite(only_paper(leader), address_of("bo")))
+    }
+
+    expect joined("bo").open_tab("/").texts(css(".offer p")) == [
+      "ann@ex[U+0430]mple.com (ann) leads Physics, May. You're invited to write for it.",
+      "ann@example.com (ann) leads Physics, May. You're invited to write for it.",
+    ]
+
+    office = signed_in("admin").open_tab("/people")
+    expect office.has_text(css("li"), "ann (ann@ex[U+0430]mple.com)")
+      and office.has_text(css("li"), "ann (ann@example.com)")
+  })
+}
