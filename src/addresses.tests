@@ -1,10 +1,10 @@
-// An address is all that tells one person from another, so none may pass for someone else's.
 import email { Email }
+import json { Json }
 import test_tabs { css }
 import server/scenarios { TestClient, anonymous, as_user, checkpoint, wait }
 import ./account { earlier_account, joined, mailed_code, signed_in }
 import ./main { look_alike, play, play_from_earlier_data }
-import ./papers
+import ./papers { new_paper }
 import ./people
 import ./physics
 import ./team { address_of }
@@ -38,6 +38,37 @@ test "an accented domain can join in its ASCII spelling, and be invited to a pap
     expect newcomer.send(Server.team.get(paper.id)).colleagues.last()?.email == address
   })
 }
+
+type Place = start | before_at | in_domain | end
+
+test "joining and staff accept just the addresses that a leader can invite" (
+  place: Place,
+  odd: Char,
+) {
+  play(() => {
+    (ann, admin) = (joined("ann"), signed_in("admin"))
+    paper = new_paper(ann)
+    for character in [odd, 'B', '+', '_', '.', ' ', '[', 'é', '\u{212a}'] {
+      address = match place {
+        :start => "{character}bo@example.com"
+        :before_at => "bo{character}@example.com"
+        :in_domain => "bo@ex{character}mple.com"
+        :end => "bo@example.com{character}"
+      }
+
+      // The page couldn't make this call, since its type would refuse the address first.
+      inviting = json.encode(Inviting { paper_id: paper, address })
+      could_invite = ann.post("/_calls/team/invite", inviting).status() == 200
+      joining = anonymous().post_call(Server.account.join("bo", address, "a-password", none))
+      by_staff = admin.post_call(Server.people.invite("bo", address, :member))
+      expect (joining.status() == 200, by_staff.status() == 200) == (could_invite, could_invite)
+    }
+  })
+}
+
+data Inviting { paper_id: Text, address: Text }
+
+Inviting is Json
 
 fn student() -> TestClient {
   earlier_account(look_alike, mail_domain: "xn--exmple-4nf.com")

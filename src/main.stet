@@ -2,6 +2,7 @@
 // STET_BEHIND_PROXY, ADMIN_EMAIL, ADMIN_PASSWORD and those in mail_settings.stet.
 
 import cores
+import email { Email }
 import settings
 import system
 import server/backend
@@ -10,6 +11,7 @@ import server/compression
 import server/config
 import server/earlier_pages
 import server/http
+import server/password_reset
 import server/private_rows
 import server/saved_state
 import ./access
@@ -36,6 +38,11 @@ claim before state.Paper.revised(paper, status) {
     }
   }
 }
+
+// Nobody joins, or is invited by staff, at an address that a leader couldn't invite. These two calls
+// are also what mails them.
+claim before backend.sign_up_with_code(_, address) { Email.read(address) is not none }
+claim before password_reset.invite(_, address) { Email.read(address) is not none }
 
 fn main() {
   system.private_file_modes()  // so that this machine's other users can't read what it saves

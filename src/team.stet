@@ -6,18 +6,19 @@ import server/backend { Tx, User }
 import server/members { Members }
 import ./access
 import ./account
+import ./addresses { ShownAddress }
 import ./edits
 import ./history
 import ./state { database, Invitation, Lecturer, State }
 
-pub data Colleague { key id: Text, name: Text, email: Text, is_leader: Bool }
+pub data Colleague { key id: Text, name: Text, email: ShownAddress, is_leader: Bool }
 
 pub data Invitee { key email: Text, invited_at: Moment }
 pub data Team { colleagues: List<Colleague>, invitees: List<Invitee> }
 
 // An invitation, as the person who is invited sees it. Anyone can take any name and start a paper
 // for any course, so only `leader_email` says whose paper it really is.
-pub data Offer { key paper_id: Text, course: Text, sitting: Text, leader: Text, leader_email: Text }
+pub data Offer { key paper_id: Text, course: Text, sitting: Text, leader: Text, leader_email: ShownAddress }
 
 export query get(user: User, db: State, paper_id: Text) -> Team {
   viewer = access.viewer(db, user, paper_id)
