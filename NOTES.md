@@ -46,6 +46,10 @@ Passing a question on:
 17. A question changes hands only by its author's own act, while they're on the team, and only to someone else on its paper's team whose account isn't disabled.
 18. Passing a question on changes no question's title, wording, marks, place or comments, and no figure.
 
+What can be trusted on a screen:
+
+19. Nobody can join, or be invited by staff, at an address that a leader couldn't invite.
+
 ## Other rules that a user would notice
 
 - A topic's *minimum* is the figure that the leader sets, and its *fewest* marks are the figure that's added up from the sections. The brief calls both a minimum.
@@ -86,6 +90,7 @@ Passing a question on:
 - While the leader's account is disabled, the Team screen says so and offers "Take over as leader". The first lecturer to confirm leads. The old leader stays on the team as a lecturer, even if their account is enabled again.
 - Staff who are on a team could disable its leader and take over, which the owner accepts. A paper whose disabled leader is alone on its team waits until that account is enabled.
 - Names aren't checked or unique, so an invitation begins with the confirmed address of the paper's leader.
+- An address has to be in ASCII, so an accented domain takes its `xn--` spelling. One that isn't is refused before any mail is sent. An account that already has one keeps working, and wherever it's shown, each character outside ASCII appears as its code, as in `ann@ex[U+0430]mple.com`. ADMIN_EMAIL is the operator's own choice, and is only spelled out.
 - Anyone on the team can start a question of their own from a copy of another's.
 - A question's comments are removed with it.
 - Leaving a half-written question by a link, Back or a reload asks first, and none of it comes back. Its Cancel button doesn't ask.

@@ -4,6 +4,7 @@ import server/backend { Password, Session, User }
 import server/members { Members }
 import ../share/joining { anyone_may_join }
 import ./account_mail
+import ./addresses
 import ./roles { Role }
 import ./state { database, State }
 
@@ -37,6 +38,7 @@ export mutation join(
 
   if not anyone_may_join { fail calls.forbidden("You need an invitation to join.") }
   account_mail.check_can_send()
+  addresses.check_invitable(email)
   backend.sign_up_with_code(edit session, email, password, code, database, (draft, user) => {
     draft.state.names.insert(user.id, name)
   })

@@ -39,14 +39,15 @@ pub fn signed_in(name: Str) -> TestClient {
   as_user(name).with_login(anonymous().post_call(signing_in))
 }
 
-// Signs in at an address from the earlier data. A scene's passwords aren't hashed as a real server's
-// are, so this first sets one by a link, which is mailed to ann at `mail_domain`.
+// Signs in at an address from the earlier data. A scene's passwords aren't hashed as a real
+// server's are, so this first sets one by a link, which is mailed to ann at `mail_domain`.
 pub fn earlier_account(address: Str, mail_domain: Str = "example.com") -> TestClient {
   since = checkpoint()
   anonymous().send(Server.reset.send_link(address))
   code = mailed_code("ann", since, domain: mail_domain)
   anonymous().send(Server.reset.set_password(code, "a-password"))
-  as_user(mail_domain).with_login(anonymous().post_call(Server.account.sign_in(address, "a-password")))
+  as_user(mail_domain)
+    .with_login(anonymous().post_call(Server.account.sign_in(address, "a-password")))
 }
 
 pub fn join_by_form(tab: BrowserTab, name: Str) {

@@ -2,12 +2,15 @@ import email { Email }
 import json { Json }
 import test_tabs { css }
 import server/scenarios { TestClient, anonymous, as_user, checkpoint, wait }
+import ../share/question { Content, Share }
 import ./account { earlier_account, joined, mailed_code, signed_in }
 import ./main { look_alike, play, play_from_earlier_data }
 import ./papers { new_paper }
 import ./people
 import ./physics
-import ./team { address_of }
+import ./questions
+import ./team { address_of, new_lecturer }
+import ./topics { new_topic }
 
 with scenarios
 
@@ -92,4 +95,26 @@ test "an account that already has a look-alike address works, and is shown with 
     expect office.has_text(css("li"), "ann (ann@ex[U+0430]mple.com)")
       and office.has_text(css("li"), "ann (ann@example.com)")
   })
+}
+
+test "a look-alike address is spelled out to its team, and when a question is passed on"
+    with test_tabs {
+  play_from_earlier_data(() => {
+    leader = student()
+    id = only_paper(leader)
+    bo = new_lecturer(leader, id, "bo")
+    shares: List<Share> = [Share { topic_id: new_topic(leader, id, "Heat", 0), marks: 20 }]
+    engines = bo.send(Server.questions.add(id, Content { title: "Engines", shares }))
+    tab = bo.open_tab("/papers/{id}/team")
+    expect tab.texts(css(".colleagues small")) == ["ann@ex[U+0430]mple.com", "bo@example.com"]
+    tab.visit("/papers/{id}/questions/{engines}")
+    tab.click("Pass on")
+    expect tab.texts(css("dialog label")) == ["ann (ann@ex[U+0430]mple.com)"]
+  })
+}
+
+test shown {
+  "Ann+1@example.com"  => "Ann+1@example.com"
+  "josé@example.com"   => "jos[U+00E9]@example.com"
+  "e\u{301}@𝑥.example" => "e[U+0301]@[U+1D465].example"
 }

@@ -18,14 +18,20 @@ pub data Team { colleagues: List<Colleague>, invitees: List<Invitee> }
 
 // An invitation, as the person who is invited sees it. Anyone can take any name and start a paper
 // for any course, so only `leader_email` says whose paper it really is.
-pub data Offer { key paper_id: Text, course: Text, sitting: Text, leader: Text, leader_email: ShownAddress }
+pub data Offer {
+  key paper_id: Text,
+  course: Text,
+  sitting: Text,
+  leader: Text,
+  leader_email: ShownAddress,
+}
 
 export query get(user: User, db: State, paper_id: Text) -> Team {
   viewer = access.viewer(db, user, paper_id)
   colleagues = viewer.lecturers(db).map(((id, lecturer)) => Colleague {
     id,
     name: account.name_of(db, id),
-    email: lecturer.email,
+    email: addresses.shown(lecturer.email),
     is_leader: db.is_leader(paper_id, id),
   })
 
@@ -48,7 +54,7 @@ export query offers(user: User) -> List<Offer> {
       course,
       sitting,
       leader: account.name_of(db, paper.leader_id),
-      leader_email: leader.email,
+      leader_email: addresses.shown(leader.email),
     }
   })
 }
