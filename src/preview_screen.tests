@@ -2,6 +2,7 @@ import test_tabs { css }
 import server/scenarios
 import ./main { play }
 import ./physics
+import ./readings { go, press_approve }
 
 with scenarios
 
@@ -38,5 +39,31 @@ test "the chart links to a preview of its dodge, which is stamped as a draft aft
     expect tab.texts(css(".tally strong")) == ["6", "44"]
       and tab.texts(css(".tally small")) == ["3 short"]
     expect tab.count(css(".stamp")) == 1
+  })
+}
+
+test "the preview shows the team how each question's marks are divided, but doesn't print that"
+    with test_tabs {
+  set_time_limit(2m)
+  play(() => {
+    paper = physics.arranged()
+    tab = paper.ann.open_tab("/papers/{paper.id}/preview")
+    engines = css(".item", showing: "Engines")
+    expect tab.texts(engines) == ["2. Engines [20 marks] Heat 20"]
+
+    go(tab, ["Coverage"])
+    paper.set_marks(paper.bo, "Engines", 10, 10)
+    expect press_approve(tab) == ["Engines"]
+    expect tab.texts(css(".line :is(.fewest, .most)")) == ["9", "26", "24", "41"]
+    go(tab, ["Cancel", "Preview"])
+    expect tab.texts(engines) == ["2. Engines [20 marks] Heat 10 Waves 10"]
+    expect press_approve(tab).is_empty() and paper.now().status is :approved(_)
+
+    go(tab, ["Preview"])
+    tab.resize(390, 800)
+    expect not tab.overflows_horizontally(css("html"))
+    tab.set_printing(true)
+    expect tab.texts(engines) == ["2. Engines [20 marks]"]
+    expect not tab.screen().contains("Heat") and not tab.screen().contains("Waves")
   })
 }
