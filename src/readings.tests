@@ -184,6 +184,60 @@ test "the page and the server agree on what was read, in any alphabet" with test
   })
 }
 
+// ## What a screen has to show
+
+// No other figure on the paper is as large, so these can't be found on a screen by chance.
+type LargeMarks = Int where 100 <= it <= 999
+
+test "any screen that reads a question shows its title, its wording and each topic's marks" (
+  heat: LargeMarks,
+  waves: LargeMarks,
+  is_spare: Bool,
+) with test_tabs {
+  set_time_limit(5m)
+  play(() => {
+    paper = physics.arranged()
+    (title, author) = if is_spare { ("Lasers", paper.cy) } else { ("Engines", paper.bo) }
+    (id, tab) = (paper.question(title).id, paper.ann.open_tab("/"))
+    paper.set_marks(author, title, heat, waves)
+    screens: List<Text> = [
+      "", "/questions", "/questions/new?like={id}", "/questions/{id}", "/sections", "/preview",
+      "/team", "/history",
+    ]
+
+    var readers = List<Text>()
+    for number, screen in screens {
+      wording = "This is wording {number}."
+      paper.rewrite(author, title, it => { it.wording = wording })
+      tab.visit("/papers/{paper.id}{screen}")
+      if not counts_as_read(paper, id) { continue }
+      readers.push(screen)
+      shown = tab.texts(css("main"))[0].replace(" ", "")
+      for part in [title, wording, "Heat {heat}", "Waves {waves}"] {
+        expect shown.contains(part.replace(" ", ""))
+      }
+    }
+
+    expect readers.has("/questions/{id}") and readers.has("/preview") == not is_spare
+  })
+}
+
+// Approve would tell only of a question that's in a section, so this puts a spare in one for a
+// moment.
+fn counts_as_read(paper: Physics, id: Str) -> Bool {
+  is_spare = not paper.now().exam.plan.has_placed(id)
+  if is_spare {
+    paper.ann.send(Server.sections.place(paper.id, id, paper.section(1).id, none))
+  }
+
+  unread = paper.ann.send(Server.readings.unread(paper.id))
+  if is_spare {
+    paper.ann.send(Server.sections.place(paper.id, id, none, none))
+  }
+
+  unread.all(it => it.id != id)
+}
+
 // ## Questions that change hands
 
 test "Approve names a question that was passed to the leader, until she has read it"
