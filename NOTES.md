@@ -49,6 +49,7 @@ Passing a question on:
 What can be trusted on a screen:
 
 19. Nobody can join, or be invited by staff, at an address that a leader couldn't invite.
+20. Opening a screen reads a question only if that screen showed its title, wording and division of marks.
 
 ## Other rules that a user would notice
 
@@ -96,4 +97,5 @@ What can be trusted on a screen:
 - Leaving a half-written question by a link, Back or a reload asks first, and none of it comes back. Its Cancel button doesn't ask.
 - Long names and titles wrap on every screen. Only the course in a phone's top bar is cut short, to keep that to one line.
 - A short topic or group gets suggested swaps. One uses a spare that's worth the same marks, and never leaves any topic or group further short. Every such swap is tried, as is taking one question out, and the best three are shown. The best leave the least shortfall, adding the groups' to the topics', and "every minimum is met" includes the groups.
+- With each question, the preview shows the topics that it gives marks to, and how many, in the paper's order. That's for the team, and isn't printed.
 - The preview and its printout say "Draft, not approved" unless the paper is approved.

@@ -14,7 +14,7 @@ test "ticking questions adds up what that student faces" with test_tabs {
     expect tab.is_visible("May 2027 · 50 marks") and tab.is_visible("Tick 2 more in Section B.")
     expect tab.texts(css(".item strong"))
       == ["1. Warm-up", "2. Engines", "3. Organs", "4. Sunlight", "5. Ovens"]
-    expect tab.texts(css(".item span")).first_items(2) == ["[10 marks]", "[20 marks]"]
+    expect tab.texts(css(".item label span")).first_items(2) == ["[10 marks]", "[20 marks]"]
     for title in ["Engines", "Sunlight", "Ovens"] { tab.click("Answer {title}") }
     expect tab.is_visible("Tick 1 fewer in Section B.")
     tab.click("Answer Ovens")

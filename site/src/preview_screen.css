@@ -8,7 +8,8 @@
 .item { margin-top: 1rem; break-inside: avoid }
 .item label { display: flex; align-items: center; gap: .625rem; width: 100%; color: inherit; font: inherit }
 .item label span { margin-inline-start: auto; white-space: nowrap }
-.item .wording { margin: .125rem 0 0; padding-inline-start: 1.625rem }
+.item .wording, .for-team { margin: .125rem 0 0; padding-inline-start: 1.625rem }
+.for-team { font-family: var(--font-sans) }
 
 .tally { --gap: .5rem }
 .topic { display: flex; align-items: center; padding-top: .5rem; border-top: 1px solid var(--border) }

@@ -2,9 +2,10 @@
 import icons { Icon }
 import ../../share/coverage { Aim }
 import ../../share/exam { Exam, Part }
+import ../../share/plan { Topic }
 import ../../src/papers { OpenPaper }
 import ./heading_dialog { HeadingDialog }
-import ./marks { marks_text, SubjectName }
+import ./marks { marks_text, Shares, SubjectName }
 import ./paper_layout { PaperLayout }
 import ./reading
 
@@ -76,11 +77,11 @@ view Sheet(paper: OpenPaper, edit ticked: Set<Text>) {
       <p class="wording"><em>{@heading.instructions}</em></p>
     </div>
     if @parts.is_empty() { <p class="empty">"The paper has no sections yet."</p> }
-    for part in @parts { <SheetPart part={part} ticked={edit @ticked}/> }
+    for part in @parts { <SheetPart part={part} topics={paper.exam.plan.topics} ticked={edit @ticked}/> }
   </article>
 }
 
-view SheetPart(part: Part, edit ticked: Set<Text>) {
+view SheetPart(part: Part, topics: [Topic], edit ticked: Set<Text>) {
   <div class="rubric"><h3>{part.heading()}</h3><em>"{part.instruction()}."</em></div>
   for index, question in part.questions {
     <div class="item">
@@ -102,6 +103,7 @@ view SheetPart(part: Part, edit ticked: Set<Text>) {
         <strong>"{part.first_number + index}. {question.content.title}"</strong>
         <span>"[{marks_text(question.content.marks())}]"</span>
       </label>
+      <div class="for-team unprinted"><Shares content={question.content} topics={topics}/></div>
       <p class="wording">{question.content.wording}</p>
     </div>
   }
