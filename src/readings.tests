@@ -238,6 +238,39 @@ fn counts_as_read(paper: Physics, id: Str) -> Bool {
   unread.all(it => it.id != id)
 }
 
+// ## Tabs in the background
+
+fn open_hidden(paper: Physics, screen: Str) -> BrowserTab {
+  tab = paper.ann.open_tab("/")
+  tab.hide()
+  tab.visit("/papers/{paper.id}/{screen}")
+  wait(5s)
+  tab
+}
+
+test "a tab reads nothing until it's first shown, and nothing when it's shown again"
+    with test_tabs {
+  play(() => {
+    paper = physics.arranged()
+    for screen in ["preview", "questions/{paper.question("Engines").id}"] {
+      open_hidden(paper, screen).close()
+    }
+
+    office = paper.ann.open_tab("/papers/{paper.id}")
+    expect press_approve(office) == ["Engines", "Organs", "Sunlight", "Ovens"]
+    go(office, ["Cancel"])
+
+    tab = open_hidden(paper, "preview")
+    tab.show()
+    expect becomes_true(5s, () => unread_titles(paper).is_empty())
+    tab.hide()
+    paper.rewrite(paper.bo, "Organs", it => { it.wording = "Write your name." })
+    tab.show()
+    expect becomes_true(15s, () => tab.is_visible("Write your name."))
+    expect press_approve(office) == ["Organs"]
+  })
+}
+
 // ## Questions that change hands
 
 test "Approve names a question that was passed to the leader, until she has read it"
