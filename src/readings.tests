@@ -271,6 +271,53 @@ test "a tab reads nothing until it's first shown, and nothing when it's shown ag
   })
 }
 
+type TabStep = load_preview | load_question | show | hide | edit_engines | edit_organs
+
+test "a screen reads just what it has when it's first visible, however its tab comes and goes" (
+  seed: Int,
+) with test_tabs {
+  set_time_limit(5m)
+  play(() => {
+    (paper, order) = (physics.arranged(), ["Engines", "Organs", "Sunlight", "Ovens"])
+    tab = open_hidden(paper, "team")
+    var rng = random.new(seed), is_visible = false
+
+    // `waiting` has the titles that the screen has loaded as they stand, until it's first visible.
+    var unread = Set.of(order), waiting = List<Str>()
+    for _ in 0..12 {
+      step = TabStep.all[rng.below(TabStep.all.size)]
+      match step {
+        :load_preview => {
+          tab.visit("/papers/{paper.id}/preview")
+          waiting = order.list()
+        }
+        :load_question => {
+          tab.visit("/papers/{paper.id}/questions/{paper.question("Engines").id}")
+          waiting = ["Engines"]
+        }
+        :show | :hide => {
+          is_visible = step is :show
+          if is_visible { tab.show() } else { tab.hide() }
+        }
+        :edit_engines | :edit_organs => {
+          title = if step is :edit_engines { "Engines" } else { "Organs" }
+          paper.rewrite(paper.bo, title, it => { it.wording += "Why? " })
+          _ = unread.add(title)
+          waiting.retain(it => it != title)
+        }
+      }
+
+      if is_visible {
+        for title in waiting { _ = unread.swap_remove(title) }
+        waiting.clear()
+      }
+
+      wait(5s)
+      expect unread_titles(paper) == order.filter(it => unread.has(it)).map(it => Text(it))
+    }
+  })
+}
+
 // ## Questions that change hands
 
 test "Approve names a question that was passed to the leader, until she has read it"
