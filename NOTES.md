@@ -49,7 +49,7 @@ Passing a question on:
 What can be trusted on a screen:
 
 19. Nobody can join, or be invited by staff, at an address that a leader couldn't invite.
-20. Opening a screen reads a question only if that screen showed its title, wording and division of marks.
+20. Opening a screen reads a question only if that screen was visible, and showed its title, wording and division of marks.
 
 ## Other rules that a user would notice
 
@@ -80,7 +80,7 @@ What can be trusted on a screen:
 - A paper's card counts its short topics and its short groups apart. Its small bars are of topics alone.
 - Groups add nothing to what a question or a paper is worth, aren't on the printed paper, and make no question unread. The sample has none.
 - On a narrow screen, Coverage has the chart, the dodge, the swaps and the forms, in that order.
-- Opening the preview reads the questions in sections, and opening a question reads that one. A change that arrives afterwards is unread, even on a screen that's still open. Writing or editing a question counts as reading it.
+- Opening the preview reads the questions in sections, and opening a question reads that one. A screen counts as opened when it's first visible, and reads just the versions that it then shows. A change that arrives afterwards is unread, even on a screen that's still open, or in a tab that someone comes back to. A hidden tab gets no news, so an edit that's made while it waits to be shown is unread too. Writing or editing a question counts as reading it.
 - Passing a question on makes it neither read nor unread, for anyone. So by rule 15, Approve still names one that was passed to the leader, until they've read or edited it.
 - A question is read if its title, wording and marks are as that person last read them, so an edit that's undone needs no rereading.
 - What someone has read lasts through reloads, other devices and restarts, and counts from before they led. If it can't be saved, they're told. Papers that were saved before readings were kept start with nothing read, and keep any approval.

@@ -7,7 +7,7 @@ import ../../src/papers { OpenPaper }
 import ./heading_dialog { HeadingDialog }
 import ./marks { marks_text, Shares, SubjectName }
 import ./paper_layout { PaperLayout }
-import ./reading
+import ./reading { NoteReading }
 
 // `dodge` is the id of a topic or a group, and the screen opens with the choice that dodges it.
 view PreviewScreen(id: Text, dodge: Text? = none) at "/papers/{id}/preview" in PaperLayout {
@@ -19,8 +19,7 @@ view PreviewScreen(id: Text, dodge: Text? = none) at "/papers/{id}/preview" in P
     Set()
   }
 
-  task note_reading { await reading.note(@paper, @paper.exam.placed()) }
-
+  <NoteReading paper={@paper} questions={@paper.exam.placed()}/>
   <title>"{@paper.exam.plan.heading.course}, {@paper.exam.plan.heading.sitting}"</title>
   <header class="unprinted">
     <hgroup>

@@ -13,7 +13,7 @@ import ../../src/team { Colleague }
 import ./comment_thread { CommentThread }
 import ./marks { marks_text, SplitBar, TopicName }
 import ./paper_layout { PaperLayout }
-import ./reading
+import ./reading { NoteReading }
 
 view QuestionScreen(
   id: Text,
@@ -25,8 +25,7 @@ view QuestionScreen(
   live content = @open.question.content
   live place = @paper.exam.place_of(question_id)
 
-  task note_reading { await reading.note(@paper, [@open.question]) }
-
+  <NoteReading paper={@paper} questions={[@open.question]}/>
   <title>{@content.title}</title>
   <header>
     <hgroup>

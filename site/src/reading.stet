@@ -1,12 +1,21 @@
 // Tells the server what someone has read, so that Approve can name the rest.
+import tab
 import widgets/toasts
 import ../../share/question { Question }
 import ../../src/papers { OpenPaper }
 import ../../src/readings { Shown }
 
-// A screen that shows questions in full calls this once, as it opens. A change that comes in later
-// doesn't count as read, since they may have scrolled past it.
-pub fn note(paper: OpenPaper, questions: [Question]) {
+// A screen draws this if it shows each question's title, wording and division of marks. They count
+// as read as they are when it's first visible. A change that comes in later doesn't, since the person
+// may have scrolled past it.
+pub view NoteReading(paper: OpenPaper, questions: [Question]) {
+  task note_once_visible {
+    await until tab.visible and not Server.session_ended  // The layout hides the screen then.
+    await note(paper, questions)
+  }
+}
+
+fn note(paper: OpenPaper, questions: [Question]) {
   shown = questions
     .filter(it => not paper.written_ids.has(it.id))
     .map(it => Shown { id: it.id, fingerprint: it.content.fingerprint() })
