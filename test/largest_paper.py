@@ -4,36 +4,13 @@ A second leader then reads it and approves it, and is disabled, and the first ta
 passes every question on to him."""
 import hashlib
 import json
-import os
-import re
-import subprocess
-import tempfile
-import time
 import urllib.error
-import urllib.request
-import uuid
+
+import server
+from server import ADMIN, call, join
 
 TOPICS, GROUPS, SECTIONS, QUESTIONS, WORDING = 40, 20, 26, 200, 5_000
 INVITATIONS = 500  # There's no limit.
-URL = os.environ["URL"]
-ADMIN = {"ADMIN_EMAIL": "ann@example.com", "ADMIN_PASSWORD": "a-long-password"}
-cookie = ""
-
-
-def call(export, **arguments):
-    global cookie
-    headers = {
-        "Content-Type": "application/json",
-        "Idempotency-Key": str(uuid.uuid4()),
-        "Origin": URL,
-        "Cookie": cookie,
-    }
-    body = json.dumps(arguments, ensure_ascii=False).encode()
-    request = urllib.request.Request(f"{URL}/_calls/{export}", body, headers)
-    with urllib.request.urlopen(request, timeout=30) as reply:
-        if given := reply.headers.get_all("Set-Cookie"):
-            cookie = "; ".join(line.split(";")[0] for line in given)
-        return json.load(reply)
 
 
 def expect_refusal(words, export, **arguments):
@@ -43,15 +20,6 @@ def expect_refusal(words, export, **arguments):
         assert words in json.load(refusal)["message"]
     else:
         raise AssertionError(f"{export} went over its limit")
-
-
-def wait_for_server():
-    for _ in range(300):
-        try:
-            return urllib.request.urlopen(f"{URL}/healthz", timeout=5).close()
-        except OSError:
-            time.sleep(0.1)
-    raise AssertionError("the server didn't start")
 
 
 def marks(question, topic):
@@ -119,20 +87,6 @@ def check_largest_paper():
     return paper
 
 
-def join(name):
-    account = {"name": name, "email": f"{name}@example.com", "password": "a-long-password"}
-    try:
-        call("account/join", **account)
-    except urllib.error.HTTPError as refusal:
-        assert "code" in json.load(refusal)["message"]
-    for _ in range(300):
-        with open(log.name) as printed:
-            if mailed := re.search(r"mail: +(\w+-\w+-\w+)\n", printed.read()):
-                return call("account/join", code=mailed[1], **account)
-        time.sleep(0.1)
-    raise AssertionError("no code was mailed")
-
-
 # Fingerprints are saved, so if the server's ever differ from these, all that's been read is lost.
 def as_shown(question):
     text = json.dumps(question["content"], ensure_ascii=False, separators=(",", ":"))
@@ -140,16 +94,15 @@ def as_shown(question):
 
 
 def check_change_of_leader(paper):
-    global cookie
     call("team/invite", paper_id=paper, address="bo@example.com")
-    ann, cookie = cookie, ""
+    ann, server.cookie = server.cookie, ""
     join("bo")
     call("team/accept", paper_id=paper)
-    bo, cookie = cookie, ann
+    bo, server.cookie = server.cookie, ann
     bo_id = call("team/get", paper_id=paper)["colleagues"][1]["id"]
     call("team/hand_over", paper_id=paper, person_id=bo_id)
 
-    cookie = bo
+    server.cookie = bo
     opened = call("papers/get", id=paper)
     shown = [as_shown(question) for question in opened["exam"]["questions"]]
     assert len(call("readings/unread", paper_id=paper)) == QUESTIONS
@@ -160,7 +113,7 @@ def check_change_of_leader(paper):
 
     for guest in range(INVITATIONS):
         call("team/invite", paper_id=paper, address=f"guest{guest}@example.com")
-    cookie = ann
+    server.cookie = ann
     call("people/set_disabled", id=bo_id, is_disabled=True)
     assert call("team/is_stranded", paper_id=paper)
     call("team/take_over", paper_id=paper)
@@ -182,17 +135,7 @@ def check_passing_on(paper):
     assert call("readings/unread", paper_id=paper) == []
 
 
-log = tempfile.NamedTemporaryFile()  # The server prints its mail here.
-settings = os.environ | ADMIN | {"SMTP": "log"}
-server = subprocess.Popen([os.environ["PROGRAM"]], env=settings, stdout=log, stderr=log)
-try:
-    wait_for_server()
+with server.running():
     largest = check_largest_paper()
     check_change_of_leader(largest)
     check_passing_on(largest)
-except Exception:
-    print(open(log.name).read()[-5_000:])
-    raise
-finally:
-    server.terminate()
-    server.wait()
