@@ -1,0 +1,125 @@
+#!/usr/bin/env python3
+"""Checks, in Chromium, the order in which Hebrew and Arabic text is drawn among English words."""
+import chromium
+import server
+from server import ADMIN, call, join
+
+FIND_X = "חשבו את x אם y שווה 3"
+WORKING = "Show your working."
+faults = []
+
+
+def expect(is_right, fault):
+    if not is_right:
+        faults.append(fault)
+
+
+class Physics:
+    """Ann leads it. Students answer her Warm-up, and then two of the next four, which are Bo's."""
+
+    def __init__(self):
+        server.cookie = ann
+        self.id = call("papers/start", heading={"course": "Physics", "sitting": "May"})
+        self.home = f"/papers/{self.id}"
+        targets = [{"name": "Heat", "minimum": 9}, {"name": "Waves", "minimum": 14}]
+        self.topics = [call("topics/add", paper_id=self.id, target=it) for it in targets]
+        call("team/invite", paper_id=self.id, address="bo@example.com")
+        warm_up = self.write("Warm-up", 4, 6)
+
+        server.cookie = bo
+        call("team/accept", paper_id=self.id)
+        marks = {"Engines": (20, 0), "Organs": (0, 20), "Sunlight": (5, 15), "Ovens": (12, 8)}
+        choices = [self.write(title, *pair) for title, pair in marks.items()]
+        self.engines = choices[0]
+
+        server.cookie = ann
+        for required, ids in [(1, [warm_up]), (2, choices)]:
+            section = call("sections/add", paper_id=self.id, rubric={"required": required})
+            for id in ids:
+                call("sections/place", paper_id=self.id, question_id=id, section_id=section)
+
+    def shares(self, *marks):
+        return [{"topic_id": id, "marks": it} for id, it in zip(self.topics, marks)]
+
+    def write(self, title, *marks):
+        return call("questions/add", paper_id=self.id, content={"title": title, "shares": self.shares(*marks)})
+
+    def edit(self, id, **changes):
+        was = call("questions/to_edit", paper_id=self.id, id=id)
+        call("questions/update", paper_id=self.id, id=id, change={"was": was, "now": was | changes})
+
+    def put_everywhere(self, text):
+        """Makes the text the instructions, Engines' wording, and a comment on it."""
+        server.cookie = ann
+        was = call("papers/get", id=self.id)["exam"]["plan"]["heading"]
+        call("papers/set_heading", id=self.id, change={"was": was, "now": was | {"instructions": text}})
+        server.cookie = bo
+        self.edit(self.engines, wording=text)
+        call("comments/add", paper_id=self.id, question_id=self.engines, text=text)
+
+
+def places_of(text, blocks):
+    """Each block that shows the text, with the glyphs of each of its words."""
+    for block in blocks:
+        at = "".join(it.character for it in block.glyphs).find("".join(text.split()))
+        if at >= 0:
+            words = []
+            for word in text.split():
+                words.append(block.glyphs[at : at + len(word)])
+                at += len(word)
+            yield block, words
+
+
+def is_rising(numbers):
+    return all(a < b for a, b in zip(numbers, numbers[1:]))
+
+
+def check_paragraph(paragraph, is_from_right, blocks, where, count, centered=0):
+    """It has to be shown `count` times, of which the first `centered` needn't start at an edge."""
+    places = list(places_of(paragraph, blocks))
+    expect(len(places) == count, f"{where} shows {paragraph!r} {len(places)} times")
+    for number, (block, words) in enumerate(places):
+        xs = [word[0].x for word in words]
+        if paragraph.endswith("."):
+            xs.append(words[-1][-1].x)
+        expect(is_rising(xs[::-1] if is_from_right else xs), f"{where} has {paragraph!r} out of order")
+        margin = block.right - xs[0] if is_from_right else xs[0] - block.left
+        expect(number < centered or margin < 60, f"{where} starts {paragraph!r} {margin:.0f} pixels in")
+
+
+def check_paragraphs(paragraphs):
+    """`paragraphs` says of each whether it runs from the right."""
+    paper = Physics()
+    paper.put_everywhere("\n".join(paragraphs))
+
+    def check(where, count, centered=0):
+        blocks = tab.blocks()
+        for paragraph, is_from_right in paragraphs.items():
+            check_paragraph(paragraph, is_from_right, blocks, where, count, centered)
+
+    tab.visit(f"{paper.home}/questions/{paper.engines}/edit")
+    check("Bo's form", 1)
+    tab.visit(f"{paper.home}/questions/{paper.engines}")
+    tab.evaluate("document.querySelector('textarea').focus()")
+    tab.send("Input.insertText", text="\n".join(paragraphs))
+    check("The question's screen, with its comment and its form for another,", 3)
+
+    server.cookie = ann
+    tab.visit(f"{paper.home}/preview")
+    check("The Preview", 2, centered=1)
+    tab.set_printing(True)
+    check("The printout", 2, centered=1)
+    tab.set_printing(False)
+    tab.click("Edit the heading", until="dialog[open] textarea")
+    check("The heading's form", 1)
+
+
+with server.running(), chromium.open_tab() as tab:
+    call("account/sign_in", email=ADMIN["ADMIN_EMAIL"], password=ADMIN["ADMIN_PASSWORD"])
+    ann, server.cookie = server.cookie, ""
+    join("bo")
+    bo = server.cookie
+
+    check_paragraphs({FIND_X: True, WORKING: False})
+
+assert not faults, "\n".join(["", *dict.fromkeys(faults)])
