@@ -1,5 +1,7 @@
 #!/usr/bin/env python3
 """Checks, in Chromium, the order in which Hebrew and Arabic text is drawn among English words."""
+import random
+
 import chromium
 import server
 from server import ADMIN, call, join
@@ -114,6 +116,18 @@ def check_paragraphs(paragraphs):
     check("The heading's form", 1)
 
 
+def draw_paragraphs(rng):
+    """Three paragraphs that each mix alphabets, and may have a number or a bracket before any letter."""
+    alphabets = [("abcdegh", False), ("жзиклмн", False), ("אבגדהוז", True), ("بتثجحخس", True)]
+    paragraphs = {}
+    for _ in range(3):
+        letters, is_from_right = rng.choice(alphabets)
+        others = rng.choice([it for it, side in alphabets if side != is_from_right])
+        words = ["".join(rng.choices(it, k=3)) for it in [letters, others, letters, others, letters]]
+        paragraphs[rng.choice(["", "12 ", "(4) "]) + " ".join(words) + rng.choice(["", "."])] = is_from_right
+    return paragraphs
+
+
 with server.running(), chromium.open_tab() as tab:
     call("account/sign_in", email=ADMIN["ADMIN_EMAIL"], password=ADMIN["ADMIN_PASSWORD"])
     ann, server.cookie = server.cookie, ""
@@ -121,5 +135,7 @@ with server.running(), chromium.open_tab() as tab:
     bo = server.cookie
 
     check_paragraphs({FIND_X: True, WORKING: False})
+    for seed in range(8):
+        check_paragraphs(draw_paragraphs(random.Random(seed)))
 
 assert not faults, "\n".join(["", *dict.fromkeys(faults)])
