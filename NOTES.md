@@ -95,6 +95,7 @@ What can be trusted on a screen:
 - Anyone on the team can start a question of their own from a copy of another's.
 - A question's comments are removed with it.
 - Leaving a half-written question by a link, Back or a reload asks first, and none of it comes back. Its Cancel button doesn't ask.
+- Each paragraph of a wording, of the instructions or of a comment takes its direction from its first letter, and starts at that side, in forms, on screens and in print. The instructions stay centered on the paper.
 - Long names and titles wrap on every screen. Only the course in a phone's top bar is cut short, to keep that to one line.
 - A short topic or group gets suggested swaps. One uses a spare that's worth the same marks, and never leaves any topic or group further short. Every such swap is tried, as is taking one question out, and the best three are shown. The best leave the least shortfall, adding the groups' to the topics', and "every minimum is met" includes the groups.
 - With each question, the preview shows the topics that it gives marks to, and how many, in the paper's order. That's for the team, and isn't printed.

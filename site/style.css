@@ -22,6 +22,10 @@ body { overflow-wrap: anywhere }
 }
 
 .wording { font: 1.0625rem/1.6 var(--font-serif); white-space: pre-wrap; overflow-wrap: anywhere }
+
+/* Each paragraph that someone writes runs the way of its first letter, from that edge of its column. */
+.wording, .comment-text, textarea { unicode-bidi: plaintext; max-width: none }
+
 .short-form { max-width: 28rem }
 
 /* A one-line form, with a name, a number and a button. */

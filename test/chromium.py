@@ -101,12 +101,16 @@ class Tab:
 
     def visit(self, address):
         """Opens a screen as whoever the script is calling the server as."""
+        # A page that's still open would load itself again once the cookie was someone else's.
+        self.send("Page.navigate", url="about:blank")
+        self.wait_until("location.href == 'about:blank'")
         for pair in server.cookie.split("; "):
             name, value = pair.split("=", 1)
             self.send("Network.setCookie", url=server.URL, name=name, value=value)
-        self.evaluate("window.isOld = true")
         self.send("Page.navigate", url=server.URL + address)
-        self.wait_until("!window.isOld && document.readyState == 'complete' && document.querySelector('h1')")
+
+        # The server's first drawing is marked until the page's script has taken it over.
+        self.wait_until("document.readyState == 'complete' && document.querySelector('body:not(:has(#first-draw)) h1')")
 
     def click(self, label, until):
         """Presses the button whose label begins so, and waits for a match of the selector `until`."""

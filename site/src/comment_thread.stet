@@ -15,7 +15,7 @@ pub view CommentThread(id: Text, question_id: Text, thread: [Comment]) {
               <strong>{comment.author}</strong> " "
               <RelativeTime at={comment.at} is_past={true} class="muted"/>
             </span>
-            <p>{comment.text}</p>
+            <p class="comment-text">{comment.text}</p>
           </div>
         </li>
       }
