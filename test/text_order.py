@@ -128,6 +128,21 @@ def draw_paragraphs(rng):
     return paragraphs
 
 
+def check_history_of_a_cut():
+    paper = Physics()
+    for topic, name in zip(call("papers/get", id=paper.id)["exam"]["plan"]["topics"], ["חום", "موجات"]):
+        change = {"was": topic["target"], "now": topic["target"] | {"name": name}}
+        call("topics/update", paper_id=paper.id, id=topic["id"], change=change)
+    server.cookie = bo
+    paper.edit(paper.engines, shares=paper.shares(15, 5))
+
+    tab.visit(f"{paper.home}/history")
+    [(_, words)] = places_of("חום 20 → 15, موجات 0 → 5", tab.blocks())
+    expect(is_rising([word[0].x for word in words]), "The history has a change of marks out of order")
+    spans = [it["span"] for it in call("papers/list")[0]["standings"]]
+    assert spans == [{"fewest": 9, "most": 31}, {"fewest": 19, "most": 41}]
+
+
 with server.running(), chromium.open_tab() as tab:
     call("account/sign_in", email=ADMIN["ADMIN_EMAIL"], password=ADMIN["ADMIN_PASSWORD"])
     ann, server.cookie = server.cookie, ""
@@ -137,5 +152,6 @@ with server.running(), chromium.open_tab() as tab:
     check_paragraphs({FIND_X: True, WORKING: False})
     for seed in range(8):
         check_paragraphs(draw_paragraphs(random.Random(seed)))
+    check_history_of_a_cut()
 
 assert not faults, "\n".join(["", *dict.fromkeys(faults)])
