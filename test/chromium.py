@@ -3,6 +3,7 @@ elements."""
 import contextlib
 import json
 import os
+import select
 import shutil
 import subprocess
 import sys
@@ -17,9 +18,9 @@ import server
 Block = namedtuple("Block", "left right glyphs")
 Glyph = namedtuple("Glyph", "character x y")
 
-MEASURE = r"""(() => {
+ROOT = 'document.querySelector("dialog[open]") ?? document.body'
+MEASURE = r"""(root => {
   const isInk = character => !/[\s\p{Cf}\p{Cc}]/u.test(character)
-  const root = document.querySelector("dialog[open]") ?? document.body
   const blocks = new Map()
   const add = (element, glyph) => {
     const { left, right } = element.parentElement.getBoundingClientRect()
@@ -63,7 +64,7 @@ MEASURE = r"""(() => {
   }
 
   return [...blocks.values()]
-})()"""
+})"""
 
 
 class Tab:
@@ -80,6 +81,7 @@ class Tab:
         os.write(self.commands, json.dumps(message).encode() + b"\0")
         while True:
             while b"\0" not in self.unread:
+                assert select.select([self.replies], [], [], 60)[0], f"{method} got no reply"
                 received = os.read(self.replies, 1 << 20)
                 assert received, "Chromium has stopped"
                 self.unread += received
@@ -89,7 +91,7 @@ class Tab:
                 return reply["result"]
 
     def evaluate(self, script):
-        reply = self.send("Runtime.evaluate", expression=script, returnByValue=True, awaitPromise=True)
+        reply = self.send("Runtime.evaluate", expression=script, returnByValue=True)
         assert "exceptionDetails" not in reply, reply
         return reply["result"].get("value")
 
@@ -112,21 +114,21 @@ class Tab:
         # The server's first drawing is marked until the page's script has taken it over.
         self.wait_until("document.readyState == 'complete' && document.querySelector('body:not(:has(#first-draw)) h1')")
 
-    def click(self, label, until):
-        """Presses the button whose label begins so, and waits for a match of the selector `until`."""
-        button = f"""[...document.querySelectorAll("button")]
+    def click(self, label, until, saying=""):
+        """Presses the button whose label begins so, and waits for the selector `until` to match
+        something that has the text `saying`."""
+        button = f"""[...({ROOT}).querySelectorAll("button")]
           .find(it => (it.ariaLabel ?? it.textContent).startsWith({json.dumps(label)}))"""
         self.wait_until(button)
         self.evaluate(f"{button}.click()")
-        self.wait_until(f"document.querySelector({json.dumps(until)})")
-        self.evaluate("Promise.allSettled(document.getAnimations().map(it => it.finished))")
+        self.wait_until(f"document.querySelector({json.dumps(until)})?.textContent.includes({json.dumps(saying)})")
 
     def set_printing(self, is_printing):
         self.send("Emulation.setEmulatedMedia", media="print" if is_printing else "")
 
     def blocks(self):
         """All the text that's on the screen, or in its dialog if one is open."""
-        measured = self.evaluate(MEASURE)
+        measured = self.evaluate(f"{MEASURE}({ROOT})")
         return [Block(left, right, [Glyph(*it) for it in glyphs]) for left, right, glyphs in measured]
 
 

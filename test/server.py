@@ -32,14 +32,16 @@ def call(export, **arguments):
         return json.load(reply)
 
 
-def join(name):
-    account = {"name": name, "email": f"{name}@example.com", "password": "a-long-password"}
+def join(name, posing_as=None):
+    account = {"name": posing_as or name, "email": f"{name}@example.com", "password": "a-long-password"}
+    since = os.path.getsize(log.name)
     try:
         call("account/join", **account)
     except urllib.error.HTTPError as refusal:
         assert "code" in json.load(refusal)["message"]
     for _ in range(300):
         with open(log.name) as printed:
+            printed.seek(since)
             if mailed := re.search(r"mail: +(\w+-\w+-\w+)\n", printed.read()):
                 return call("account/join", code=mailed[1], **account)
         time.sleep(0.1)
