@@ -50,6 +50,7 @@ What can be trusted on a screen:
 
 19. Nobody can join, or be invited by staff, at an address that a leader couldn't invite.
 20. Opening a screen reads a question only if that screen was visible, and showed its title, wording and division of marks.
+21. A name or a title leaves the words and figures around it in order. It's saved just as it was typed.
 
 ## Other rules that a user would notice
 
@@ -96,6 +97,7 @@ What can be trusted on a screen:
 - A question's comments are removed with it.
 - Leaving a half-written question by a link, Back or a reload asks first, and none of it comes back. Its Cancel button doesn't ask.
 - Each paragraph of a wording, of the instructions or of a comment takes its direction from its first letter, and starts at that side, in forms, on screens and in print. The instructions stay centered on the paper.
+- A title or a name also runs the way of its first letter. As a heading or in a field it starts at that side, and among other words it keeps its place. The app's own words run from the left. History entries that an earlier release saved may still be out of order.
 - Long names and titles wrap on every screen. Only the course in a phone's top bar is cut short, to keep that to one line.
 - A short topic or group gets suggested swaps. One uses a spare that's worth the same marks, and never leaves any topic or group further short. Every such swap is tried, as is taking one question out, and the best three are shown. The best leave the least shortfall, adding the groups' to the topics', and "every minimum is met" includes the groups.
 - With each question, the preview shows the topics that it gives marks to, and how many, in the paper's order. That's for the team, and isn't printed.

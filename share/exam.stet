@@ -1,4 +1,5 @@
 // A paper's plan together with its questions.
+import ./direction { isolated }
 import ./plan { max_topics, Plan, Section }
 import ./question { Content, Question }
 
@@ -130,7 +131,7 @@ pub fn Part.marks_across(self, topic_ids: [Text]) -> List<Int> {
 }
 
 pub fn Part.heading(self) -> Text {
-  if @title.is_blank() { @label } else { "{@label}: {@title}" }
+  if @title.is_blank() { @label } else { "{@label}: {isolated(@title)}" }
 }
 
 pub fn Part.instruction(self) -> Text {

@@ -1,5 +1,6 @@
 // Whether a paper is fit to be approved.
 import ./coverage { faced, may_choose, span, Standing }
+import ./direction { isolated }
 import ./exam { Exam, Part }
 import ./picking
 import ./plan { Group, Section, Topic }
@@ -76,7 +77,7 @@ pub fn obstacles(paper: Exam) -> List<Text> {
 
     if standing.shortfall() > 0 {
       found.push(
-        "{standing.subject.target.name} is {standing.shortfall().with_noun("mark", "marks")} short."
+        "{isolated(standing.subject.target.name)} is {standing.shortfall().with_noun("mark", "marks")} short."
       )
     }
   }

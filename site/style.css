@@ -25,6 +25,7 @@ body { overflow-wrap: anywhere }
 
 /* Each paragraph that someone writes runs the way of its first letter, from that edge of its column. */
 .wording, .comment-text, textarea { unicode-bidi: plaintext; max-width: none }
+input[type=search] { unicode-bidi: plaintext }
 
 .short-form { max-width: 28rem }
 

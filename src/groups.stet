@@ -1,6 +1,7 @@
 // Sets of a paper's topics, and the minimum that its leader sets for each set as a whole.
 import calls { Edit, Seen }
 import server/backend { Tx, User }
+import ../share/direction { isolated }
 import ../share/plan { Group, Grouping, max_groups, Plan, Target }
 import ./access
 import ./edits
@@ -23,7 +24,7 @@ export mutation add(
   id = tx.new_id()
   grouping = checked(Grouping { name: target.name, minimum: target.minimum, topic_ids }, changed)
   topics.check_name_is_free(changed, id, grouping.name)
-  summary = "added the group {grouping.name} ({topic_names(grouping, changed)}), with a minimum of {grouping.minimum}"
+  summary = "added the group {isolated(grouping.name)} ({topic_names(grouping, changed)}), with a minimum of {grouping.minimum}"
   changed.groups.push(Group { id, grouping })
   edits.save_plan(edit db, edit tx, paper_id, changed, summary)
   id
@@ -54,7 +55,13 @@ export mutation remove(user: User, edit db: State, edit tx: Tx, paper_id: Text, 
   var changed = access.leader(db, user, paper_id).plan(db)
   group = changed.groups.remove(index_of(changed, seen.value.id))
   seen.check_unchanged(group)
-  edits.save_plan(edit db, edit tx, paper_id, changed, "removed the group {group.grouping.name}")
+  edits.save_plan(
+    edit db,
+    edit tx,
+    paper_id,
+    changed,
+    "removed the group {isolated(group.grouping.name)}",
+  )
 }
 
 // Returns the grouping as it's saved, with each topic once and in the plan's order.
@@ -83,7 +90,7 @@ fn index_of(current: Plan, id: Str) -> Int {
 }
 
 fn topic_names(grouping: Grouping, current: Plan) -> Text {
-  current.topics_among(grouping.topic_ids).map(it => Text(it.target.name)).join(", ")
+  current.topics_among(grouping.topic_ids).map(it => isolated(it.target.name)).join(", ")
 }
 
 fn describe_change(was: Grouping, now: Grouping, current: Plan) -> Text {
@@ -94,7 +101,7 @@ fn describe_change(was: Grouping, now: Grouping, current: Plan) -> Text {
 
   if was.topic_ids != now.topic_ids {
     changes.push(
-      "changed the topics of {now.name} from ({topic_names(was, current)}) to ({topic_names(now, current)})"
+      "changed the topics of {isolated(now.name)} from ({topic_names(was, current)}) to ({topic_names(now, current)})"
     )
   }
 

@@ -39,8 +39,8 @@ claim before state.Paper.revised(paper, status) {
   }
 }
 
-// Nobody joins, or is invited by staff, at an address that a leader couldn't invite. These two calls
-// are also what mails them.
+// Nobody joins, or is invited by staff, at an address that a leader couldn't invite. These two
+// calls are also what mails them.
 claim before backend.sign_up_with_code(_, address) { Email.read(address) is not none }
 claim before password_reset.invite(_, address) { Email.read(address) is not none }
 

@@ -7,8 +7,8 @@ pub fn play(scene: fn()) { play_from([], scene) }
 
 // earlier_disk/ has the data of a release that allowed two things which are now refused.
 // - A student, who calls themselves ann, has the address `look_alike`, and leads Physics, May.
-// - Ann leads another Physics, May, which is ready for approval. Its topics are "Time series" and the
-//   same with two spaces, and its group has that name with a no-break space.
+// - Ann leads another Physics, May, which is ready for approval. Its topics are "Time series" and
+//   the same with two spaces, and its group has that name with a no-break space.
 pub fn play_from_earlier_data(scene: fn()) { play_from(earlier_disk, scene) }
 
 const earlier_disk = embed "earlier_disk/"

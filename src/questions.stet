@@ -3,6 +3,7 @@ import calls { Edit, Seen }
 import server/backend { Tx, User }
 import server/private_rows { Private }
 import ../share/coverage
+import ../share/direction { isolated }
 import ../share/plan { max_questions, Plan }
 import ../share/question { Content, Question }
 import ./access
@@ -56,7 +57,7 @@ export mutation add(
     content: Private(paper_id, checked(content, current)),
   })
 
-  edits.record(edit db, edit tx, paper_id, "wrote “{content.title}”")
+  edits.record(edit db, edit tx, paper_id, "wrote “{isolated(content.title)}”")
   id
 }
 
@@ -111,7 +112,7 @@ export mutation remove(
   db.questions.remove((paper_id, id))
   _ = db.comments.remove_range(:under((paper_id, id)))
   _ = db.readings.remove_range(:under((paper_id, id)))
-  edits.record(edit db, edit tx, paper_id, "removed “{removed.content.title}”")
+  edits.record(edit db, edit tx, paper_id, "removed “{isolated(removed.content.title)}”")
 }
 
 // Makes a colleague the question's author. They needn't accept.
@@ -165,7 +166,12 @@ export mutation pass_on(
   })
 
   name = account.name_of(db, person_id)
-  edits.record(edit db, edit tx, paper_id, "passed “{passed.content.title}” on to {name}")
+  edits.record(
+    edit db,
+    edit tx,
+    paper_id,
+    "passed “{isolated(passed.content.title)}” on to {isolated(name)}",
+  )
 }
 
 spec fn is_authors_view(db: State, user: User, paper_id: Str, seen: Question) -> Bool {
@@ -230,12 +236,14 @@ fn checked(content: Content, current: Plan) -> Content {
 
 fn describe_change(was: Content, now: Content, current: Plan) -> Text {
   var changes = List<Text>()
-  if was.title != now.title { changes.push("renamed from “{was.title}”") }
+  if was.title != now.title { changes.push("renamed from “{isolated(was.title)}”") }
   if was.wording != now.wording { changes.push("reworded") }
   for topic in current.topics {
     (before, after) = (was.marks_on(topic.id), now.marks_on(topic.id))
-    if before != after { changes.push("{topic.target.name} {before} → {after}") }
+    if before != after {
+      changes.push("{isolated(topic.target.name)} {before} → {after}")
+    }
   }
 
-  "edited “{now.title}”: {changes.join(", ")}"
+  "edited “{isolated(now.title)}”: {changes.join(", ")}"
 }

@@ -4,6 +4,7 @@ import calls
 import email { Email }
 import server/backend { Tx, User }
 import server/members { Members }
+import ../share/direction { isolated }
 import ./access
 import ./account
 import ./addresses { ShownAddress }
@@ -124,7 +125,7 @@ export mutation remove(user: User, edit db: State, edit tx: Tx, paper_id: Text, 
   _ = access.leader(db, user, paper_id)
   take_off_team(edit db, paper_id, person_id)
   name = account.name_of(db, person_id)
-  history.record(edit db, edit tx, paper_id, "removed {name} from the team")
+  history.record(edit db, edit tx, paper_id, "removed {isolated(name)} from the team")
 }
 
 export mutation hand_over(
@@ -142,7 +143,7 @@ export mutation hand_over(
     edit tx,
     paper_id,
     person_id,
-    "made {account.name_of(db, person_id)} the leader",
+    "made {isolated(account.name_of(db, person_id))} the leader",
   )
 }
 
@@ -159,7 +160,7 @@ export mutation take_over(user: User, edit db: State, edit tx: Tx, paper_id: Tex
   }
 
   former = account.name_of(db, access.successor(db, tx.members, user, paper_id).paper(db).leader_id)
-  change_leader(edit db, edit tx, paper_id, user.id, "took over from {former} as leader")
+  change_leader(edit db, edit tx, paper_id, user.id, "took over from {isolated(former)} as leader")
 }
 
 // `action` begins the entry in the history.

@@ -2,6 +2,7 @@
 import calls { Edit, Seen }
 import unicode
 import server/backend { Tx, User }
+import ../share/direction { isolated }
 import ../share/plan { max_topics, Plan, Target, Topic }
 import ../share/question { Question }
 import ./access
@@ -23,7 +24,7 @@ export mutation add(
   id = tx.new_id()
   check_name_is_free(changed, id, target.name)
   changed.topics.push(Topic { id, target })
-  summary = "added the topic {target.name}, with a minimum of {target.minimum}"
+  summary = "added the topic {isolated(target.name)}, with a minimum of {target.minimum}"
   edits.save_plan(edit db, edit tx, paper_id, changed, summary)
   id
 }
@@ -57,9 +58,9 @@ export mutation remove(user: User, edit db: State, edit tx: Tx, paper_id: Text, 
   holders = changed.groups.filter(it => it.grouping.topic_ids.has(topic.id))
   if not holders.is_empty() {
     (counted, names) =
-      (holders.size.with_noun("group", "groups"), holders.map(it => Text(it.grouping.name)))
+      (holders.size.with_noun("group", "groups"), holders.map(it => isolated(it.grouping.name)))
     fail calls.invalid(
-      "{topic.target.name} is in {counted}: {names.join(", ")}. Take it out first."
+      "{isolated(topic.target.name)} is in {counted}: {names.join(", ")}. Take it out first."
     )
   }
 
@@ -68,11 +69,17 @@ export mutation remove(user: User, edit db: State, edit tx: Tx, paper_id: Text, 
   if uses_of_it > 0 {
     counted = uses_of_it.with_noun("question", "questions")
     fail calls.invalid(
-      "{topic.target.name} has marks in {counted}. Those have to go to other topics first."
+      "{isolated(topic.target.name)} has marks in {counted}. Those have to go to other topics first."
     )
   }
 
-  edits.save_plan(edit db, edit tx, paper_id, changed, "removed the topic {topic.target.name}")
+  edits.save_plan(
+    edit db,
+    edit tx,
+    paper_id,
+    changed,
+    "removed the topic {isolated(topic.target.name)}",
+  )
 }
 
 fn count_uses(questions: [Question], topic_id: Str) -> Int {
@@ -103,9 +110,12 @@ pub fn check_name_is_free(current: Plan, id: Str, name: Str) {
 
 pub fn describe_change(was: Target, now: Target) -> Text {
   var changes = List<Text>()
-  if was.name != now.name { changes.push("renamed {was.name} to {now.name}") }
+  if was.name != now.name {
+    changes.push("renamed {isolated(was.name)} to {isolated(now.name)}")
+  }
+
   if was.minimum != now.minimum {
-    changes.push("changed the minimum for {now.name} from {was.minimum} to {now.minimum}")
+    changes.push("changed the minimum for {isolated(now.name)} from {was.minimum} to {now.minimum}")
   }
 
   changes.join(" and ")

@@ -13,7 +13,7 @@ faults = []
 
 
 class Names:
-    """Makes names of three words, whose middle one runs the other way. `tail` is invisible."""
+    """Makes names of five letters in three words, whose middle one runs the other way. `tail` is invisible."""
 
     def __init__(self, letters, middle, is_from_right, tail=""):
         self.letters, self.middle, self.is_from_right, self.tail = letters, middle, is_from_right, tail
@@ -24,6 +24,15 @@ class Names:
         self.count += 1
         first, second = divmod(self.count, len(self.letters))
         return f"{self.letters[:2]} {self.middle} {self.letters[first]}{self.letters[second]}{self.tail}"
+
+
+STYLES = [
+    Names("אבגדהוזחטי", "x", is_from_right=True),
+    # These try to get out of their own place. They close an isolate or end the paragraph, and then
+    # reverse what follows, or open an isolate and leave it so.
+    Names("بتثجحخسشصض", "x", is_from_right=True, tail="\u2069\u202e\u2067"),
+    Names("qzjkvwbdgh", "א", is_from_right=False, tail="\u2029\u202e"),
+]
 
 
 def is_left_of(one, other):
@@ -47,12 +56,13 @@ def check(names, where):
     for block in tab.blocks():
         text, pieces, at = "".join(it.character for it in block.glyphs), [], 0
         while at < len(text):
-            end = name.end() if (name := names.pattern.match(text, at)) else at + 1
+            style = next((it for it in STYLES if it.pattern.match(text, at)), None)
+            end = at + (5 if style else 1)
             pieces.append(block.glyphs[at:end])
-            if name:
+            if style:
                 found += 1
                 words = [[block.glyphs[at + offset]] for offset in [0, 2, 3]]
-                words = words[::-1] if names.is_from_right else words
+                words = words[::-1] if style.is_from_right else words
                 if not all(map(is_left_of, words, words[1:])):
                     faults.append(f"{where}: a name runs the wrong way in {text!r}")
             at = end
@@ -155,6 +165,18 @@ def tour(names, number):
     paper.call("approval/give", revision=paper.get()["revision"], named=paper.get()["exam"]["plan"]["sections"][0]["question_ids"])
     stop("leader", home)
     stop("leader", f"{home}/sections", ("Edit Section A", dialog))
+
+    # The section is retitled elsewhere while she's typing, and the form quotes its new title. That's
+    # Stet's own notice, from which the app can't remove a tail, so this title has none.
+    tab.evaluate("document.querySelector('dialog[open] input').select()")
+    tab.send("Input.insertText", text=names.new())
+    [section] = paper.get()["exam"]["plan"]["sections"]
+    retitled = section["rubric"] | {"title": names.new().removesuffix(names.tail)}
+    paper.call("sections/update", id=section["id"], change={"was": section["rubric"], "now": retitled})
+    tab.wait_until(f"document.querySelector('.heading').textContent.includes({json.dumps(retitled['title'])})")
+    tab.click("Save", dialog, "while you were editing")
+    check(names, "A form whose value has changed")
+
     stop("leader", f"{home}/preview", ("Edit the heading", dialog))
     stop("leader", f"{home}/team", (f"Make {name}", dialog))
     stop("leader", f"{home}/team", (f"Remove {name}", dialog))
@@ -175,11 +197,7 @@ def tour(names, number):
 with server.running(), chromium.open_tab() as tab:
     call("account/sign_in", email=ADMIN["ADMIN_EMAIL"], password=ADMIN["ADMIN_PASSWORD"])
     admin = server.cookie
-    tour(Names("אבגדהוזחטי", "x", is_from_right=True), 1)
-
-    # These try to get out of their own place. They close an isolate or end the paragraph, and then
-    # reverse what follows, or open an isolate and leave it so.
-    tour(Names("بتثجحخسشصض", "x", is_from_right=True, tail="\u2069\u202e\u2067"), 2)
-    tour(Names("qzjkvwbdgh", "א", is_from_right=False, tail="\u2029\u202e"), 3)
+    for number, names in enumerate(STYLES):
+        tour(names, number)
 
 assert not faults, "\n".join(["", *dict.fromkeys(faults)])

@@ -3,10 +3,12 @@ import calls
 import icons { Icon }
 import widgets/dialog
 import widgets/relative_time { RelativeTime }
+import ../../share/direction { isolated }
 import ../../share/readiness
 import ../../src/approval
 import ../../src/papers { OpenPaper, Status }
 import ../../src/readings
+import ./layout { Isolated }
 
 pub view ApprovalBanner(paper: OpenPaper) {
   live obstacles = readiness.obstacles(paper.exam)
@@ -17,7 +19,7 @@ pub view ApprovalBanner(paper: OpenPaper) {
     seen = @decision.seen  // It's taken first, so that a later edit can't slip in unnamed.
     unread = await Server.readings.unread(paper.id)
     if not unread.is_empty() {
-      titles = unread.map(it => "“{it.title}”").join(", ")
+      titles = unread.map(it => "“{isolated(it.title)}”").join(", ")
       detail = "You haven't read the latest version of {titles}."
       if not await dialog.confirm("Approve without reading?", detail: detail, accept: "Approve") {
         return
@@ -31,7 +33,7 @@ pub view ApprovalBanner(paper: OpenPaper) {
     <Icon name={if @is_approved { icons.badge_check } else { icons.stamp }}/>
     <div role="status">
       if paper.status is :approved(at) {
-        <strong>"Approved by {paper.leader}"</strong>
+        <strong>"Approved by " <Isolated name={paper.leader}/></strong>
         <p>"That was " <RelativeTime at={at} is_past={true}/> ". Any edit will clear it."</p>
       } else if @obstacles.is_empty() {
         <strong>"Ready for approval"</strong>
@@ -46,7 +48,7 @@ pub view ApprovalBanner(paper: OpenPaper) {
       }
       if paper.status is :cleared(person, at) {
         <p>
-          <a href="/papers/{paper.id}/history">"An edit by {person}"</a>
+          <a href="/papers/{paper.id}/history">"An edit by " <Isolated name={person}/></a>
           " cleared the approval " <RelativeTime at={at} is_past={true}/> "."
         </p>
       }

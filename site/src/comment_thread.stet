@@ -2,6 +2,7 @@
 import avatar { Avatar }
 import widgets/relative_time { RelativeTime }
 import ../../src/comments { Comment }
+import ./layout { Isolated }
 
 pub view CommentThread(id: Text, question_id: Text, thread: [Comment]) {
   <div class="comments">
@@ -12,7 +13,7 @@ pub view CommentThread(id: Text, question_id: Text, thread: [Comment]) {
           <Avatar name={comment.author}/>
           <div>
             <span>
-              <strong>{comment.author}</strong> " "
+              <strong><Isolated name={comment.author}/></strong> " "
               <RelativeTime at={comment.at} is_past={true} class="muted"/>
             </span>
             <p class="comment-text">{comment.text}</p>

@@ -5,6 +5,7 @@ import ../../share/exam { Exam, Part }
 import ../../share/readiness
 import ../../src/papers { OpenPaper }
 import ./group_forms { GroupButtons }
+import ./layout { Isolated }
 import ./marks { marks_text, TopicNames }
 import ./topic_forms { TopicButtons }
 
@@ -16,7 +17,7 @@ pub view DodgePanel(paper: OpenPaper, standing: Standing) {
 
   <div class="card stack dodge">
     <div class="row title">
-      <h2 id="dodge-heading">"Dodging {@subject.target.name}"</h2>
+      <h2 id="dodge-heading">"Dodging " <Isolated name={@subject.target.name}/></h2>
       if paper.is_leader and @topic is some(topic) { <TopicButtons id={paper.id} topic={topic}/> }
       if paper.is_leader and @group is some(group) {
         <GroupButtons id={paper.id} group={group} topics={@topics}/>
@@ -98,7 +99,7 @@ view PartChoice(id: Text, part: Part, topic_ids: [Text]) {
             if is_picked { "Answer" } else { "Skip" }
           </span>
           <a href="/papers/{id}/questions/{question.id}">
-            "{part.first_number + index}. {question.content.title}"
+            "{part.first_number + index}. " <Isolated name={question.content.title}/>
           </a>
           <span class="number">"{@marks[index]}"</span>
         </li>

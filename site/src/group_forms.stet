@@ -3,6 +3,7 @@ import calls
 import editing { Draft }
 import icons { Icon }
 import widgets/dialog
+import ../../share/direction { isolated }
 import ../../share/plan { Group, Topic }
 import ../../src/groups
 import ./layout { Field, IconButton }
@@ -41,7 +42,7 @@ pub view GroupButtons(id: Text, group: Group, topics: [Topic]) {
 
   fn remove() {
     if await dialog.confirm(
-      "Remove {@name}?",
+      "Remove {isolated(@name)}?",
       detail: "Its topics stay.",
       accept: "Remove",
       is_destructive: true,
@@ -50,8 +51,18 @@ pub view GroupButtons(id: Text, group: Group, topics: [Topic]) {
     }
   }
 
-  <IconButton icon={icons.pencil} label="Edit {@name}" on.click={@is_editing = true}/>
-  <IconButton icon={icons.trash_2} label="Remove {@name}" on.click={await remove()}/>
+  <IconButton
+    icon={icons.pencil}
+    label="Edit {@name}"
+    tip="Edit {isolated(@name)}"
+    on.click={@is_editing = true}
+  />
+  <IconButton
+    icon={icons.trash_2}
+    label="Remove {@name}"
+    tip="Remove {isolated(@name)}"
+    on.click={await remove()}
+  />
   if @is_editing {
     <GroupDialog id={id} group={group} topics={topics} on.close={@is_editing = false}/>
   }

@@ -2,6 +2,7 @@
 import avatar { Avatar }
 import widgets/relative_time { RelativeTime }
 import ../../src/history { Entry }
+import ./layout { Isolated }
 import ./paper_layout { PaperLayout }
 
 view HistoryScreen(id: Text, before: Text? = none) at "/papers/{id}/history" in PaperLayout {
@@ -26,7 +27,7 @@ view EntryRow(entry: Entry) {
   <li>
     <Avatar name={entry.person}/>
     <div>
-      <p><strong>{entry.person}</strong> " {entry.summary}"</p>
+      <p><strong><Isolated name={entry.person}/></strong> " {entry.summary}"</p>
       <small><RelativeTime at={entry.at} is_past={true}/></small>
     </div>
     if entry.cleared_approval { <span class="badge warning">"Cleared the approval"</span> }

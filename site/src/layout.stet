@@ -5,6 +5,7 @@ import widgets/dialog
 import widgets/menus
 import widgets/toasts
 import widgets/tooltips
+import ../../share/direction
 import ../../src/account
 import ./sign_in { SignInAgain }
 
@@ -51,7 +52,7 @@ pub view AccountMenu(name: Str) {
     <menus.Menu aria-label="Account" class="ghost">
       view label() {
         <Avatar name={name}/>
-        <span class="wide-only">{name}</span>
+        <span class="wide-only"><Isolated name={name}/></span>
       }
       <menus.MenuLink href="/">"Your papers"</menus.MenuLink>
       <menus.MenuLink href="/account">"Your account"</menus.MenuLink>
@@ -63,10 +64,15 @@ pub view AccountMenu(name: Str) {
 
 // An input and its label. If what's typed is refused, Stet puts the reason after the label, inside
 // the div.
-pub view Field(label: Str, ...input) {<div><label>{label} <input .../></label></div>}
+pub view Field(label: Str, ...input) {<div><label>{label} <input dir="auto" .../></label></div>}
 
-pub view IconButton(icon: icons.Drawing, label: Str, ...button) {
-  <button type="button" class="ghost icon small" aria-label={label} data-tip={label} ...>
+// A name or a title among other words. It runs the way of its first letter, and leaves them in
+// order.
+pub view Isolated(name: Str) { <bdi>{direction.contained(name)}</bdi> }
+
+// `tip` is for a label that has a name in it, which has to be isolated where it's drawn.
+pub view IconButton(icon: icons.Drawing, label: Str, tip: Str? = none, ...button) {
+  <button type="button" class="ghost icon small" aria-label={label} data-tip={tip else label} ...>
     <Icon name={icon}/>
   </button>
 }

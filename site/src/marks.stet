@@ -1,18 +1,19 @@
 // Small drawings of topics and marks. A topic has the same color on every screen.
 import ../../share/plan { Subject, Topic }
 import ../../share/question { Content }
+import ./layout { Isolated }
 
 pub fn marks_text(marks: Int) -> Text { marks.with_noun("mark", "marks") }
 
 // `index` is the topic's position in its plan.
 pub view TopicName(index: Int, name: Str) {
-  <span class="topic-name topic-{index % 8}">{name}</span>
+  <span class="topic-name topic-{index % 8}"><Isolated name={name}/></span>
 }
 
 // `index` is its position among its plan's subjects. A group has no color of its own.
 pub view SubjectName(index: Int, subject: Subject) {
   if subject.is_group {
-    <span class="topic-name group">{subject.target.name}</span>
+    <span class="topic-name group"><Isolated name={subject.target.name}/></span>
   } else {
     <TopicName index={index} name={subject.target.name}/>
   }
@@ -33,7 +34,9 @@ pub view Shares(content: Content, topics: [Topic]) {
     for index, topic in topics {
       marks = content.marks_on(topic.id)
       if marks > 0 {
-        <TopicName index={index} name="{topic.target.name} {marks}"/>
+        <span class="topic-name topic-{index % 8}">
+          <span><Isolated name={topic.target.name}/> " {marks}"</span>
+        </span>
       }
     }
   </span>

@@ -16,10 +16,10 @@ pub view PaperLayout(id: Text, children: view()) at "/papers/{id}" in Layout {
   <div class="shell side">
     <header>
       <Brand/>
-      <strong class="short-name narrow-only">{@heading.course}</strong>
+      <strong class="short-name narrow-only" dir="auto">{@heading.course}</strong>
       <p class="paper-name wide-only">
-        <strong>{@heading.course}</strong>
-        <small class="muted">{@heading.sitting}</small>
+        <strong dir="auto">{@heading.course}</strong>
+        <small class="muted" dir="auto">{@heading.sitting}</small>
         <span><StatusBadge status={@paper.status}/></span>
       </p>
       <nav aria-label="This paper">

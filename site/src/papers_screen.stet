@@ -6,7 +6,7 @@ import ../../src/papers { ListedPaper }
 import ../../src/sample
 import ../../src/team { Offer }
 import ./approval_banner { StatusBadge }
-import ./layout { Field, Shell }
+import ./layout { Field, Isolated, Shell }
 import ./span_bar { SpanBar }
 
 view PapersScreen() at "/" in Shell {
@@ -54,9 +54,9 @@ view OfferCard(offer: Offer) {
     // The address comes first, so that a name can't be made to look like it.
     <p>
       <strong>{offer.leader_email}</strong>
-      " ({offer.leader}) leads "
-      <strong>{offer.course}</strong>
-      ", {offer.sitting}. You're invited to write for it."
+      " (" <Isolated name={offer.leader}/> ") leads "
+      <strong><Isolated name={offer.course}/></strong>
+      ", " <Isolated name={offer.sitting}/> ". You're invited to write for it."
     </p>
     <button
       class="ghost"
@@ -79,8 +79,8 @@ view PaperCard(paper: ListedPaper) {
 
   <li class="card paper-card">
     <hgroup>
-      <h2><a href="/papers/{paper.id}">{paper.heading.course}</a></h2>
-      <p>{paper.heading.sitting}</p>
+      <h2 dir="auto"><a href="/papers/{paper.id}">{paper.heading.course}</a></h2>
+      <p dir="auto">{paper.heading.sitting}</p>
     </hgroup>
     <div class="bars" aria-hidden="true">
       for standing in @topics.first_items(8) key standing.subject.id {
@@ -97,7 +97,9 @@ view PaperCard(paper: ListedPaper) {
       }
     </p>
     <small class="row muted">
-      <span>"Led by {if paper.is_leader { "you" } else { paper.leader }}"</span>
+      <span>
+        "Led by " <Isolated name={if paper.is_leader { "you" } else { paper.leader }}/>
+      </span>
       <span class="end">{paper.question_count.with_noun("question", "questions")}</span>
     </small>
   </li>

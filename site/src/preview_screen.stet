@@ -1,10 +1,12 @@
 // The paper as a student would get it, to try a choice of questions on, or to print.
 import icons { Icon }
 import ../../share/coverage { Aim }
+import ../../share/direction { isolated }
 import ../../share/exam { Exam, Part }
 import ../../share/plan { Topic }
 import ../../src/papers { OpenPaper }
 import ./heading_dialog { HeadingDialog }
+import ./layout { Isolated }
 import ./marks { marks_text, Shares, SubjectName }
 import ./paper_layout { PaperLayout }
 import ./reading { NoteReading }
@@ -20,7 +22,9 @@ view PreviewScreen(id: Text, dodge: Text? = none) at "/papers/{id}/preview" in P
   }
 
   <NoteReading paper={@paper} questions={@paper.exam.placed()}/>
-  <title>"{@paper.exam.plan.heading.course}, {@paper.exam.plan.heading.sitting}"</title>
+  <title>
+    "{isolated(@paper.exam.plan.heading.course)}, {isolated(@paper.exam.plan.heading.sitting)}"
+  </title>
   <header class="unprinted">
     <hgroup>
       <h1>"Preview"</h1>
@@ -71,12 +75,14 @@ view Sheet(paper: OpenPaper, edit ticked: Set<Text>) {
   <article class="exam-sheet">
     <div class="masthead">
       if paper.status is not :approved(_) { <p class="stamp">"Draft, not approved"</p> }
-      <h2>{@heading.course}</h2>
-      <p>"{@heading.sitting} · {coverage.worth(@parts).text()} marks"</p>
+      <h2 dir="auto">{@heading.course}</h2>
+      <p><Isolated name={@heading.sitting}/> " · {coverage.worth(@parts).text()} marks"</p>
       <p class="wording"><em>{@heading.instructions}</em></p>
     </div>
     if @parts.is_empty() { <p class="empty">"The paper has no sections yet."</p> }
-    for part in @parts { <SheetPart part={part} topics={paper.exam.plan.topics} ticked={edit @ticked}/> }
+    for part in @parts {
+      <SheetPart part={part} topics={paper.exam.plan.topics} ticked={edit @ticked}/>
+    }
   </article>
 }
 
@@ -99,7 +105,7 @@ view SheetPart(part: Part, topics: [Topic], edit ticked: Set<Text>) {
             }
           }
         />
-        <strong>"{part.first_number + index}. {question.content.title}"</strong>
+        <strong>"{part.first_number + index}. " <Isolated name={question.content.title}/></strong>
         <span>"[{marks_text(question.content.marks())}]"</span>
       </label>
       <div class="for-team unprinted"><Shares content={question.content} topics={topics}/></div>

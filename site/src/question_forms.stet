@@ -7,7 +7,7 @@ import ../../share/question { Content, Share }
 import ../../src/papers { OpenPaper }
 import ../../src/questions
 import ./impact_panel { ImpactPanel }
-import ./layout { Field }
+import ./layout { Field, Isolated }
 import ./marks { marks_text, SplitBar, TopicName }
 import ./paper_layout { PaperLayout }
 
@@ -116,7 +116,7 @@ view QuestionFields(edit draft: Draft<Content>, paper: OpenPaper) {
   <MarkFields draft={edit @draft} topics={paper.exam.plan.topics}/>
   if paper.status is :approved(_) {
     <p class="alert warning">
-      "{paper.leader} has approved this paper. Saving a change clears that."
+      <span><Isolated name={paper.leader}/> " has approved this paper. Saving a change clears that."</span>
     </p>
   }
 }

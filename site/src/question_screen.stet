@@ -4,6 +4,7 @@ import icons { Icon }
 import router
 import widgets/dialog
 import widgets/relative_time { RelativeTime }
+import ../../share/direction { isolated }
 import ../../share/plan { Topic }
 import ../../share/question { Content, Question }
 import ../../src/comments
@@ -11,6 +12,7 @@ import ../../src/papers
 import ../../src/questions
 import ../../src/team { Colleague }
 import ./comment_thread { CommentThread }
+import ./layout { Isolated }
 import ./marks { marks_text, SplitBar, TopicName }
 import ./paper_layout { PaperLayout }
 import ./reading { NoteReading }
@@ -26,13 +28,15 @@ view QuestionScreen(
   live place = @paper.exam.place_of(question_id)
 
   <NoteReading paper={@paper} questions={[@open.question]}/>
-  <title>{@content.title}</title>
+  <title>{isolated(@content.title)}</title>
   <header>
     <hgroup>
-      <h1>{@content.title}</h1>
+      <h1 dir="auto">{@content.title}</h1>
       <p>
         if @place is some(place) { "Question {place.number}, in {place.section}" } else { "Spare" }
-        " · by {@open.question.author}, " <RelativeTime at={@open.edited_at} is_past={true}/>
+        " · by "
+        <Isolated name={@open.question.author}/> ", "
+        <RelativeTime at={@open.edited_at} is_past={true}/>
       </p>
     </hgroup>
     if @open.may_remove and @place is none { <RemoveButton id={id} shown={@open.question}/> }
@@ -80,7 +84,7 @@ view RemoveButton(id: Text, shown: Question) {
   fn remove() {
     detail = "This can't be undone, and it clears any approval of the paper."
     if await dialog.confirm(
-      "Remove “{shown.content.title}”?",
+      "Remove “{isolated(shown.content.title)}”?",
       detail: detail,
       accept: "Remove it",
       is_destructive: true,
@@ -101,14 +105,17 @@ view PassOnButton(id: Text, shown: Question, colleagues: [Colleague]) {
   if @is_asking {
     <dialog.Dialog aria-label="Pass the question on" on.close={@is_asking = false}>
       <form on.submit={await Server.questions.pass_on(id, @decision.seen, form)}>
-        <h2>"Pass on “{shown.content.title}”?"</h2>
+        <h2>"Pass on “" <Isolated name={shown.content.title}/> "”?"</h2>
         <fieldset>
           <legend>"Its new author"</legend>
           // Names aren't unique, so each comes with its address.
           for colleague in colleagues {
             <label>
               <input type="radio" name="person_id" value={colleague.id} required/>
-              <span>{colleague.name} " " <span class="muted">"({colleague.email})"</span></span>
+              <span>
+                <Isolated name={colleague.name}/> " "
+                <span class="muted">"({colleague.email})"</span>
+              </span>
             </label>
           }
         </fieldset>

@@ -2,9 +2,11 @@
 import fields
 import icons { Icon }
 import extra/data_table { DataTable }
+import ../../share/direction { isolated }
 import ../../share/exam { Exam }
 import ../../share/question { Question }
 import ../../src/papers { OpenPaper }
+import ./layout { Isolated }
 import ./marks { Shares }
 import ./paper_layout { PaperLayout }
 
@@ -67,7 +69,7 @@ view TitleCell(paper: OpenPaper, question_id: Text) {
   if paper.exam.question(question_id) is some(listed) {
     <div class="title-cell">
       <a class="row-link" href="/papers/{paper.id}/questions/{question_id}">
-        {listed.content.title}
+        <Isolated name={listed.content.title}/>
       </a>
       if @comment_count > 0 {
         <span class="badge comment-count">{@comment_count.with_noun("comment", "comments")}</span>
@@ -85,7 +87,7 @@ fn row_for(paper: Exam, listed: Question) -> Row {
     title: listed.content.title,
     number: place?.number,
     section: place?.section else "Spare",
-    author: listed.author,
+    author: isolated(listed.author),  // The table draws it in its filter too.
     marks: listed.content.marks(),
     topics: topics.map(topic => "{topic.target.name}").join(" "),
   }

@@ -6,8 +6,8 @@ import ../../src/papers { OpenPaper }
 import ../../src/readings { Shown }
 
 // A screen draws this if it shows each question's title, wording and division of marks. They count
-// as read as they are when it's first visible. A change that comes in later doesn't, since the person
-// may have scrolled past it.
+// as read as they are when it's first visible. A change that comes in later doesn't, since the
+// person may have scrolled past it.
 pub view NoteReading(paper: OpenPaper, questions: [Question]) {
   task note_once_visible {
     await until tab.visible and not Server.session_ended  // The layout hides the screen then.

@@ -1,10 +1,12 @@
 // What the leader could do about a topic or a group that falls short.
 import calls
 import widgets/toasts
+import ../../share/direction { isolated }
 import ../../share/plan { Subject }
 import ../../share/remedies { Remedy }
 import ../../src/papers { OpenPaper }
 import ../../src/sections
+import ./layout { Isolated }
 
 pub view RemedyList(paper: OpenPaper, subject: Subject) {
   live best = remedies.for_subject(paper.exam, subject.id).first_items(3).list()
@@ -12,11 +14,11 @@ pub view RemedyList(paper: OpenPaper, subject: Subject) {
 
   fn apply(remedy: Remedy) {
     await Server.sections.swap(paper.id, @decision.seen, remedy.out.id, remedy.replacement?.id)
-    toasts.show("“{remedy.out.content.title}” is now spare.", kind: :success)
+    toasts.show("“{isolated(remedy.out.content.title)}” is now spare.", kind: :success)
   }
 
   <div class="card remedies">
-    <h2>"Ways to raise {subject.target.name}"</h2>
+    <h2>"Ways to raise " <Isolated name={subject.target.name}/></h2>
     if @best.is_empty() {
       <p class="muted">
         (noun, pronoun) = if subject.is_group {
@@ -53,6 +55,6 @@ pub view RemedyList(paper: OpenPaper, subject: Subject) {
 }
 
 fn describe(remedy: Remedy) -> Text {
-  spare = remedy.replacement else return "Take out “{remedy.out.content.title}”"
-  "Swap “{remedy.out.content.title}” for “{spare.content.title}”"
+  spare = remedy.replacement else return "Take out “{isolated(remedy.out.content.title)}”"
+  "Swap “{isolated(remedy.out.content.title)}” for “{isolated(spare.content.title)}”"
 }

@@ -9,6 +9,7 @@ import ../../share/readiness
 import ../../src/papers
 import ../../src/sections
 import ./impact_panel { ImpactPanel }
+import ./layout { Isolated }
 import ./marks { marks_text, Shares }
 import ./paper_layout { PaperLayout }
 import ./section_forms { NewSectionForm, SectionButtons }
@@ -37,7 +38,7 @@ view SectionsScreen(id: Text) at "/papers/{id}/sections" in PaperLayout {
         if @paper.is_leader {
           "Drag a question to move it."
         } else {
-          "{@paper.leader} arranges it."
+          <Isolated name={@paper.leader}/> " arranges it."
         }
       </p>
     </hgroup>
@@ -146,8 +147,8 @@ view QuestionRow(id: Text, paper: Exam, listed: Question, may_move: Bool) {
       <span class="question-number">"{place.number}"</span>
     }
     <div>
-      <a href="/papers/{id}/questions/{listed.id}">{listed.content.title}</a>
-      <small class="muted">" by {listed.author}"</small>
+      <a href="/papers/{id}/questions/{listed.id}"><Isolated name={listed.content.title}/></a>
+      <small class="muted">" by " <Isolated name={listed.author}/></small>
       <Shares content={listed.content} topics={paper.plan.topics}/>
     </div>
     <small class="worth">{marks_text(listed.content.marks())}</small>

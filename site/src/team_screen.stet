@@ -4,9 +4,10 @@ import calls
 import router
 import widgets/dialog
 import widgets/relative_time { RelativeTime }
+import ../../share/direction { isolated }
 import ../../src/papers
 import ../../src/team { Colleague, Invitee }
-import ./layout { Field }
+import ./layout { Field, Isolated }
 import ./paper_layout { PaperLayout }
 
 view TeamScreen(id: Text) at "/papers/{id}/team" in PaperLayout {
@@ -86,14 +87,21 @@ view DeleteButton(id: Text, revision: Int) {
 
 view TakeoverOffer(id: Text, leader: Text, invitation_count: Int) {
   fn take_over() {
-    detail = "{leader} stays on as a lecturer, and any approval is cleared.{withdrawal_warning(invitation_count)}"
-    if await dialog.confirm("Take over from {leader}?", detail: detail, accept: "Take over") {
+    detail = "{isolated(leader)} stays on as a lecturer, and any approval is cleared.{withdrawal_warning(invitation_count)}"
+    if await dialog.confirm(
+      "Take over from {isolated(leader)}?",
+      detail: detail,
+      accept: "Take over",
+    ) {
       await Server.team.take_over(id)
     }
   }
 
   <div class="alert warning stranded">
-    <p>"{leader}'s account is disabled, so nobody can arrange or approve this paper."</p>
+    <p>
+      <Isolated name={leader}/>
+      "'s account is disabled, so nobody can arrange or approve this paper."
+    </p>
     <button on.click={await take_over()}>"Take over as leader"</button>
   </div>
 }
@@ -108,7 +116,7 @@ view ColleagueRow(id: Text, colleague: Colleague, invitation_count: Int, may_man
   fn hand_over() {
     detail = "You stay on as a lecturer, and any approval is cleared.{withdrawal_warning(invitation_count)}"
     if await dialog.confirm(
-      "Make {colleague.name} the leader?",
+      "Make {isolated(colleague.name)} the leader?",
       detail: detail,
       accept: "Hand over",
     ) {
@@ -119,7 +127,7 @@ view ColleagueRow(id: Text, colleague: Colleague, invitation_count: Int, may_man
   fn remove() {
     detail = "Their questions stay, and nobody can edit those."
     if await dialog.confirm(
-      "Remove {colleague.name}?",
+      "Remove {isolated(colleague.name)}?",
       detail: detail,
       accept: "Remove",
       is_destructive: true,
@@ -130,7 +138,7 @@ view ColleagueRow(id: Text, colleague: Colleague, invitation_count: Int, may_man
 
   <li>
     <Avatar name={colleague.name}/>
-    <div><strong>{colleague.name}</strong><small>{colleague.email}</small></div>
+    <div><strong><Isolated name={colleague.name}/></strong><small>{colleague.email}</small></div>
     if colleague.is_leader {
       <span class="badge primary">"Course leader"</span>
     } else if may_manage {

@@ -3,6 +3,7 @@ import calls
 import editing { Draft }
 import icons { Icon }
 import widgets/dialog
+import ../../share/direction { isolated }
 import ../../share/plan { Topic }
 import ../../src/topics
 import ./layout { Field, IconButton }
@@ -29,13 +30,23 @@ pub view TopicButtons(id: Text, topic: Topic) {
   var is_editing = false
 
   fn remove() {
-    if await dialog.confirm("Remove {@name}?", accept: "Remove", is_destructive: true) {
+    if await dialog.confirm("Remove {isolated(@name)}?", accept: "Remove", is_destructive: true) {
       await Server.topics.remove(id, @decision.seen)
     }
   }
 
-  <IconButton icon={icons.pencil} label="Edit {@name}" on.click={@is_editing = true}/>
-  <IconButton icon={icons.trash_2} label="Remove {@name}" on.click={await remove()}/>
+  <IconButton
+    icon={icons.pencil}
+    label="Edit {@name}"
+    tip="Edit {isolated(@name)}"
+    on.click={@is_editing = true}
+  />
+  <IconButton
+    icon={icons.trash_2}
+    label="Remove {@name}"
+    tip="Remove {isolated(@name)}"
+    on.click={await remove()}
+  />
   if @is_editing {
     <TopicDialog id={id} topic={topic} on.close={@is_editing = false}/>
   }
