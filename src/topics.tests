@@ -131,3 +131,38 @@ test "a paper that already has such names can have its minimums and names change
     expect ann.send(Server.papers.get(id)).status is :approved(_)
   })
 }
+
+// Each is one of Unicode's 25 white space characters.
+type Space = Int where 0 <= it < 25
+type Gap = List<Space> where 1 <= it.size <= 4
+
+fn spaced(words: [Str], gaps: (Gap, Gap)) -> Text {
+  spaces = (
+    "\t\n\u{b}\u{c}\r \u{85}\u{a0}\u{1680}\u{2000}\u{2001}\u{2002}\u{2003}\u{2004}\u{2005}"
+      + "\u{2006}\u{2007}\u{2008}\u{2009}\u{200a}\u{2028}\u{2029}\u{202f}\u{205f}\u{3000}"
+  ).chars.list()
+  (first, second) = (gaps.0.map(it => "{spaces[it]}"), gaps.1.map(it => "{spaces[it]}"))
+  "{words[0]}{first.join("")}{words[1]}{second.join("")}{words[2]}"
+}
+
+test "names with the same words are one name, whatever white space is between them" (
+  saved: (Gap, Gap),
+  typed: (Gap, Gap),
+  is_group: Bool,
+) {
+  set_time_limit(5m)
+  play(() => {
+    paper = physics.written()
+    target = Target { name: spaced(["Long", "time", "series"], saved), minimum: 0 }
+    _ = paper.ann.send(
+      if is_group {
+        Server.groups.add(paper.id, [paper.heat, paper.waves], target)
+      } else {
+        Server.topics.add(paper.id, target)
+      }
+    )
+
+    expect is_taken(paper, spaced(["long", "TIME", "series"], typed))
+    expect not is_taken(paper, spaced(["Long", "times", "eries"], typed))
+  })
+}
