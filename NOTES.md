@@ -73,6 +73,7 @@ What can be trusted on a screen:
 - The author picks from everyone else on the team, by name and address, and someone who is alone on it isn't offered this. A colleague whose account is disabled is listed, and refused. So is a pass of a question that has changed since the screen showed it.
 - A paper can be deleted only when its leader is the last one on the team. Its questions, comments, history and invitations go with it.
 - A paper has up to 40 topics, 20 groups, 26 sections and 200 questions, and no two of its topics or groups share a name. A group's name and minimum have a topic's limits.
+- When those names are compared, case and the white space at their ends don't count, and any other run of white space is one space. A topic or group can always keep the exact name that it has, so a pair from an earlier release still works.
 - Ticking two or more topics on Coverage shows their fewest and most marks together, their best dodge, and the most that a student could earn on all the other topics, which may take another choice. Opening a group shows the same. Trying saves nothing. The ticks are in the address, so they last through a reload or Back.
 - The leader saves the ticked topics as a group. Groups may overlap, or have just the same topics. A group's topics are named in the paper's order, and one that's sent twice counts once.
 - Groups come after the topics, in the order that they were added: in the chart, the banner, the panel of fewest marks and the Preview's tally. Coverage opens on the topic or group that's furthest below its minimum, or else nearest to it.
