@@ -1,4 +1,5 @@
 // Small drawings of topics and marks. A topic has the same color on every screen.
+import ../../share/direction { isolated }
 import ../../share/plan { Subject, Topic }
 import ../../share/question { Content }
 import ./layout { Isolated }
@@ -34,9 +35,8 @@ pub view Shares(content: Content, topics: [Topic]) {
     for index, topic in topics {
       marks = content.marks_on(topic.id)
       if marks > 0 {
-        <span class="topic-name topic-{index % 8}">
-          <span><Isolated name={topic.target.name}/> " {marks}"</span>
-        </span>
+        // A screen may have 8,000 of these, so each is a single element.
+        <span class="topic-name topic-{index % 8}">"{isolated(topic.target.name)} {marks}"</span>
       }
     }
   </span>

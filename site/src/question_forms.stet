@@ -116,7 +116,9 @@ view QuestionFields(edit draft: Draft<Content>, paper: OpenPaper) {
   <MarkFields draft={edit @draft} topics={paper.exam.plan.topics}/>
   if paper.status is :approved(_) {
     <p class="alert warning">
-      <span><Isolated name={paper.leader}/> " has approved this paper. Saving a change clears that."</span>
+      <span>
+        <Isolated name={paper.leader}/> " has approved this paper. Saving a change clears that."
+      </span>
     </p>
   }
 }
