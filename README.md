@@ -5,15 +5,33 @@ Lecturers write an exam together, and see how much of each topic a student could
 The app charts each topic's fewest and most marks, shows the choice that dodges it best, and suggests swaps that would close a gap. Anyone on the team can tick several topics to see how far they can be dodged together. The leader can save those as a group with its own minimum, which then counts wherever a topic does. A paper also has comments, a history, and a preview to try choices on or to print.
 
     stet run --watch    # serves it at http://127.0.0.1:8081, and needs Node 22.15 or later
-    stet test           # with --scripts, it also runs the built server, which needs Python 3
+    stet test           # with --scripts, it also runs the built server, which needs Python 3 and Chromium
     stet prove
 
 Create an account with the code that `stet run` prints, and press **Try a sample**. Whoever starts a paper leads it, and invites the others from its Team screen. If the leader's account is disabled, any lecturer on the team can take over there.
 
-It has two limits by design:
+## Known limits
+
+Two are by design:
 
 - **There are no quotas.** One account can add papers, comments and invitations until the server's memory is full. So on a public server, close joining, as [Putting it online](#putting-it-online) describes.
 - **No draft of a question is kept on the device for later.** The page asks before a half-written one is left, but it's lost if the browser closes or a phone discards the tab.
+
+Some text can still mislead:
+
+- **An address can look like another.** New ones have to be in ASCII, and an older one is spelled out, as in `ann@ex[U+0430]mple.com`. But `examp1e.com` still takes a careful reader. An account whose address is outside ASCII can't be invited to a paper.
+- **A paragraph, a title or a name runs the way of its first letter,** so a Hebrew paragraph that begins with "x" runs from the left.
+- History entries that an earlier release saved can be out of order after a Hebrew or Arabic name. So can a notice that quotes a form's text, if that has Unicode's invisible controls of direction in it.
+- Two topics' names can look alike by another alphabet's letters, or by an invisible character.
+
+[REVIEWS.md](REVIEWS.md) has more about these:
+
+- A question is stranded if its author is disabled or leaves before passing it on.
+- The history can't say which of two namesakes was passed a question.
+- A question that was passed on shows its new author beside the time of its last edit, as if they had just written it. They aren't told of it.
+- Questions with one title can't be told apart in a suggested swap, or in its history entry.
+- A group's dialog can't be saved once a topic that was ticked in it is removed. Cancel, and open it again.
+- Marks that are typed before the page's script has loaded are undone, with a notice that doesn't name the field.
 
 ## What's proved
 
@@ -56,6 +74,7 @@ It has two limits by design:
 - Passing a question on works just when its author is on the team, has seen its latest version, and picks someone else on the team whose account isn't disabled. That person is then its author, and no other question changes hands.
 - Passing a question on changes no title, wording, mark, place or comment, and leaves the fewest and most marks on every set of topics as they were. It makes no question on that paper read or unread, for anyone.
 - An invitation can be accepted only by the account with its address.
+- Joining and an invitation from staff go ahead only for a valid address, by the same test as a paper's invitation. That a refusal mails nothing, and that valid addresses do get in, is only tested.
 - Each call about one paper gives anyone outside its team the same refusal, whatever the paper says and whether or not it exists. That leaves out accepting and declining an invitation. Someone's list of papers has only those whose teams they're on.
 
 A paper's text and marks are saved in private rows. Apart from the store's own rules, two functions can open those. One is proved to let in just the team, and the other to give just the course and sitting, for an address that's invited.
@@ -68,22 +87,25 @@ A paper's text and marks are saved in private rows. Apart from the store's own r
 - The proof about outsiders covers the calls that src/privacy.stet lists, and says nothing of how long a reply takes. For the query about a disabled leader, it covers the function that the query passes the saved rows to.
 - An approval is for the revision that the page sends, and a new mutation that approves has to check that too.
 - "Read" doesn't prove that anyone looked. A question counts as read if the page says that it showed or warned of that version, or if the person wrote that version. The proofs take the page's word, and trust a fingerprint to tell versions apart.
+- The claims about addresses cover the two calls into Stet's accounts that joining and staff use. They leave out ADMIN_EMAIL, and any other way in that's added later.
 - The rules about changes don't cover rows that an earlier release saved.
 
 ## What's checked as it runs
 
-The rules about changes are also checked at each save, and so is one that isn't proved: only staff can set someone else's name. A release won't start on saved rows with a stray mark, a missing or repeated question, a group with too few topics or a missing one, or a leader who isn't on their team.
+The rules about changes are also checked at each save, and so is one that isn't proved: only staff can set someone else's name. A release won't start on saved rows with a stray mark, a missing or repeated question, a group with too few topics or a missing one, or a leader who isn't on their team. The address of an account is checked to be all ASCII each time that it's sent to the page.
 
 ## What's only tested
 
 - All that the page draws, that it works out a trial from the topics that are ticked, and that it sends back the revision and the swap that it showed.
-- That opening the preview or a question records it as read, that any edit changes its fingerprint, and that Approve shows the unread titles and waits for a yes.
+- That the preview or a question's screen records a reading just when it's first visible, and shows the title, wording and division of marks of all that it reads.
+- That paragraphs and names run the way of their first letter, and leave the words around them in order. test/text_order.py and test/name_order.py measure that, in Chromium alone.
+- That any edit changes its fingerprint, and that Approve shows the unread titles and waits for a yes.
 - That the Team screen offers a takeover just while the leader is disabled, and how many invitations a confirmation says will be withdrawn.
 - Who is offered to pass a question on and to whom, and that the page asks first and sends the person who was picked.
 - That a form comes back with all that was typed, or asks first and comes back with none, and that long names wrap.
-- That an invitation begins with the confirmed address of the paper's leader, and can be used only once.
+- That an invitation begins with the confirmed address of the paper's leader, spelled out if it's outside ASCII, and can be used only once.
 - That what's allowed does work, and saves what was sent. src/model.tests compares the server with a plain model.
-- That no two topics or groups share a name, that saving a group unchanged keeps the approval, and that the refusal to remove a topic names its groups.
+- That no two topics or groups share a name, whatever its white space, that saving a group unchanged keeps the approval, and that the refusal to remove a topic names its groups.
 - That no other route, such as the list of invitations, gives away a paper's instructions, topics, groups, sections, questions, comments or history, or whether it has any.
 - What a history entry says was done, and who may withdraw an invitation.
 - That the three swaps which are shown are the best there are. share/remedies.tests compares them with trying every move.
@@ -93,7 +115,7 @@ The rules about changes are also checked at each save, and so is one that isn't 
 ## Where things are
 
 - share/ has the arithmetic, which both sides use. Start at coverage.stet.
-- src/ is the server. state.stet, rules.stet and soundness.stet have the data and its rules, and access.stet says who may do what. Most tests begin from the paper in physics.tests, and those about groups from the sample, in statistics.tests.
+- src/ is the server. state.stet, rules.stet and soundness.stet have the data and its rules, and access.stet says who may do what. Most tests begin from the paper in physics.tests, and those about groups from the sample, in statistics.tests. earlier_disk/ has what an earlier release saved, for the tests of old addresses and names.
 - site/ is the page, which starts in site/src/app.stet.
 
 The page uses Stet's look, data table, sortable board, dialogs, menus, toasts and tooltips. It leaves out tabs, since a paper's screens are links with their own addresses, and the combobox, since every topic has its own field and addresses mustn't be suggested. A group's topics are ticked in the chart or a list that shows them all, so they need no MultiSelect. A question's new author is picked from a list of the team, which is short enough to need no SearchableSelect. The chart isn't a data table, since its rows are buttons that share an axis, one for the topics and one for the groups. There's no diff view, since earlier wordings aren't kept, and no shortcuts, since nothing is done often enough to need one.
