@@ -54,52 +54,51 @@ What can be trusted on a screen:
 
 ## Other rules that a user would notice
 
+### Topics and groups
+
 - A topic's *minimum* is the figure that the leader sets, and its *fewest* marks are the figure that's added up from the sections. The brief calls both a minimum.
-- A paper on which a topic or a group falls short can't be approved. The leader can lower the minimum, which the team then sees.
-- Adding, changing or removing a spare question, which is in no section, clears the approval too.
-- A section's questions needn't carry equal marks. The app warns of it, and still lets the paper be approved.
-- When several choices dodge a topic or a set of topics equally well, the one with the earliest questions is shown.
-- Whoever starts a paper leads it, so one person can lead one paper and write for another.
-- Someone who is invited can't read the paper's instructions until they accept.
-- The leader isn't told that an invitation was declined. It just leaves the Team screen, with no entry in the history.
-- Marks are whole numbers. A question's total is the sum of what it gives to each topic.
-- Saving something without changing it leaves the approval and the history alone. The order in which a group's topics were ticked isn't a change.
-- A question that's in a section can't be removed until the leader takes it out.
+- A paper has up to 40 topics, 20 groups, 26 sections and 200 questions. A group's name and minimum have a topic's limits.
+- No two of a paper's topics or groups share a name. Case and the white space at a name's ends don't count, and any other run of white space is one space. Each can always keep the exact name that it has, so a pair from an earlier release still works.
+- Groups may overlap, or have just the same topics. A group's topics are named in the paper's order, whatever order they were ticked in, and one that's sent twice counts once. Wherever topics are listed with their figures, the groups follow, in the order that they were added.
 - A topic can't be removed while any question gives it marks, or while it's in a group. The refusal names its groups.
-- Removing a section makes its questions spare.
-- A section with too few questions counts as if a student answered all that it has.
-- A lecturer's questions stay when they leave a team. Nobody can pass those on unless their author joins again.
-- An author passes a question on from its screen, whether it's spare or in a section, and the colleague needn't accept. The colleague is then its author in every way. It clears the approval, which the confirmation says, and the history says who passed which question to whom. The time beside its author is still that of its last edit.
-- The author picks from everyone else on the team, by name and address, and someone who is alone on it isn't offered this. A colleague whose account is disabled is listed, and refused. So is a pass of a question that has changed since the screen showed it.
-- A paper can be deleted only when its leader is the last one on the team. Its questions, comments, history and invitations go with it.
-- A paper has up to 40 topics, 20 groups, 26 sections and 200 questions, and no two of its topics or groups share a name. A group's name and minimum have a topic's limits.
-- When those names are compared, case and the white space at their ends don't count, and any other run of white space is one space. A topic or group can always keep the exact name that it has, so a pair from an earlier release still works.
-- Ticking two or more topics on Coverage shows their fewest and most marks together, their best dodge, and the most that a student could earn on all the other topics, which may take another choice. Opening a group shows the same. Trying saves nothing. The ticks are in the address, so they last through a reload or Back.
-- The leader saves the ticked topics as a group. Groups may overlap, or have just the same topics. A group's topics are named in the paper's order, and one that's sent twice counts once.
-- Groups come after the topics, in the order that they were added: in the chart, the banner, the panel of fewest marks and the Preview's tally. Coverage opens on the topic or group that's furthest below its minimum, or else nearest to it.
-- In Coverage's chart, the topics share one axis and the groups another, so a group never changes a topic's bar. A narrow screen labels only the groups' axis.
-- The dodge's sentences say "this topic" or "these topics", and never "it" or "them".
-- A paper's card counts its short topics and its short groups apart. Its small bars are of topics alone.
-- Groups add nothing to what a question or a paper is worth, aren't on the printed paper, and make no question unread. The sample has none.
-- On a narrow screen, Coverage has the chart, the dodge, the swaps and the forms, in that order.
-- Opening the preview reads the questions in sections, and opening a question reads that one. A screen counts as opened when it's first visible, and reads just the versions that it then shows. A change that arrives afterwards is unread, even on a screen that's still open, or in a tab that someone comes back to. A hidden tab gets no news, so an edit that's made while it waits to be shown is unread too. Writing or editing a question counts as reading it.
-- Passing a question on makes it neither read nor unread, for anyone. So by rule 15, Approve still names one that was passed to the leader, until they've read or edited it.
-- A question is read if its title, wording and marks are as that person last read them, so an edit that's undone needs no rereading.
-- What someone has read lasts through reloads, other devices and restarts, and counts from before they led. If it can't be saved, they're told. Papers that were saved before readings were kept start with nothing read, and keep any approval.
-- Approve names every unread question in a section, and asks first. Cancelling changes nothing, and going ahead counts them as read. With none unread, one press approves.
-- The leader can withdraw an approval. Comments, invitations and lecturers coming or going leave it alone.
-- An invitation to a paper sends no email and doesn't expire. It shows when that address signs in.
-- A change of leader withdraws the paper's open invitations, and the new leader can send them again. The confirmation and the history say how many, if any. One that outlasted a handover under an earlier release stays open until it's withdrawn or the leader next changes.
-- While the leader's account is disabled, the Team screen says so and offers "Take over as leader". The first lecturer to confirm leads. The old leader stays on the team as a lecturer, even if their account is enabled again.
-- Staff who are on a team could disable its leader and take over, which the owner accepts. A paper whose disabled leader is alone on its team waits until that account is enabled.
-- Names aren't checked or unique, so an invitation begins with the confirmed address of the paper's leader.
-- An address has to be in ASCII, so an accented domain takes its `xn--` spelling. One that isn't is refused before any mail is sent. An account that already has one keeps working, and wherever it's shown, each character outside ASCII appears as its code, as in `ann@ex[U+0430]mple.com`. ADMIN_EMAIL is the operator's own choice, and is only spelled out.
+
+### Questions and sections
+
+- Marks are whole numbers, and a question's total is the sum of what it gives to each topic.
 - Anyone on the team can start a question of their own from a copy of another's.
-- A question's comments are removed with it.
 - Leaving a half-written question by a link, Back or a reload asks first, and none of it comes back. Its Cancel button doesn't ask.
-- Each paragraph of a wording, of the instructions or of a comment takes its direction from its first letter, and starts at that side, in forms, on screens and in print. The instructions stay centered on the paper.
-- A title or a name also runs the way of its first letter. As a heading or in a field it starts at that side, and among other words it keeps its place. The app's own words run from the left. History entries that an earlier release saved may still be out of order.
+- A question that's in a section can't be removed until the leader takes it out, or removes the section, which makes its questions spare. A question's comments are removed with it.
+- A section with too few questions counts as if a student answered all that it has. One whose questions differ in worth gets a warning, and can still be approved.
+- An author passes a question on from its screen, whether it's spare or in a section. They pick from everyone else on the team, by name and address, so someone who is alone on it isn't offered this. The colleague needn't accept, and is then its author in every way. A colleague whose account is disabled is listed, and refused, and so is a pass of a question that has changed since the screen showed it. The confirmation says that it clears the approval, and the history says who passed which question to whom.
+
+### Coverage and the Preview
+
+- Coverage opens on the topic or group that's furthest below its minimum, or else nearest to it. On a narrow screen it has the chart, the dodge, the swaps and the forms, in that order.
+- In the chart, the topics share one axis and the groups another. A narrow screen labels only the groups' axis.
+- When several choices dodge equally well, the one with the earliest questions is shown. The dodge's sentences say "this topic" or "these topics", and never "it" or "them".
+- Ticking two or more topics, or opening a group, shows their fewest and most marks together, their best dodge, and the most that a student could earn on all the other topics, which may take another choice. Ticking saves nothing, but the ticks are in the address, so they last through a reload or Back.
+- A suggested swap uses a spare that's worth the same marks. Every such swap is tried, as is taking one question out, and the best three are shown. The best leave the least shortfall, adding the groups' to the topics'.
+- A paper's card counts its short topics and its short groups apart.
+- With each question, the Preview shows the topics that it gives marks to, and how many, in the paper's order. That's for the team, and isn't printed. The Preview and its printout say "Draft, not approved" unless the paper is approved.
+
+### Reading and approving
+
+- A question is *read* by someone if they wrote or edited it last, or if its title, wording and marks are as they last read them. So an edit that's undone needs no rereading. Passing a question on makes it neither read nor unread for anyone, even if it's passed to the leader.
+- Opening the Preview reads the questions in sections, and opening a question reads that one. A screen reads just the versions that it shows when it's first visible. A later change is unread, even on a screen that's still open. A hidden tab gets no news, so an edit that's made while it waits to be shown is unread too.
+- What someone has read lasts through reloads, other devices and restarts, and counts from before they led. If it can't be saved, they're told. Papers that were saved before readings were kept start with nothing read, and keep any approval.
+- When Approve names unread questions, cancelling changes nothing, and going ahead counts them as read. With none unread, one press approves.
+- The leader can withdraw an approval. Adding, changing or removing a spare question clears it too, but comments, invitations and lecturers coming or going don't. Saving something without changing it leaves both the approval and the history alone.
+
+### The team
+
+- An invitation doesn't expire. It begins with the confirmed address of the paper's leader, since names aren't checked or unique. The leader isn't told that one was declined: it just leaves the Team screen, with no entry in the history.
+- A lecturer's questions stay when they leave a team, and are theirs to edit or pass on if they join again.
+- While the leader's account is disabled, the Team screen says so and offers "Take over as leader". The first lecturer to confirm leads, and the old leader stays on as a lecturer, even if their account is enabled again. A paper whose disabled leader is alone on its team waits until then.
+- When a change of leader withdraws open invitations, the confirmation and the history say how many, and the new leader can send them again. One that outlasted a handover under an earlier release stays open until it's withdrawn or the leader next changes.
+- A paper can be deleted only when its leader is the last one on the team. Its questions, comments, history and invitations go with it.
+
+### Addresses and text
+
+- An address outside ASCII is refused before any mail is sent, so an accented domain takes its `xn--` spelling. An account that already has such an address keeps working. ADMIN_EMAIL is the operator's own choice, and is only spelled out.
+- A paragraph of a wording, of the instructions or of a comment starts at the side that it runs from, in forms, on screens and in print, though the instructions stay centered on the paper. So does a title or a name that's a heading or in a field. The app's own words run from the left.
 - Long names and titles wrap on every screen. Only the course in a phone's top bar is cut short, to keep that to one line.
-- A short topic or group gets suggested swaps. One uses a spare that's worth the same marks, and never leaves any topic or group further short. Every such swap is tried, as is taking one question out, and the best three are shown. The best leave the least shortfall, adding the groups' to the topics', and "every minimum is met" includes the groups.
-- With each question, the preview shows the topics that it gives marks to, and how many, in the paper's order. That's for the team, and isn't printed.
-- The preview and its printout say "Draft, not approved" unless the paper is approved.
