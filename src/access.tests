@@ -5,12 +5,13 @@ import server/two_worlds
 import ../share/plan { Grouping, Heading, Rubric, Target, Topic }
 import ../share/question { Content, Question, Share }
 import ./account { joined, mailed_code, signed_in }
+import ./helpers { address_of, colleague_id, new_lecturer, new_paper, new_topic }
 import ./main { play }
-import ./papers { new_paper }
+import ./papers
 import ./people { invited }
 import ./physics { Physics }
-import ./team { address_of, colleague_id, new_lecturer }
-import ./topics { new_topic }
+import ./team
+import ./topics
 import ./questions
 import ./approval
 import ./comments

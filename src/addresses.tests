@@ -4,13 +4,13 @@ import test_tabs { css }
 import server/scenarios { TestClient, anonymous, as_user, checkpoint, wait }
 import ../share/question { Content, Share }
 import ./account { earlier_account, joined, mailed_code, signed_in }
+import ./helpers { address_of, new_lecturer, new_paper, new_topic }
 import ./main { look_alike, play, play_from_earlier_data }
-import ./papers { new_paper }
+import ./papers
 import ./people
 import ./physics
 import ./questions
-import ./team { address_of, new_lecturer }
-import ./topics { new_topic }
+import ./team
 
 with scenarios
 

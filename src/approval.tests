@@ -3,13 +3,12 @@ import tasks
 import test_tabs { css }
 import server/scenarios { becomes_true, kill, start }
 import ../share/plan { Rubric }
+import ./helpers { colleague_id, go, new_lecturer, new_topic }
 import ./main { play }
 import ./physics
 import ./questions
-import ./readings { go }
 import ./sections
-import ./team { colleague_id, new_lecturer }
-import ./topics { new_topic }
+import ./team
 
 with scenarios
 

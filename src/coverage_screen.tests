@@ -1,13 +1,11 @@
 // The figures here are worked out by hand in physics.tests.
 import test_tabs { BrowserTab, css }
 import server/scenarios { becomes_true }
+import ./helpers { new_topic, open_row }
 import ./main { play }
 import ./physics
-import ./topics { new_topic }
 
 with scenarios
-
-fn open_topic(tab: BrowserTab, name: Str) { tab.click(css(".chart .topic-name", text: name)) }
 
 test "each topic shows its fewest and most marks, and the choice that dodges it" with test_tabs {
   play(() => {
@@ -16,10 +14,10 @@ test "each topic shows its fewest and most marks, and the choice that dodges it"
     expect tab.texts(css(".fewest")) == ["9", "14"] and tab.texts(css(".most")) == ["36", "41"]
     expect tab.texts(css(".verdict")) == ["Covered", "Covered"]
 
-    open_topic(tab, "Heat")
+    open_row(tab, "Heat")
     expect tab.texts(css(".picked a")) == ["1. Warm-up", "3. Organs", "4. Sunlight"]
     expect tab.texts(css(".picked .number")) == ["4", "0", "5"]
-    open_topic(tab, "Waves")
+    open_row(tab, "Waves")
     tab.reload()
     expect tab.texts(css(".picked a")) == ["1. Warm-up", "2. Engines", "5. Ovens"]
     expect tab.texts(css(".dodge .number")) == ["6", "0", "20", "15", "8"]

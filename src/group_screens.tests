@@ -1,14 +1,11 @@
 // What the screens show of groups. The figures are those of the ticket that asked for them.
 import test_tabs { BrowserTab, css }
 import server/scenarios
-import ./groups { add_chance, add_shapes, approved_sample }
+import ./helpers { new_topic, open_row, tick }
 import ./main { play }
-import ./statistics { dodge, tick }
-import ./topics { new_topic }
+import ./statistics { dodge }
 
 with scenarios
-
-fn open(tab: BrowserTab, name: Str) { tab.click(css(".chart .label .topic-name", text: name)) }
 
 // The chart's rows after those of the seven topics.
 fn group_rows(tab: BrowserTab) -> List<Text> {
@@ -22,7 +19,7 @@ fn group_rows(tab: BrowserTab) -> List<Text> {
 
 test "the leader saves the ticked topics as a group, changes it and removes it" with test_tabs {
   play(() => {
-    paper = approved_sample()
+    paper = statistics.approved()
     tab = paper.ann.open_tab("/papers/{paper.id}")
     tab.type("New group", "Chance")
     tab.type("Group's minimum", "1001")
@@ -60,7 +57,7 @@ test "the leader saves the ticked topics as a group, changes it and removes it" 
 test "a group's dialog changes its topics and name, and says why it can't" with test_tabs {
   play(() => {
     paper = statistics.fresh()
-    add_chance(paper)
+    paper.add_chance()
     tab = paper.ann.open_tab("/papers/{paper.id}")
     tab.click("Edit Chance")
     tab.click(css("dialog label", text: "Probability"))
@@ -80,8 +77,8 @@ test "a lecturer opens a group and sees all that trying its topics shows, but no
     with test_tabs {
   play(() => {
     paper = statistics.fresh()
-    add_shapes(paper)
-    add_chance(paper)
+    paper.add_shapes()
+    paper.add_chance()
     tab = paper.bo.open_tab("/papers/{paper.id}")
     expect group_rows(tab) == ["Shapes 24–42 Covered", "Chance 20–52 6 short"]
     expect tab.texts(css(".named .topic-name"))
@@ -91,7 +88,7 @@ test "a lecturer opens a group and sees all that trying its topics shows, but no
     )
     expect tab.is_visible("Dodging Chance") and tab.count(css("main button:not(.line)")) == 0
 
-    open(tab, "Shapes")
+    open_row(tab, "Shapes")
     expect dodge(tab) == ["3. Screening for a disease", "5. An opinion poll", "8. Sleep and memory"]
     expect tab.texts(css(".elsewhere strong")) == ["76 marks"]
     opened = tab.texts(css(".dodge :is(p, li, .topic-name)"))
@@ -139,8 +136,8 @@ test "the groups' axis follows the groups alone, however large a topic's minimum
     with test_tabs {
   play(() => {
     paper = statistics.fresh()
-    add_chance(paper)
-    add_shapes(paper)
+    paper.add_chance()
+    paper.add_shapes()
     _ = new_topic(paper.ann, paper.id, "Ethics", 200)
     tab = paper.bo.open_tab("/papers/{paper.id}")
     expect tab.texts(css(".axis span:last-child")) == ["200", "60"]
@@ -156,10 +153,10 @@ const mending_moves: List<Text> = [
 test "a short group gets swaps, and counts in the ranking of a topic's" with test_tabs {
   play(() => {
     paper = statistics.fresh()
-    add_chance(paper)
+    paper.add_chance()
     tab = paper.ann.open_tab("/papers/{paper.id}")
     (name, best, third) = each(("Chance", 26, 24), ("Hypothesis tests", 12, 12))
-    open(tab, name)
+    open_row(tab, name)
     expect tab.texts(css(".remedies span"))
       == mending_moves + ["Swap “House prices” for “Rainfall and yield”"]
     expect tab.texts(css(".remedies small")) == [
@@ -176,9 +173,9 @@ test "a short group gets swaps, and counts in the ranking of a topic's" with tes
 test "no swap is suggested that would leave a group short" with test_tabs {
   play(() => {
     paper = statistics.fresh()
-    add_shapes(paper)
+    paper.add_shapes()
     tab = paper.ann.open_tab("/papers/{paper.id}")
-    open(tab, "Hypothesis tests")
+    open_row(tab, "Hypothesis tests")
     expect tab.texts(css(".remedies span")) == mending_moves + ["Take out “Bicycle hire”"]
     expect tab.texts(css(".remedies small")) == [
       "Its fewest marks become 12, and every minimum is met.",
@@ -191,8 +188,8 @@ test "no swap is suggested that would leave a group short" with test_tabs {
 test "a paper's card counts its short groups apart from its short topics" with test_tabs {
   play(() => {
     paper = statistics.fresh()
-    add_chance(paper)
-    add_shapes(paper)
+    paper.add_chance()
+    paper.add_shapes()
     expect paper.bo.open_tab("/").texts(css(".paper-card .badge"))
       == ["Draft", "2 topics short", "1 group short"]
   })
@@ -201,8 +198,8 @@ test "a paper's card counts its short groups apart from its short topics" with t
 test "the preview dodges and seeks a group, which isn't on the paper itself" with test_tabs {
   play(() => {
     paper = statistics.fresh()
-    add_chance(paper)
-    add_shapes(paper)
+    paper.add_chance()
+    paper.add_shapes()
     tab = paper.ann.open_tab("/papers/{paper.id}")
     for button in each<List<Text>>(["Preview", "Dodge Chance"], ["Try this choice on the paper"]) {
       tab.click(button)
@@ -229,8 +226,8 @@ test "the panel of fewest marks follows groups as a question or the sections cha
     with test_tabs {
   play(() => {
     paper = statistics.fresh()
-    add_chance(paper)
-    add_shapes(paper)
+    paper.add_chance()
+    paper.add_shapes()
     tab = paper.ann.open_tab(
       "/papers/{paper.id}/questions/{paper.question("House prices").id}/edit"
     )

@@ -3,31 +3,14 @@ import server/scenarios { kill, start }
 import ../share/coverage { Span }
 import ./account { joined }
 import ./approval
+import ./helpers { new_paper, new_topic }
 import ./main { play }
-import ./papers { new_paper }
+import ./papers
 import ./readings
-import ./sections
 import ./statistics { Statistics }
-import ./topics { new_topic }
+import ./topics
 
 with scenarios
-
-pub fn adding(
-  paper: Statistics,
-  name: Str,
-  minimum: Int,
-  members: [Str],
-) -> calls.ExportCall<Text> {
-  Server.groups.add(paper.id, members.map(it => paper.topic_id(it)), Target { name, minimum })
-}
-
-pub fn add_chance(paper: Statistics) {
-  _ = paper.ann.send(adding(paper, "Chance", 26, ["Probability", "Distributions"]))
-}
-
-pub fn add_shapes(paper: Statistics) {
-  _ = paper.ann.send(adding(paper, "Shapes", 24, ["Describing data", "Distributions"]))
-}
 
 fn first_group(paper: Statistics) -> Group { paper.now().exam.plan.groups[0] }
 
@@ -47,14 +30,6 @@ fn approving(paper: Statistics) -> calls.ExportCall<()> {
   Server.approval.give(paper.id, Seen.of(paper.now().revision), [])
 }
 
-pub fn approved_sample() -> Statistics {
-  paper = statistics.fresh()
-  (out, spare) = (paper.question("House prices"), paper.question("Rainfall and yield"))
-  paper.ann.send(Server.sections.swap(paper.id, Seen.of(paper.now().revision), out.id, spare.id))
-  paper.ann.send(approving(paper))
-  paper
-}
-
 fn first_span(paper: Statistics) -> Span {
   (paper.bo.send(Server.papers.list())[0].standings.first_where(it => it.subject.is_group)
     else never).span
@@ -62,8 +37,8 @@ fn first_span(paper: Statistics) -> Span {
 
 test "a short group stops an approval, and only a real change to it clears one" {
   play(() => {
-    paper = approved_sample()
-    add_chance(paper)
+    paper = statistics.approved()
+    paper.add_chance()
     expect paper.now().status is :cleared(_, _)
       and first_span(paper) == Span { fewest: 24, most: 52 }
     expect paper.ann.send(approving(paper)) fails e
@@ -90,8 +65,8 @@ test "a short group stops an approval, and only a real change to it clears one" 
 
 test "each kind of change clears the approval and is recorded, and leaves what's been read" {
   play(() => {
-    paper = approved_sample()
-    _ = paper.ann.send(adding(paper, "Late", 0, ["Time series", "Regression", "Time series"]))
+    paper = statistics.approved()
+    _ = paper.ann.send(paper.grouping("Late", 0, ["Time series", "Regression", "Time series"]))
     paper.ann.send(approving(paper))
     shown = paper.now().exam.questions
       .map(it => readings.Shown { id: it.id, fingerprint: it.content.fingerprint() })
@@ -119,7 +94,7 @@ test "a topic stays while it's in a group, and a group keeps two topics" {
   play(() => {
     paper = statistics.fresh()
     _ = new_topic(paper.ann, paper.id, "Ethics", 0)
-    _ = paper.ann.send(adding(paper, "Fringe", 0, ["Ethics", "Time series"]))
+    _ = paper.ann.send(paper.grouping("Fringe", 0, ["Ethics", "Time series"]))
     expect paper.ann.send(removing_topic(paper, "Ethics")) fails e
       and e.message == "Ethics is in 1 group: Fringe. Take it out first."
 
@@ -131,8 +106,8 @@ test "a topic stays while it's in a group, and a group keeps two topics" {
     paper.ann.send(removing_topic(paper, "Ethics"))
 
     // The groups are named even if the topic has marks too.
-    add_chance(paper)
-    add_shapes(paper)
+    paper.add_chance()
+    paper.add_shapes()
     expect paper.ann.send(removing_topic(paper, "Distributions")) fails e
       and e.message == "Distributions is in 2 groups: Chance, Shapes. Take it out first."
   })
@@ -141,15 +116,15 @@ test "a topic stays while it's in a group, and a group keeps two topics" {
 test "a group that breaks a limit is refused, and changes nothing" {
   play(() => {
     paper = statistics.fresh()
-    add_chance(paper)
+    paper.add_chance()
     (ann, id, pair) = (paper.ann, paper.id, ["Sampling", "Regression"])
     (before, entries) = (paper.now(), paper.entries())
-    expect ann.send(adding(paper, "chance", 0, pair)) fails e
+    expect ann.send(paper.grouping("chance", 0, pair)) fails e
       and e.message == "There's already a group with that name."
-    expect ann.send(adding(paper, "probability", 0, pair)) fails e
+    expect ann.send(paper.grouping("probability", 0, pair)) fails e
       and e.message == "There's already a topic with that name."
     expect ann.send(changing(paper, it => { it.name = "sampling" })) fails e and e.kind is :invalid
-    expect ann.send(adding(paper, "Twice", 0, ["Sampling", "Sampling"])) fails e
+    expect ann.send(paper.grouping("Twice", 0, ["Sampling", "Sampling"])) fails e
       and e.kind is :invalid
 
     sampling = before.exam.plan.topics[3]
@@ -173,7 +148,7 @@ test "a group that breaks a limit is refused, and changes nothing" {
 test "a minimum of 1,001 is refused, and so is a 21st group" {
   play(() => {
     paper = statistics.fresh()
-    add_chance(paper)
+    paper.add_chance()
     ids = first_group(paper).grouping.topic_ids
     statuses = [1_001, 1_000].map(minimum => {
       body = `{"paper_id":"`
@@ -205,7 +180,7 @@ test "a minimum of 1,001 is refused, and so is a 21st group" {
 test "a lecturer is refused each call, and an outsider as if there were no such paper" {
   play(() => {
     (paper, di) = (statistics.fresh(), joined("di"))
-    add_chance(paper)
+    paper.add_chance()
     (before, group, kind) = (paper.now(), first_group(paper), each(0..3))
     refusals = [(paper.bo, paper.id), (di, paper.id), (di, "missing")].map(((client, id)) => {
       reply = match kind {
@@ -235,7 +210,7 @@ test "a lecturer is refused each call, and an outsider as if there were no such 
 test "a screen that's out of date can't overwrite or remove a group" {
   play(() => {
     paper = statistics.fresh()
-    add_chance(paper)
+    paper.add_chance()
     renaming = changing(paper, it => { it.name = "Luck" })
     removing = Server.groups.remove(paper.id, Seen.of(first_group(paper)))
     _ = paper.ann.send(changing(paper, it => { it.minimum = 20 }))
@@ -246,9 +221,9 @@ test "a screen that's out of date can't overwrite or remove a group" {
 
 test "if a topic is grouped as it's removed, or a paper as it's approved, just one takes effect" {
   play(() => {
-    paper = approved_sample()
+    paper = statistics.approved()
     _ = new_topic(paper.ann, paper.id, "Ethics", 0)
-    grouping = adding(paper, "Fringe", 1, ["Ethics", "Time series"])
+    grouping = paper.grouping("Fringe", 1, ["Ethics", "Time series"])
     (is_removal, removing, giving) =
       (each(true, false), removing_topic(paper, "Ethics"), approving(paper))
     simulate(only: [], () => {

@@ -3,11 +3,11 @@ import test_tabs { css }
 import server/scenarios
 import ../share/plan { Rubric, Target }
 import ./account { joined }
+import ./helpers { address_of, colleague_id, new_lecturer, new_paper }
 import ./main { play }
-import ./papers { new_paper }
 import ./physics { Physics }
 import ./sections
-import ./team { address_of, colleague_id, new_lecturer }
+import ./team
 import ./topics
 
 with scenarios

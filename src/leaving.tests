@@ -4,9 +4,9 @@ import test_tabs { BrowserTab }
 import server/scenarios { wait }
 import ../share/plan { Grouping }
 import ../share/question { Content }
+import ./helpers { new_topic }
 import ./main { play }
 import ./physics { Physics }
-import ./topics { new_topic }
 
 with scenarios
 

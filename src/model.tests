@@ -8,6 +8,7 @@ import ./account { signed_in }
 import ./approval
 import ./comments
 import ./groups
+import ./helpers { address_of, colleague_id }
 import ./history
 import ./main { play }
 import ./papers
@@ -16,7 +17,7 @@ import ./physics { Physics }
 import ./questions
 import ./readings { Shown }
 import ./sections
-import ./team { address_of, colleague_id }
+import ./team
 import ./topics
 
 type Person = ann | bo | cy

@@ -1,15 +1,12 @@
 import test_tabs { css, open_tab }
 import server/scenarios { TestClient, anonymous, kill }
 import ./account { join_by_form, joined }
+import ./helpers { address_of, new_paper }
 import ./main { play }
 import ./physics
-import ./team { address_of }
+import ./team
 
 with scenarios
-
-pub fn new_paper(leader: TestClient, course: Str = "Physics") -> Text {
-  leader.send(Server.papers.start(Heading { course, sitting: "May 2027" }))
-}
 
 test "a newcomer starts a paper, and leads it" with test_tabs {
   play(() => {

@@ -5,13 +5,14 @@ import test_tabs { BrowserTab, css }
 import server/scenarios { TestClient, wait }
 import ./account { joined, signed_in }
 import ./comments
+import ./helpers { address_of, colleague_id, new_lecturer, new_paper }
 import ./history { Entry }
 import ./main { play }
 import ./papers
 import ./people
 import ./physics { Physics }
 import ./questions
-import ./team { address_of, colleague_id, new_lecturer }
+import ./team
 
 with scenarios
 
@@ -75,8 +76,7 @@ test "a question isn't passed to its author, an invitee, a disabled account or s
 
     // Di has a paper of her own. The refusal doesn't say whether her account exists or is disabled.
     paper.ann.send(Server.team.invite(paper.id, address_of("di")))
-    (di_id, seen) =
-      (colleague_id(di, papers.new_paper(di), "di"), Seen.of(paper.question("Engines")))
+    (di_id, seen) = (colleague_id(di, new_paper(di), "di"), Seen.of(paper.question("Engines")))
     for is_disabled in [false, true] {
       admin.send(Server.people.set_disabled(di_id, is_disabled))
       for id in [di_id, "nobody"] {

@@ -4,15 +4,15 @@ import server/scenarios { TestClient, wait }
 import ../share/plan { Heading, Rubric, Target }
 import ./account { joined, signed_in }
 import ./comments
-import ./groups { add_chance, adding }
+import ./groups
+import ./helpers { address_of, colleague_id, new_topic }
 import ./main { play }
 import ./papers
 import ./people
 import ./physics { Physics }
 import ./sections
 import ./statistics
-import ./team { address_of, colleague_id }
-import ./topics { new_topic }
+import ./team
 
 with scenarios
 
@@ -49,7 +49,7 @@ test "on a phone the dodge comes straight after the chart, and on a wide screen 
   set_time_limit(5m)
   play(() => {
     paper = statistics.fresh()
-    add_chance(paper)
+    paper.add_chance()
     tab = paper.ann.open_tab("/papers/{paper.id}")
     expect tab.count(css("form")) == 2
     tab.resize(390, 800)
@@ -64,9 +64,9 @@ test "a group of every topic, with a long name, fits each screen of a phone" wit
   set_time_limit(5m)
   play(() => {
     paper = statistics.fresh()
-    add_chance(paper)
+    paper.add_chance()
     names = paper.now().exam.plan.topics.map(it => Text(it.target.name))
-    group_id = paper.ann.send(adding(paper, long("x"), 0, names.map(it => it[..])))
+    group_id = paper.ann.send(paper.grouping(long("x"), 0, names.map(it => it[..])))
     home = "/papers/{paper.id}"
     tab = paper.ann.open_tab("{home}?topic={group_id}")
     tab.resize(390, 800)

@@ -10,11 +10,10 @@ import ../share/plan { Rubric, Section }
 import ../share/question { Content, Question, Share }
 import ./account { joined }
 import ./approval
-import ./papers { new_paper, OpenPaper }
+import ./helpers { colleague_id, new_lecturer, new_paper, new_topic }
+import ./papers { OpenPaper }
 import ./questions
 import ./sections
-import ./team { colleague_id, new_lecturer }
-import ./topics { new_topic }
 
 pub data Physics {
   ann: TestClient,

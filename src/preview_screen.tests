@@ -1,8 +1,8 @@
 import test_tabs { css }
 import server/scenarios
+import ./helpers { go, press_approve }
 import ./main { play }
 import ./physics
-import ./readings { go, press_approve }
 
 with scenarios
 

@@ -1,8 +1,8 @@
 import test_tabs { css }
 import server/scenarios { wait }
+import ./helpers { new_topic }
 import ./main { play }
 import ./physics
-import ./topics { new_topic }
 
 with scenarios
 

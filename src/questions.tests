@@ -1,10 +1,11 @@
 import server/scenarios
 import ../share/question { Share }
 import ./account { joined }
+import ./helpers { colleague_id, new_topic }
 import ./history
 import ./main { play }
 import ./physics
-import ./team { colleague_id }
+import ./team
 import ./topics
 
 with scenarios
@@ -76,7 +77,7 @@ test "a topic can't be removed while questions give it marks" {
 test "a topic can be removed once every question gives it 0 marks" {
   play(() => {
     paper = physics.written()
-    optics = topics.new_topic(paper.ann, paper.id, "Optics", 0)
+    optics = new_topic(paper.ann, paper.id, "Optics", 0)
     var content = paper.content("Mirrors", 5, 5)
     content.shares.push(Share { topic_id: optics, marks: 0 })
     _ = paper.bo.send(Server.questions.add(paper.id, content))

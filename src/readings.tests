@@ -6,29 +6,15 @@ import server/scenarios { becomes_true, kill, start, wait }
 import ../share/question { Content, Question }
 import ./account { signed_in }
 import ./approval
+import ./helpers { colleague_id, go, press_approve }
 import ./history
 import ./main { play }
 import ./physics { Physics }
 import ./questions
 import ./sections
-import ./team { colleague_id }
+import ./team
 
 with scenarios
-
-// The page drops a click on a link that a change has only just moved.
-pub fn go(tab: BrowserTab, links: [Str]) {
-  for link in links {
-    wait(2s)
-    tab.click(link)
-  }
-}
-
-// Presses Approve on the Coverage screen, and returns the titles that it asks about.
-pub fn press_approve(tab: BrowserTab) -> List<Text> {
-  go(tab, ["Coverage", "Approve the paper"])
-  asked = tab.texts(css("dialog")).join("")
-  asked.split_text("“").list()[1..].map(quoted => Text(quoted.cut_text("”").0))
-}
 
 test "Approve names the questions that the leader has never opened" with test_tabs {
   play(() => {

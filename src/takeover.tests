@@ -4,11 +4,12 @@ import tasks
 import test_tabs { css }
 import server/scenarios { wait }
 import ./account { joined, signed_in }
+import ./helpers { address_of, colleague_id }
 import ./main { play }
 import ./papers
 import ./people
 import ./physics
-import ./team { address_of, colleague_id, latest_entry }
+import ./team { latest_entry }
 
 with scenarios
 

@@ -2,27 +2,14 @@ import test_tabs { css }
 import server/scenarios { TestClient, becomes_true }
 import ../share/plan
 import ./account { joined, signed_in }
+import ./helpers { address_of, colleague_id, new_lecturer, new_paper }
 import ./history
 import ./main { play }
-import ./papers { new_paper }
+import ./papers
 import ./people
 import ./physics
 
 with scenarios
-
-pub fn address_of(name: Str) -> Email { Email.read("{name}@example.com") else never }
-
-// Has someone join the site and accept the leader's invitation.
-pub fn new_lecturer(leader: TestClient, paper: Str, name: Str) -> TestClient {
-  lecturer = joined(name)
-  leader.send(Server.team.invite(paper, address_of(name)))
-  lecturer.send(Server.team.accept(paper))
-  lecturer
-}
-
-pub fn colleague_id(client: TestClient, paper: Str, name: Str) -> Text {
-  (client.send(Server.team.get(paper)).colleagues.first_where(it => it.name == name) else never).id
-}
 
 test "a colleague is invited before they have an account, and accepts" with test_tabs {
   play(() => {

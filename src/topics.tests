@@ -4,17 +4,13 @@ import ../share/plan { Grouping }
 import ./account { earlier_account, joined }
 import ./approval
 import ./groups
+import ./helpers { new_lecturer, new_paper, new_topic }
 import ./main { play, play_from_earlier_data }
-import ./papers { new_paper }
+import ./papers
 import ./physics { Physics }
-import ./team { new_lecturer }
 import ./history
 
 with scenarios
-
-pub fn new_topic(leader: TestClient, paper: Str, name: Str, minimum: Int) -> Text {
-  leader.send(Server.topics.add(paper, Target { name, minimum }))
-}
 
 test "the leader adds a topic, changes its minimum and removes it" with test_tabs {
   play(() => {

@@ -2,9 +2,10 @@
 import calls { Seen }
 import test_tabs { css }
 import server/scenarios { becomes_true }
+import ./helpers { new_topic, open_row, tick }
 import ./main { play }
-import ./statistics { dodge, tick }
-import ./topics { new_topic }
+import ./statistics { dodge }
+import ./topics
 
 with scenarios
 
@@ -42,7 +43,7 @@ test "it takes two ticks, and they outlast a reload and a look at one topic" wit
     expect tab.texts(css(".dodge .topic-name")) == ["Regression", "Time series"]
     expect tab.count(css(".remedies")) == 0 and tab.count(css(".line[aria-pressed=true]")) == 0
 
-    tab.click(css(".chart .topic-name", text: "Sampling"))
+    open_row(tab, "Sampling")
     expect tab.is_visible("Dodging Sampling") and tab.is_checked("Tick Regression")
     tab.click("Show these 2 together")
     expect tab.has_text(css(".summary"), "faces 8 marks on these topics, of a possible 28.")
@@ -58,7 +59,7 @@ test "topics that can be skipped still show their most, and a removed one drops 
     paper = statistics.fresh()
     _ = new_topic(paper.ann, paper.id, "Ethics", 0)
     tab = paper.bo.open_tab("/papers/{paper.id}")
-    tab.click(css(".chart .topic-name", text: "Time series"))
+    open_row(tab, "Time series")
     expect tab.has_text(css(".summary"), "skips this topic altogether.")
     tick(tab, ["Ethics", "Time series"])
     expect tab.has_text(
