@@ -5,7 +5,7 @@ import server/two_worlds
 import ../share/plan { Grouping, Heading, Rubric, Target, Topic }
 import ../share/question { Content, Question, Share }
 import ./account { joined, mailed_code, signed_in }
-import ./helpers { address_of, colleague_id, new_lecturer, new_paper, new_topic }
+import ./helpers { address_of, colleague_id, LedPaper, new_lecturer, new_paper, new_topic }
 import ./main { play }
 import ./papers
 import ./people { invited }

@@ -3,7 +3,7 @@ import tasks
 import test_tabs { css }
 import server/scenarios { becomes_true, kill, start }
 import ../share/plan { Rubric }
-import ./helpers { colleague_id, go, new_lecturer, new_topic }
+import ./helpers { colleague_id, go, LedPaper, new_lecturer, new_topic }
 import ./main { play }
 import ./physics
 import ./questions

@@ -1,6 +1,7 @@
 import calls { Seen }
 import test_tabs { css }
 import server/scenarios { becomes_true }
+import ./helpers { LedPaper }
 import ./main { play }
 import ./physics
 import ./questions

@@ -1,5 +1,5 @@
 // The figures here are worked out by hand in physics.tests.
-import test_tabs { BrowserTab, css }
+import test_tabs { css }
 import server/scenarios { becomes_true }
 import ./helpers { new_topic, open_row }
 import ./main { play }

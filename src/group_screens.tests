@@ -1,7 +1,7 @@
 // What the screens show of groups. The figures are those of the ticket that asked for them.
 import test_tabs { BrowserTab, css }
 import server/scenarios
-import ./helpers { new_topic, open_row, tick }
+import ./helpers { LedPaper, new_topic, open_row, tick }
 import ./main { play }
 import ./statistics { dodge }
 

@@ -2,8 +2,7 @@ import tasks
 import server/scenarios { kill, start }
 import ../share/coverage { Span }
 import ./account { joined }
-import ./approval
-import ./helpers { new_paper, new_topic }
+import ./helpers { LedPaper, new_paper, new_topic }
 import ./main { play }
 import ./papers
 import ./readings
@@ -26,10 +25,6 @@ fn removing_topic(paper: Statistics, name: Str) -> calls.ExportCall<()> {
   Server.topics.remove(paper.id, Seen.of(topic))
 }
 
-fn approving(paper: Statistics) -> calls.ExportCall<()> {
-  Server.approval.give(paper.id, Seen.of(paper.now().revision), [])
-}
-
 fn first_span(paper: Statistics) -> Span {
   (paper.bo.send(Server.papers.list())[0].standings.first_where(it => it.subject.is_group)
     else never).span
@@ -41,11 +36,11 @@ test "a short group stops an approval, and only a real change to it clears one" 
     paper.add_chance()
     expect paper.now().status is :cleared(_, _)
       and first_span(paper) == Span { fewest: 24, most: 52 }
-    expect paper.ann.send(approving(paper)) fails e
+    expect paper.ann.send(paper.approving_with(named: [])) fails e
       and e.message == "This paper can't be approved yet. Chance is 2 marks short."
 
     _ = paper.ann.send(changing(paper, it => { it.minimum = 24 }))
-    paper.ann.send(approving(paper))
+    paper.ann.send(paper.approving_with(named: []))
     (before, entries) = (paper.now(), paper.entries())
     _ = paper.ann.send(changing(paper, it => it.topic_ids.reverse()))
     kill()
@@ -67,7 +62,7 @@ test "each kind of change clears the approval and is recorded, and leaves what's
   play(() => {
     paper = statistics.approved()
     _ = paper.ann.send(paper.grouping("Late", 0, ["Time series", "Regression", "Time series"]))
-    paper.ann.send(approving(paper))
+    paper.ann.send(paper.approving_with(named: []))
     shown = paper.now().exam.questions
       .map(it => readings.Shown { id: it.id, fingerprint: it.content.fingerprint() })
     paper.bo.send(Server.readings.note(paper.id, shown))
@@ -225,7 +220,7 @@ test "if a topic is grouped as it's removed, or a paper as it's approved, just o
     _ = new_topic(paper.ann, paper.id, "Ethics", 0)
     grouping = paper.grouping("Fringe", 1, ["Ethics", "Time series"])
     (is_removal, removing, giving) =
-      (each(true, false), removing_topic(paper, "Ethics"), approving(paper))
+      (each(true, false), removing_topic(paper, "Ethics"), paper.approving_with(named: []))
     simulate(only: [], () => {
       replies = tasks.map_index(2, i => if i == 0 {
         paper.ann.post_call(grouping)

@@ -3,9 +3,9 @@ import test_tabs { css }
 import server/scenarios
 import ../share/plan { Rubric, Target }
 import ./account { joined }
-import ./helpers { address_of, colleague_id, new_lecturer, new_paper }
+import ./helpers { address_of, colleague_id, LedPaper, new_lecturer, new_paper }
 import ./main { play }
-import ./physics { Physics }
+import ./physics
 import ./sections
 import ./team
 import ./topics
@@ -47,13 +47,9 @@ test "retitling a section is recorded, even if its required answers change too" 
     section = paper.section(1)
     change = Edit.of(section.rubric, Rubric { title: "Essays", required: 3 })
     _ = paper.ann.send(Server.sections.update(paper.id, section.id, change))
-    expect latest_summary(paper)
+    expect paper.entries()[0].summary
       == "retitled Section B and changed the answers required in Section B from 2 to 3"
   })
-}
-
-fn latest_summary(paper: Physics) -> Text {
-  paper.ann.send(Server.history.list(paper.id, none)).entries[0].summary
 }
 
 // The heading is left out, since its entry names it as a whole.
@@ -86,7 +82,7 @@ test "an edit's entry tells of just the fields that changed" {
       }
     }
 
-    summary = latest_summary(paper)
+    summary = paper.entries()[0].summary
     expect (summary.contains(for_name), summary.contains(for_number))
       == (changes_name, changes_number)
   })

@@ -4,7 +4,7 @@ import test_tabs { BrowserTab }
 import server/scenarios { wait }
 import ../share/plan { Grouping }
 import ../share/question { Content }
-import ./helpers { new_topic }
+import ./helpers { LedPaper, new_topic }
 import ./main { play }
 import ./physics { Physics }
 

@@ -5,11 +5,9 @@ import random
 import server/scenarios { TestClient, kill, start }
 import ../share/plan { Grouping, Rubric, Target }
 import ./account { signed_in }
-import ./approval
 import ./comments
 import ./groups
-import ./helpers { address_of, colleague_id }
-import ./history
+import ./helpers { address_of, colleague_id, history_of, LedPaper }
 import ./main { play }
 import ./papers
 import ./people
@@ -223,7 +221,7 @@ fn send(edit paper: Physics, model: Model, move: Move) {
       named = model.items
         .filter(it => it.is_unread_by(move.person))
         .map(it => paper.question(it.title).id)
-      client.send(Server.approval.give(id, Seen.of(paper.now().revision), named))
+      client.send(paper.approving_with(named))
     }
     :comment => client.send(Server.comments.add(id, saved.id, "Is this too hard?"))
   }
@@ -265,12 +263,8 @@ fn expect_agreement(paper: Physics, model: Model) {
   }
 }
 
-fn latest_entry(paper: Physics) -> history.Entry {
-  paper.cy.send(Server.history.list(paper.id, none)).entries[0]
-}
-
 fn take_turn(edit paper: Physics, edit model: Model, move: Move) {
-  (was, last_entry) = (copy model, latest_entry(paper))
+  (was, last_entry) = (copy model, history_of(paper.cy, paper.id)[0])
   if was.allows(move) {
     send(edit paper, was, move)
     model = was.after(move)
@@ -279,7 +273,7 @@ fn take_turn(edit paper: Physics, edit model: Model, move: Move) {
   }
 
   expect_agreement(paper, model)
-  entry = latest_entry(paper)
+  entry = history_of(paper.cy, paper.id)[0]
   if (model != was and move.step != :read) or move.step == :comment {
     expect entry.id != last_entry.id and entry.person == move.person.name
     expect entry.cleared_approval == (was.is_approved and not model.is_approved)

@@ -1,7 +1,7 @@
 import test_tabs { css, open_tab }
-import server/scenarios { TestClient, anonymous, kill }
+import server/scenarios { anonymous, kill }
 import ./account { join_by_form, joined }
-import ./helpers { address_of, new_paper }
+import ./helpers { address_of, LedPaper, new_paper }
 import ./main { play }
 import ./physics
 import ./team

@@ -5,10 +5,8 @@ import test_tabs { BrowserTab, css }
 import server/scenarios { TestClient, wait }
 import ./account { joined, signed_in }
 import ./comments
-import ./helpers { address_of, colleague_id, new_lecturer, new_paper }
-import ./history { Entry }
+import ./helpers { address_of, colleague_id, LedPaper, new_lecturer, new_paper }
 import ./main { play }
-import ./papers
 import ./people
 import ./physics { Physics }
 import ./questions
@@ -16,19 +14,10 @@ import ./team
 
 with scenarios
 
-fn entries(paper: Physics) -> List<Entry> {
-  paper.ann.send(Server.history.list(paper.id, none)).entries
-}
-
-// The fewest and most marks on Heat, and then on Waves.
-fn figures(paper: Physics) -> List<Text> {
-  paper.ann.send(Server.papers.list())[0].standings.map(it => it.span.text())
-}
-
 fn expect_refusal(paper: Physics, sender: TestClient, call: calls.ExportCall<()>, message: Str) {
-  (was, entries_before) = (paper.now(), entries(paper))
+  (was, entries_before) = (paper.now(), paper.entries())
   expect sender.send(call) fails e and e.message == message
-  expect paper.now() == was and entries(paper) == entries_before
+  expect paper.now() == was and paper.entries() == entries_before
 }
 
 const not_the_author = "Only its author can pass a question on."
@@ -43,7 +32,7 @@ test "the colleague can edit a question and pass it back, and its former author 
     expect_refusal(paper, paper.bo, again, not_the_author)
 
     paper.set_marks(paper.cy, "Engines", 15, 0)
-    expect figures(paper) == ["9–31", "14–41"]
+    expect paper.figures() == ["9–31", "14–41"]
     paper.cy.send(paper.passing("Engines", to: "bo"))
     paper.set_marks(paper.bo, "Engines", 20, 0)
     expect paper.set_marks(paper.cy, "Engines", 15, 0) fails e and e.kind is :forbidden
@@ -144,14 +133,14 @@ test "when a question is passed to two people at once, just one gets it" {
     paper = physics.arranged()
     _ = new_lecturer(paper.ann, paper.id, "di")
     names = ["cy", "di"]
-    (passes, earlier) = (names.map(it => paper.passing("Engines", to: it)), entries(paper))
+    (passes, earlier) = (names.map(it => paper.passing("Engines", to: it)), paper.entries())
     simulate(only: [], () => {
       statuses = tasks.map_index(2, i => paper.bo.post_call(passes[i]).status())
       expect statuses.sorted() == [200, 403]
       winner = names[statuses.find(200) else never]
       expect paper.question("Engines").author == winner
-      expect entries(paper)[0].summary == "passed “Engines” on to {winner}"
-      expect entries(paper)[1..] == earlier
+      expect paper.entries()[0].summary == "passed “Engines” on to {winner}"
+      expect paper.entries()[1..] == earlier
     })
   })
 }
@@ -162,7 +151,7 @@ test "when a colleague leaves just as a question is passed to them, it's theirs 
     sent = [(paper.bo, paper.passing("Engines", to: "cy")), (paper.cy, Server.team.leave(paper.id))]
     simulate(only: [], () => {
       _ = tasks.map_index(2, i => sent[i].0.post_call(sent[i].1).status())
-      [last, previous, ..] = entries(paper).map(it => it.summary) else never
+      [last, previous, ..] = paper.entries().map(it => it.summary) else never
       expect last == "left the team"
       expect paper.question("Engines").author
         == if previous == "passed “Engines” on to cy" { "cy" } else { "bo" }
@@ -187,13 +176,13 @@ test "a question that's passed on keeps its place and comments, and clears the a
     engines = paper.question("Engines")
     paper.ann.send(Server.comments.add(paper.id, engines.id, "Is this too hard?"))
     paper.ann.send(paper.approving())
-    (was, earlier) = (paper.now(), entries(paper))
+    (was, earlier) = (paper.now(), paper.entries())
     tab = paper.bo.open_tab(screen_of(paper, "Engines"))
     tab.click("Pass on")
     expect tab.texts(css("dialog label")) == ["ann (ann@example.com)", "cy (cy@example.com)"]
     expect tab.has_text(css("dialog"), "this clears any approval of the paper.")
     for button in ["Pass it on", "cy (cy@example.com)", "Cancel"] { tab.click(button) }
-    expect paper.now() == was and entries(paper) == earlier
+    expect paper.now() == was and paper.entries() == earlier
 
     tab.click("Pass on")
     expect not tab.is_checked("cy (cy@example.com)")
@@ -206,10 +195,10 @@ test "a question that's passed on keeps its place and comments, and clears the a
     expect not tab.is_visible("Edit") and not tab.is_visible("Pass on")
     expect tab.count(css("dialog")) == 0
     expect paper.question("Engines").content == engines.content
-    expect figures(paper) == ["9–36", "14–41"]
-    latest = entries(paper)[0]
+    expect paper.figures() == ["9–36", "14–41"]
+    latest = paper.entries()[0]
     expect (latest.person, latest.summary) == ("bo", "passed “Engines” on to cy")
-    expect latest.cleared_approval and entries(paper)[1..] == earlier
+    expect latest.cleared_approval and paper.entries()[1..] == earlier
 
     tab.click("Questions")
     expect tab.texts(css("tbody td:nth-child(2)")) == ["ann", "cy", "bo You", "cy", "cy", "cy"]
@@ -229,13 +218,13 @@ test "a form's save is refused once another tab has passed the question on" with
     pass_on(paper.bo.open_tab(address), to: "cy")
     wait(45s)
     expect stale.has_text(css("body"), "Only its author can edit a question.")
-    expect figures(paper) == ["9–36", "14–41"]
+    expect paper.figures() == ["9–36", "14–41"]
 
     theirs = paper.cy.open_tab(address)
     theirs.click("Edit")
     theirs.type("Heat", "15")
     theirs.click("Save")
-    expect figures(paper) == ["9–31", "14–41"]
+    expect paper.figures() == ["9–31", "14–41"]
     pass_on(theirs, to: "bo")
     expect not theirs.is_visible("Edit") and paper.bo.open_tab(address).is_visible("Edit")
   })

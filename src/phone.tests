@@ -5,7 +5,7 @@ import ../share/plan { Heading, Rubric, Target }
 import ./account { joined, signed_in }
 import ./comments
 import ./groups
-import ./helpers { address_of, colleague_id, new_topic }
+import ./helpers { address_of, colleague_id, LedPaper, new_topic }
 import ./main { play }
 import ./papers
 import ./people

@@ -4,14 +4,12 @@
 //   Ann: Warm-up (4, 6)
 //   Bo:  Engines (20, 0)  Organs (0, 20)
 //   Cy:  Sunlight (5, 15)  Ovens (12, 8)  Lasers (10, 10)
-import calls { Edit, ExportCall, Seen }
+import calls { ExportCall, Seen }
 import server/scenarios { TestClient }
 import ../share/plan { Rubric, Section }
-import ../share/question { Content, Question, Share }
+import ../share/question { Content, Share }
 import ./account { joined }
-import ./approval
-import ./helpers { colleague_id, new_lecturer, new_paper, new_topic }
-import ./papers { OpenPaper }
+import ./helpers { colleague_id, LedPaper, new_lecturer, new_paper, new_topic }
 import ./questions
 import ./sections
 
@@ -22,6 +20,11 @@ pub data Physics {
   id: Text,
   heat: Text,
   waves: Text,
+}
+
+pub Physics is LedPaper {
+  fn leader(self) -> TestClient { @ann }
+  fn paper_id(self) -> Text { @id }
 }
 
 // Every question starts out spare.
@@ -61,12 +64,6 @@ pub fn approved() -> Physics {
   paper
 }
 
-// The call that approves the paper as it is now, whether or not its questions have been read.
-pub fn Physics.approving(self) -> ExportCall<()> {
-  shown = @now()
-  Server.approval.give(@id, Seen.of(shown.revision), shown.exam.plan.placed_ids())
-}
-
 fn Physics.add_section(self, required: Int, titles: [Str]) {
   id = @ann.send(Server.sections.add(@id, Rubric { required }))
   for title in titles {
@@ -87,29 +84,11 @@ pub fn Physics.write(self, author: TestClient, title: Str, heat: Int, waves: Int
   _ = author.send(Server.questions.add(@id, @content(title, heat, waves)))
 }
 
-pub fn Physics.now(self) -> OpenPaper { @ann.send(Server.papers.get(@id)) }
-
-pub fn Physics.question(self, title: Str) -> Question {
-  @now().exam.questions.first_where(it => it.content.title == title) else panic("no such question")
-}
-
 // The call that passes the question, as it is now, to someone who is on the team.
 pub fn Physics.passing(self, title: Str, to: Str) -> ExportCall<()> {
   Server.questions.pass_on(@id, Seen.of(@question(title)), colleague_id(@ann, @id, to))
 }
 
-pub fn Physics.rewrite(self, editor: TestClient, title: Str, change: fn(edit Content)) {
-  saved = @question(title)
-  was = editor.send(Server.questions.to_edit(@id, saved.id))
-  var changed = copy was
-  change(edit changed)
-  _ = editor.send(Server.questions.update(@id, saved.id, Edit.of(was, changed)))
-}
-
 pub fn Physics.set_marks(self, editor: TestClient, title: Str, heat: Int, waves: Int) {
-  saved = @question(title)
-  was = @content(title, saved.content.marks_on(@heat), saved.content.marks_on(@waves))
-  _ = editor.send(
-    Server.questions.update(@id, saved.id, Edit.of(was, @content(title, heat, waves)))
-  )
+  @rewrite(editor, title, it => { it.shares = @content(title, heat, waves).shares })
 }

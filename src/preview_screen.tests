@@ -1,6 +1,6 @@
 import test_tabs { css }
 import server/scenarios
-import ./helpers { go, press_approve }
+import ./helpers { go, LedPaper, press_approve }
 import ./main { play }
 import ./physics
 

@@ -1,6 +1,6 @@
 import test_tabs { css }
 import server/scenarios { wait }
-import ./helpers { new_topic }
+import ./helpers { LedPaper, new_topic }
 import ./main { play }
 import ./physics
 

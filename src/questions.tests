@@ -1,8 +1,7 @@
 import server/scenarios
 import ../share/question { Share }
 import ./account { joined }
-import ./helpers { colleague_id, new_topic }
-import ./history
+import ./helpers { colleague_id, history_of, LedPaper, new_topic }
 import ./main { play }
 import ./physics
 import ./team
@@ -22,7 +21,7 @@ test "only its author can edit or remove a question, and not even the leader can
 
     paper.set_marks(paper.bo, "Engines", 15, 5)
     expect paper.question("Engines").content == paper.content("Engines", 15, 5)
-    expect paper.cy.send(Server.history.list(paper.id, none)).entries[0].summary
+    expect history_of(paper.cy, paper.id)[0].summary
       == "edited “Engines”: Heat 20 → 15, Waves 0 → 5"
     paper.bo.send(removal)
     expect paper.now().exam.questions.size == 5

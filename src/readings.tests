@@ -5,9 +5,7 @@ import test_tabs { BrowserTab, css }
 import server/scenarios { becomes_true, kill, start, wait }
 import ../share/question { Content, Question }
 import ./account { signed_in }
-import ./approval
-import ./helpers { colleague_id, go, press_approve }
-import ./history
+import ./helpers { colleague_id, go, LedPaper, press_approve }
 import ./main { play }
 import ./physics { Physics }
 import ./questions
@@ -44,9 +42,9 @@ test "what's been read lasts through a restart and another browser, and isn't an
     go(tab, ["Cancel", "Questions", "Engines"])
     expect press_approve(tab).is_empty() and paper.now().status is :approved(_)
 
-    (was, entries) = (paper.now(), paper.ann.send(Server.history.list(paper.id, none)))
+    (was, entries) = (paper.now(), paper.entries())
     _ = paper.bo.open_tab("/papers/{paper.id}/preview")
-    expect paper.now() == was and paper.ann.send(Server.history.list(paper.id, none)) == entries
+    expect paper.now() == was and paper.entries() == entries
   })
 }
 
@@ -83,9 +81,8 @@ test "the server refuses an approval that leaves an unread question unnamed" {
     paper = physics.arranged()
     var named = paper.ann.send(Server.readings.unread(paper.id)).map(it => it.id)
     _ = named.remove(each(0..4))
-    expect paper.ann.send(
-      Server.approval.give(paper.id, Seen.of(paper.now().revision), named)
-    ) fails e and e.message.starts_with("This paper has questions that you haven't read.")
+    expect paper.ann.send(paper.approving_with(named)) fails e
+      and e.message.starts_with("This paper has questions that you haven't read.")
     expect paper.now().status is :draft and unread_titles(paper).size == 4
   })
 }
@@ -313,7 +310,7 @@ test "Approve names a question that was passed to the leader, until she has read
     tab = paper.ann.open_tab("/papers/{paper.id}/preview")
     paper.rewrite(paper.bo, "Engines", it => { it.wording = "Write your name." })
     for title in ["Engines", "Organs"] { paper.bo.send(paper.passing(title, to: "ann")) }
-    expect paper.ann.send(Server.approval.give(paper.id, Seen.of(paper.now().revision), [])) fails e
+    expect paper.ann.send(paper.approving_with(named: [])) fails e
       and e.message.starts_with("This paper has questions that you haven't read.")
     expect press_approve(tab) == ["Engines"]
 

@@ -1,6 +1,7 @@
 import tasks
 import test_tabs { css }
 import server/scenarios { wait }
+import ./helpers { LedPaper }
 import ./main { play }
 import ./physics { Physics }
 import ./questions

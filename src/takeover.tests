@@ -1,15 +1,14 @@
 // A lecturer can take a paper over while its leader's account is disabled.
-import calls { Seen }
 import tasks
 import test_tabs { css }
 import server/scenarios { wait }
 import ./account { joined, signed_in }
-import ./helpers { address_of, colleague_id }
+import ./helpers { address_of, as_sentence, colleague_id, history_of, LedPaper }
 import ./main { play }
 import ./papers
 import ./people
 import ./physics
-import ./team { latest_entry }
+import ./team
 
 with scenarios
 
@@ -84,7 +83,7 @@ test "a takeover is a change of leader like any other, and only the team can mak
     expect tab.is_visible("Invite") and not tab.is_visible("Take over as leader")
     expect paper.cy.send(Server.papers.get(id)).status is :cleared("bo", _)
     expect di.send(Server.team.offers()).is_empty()
-    expect latest_entry(paper.cy, id)
+    expect as_sentence(history_of(paper.cy, id)[0])
       == "bo took over from ann as leader, which withdrew 1 invitation"
     expect paper.cy.send(Server.team.take_over(id)) fails e and e.kind is :forbidden
 

@@ -1,9 +1,8 @@
 import test_tabs { css }
-import server/scenarios { TestClient, becomes_true }
+import server/scenarios { becomes_true }
 import ../share/plan
 import ./account { joined, signed_in }
-import ./helpers { address_of, colleague_id, new_lecturer, new_paper }
-import ./history
+import ./helpers { address_of, as_sentence, colleague_id, history_of, new_lecturer, new_paper }
 import ./main { play }
 import ./papers
 import ./people
@@ -176,7 +175,7 @@ test "a handover withdraws the invitations, and the new leader can send them aga
     office.click("Make bo the leader")
     expect office.has_text(css("dialog"), "2 open invitations will be withdrawn.")
     office.click("Hand over")
-    expect latest_entry(paper.bo, paper.id)
+    expect as_sentence(history_of(paper.bo, paper.id)[0])
       == "ann made bo the leader, which withdrew 2 invitations"
     expect di.send(Server.team.offers()).is_empty()
     left_open.click("Accept Physics")
@@ -206,12 +205,7 @@ test "a handover mentions invitations only if there are some, and leaves other p
     office.click("Make bo the leader")
     expect office.is_visible("You stay on as a lecturer, and any approval is cleared.{warning}")
     office.click("Hand over")
-    expect latest_entry(ann, paper) == "ann made bo the leader{outcome}"
+    expect as_sentence(history_of(ann, paper)[0]) == "ann made bo the leader{outcome}"
     expect di.send(Server.team.offers()).map(it => it.course) == ["Law"]
   })
-}
-
-pub fn latest_entry(client: TestClient, paper: Str) -> Text {
-  entry = client.send(Server.history.list(paper, none)).entries[0]
-  "{entry.person} {entry.summary}"
 }

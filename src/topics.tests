@@ -1,14 +1,13 @@
 import test_tabs { css }
-import server/scenarios { TestClient }
+import server/scenarios
 import ../share/plan { Grouping }
 import ./account { earlier_account, joined }
 import ./approval
 import ./groups
-import ./helpers { new_lecturer, new_paper, new_topic }
+import ./helpers { history_of, LedPaper, new_lecturer, new_paper, new_topic }
 import ./main { play, play_from_earlier_data }
 import ./papers
 import ./physics { Physics }
-import ./history
 
 with scenarios
 
@@ -32,8 +31,7 @@ test "the leader adds a topic, changes its minimum and removes it" with test_tab
     tab.click("Edit Heat")
     tab.type("Minimum marks", "12")
     tab.click("Save")
-    expect ann.send(Server.history.list(paper, none)).entries[0].summary
-      == "changed the minimum for Heat from 10 to 12"
+    expect history_of(ann, paper)[0].summary == "changed the minimum for Heat from 10 to 12"
 
     tab.click("Remove Heat")
     tab.click("Remove")

@@ -2,7 +2,7 @@
 import calls { Seen }
 import test_tabs { css }
 import server/scenarios { becomes_true }
-import ./helpers { new_topic, open_row, tick }
+import ./helpers { LedPaper, new_topic, open_row, tick }
 import ./main { play }
 import ./statistics { dodge }
 import ./topics
@@ -24,7 +24,7 @@ test "a lecturer tries three topics together, which saves nothing" with test_tab
       == ["A student could earn up to 72 marks on the other topics."]
     expect paper.now() == before and paper.entries() == entries
 
-    paper.set_marks("An opinion poll", "Probability", 22)
+    paper.rewrite(paper.ann, "An opinion poll", it => { it.shares[1].marks = 22 })  // Probability
     expect becomes_true(15s, () => tab.texts(css(".elsewhere strong")) == ["82 marks"])
     expect tab.has_text(css(".elsewhere"), "That may take another choice")
     expect tab.has_text(css(".summary"), "faces 28 marks on these topics, of a possible 60.")
