@@ -3,7 +3,7 @@ import tasks
 import test_tabs { css }
 import server/scenarios { becomes_true, kill, start }
 import ../share/plan { Rubric }
-import ./helpers { colleague_id, go, LedPaper, new_lecturer, new_topic }
+import ./helpers { colleague_id, go, LedPaper, new_lecturer, new_topic, press_approve }
 import ./main { play }
 import ./physics
 import ./questions
@@ -83,6 +83,39 @@ test "only the leader gives or withdraws an approval" {
     paper.ann.send(Server.approval.withdraw(paper.id, seen))
     expect paper.bo.send(paper.approving()) fails e and e.kind is :forbidden
     expect paper.now().status is :draft
+  })
+}
+
+test "the leader is reminded of her approval, withdraws it, and gives it again" with test_tabs {
+  play(() => {
+    paper = physics.approved()
+    (address, reminder) =
+      ("/papers/{paper.id}/sections", "You've approved this paper. Any change here clears that.")
+    tab = paper.ann.open_tab(address)
+    expect tab.is_visible(reminder) and not paper.bo.open_tab(address).is_visible(reminder)
+
+    go(tab, ["Coverage", "Withdraw approval"])
+    expect tab.is_visible("Draft") and tab.is_visible("Ready for approval")
+    expect press_approve(tab).is_empty() and tab.is_visible("Approved by ann")
+    expect paper.latest(3)
+      == ["ann approved the paper", "ann withdrew the approval", "ann approved the paper"]
+  })
+}
+
+test "a section whose questions differ in worth gets a warning, and is still approved"
+    with test_tabs {
+  play(() => {
+    paper = physics.arranged()
+    paper.set_marks(paper.bo, "Engines", 15, 0)
+    tab = paper.ann.open_tab("/papers/{paper.id}")
+    warning = "Section B's questions aren't all worth the same."
+    expect tab.texts(css(".fewest")) == ["9", "14"] and tab.texts(css(".most")) == ["31", "41"]
+    expect tab.is_visible("Ready for approval") and tab.is_visible(warning)
+
+    go(tab, ["Preview"])
+    expect tab.is_visible("May 2027 · 45–50 marks")
+    expect press_approve(tab).is_empty()
+    expect tab.is_visible("Approved by ann") and tab.is_visible(warning)
   })
 }
 

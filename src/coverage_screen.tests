@@ -1,7 +1,7 @@
 // The figures here are worked out by hand in physics.tests.
 import test_tabs { css }
 import server/scenarios { becomes_true }
-import ./helpers { new_topic, open_row }
+import ./helpers { go, LedPaper, new_topic, open_row }
 import ./main { play }
 import ./physics
 
@@ -67,5 +67,46 @@ test "each suggestion says how far it goes, and a lecturer can't apply one" with
       "Its fewest marks become 7.",
     ]
     expect tab.count(css(".remedies button")) == 0
+  })
+}
+
+test "the leader applies the first of three suggestions, and gets the figure that it promised"
+    with test_tabs {
+  play(() => {
+    paper = physics.arranged()
+    paper.set_marks(paper.ann, "Warm-up", 0, 10)
+    tab = paper.ann.open_tab("/papers/{paper.id}")
+    expect tab.is_visible("Ways to raise Heat")
+    expect tab.texts(css(".remedies span"))
+      == ["Swap “Organs” for “Lasers”", "Swap “Sunlight” for “Lasers”", "Take out “Organs”"]
+    expect tab.texts(css(".remedies small"))
+      == [15, 10, 17].map(it => "Its fewest marks become {it}, and every minimum is met.")
+
+    tab.click("Apply: Swap “Organs” for “Lasers”")
+    expect tab.is_visible("“Organs” is now spare.")
+    expect tab.texts(css(".fewest")) == ["15", "18"] and tab.texts(css(".most")) == ["32", "35"]
+    expect paper.latest(1) == ["ann took out “Organs” and put in “Lasers”"]
+  })
+}
+
+test "a topic that no question covers opens with no swap to offer, and can be removed"
+    with test_tabs {
+  play(() => {
+    paper = physics.arranged()
+    tab = paper.ann.open_tab("/papers/{paper.id}")
+    tab.type("New topic", "Optics")
+    tab.type("Its minimum", "5")
+    tab.click("Add topic")
+    expect tab.is_visible("Dodging Optics") and tab.is_visible("Ways to raise Optics")
+    expect tab.texts(css(".summary"))
+      == ["No question on the paper has marks on this topic. That's 5 short of the minimum of 5."]
+    expect tab.texts(css(".remedies p")) == [
+      "We found no swap that helps. Give the topic more marks in the ticked questions, or set a question on it that everyone answers.",
+    ]
+
+    go(tab, ["Remove Optics"])
+    expect tab.texts(css("dialog")) == ["Remove Optics? Cancel Remove"]
+    tab.click("Remove")
+    expect paper.latest(1) == ["ann removed the topic Optics"]
   })
 }

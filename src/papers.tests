@@ -22,6 +22,19 @@ test "a newcomer starts a paper, and leads it" with test_tabs {
   })
 }
 
+test "each screen of a new paper says what it lacks" with test_tabs {
+  play(() => {
+    ann = joined("ann")
+    tab = ann.open_tab("/papers/{new_paper(ann)}")
+    expect tab.is_visible("It has no topics. It has no sections.")
+    expect tab.is_visible("How a paper comes together")
+    tab.click("Questions")
+    expect tab.is_visible("Nobody has written a question yet.")
+    tab.click("Preview")
+    expect tab.is_visible("May 2027 · 0 marks") and tab.is_visible("The paper has no sections yet.")
+  })
+}
+
 test "each person's list has only their own papers, newest first" {
   play(() => {
     (ann, bo) = (joined("ann"), joined("bo"))

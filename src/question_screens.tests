@@ -1,8 +1,10 @@
+import calls { Seen }
 import test_tabs { css }
 import server/scenarios { wait }
 import ./helpers { LedPaper, new_topic }
 import ./main { play }
 import ./physics
+import ./topics
 
 with scenarios
 
@@ -95,6 +97,28 @@ test "a topic that's added during an edit gets a field, and the typing stays" wi
     tab.type("Optics", "5")
     tab.click(button)
     expect tab.texts(css(".division strong")) == ["7", "2", "5"]
+  })
+}
+
+test "a topic that's removed while a question is written has to be given 0 marks" with test_tabs {
+  play(() => {
+    paper = physics.arranged()
+    _ = new_topic(paper.ann, paper.id, "Optics", 0)
+    tab = paper.bo.open_tab("/papers/{paper.id}/questions/new")
+    tab.type("Title", "Mirrors")
+    tab.type("Heat", "7")
+    tab.type("Optics", "3")
+    paper.ann.send(Server.topics.remove(paper.id, Seen.of(paper.now().exam.plan.topics[2])))
+    wait(15s)
+    expect tab.texts(css(".mark-fields label")) == ["Heat", "Waves", "A removed topic"]
+
+    tab.click("Add the question")
+    expect tab.is_visible("One of those topics has been removed. Give its marks to another.")
+    tab.type("A removed topic", "0")
+    tab.click("Add the question")
+    expect tab.has_text(css("hgroup"), "Spare · by bo") and tab.is_visible("Mirrors")
+    expect tab.texts(css(".division :is(h2, .topic-name, strong)")) == ["7 marks", "Heat", "7"]
+    expect tab.is_visible("This question has no wording yet.")
   })
 }
 

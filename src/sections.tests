@@ -1,7 +1,7 @@
 import tasks
 import test_tabs { css }
 import server/scenarios { wait }
-import ./helpers { LedPaper }
+import ./helpers { go, LedPaper }
 import ./main { play }
 import ./physics { Physics }
 import ./questions
@@ -132,6 +132,26 @@ test "the figures follow as the leader builds a section, changes it and removes 
     tab.click("Remove Section A")
     tab.click("Remove")
     expect tab.count(css(".spares .question")) == 6
+  })
+}
+
+test "the leader moves a section up, and removes the one that it passed" with test_tabs {
+  play(() => {
+    paper = physics.arranged()
+    tab = paper.ann.open_tab("/papers/{paper.id}/sections")
+    tab.click("Move Section B up")
+    expect tab.texts(css(".part a")) == ["Engines", "Organs", "Sunlight", "Ovens", "Warm-up"]
+    expect tab.texts(css(".impact .fewest")) == ["9", "14"]
+
+    go(tab, ["Remove Section B"])
+    expect tab.is_visible("Its questions become spare.")
+    tab.click("Remove")
+    expect tab.texts(css(".spares a")) == ["Warm-up", "Lasers"]
+    expect tab.texts(css(".impact .fewest")) == ["5", "8"]
+
+    go(tab, ["Coverage"])
+    expect tab.is_visible("Heat is 4 marks short. Waves is 6 marks short.")
+    expect paper.latest(2) == ["ann removed Section B", "ann moved Section B up to be Section A"]
   })
 }
 

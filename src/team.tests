@@ -2,7 +2,9 @@ import test_tabs { css }
 import server/scenarios { becomes_true }
 import ../share/plan
 import ./account { joined, signed_in }
-import ./helpers { address_of, as_sentence, colleague_id, history_of, new_lecturer, new_paper }
+import ./helpers {
+  address_of, as_sentence, colleague_id, go, history_of, LedPaper, new_lecturer, new_paper,
+}
 import ./main { play }
 import ./papers
 import ./people
@@ -143,6 +145,33 @@ test "a lecturer who is removed loses the paper that's open on their screen" wit
       () => theirs.is_visible("That paper doesn't exist, or you aren't on its team."),
     )
     expect not theirs.has_text(css("body"), "Physics")
+  })
+}
+
+test "one invitation is declined and another withdrawn, and a lecturer is removed" with test_tabs {
+  play(() => {
+    paper = physics.arranged()
+    for name in ["di", "ed"] {
+      paper.ann.send(Server.team.invite(paper.id, address_of(name)))
+    }
+
+    home = joined("di").open_tab("/")
+    home.click("Decline Physics")
+    expect home.count(css(".offer")) == 0
+
+    office = paper.ann.open_tab("/papers/{paper.id}/team")
+    expect office.texts(css(".invitees strong")) == ["ed@example.com"]
+    office.click("Withdraw ed@example.com")
+    expect office.count(css(".invitees strong")) == 0
+    go(office, ["Remove bo"])
+    expect office.is_visible("Their questions stay, and nobody can edit those.")
+    office.click("Remove")
+    expect paper.latest(4) == [
+      "ann removed bo from the team",
+      "ann withdrew the invitation to ed@example.com",
+      "ann invited ed@example.com",
+      "ann invited di@example.com",
+    ]
   })
 }
 
