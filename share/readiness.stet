@@ -24,7 +24,7 @@ pub fn is_ready(paper: Exam) -> Bool {
 
 // The harm that the app exists to prevent: however a student chooses on a paper that's ready, they
 // face at least the minimum on each topic.
-pub proof fn nobody_dodges_a_minimum(paper: Exam, choice: [List<Bool>], topic: Topic) {
+pub proof fn nobody_dodges_a_topic(paper: Exam, choice: [List<Bool>], topic: Topic) {
   require is_ready(paper) and paper.plan.topics.has(topic) and may_choose(paper.parts(), choice)
   claim faced(paper.parts(), choice, [topic.id]) >= topic.target.minimum
 
@@ -121,7 +121,7 @@ spec fn marks_offered(paper: Exam, section: Section, topic_ids: [Text]) -> [Int]
   section.question_ids.map(id => paper.question(id)?.content.marks_across(topic_ids) else 0)
 }
 
-pub proof fn nobody_who_follows_the_rubrics_dodges(
+pub proof fn nobody_who_follows_the_rubrics_dodges_a_topic(
   paper: Exam,
   choice: [List<Bool>],
   topic: Topic,
@@ -132,7 +132,7 @@ pub proof fn nobody_who_follows_the_rubrics_dodges(
   claim marks_met(paper, paper.plan.sections, choice, [topic.id]) >= topic.target.minimum
 
   parts_give_the_same_marks(paper, paper.plan.sections, paper.parts(), choice, [topic.id])
-  nobody_dodges_a_minimum(paper, choice, topic)
+  nobody_dodges_a_topic(paper, choice, topic)
 }
 
 pub proof fn nobody_who_follows_the_rubrics_dodges_a_group(

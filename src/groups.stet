@@ -6,7 +6,7 @@ import ../share/plan { Group, Grouping, max_groups, Plan, Target }
 import ./access
 import ./edits
 import ./state { State }
-import ./topics
+import ./subjects
 
 export mutation add(
   user: User,
@@ -23,7 +23,7 @@ export mutation add(
 
   id = tx.new_id()
   grouping = checked(Grouping { name: target.name, minimum: target.minimum, topic_ids }, changed)
-  topics.check_name_is_free(changed, id, grouping.name)
+  subjects.check_name_is_free(changed, id, grouping.name)
   summary = "added the group {isolated(grouping.name)} ({topic_names(grouping, changed)}), with a minimum of {grouping.minimum}"
   changed.groups.push(Group { id, grouping })
   edits.save_plan(edit db, edit tx, paper_id, changed, summary)
@@ -44,7 +44,7 @@ export mutation update(
   grouping = checked(change.over(was), changed)
   if grouping == was { return was }
 
-  topics.check_name_is_free(changed, id, grouping.name)
+  subjects.check_name_is_free(changed, id, grouping.name)
   summary = describe_change(was, grouping, changed)
   changed.groups[index].grouping = grouping
   edits.save_plan(edit db, edit tx, paper_id, changed, summary)
@@ -96,7 +96,7 @@ fn topic_names(grouping: Grouping, current: Plan) -> Text {
 fn describe_change(was: Grouping, now: Grouping, current: Plan) -> Text {
   var changes = List<Text>()
   if was.target() != now.target() {
-    changes.push(topics.describe_change(was.target(), now.target()))
+    changes.push(subjects.describe_change(was.target(), now.target()))
   }
 
   if was.topic_ids != now.topic_ids {

@@ -1,6 +1,5 @@
 // A paper's topics, and the minimum that its leader sets for each.
 import calls { Edit, Seen }
-import unicode
 import server/backend { Tx, User }
 import ../share/direction { isolated }
 import ../share/plan { max_topics, Plan, Target, Topic }
@@ -8,6 +7,7 @@ import ../share/question { Question }
 import ./access
 import ./edits
 import ./state { State }
+import ./subjects
 
 export mutation add(
   user: User,
@@ -22,7 +22,7 @@ export mutation add(
   }
 
   id = tx.new_id()
-  check_name_is_free(changed, id, target.name)
+  subjects.check_name_is_free(changed, id, target.name)
   changed.topics.push(Topic { id, target })
   summary = "added the topic {isolated(target.name)}, with a minimum of {target.minimum}"
   edits.save_plan(edit db, edit tx, paper_id, changed, summary)
@@ -43,9 +43,9 @@ export mutation update(
   target = change.over(was)
   if target == was { return was }
 
-  check_name_is_free(changed, id, target.name)
+  subjects.check_name_is_free(changed, id, target.name)
   changed.topics[index].target = target
-  edits.save_plan(edit db, edit tx, paper_id, changed, describe_change(was, target))
+  edits.save_plan(edit db, edit tx, paper_id, changed, subjects.describe_change(was, target))
   target
 }
 
@@ -95,34 +95,4 @@ fn count_uses(questions: [Question], topic_id: Str) -> Int {
 fn index_of(current: Plan, id: Str) -> Int {
   current.topics.find_where(it => it.id == id)
     else fail calls.not_found("That topic has been removed.")
-}
-
-// `id` is the topic or the group that would have the name.
-pub fn check_name_is_free(current: Plan, id: Str, name: Str) {
-  (subjects, key) = (current.subjects(), key_of(name))
-
-  // It may keep the name that it has, even if an earlier release gave another one just like it.
-  if subjects.any(it => it.id == id and it.target.name == name) { return }
-  for other in subjects {
-    if other.id != id and key_of(other.target.name) == key {
-      kind = if other.is_group { "group" } else { "topic" }
-      fail calls.invalid("There's already a {kind} with that name.", field: "name")
-    }
-  }
-}
-
-// A browser draws any run of white space as one space, or much like one.
-fn key_of(name: Str) -> Text { unicode.words(unicode.name_key(name)).join(" ") }
-
-pub fn describe_change(was: Target, now: Target) -> Text {
-  var changes = List<Text>()
-  if was.name != now.name {
-    changes.push("renamed {isolated(was.name)} to {isolated(now.name)}")
-  }
-
-  if was.minimum != now.minimum {
-    changes.push("changed the minimum for {isolated(now.name)} from {was.minimum} to {now.minimum}")
-  }
-
-  changes.join(" and ")
 }
