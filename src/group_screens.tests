@@ -1,7 +1,7 @@
-// What the screens show of groups. The figures are those of the ticket that asked for them.
+// What the screens show of groups. The figures come from the marks in sample.stet.
 import test_tabs { BrowserTab, css }
-import server/scenarios
-import ./helpers { LedPaper, new_topic, open_row, tick }
+import server/scenarios { wait }
+import ./helpers { go, LedPaper, new_topic, open_row, tick }
 import ./main { play }
 import ./statistics { dodge }
 
@@ -244,5 +244,28 @@ test "the panel of fewest marks follows groups as a question or the sections cha
     tab.click("Send House prices to")
     tab.click("Make it spare")
     expect tab.texts(css(".impact .fewest"))[7..] == ["26", "24"]
+  })
+}
+
+test "a topic or a group that changes while its removal is being confirmed is kept" with test_tabs {
+  play(() => {
+    paper = statistics.fresh()
+    paper.add_chance()
+    _ = new_topic(paper.ann, paper.id, "Ethics", 0)
+    (name, question) =
+      each(("Ethics", "Remove Ethics?"), ("Chance", "Remove Chance? Its topics stay."))
+    [tab, other] = [0, 1].map(_ => paper.ann.open_tab("/papers/{paper.id}")) else never
+    for it in [tab, other] { open_row(it, name) }
+    tab.click("Remove {name}")
+    expect tab.texts(css("dialog")) == ["{question} Cancel Remove"]
+    other.click("Edit {name}")
+    other.type("Minimum marks", "3")
+    other.click("Save")
+
+    wait(15s)
+    tab.click("Remove")
+    expect paper.now().exam.plan.subjects().any(it => it.target.name == name)
+    go(tab, ["Remove {name}", "Remove"])
+    expect paper.now().exam.plan.subjects().all(it => it.target.name != name)
   })
 }

@@ -3,11 +3,11 @@ import calls
 import editing { Draft }
 import icons { Icon }
 import widgets/dialog
-import ../../share/direction { isolated }
 import ../../share/plan { Group, Topic }
 import ../../src/groups
-import ./layout { Field, IconButton }
+import ./layout { Field }
 import ./marks { TopicName, TopicNames }
+import ./subject_forms { SubjectButtons, SubjectFields }
 
 // `ticked` has the ids of the topics that are ticked in the chart. `on.add` is given the group's
 // id.
@@ -36,32 +36,14 @@ pub view NewGroupForm(id: Text, topics: [Topic], ticked: [Text], on.add: Text) {
 }
 
 pub view GroupButtons(id: Text, group: Group, topics: [Topic]) {
-  live name = group.grouping.name
   live decision = calls.deciding_on(group)
   var is_editing = false
 
-  fn remove() {
-    if await dialog.confirm(
-      "Remove {isolated(@name)}?",
-      detail: "Its topics stay.",
-      accept: "Remove",
-      is_destructive: true,
-    ) {
-      await Server.groups.remove(id, @decision.seen)
-    }
-  }
-
-  <IconButton
-    icon={icons.pencil}
-    label="Edit {@name}"
-    tip="Edit {isolated(@name)}"
-    on.click={@is_editing = true}
-  />
-  <IconButton
-    icon={icons.trash_2}
-    label="Remove {@name}"
-    tip="Remove {isolated(@name)}"
-    on.click={await remove()}
+  <SubjectButtons
+    name={group.grouping.name}
+    removal_detail="Its topics stay."
+    on.edit={@is_editing = true}
+    on.remove={await Server.groups.remove(id, @decision.seen)}
   />
   if @is_editing {
     <GroupDialog id={id} group={group} topics={topics} on.close={@is_editing = false}/>
@@ -80,28 +62,17 @@ view GroupDialog(id: Text, group: Group, topics: [Topic], on.close) {
         on.close()
       }
     >
-      <h2>"Edit the group"</h2>
-      <Field label="Name" value={edit @draft.name} required/>
-      <Field
-        label="Minimum marks"
-        inputmode="numeric"
-        value={edit @draft.minimum}
-        required
-        autofocus
-      />
-      <fieldset>
-        <legend>"Topics"</legend>
-        for index, topic in topics {
-          <label>
-            <input type="checkbox" value={topic.id} checked={edit @draft.topic_ids}/>
-            <TopicName index={index} name={topic.target.name}/>
-          </label>
-        }
-      </fieldset>
-      <footer>
-        <button type="button" on.click={on.close()}>"Cancel"</button>
-        <button class="primary">"Save"</button>
-      </footer>
+      <SubjectFields title="Edit the group" name={edit @draft.name} minimum={edit @draft.minimum} on.cancel={on.close()}>
+        <fieldset>
+          <legend>"Topics"</legend>
+          for index, topic in topics {
+            <label>
+              <input type="checkbox" value={topic.id} checked={edit @draft.topic_ids}/>
+              <TopicName index={index} name={topic.target.name}/>
+            </label>
+          }
+        </fieldset>
+      </SubjectFields>
     </form>
   </dialog.Dialog>
 }

@@ -3,10 +3,10 @@ import calls
 import editing { Draft }
 import icons { Icon }
 import widgets/dialog
-import ../../share/direction { isolated }
 import ../../share/plan { Topic }
 import ../../src/topics
-import ./layout { Field, IconButton }
+import ./layout { Field }
+import ./subject_forms { SubjectButtons, SubjectFields }
 
 pub view NewTopicForm(id: Text) {
   <form
@@ -25,27 +25,13 @@ pub view NewTopicForm(id: Text) {
 }
 
 pub view TopicButtons(id: Text, topic: Topic) {
-  live name = topic.target.name
   live decision = calls.deciding_on(topic)
   var is_editing = false
 
-  fn remove() {
-    if await dialog.confirm("Remove {isolated(@name)}?", accept: "Remove", is_destructive: true) {
-      await Server.topics.remove(id, @decision.seen)
-    }
-  }
-
-  <IconButton
-    icon={icons.pencil}
-    label="Edit {@name}"
-    tip="Edit {isolated(@name)}"
-    on.click={@is_editing = true}
-  />
-  <IconButton
-    icon={icons.trash_2}
-    label="Remove {@name}"
-    tip="Remove {isolated(@name)}"
-    on.click={await remove()}
+  <SubjectButtons
+    name={topic.target.name}
+    on.edit={@is_editing = true}
+    on.remove={await Server.topics.remove(id, @decision.seen)}
   />
   if @is_editing {
     <TopicDialog id={id} topic={topic} on.close={@is_editing = false}/>
@@ -64,19 +50,7 @@ view TopicDialog(id: Text, topic: Topic, on.close) {
         on.close()
       }
     >
-      <h2>"Edit the topic"</h2>
-      <Field label="Name" value={edit @draft.name} required/>
-      <Field
-        label="Minimum marks"
-        inputmode="numeric"
-        value={edit @draft.minimum}
-        required
-        autofocus
-      />
-      <footer>
-        <button type="button" on.click={on.close()}>"Cancel"</button>
-        <button class="primary">"Save"</button>
-      </footer>
+      <SubjectFields title="Edit the topic" name={edit @draft.name} minimum={edit @draft.minimum} on.cancel={on.close()}/>
     </form>
   </dialog.Dialog>
 }
