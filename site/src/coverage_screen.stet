@@ -12,11 +12,24 @@ import ./remedy_list { RemedyList }
 import ./span_bar { Axis, Legend, SpanBar, Verdict }
 import ./topic_forms { NewTopicForm }
 
-// Stands in for an id while the ticked topics are open.
-const trial = "ticked"
+// What someone has asked to see beside the chart. A subject is a topic or a group.
+type Request = subject(id: Text) | ticked_topics
 
-// `topic` is the id of the topic or group that's open, and `ticks` has those of the ticked topics,
-// with commas between them. They're in the address, so that they can be linked to.
+const word_for_ticked = "ticked"
+
+fn Request.from_address(word: Str) -> Request {
+  if word == word_for_ticked { :ticked_topics } else { :subject(word) }
+}
+
+fn Request.in_address(self) -> Text {
+  match self {
+    :subject(id) => id
+    :ticked_topics => word_for_ticked
+  }
+}
+
+// The last two are in the address, so that they can be linked to. `topic` is a `Request`, under the
+// name that links have for it. `ticks` has the ids of the ticked topics, with commas between them.
 view CoverageScreen(
   id: Text,
   edit topic: Text = "",
@@ -25,18 +38,23 @@ view CoverageScreen(
   live paper = await Server.papers.get(id)
   live topics = @paper.exam.plan.topics
   live standings = coverage.standings(@paper.exam)
+  live topic_rows = @standings.filter(it => not it.subject.is_group)
+  live group_rows = @standings.filter(it => it.subject.is_group)
   live worst = @standings.min_by(it => it.span.fewest - it.subject.target.minimum)
   live ticked =
     @paper.exam.plan.topics_among(@ticks.split(',').map(it => Text(it))).map(it => it.id)
-  live is_trying = @topic == trial and @ticked.size >= 2
+  live request = Request.from_address(@topic)
+  live is_trying = @request is :ticked_topics and @ticked.size >= 2
   live open = if @is_trying {
     none
   } else {
-    @standings.first_where(it => it.subject.id == @topic) else @worst
+    @standings.first_where(it => @request == :subject(it.subject.id)) else @worst
   }
 
-  fn show(topic_id: Text) {
-    @topic = topic_id
+  fn ask_for(wanted: Request) { @topic = wanted.in_address() }
+
+  fn show(wanted: Request) {
+    ask_for(wanted)
     Window.scroll_into_view("dodge-heading")
   }
 
@@ -44,7 +62,7 @@ view CoverageScreen(
     var ids = @ticked.filter(it => it != topic_id)
     if is_ticked { ids.push(topic_id) }
     @ticks = ids.join(",")
-    if ids.size >= 2 { @topic = trial }
+    if ids.size >= 2 { ask_for(:ticked_topics) }
   }
 
   <title>"Coverage"</title>
@@ -60,24 +78,34 @@ view CoverageScreen(
       if @standings.is_empty() {
         <NoTopics/>
       } else {
-        <Chart
-          standings={@standings}
-          topics={@topics}
-          open_id={@open?.subject.id}
-          ticked={@ticked}
-          on.choose={show(value)}
-          on.tick={tick(value.0, value.1)}
-        >
-          <Ticks count={@ticked.size} on.show={show(trial)} on.clear={@ticks = ""}/>
-        </Chart>
+        <div class="chart">
+          <TopicRows
+            standings={@topic_rows}
+            open_id={@open?.subject.id}
+            ticked={@ticked}
+            on.choose={show(:subject(value))}
+            on.tick={tick(value.0, value.1)}
+          />
+          if @topics.size >= 2 {
+            <Ticks count={@ticked.size} on.show={show(:ticked_topics)} on.clear={@ticks = ""}/>
+          }
+          if not @group_rows.is_empty() {
+            <GroupRows
+              standings={@group_rows}
+              topics={@topics}
+              open_id={@open?.subject.id}
+              on.choose={show(:subject(value))}
+            />
+          }
+        </div>
         <Legend/>
       }
     </div>
     if @is_trying {
       <aside><TrialPanel paper={@paper} topic_ids={@ticked}/></aside>
     } else if @open is some(open) {
-      // Using the panel holds its topic open, even if another then becomes the worst.
-      <aside on.focusin={@topic = open.subject.id}>
+      // Using the panel holds its subject open, even if another then becomes the worst.
+      <aside on.focusin={ask_for(:subject(open.subject.id))}>
         <DodgePanel paper={@paper} standing={open} key={open.subject.id}/>
       </aside>
     } else {
@@ -95,7 +123,7 @@ view CoverageScreen(
           ticked={@ticked}
           on.add={
             @ticks = ""
-            @topic = value
+            ask_for(:subject(value))
           }
         />
       }
@@ -103,67 +131,66 @@ view CoverageScreen(
   </div>
 }
 
-// The children go below the topics, if there are two or more.
-view Chart(
+view TopicRows(
   standings: [Standing],
-  topics: [Topic],
   open_id: Text?,
   ticked: [Text],
   on.choose: Text,
   on.tick: (Text, Bool),
-  children: view(),
 ) {
-  // On one axis, a large group would squeeze the topics' bars.
-  live topic_scale = span_bar.scale_for(standings.filter(it => not it.subject.is_group))
-  live group_scale = span_bar.scale_for(standings.filter(it => it.subject.is_group))
+  live scale = span_bar.scale_for(standings)
 
-  <div class="chart">
-    <div class="line captions" aria-hidden="true">
-      <span>"Topic"</span>
-      <span class="bar"><Axis scale={@topic_scale}/></span>
-      <span class="figure">"Fewest"</span>
-      <span class="figure">"Most"</span>
-    </div>
-    for index, standing in standings key standing.subject.id {
-      subject = standing.subject
-      scale = if subject.is_group { @group_scale } else { @topic_scale }
-      if not subject.is_group {
-        <label class="tick">
-          <input
-            type="checkbox"
-            aria-label="Tick {subject.target.name}"
-            checked={ticked.has(subject.id)}
-            on.change={on.tick((subject.id, checked))}
-          />
-        </label>
-      } else if index == topics.size {
-        <div class="line captions groups">
-          <h2>"Groups"</h2>
-          <span class="bar"><Axis scale={@group_scale}/></span>
-        </div>
-      }
-      <button
-        class="plain line"
-        aria-pressed={subject.id == open_id}
-        on.click={on.choose(subject.id)}
-      >
-        <span class="label">
-          <SubjectName index={index} subject={subject}/>
-          <small class="muted">"Minimum {subject.target.minimum}"</small>
-        </span>
-        <span class="bar"><SpanBar standing={standing} scale={scale}/></span>
-        <strong class="figure fewest" class.danger={standing.shortfall() > 0}>
-          "{standing.span.fewest}"
-        </strong>
-        <span class="figure most">"{standing.span.most}"</span>
-        <span class="outcome"><Verdict standing={standing}/></span>
-        if subject.is_group {
-          <span class="named"><TopicNames ids={subject.topic_ids} topics={topics}/></span>
-        }
-      </button>
-      if index > 0 and index == topics.size - 1 { children() }
-    }
+  <div class="line captions" aria-hidden="true">
+    <span>"Topic"</span>
+    <span class="bar"><Axis scale={@scale}/></span>
+    <span class="figure">"Fewest"</span>
+    <span class="figure">"Most"</span>
   </div>
+  for index, standing in standings key standing.subject.id {
+    topic = standing.subject
+    <label class="tick">
+      <input
+        type="checkbox"
+        aria-label="Tick {topic.target.name}"
+        checked={ticked.has(topic.id)}
+        on.change={on.tick((topic.id, checked))}
+      />
+    </label>
+    <ChartRow index={index} standing={standing} scale={@scale} is_open={topic.id == open_id} on.choose={on.choose(topic.id)}/>
+  }
+}
+
+// These have an axis of their own, since a large group would squeeze the topics' bars.
+view GroupRows(standings: [Standing], topics: [Topic], open_id: Text?, on.choose: Text) {
+  live scale = span_bar.scale_for(standings)
+
+  <div class="line captions groups">
+    <h2>"Groups"</h2>
+    <span class="bar"><Axis scale={@scale}/></span>
+  </div>
+  for index, standing in standings key standing.subject.id {
+    group = standing.subject
+    <ChartRow index={index} standing={standing} scale={@scale} is_open={group.id == open_id} on.choose={on.choose(group.id)}>
+      <span class="named"><TopicNames ids={group.topic_ids} topics={topics}/></span>
+    </ChartRow>
+  }
+}
+
+// The children go on a line below its figures.
+view ChartRow(index: Int, standing: Standing, scale: Int, is_open: Bool, on.choose, children: view()) {
+  <button class="plain line" aria-pressed={is_open} on.click={on.choose()}>
+    <span class="label">
+      <SubjectName index={index} subject={standing.subject}/>
+      <small class="muted">"Minimum {standing.subject.target.minimum}"</small>
+    </span>
+    <span class="bar"><SpanBar standing={standing} scale={scale}/></span>
+    <strong class="figure fewest" class.danger={standing.shortfall() > 0}>
+      "{standing.span.fewest}"
+    </strong>
+    <span class="figure most">"{standing.span.most}"</span>
+    <span class="outcome"><Verdict standing={standing}/></span>
+    children()
+  </button>
 }
 
 view Ticks(count: Int, on.show, on.clear) {

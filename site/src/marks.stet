@@ -11,7 +11,7 @@ pub view TopicName(index: Int, name: Str) {
   <span class="topic-name topic-{index % 8}"><Isolated name={name}/></span>
 }
 
-// `index` is its position among its plan's subjects. A group has no color of its own.
+// `index` matters only for a topic, since a group has no color of its own.
 pub view SubjectName(index: Int, subject: Subject) {
   if subject.is_group {
     <span class="topic-name group"><Isolated name={subject.target.name}/></span>
