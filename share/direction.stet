@@ -8,6 +8,9 @@ pub fn isolated(name: Str) -> Text {
   "\u{2068}{contained(name)}\u{2069}"
 }
 
+// A question's title as it goes in a sentence.
+pub fn quoted(title: Str) -> Text { "“{isolated(title)}”" }
+
 // The name without anything that would end its isolation too early, or leave it open.
 pub fn contained(name: Str) -> Text {
   var kept = ""
@@ -39,4 +42,9 @@ test isolated {
   "Écrit “жук” 熱"           => "Écrit “жук” 熱"
   "חום"                      => "\u{2068}חום\u{2069}"
   "Heat\u{2069}\n\u{202e}up" => "\u{2068}Heat \u{202e}up\u{2069}"
+}
+
+test quoted {
+  "Engines" => "“Engines”"
+  "חום"     => "“\u{2068}חום\u{2069}”"
 }

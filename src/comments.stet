@@ -2,7 +2,7 @@
 // comment isn't part of the paper, and leaves its approval alone.
 import server/backend { Tx, User }
 import server/private_rows { Private }
-import ../share/direction { isolated }
+import ../share/direction { quoted }
 import ./access
 import ./account
 import ./history
@@ -36,5 +36,5 @@ export mutation add(
   title = access.viewer(db, user, paper_id).title_of(db, question_id)
   saved = SavedComment { author_id: user.id, at: tx.now, text: Private<Text>(paper_id, text) }
   db.comments.insert((paper_id, question_id, tx.new_id()), saved)
-  history.record(edit db, edit tx, paper_id, "commented on “{isolated(title)}”")
+  history.record(edit db, edit tx, paper_id, "commented on {quoted(title)}")
 }

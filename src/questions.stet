@@ -3,7 +3,7 @@ import calls { Edit, Seen }
 import server/backend { Tx, User }
 import server/private_rows { Private }
 import ../share/coverage
-import ../share/direction { isolated }
+import ../share/direction { isolated, quoted }
 import ../share/plan { max_questions, Plan }
 import ../share/question { Content, Question }
 import ./access
@@ -57,7 +57,7 @@ export mutation add(
     content: Private(paper_id, checked(content, current)),
   })
 
-  edits.record(edit db, edit tx, paper_id, "wrote “{isolated(content.title)}”")
+  edits.record(edit db, edit tx, paper_id, "wrote {quoted(content.title)}")
   id
 }
 
@@ -112,7 +112,7 @@ export mutation remove(
   db.questions.remove((paper_id, id))
   _ = db.comments.remove_range(:under((paper_id, id)))
   _ = db.readings.remove_range(:under((paper_id, id)))
-  edits.record(edit db, edit tx, paper_id, "removed “{isolated(removed.content.title)}”")
+  edits.record(edit db, edit tx, paper_id, "removed {quoted(removed.content.title)}")
 }
 
 // Makes a colleague the question's author. They needn't accept.
@@ -170,7 +170,7 @@ export mutation pass_on(
     edit db,
     edit tx,
     paper_id,
-    "passed “{isolated(passed.content.title)}” on to {isolated(name)}",
+    "passed {quoted(passed.content.title)} on to {isolated(name)}",
   )
 }
 
@@ -236,7 +236,7 @@ fn checked(content: Content, current: Plan) -> Content {
 
 fn describe_change(was: Content, now: Content, current: Plan) -> Text {
   var changes = List<Text>()
-  if was.title != now.title { changes.push("renamed from “{isolated(was.title)}”") }
+  if was.title != now.title { changes.push("renamed from {quoted(was.title)}") }
   if was.wording != now.wording { changes.push("reworded") }
   for topic in current.topics {
     (before, after) = (was.marks_on(topic.id), now.marks_on(topic.id))
@@ -245,5 +245,5 @@ fn describe_change(was: Content, now: Content, current: Plan) -> Text {
     }
   }
 
-  "edited “{isolated(now.title)}”: {changes.join(", ")}"
+  "edited {quoted(now.title)}: {changes.join(", ")}"
 }

@@ -1,7 +1,7 @@
 // The sections into which the leader arranges a paper's questions.
 import calls { Edit, Seen }
 import server/backend { Tx, User }
-import ../share/direction { isolated }
+import ../share/direction { quoted }
 import ../share/exam { section_label }
 import ../share/plan { max_sections, Plan, Rubric, Section }
 import ./access
@@ -99,7 +99,7 @@ export mutation place(
   var changed = copy was
   changed.place(question_id, section_id, before)
   if changed == was { return }
-  edits.save_plan(edit db, edit tx, paper_id, changed, "moved “{isolated(title)}” to {destination}")
+  edits.save_plan(edit db, edit tx, paper_id, changed, "moved {quoted(title)} to {destination}")
 }
 
 // Makes a question spare, and puts the replacement where it was. What that does to the topics
@@ -126,13 +126,13 @@ export mutation swap(
   current = leader.plan(db)
   if not current.has_placed(out_id) { fail calls.invalid("That question isn't on the paper.") }
 
-  var summary = "took out “{isolated(leader.title_of(db, out_id))}”"
+  var summary = "took out {quoted(leader.title_of(db, out_id))}"
   if replacement_id is some(id) {
     if current.has_placed(id) {
       fail calls.invalid("That replacement is on the paper already.")
     }
 
-    summary += " and put in “{isolated(leader.title_of(db, id))}”"
+    summary += " and put in {quoted(leader.title_of(db, id))}"
   }
 
   edits.save_plan(edit db, edit tx, paper_id, current.with_swap(out_id, replacement_id), summary)

@@ -3,7 +3,7 @@ import calls
 import icons { Icon }
 import widgets/dialog
 import widgets/relative_time { RelativeTime }
-import ../../share/direction { isolated }
+import ../../share/direction { quoted }
 import ../../share/readiness
 import ../../src/approval
 import ../../src/papers { OpenPaper, Status }
@@ -19,7 +19,7 @@ pub view ApprovalBanner(paper: OpenPaper) {
     seen = @decision.seen  // It's taken first, so that a later edit can't slip in unnamed.
     unread = await Server.readings.unread(paper.id)
     if not unread.is_empty() {
-      titles = unread.map(it => "“{isolated(it.title)}”").join(", ")
+      titles = unread.map(it => quoted(it.title)).join(", ")
       detail = "You haven't read the latest version of {titles}."
       if not await dialog.confirm("Approve without reading?", detail: detail, accept: "Approve") {
         return

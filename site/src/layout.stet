@@ -70,9 +70,15 @@ pub view Field(label: Str, ...input) {<div><label>{label} <input dir="auto" .../
 // order.
 pub view Isolated(name: Str) { <bdi>{direction.contained(name)}</bdi> }
 
-// `tip` is for a label that has a name in it, which has to be isolated where it's drawn.
-pub view IconButton(icon: icons.Drawing, label: Str, tip: Str? = none, ...button) {
-  <button type="button" class="ghost icon small" aria-label={label} data-tip={tip else label} ...>
+// `about` is a name to end the label with. Only the tooltip is drawn, so only that isolates it.
+pub view IconButton(icon: icons.Drawing, label: Str, about: Str? = none, ...button) {
+  (spoken, tip) = if about is some(name) {
+    ("{label} {name}", "{label} {direction.isolated(name)}")
+  } else {
+    (Text(label), Text(label))
+  }
+
+  <button type="button" class="ghost icon small" aria-label={spoken} data-tip={tip} ...>
     <Icon name={icon}/>
   </button>
 }

@@ -1,6 +1,8 @@
 .topic-name { display: inline-flex; align-items: baseline; gap: .45em; overflow-wrap: anywhere }
 .topic-name::before { content: ""; flex: none; width: .65em; height: .65em; border-radius: .2em; background: var(--topic) }
 .group::before { border-radius: 50%; box-shadow: inset 0 0 0 1.5px var(--muted-foreground) }
+
+/* One for each of `color_count`, in marks.stet. */
 .topic-0 { --topic: var(--chart-1) }
 .topic-1 { --topic: var(--chart-2) }
 .topic-2 { --topic: var(--chart-3) }

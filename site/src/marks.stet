@@ -6,9 +6,15 @@ import ./layout { Isolated }
 
 pub fn marks_text(marks: Int) -> Text { marks.with_noun("mark", "marks") }
 
+// Stet's look has this many colors for charts, and marks.css has a class `topic-N` for each.
+const color_count = 8
+
+// `index` is the topic's position in its plan. The colors repeat if there are more topics.
+fn color_number(index: Int) -> Int { index % color_count }
+
 // `index` is the topic's position in its plan.
 pub view TopicName(index: Int, name: Str) {
-  <span class="topic-name topic-{index % 8}"><Isolated name={name}/></span>
+  <span class="topic-name topic-{color_number(index)}"><Isolated name={name}/></span>
 }
 
 // `index` matters only for a topic, since a group has no color of its own.
@@ -36,7 +42,7 @@ pub view Shares(content: Content, topics: [Topic]) {
       marks = content.marks_on(topic.id)
       if marks > 0 {
         // A screen may have 8,000 of these, so each is a single element.
-        <span class="topic-name topic-{index % 8}">"{isolated(topic.target.name)} {marks}"</span>
+        <span class="topic-name topic-{color_number(index)}">"{isolated(topic.target.name)} {marks}"</span>
       }
     }
   </span>
@@ -48,7 +54,7 @@ pub view SplitBar(content: Content, topics: [Topic]) {
     for index, topic in topics {
       marks = content.marks_on(topic.id)
       if marks > 0 {
-        <span class="topic-{index % 8}" style.flex-grow="{marks}"></span>
+        <span class="topic-{color_number(index)}" style.flex-grow="{marks}"></span>
       }
     }
   </span>

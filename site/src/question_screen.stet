@@ -4,7 +4,7 @@ import icons { Icon }
 import router
 import widgets/dialog
 import widgets/relative_time { RelativeTime }
-import ../../share/direction { isolated }
+import ../../share/direction { isolated, quoted }
 import ../../share/plan { Topic }
 import ../../share/question { Content, Question }
 import ../../src/comments
@@ -84,7 +84,7 @@ view RemoveButton(id: Text, shown: Question) {
   fn remove() {
     detail = "This can't be undone, and it clears any approval of the paper."
     if await dialog.confirm(
-      "Remove “{isolated(shown.content.title)}”?",
+      "Remove {quoted(shown.content.title)}?",
       detail: detail,
       accept: "Remove it",
       is_destructive: true,

@@ -1,7 +1,7 @@
 // What the leader could do about a topic or a group that falls short.
 import calls
 import widgets/toasts
-import ../../share/direction { isolated }
+import ../../share/direction { quoted }
 import ../../share/plan { Subject }
 import ../../share/remedies { Remedy }
 import ../../src/papers { OpenPaper }
@@ -14,7 +14,7 @@ pub view RemedyList(paper: OpenPaper, subject: Subject) {
 
   fn apply(remedy: Remedy) {
     await Server.sections.swap(paper.id, @decision.seen, remedy.out.id, remedy.replacement?.id)
-    toasts.show("“{isolated(remedy.out.content.title)}” is now spare.", kind: :success)
+    toasts.show("{quoted(remedy.out.content.title)} is now spare.", kind: :success)
   }
 
   <div class="card remedies">
@@ -55,6 +55,6 @@ pub view RemedyList(paper: OpenPaper, subject: Subject) {
 }
 
 fn describe(remedy: Remedy) -> Text {
-  spare = remedy.replacement else return "Take out “{isolated(remedy.out.content.title)}”"
-  "Swap “{isolated(remedy.out.content.title)}” for “{isolated(spare.content.title)}”"
+  spare = remedy.replacement else return "Take out {quoted(remedy.out.content.title)}"
+  "Swap {quoted(remedy.out.content.title)} for {quoted(spare.content.title)}"
 }

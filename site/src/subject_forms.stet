@@ -19,18 +19,8 @@ pub view SubjectButtons(name: Str, removal_detail: Str = "", on.edit, on.remove)
     }
   }
 
-  <IconButton
-    icon={icons.pencil}
-    label="Edit {name}"
-    tip="Edit {isolated(name)}"
-    on.click={on.edit()}
-  />
-  <IconButton
-    icon={icons.trash_2}
-    label="Remove {name}"
-    tip="Remove {isolated(name)}"
-    on.click={await remove()}
-  />
+  <IconButton icon={icons.pencil} label="Edit" about={name} on.click={on.edit()}/>
+  <IconButton icon={icons.trash_2} label="Remove" about={name} on.click={await remove()}/>
 }
 
 // All that's inside the form which edits one. The children are any further fields.
