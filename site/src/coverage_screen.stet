@@ -156,7 +156,13 @@ view TopicRows(
         on.change={on.tick((topic.id, checked))}
       />
     </label>
-    <ChartRow index={index} standing={standing} scale={@scale} is_open={topic.id == open_id} on.choose={on.choose(topic.id)}/>
+    <ChartRow
+      index={index}
+      standing={standing}
+      scale={@scale}
+      is_open={topic.id == open_id}
+      on.choose={on.choose(topic.id)}
+    />
   }
 }
 
@@ -170,14 +176,27 @@ view GroupRows(standings: [Standing], topics: [Topic], open_id: Text?, on.choose
   </div>
   for index, standing in standings key standing.subject.id {
     group = standing.subject
-    <ChartRow index={index} standing={standing} scale={@scale} is_open={group.id == open_id} on.choose={on.choose(group.id)}>
+    <ChartRow
+      index={index}
+      standing={standing}
+      scale={@scale}
+      is_open={group.id == open_id}
+      on.choose={on.choose(group.id)}
+    >
       <span class="named"><TopicNames ids={group.topic_ids} topics={topics}/></span>
     </ChartRow>
   }
 }
 
 // The children go on a line below its figures.
-view ChartRow(index: Int, standing: Standing, scale: Int, is_open: Bool, on.choose, children: view()) {
+view ChartRow(
+  index: Int,
+  standing: Standing,
+  scale: Int,
+  is_open: Bool,
+  on.choose,
+  children: view(),
+) {
   <button class="plain line" aria-pressed={is_open} on.click={on.choose()}>
     <span class="label">
       <SubjectName index={index} subject={standing.subject}/>

@@ -62,7 +62,12 @@ view GroupDialog(id: Text, group: Group, topics: [Topic], on.close) {
         on.close()
       }
     >
-      <SubjectFields title="Edit the group" name={edit @draft.name} minimum={edit @draft.minimum} on.cancel={on.close()}>
+      <SubjectFields
+        title="Edit the group"
+        name={edit @draft.name}
+        minimum={edit @draft.minimum}
+        on.cancel={on.close()}
+      >
         <fieldset>
           <legend>"Topics"</legend>
           for index, topic in topics {

@@ -42,7 +42,9 @@ pub view Shares(content: Content, topics: [Topic]) {
       marks = content.marks_on(topic.id)
       if marks > 0 {
         // A screen may have 8,000 of these, so each is a single element.
-        <span class="topic-name topic-{color_number(index)}">"{isolated(topic.target.name)} {marks}"</span>
+        <span class="topic-name topic-{color_number(index)}">
+          "{isolated(topic.target.name)} {marks}"
+        </span>
       }
     }
   </span>

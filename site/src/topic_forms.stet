@@ -50,7 +50,12 @@ view TopicDialog(id: Text, topic: Topic, on.close) {
         on.close()
       }
     >
-      <SubjectFields title="Edit the topic" name={edit @draft.name} minimum={edit @draft.minimum} on.cancel={on.close()}/>
+      <SubjectFields
+        title="Edit the topic"
+        name={edit @draft.name}
+        minimum={edit @draft.minimum}
+        on.cancel={on.close()}
+      />
     </form>
   </dialog.Dialog>
 }
