@@ -10,7 +10,7 @@ import ./state { Invitation, Lecturer, Paper, SavedQuestion, State }
 
 // Someone who is on a paper's team. Only this module can make one, and nothing that's written in a
 // paper can be read without it.
-pub check Viewer { pub readonly id: Text, pub readonly paper_id: Text, reader: Reader }
+pub check Viewer { pub readonly id: Text, pub readonly paper_id: Text, pub readonly reader: Reader }
   where reader.owner == paper_id
 
 pub const no_such_paper = "That paper doesn't exist, or you aren't on its team."
@@ -133,35 +133,16 @@ table question_rules(
   :remove  | _    | _    | _    => "Only its author can remove a question."
 }
 
+// Those whose author they now are, whoever wrote them.
 pub fn Viewer.own_question_ids(self, db: State) -> List<Text> {
   @question_ids(db, saved => saved.author_id == @id)
 }
 
-// This leaves out those that were passed to them, until they edit them.
-pub fn Viewer.written_question_ids(self, db: State) -> List<Text> {
-  @question_ids(db, saved => saved.is_written_by(@id))
-}
-
-fn Viewer.question_ids(self, db: State, is_wanted: fn(SavedQuestion) -> Bool) -> List<Text> {
+pub fn Viewer.question_ids(self, db: State, is_wanted: fn(SavedQuestion) -> Bool) -> List<Text> {
   var ids = List<Text>()
   for row in db.questions.all().under(@paper_id) {
     if is_wanted(row.value()) { ids.push(row.key().1) }
   }
 
   ids
-}
-
-// Returns none if the question has been removed.
-pub fn Viewer.fingerprint_of(self, db: State, question_id: Str) -> Text? {
-  saved = try db.questions.get((@paper_id, question_id))
-  saved.content.read(@reader)?.fingerprint()
-}
-
-pub fn Viewer.has_read(self, db: State, question_id: Str) -> Bool {
-  db.has_read(@reader, @id, question_id)
-}
-
-// The questions in sections that the viewer hasn't read as they stand, in the paper's order.
-pub fn Viewer.unread_ids(self, db: State) -> List<Text> {
-  @plan(db).placed_ids().filter(id => not @has_read(db, id))
 }

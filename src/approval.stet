@@ -34,7 +34,7 @@ export mutation give(
     fail calls.invalid("This paper can't be approved yet. {readiness.obstacles(exam).join(" ")}")
   }
 
-  unread = leader.unread_ids(db)
+  unread = readings.unread_ids(db, leader)
   if not unread.all(id => named.has(id)) {
     fail calls.invalid(
       "This paper has questions that you haven't read. Look it over, and try again."

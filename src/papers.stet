@@ -1,5 +1,6 @@
 // Starting, reading, renaming and deleting papers.
 import calls { Edit, Seen }
+import json { Json }
 import server/backend { Tx, User }
 import server/private_rows { Private }
 import ../share/coverage { Standing }
@@ -9,6 +10,7 @@ import ./access
 import ./account
 import ./edits
 import ./history
+import ./readings
 import ./state { Lecturer, Paper, State }
 
 // This is the saved status, with a name in place of an id.
@@ -29,11 +31,17 @@ pub data OpenPaper {
   exam: Exam,
   status: Status,
   revision: Int,
-  my_question_ids: List<Text>,
-  written_ids: List<Text>,         // those of them that count as read without being opened
-  comment_counts: Map<Text, Int>,  // by question
+  own_question_ids: List<Text>,     // those that the user may edit, including any passed to them
+  read_by_writing_ids: List<Text>,  // those that they wrote as they stand, and so needn't open
+  comment_counts: Map<Text, Int>,   // by question
   leader: Text,
   is_leader: Bool,
+}
+
+// A tab that was opened before a release is refused unless these keep their names in JSON.
+pub OpenPaper is Json {
+  own_question_ids as "my_question_ids"
+  read_by_writing_ids as "written_ids"
 }
 
 export query list(user: User, db: State) -> List<ListedPaper> {
@@ -72,8 +80,8 @@ export query get(user: User, db: State, id: Text) -> OpenPaper {
     exam: contents,
     status: status_of(db, paper),
     revision: paper.revision,
-    my_question_ids: viewer.own_question_ids(db),
-    written_ids: viewer.written_question_ids(db),
+    own_question_ids: viewer.own_question_ids(db),
+    read_by_writing_ids: readings.read_by_writing_ids(db, viewer),
     comment_counts,
     leader: account.name_of(db, paper.leader_id),
     is_leader: viewer.is_leader(db),

@@ -1,5 +1,6 @@
 // What the server saves. Rows are held in memory, and each change is synced to a log on disk before
 // the reply is sent. rules.stet says how they may change.
+part has_read
 part rules
 part soundness
 
@@ -40,11 +41,7 @@ pub data SavedQuestion {
   author_id: Text,
   edited_at: Moment,
   content: Private<Content>,
-  is_passed_on: Bool = false,  // since it was last edited, so its author may never have seen it
-}
-
-pub fn SavedQuestion.is_written_by(self, person_id: Str) -> Bool {
-  @author_id == person_id and not @is_passed_on
+  is_passed_on: Bool = false,  // since it was last edited, which has_read.stet has to know
 }
 
 pub data SavedComment { author_id: Text, at: Moment, text: Private<Text> }
@@ -81,7 +78,7 @@ pub type State {
   // By paper, question and id.
   pub comments: store.Table<(Text, Text, Text), SavedComment> = store.Table(),
 
-  // By paper, question and user. Each has the fingerprint of the question as they last read it.
+  // By paper, question and user. Each is a fingerprint, as has_read.stet explains.
   pub readings: store.Table<(Text, Text, Text), Private<Text>> = store.Table(),
 
   // By paper and user.
@@ -299,14 +296,6 @@ pub fn State.is_leader(self, paper_id: Str, user_id: Str) -> Bool {
 
 pub fn is_disabled(accounts: members.Members, user_id: Str) -> Bool {
   accounts.get(user_id)?.disabled == true
-}
-
-// Whether the person wrote the question as it now stands, or last read it so.
-pub fn State.has_read(self, reader: Reader, person_id: Str, question_id: Str) -> Bool {
-  saved = @questions.get((reader.owner, question_id)) else return true  // There's nothing to read.
-  if saved.is_written_by(person_id) { return true }
-  reading = @readings.get((reader.owner, question_id, person_id)) else return false
-  saved.content.read(reader) is some(content) and reading.read(reader) == content.fingerprint()
 }
 
 // The paper that `reader` is for, with its questions in the order that they were written.

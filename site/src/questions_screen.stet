@@ -54,7 +54,7 @@ view QuestionsScreen(id: Text) at "/papers/{id}/questions" in PaperLayout {
     view cell(row, field) {
       match field {
         "title" => <TitleCell paper={@paper} question_id={row.id}/>
-        "author" if @paper.my_question_ids.has(row.id) => <span>
+        "author" if @paper.own_question_ids.has(row.id) => <span>
           "{row.author} " <span class="badge primary">"You"</span>
         </span>
         else => "{@table.cell_text(row, field)}"

@@ -1,4 +1,5 @@
-// Tells the server what someone has read, so that Approve can name the rest.
+// Tells the server what someone has read, so that Approve can name the rest. src/has_read.stet says
+// what counts as read.
 import tab
 import widgets/toasts
 import ../../share/question { Question }
@@ -17,7 +18,7 @@ pub view NoteReading(paper: OpenPaper, questions: [Question]) {
 
 fn note(paper: OpenPaper, questions: [Question]) {
   shown = questions
-    .filter(it => not paper.written_ids.has(it.id))
+    .filter(it => not paper.read_by_writing_ids.has(it.id))
     .map(it => Shown { id: it.id, fingerprint: it.content.fingerprint() })
   if shown.is_empty() { return }
 
