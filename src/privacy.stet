@@ -119,7 +119,7 @@ fn make(edit db: State, edit tx: Tx, user: User, paper: Text, call: Call) {
     :leave => team.leave(user, edit db, edit tx, paper)
     :remove_lecturer(id) => team.remove(user, edit db, edit tx, paper, id)
     :hand_over(id) => team.hand_over(user, edit db, edit tx, paper, id)
-    :is_stranded => { _ = team.has_disabled_leader(user, db, tx.members, paper) }
+    :is_stranded => { _ = team.is_stranded_in(user, db, tx.members, paper) }
     :take_over => team.take_over(user, edit db, edit tx, paper)
   }
 }
