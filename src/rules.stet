@@ -1,6 +1,36 @@
-// The test for each rule that `State.rules` lists. Each compares the data before and after a change
-// that `user_id` has made.
+// How the saved rows may change. Each heading begins with the function that `State.rules` calls,
+// which names its rules, and then has their tests. A test compares the data before and after a
+// change that `user_id` has made, and each `proved require` has `stet prove` show that no mutation
+// can fail it. The invariants, which are about the rows as they stand, are in soundness.stet.
 part of state
+
+// ## The leader and the team
+
+inline fn keep_team_rules(before: State, after: State, edit tx: saved_state.Tx) {
+  has_rightful_leader = tx.keeps_rule(
+    "only its leader can hand over or delete a paper, unless it's taken from a disabled one",
+    leader_changes_by_right(before, after, tx.user_id, tx.members),
+  )
+  proved require has_rightful_leader
+
+  is_successor_enabled = tx.keeps_rule(
+    "a paper isn't handed to a disabled account",
+    new_leader_is_enabled(before, after, tx.members),
+  )
+  proved require is_successor_enabled
+
+  are_invitations_withdrawn = tx.keeps_rule(
+    "no invitation survives a change of leader",
+    new_leader_has_no_invitations(before, after),
+  )
+  proved require are_invitations_withdrawn
+
+  is_team_picked_by_leader = tx.keeps_rule(
+    "the leader says who is on the team",
+    leader_picks_team(before, after, tx.user_id),
+  )
+  proved require is_team_picked_by_leader
+}
 
 fn leader_changes_by_right(
   before: State,
@@ -48,14 +78,20 @@ fn leader_picks_team(before: State, after: State, user_id: Str) -> Bool {
   })
 }
 
-fn leader_is_on_team(before: State, after: State) -> Bool {
-  after.papers.all_changes(before.papers, (id, was, now) => {
-    paper = now else return true
-    was?.leader_id == paper.leader_id or after.lecturers.has((id, paper.leader_id))
-  })
-    and after.lecturers.all_changes(before.lecturers, (key, _, now) => {
-      now is not none or not after.is_leader(key.0, key.1)
-    })
+// ## Who edits what
+
+inline fn keep_editing_rules(before: State, after: State, edit tx: saved_state.Tx) {
+  is_planned_by_leader = tx.keeps_rule(
+    "only the leader changes a paper's plan",
+    only_leader_plans(before, after, tx.user_id),
+  )
+  proved require is_planned_by_leader
+
+  is_edited_by_author = tx.keeps_rule(
+    "lecturers edit only their own questions",
+    only_authors_edit(before, after, tx.user_id),
+  )
+  proved require is_edited_by_author
 }
 
 fn only_leader_plans(before: State, after: State, user_id: Str) -> Bool {
@@ -80,6 +116,28 @@ fn only_authors_edit(before: State, after: State, user_id: Str) -> Bool {
       and not before.lecturers.has((paper_id, earlier.author_id))
     earlier.author_id == user_id or is_cleared_away
   })
+}
+
+// ## Passing a question on
+
+inline fn keep_passing_rules(before: State, after: State, edit tx: saved_state.Tx) {
+  is_passed_by_author = tx.keeps_rule(
+    "only its author passes a question on, and only to a colleague who can sign in",
+    only_authors_pass_on(before, after, tx.user_id, tx.members),
+  )
+  proved require is_passed_by_author
+
+  is_passed_unchanged = tx.keeps_rule(
+    "a question that changes hands keeps its words, marks and place",
+    passing_on_is_no_edit(before, after),
+  )
+  proved require is_passed_unchanged
+
+  is_passed_without_reading = tx.keeps_rule(
+    "being passed a question doesn't count as writing it",
+    passing_on_is_no_reading(before, after),
+  )
+  proved require is_passed_without_reading
 }
 
 // A disabled account could neither edit the question nor pass it back.
@@ -114,6 +172,34 @@ fn passing_on_is_no_reading(before: State, after: State) -> Bool {
     (some(earlier), some(later)) = (was, now) else return true
     later.author_id == earlier.author_id or not later.is_written_by(later.author_id)
   })
+}
+
+// ## The approval
+
+inline fn keep_approval_rules(before: State, after: State, edit tx: saved_state.Tx) {
+  is_approved_by_leader = tx.keeps_rule(
+    "only the leader approves a paper",
+    only_leader_approves(before, after, tx.user_id),
+  )
+  proved require is_approved_by_leader
+
+  is_ready_if_approved =
+    tx.keeps_rule("a paper is approved only if it's ready", approved_only_if_ready(before, after))
+  proved require is_ready_if_approved
+
+  is_read_if_approved = tx.keeps_rule(
+    "a paper is approved only if its questions count as read",
+    approved_only_if_read(before, after, tx.user_id),
+  )
+  proved require is_read_if_approved
+
+  is_cleared_if_edited =
+    tx.keeps_rule("any edit clears the approval", edits_clear_approval(before, after))
+  proved require is_cleared_if_edited
+
+  is_revision_raised =
+    tx.keeps_rule("a paper's revision only goes up", revision_goes_up(before, after))
+  proved require is_revision_raised
 }
 
 fn only_leader_approves(before: State, after: State, user_id: Str) -> Bool {
@@ -164,6 +250,26 @@ fn is_approved(db: State, id: Str) -> Bool {
   db.papers.get(id) is some(paper) and paper.status is :approved(_)
 }
 
+// ## Comments
+
+inline fn keep_comment_rules(before: State, after: State, edit tx: saved_state.Tx) {
+  is_in_own_name = tx.keeps_rule(
+    "nobody can comment in another's name",
+    comments_are_own(before, after, tx.user_id),
+  )
+  proved require is_in_own_name
+
+  is_from_the_team = tx.keeps_rule(
+    "only the team comments, and on its own questions",
+    only_team_comments(before, after, tx.user_id),
+  )
+  proved require is_from_the_team
+
+  stays_with_its_question =
+    tx.keeps_rule("a comment stays as long as its question", comments_stay(before, after))
+  proved require stays_with_its_question
+}
+
 fn comments_are_own(before: State, after: State, user_id: Str) -> Bool {
   after.comments.all_changes(
     before.comments,
@@ -187,6 +293,14 @@ fn comments_stay(before: State, after: State) -> Bool {
   })
 }
 
+// ## Readings
+
+inline fn keep_reading_rules(before: State, after: State, edit tx: saved_state.Tx) {
+  is_own_reading =
+    tx.keeps_rule("each person's reading is their own", readings_are_own(before, after, tx.user_id))
+  proved require is_own_reading
+}
+
 // Nobody reads for someone else, and a reading is forgotten only when its question goes.
 fn readings_are_own(before: State, after: State, user_id: Str) -> Bool {
   after.readings.all_changes(before.readings, (key, _, now) => {
@@ -195,6 +309,24 @@ fn readings_are_own(before: State, after: State, user_id: Str) -> Bool {
     if now is none { return not has_question }
     has_question and person_id == user_id and before.lecturers.has((paper_id, user_id))
   })
+}
+
+// ## The history
+
+inline fn keep_history_rules(before: State, after: State, edit tx: saved_state.Tx) {
+  is_never_rewritten =
+    tx.keeps_rule("a paper's history is never rewritten", history_stays(before, after))
+  proved require is_never_rewritten
+
+  is_signed_and_dated = tx.keeps_rule(
+    "an entry says who on the team made it, and when",
+    entries_are_own(before, after, tx.user_id, tx.now),
+  )
+  proved require is_signed_and_dated
+
+  has_every_change =
+    tx.keeps_rule("a change to a paper goes in its history", changes_are_recorded(before, after))
+  proved require has_every_change
 }
 
 fn history_stays(before: State, after: State) -> Bool {
@@ -235,6 +367,14 @@ fn changes_are_recorded(before: State, after: State) -> Bool {
 fn is_recorded(before: State, after: State, paper_id: Str) -> Bool {
   not after.papers.has(paper_id)
     or after.events.count_under(paper_id) > before.events.count_under(paper_id)
+}
+
+// ## Deleting
+
+inline fn keep_deletion_rules(before: State, after: State, edit tx: saved_state.Tx) {
+  leaves_no_rows =
+    tx.keeps_rule("what's deleted leaves nothing behind", nothing_is_left_behind(before, after))
+  proved require leaves_no_rows
 }
 
 fn nothing_is_left_behind(before: State, after: State) -> Bool {

@@ -1,5 +1,6 @@
-// A paper's plan and its questions refer to each other, and its groups refer to its topics. This
-// says what it means for them to agree, and has the guards that test it.
+// The tests for `State.invariants`. A paper's plan and its questions refer to each other, and its
+// groups refer to its topics. This says what it means for them to agree, and has the guards that
+// test it, and the one that a paper's leader is on its team.
 part of state
 
 pub spec fn State.is_sound(self) -> Bool {
@@ -44,7 +45,20 @@ pub spec fn State.saved_plan(self, paper_id: Str) -> Plan? {
 
 pub proof fn new_state_is_sound() { claim State {}.is_sound() }
 
-// ## The guards
+// ## The leader
+
+// This can be broken by a change of leader, or by taking someone off a team.
+fn leader_is_on_team(before: State, after: State) -> Bool {
+  after.papers.all_changes(before.papers, (id, was, now) => {
+    paper = now else return true
+    was?.leader_id == paper.leader_id or after.lecturers.has((id, paper.leader_id))
+  })
+    and after.lecturers.all_changes(before.lecturers, (key, _, now) => {
+      now is not none or not after.is_leader(key.0, key.1)
+    })
+}
+
+// ## The guards of soundness
 // When a release starts, `before` is empty. Each guard then walks the rows itself, since a proof
 // can follow that.
 

@@ -110,8 +110,8 @@ pub State is saved_state.Stored {
   keeps_jobs = true
   staff_role = Role.staff.rank()  // The lowest rank for an export that takes `Staff`.
 
-  // This runs after every change, and if a rule is broken, nothing is saved. Each `proved require`
-  // has `stet prove` show that no mutation can break that rule.
+  // This runs after every change, and if a rule is broken, nothing is saved. rules.stet has
+  // each `keep_` function under its own heading.
   fn rules(before: State, after: State, edit tx: saved_state.Tx) {
     // A new table won't compile until it's listed here, as a reminder to give it a rule.
     State {
@@ -132,123 +132,14 @@ pub State is saved_state.Stored {
       only_own_name or tx.role >= Role.staff.rank(),
     )
 
-    kept_leader = tx.keeps_rule(
-      "only its leader can hand over or delete a paper, unless it's taken from a disabled one",
-      leader_changes_by_right(before, after, tx.user_id, tx.members),
-    )
-    proved require kept_leader
-
-    kept_successor = tx.keeps_rule(
-      "a paper isn't handed to a disabled account",
-      new_leader_is_enabled(before, after, tx.members),
-    )
-    proved require kept_successor
-
-    kept_invitations = tx.keeps_rule(
-      "no invitation survives a change of leader",
-      new_leader_has_no_invitations(before, after),
-    )
-    proved require kept_invitations
-
-    kept_team = tx.keeps_rule(
-      "the leader says who is on the team",
-      leader_picks_team(before, after, tx.user_id),
-    )
-    proved require kept_team
-
-    kept_plan = tx.keeps_rule(
-      "only the leader changes a paper's plan",
-      only_leader_plans(before, after, tx.user_id),
-    )
-    proved require kept_plan
-
-    kept_authors = tx.keeps_rule(
-      "lecturers edit only their own questions",
-      only_authors_edit(before, after, tx.user_id),
-    )
-    proved require kept_authors
-
-    kept_hands = tx.keeps_rule(
-      "only its author passes a question on, and only to a colleague who can sign in",
-      only_authors_pass_on(before, after, tx.user_id, tx.members),
-    )
-    proved require kept_hands
-
-    kept_words = tx.keeps_rule(
-      "a question that changes hands keeps its words, marks and place",
-      passing_on_is_no_edit(before, after),
-    )
-    proved require kept_words
-
-    kept_unread = tx.keeps_rule(
-      "being passed a question doesn't count as writing it",
-      passing_on_is_no_reading(before, after),
-    )
-    proved require kept_unread
-
-    kept_approver = tx.keeps_rule(
-      "only the leader approves a paper",
-      only_leader_approves(before, after, tx.user_id),
-    )
-    proved require kept_approver
-
-    kept_ready =
-      tx.keeps_rule("a paper is approved only if it's ready", approved_only_if_ready(before, after))
-    proved require kept_ready
-
-    kept_read = tx.keeps_rule(
-      "a paper is approved only if its questions count as read",
-      approved_only_if_read(before, after, tx.user_id),
-    )
-    proved require kept_read
-
-    kept_clearing =
-      tx.keeps_rule("any edit clears the approval", edits_clear_approval(before, after))
-    proved require kept_clearing
-
-    kept_revision =
-      tx.keeps_rule("a paper's revision only goes up", revision_goes_up(before, after))
-    proved require kept_revision
-
-    kept_commenter = tx.keeps_rule(
-      "nobody can comment in another's name",
-      comments_are_own(before, after, tx.user_id),
-    )
-    proved require kept_commenter
-
-    kept_outsiders = tx.keeps_rule(
-      "only the team comments, and on its own questions",
-      only_team_comments(before, after, tx.user_id),
-    )
-    proved require kept_outsiders
-
-    kept_comments =
-      tx.keeps_rule("a comment stays as long as its question", comments_stay(before, after))
-    proved require kept_comments
-
-    kept_readings = tx.keeps_rule(
-      "each person's reading is their own",
-      readings_are_own(before, after, tx.user_id),
-    )
-    proved require kept_readings
-
-    kept_history =
-      tx.keeps_rule("a paper's history is never rewritten", history_stays(before, after))
-    proved require kept_history
-
-    kept_entries = tx.keeps_rule(
-      "an entry says who on the team made it, and when",
-      entries_are_own(before, after, tx.user_id, tx.now),
-    )
-    proved require kept_entries
-
-    kept_record =
-      tx.keeps_rule("a change to a paper goes in its history", changes_are_recorded(before, after))
-    proved require kept_record
-
-    kept_tidy =
-      tx.keeps_rule("what's deleted leaves nothing behind", nothing_is_left_behind(before, after))
-    proved require kept_tidy
+    keep_team_rules(before, after, edit tx)
+    keep_editing_rules(before, after, edit tx)
+    keep_passing_rules(before, after, edit tx)
+    keep_approval_rules(before, after, edit tx)
+    keep_comment_rules(before, after, edit tx)
+    keep_reading_rules(before, after, edit tx)
+    keep_history_rules(before, after, edit tx)
+    keep_deletion_rules(before, after, edit tx)
 
     // No mutation breaks the three rules that `invariants` guards.
     if not tx.skips_proof {
@@ -260,9 +151,9 @@ pub State is saved_state.Stored {
 
   // These run after every change too, and a release tests them on the rows that it starts with.
   fn invariants(before: State, after: State, edit checks: saved_state.Checks) {
-    kept_on_team =
+    is_led_from_the_team =
       checks.keeps_rule("a paper's leader is on its team", leader_is_on_team(before, after))
-    proved require kept_on_team
+    proved require is_led_from_the_team
 
     has_topics = marks_have_topics(before, after)
     checks.guard_rule("every mark belongs to one of its paper's topics", has_topics)
