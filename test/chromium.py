@@ -101,13 +101,12 @@ class Tab:
             assert time.monotonic() < deadline, f"{script} never came true"
             time.sleep(0.05)
 
-    def visit(self, address):
-        """Opens a screen as whoever the script is calling the server as."""
+    def visit(self, person, address):
+        """Opens a screen as that person."""
         # A page that's still open would load itself again once the cookie was someone else's.
         self.send("Page.navigate", url="about:blank")
         self.wait_until("location.href == 'about:blank'")
-        for pair in server.cookie.split("; "):
-            name, value = pair.split("=", 1)
+        for name, value in person.cookies.items():
             self.send("Network.setCookie", url=server.URL, name=name, value=value)
         self.send("Page.navigate", url=server.URL + address)
 

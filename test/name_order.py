@@ -2,14 +2,16 @@
 """Gives every person, course, topic, group, section and question a name that mixes directions, and
 goes through the screens and dialogs in Chromium. Each name has to run the way of its first letter,
 and all that's around it from the left."""
+import functools
 import json
 import re
 
 import chromium
+import faults
 import server
-from server import ADMIN, call, join
+from faults import expect
 
-faults = []
+DIALOG = "dialog[open]"
 
 
 class Names:
@@ -40,7 +42,11 @@ def is_left_of(one, other):
     return all(a.x <= b.x for a in one for b in other if abs(a.y - b.y) < 8)
 
 
-def check(names, where):
+def is_in_order(pieces):
+    return all(map(is_left_of, pieces, pieces[1:]))
+
+
+def check(tab, names, where):
     # A field for a name gets one if it's empty. A tooltip and the tab's title are drawn as plain text.
     tab.evaluate(f"""{{
       for (const field of document.querySelectorAll("input:not([type], [inputmode]), input[type=search]")) {{
@@ -63,11 +69,9 @@ def check(names, where):
                 found += 1
                 words = [[block.glyphs[at + offset]] for offset in [0, 2, 3]]
                 words = words[::-1] if style.is_from_right else words
-                if not all(map(is_left_of, words, words[1:])):
-                    faults.append(f"{where}: a name runs the wrong way in {text!r}")
+                expect(is_in_order(words), f"{where}: a name runs the wrong way in {text!r}")
             at = end
-        if not all(map(is_left_of, pieces, pieces[1:])):
-            faults.append(f"{where}: a name puts what's around it out of order in {text!r}")
+        expect(is_in_order(pieces), f"{where}: a name puts what's around it out of order in {text!r}")
     assert found > 0, f"{where} shows no name"
 
 
@@ -76,128 +80,151 @@ class Paper:
     cleared, by an edit that leaves its first topic short, and one swap would mend that."""
 
     def __init__(self, names, number):
-        self.people = {}
-        for person in ["leader", "lecturer", "leaver", "invitee"]:
-            server.cookie = ""
-            join(f"{person}{number}", posing_as=names.new())
-            self.people[person] = server.cookie
-
-        self.act_as("lecturer")
-        self.id = call("papers/start", heading={"course": names.new(), "sitting": names.new()})
+        """`number` ends each person's address, to tell them from those of another paper."""
+        self.names, self.number = names, number
+        self.leader, self.lecturer, self.leaver, self.invitee = [
+            server.joined(f"{role}{number}", posing_as=names.new()) for role in ["leader", "lecturer", "leaver", "invitee"]
+        ]
+        self.id = self.lecturer.call("papers/start", heading={"course": names.new(), "sitting": names.new()})
         self.home = f"/papers/{self.id}"
-        for person in ["leader", "leaver"]:
-            self.act_as("lecturer")
-            self.call("team/invite", address=f"{person}{number}@example.com")
-            self.act_as(person)
-            self.call("team/accept")
-        self.ids = {it["email"].split(f"{number}@")[0]: it["id"] for it in self.call("team/get")["colleagues"]}
-        self.act_as("lecturer")
-        self.call("team/hand_over", person_id=self.ids["leader"])
-        self.act_as("leader")
-        self.call("team/remove", person_id=self.ids["leaver"])
-        self.call("team/invite", address=f"invitee{number}@example.com")
-        self.add_subjects(names)
-        self.add_questions(names)
+        self.add_team()
+        self.add_subjects()
+        self.add_questions()
 
-    def add_subjects(self, names):
-        topics = [self.call("topics/add", target={"name": names.new(), "minimum": 5}) for _ in range(4)]
+    def add_team(self):
+        for person, role in [(self.leader, "leader"), (self.leaver, "leaver")]:
+            self.call(self.lecturer, "team/invite", address=self.address_of(role))
+            self.call(person, "team/accept")
+        self.call(self.lecturer, "team/hand_over", person_id=self.id_of("leader"))
+        self.call(self.leader, "team/remove", person_id=self.id_of("leaver"))
+        self.call(self.leader, "team/invite", address=self.address_of("invitee"))
+
+    def add_subjects(self):
+        leader, new_name = self.leader, self.names.new
+        topics = [self.call(leader, "topics/add", target={"name": new_name(), "minimum": 5}) for _ in range(4)]
         for _ in range(2):
-            self.call("groups/add", topic_ids=topics[:2], target={"name": names.new(), "minimum": 5})
+            self.call(leader, "groups/add", topic_ids=topics[:2], target={"name": new_name(), "minimum": 5})
         plan = self.get()["exam"]["plan"]
         topic, group = plan["topics"][0], plan["groups"][0]
-        changes = {"name": names.new(), "minimum": 10}
-        self.call("topics/update", id=topic["id"], change={"was": topic["target"], "now": changes})
-        changes = {"name": names.new(), "minimum": 10, "topic_ids": topics[:3]}
-        self.call("groups/update", id=group["id"], change={"was": group["grouping"], "now": changes})
-        self.call("groups/remove", seen=plan["groups"][1])
-        self.call("topics/remove", seen=plan["topics"][3])
+        changes = {"name": new_name(), "minimum": 10}
+        self.call(leader, "topics/update", id=topic["id"], change={"was": topic["target"], "now": changes})
+        changes = {"name": new_name(), "minimum": 10, "topic_ids": topics[:3]}
+        self.call(leader, "groups/update", id=group["id"], change={"was": group["grouping"], "now": changes})
+        self.call(leader, "groups/remove", seen=plan["groups"][1])
+        self.call(leader, "topics/remove", seen=plan["topics"][3])
         self.topics, self.group = topics[:3], group["id"]
 
-    def add_questions(self, names):
+    def add_questions(self):
+        leader, lecturer, new_name = self.leader, self.lecturer, self.names.new
+
         def content(*marks):
-            return {"title": names.new(), "shares": [{"topic_id": id, "marks": it} for id, it in zip(self.topics, marks)]}
+            return {"title": new_name(), "shares": [{"topic_id": id, "marks": it} for id, it in zip(self.topics, marks)]}
 
-        self.edited, other, self.spare, _ = [self.call("questions/add", content=content(10, 10, 10)) for _ in range(4)]
+        self.edited, other, self.spare, _ = [self.call(leader, "questions/add", content=content(10, 10, 10)) for _ in range(4)]
         *passed, removed = self.get()["exam"]["questions"]
-        self.call("questions/remove", seen=removed)
+        self.call(leader, "questions/remove", seen=removed)
         for question in passed:
-            self.call("questions/pass_on", seen=question, person_id=self.ids["lecturer"])
-        section = self.call("sections/add", rubric={"title": names.new(), "required": 1})
+            self.call(leader, "questions/pass_on", seen=question, person_id=self.id_of("lecturer"))
+        section = self.call(leader, "sections/add", rubric={"title": new_name(), "required": 1})
         for id in [self.edited, other]:
-            self.call("sections/place", question_id=id, section_id=section)
-        self.call("comments/add", question_id=self.edited, text="Fine by me.")
-        self.call("approval/give", revision=self.get()["revision"], named=[])
+            self.call(leader, "sections/place", question_id=id, section_id=section)
+        self.call(leader, "comments/add", question_id=self.edited, text="Fine by me.")
+        self.approve(named=[])
 
-        self.act_as("lecturer")
         for id, marks in [(self.edited, (5, 15, 10)), (other, (12, 8, 10)), (self.spare, (11, 9, 10))]:
-            was = self.call("questions/to_edit", id=id)
-            self.call("questions/update", id=id, change={"was": was, "now": content(*marks)})
+            was = self.call(lecturer, "questions/to_edit", id=id)
+            self.call(lecturer, "questions/update", id=id, change={"was": was, "now": content(*marks)})
 
-    def act_as(self, person):
-        server.cookie = self.people[person]
+    def address_of(self, role):
+        return f"{role}{self.number}@example.com"
 
-    def call(self, export, **arguments):
-        return call(export, paper_id=self.id, **arguments)
+    def id_of(self, role):
+        colleagues = self.call(self.lecturer, "team/get")["colleagues"]
+        return next(it["id"] for it in colleagues if it["email"] == self.address_of(role))
+
+    def approve(self, named):
+        self.call(self.leader, "approval/give", revision=self.get()["revision"], named=named)
+
+    def section(self):
+        [only] = self.get()["exam"]["plan"]["sections"]
+        return only
+
+    def call(self, person, export, **arguments):
+        return person.call(export, paper_id=self.id, **arguments)
 
     def get(self):
-        return call("papers/get", id=self.id)
+        return self.lecturer.call("papers/get", id=self.id)
 
 
-def tour(names, number):
-    paper = Paper(names, number)
-    home, dialog, name = paper.home, "dialog[open]", names.letters[:2]
-
-    def stop(person, address, *presses):
-        """Each press has the arguments of `tab.click`."""
-        server.cookie = paper.people.get(person, admin)
-        tab.visit(address)
-        where = re.sub(r"[0-9a-z-]{20,}", "ID", address)
-        check(names, where)
-        for label, *until in presses:
-            tab.click(label, *until)
-            check(names, f"{where}, after {label!r}")
-
-    stop("leader", home, (f"Edit {name}", dialog))
-    stop("leader", home, (f"Remove {name}", dialog), ("Remove", "body", "Take it out first."))
-    stop("leader", f"{home}?topic={paper.group}", (f"Edit {name}", dialog))
-    stop("leader", f"{home}?topic={paper.group}", (f"Remove {name}", dialog))
-    stop("leader", home, ("Apply: Swap", "body:not(:has(.blocked))", "is now spare."), ("Approve the paper", dialog))
-    paper.call("approval/give", revision=paper.get()["revision"], named=paper.get()["exam"]["plan"]["sections"][0]["question_ids"])
-    stop("leader", home)
-    stop("leader", f"{home}/sections", ("Edit Section A", dialog))
-
-    # The section is retitled elsewhere while she's typing, and the form quotes its new title. That's
-    # Stet's own notice, from which the app can't remove a tail, so this title has none.
+def check_changed_form(tab, paper):
+    """The section is retitled elsewhere while the leader is typing, and the form quotes its new title.
+    That's Stet's own notice, from which the app can't remove a tail, so this title has none."""
+    names, section = paper.names, paper.section()
+    tab.visit(paper.leader, f"{paper.home}/sections")
+    tab.click("Edit Section A", DIALOG)
     tab.evaluate("document.querySelector('dialog[open] input').select()")
     tab.send("Input.insertText", text=names.new())
-    [section] = paper.get()["exam"]["plan"]["sections"]
+
     retitled = section["rubric"] | {"title": names.new().removesuffix(names.tail)}
-    paper.call("sections/update", id=section["id"], change={"was": section["rubric"], "now": retitled})
+    paper.call(paper.leader, "sections/update", id=section["id"], change={"was": section["rubric"], "now": retitled})
     tab.wait_until(f"document.querySelector('.heading').textContent.includes({json.dumps(retitled['title'])})")
-    tab.click("Save", dialog, "while you were editing")
-    check(names, "A form whose value has changed")
-
-    stop("leader", f"{home}/preview", ("Edit the heading", dialog))
-    stop("leader", f"{home}/team", (f"Make {name}", dialog))
-    stop("leader", f"{home}/team", (f"Remove {name}", dialog))
-    stop("lecturer", "/", ("New paper", dialog))
-    stop("lecturer", f"{home}/questions", ("Filter by Author", ":popover-open"))
-    stop("lecturer", f"{home}/questions/{paper.spare}/edit")
-    stop("lecturer", f"{home}/questions/{paper.edited}", ("Pass on", dialog))
-    stop("lecturer", f"{home}/questions/{paper.edited}", ("Remove", dialog))
-    stop("lecturer", f"{home}/sections")
-    stop("invitee", "/")
-    stop("admin", "/people")
-    call("people/set_disabled", id=paper.ids["leader"], is_disabled=True)
-    stop("lecturer", f"{home}/team", ("Take over", dialog))
-    paper.call("team/take_over")
-    stop("lecturer", f"{home}/history")
+    tab.click("Save", DIALOG, "while you were editing")
+    check(tab, names, "A form whose value has changed")
 
 
-with server.running(), chromium.open_tab() as tab:
-    call("account/sign_in", email=ADMIN["ADMIN_EMAIL"], password=ADMIN["ADMIN_PASSWORD"])
-    admin = server.cookie
-    for number, names in enumerate(STYLES):
-        tour(names, number)
+def stop(tab, names, person, address, *presses):
+    """Checks a screen, and again after each press, which has the arguments of `tab.click`."""
+    tab.visit(person, address)
+    where = re.sub(r"[0-9a-z-]{20,}", "ID", address)
+    check(tab, names, where)
+    for label, *until in presses:
+        tab.click(label, *until)
+        check(tab, names, f"{where}, after {label!r}")
 
-assert not faults, "\n".join(["", *dict.fromkeys(faults)])
+
+def tour_as_leader(tab, paper):
+    home, name = paper.home, paper.names.letters[:2]
+    visit = functools.partial(stop, tab, paper.names, paper.leader)
+    visit(home, (f"Edit {name}", DIALOG))
+    visit(home, (f"Remove {name}", DIALOG), ("Remove", "body", "Take it out first."))
+    visit(f"{home}?topic={paper.group}", (f"Edit {name}", DIALOG))
+    visit(f"{home}?topic={paper.group}", (f"Remove {name}", DIALOG))
+    visit(home, ("Apply: Swap", "body:not(:has(.blocked))", "is now spare."), ("Approve the paper", DIALOG))
+    paper.approve(named=paper.section()["question_ids"])
+    visit(home)
+    visit(f"{home}/sections", ("Edit Section A", DIALOG))
+    visit(f"{home}/preview", ("Edit the heading", DIALOG))
+    visit(f"{home}/team", (f"Make {name}", DIALOG))
+    visit(f"{home}/team", (f"Remove {name}", DIALOG))
+
+
+def tour_as_others(tab, paper, admin):
+    """It ends with a takeover, so the leader can do nothing afterwards."""
+    home, lecturer = paper.home, paper.lecturer
+    visit = functools.partial(stop, tab, paper.names)
+    visit(lecturer, "/", ("New paper", DIALOG))
+    visit(lecturer, f"{home}/questions", ("Filter by Author", ":popover-open"))
+    visit(lecturer, f"{home}/questions/{paper.spare}/edit")
+    visit(lecturer, f"{home}/questions/{paper.edited}", ("Pass on", DIALOG))
+    visit(lecturer, f"{home}/questions/{paper.edited}", ("Remove", DIALOG))
+    visit(lecturer, f"{home}/sections")
+    visit(paper.invitee, "/")
+    visit(admin, "/people")
+    admin.call("people/set_disabled", id=paper.id_of("leader"), is_disabled=True)
+    visit(lecturer, f"{home}/team", ("Take over", DIALOG))
+    paper.call(lecturer, "team/take_over")
+    visit(lecturer, f"{home}/history")
+
+
+def main():
+    with server.running() as admin, chromium.open_tab() as tab:
+        for number, names in enumerate(STYLES):
+            paper = Paper(names, number)
+            tour_as_leader(tab, paper)
+            check_changed_form(tab, paper)
+            tour_as_others(tab, paper, admin)
+
+    faults.report()
+
+
+main()

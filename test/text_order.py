@@ -3,61 +3,54 @@
 import random
 
 import chromium
+import faults
 import server
-from server import ADMIN, call, join
+from faults import expect
 
 FIND_X = "חשבו את x אם y שווה 3"
 WORKING = "Show your working."
-faults = []
 
 
-def expect(is_right, fault):
-    if not is_right:
-        faults.append(fault)
-
-
-class Physics:
+class Paper:
     """Ann leads it. Students answer her Warm-up, and then two of the next four, which are Bo's."""
 
-    def __init__(self):
-        server.cookie = ann
-        self.id = call("papers/start", heading={"course": "Physics", "sitting": "May"})
+    def __init__(self, ann, bo):
+        self.ann, self.bo = ann, bo
+        self.id = ann.call("papers/start", heading={"course": "Physics", "sitting": "May"})
         self.home = f"/papers/{self.id}"
         targets = [{"name": "Heat", "minimum": 9}, {"name": "Waves", "minimum": 14}]
-        self.topics = [call("topics/add", paper_id=self.id, target=it) for it in targets]
-        call("team/invite", paper_id=self.id, address="bo@example.com")
-        warm_up = self.write("Warm-up", 4, 6)
+        self.topics = [ann.call("topics/add", paper_id=self.id, target=it) for it in targets]
+        ann.call("team/invite", paper_id=self.id, address="bo@example.com")
+        bo.call("team/accept", paper_id=self.id)
 
-        server.cookie = bo
-        call("team/accept", paper_id=self.id)
+        warm_up = self.write(ann, "Warm-up", 4, 6)
         marks = {"Engines": (20, 0), "Organs": (0, 20), "Sunlight": (5, 15), "Ovens": (12, 8)}
-        choices = [self.write(title, *pair) for title, pair in marks.items()]
+        choices = [self.write(bo, title, *pair) for title, pair in marks.items()]
         self.engines = choices[0]
-
-        server.cookie = ann
         for required, ids in [(1, [warm_up]), (2, choices)]:
-            section = call("sections/add", paper_id=self.id, rubric={"required": required})
+            section = ann.call("sections/add", paper_id=self.id, rubric={"required": required})
             for id in ids:
-                call("sections/place", paper_id=self.id, question_id=id, section_id=section)
+                ann.call("sections/place", paper_id=self.id, question_id=id, section_id=section)
+
+    def plan(self):
+        return self.ann.call("papers/get", id=self.id)["exam"]["plan"]
 
     def shares(self, *marks):
         return [{"topic_id": id, "marks": it} for id, it in zip(self.topics, marks)]
 
-    def write(self, title, *marks):
-        return call("questions/add", paper_id=self.id, content={"title": title, "shares": self.shares(*marks)})
+    def write(self, author, title, *marks):
+        return author.call("questions/add", paper_id=self.id, content={"title": title, "shares": self.shares(*marks)})
 
-    def edit(self, id, **changes):
-        was = call("questions/to_edit", paper_id=self.id, id=id)
-        call("questions/update", paper_id=self.id, id=id, change={"was": was, "now": was | changes})
+    def edit_engines(self, **changes):
+        was = self.bo.call("questions/to_edit", paper_id=self.id, id=self.engines)
+        self.bo.call("questions/update", paper_id=self.id, id=self.engines, change={"was": was, "now": was | changes})
 
     def put_everywhere(self, text):
         """Makes the text the instructions, Engines' wording, and a comment on it."""
-        server.cookie = ann
-        was = call("papers/get", id=self.id)["exam"]["plan"]["heading"]
-        call("papers/set_heading", id=self.id, change={"was": was, "now": was | {"instructions": text}})
-        server.cookie = bo
-        self.edit(self.engines, wording=text)
-        call("comments/add", paper_id=self.id, question_id=self.engines, text=text)
+        was = self.plan()["heading"]
+        self.ann.call("papers/set_heading", id=self.id, change={"was": was, "now": was | {"instructions": text}})
+        self.edit_engines(wording=text)
+        self.bo.call("comments/add", paper_id=self.id, question_id=self.engines, text=text)
 
 
 def places_of(text, blocks):
@@ -89,9 +82,8 @@ def check_paragraph(paragraph, is_from_right, blocks, where, count, centered=0):
         expect(number < centered or margin < 60, f"{where} starts {paragraph!r} {margin:.0f} pixels in")
 
 
-def check_paragraphs(paragraphs):
+def check_paragraphs(tab, paper, paragraphs):
     """`paragraphs` says of each whether it runs from the right."""
-    paper = Physics()
     paper.put_everywhere("\n".join(paragraphs))
 
     def check(where, count, centered=0):
@@ -99,15 +91,14 @@ def check_paragraphs(paragraphs):
         for paragraph, is_from_right in paragraphs.items():
             check_paragraph(paragraph, is_from_right, blocks, where, count, centered)
 
-    tab.visit(f"{paper.home}/questions/{paper.engines}/edit")
+    tab.visit(paper.bo, f"{paper.home}/questions/{paper.engines}/edit")
     check("Bo's form", 1)
-    tab.visit(f"{paper.home}/questions/{paper.engines}")
+    tab.visit(paper.bo, f"{paper.home}/questions/{paper.engines}")
     tab.evaluate("document.querySelector('textarea').focus()")
     tab.send("Input.insertText", text="\n".join(paragraphs))
     check("The question's screen, with its comment and its form for another,", 3)
 
-    server.cookie = ann
-    tab.visit(f"{paper.home}/preview")
+    tab.visit(paper.ann, f"{paper.home}/preview")
     check("The Preview", 2, centered=1)
     tab.set_printing(True)
     check("The printout", 2, centered=1)
@@ -128,30 +119,28 @@ def draw_paragraphs(rng):
     return paragraphs
 
 
-def check_history_of_a_cut():
-    paper = Physics()
-    for topic, name in zip(call("papers/get", id=paper.id)["exam"]["plan"]["topics"], ["חום", "موجات"]):
+def check_history_of_a_cut(tab, paper):
+    for topic, name in zip(paper.plan()["topics"], ["חום", "موجات"]):
         change = {"was": topic["target"], "now": topic["target"] | {"name": name}}
-        call("topics/update", paper_id=paper.id, id=topic["id"], change=change)
-    server.cookie = bo
-    paper.edit(paper.engines, shares=paper.shares(15, 5))
+        paper.ann.call("topics/update", paper_id=paper.id, id=topic["id"], change=change)
+    paper.edit_engines(shares=paper.shares(15, 5))
 
-    tab.visit(f"{paper.home}/history")
+    tab.visit(paper.bo, f"{paper.home}/history")
     [(_, words)] = places_of("חום 20 → 15, موجات 0 → 5", tab.blocks())
     expect(is_rising([word[0].x for word in words]), "The history has a change of marks out of order")
-    spans = [it["span"] for it in call("papers/list")[0]["standings"]]
+    spans = [it["span"] for it in paper.bo.call("papers/list")[0]["standings"]]
     assert spans == [{"fewest": 9, "most": 31}, {"fewest": 19, "most": 41}]
 
 
-with server.running(), chromium.open_tab() as tab:
-    call("account/sign_in", email=ADMIN["ADMIN_EMAIL"], password=ADMIN["ADMIN_PASSWORD"])
-    ann, server.cookie = server.cookie, ""
-    join("bo")
-    bo = server.cookie
+def main():
+    with server.running() as ann, chromium.open_tab() as tab:
+        bo = server.joined("bo")
+        check_paragraphs(tab, Paper(ann, bo), {FIND_X: True, WORKING: False})
+        for seed in range(8):
+            check_paragraphs(tab, Paper(ann, bo), draw_paragraphs(random.Random(seed)))
+        check_history_of_a_cut(tab, Paper(ann, bo))
 
-    check_paragraphs({FIND_X: True, WORKING: False})
-    for seed in range(8):
-        check_paragraphs(draw_paragraphs(random.Random(seed)))
-    check_history_of_a_cut()
+    faults.report()
 
-assert not faults, "\n".join(["", *dict.fromkeys(faults)])
+
+main()
