@@ -21,7 +21,7 @@ pub const max_sections = 26
 // What's printed at the top of the paper.
 pub data Heading { course: Name, sitting: Name, instructions: Instructions = "" }
 
-// A topic's name, and the marks on it that the leader wants every student to face.
+// A topic's or a group's name, and the marks on it that the leader wants every student to face.
 pub data Target { name: Name, minimum: Marks }
 pub data Topic { key id: Text, target: Target }
 

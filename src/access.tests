@@ -30,8 +30,8 @@ test "each route keeps users apart" with scenarios {
   ])
 }
 
-// These three play a scene twice, changing only a secret, and fail if any route then sends an
-// outsider something different.
+// Each test with `two_worlds` plays a scene twice, changing only a secret, and fails if any route
+// then sends an outsider something different.
 test "an invitee, a former lecturer and an admin can't tell what a paper says" with scenarios {
   set_time_limit(40m)
   two_worlds.run(

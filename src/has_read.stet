@@ -1,5 +1,5 @@
 // What it means for someone to have *read* a question, which Approve warns the leader about. There
-// are two ways, and an edit by someone else ends both.
+// are two ways:
 //
 // - They wrote it as it stands. Being its author isn't enough, since it may have been passed to
 //   them unseen.

@@ -238,7 +238,7 @@ fn is_new_draft(before: State, after: State, id: Str) -> Bool {
   now.revision > was.revision
 }
 
-// A decision or a handover raises it too, so no two versions of a paper share a revision.
+// A decision or a change of leader raises it too, so no two versions of a paper share a revision.
 fn revision_goes_up(before: State, after: State) -> Bool {
   after.papers.all_changes(before.papers, (_, was, now) => {
     (some(earlier), some(later)) = (was, now) else return true

@@ -1,5 +1,6 @@
 // What the server saves. Rows are held in memory, and each change is synced to a log on disk before
-// the reply is sent. rules.stet says how they may change.
+// the reply is sent. rules.stet says how they may change, and soundness.stet what has to be true of
+// them.
 part has_read
 part rules
 part soundness
@@ -21,8 +22,9 @@ pub type UserName = Text
 // A paper is `cleared` from the first edit after an approval until it's approved again.
 pub type Status = draft | approved(at: Moment) | cleared(person_id: Text, at: Moment)
 
-// `revision` goes up with each edit or decision, so it says which paper the leader was looking at.
-// Other modules can set the status only by `revised`, which main.stet has a claim about.
+// `revision` goes up with each edit, decision or change of leader, so it says which paper the
+// leader was looking at. Other modules can set the status only by `revised`, which main.stet has a
+// claim about.
 pub type Paper {
   pub leader_id: Text,
   pub readonly status: Status = :draft,
@@ -100,7 +102,7 @@ pub const store_options: saved_state.Options = saved_state.Options {
     token_transport: :cookie,
     names: :confirmed_emails,
     // So that an admin who leaves can be removed by another. Any admin can then demote or disable
-    // the rest, so say that in your README.
+    // the rest.
     top_role: Role.admin.rank(),
   },
 }

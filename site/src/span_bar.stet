@@ -1,7 +1,7 @@
-// The bar that shows a topic's fewest and most marks against its minimum.
+// The bar that shows a topic's or a group's fewest and most marks against its minimum.
 import ../../share/coverage { Standing }
 
-// The number of marks at the far end of every bar. It's a multiple of 20, so its quarters are
+// The number of marks at the far end of these bars. It's a multiple of 20, so its quarters are
 // round.
 pub fn scale_for(standings: [Standing]) -> Int {
   largest = standings.map(it => max(it.span.most, it.subject.target.minimum)).max() else 0
