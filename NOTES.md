@@ -93,7 +93,7 @@ What can be trusted on a screen:
 
 - An invitation doesn't expire. It begins with the confirmed address of the paper's leader, since names aren't checked or unique. The leader isn't told that one was declined: it just leaves the Team screen, with no entry in the history.
 - A lecturer's questions stay when they leave a team, and are theirs to edit or pass on if they join again.
-- While the leader's account is disabled, the Team screen says so and offers "Take over as leader". The first lecturer to confirm leads, and the old leader stays on as a lecturer, even if their account is enabled again. A paper whose disabled leader is alone on its team waits until then.
+- While the leader's account is disabled, the Team screen says so and offers "Take over as leader". The first lecturer to confirm leads, and the old leader stays on as a lecturer, even if their account is enabled again. A paper whose disabled leader is alone on its team waits until then. The owner accepts that staff who are on a team could use this to take its paper.
 - When a change of leader withdraws open invitations, the confirmation and the history say how many, and the new leader can send them again. One that outlasted a handover under an earlier release stays open until it's withdrawn or the leader next changes.
 - A paper can be deleted only when its leader is the last one on the team. Its questions, comments, history and invitations go with it.
 
